@@ -1,0 +1,45 @@
+// Who Delayed the Trains: traces each second that a train lost back to the incident behind it.
+// NOTES.md lists the rules that must always hold, and README.md says what checks each one.
+
+import cores
+import settings
+import system
+import server/auth
+import server/config
+import server/http
+import server/saved_state
+import server/saved_state_disk
+import ./refusal
+import ./routes/planning
+import ./state { database }
+
+fn add_routes(edit router: http.Router<()>) {
+  planning.add_routes(edit router)
+  router.health("/healthz", () => true)
+}
+
+// HOSTS lists the names that the server answers to, and DATA is the folder for its data.
+fn main() {
+  system.private_file_modes()  // so that this machine's other users can't read what it saves
+  host = settings.host("HOST") else "127.0.0.1"
+  port = settings.port("PORT") else 8080
+  http_config = http.Config { max_body: 65_536 }
+
+  // Check the settings first, since opening the data may upgrade it, and that can't be undone.
+  http_config.validate(host)
+  with saved_state.Store = saved_state_disk.open(database) {
+    // Up to four cores serve requests. They share what's provided above, and each has its own
+    // copy of anything that's created inside this call.
+    cores.each(config.core_count(port), _ => {
+      http.serve(
+        host,
+        port,
+        http_config,
+        auth.no_sign_in,
+        refusal.respond,
+        add_routes,
+        store: database.upkeep(),
+      )
+    })
+  }
+}

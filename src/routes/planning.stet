@@ -1,0 +1,25 @@
+// The routes for a day's timetable.
+import json { Json }
+import time { Date }
+import server/http { Anyone, NoLimit, Request, Response }
+import server/rules
+import server/verbs { Verbs }
+import /src/state { database }
+import /src/timetable { Timetable }
+
+pub fn add_routes(edit router: http.Router<()>) {
+  router.with(http.Options { max_body: 64 << 20, cpu: 10s }, group => {
+    // allow(mass-assignment): a timetable is all the planner's to set.
+    group.write("PUT /days/:day/timetable", replace)
+  })
+}
+
+data Saved is Json { trains: Int, calls: Int }
+
+fn replace(_: Anyone<NoLimit>, request: Request, day: Date, timetable: Timetable) -> Response {
+  request.compute(() => timetable.validate(day))
+  database.write(request, rules.no_caller(), (state, _) => {
+    state.replace_timetable(day, timetable)
+    http.json_of(200, Saved { trains: timetable.trains.size, calls: timetable.call_count() })
+  })
+}
