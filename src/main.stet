@@ -4,16 +4,16 @@
 import cores
 import settings
 import system
-import server/auth
 import server/config
 import server/http
 import server/saved_state
 import server/saved_state_disk
 import ./refusal
+import ./roles { Credentials }
 import ./routes/planning
 import ./state { database }
 
-fn add_routes(edit router: http.Router<()>) {
+fn add_routes(edit router: http.Router<Text>) {
   planning.add_routes(edit router)
   router.health("/healthz", () => true)
 }
@@ -23,6 +23,7 @@ fn main() {
   system.private_file_modes()  // so that this machine's other users can't read what it saves
   host = settings.host("HOST") else "127.0.0.1"
   port = settings.port("PORT") else 8080
+  credentials = Credentials.from_env()
   http_config = http.Config { max_body: 65_536 }
 
   // Check the settings first, since opening the data may upgrade it, and that can't be undone.
@@ -35,7 +36,7 @@ fn main() {
         host,
         port,
         http_config,
-        auth.no_sign_in,
+        request => credentials.sign_in(request),
         refusal.respond,
         add_routes,
         store: database.upkeep(),

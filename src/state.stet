@@ -3,6 +3,7 @@
 import time { Date }
 import server/saved_state { Tx }
 import server/store
+import ./roles { Role }
 import ./timetable { Call, Timetable }
 
 pub type State {
@@ -15,7 +16,15 @@ pub State is store.Tables
 pub const database = saved_state.Database<State>.new()
 
 pub State is saved_state.Stored {
-  fn rules(_before: State, _after: State, edit _tx: Tx) {}
+  // This runs after every change, whichever route made it. If a rule is broken, nothing is saved.
+  fn rules(before: State, after: State, edit tx: Tx) {
+    // A new table won't compile until it's listed here.
+    State { trains } = after
+
+    is_planner = tx.role == Role.planner.number
+    by_planner = trains.all_changes(before.trains, (_, _, _) => is_planner)
+    tx.guard_rule("only a planner changes the timetable", by_planner)
+  }
 }
 
 pub fn State.replace_timetable(edit self, day: Date, timetable: Timetable) {

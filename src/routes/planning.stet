@@ -1,13 +1,13 @@
 // The routes for a day's timetable.
 import json { Json }
 import time { Date }
-import server/http { Anyone, NoLimit, Request, Response }
-import server/rules
+import server/http { Request, Response }
 import server/verbs { Verbs }
+import /src/roles { Planner }
 import /src/state { database }
 import /src/timetable { Timetable }
 
-pub fn add_routes(edit router: http.Router<()>) {
+pub fn add_routes(edit router: http.Router<Text>) {
   router.with(http.Options { max_body: 64 << 20, cpu: 10s }, group => {
     // allow(mass-assignment): a timetable is all the planner's to set.
     group.write("PUT /days/:day/timetable", replace)
@@ -16,9 +16,9 @@ pub fn add_routes(edit router: http.Router<()>) {
 
 data Saved is Json { trains: Int, calls: Int }
 
-fn replace(_: Anyone<NoLimit>, request: Request, day: Date, timetable: Timetable) -> Response {
+fn replace(planner: Planner, request: Request, day: Date, timetable: Timetable) -> Response {
   request.compute(() => timetable.validate(day))
-  database.write(request, rules.no_caller(), (state, _) => {
+  database.write(request, planner.caller, (state, _) => {
     state.replace_timetable(day, timetable)
     http.json_of(200, Saved { trains: timetable.trains.size, calls: timetable.call_count() })
   })

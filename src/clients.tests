@@ -1,0 +1,22 @@
+// The callers in a test of the whole server.
+import json
+import server/scenarios { Reply, TestClient, as_user }
+import ./roles { Role }
+import ./timetable { Timetable }
+
+pub const token_settings: [Str; 4] = [
+  "MANAGER_TOKENS=mo:token-of-the-manager",
+  "PLANNER_TOKENS=pat:token-of-the-planner",
+  "TRACKSIDE_TOKENS=tess:token-of-the-trackside",
+  "CONTROLLER_TOKENS=cy:token-of-the-controller",
+]
+
+pub const day_path = "/days/2027-03-01"
+
+pub fn client(role: Role) -> TestClient {
+  as_user(role.name).with_header("authorization", "Bearer token-of-the-{role.name}")
+}
+
+pub fn plan(timetable: Timetable) -> Reply {
+  client(:planner).put("{day_path}/timetable", json.encode(timetable))
+}
