@@ -1,8 +1,9 @@
 // These tests run the real server on a simulated network, disk and clock.
-import server/scenarios { anonymous, checkpoint, run_command, start }
+import json
+import server/scenarios { anonymous, checkpoint, kill, run_command, start }
 import ./clients { client, day_path, plan, token_settings }
 import ./roles { Role }
-import ./samples { train }
+import ./samples { connection, railway, train, turnaround }
 import ./timetable { Timetable }
 
 with scenarios
@@ -17,6 +18,22 @@ test "a timetable is saved, unless it makes no sense" {
     refused = plan(Timetable { trains: [train("2", "Ash 08:00, Birch 07:55")] })
     expect refused.status() == 422
     expect refused.body == `{"error":"invalid","message":"train 2 goes back in time at Birch"}`
+  })
+}
+
+test "a timetable replaces the day's last one, and outlasts a crash" {
+  with_server(() => {
+    expect client(:manager).get("{day_path}/timetable").status() == 404
+    _ = plan(railway([train("old", "Ash 07:00, Birch 07:05")]))
+
+    var timetable =
+      railway([train("1", "Ash 08:00 >l, Birch 08:05"), train("2", "Birch 08:15 @p, Ash 08:20")])
+    timetable.connections = [connection("1", "2", "Birch")]
+    timetable.turnarounds = [turnaround("1", "2")]
+    _ = plan(timetable)
+    kill()
+    start([])
+    expect client(:manager).get("{day_path}/timetable").body == json.encode(timetable)
   })
 }
 

@@ -1,6 +1,6 @@
 // Short ways to write a railway in a test. Times are "08:05" or "08:05:30", on `today`.
 import time { Date, Timestamp }
-import ./timetable { Call, Name, Train }
+import ./timetable { Call, Connection, Name, Timetable, Track, Train, Turnaround }
 
 pub const today = Date { year: 2027, month: 3, day: 1 }
 
@@ -10,17 +10,45 @@ pub fn at(clock: Str) -> Timestamp {
   }
 }
 
-// `calls` is like "Ash 08:00, Birch 08:05 08:06, Cedar 08:10".
+// `calls` is like "Ash 08:00, Birch 08:05 08:06, Cedar 08:10". In a call, "@p" names a platform and
+// ">l" a line.
 pub fn train(name: Name, calls: Str) -> Train {
   var parsed = List<Call>()
   for index, text in calls.split(',').list() {
     words = text.words().list()
-    clocks = words[1..].map(word => at(word))
-    var call = Call { station: words[0] }
+    var call = Call { station: words[0] }, clocks = List<Timestamp>()
+    for word in words[1..] {
+      match word[0] {
+        '@' => call.platform = word[1..]
+        '>' => call.line = word[1..]
+        else => clocks.push(at(word))
+      }
+    }
+
     if index > 0 { call.arrives = clocks[0] }
     call.departs = clocks.get(if index == 0 { 0 } else { 1 })
     parsed.push(call)
   }
 
   Train { name, calls: parsed }
+}
+
+// Lists each track that the trains use, with a gap of two minutes.
+pub fn railway(trains: [Train]) -> Timetable {
+  var tracks = List<Track>()
+  for call in trains.flat_map(each => each.calls) {
+    for name in [call.platform, call.line] {
+      tracks.push_unique(Track { name: name else continue, min_gap_seconds: 120 })
+    }
+  }
+
+  Timetable { trains, tracks }
+}
+
+pub fn connection(from_train: Name, to_train: Name, station: Name) -> Connection {
+  Connection { station, from_train, to_train, min_gap_seconds: 180 }
+}
+
+pub fn turnaround(from_train: Name, to_train: Name) -> Turnaround {
+  Turnaround { from_train, to_train, min_gap_seconds: 300 }
 }

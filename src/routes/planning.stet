@@ -1,7 +1,8 @@
 // The routes for a day's timetable.
+import error
 import json { Json }
 import time { Date }
-import server/http { Request, Response }
+import server/http { Request, Response, SignedIn }
 import server/verbs { Verbs }
 import /src/roles { Planner }
 import /src/state { database }
@@ -11,6 +12,7 @@ pub fn add_routes(edit router: http.Router<Text>) {
   router.with(http.Options { max_body: 64 << 20, cpu: 10s }, group => {
     // allow(mass-assignment): a timetable is all the planner's to set.
     group.write("PUT /days/:day/timetable", replace)
+    group.read("GET /days/:day/timetable", show)
   })
 }
 
@@ -22,4 +24,8 @@ fn replace(planner: Planner, request: Request, day: Date, timetable: Timetable) 
     state.replace_timetable(day, timetable)
     http.json_of(200, Saved { trains: timetable.trains.size, calls: timetable.call_count() })
   })
+}
+
+fn show(_: SignedIn<Text>, request: Request, day: Date) -> Timetable {
+  error.found(database.read(request, state => state.timetable(day)))
 }
