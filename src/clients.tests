@@ -1,6 +1,8 @@
 // The callers in a test of the whole server.
 import json
 import server/scenarios { Reply, TestClient, as_user }
+import ./main
+import ./reports { Report }
 import ./roles { Role }
 import ./timetable { Timetable }
 
@@ -13,10 +15,16 @@ pub const token_settings: [Str; 4] = [
 
 pub const day_path = "/days/2027-03-01"
 
+pub fn with_server(scene: fn()) { scenarios.run(main.main, settings: token_settings, scene) }
+
 pub fn client(role: Role) -> TestClient {
   as_user(role.name).with_header("authorization", "Bearer token-of-the-{role.name}")
 }
 
 pub fn plan(timetable: Timetable) -> Reply {
   client(:planner).put("{day_path}/timetable", json.encode(timetable))
+}
+
+pub fn send(reports: [Report]) -> Reply {
+  client(:trackside).post("{day_path}/reports", json.object().put("reports", reports).finish())
 }

@@ -11,15 +11,17 @@ import server/saved_state_disk
 import ./refusal
 import ./roles { Credentials }
 import ./routes/planning
+import ./routes/reporting
 import ./state { database }
 
 fn add_routes(edit router: http.Router<Text>) {
   planning.add_routes(edit router)
+  reporting.add_routes(edit router)
   router.health("/healthz", () => true)
 }
 
 // HOSTS lists the names that the server answers to, and DATA is the folder for its data.
-fn main() {
+pub fn main() {
   system.private_file_modes()  // so that this machine's other users can't read what it saves
   host = settings.host("HOST") else "127.0.0.1"
   port = settings.port("PORT") else 8080

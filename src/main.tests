@@ -1,14 +1,12 @@
 // These tests run the real server on a simulated network, disk and clock.
 import json
 import server/scenarios { anonymous, checkpoint, kill, run_command, start }
-import ./clients { client, day_path, plan, token_settings }
+import ./clients { client, day_path, plan, token_settings, with_server }
 import ./roles { Role }
 import ./samples { connection, railway, train, turnaround }
 import ./timetable { Timetable }
 
 with scenarios
-
-fn with_server(scene: fn()) { scenarios.run(main, settings: token_settings, scene) }
 
 test "a timetable is saved, unless it makes no sense" {
   with_server(() => {
@@ -38,7 +36,11 @@ test "a timetable replaces the day's last one, and outlasts a crash" {
 }
 
 // Every route that writes, and the role that may use it.
-const writes: List<(Text, Text, Role)> = [("PUT", "timetable", :planner)]
+const writes: List<(Text, Text, Role)> = [
+  ("PUT", "timetable", :planner),
+  ("POST", "reports", :trackside),
+  ("DELETE", "reports", :trackside),
+]
 
 test "each write is for one role" {
   with_server(() => {

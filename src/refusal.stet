@@ -7,6 +7,11 @@ import server/http
 // The request is well formed, but what it says can't be so.
 pub fn invalid(message: Str) -> error.Error { explained(error.new(422, code: "invalid"), message) }
 
+// The request contradicts what's already saved.
+pub fn conflict(message: Str) -> error.Error {
+  explained(error.conflict(code: "conflict"), message)
+}
+
 fn explained(take failure: error.Error, message: Str) -> error.Error {
   error.with_sentence(failure, `{message}`, [("message", message)])
 }

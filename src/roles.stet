@@ -60,3 +60,13 @@ pub Planner is verbs.Caller<Text> {
     Planner { caller: by }
   }
 }
+
+pub check Trackside { pub caller: SignedIn<Text> }
+
+pub Trackside is verbs.Caller<Text> {
+  checks = ["trackside"]
+  fn admit(take by: SignedIn<Text>, _given: (), edit _tx: NoDatabase) -> Trackside {
+    require_role(by, :trackside)
+    Trackside { caller: by }
+  }
+}

@@ -1,6 +1,8 @@
 // Short ways to write a railway in a test. Times are "08:05" or "08:05:30", on `today`.
 import time { Date, Timestamp }
-import ./timetable { Call, Connection, Name, Timetable, Track, Train, Turnaround }
+import ./reports { Report }
+import ./times
+import ./timetable { Call, Connection, Name, Timetable, Timing, Track, Train, Turnaround }
 
 pub const today = Date { year: 2027, month: 3, day: 1 }
 
@@ -51,4 +53,12 @@ pub fn connection(from_train: Name, to_train: Name, station: Name) -> Connection
 
 pub fn turnaround(from_train: Name, to_train: Name) -> Turnaround {
   Turnaround { from_train, to_train, min_gap_seconds: 300 }
+}
+
+// Returns the reports of a train that ran at just these times.
+pub fn reports_of(ran: Train) -> List<Report> {
+  ran.timings().map(each => {
+    Timing { station, event, visit } = each.timing
+    Report { train: ran.name, station, event, visit, at: times.timestamp(each.planned) }
+  })
 }

@@ -3,8 +3,10 @@
 import time { Date }
 import server/saved_state { Tx }
 import server/store
+import ./refusal { conflict, invalid }
+import ./reports { Report, Run }
 import ./roles { Role }
-import ./timetable { Call, Connection, Timetable, Track, Train, Turnaround }
+import ./timetable { Call, Connection, Name, Timetable, Timing, Track, Train, Turnaround }
 
 // A timetable without its trains, which have a row each.
 pub data Plan { tracks: List<Track>, connections: List<Connection>, turnarounds: List<Turnaround> }
@@ -14,6 +16,9 @@ pub type State {
 
   // Each train's calls, by its day and name.
   pub trains: store.Table<(Date, Text), List<Call>, store.OnDisk> = store.Table(),
+
+  // By day and train. A train that has no reports has no row.
+  pub runs: store.Table<(Date, Text), Run, store.OnDisk> = store.Table(),
 }
 
 pub State is store.Tables
@@ -24,20 +29,40 @@ pub State is saved_state.Stored {
   // This runs after every change, whichever route made it. If a rule is broken, nothing is saved.
   fn rules(before: State, after: State, edit tx: Tx) {
     // A new table won't compile until it's listed here.
-    State { plans, trains } = after
+    State { plans, trains, runs } = after
 
     is_planner = tx.role == Role.planner.number
     by_planner = plans.all_changes(before.plans, (_, _, _) => is_planner)
       and trains.all_changes(before.trains, (_, _, _) => is_planner)
     tx.guard_rule("only a planner changes the timetable", by_planner)
+
+    is_trackside = tx.role == Role.trackside.number
+    by_trackside = runs.all_changes(before.runs, (_, _, _) => is_trackside)
+    tx.guard_rule("only a trackside system changes the reports", by_trackside)
+
+    runs_fit = runs.all_changes(
+      before.runs,
+      ((day, name), _, _) => after.run_misfit(day, name) is none,
+    )
+      and trains.all_changes(
+        before.trains,
+        ((day, name), _, _) => after.run_misfit(day, name) is none,
+      )
+    tx.guard_rule("every report fits the timetable", runs_fit)
   }
 }
 
+// Fails if the day's reports don't fit the new timetable. Only the change's rollback undoes it
+// then.
 pub fn State.replace_timetable(edit self, day: Date, timetable: Timetable) {
   Timetable { trains, tracks, connections, turnarounds } = timetable
   @plans.put(day, Plan { tracks, connections, turnarounds })
   for key in @trains.all().under(day).keys() { @trains.remove(key) }
   for train in trains { @trains.insert((day, train.name), train.calls) }
+
+  for (_, name) in @runs.all().under(day).keys() {
+    if @run_misfit(day, name) is some(reason) { fail conflict(reason) }
+  }
 }
 
 // Its trains are in the order of their names.
@@ -49,4 +74,40 @@ pub fn State.timetable(self, day: Date) -> Timetable? {
   }
 
   Timetable { trains, tracks, connections, turnarounds }
+}
+
+pub fn State.train(self, day: Date, name: Name) -> Train? {
+  Train { name, calls: try @trains.get((day, name)) }
+}
+
+pub fn State.run(self, day: Date, name: Str) -> Run { @runs.get((day, name)) else Run {} }
+
+fn State.run_misfit(self, day: Date, name: Name) -> Text? {
+  run = try @runs.get((day, name))
+  run.misfit(@train(day, name) else return "train {name} has reports, but isn't in the timetable")
+}
+
+// Returns how many of the reports are new. If it fails, only the change's rollback undoes the rest.
+pub fn State.record(edit self, day: Date, reports: [Report]) -> Int {
+  var added = 0
+  for name, of_train in reports.group_by(report => report.train) {
+    train = @train(day, name) else fail invalid("train {name} isn't in the timetable of {day}")
+    var run = @run(day, name)
+    for report in of_train {
+      if run.record(day, report) { added += 1 }
+    }
+
+    if run.misfit(train) is some(reason) { fail conflict(reason) }
+    @runs.put((day, name), run)
+  }
+
+  added
+}
+
+// Returns false if there's no such report.
+pub fn State.withdraw(edit self, day: Date, name: Str, timing: Timing) -> Bool {
+  var run = @run(day, name)
+  if run.seconds.swap_remove(timing) is none { return false }
+  if run.seconds.is_empty() { @runs.remove((day, name)) } else { @runs.put((day, name), run) }
+  true
 }

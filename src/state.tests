@@ -1,5 +1,5 @@
 // Each test breaks a rule in `State.rules` on purpose, which no route does.
-import ./samples { today, train }
+import ./samples { reports_of, today, train }
 
 // Returns whether the rules let this role make the change.
 fn allows(role: Role, before: State, change: fn(edit State)) -> Bool {
@@ -15,4 +15,26 @@ test "only a planner changes the timetable" {
   role = each(Role.all)
   expect allows(role, State {}, state => state.replace_timetable(today, one_train()))
     == (role == :planner)
+}
+
+fn planned() -> State {
+  var state = State {}
+  state.replace_timetable(today, one_train())
+  state
+}
+
+test "only a trackside system changes the reports" {
+  role = each(Role.all)
+  reports = reports_of(one_train().trains[0])
+  expect allows(role, planned(), state => { _ = state.record(today, reports) })
+    == (role == :trackside)
+}
+
+test "every report fits the timetable" {
+  stray = Run { seconds: Map.of_pairs([(Timing { station: "Dale", event: :arrival }, 0)]) }
+  expect not allows(:trackside, planned(), state => state.runs.put((today, "1"), stray))
+
+  var reported = planned()
+  _ = reported.record(today, reports_of(one_train().trains[0]))
+  expect not allows(:planner, reported, state => state.trains.remove((today, "1")))
 }

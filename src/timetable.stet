@@ -54,7 +54,7 @@ pub type Event = arrival | departure
 
 // One arrival or departure of a train. `visit` is 2 the second time that the train has that event
 // at that station, as on a loop.
-pub data Timing { station: Name, event: Event, visit: Int = 1 }
+pub data Timing { station: Name, event: Event, visit: Visit = 1 }
 
 pub fn Timing.describe(self) -> Text {
   "{@event} at {@station}{if @visit == 1 { "" } else { " (visit {@visit})" }}"

@@ -1,0 +1,49 @@
+// The routes for arrivals and departures.
+import error
+import json { Json }
+import time { Date }
+import server/http { Request, Response, SignedIn }
+import server/verbs { Verbs }
+import /src/reports { Report, Run }
+import /src/roles { Trackside }
+import /src/state { database }
+import /src/timetable { Event, Name, Timing, Visit }
+
+pub fn add_routes(edit router: http.Router<Text>) {
+  router.with(http.Options { max_body: 1 << 20, cpu: 2s }, group => {
+    group.write("POST /days/:day/reports", record)
+  })
+
+  router.read("GET /days/:day/reports", list)
+  router.write("DELETE /days/:day/reports", withdraw)
+}
+
+type Batch = List<Report> where it.size <= 1_000
+data Reports is Json { reports: Batch }
+data Recorded is Json { added: Int, repeated: Int }
+
+fn record(trackside: Trackside, request: Request, day: Date, sent: Reports) -> Response {
+  database.write(request, trackside.caller, (state, _) => {
+    added = state.record(day, sent.reports)
+    http.json_of(200, Recorded { added, repeated: sent.reports.size - added })
+  })
+}
+
+data OfTrain is http.Query { train: Name }
+
+fn list(_: SignedIn<Text>, request: Request, day: Date, wanted: OfTrain) -> Reports {
+  database.read(request, state => {
+    train = error.found(state.train(day, wanted.train))
+    Reports { reports: state.run(day, train.name).reports(train) }
+  })
+}
+
+data OfTiming is http.Query { train: Name, station: Name, event: Event, visit: Visit = 1 }
+
+fn withdraw(trackside: Trackside, request: Request, day: Date, wanted: OfTiming) -> Response {
+  timing = Timing { station: wanted.station, event: wanted.event, visit: wanted.visit }
+  database.write(request, trackside.caller, (state, _) => {
+    if not state.withdraw(day, wanted.train, timing) { fail error.not_found() }
+    http.empty(204)
+  })
+}

@@ -1,0 +1,123 @@
+import tasks
+import server/scenarios { Reply }
+import /src/clients { client, day_path, plan, send, with_server }
+import /src/samples { at, railway, reports_of, train }
+import ../times
+
+with scenarios
+
+const calls = "Ash 08:00, Birch 08:05 08:06, Cedar 08:10"
+
+fn with_train(scene: fn()) {
+  with_server(() => {
+    expect plan(railway([train("1", calls)])).status() == 200
+    scene()
+  })
+}
+
+fn saved() -> List<Report> {
+  json.decode<Reports>(client(:manager).get("{day_path}/reports?train=1").body).reports
+}
+
+test "reports may come in any order, and more than once" {
+  with_train(() => {
+    all = reports_of(train("1", calls))
+    expect send([all[3], all[1], all[3]]).body == `{"added":2,"repeated":1}`
+    expect send(all).body == `{"added":2,"repeated":2}`
+    expect saved() == all
+  })
+}
+
+test "a batch with a report that can't be true saves nothing" {
+  with_train(() => {
+    all = reports_of(train("1", calls))
+    _ = send([all[1]])
+    for (bad, status, message) in [
+      (Report { ..all[2], train: "9" }, 422, "train 9 isn't in the timetable of 2027-03-01"),
+      (
+        Report { ..all[2], at: times.timestamp(0) },
+        422,
+        "train 1's departure at Birch is too far from 2027-03-01",
+      ),
+      (
+        Report { ..all[2], station: "Cedar" },
+        409,
+        "train 1's reported departure at Cedar isn't in the timetable",
+      ),
+      (
+        Report { ..all[2], at: at("08:04:59") },
+        409,
+        "train 1's departure at Birch would be before its arrival at Birch",
+      ),
+      (
+        Report { ..all[1], at: at("08:05:01") },
+        409,
+        "train 1's arrival at Birch was reported at another time",
+      ),
+    ] {
+      reply = send([all[0], bad])
+      expect reply.status() == status and reply.text_at("message") == message
+    }
+
+    expect saved() == [all[1]]
+  })
+}
+
+test "a wrong report is withdrawn, and then the right one is taken" {
+  with_train(() => {
+    right = reports_of(train("1", calls))[0]
+    _ = send([Report { ..right, at: at("09:00") }])
+    path = "{day_path}/reports?train=1&station=Ash&event=departure"
+    expect client(:trackside).delete(path).status() == 204
+    expect client(:trackside).delete(path).status() == 404
+    expect send([right]).status() == 200 and saved() == [right]
+  })
+}
+
+test "a new timetable keeps the reports, and is refused if they don't fit it" {
+  with_train(() => {
+    all = reports_of(train("1", calls))
+    _ = send(all)
+    expect plan(railway([train("2", calls)])).status() == 409
+    expect plan(railway([train("1", "Ash 08:00, Cedar 08:10")])).status() == 409
+
+    longer = train("1", "Ash 07:58, Moor 08:01 08:02, Birch 08:05 08:06, Cedar 08:10")
+    expect plan(railway([longer])).status() == 200
+    expect saved() == all
+  })
+}
+
+test "of two reports that contradict each other and race, one is kept" {
+  with_train(() => {
+    all = reports_of(train("1", calls))
+    rivals = [Report { ..all[0], at: at("08:07") }, all[1]]
+    statuses = simulate(only: [], () => tasks.map_index(2, i => send([rivals[i]]).status()))
+    expect statuses.sorted() == [200, 409]
+    expect saved() == [rivals[if statuses[0] == 200 { 0 } else { 1 }]]
+  })
+}
+
+test "a report races a timetable that drops its train, and only one wins" {
+  with_train(() => {
+    first = reports_of(train("1", calls))[0]
+    statuses = simulate(only: [], () => tasks.map_index(2, i => {
+      if i == 0 { send([first]).status() } else { plan(railway([train("2", calls)])).status() }
+    }))
+
+    expect statuses == [200, 409] or statuses == [422, 200]
+  })
+}
+
+test "whatever fails, an acknowledged report is kept, and sending it again is safe" {
+  with_train(() => {
+    all = reports_of(train("1", calls))
+    replies = simulate(() => tasks.map_index(2, i => send(all[2 * i..2 * i + 2])))
+    kept = saved()
+    for i, reply in replies {
+      expect kept.has(all[2 * i]) == kept.has(all[2 * i + 1])
+      if reply.end is :status(200) { expect kept.has(all[2 * i]) }
+    }
+
+    expect send(all).int_at("repeated") == kept.size and saved() == all
+  })
+}
