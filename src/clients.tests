@@ -1,6 +1,7 @@
 // The callers in a test of the whole server.
 import json
 import server/scenarios { Reply, TestClient, as_user }
+import ./incident { Incident }
 import ./main
 import ./reports { Report }
 import ./roles { Role }
@@ -27,4 +28,8 @@ pub fn plan(timetable: Timetable) -> Reply {
 
 pub fn send(reports: [Report]) -> Reply {
   client(:trackside).post("{day_path}/reports", json.object().put("reports", reports).finish())
+}
+
+pub fn post_incident(incident: Incident) -> Reply {
+  client(:controller).post("{day_path}/incidents", json.encode(incident))
 }

@@ -10,6 +10,7 @@ import server/saved_state
 import server/saved_state_disk
 import ./refusal
 import ./roles { Credentials }
+import ./routes/controlling
 import ./routes/planning
 import ./routes/reporting
 import ./state { database }
@@ -17,6 +18,7 @@ import ./state { database }
 fn add_routes(edit router: http.Router<Text>) {
   planning.add_routes(edit router)
   reporting.add_routes(edit router)
+  controlling.add_routes(edit router)
   router.health("/healthz", () => true)
 }
 

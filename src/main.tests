@@ -40,6 +40,9 @@ const writes: List<(Text, Text, Role)> = [
   ("PUT", "timetable", :planner),
   ("POST", "reports", :trackside),
   ("DELETE", "reports", :trackside),
+  ("POST", "incidents", :controller),
+  ("PUT", "incidents/any", :controller),
+  ("DELETE", "incidents/any", :controller),
 ]
 
 test "each write is for one role" {

@@ -70,3 +70,13 @@ pub Trackside is verbs.Caller<Text> {
     Trackside { caller: by }
   }
 }
+
+pub check Controller { pub caller: SignedIn<Text> }
+
+pub Controller is verbs.Caller<Text> {
+  checks = ["controller"]
+  fn admit(take by: SignedIn<Text>, _given: (), edit _tx: NoDatabase) -> Controller {
+    require_role(by, :controller)
+    Controller { caller: by }
+  }
+}

@@ -1,5 +1,6 @@
 // Short ways to write a railway in a test. Times are "08:05" or "08:05:30", on `today`.
 import time { Date, Timestamp }
+import ./incident { Incident }
 import ./reports { Report }
 import ./times
 import ./timetable { Call, Connection, Name, Timetable, Timing, Track, Train, Turnaround }
@@ -61,4 +62,8 @@ pub fn reports_of(ran: Train) -> List<Report> {
     Timing { station, event, visit } = each.timing
     Report { train: ran.name, station, event, visit, at: times.timestamp(each.planned) }
   })
+}
+
+pub fn door_jam(on: Name, station: Name, started: Str, ended: Str) -> Incident {
+  Incident { title: "Jammed door", started: at(started), ended: at(ended), train: on, station }
 }

@@ -3,9 +3,11 @@
 import time { Date }
 import server/saved_state { Tx }
 import server/store
+import ./incident { Identified, Incident }
 import ./refusal { conflict, invalid }
 import ./reports { Report, Run }
 import ./roles { Role }
+import ./times { second_of }
 import ./timetable { Call, Connection, Name, Timetable, Timing, Track, Train, Turnaround }
 
 // A timetable without its trains, which have a row each.
@@ -19,6 +21,9 @@ pub type State {
 
   // By day and train. A train that has no reports has no row.
   pub runs: store.Table<(Date, Text), Run, store.OnDisk> = store.Table(),
+
+  // By day and id.
+  pub incidents: store.Table<(Date, Text), Incident, store.OnDisk> = store.Table(),
 }
 
 pub State is store.Tables
@@ -29,7 +34,7 @@ pub State is saved_state.Stored {
   // This runs after every change, whichever route made it. If a rule is broken, nothing is saved.
   fn rules(before: State, after: State, edit tx: Tx) {
     // A new table won't compile until it's listed here.
-    State { plans, trains, runs } = after
+    State { plans, trains, runs, incidents } = after
 
     is_planner = tx.role == Role.planner.number
     by_planner = plans.all_changes(before.plans, (_, _, _) => is_planner)
@@ -39,6 +44,10 @@ pub State is saved_state.Stored {
     is_trackside = tx.role == Role.trackside.number
     by_trackside = runs.all_changes(before.runs, (_, _, _) => is_trackside)
     tx.guard_rule("only a trackside system changes the reports", by_trackside)
+
+    is_controller = tx.role == Role.controller.number
+    by_controller = incidents.all_changes(before.incidents, (_, _, _) => is_controller)
+    tx.guard_rule("only a controller changes the incidents", by_controller)
 
     runs_fit = runs.all_changes(
       before.runs,
@@ -110,4 +119,12 @@ pub fn State.withdraw(edit self, day: Date, name: Str, timing: Timing) -> Bool {
   if run.seconds.swap_remove(timing) is none { return false }
   if run.seconds.is_empty() { @runs.remove((day, name)) } else { @runs.put((day, name), run) }
   true
+}
+
+// They're in the order that they started.
+pub fn State.incidents_of(self, day: Date) -> List<Identified> {
+  var found = List<Identified>()
+  for row in @incidents.all().under(day) { found.push(Identified(row.key().1, row.value())) }
+  found.sort_by_int(each => second_of(each.incident.value.started))
+  found
 }

@@ -1,5 +1,5 @@
 // Each test breaks a rule in `State.rules` on purpose, which no route does.
-import ./samples { reports_of, today, train }
+import ./samples { door_jam, reports_of, today, train }
 
 // Returns whether the rules let this role make the change.
 fn allows(role: Role, before: State, change: fn(edit State)) -> Bool {
@@ -28,6 +28,13 @@ test "only a trackside system changes the reports" {
   reports = reports_of(one_train().trains[0])
   expect allows(role, planned(), state => { _ = state.record(today, reports) })
     == (role == :trackside)
+}
+
+test "only a controller changes the incidents" {
+  role = each(Role.all)
+  jam = door_jam("1", "Ash", "08:00", "08:05")
+  expect allows(role, planned(), state => state.incidents.put((today, "a"), jam))
+    == (role == :controller)
 }
 
 test "every report fits the timetable" {

@@ -60,7 +60,8 @@ pub fn Timing.describe(self) -> Text {
   "{@event} at {@station}{if @visit == 1 { "" } else { " (visit {@visit})" }}"
 }
 
-pub data PlannedTiming { timing: Timing, call: Size, planned: Int }
+// `line` is the one that the train arrives by, or departs on.
+pub data PlannedTiming { timing: Timing, planned: Int, platform: Name?, line: Name? }
 
 // Returns the train's arrivals and departures, in the order that it makes them.
 pub fn Train.timings(self) -> List<PlannedTiming> {
@@ -71,7 +72,8 @@ pub fn Train.timings(self) -> List<PlannedTiming> {
       edit visit = visits.get_or_insert((call.station, event), 0)
       visit += 1
       timing = Timing { station: call.station, event, visit }
-      timings.push(PlannedTiming { timing, call: index, planned })
+      line = if event is :departure { call.line } else { @calls.get(index - 1)?.line }
+      timings.push(PlannedTiming { timing, planned, platform: call.platform, line })
     }
   }
 

@@ -1,0 +1,48 @@
+// What controllers say went wrong, where, and for how long.
+import format
+import json { Json }
+import time { Timestamp }
+import ./refusal { invalid }
+import ./times { second_of }
+import ./timetable { Name, PlannedTiming, Timetable }
+
+pub const max_incidents = 1_000  // In one service day.
+
+pub type Title = Text where 1 <= it.size <= 500
+
+// It applies wherever all of its train, station and track match. One that's left out matches any.
+pub data Incident is Json {
+  title: Title,
+  started: Timestamp,
+  ended: Timestamp? = none,  // It's still in force until this is set.
+  train: Name? = none,
+  station: Name? = none,
+  track: Name? = none,
+}
+
+pub data Identified is Json { id: Text, incident: format.Flat<Incident> }
+
+pub fn Identified.new(take id: Text, take incident: Incident) -> Identified {
+  Identified { id, incident: format.Flat(incident) }
+}
+
+pub fn Incident.applies_to(self, train: Str, at: PlannedTiming) -> Bool {
+  if @train is some(name) and name != train { return false }
+  if @station is some(name) and name != at.timing.station { return false }
+  @track is none or @track == at.platform or @track == at.line
+}
+
+// Refuses an incident that could explain nothing, as when a name is misspelled.
+pub fn Incident.validate(self, timetable: Timetable) {
+  if @train is none and @station is none and @track is none {
+    fail invalid("an incident needs a train, a station or a track")
+  }
+
+  if @ended is some(end) and second_of(end) <= second_of(@started) {
+    fail invalid("an incident has to end after it starts")
+  }
+
+  if not timetable.trains.any(train => train.timings().any(at => @applies_to(train.name, at))) {
+    fail invalid("no call in the timetable has that train, station and track")
+  }
+}

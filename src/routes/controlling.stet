@@ -1,0 +1,74 @@
+// The routes for incidents.
+import error
+import json { Json }
+import time { Date }
+import server/http { Created, Reply, Request, Response, SignedIn }
+import server/verbs { Verbs }
+import /src/incident { Identified, Incident, max_incidents }
+import /src/refusal { conflict }
+import /src/roles { Controller }
+import /src/state { database }
+
+pub fn add_routes(edit router: http.Router<Text>) {
+  router.with(http.Options { cpu: 10s }, group => {
+    // allow(mass-assignment): an incident is all the controller's to set.
+    group.write("POST /days/:day/incidents", add)
+
+    // allow(mass-assignment): the same.
+    group.write("PUT /days/:day/incidents/:id", amend)
+  })
+
+  router.write("DELETE /days/:day/incidents/:id", withdraw)
+  router.read("GET /days/:day/incidents", list)
+}
+
+// This reads the whole timetable, so it's kept out of the change. If a new timetable then drops
+// what the incident names, the incident just explains nothing.
+fn validate(request: Request, day: Date, incident: Incident) {
+  database.read(request, state => incident.validate(error.found(state.timetable(day))))
+}
+
+fn add(controller: Controller, request: Request, day: Date, incident: Incident) -> Response {
+  validate(request, day, incident)
+  database.write(request, controller.caller, (state, tx) => {
+    if state.incidents.count_under(day) >= max_incidents {
+      fail conflict("a day can have {max_incidents} incidents at most")
+    }
+
+    id = tx.new_id()
+    state.incidents.insert((day, id), incident)
+    Created(Identified(id, incident)).respond()
+  })
+}
+
+fn amend(
+  controller: Controller,
+  request: Request,
+  day: Date,
+  id: Str,
+  incident: Incident,
+) -> Response {
+  validate(request, day, incident)
+  database.write(request, controller.caller, (state, _) => {
+    if not state.incidents.has((day, id)) { fail error.not_found() }
+    state.incidents.put((day, id), incident)
+    http.json_of(200, Identified(id, incident))
+  })
+}
+
+fn withdraw(controller: Controller, request: Request, day: Date, id: Str) -> Response {
+  database.write(request, controller.caller, (state, _) => {
+    if not state.incidents.has((day, id)) { fail error.not_found() }
+    state.incidents.remove((day, id))
+    http.empty(204)
+  })
+}
+
+data Incidents is Json { incidents: List<Identified> }
+
+fn list(_: SignedIn<Text>, request: Request, day: Date) -> Incidents {
+  database.read(request, state => {
+    if not state.plans.has(day) { fail error.not_found() }
+    Incidents { incidents: state.incidents_of(day) }
+  })
+}

@@ -1,0 +1,76 @@
+import tasks
+import server/scenarios
+import /src/clients { client, day_path, plan, post_incident, with_server }
+import /src/samples { at, door_jam, railway, train }
+
+with scenarios
+
+fn with_train(scene: fn()) {
+  with_server(() => {
+    _ = plan(railway([train("1", "Ash 08:00 >up, Birch 08:05 08:06 @b1, Cedar 08:10")]))
+    scene()
+  })
+}
+
+fn listed() -> List<Identified> {
+  json.decode<Incidents>(client(:manager).get("{day_path}/incidents").body).incidents
+}
+
+test "an incident is opened, closed and withdrawn" {
+  with_train(() => {
+    closed = door_jam("1", "Birch", "08:06", "08:16")
+    id = post_incident(Incident { ..closed, ended: none }).text_at("id")
+    expect listed()[0].incident.value.ended is none
+
+    path = "{day_path}/incidents/{id}"
+    expect client(:controller).put(path, json.encode(closed)).text_at("ended")
+      == "2027-03-01T08:16:00Z"
+    expect listed() == [Identified(id, closed)]
+
+    expect client(:controller).delete(path).status() == 204 and listed().is_empty()
+    expect client(:controller).delete(path).status() == 404
+    expect client(:controller).put(path, json.encode(closed)).status() == 404
+  })
+}
+
+test "an incident that could explain nothing is refused" {
+  with_train(() => {
+    jam = door_jam("1", "Birch", "08:06", "08:16")
+    for bad in [
+      Incident { ..jam, train: none, station: none },
+      Incident { ..jam, ended: jam.started },
+      Incident { ..jam, train: "2" },
+      Incident { ..jam, station: "Brich" },
+      Incident { ..jam, station: "Cedar", track: "up" },
+    ] {
+      expect post_incident(bad).status() == 422
+    }
+
+    expect client(:controller).post("/days/2027-03-02/incidents", json.encode(jam)).status() == 404
+    expect listed().is_empty()
+    for track in ["up", "b1"] {
+      expect post_incident(Incident { ..jam, track }).status() == 201
+    }
+  })
+}
+
+test "incidents are listed by when they started" {
+  with_train(() => {
+    for start in ["08:07", "08:05", "08:06"] {
+      _ = post_incident(door_jam("1", "Birch", start, "08:16"))
+    }
+
+    expect listed().map(each => each.incident.value.started)
+      == [at("08:05"), at("08:06"), at("08:07")]
+  })
+}
+
+test "whatever fails, a retry with the same key doesn't post an incident twice" {
+  with_train(() => {
+    controller = client(:controller).with_header("idempotency-key", "jam")
+    body = json.encode(door_jam("1", "Birch", "08:06", "08:16"))
+    _ = simulate(() => tasks.map_index(2, _ => controller.post("{day_path}/incidents", body)))
+    expect controller.post("{day_path}/incidents", body).status() == 201
+    expect listed().size == 1
+  })
+}
