@@ -11,6 +11,7 @@ import server/saved_state_disk
 import ./refusal
 import ./roles { Credentials }
 import ./routes/controlling
+import ./routes/managing
 import ./routes/planning
 import ./routes/reporting
 import ./state { database }
@@ -19,6 +20,7 @@ fn add_routes(edit router: http.Router<Text>) {
   planning.add_routes(edit router)
   reporting.add_routes(edit router)
   controlling.add_routes(edit router)
+  managing.add_routes(edit router)
   router.health("/healthz", () => true)
 }
 

@@ -1,7 +1,8 @@
 // Short ways to write a railway in a test. Times are "08:05" or "08:05:30", on `today`.
 import time { Date, Timestamp }
-import ./incident { Incident }
-import ./reports { Report }
+import ./day { Day }
+import ./incident { Identified, Incident }
+import ./reports { Report, Run }
 import ./times
 import ./timetable { Call, Connection, Name, Timetable, Timing, Track, Train, Turnaround }
 
@@ -66,4 +67,16 @@ pub fn reports_of(ran: Train) -> List<Report> {
 
 pub fn door_jam(on: Name, station: Name, started: Str, ended: Str) -> Incident {
   Incident { title: "Jammed door", started: at(started), ended: at(ended), train: on, station }
+}
+
+// The incidents have to be in the order that they started. Their ids are "i0", "i1" and so on.
+pub fn day_of(timetable: Timetable, reports: [Report], incidents: [Incident] = []) -> Day {
+  timetable.validate(today)
+  var runs = Map<Text, Run>()
+  for report in reports {
+    _ = runs.get_or_insert(report.train, Run {}).record(today, report)
+  }
+
+  for each in timetable.trains { expect runs.get(each.name)?.misfit(each) is none }
+  Day(timetable, runs, List.filled_by(incidents.size, i => Identified("i{i}", incidents[i])))
 }

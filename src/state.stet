@@ -3,6 +3,7 @@
 import time { Date }
 import server/saved_state { Tx }
 import server/store
+import ./day { Day }
 import ./incident { Identified, Incident }
 import ./refusal { conflict, invalid }
 import ./reports { Report, Run }
@@ -127,4 +128,11 @@ pub fn State.incidents_of(self, day: Date) -> List<Identified> {
   for row in @incidents.all().under(day) { found.push(Identified(row.key().1, row.value())) }
   found.sort_by_int(each => second_of(each.incident.value.started))
   found
+}
+
+pub fn State.day(self, day: Date) -> Day? {
+  timetable = try @timetable(day)
+  var runs = Map<Text, Run>()
+  for row in @runs.all().under(day) { runs[row.key().1] = row.value() }
+  Day(timetable, runs, @incidents_of(day))
 }

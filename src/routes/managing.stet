@@ -1,0 +1,34 @@
+// The routes for findings. Nothing that's worked out is stored: each request traces its days
+// afresh, so a late report or an amended incident shows at once.
+import error
+import json { Json }
+import time { Date }
+import server/http { Request, SignedIn }
+import server/verbs { Verbs }
+import /src/state { database }
+import /src/timetable { Name }
+import /src/views { LossView }
+
+pub fn add_routes(edit router: http.Router<Text>) {
+  router.with(http.Options { cpu: 30s }, group => { group.read("GET /days/:day/losses", losses) })
+}
+
+type PageSize = Int where 1 <= it <= 1_000
+data WantedLosses is http.Query { train: Name? = none, from: Size = 0, limit: PageSize = 100 }
+
+data Losses { losses: List<LossView>, next: Int? }
+Losses is Json { writes_null = true }
+
+fn losses(_: SignedIn<Text>, request: Request, day: Date, wanted: WantedLosses) -> Losses {
+  database.read(request, state => {
+    ran = error.found(state.day(day))
+    if wanted.train is some(name) { _ = error.found(state.train(day, name)) }
+    matching =
+      ran.losses().filter(point => wanted.train is none or wanted.train == ran.points[point].train)
+    rest = matching[min(wanted.from, matching.size)..]
+    Losses {
+      losses: rest.first_items(wanted.limit).map(point => views.loss_view(ran, point)),
+      next: if rest.size > wanted.limit { wanted.from + wanted.limit } else { none },
+    }
+  })
+}

@@ -1,0 +1,44 @@
+import server/scenarios { Reply }
+import /src/clients { client, day_path, plan, send, with_server }
+import /src/samples { railway, reports_of, train }
+
+with scenarios
+
+fn ask(path: Str) -> Reply { client(:manager).get("{day_path}/{path}") }
+
+// Train 1 stands for ten minutes at Birch. Train 2 waits outside for the platform.
+fn with_bad_morning(scene: fn()) {
+  with_server(() => {
+    timetable = railway([
+      train("1", "Ash 08:00, Birch 08:05 08:06 @b1, Cedar 08:11"),
+      train("2", "Ash 08:05, Birch 08:10 08:11 @b1, Cedar 08:16"),
+    ])
+
+    expect plan(timetable).status() == 200
+    for ran in [
+      train("2", "Ash 08:05, Birch 08:18 08:19, Cedar 08:24:30"),
+      train("1", "Ash 08:00, Birch 08:05 08:16, Cedar 08:21"),
+    ] {
+      expect send(reports_of(ran)).status() == 200
+    }
+
+    scene()
+  })
+}
+
+test "losses are listed as they happened, by train or in pages" {
+  with_bad_morning(() => {
+    first = ask("losses?limit=2")
+    expect first.text_at("losses.0.actual") == "2027-03-01T08:16:00Z"
+    expect first.int_at("losses.0.lost_seconds") == 600 and first.int_at("next") == 2
+
+    last = ask("losses?from=2&limit=1")
+    expect last.int_at("losses.0.carried_seconds") == 480
+      and last.int_at("losses.0.lost_seconds") == 30
+    expect last.json_at("next") == "null"
+    expect ask("losses?from=99").int_at("losses.size") == 0
+    expect ask("losses?train=2").int_at("losses.size") == 2
+    expect ask("losses?train=3").status() == 404
+    expect client(:manager).get("/days/2027-03-02/losses").status() == 404
+  })
+}
