@@ -44,6 +44,9 @@ pub fn Day.carried(self, point: Size) -> Int {
   @points[@last_report(point) else return 0].lateness()
 }
 
+// Returns when the train would have reached this point, had it lost no more time.
+pub fn Day.due(self, point: Size) -> Int { @points[point].at.planned + @carried(point) }
+
 pub fn Day.newly_lost(self, point: Size) -> Int {
   if @points[point].actual is none { return 0 }
   max(@points[point].lateness() - @carried(point), 0)

@@ -65,6 +65,14 @@ pub fn reports_of(ran: Train) -> List<Report> {
   })
 }
 
+// Returns the reports of several trains, each like "1: Ash 08:00, Birch 08:05".
+pub fn ran(runs: [Str]) -> List<Report> {
+  runs.flat_map(run => {
+    (name, calls) = run.cut(':')
+    reports_of(train(name, calls else panic("a run begins with its train's name")))
+  })
+}
+
 pub fn door_jam(on: Name, station: Name, started: Str, ended: Str) -> Incident {
   Incident { title: "Jammed door", started: at(started), ended: at(ended), train: on, station }
 }

@@ -1,0 +1,106 @@
+import ./reports { Report }
+import ./samples { connection, day_of, railway, ran, train, turnaround }
+import ./timetable { Timetable }
+import ./times
+
+fn clock(second: Int) -> Text { "{times.timestamp(second)}"[11..16] }
+
+// Describes each hold, for the seconds in which its train was overdue.
+fn all_holds(timetable: Timetable, reports: [Report]) -> List<Text> {
+  day = day_of(timetable, reports)
+  traffic = Traffic(day)
+  day.losses().flat_map(point => traffic.holds(day, point).map(hold => {
+    seconds = "{clock(max(hold.from, day.due(point)))}-{clock(hold.until)}"
+    "{day.points[hold.by].train} held {day.points[point].train} {seconds} {hold.kind.name} {hold.reason.name}"
+  }))
+}
+
+fn two_on_a_line() -> Timetable {
+  railway([train("1", "Ash 08:00 >up, Birch 08:10"), train("2", "Ash 08:05 >up, Birch 08:15")])
+}
+
+test "a late train holds the one behind it, at either end of the line" {
+  expect all_holds(two_on_a_line(), ran(["1: Ash 08:10, Birch 08:20", "2: Ash 08:13, Birch 08:23"]))
+    == ["1 held 2 08:05-08:12 train_ahead late_train"]
+  expect all_holds(two_on_a_line(), ran(["1: Ash 08:00, Birch 08:20", "2: Ash 08:05, Birch 08:22"]))
+    == ["1 held 2 08:15-08:22 train_ahead late_train"]
+}
+
+test "a train that was due first but went second holds nobody" {
+  expect all_holds(two_on_a_line(), ran(["1: Ash 08:30, Birch 08:40", "2: Ash 08:09, Birch 08:19"]))
+    == ["2 held 1 08:09-08:11 train_ahead missed_turn"]
+}
+
+test "a train that went out of turn answers for the time that it then lost on the track" {
+  reports = ran(["2: Ash 08:05, Birch 08:35", "1: Ash 08:07, Birch 08:37"])
+  expect all_holds(two_on_a_line(), reports) == [
+    "2 held 1 08:05-08:07 train_ahead missed_turn",
+    "2 held 1 08:17-08:37 train_ahead late_train",
+  ]
+}
+
+test "nobody is blamed unless the reports show who was first" {
+  tied = ran(["1: Ash 08:10, Birch 08:20", "2: Ash 08:10, Birch 08:22"])
+  expect all_holds(two_on_a_line(), tied).is_empty()
+
+  overtaken = ran(["1: Ash 08:06, Birch 08:20", "2: Ash 08:05, Birch 08:22"])
+  expect all_holds(two_on_a_line(), overtaken).all(hold => hold.starts_with("2 held 1"))
+
+  reports = ran(["1: Ash 08:00, Birch 08:20", "2: Ash 08:05, Birch 08:22"])
+  expect all_holds(two_on_a_line(), [reports[0], reports[1], reports[3]]).is_empty()
+}
+
+test "a single line has to be clear before a train enters from the other end" {
+  timetable =
+    railway([train("1", "Ash 08:00 >one, Birch 08:10"), train("2", "Birch 08:15 >one, Ash 08:25")])
+  expect all_holds(timetable, ran(["1: Ash 08:00, Birch 08:20", "2: Birch 08:22, Ash 08:32"]))
+    == ["1 held 2 08:15-08:22 train_ahead late_train"]
+}
+
+test "a train waits outside for its platform, even if the other's arrival went unreported" {
+  timetable = railway([
+    train("1", "Ash 08:00, Birch 08:05 08:06 @b1, Cedar 08:10"),
+    train("2", "Dale 08:00, Birch 08:10 @b1"),
+  ])
+
+  var reports = ran(["1: Ash 08:00, Birch 08:05 08:16, Cedar 08:20", "2: Dale 08:00, Birch 08:18"])
+  if each(false, true) { _ = reports.remove(1) }
+  expect all_holds(timetable, reports) == ["1 held 2 08:10-08:18 train_ahead late_train"]
+}
+
+test "a queue that's let go out of order still leads back to the train that stopped it" {
+  var timetable = two_on_a_line()
+  timetable.trains.push(train("3", "Ash 08:10 >up, Birch 08:20"))
+  reports =
+    ran(["1: Ash 08:15, Birch 08:25", "3: Ash 08:17, Birch 08:27", "2: Ash 08:19, Birch 08:29"])
+  expect all_holds(timetable, reports) == [
+    "1 held 3 08:10-08:17 train_ahead late_train",
+    "3 held 2 08:17-08:19 train_ahead missed_turn",
+    "1 held 2 08:05-08:17 train_ahead late_train",
+  ]
+}
+
+test "a tight timetable or an early train is nobody's delay" {
+  tight =
+    railway([train("1", "Ash 08:00 >up, Birch 08:10"), train("2", "Ash 08:01 >up, Birch 08:11")])
+  expect all_holds(tight, ran(["1: Ash 08:03, Birch 08:13", "2: Ash 08:05, Birch 08:15"]))
+    == ["1 held 2 08:02-08:05 train_ahead late_train", "1 held 2 08:01-08:02 train_ahead no_room"]
+  expect all_holds(two_on_a_line(), ran(["2: Ash 07:59, Birch 08:09", "1: Ash 08:01, Birch 08:11"]))
+    == ["2 held 1 08:00-08:01 train_ahead no_room"]
+}
+
+test "a train waits for its vehicle or a connection, but not for one that it left without" {
+  trains = [train("in", "Ash 08:00, Birch 08:10"), train("out", "Birch 08:15, Cedar 08:25")]
+  turning = Timetable { trains, turnarounds: [turnaround("in", "out")] }
+  connecting = Timetable { trains, connections: [connection("in", "out", "Birch")] }
+  waited = ran(["in: Ash 08:00, Birch 08:20", "out: Birch 08:24, Cedar 08:34"])
+  expect all_holds(turning, waited) == ["in held out 08:15-08:24 turnaround late_train"]
+  expect all_holds(connecting, waited) == ["in held out 08:15-08:23 connection late_train"]
+  expect all_holds(connecting, ran(["in: Ash 08:00, Birch 08:20", "out: Birch 08:20, Cedar 08:30"]))
+    .is_empty()
+}
+
+test "a train doesn't hold itself" {
+  shuttle = railway([train("1", "Ash 08:00 >one, Birch 08:10 08:11 @b1 >one, Ash 08:21")])
+  expect all_holds(shuttle, ran(["1: Ash 08:00, Birch 08:12 08:14, Ash 08:24"])).is_empty()
+}
