@@ -88,3 +88,7 @@ pub fn day_of(timetable: Timetable, reports: [Report], incidents: [Incident] = [
   for each in timetable.trains { expect runs.get(each.name)?.misfit(each) is none }
   Day(timetable, runs, List.filled_by(incidents.size, i => Identified("i{i}", incidents[i])))
 }
+
+pub fn fault(track: Name, started: Str, ended: Str) -> Incident {
+  Incident { title: "Signal fault", started: at(started), ended: at(ended), track }
+}

@@ -1,0 +1,116 @@
+import ./reports { Report }
+import ./samples { at, connection, day_of, door_jam, fault, railway, ran, train, turnaround }
+import ./timetable { Timetable }
+
+type Small = Int where 0 <= it <= 12
+
+test "each second goes to the first candidate that covers it" (
+  from: Small,
+  until: Small,
+  ranges: List<(Small, Small)>,
+) {
+  candidates = List.filled_by(ranges.size, i => Span {
+    from: ranges[i].0,
+    until: ranges[i].1,
+    cause: :incident(i),
+  })
+
+  var second: Int = from
+  for piece in divide(from, until, candidates) {
+    expect piece.from == second and piece.seconds() > 0
+    while second < piece.until {
+      first = candidates.first_where(each => each.from <= second < each.until)
+      expect piece.cause == (first?.cause else Cause.unknown)
+      second += 1
+    }
+  }
+
+  expect second == max(from, until)
+}
+
+// Describes the last loss of the day, as minutes for each cause.
+fn last_loss(timetable: Timetable, reports: [Report], incidents: [Incident]) -> List<Text> {
+  day = day_of(timetable, reports, incidents)
+  point = day.losses().last() else return []
+  Evidence(day).explain(day, point).map(piece => {
+    cause: Text = match piece.cause {
+      :incident(index) => day.incidents[index].id
+      :held(hold) => "{hold.kind.name} {day.points[hold.by].train}"
+      :unknown => "unknown"
+    }
+
+    "{piece.seconds() / 60} {cause}"
+  })
+}
+
+fn lone_train() -> Timetable {
+  railway([train("1", "Ash 08:00 >up, Birch 08:10 08:15, Cedar 08:25")])
+}
+
+test "a standing train is charged to an incident only while it's overdue and that's in force" {
+  reports = ran(["1: Ash 08:00, Birch 08:10 08:25, Cedar 08:35"])
+  for (incident, expected) in [
+    (door_jam("1", "Birch", "08:12", "08:21"), "6 i0, 4 unknown"),
+    (door_jam("1", "Birch", "08:17", "09:00"), "2 unknown, 8 i0"),
+    (Incident { ..door_jam("1", "Birch", "08:00", "08:01"), ended: none }, "10 i0"),
+    (door_jam("1", "Birch", "08:10", "08:15"), "10 unknown"),
+    (door_jam("1", "Birch", "08:25", "08:30"), "10 unknown"),
+    (door_jam("1", "Ash", "08:00", "09:00"), "10 unknown"),
+    (door_jam("2", "Birch", "08:00", "09:00"), "10 unknown"),
+  ] {
+    expect last_loss(lone_train(), reports, [incident]).join(", ") == expected
+  }
+}
+
+test "a moving train is charged to incidents for as long as they lasted during its run" {
+  reports = ran(["1: Ash 08:00, Birch 08:20 08:25, Cedar 08:35"])
+  incidents = [fault("up", "07:00", "08:03"), fault("up", "08:05", "08:09")]
+  expect last_loss(lone_train(), reports, incidents) == ["3 unknown", "4 i1", "3 i0"]
+}
+
+test "an incident is found at a station whose reports are missing" {
+  reports = ran(["1: Ash 08:00, Birch 08:10 08:25, Cedar 08:35"])
+  jam = door_jam("1", "Birch", "08:15", "08:25")
+  expect last_loss(lone_train(), [reports[0], reports[3]], [jam]) == ["10 i0"]
+  expect last_loss(lone_train(), [reports[3]], [jam]) == ["10 i0"]
+}
+
+test "a train's own incident comes before a late train, and that before an incident at the place" {
+  timetable = Timetable {
+    trains: [train("in", "Ash 08:00, Birch 08:10"), train("out", "Birch 08:15, Cedar 08:25")],
+    connections: [connection("in", "out", "Birch")],
+  }
+
+  reports = ran(["in: Ash 08:10, Birch 08:20", "out: Birch 08:30, Cedar 08:40"])
+  crowding = Incident {
+    title: "Crowding",
+    started: at("07:00"),
+    ended: at("08:28"),
+    station: "Birch",
+  }
+
+  expect last_loss(timetable, reports, [crowding, door_jam("out", "Birch", "08:15", "08:17")])
+    == ["2 i1", "6 connection in", "5 i0", "2 unknown"]
+}
+
+test "a train waited for whichever let it go last" {
+  timetable = Timetable {
+    trains: [
+      train("vehicle", "Ash 08:00, Birch 08:10"),
+      train("feeder", "Dale 08:00, Birch 08:10"),
+      train("out", "Birch 08:15, Cedar 08:25"),
+    ],
+    connections: [connection("feeder", "out", "Birch")],
+    turnarounds: [turnaround("vehicle", "out")],
+  }
+
+  for (feeder_arrives, expected) in [
+    ("08:21", "10 turnaround vehicle, 1 unknown"),
+    ("08:22", "10 turnaround vehicle, 1 unknown"),
+    ("08:23", "11 connection feeder"),
+  ] {
+    feeder = "feeder: Dale 08:00, Birch {feeder_arrives}"
+    reports = ran(["vehicle: Ash 08:00, Birch 08:20", feeder, "out: Birch 08:26, Cedar 08:36"])
+    expect last_loss(timetable, reports, []).join(", ") == expected
+  }
+}
