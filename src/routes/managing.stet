@@ -7,6 +7,7 @@ import server/http { Request, SignedIn }
 import server/verbs { Verbs }
 import /src/state { database }
 import /src/timetable { Name }
+import /src/trace { Share, Trace }
 import /src/views { LossView }
 
 pub fn add_routes(edit router: http.Router<Text>) {
@@ -14,7 +15,18 @@ pub fn add_routes(edit router: http.Router<Text>) {
 }
 
 type PageSize = Int where 1 <= it <= 1_000
-data WantedLosses is http.Query { train: Name? = none, from: Size = 0, limit: PageSize = 100 }
+
+data WantedLosses is http.Query {
+  train: Name? = none,
+  unexplained: Bool = false,  // Only the losses where an unexplained delay began.
+  from: Size = 0,
+  limit: PageSize = 100,
+}
+
+fn WantedLosses.matches(self, train: Str, shares: [Share]) -> Bool {
+  if @train is some(name) and name != train { return false }
+  not @unexplained or shares.any(share => share.incident is none and share.parent is none)
+}
 
 data Losses { losses: List<LossView>, next: Int? }
 Losses is Json { writes_null = true }
@@ -23,11 +35,12 @@ fn losses(_: SignedIn<Text>, request: Request, day: Date, wanted: WantedLosses) 
   database.read(request, state => {
     ran = error.found(state.day(day))
     if wanted.train is some(name) { _ = error.found(state.train(day, name)) }
+    trace = Trace(ran)
     matching =
-      ran.losses().filter(point => wanted.train is none or wanted.train == ran.points[point].train)
+      ran.losses().filter(point => wanted.matches(ran.points[point].train, trace.shares[point]))
     rest = matching[min(wanted.from, matching.size)..]
     Losses {
-      losses: rest.first_items(wanted.limit).map(point => views.loss_view(ran, point)),
+      losses: rest.first_items(wanted.limit).map(point => views.loss_view(ran, trace, point)),
       next: if rest.size > wanted.limit { wanted.from + wanted.limit } else { none },
     }
   })

@@ -1,6 +1,6 @@
 import server/scenarios { Reply }
-import /src/clients { client, day_path, plan, send, with_server }
-import /src/samples { railway, reports_of, train }
+import /src/clients { client, day_path, plan, post_incident, send, with_server }
+import /src/samples { door_jam, railway, reports_of, train }
 
 with scenarios
 
@@ -40,5 +40,22 @@ test "losses are listed as they happened, by train or in pages" {
     expect ask("losses?train=2").int_at("losses.size") == 2
     expect ask("losses?train=3").status() == 404
     expect client(:manager).get("/days/2027-03-02/losses").status() == 404
+  })
+}
+
+fn post_jam() -> Text {
+  post_incident(door_jam("1", "Birch", "08:06", "08:16")).text_at("id")
+}
+
+test "an incident that's posted later explains what was unexplained" {
+  with_bad_morning(() => {
+    expect ask("losses?unexplained=true").int_at("losses.size") == 2
+    expect ask("losses?train=2").json_at("losses.0.shares")
+      == `[{"seconds":480,"incident":null,`
+        + `"held_by":{"train":"1","kind":"train_ahead","track":"b1","reason":"late_train"}}]`
+
+    id = post_jam()
+    expect ask("losses?unexplained=true").int_at("losses.size") == 1
+    expect ask("losses?train=2").text_at("losses.0.shares.0.incident") == id
   })
 }

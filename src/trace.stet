@@ -1,0 +1,108 @@
+// Follows each lost second back through the trains that passed it on, to an incident or to nothing.
+//
+// A train's lateness is taken to be the newest of the seconds that it has lost. So making up time,
+// or slack in a gap, uses up the oldest delay first.
+import ./causes { Evidence, Span }
+import ./day { Day }
+import ./holds { Hold }
+
+pub data ShareId { point: Size, index: Size }
+
+// Some of the seconds that were lost at one point.
+pub data Share {
+  seconds: Int,
+  incident: Size? = none,  // Where it all began. It's unexplained if this is none.
+  hold: Hold? = none,
+  parent: ShareId? = none,  // The earlier delay that the hold passed on.
+}
+
+// Each point's shares, from the oldest. A point that lost nothing has none.
+pub data Trace { shares: List<List<Share>> }
+
+pub fn Trace.new(day: Day) -> Trace {
+  evidence = Evidence(day)
+  var trace = Trace { shares: List.filled(day.points.size, List<Share>()) }
+
+  // A train is only held by what happened earlier, so that has always been traced already.
+  for point in day.losses() {
+    trace.shares[point] = trace.shares_for(day, point, evidence.explain(day, point))
+  }
+
+  trace
+}
+
+fn Trace.shares_for(self, day: Day, point: Size, pieces: [Span]) -> List<Share> {
+  var shares = List<Share>()
+  for piece in pieces {
+    seconds = piece.seconds()
+    match piece.cause {
+      :incident(incident) => shares.push(Share { seconds, incident })
+      :unknown => shares.push(Share { seconds })
+      :held(hold) => match hold.reason {
+        :no_room => shares.push(Share { seconds, hold })
+        :late_train => {
+          // The hold's last second stands for the newest second of the other train's lateness.
+          passed_on = @newest(day, hold.by, @shares[hold.by], hold.until - piece.until, seconds)
+          for part in by_incident(passed_on) { shares.push(part.passed_on(part.seconds, hold)) }
+        }
+        :missed_turn => {
+          // A little lateness can cost a long wait, so all of it goes to the main cause.
+          own = @newest(day, point, shares, 0, piece.from - day.points[point].at.planned)
+          largest = by_incident(own).max_by(part => part.seconds)
+            else panic("only a late train misses its turn")
+          shares.push(largest.passed_on(seconds, hold))
+        }
+      }
+    }
+  }
+
+  shares
+}
+
+// Some or all of a share's seconds.
+pub data Part { id: ShareId, incident: Size?, seconds: Int }
+
+fn Part.passed_on(self, seconds: Int, hold: Hold) -> Share {
+  Share { seconds, incident: @incident, hold, parent: @id }
+}
+
+// Goes back through what a train has lost, from `latest`, its shares at this point. It passes over
+// `skip` seconds, and returns the next `count`, from the newest.
+fn Trace.newest(self, day: Day, point: Size, latest: [Share], skip: Int, count: Int) -> List<Part> {
+  var parts = List<Part>(), to_skip = skip, wanted = count
+  for earlier in reverse day.points[point].first..point + 1 {
+    if wanted == 0 { break }
+    for index, share in reverse (if earlier == point { latest } else { @shares[earlier][..] }) {
+      skipped = min(share.seconds, to_skip)
+      seconds = min(share.seconds - skipped, wanted)
+      to_skip -= skipped
+      wanted -= seconds
+      if seconds > 0 {
+        parts.push(Part {
+          id: ShareId { point: earlier, index },
+          incident: share.incident,
+          seconds,
+        })
+      }
+    }
+  }
+
+  if wanted != 0 { panic("a train has lost at least as much as it's late") }
+  parts
+}
+
+// Merges parts, given from the newest, into one for each incident, from the oldest. Each keeps the
+// id of its oldest part. Without this, every small loss along a queue of trains would be repeated
+// in all that follow it.
+fn by_incident(parts: [Part]) -> List<Part> {
+  var merged = List<Part>()
+  for part in reverse parts {
+    if merged.find_where(each => each.incident == part.incident) is some(index) {
+      merged[index].seconds += part.seconds
+    } else {
+      merged.push(part)
+    }
+  }
+
+  merged
+}

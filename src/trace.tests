@@ -1,0 +1,91 @@
+import ./incident { Incident }
+import ./reports { Report }
+import ./samples { connection, day_of, door_jam, railway, ran, train, turnaround }
+import ./timetable { Timetable, Train }
+
+// Describes each share as its train, minutes, incident, and the train whose delay it came from.
+fn traced(timetable: Timetable, reports: [Report], incidents: [Incident]) -> List<Text> {
+  day = day_of(timetable, reports, incidents)
+  trace = Trace(day)
+  day.losses().flat_map(point => trace.shares[point].map(share => {
+    incident = share.incident.map(index => day.incidents[index].id) else "unexplained"
+    source = share.parent.map(parent => " from {day.points[parent.point].train}") else ""
+    "{day.points[point].train}: {share.seconds / 60} {incident}{source}"
+  }))
+}
+
+test "a delay is followed through shared track, a connection and a turnaround" {
+  var timetable = railway([
+    train("a", "Ash 08:00 >up, Birch 08:10"),
+    train("b", "Ash 08:05 >up, Birch 08:15"),
+    train("c", "Birch 08:20, Cedar 08:30"),
+    train("d", "Cedar 08:36, Birch 08:46"),
+  ])
+
+  timetable.connections = [connection("b", "c", "Birch")]
+  timetable.turnarounds = [turnaround("c", "d")]
+  reports = ran([
+    "a: Ash 08:10, Birch 08:20",
+    "b: Ash 08:12, Birch 08:22",
+    "c: Birch 08:25, Cedar 08:35",
+    "d: Cedar 08:41, Birch 08:51",
+  ])
+
+  expect traced(timetable, reports, [door_jam("a", "Ash", "08:00", "08:10")])
+    == ["a: 10 i0", "b: 7 i0 from a", "c: 5 i0 from b", "d: 4 i0 from c", "d: 1 unexplained"]
+  expect traced(timetable, reports, []).all(line => line.contains("unexplained"))
+}
+
+// Train a has a jam of 3 minutes at Ash and one of 4 at Birch, and its vehicle then becomes b.
+fn after_two_jams(a_arrives: Str, b_departs: Str, others: [Incident] = []) -> List<Text> {
+  timetable = Timetable {
+    trains: [
+      train("a", "Ash 08:00, Birch 08:10 08:10, Cedar 08:20"),
+      train("b", "Cedar 08:25, Ash 09:00"),
+    ],
+    turnarounds: [turnaround("a", "b")],
+  }
+
+  reports =
+    ran(["a: Ash 08:03, Birch 08:13 08:17, Cedar {a_arrives}", "b: Cedar {b_departs}, Ash 09:00"])
+  jams: List<Incident> = [
+    door_jam("a", "Ash", "08:00", "08:03"),
+    door_jam("a", "Birch", "08:13", "08:17"),
+  ]
+  traced(timetable, reports, jams + others).filter(line => line.starts_with("b"))
+}
+
+test "a train passes on each incident's part of its lateness, and sheds the oldest first" {
+  expect after_two_jams("08:27", "08:32") == ["b: 3 i0 from a", "b: 4 i1 from a"]
+  expect after_two_jams("08:25", "08:30") == ["b: 1 i0 from a", "b: 4 i1 from a"]
+  expect after_two_jams("08:22", "08:27") == ["b: 2 i1 from a"]
+}
+
+test "a hold that's interrupted doesn't pass on the same seconds twice" {
+  expect after_two_jams("08:27", "08:32", [door_jam("b", "Cedar", "08:27", "08:29")])
+    == ["b: 2 i0 from a", "b: 2 i2", "b: 3 i1 from a"]
+}
+
+test "a missed turn goes to what made the train late, and not to the train that went ahead" {
+  timetable =
+    railway([train("a", "Ash 08:00 >up, Birch 08:10"), train("b", "Ash 08:05 >up, Birch 08:15")])
+  reports = ran(["b: Ash 08:07, Birch 08:17", "a: Ash 08:09, Birch 08:19"])
+  jams = [door_jam("a", "Ash", "08:00", "08:06"), door_jam("b", "Ash", "08:05", "08:07")]
+  expect traced(timetable, reports, jams)
+    == ["b: 2 i1", "a: 6 i0", "a: 1 unexplained", "a: 2 i0 from a"]
+}
+
+test "one jammed door delays forty trains" {
+  clock = 8 * 60
+  var trains = List<Train>(), reports = List<Report>()
+  for n in 0..=45 {
+    (planned, actual) = (clock + 3 * n, max(clock + 3 * n, clock + 41 + 2 * n))
+    trains.push(train("{n}", "Ash {hours(planned)} >up, Birch {hours(planned + 10)}"))
+    reports.append(ran(["{n}: Ash {hours(actual)}, Birch {hours(actual + 10)}"]))
+  }
+
+  lines = traced(railway(trains), reports, [door_jam("0", "Ash", "08:00", "08:41")])
+  expect lines[1..] == List.filled_by(40, n => "{n + 1}: {40 - n} i0 from {n}")
+}
+
+fn hours(minutes: Int) -> Text { "{(minutes / 60).zero_pad(2)}:{(minutes % 60).zero_pad(2)}" }
