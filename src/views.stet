@@ -1,11 +1,12 @@
 // The findings as callers see them, with names and times in place of positions.
 import format
 import json { Json }
-import time { Timestamp }
+import time { Date, Timestamp }
 import ./day { Day }
 import ./holds { Kind, Reason }
 import ./times { timestamp }
 import ./timetable { Event, Timing }
+import ./totals { Total, Totals }
 import ./trace { Share, Trace }
 
 // Where and when a train was.
@@ -58,5 +59,57 @@ pub fn loss_view(day: Day, trace: Trace, point: Size) -> LossView {
     carried_seconds: day.carried(point),
     lost_seconds: day.newly_lost(point),
     shares: trace.shares[point].map(share => share_view(day, share)),
+  }
+}
+
+// Minutes are rounded, so only the seconds add up exactly.
+pub type Minutes = Decimal(1)
+
+pub fn minutes(seconds: Int) -> Minutes { Minutes.units((seconds + 3) / 6) }
+
+pub data TotalView is Json {
+  minutes: Minutes,
+  seconds: Int,
+  direct_seconds: Int,
+  knock_on_seconds: Int,
+  trains: Int,
+}
+
+fn total_view(total: Total) -> TotalView {
+  Total { seconds, knock_on_seconds, trains } = total
+  direct_seconds = seconds - knock_on_seconds
+  TotalView { minutes: minutes(seconds), seconds, direct_seconds, knock_on_seconds, trains }
+}
+
+pub data IncidentCost is Json { id: Text, title: Text, total: format.Flat<TotalView> }
+
+fn incident_cost(day: Day, totals: Totals, index: Size) -> IncidentCost {
+  posted = day.incidents[index]
+  total = format.Flat(total_view(totals.by_incident[index]))
+  IncidentCost { id: posted.id, title: posted.incident.value.title, total }
+}
+
+pub data Summary is Json {
+  day: Date,
+  planned_events: Int,
+  reported_events: Int,
+  lost_minutes: Minutes,
+  lost_seconds: Int,
+  incidents: List<IncidentCost>,  // The costliest is first.
+  unexplained: TotalView,
+}
+
+pub fn summary(date: Date, day: Day) -> Summary {
+  totals = Totals(day, Trace(day))
+  var incidents = List.filled_by(day.incidents.size, index => incident_cost(day, totals, index))
+  incidents.sort_by_int(each => -each.total.value.seconds)
+  Summary {
+    day: date,
+    planned_events: day.points.size,
+    reported_events: day.points.count(point => point.actual is not none),
+    lost_minutes: minutes(totals.lost_seconds),
+    lost_seconds: totals.lost_seconds,
+    incidents,
+    unexplained: total_view(totals.unexplained),
   }
 }

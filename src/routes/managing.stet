@@ -8,10 +8,17 @@ import server/verbs { Verbs }
 import /src/state { database }
 import /src/timetable { Name }
 import /src/trace { Share, Trace }
-import /src/views { LossView }
+import /src/views { LossView, Summary }
 
 pub fn add_routes(edit router: http.Router<Text>) {
-  router.with(http.Options { cpu: 30s }, group => { group.read("GET /days/:day/losses", losses) })
+  router.with(http.Options { cpu: 30s }, group => {
+    group.read("GET /days/:day/summary", summary)
+    group.read("GET /days/:day/losses", losses)
+  })
+}
+
+fn summary(_: SignedIn<Text>, request: Request, day: Date) -> Summary {
+  database.read(request, state => views.summary(day, error.found(state.day(day))))
 }
 
 type PageSize = Int where 1 <= it <= 1_000

@@ -59,3 +59,27 @@ test "an incident that's posted later explains what was unexplained" {
     expect ask("losses?train=2").text_at("losses.0.shares.0.incident") == id
   })
 }
+
+test "the summary totals each incident, from the costliest, and what's left unexplained" {
+  with_bad_morning(() => {
+    expect ask("summary").int_at("unexplained.seconds") == 1110
+
+    _ = post_incident(door_jam("2", "Ash", "07:00", "07:01"))
+    id = post_jam()
+    reply = ask("summary")
+    expect reply.int_at("lost_seconds") == 1110 and reply.json_at("lost_minutes") == "18.5"
+    expect reply.int_at("planned_events") == 8 and reply.int_at("reported_events") == 8
+    expect reply.json_at("incidents.0")
+      == `{"id":"`
+        + id
+        + `","title":"Jammed door","minutes":18.0,`
+        + `"seconds":1080,"direct_seconds":600,"knock_on_seconds":480,"trains":2}`
+    expect reply.int_at("incidents.1.seconds") == 0
+    expect reply.json_at("unexplained")
+      == `{"minutes":0.5,"seconds":30,"direct_seconds":30,"knock_on_seconds":0,"trains":1}`
+
+    _ = client(:controller).delete("{day_path}/incidents/{id}")
+    expect ask("summary").int_at("unexplained.seconds") == 1110
+    expect ask("summary").int_at("unexplained.trains") == 2
+  })
+}
