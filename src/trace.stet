@@ -31,6 +31,8 @@ pub fn Trace.new(day: Day) -> Trace {
   trace
 }
 
+pub fn Trace.share(self, id: ShareId) -> read Share { @shares[id.point][id.index] }
+
 fn Trace.shares_for(self, day: Day, point: Size, pieces: [Span]) -> List<Share> {
   var shares = List<Share>()
   for piece in pieces {

@@ -8,6 +8,7 @@ import ./times { timestamp }
 import ./timetable { Event, Timing }
 import ./totals { Total, Totals }
 import ./trace { Share, Trace }
+import ./tree
 
 // Where and when a train was.
 pub data PointView is Json {
@@ -112,4 +113,38 @@ pub fn summary(date: Date, day: Day) -> Summary {
     incidents,
     unexplained: total_view(totals.unexplained),
   }
+}
+
+// `id` is its position in the tree's list. One with no parent was lost to the incident itself.
+pub data NodeView {
+  id: Int,
+  parent: Int?,
+  depth: Int,
+  point: format.Flat<PointView>,
+  held_by: HoldView?,
+  seconds: Int,
+  branch_seconds: Int,
+}
+
+pub NodeView is Json { writes_null = true }
+
+pub data TreeView is Json { cost: format.Flat<IncidentCost>, nodes: List<NodeView> }
+
+pub fn tree_view(day: Day, incident: Size) -> TreeView {
+  trace = Trace(day)
+  var nodes = List<NodeView>()
+  for id, node in tree.consequences(day, trace, incident) {
+    share = trace.share(node.share)
+    nodes.push(NodeView {
+      id,
+      parent: node.parent,
+      depth: node.depth,
+      point: point_view(day, node.share.point),
+      held_by: hold_view(day, share),
+      seconds: share.seconds,
+      branch_seconds: node.branch_seconds,
+    })
+  }
+
+  TreeView { cost: format.Flat(incident_cost(day, Totals(day, trace), incident)), nodes }
 }

@@ -8,12 +8,13 @@ import server/verbs { Verbs }
 import /src/state { database }
 import /src/timetable { Name }
 import /src/trace { Share, Trace }
-import /src/views { LossView, Summary }
+import /src/views { LossView, Summary, TreeView }
 
 pub fn add_routes(edit router: http.Router<Text>) {
   router.with(http.Options { cpu: 30s }, group => {
     group.read("GET /days/:day/summary", summary)
     group.read("GET /days/:day/losses", losses)
+    group.read("GET /days/:day/incidents/:id/tree", tree)
   })
 }
 
@@ -50,5 +51,12 @@ fn losses(_: SignedIn<Text>, request: Request, day: Date, wanted: WantedLosses) 
       losses: rest.first_items(wanted.limit).map(point => views.loss_view(ran, trace, point)),
       next: if rest.size > wanted.limit { wanted.from + wanted.limit } else { none },
     }
+  })
+}
+
+fn tree(_: SignedIn<Text>, request: Request, day: Date, id: Str) -> TreeView {
+  database.read(request, state => {
+    ran = error.found(state.day(day))
+    views.tree_view(ran, error.found(ran.incidents.find_where(each => each.id == id)))
   })
 }

@@ -83,3 +83,18 @@ test "the summary totals each incident, from the costliest, and what's left unex
     expect ask("summary").int_at("unexplained.trains") == 2
   })
 }
+
+test "an incident's tree shows who was held by whom" {
+  with_bad_morning(() => {
+    reply = ask("incidents/{post_jam()}/tree")
+    expect reply.int_at("seconds") == 1080 and reply.int_at("nodes.size") == 2
+    expect reply.json_at("nodes.0.parent") == "null"
+      and reply.int_at("nodes.0.branch_seconds") == 1080
+    expect reply.json_at("nodes.1")
+      == `{"id":1,"parent":0,"depth":1,"train":"2","station":"Birch",`
+        + `"event":"arrival","visit":1,"planned":"2027-03-01T08:10:00Z","actual":"2027-03-01T08:18:00Z",`
+        + `"held_by":{"train":"1","kind":"train_ahead","track":"b1","reason":"late_train"},`
+        + `"seconds":480,"branch_seconds":480}`
+    expect ask("incidents/unheard-of/tree").status() == 404
+  })
+}
