@@ -68,6 +68,11 @@ fn Part.passed_on(self, seconds: Int, hold: Hold) -> Share {
   Share { seconds, incident: @incident, hold, parent: @id }
 }
 
+// Returns the parts that make up a train's lateness at this point.
+pub fn Trace.lateness_at(self, day: Day, point: Size) -> List<Part> {
+  @newest(day, point, @shares[point], 0, day.points[point].lateness())
+}
+
 // Goes back through what a train has lost, from `latest`, its shares at this point. It passes over
 // `skip` seconds, and returns the next `count`, from the newest.
 fn Trace.newest(self, day: Day, point: Size, latest: [Share], skip: Int, count: Int) -> List<Part> {

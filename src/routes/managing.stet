@@ -5,6 +5,8 @@ import json { Json }
 import time { Date }
 import server/http { Request, SignedIn }
 import server/verbs { Verbs }
+import /src/ranking { Order, Ranked, Ranking }
+import /src/refusal { invalid }
 import /src/state { database }
 import /src/timetable { Name }
 import /src/trace { Share, Trace }
@@ -15,6 +17,7 @@ pub fn add_routes(edit router: http.Router<Text>) {
     group.read("GET /days/:day/summary", summary)
     group.read("GET /days/:day/losses", losses)
     group.read("GET /days/:day/incidents/:id/tree", tree)
+    group.read("GET /places", places)
   })
 }
 
@@ -58,5 +61,33 @@ fn tree(_: SignedIn<Text>, request: Request, day: Date, id: Str) -> TreeView {
   database.read(request, state => {
     ran = error.found(state.day(day))
     views.tree_view(ran, error.found(ran.incidents.find_where(each => each.id == id)))
+  })
+}
+
+const max_days_ranked = 31
+
+data WantedPlaces is http.Query {
+  from: Date,
+  through: Date? = none,
+  by: Order = :knock_on,
+  limit: PageSize = 20,
+}
+
+data Places is Json { days: Int, places: List<Ranked> }
+
+fn places(_: SignedIn<Text>, request: Request, wanted: WantedPlaces) -> Places {
+  last = wanted.through else wanted.from
+  if not 0 <= time.days_between(wanted.from, last) < max_days_ranked {
+    fail invalid("a ranking covers 1 to {max_days_ranked} days")
+  }
+
+  database.read(request, state => {
+    var ranking = Ranking(), days = 0
+    for day in wanted.from.through(last) {
+      ranking.add(state.day(day) else continue)
+      days += 1
+    }
+
+    Places { days, places: ranking.ranked(wanted.by).first_items(wanted.limit) }
   })
 }

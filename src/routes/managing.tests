@@ -98,3 +98,16 @@ test "an incident's tree shows who was held by whom" {
     expect ask("incidents/unheard-of/tree").status() == 404
   })
 }
+
+test "places are ranked over the days that are asked for" {
+  with_bad_morning(() => {
+    manager = client(:manager)
+    expect manager.get("/places?from=2027-03-01&through=2027-03-31&by=multiplier").body
+      == `{"days":1,"places":[{"kind":"track","name":"b1","knock_on_seconds":480,`
+        + `"brought_seconds":600,"multiplier":1.80,"trains_held":1}]}`
+    expect manager.get("/places?from=2027-03-01").int_at("places.size") == 1
+    expect manager.get("/places?from=2027-03-02").body == `{"days":0,"places":[]}`
+    expect manager.get("/places?from=2027-03-01&through=2027-04-01").status() == 422
+    expect manager.get("/places?from=2027-03-01&through=2027-02-28").status() == 422
+  })
+}
