@@ -4,7 +4,7 @@ import json { Json }
 import time { Timestamp }
 import ./refusal { invalid }
 import ./times { second_of }
-import ./timetable { Name, PlannedTiming, Timetable }
+import ./timetable { Name, PlannedTiming, Train }
 
 pub const max_incidents = 1_000  // In one service day.
 
@@ -32,17 +32,16 @@ pub fn Incident.applies_to(self, train: Str, at: PlannedTiming) -> Bool {
   @track is none or @track == at.platform or @track == at.line
 }
 
-// Refuses an incident that could explain nothing, as when a name is misspelled.
-pub fn Incident.validate(self, timetable: Timetable) {
+pub fn Incident.applies_anywhere_to(self, train: Train) -> Bool {
+  train.timings().any(at => @applies_to(train.name, at))
+}
+
+pub fn Incident.validate(self) {
   if @train is none and @station is none and @track is none {
     fail invalid("an incident needs a train, a station or a track")
   }
 
   if @ended is some(end) and second_of(end) <= second_of(@started) {
     fail invalid("an incident has to end after it starts")
-  }
-
-  if not timetable.trains.any(train => train.timings().any(at => @applies_to(train.name, at))) {
-    fail invalid("no call in the timetable has that train, station and track")
   }
 }

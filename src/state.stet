@@ -136,3 +136,16 @@ pub fn State.day(self, day: Date) -> Day? {
   for row in @runs.all().under(day) { runs[row.key().1] = row.value() }
   Day(timetable, runs, @incidents_of(day))
 }
+
+// Returns whether the incident applies to any call in the day's timetable.
+pub fn State.has_call_for(self, day: Date, incident: Incident) -> Bool {
+  if incident.train is some(name) {
+    return incident.applies_anywhere_to(@train(day, name) else return false)
+  }
+
+  for row in @trains.all().under(day) {
+    if incident.applies_anywhere_to(Train { name: row.key().1, calls: row.value() }) { return true }
+  }
+
+  false
+}

@@ -5,7 +5,7 @@ import time { Date }
 import server/http { Created, Reply, Request, Response, SignedIn }
 import server/verbs { Verbs }
 import /src/incident { Identified, Incident, max_incidents }
-import /src/refusal { conflict }
+import /src/refusal { conflict, invalid }
 import /src/roles { Controller }
 import /src/state { database }
 
@@ -22,10 +22,17 @@ pub fn add_routes(edit router: http.Router<Text>) {
   router.read("GET /days/:day/incidents", list)
 }
 
-// This reads the whole timetable, so it's kept out of the change. If a new timetable then drops
-// what the incident names, the incident just explains nothing.
+// Refuses an incident that could explain nothing, as when a name is misspelled. That may read every
+// train, so it's kept out of the change. If a new timetable then drops what the incident names, the
+// incident just explains nothing.
 fn validate(request: Request, day: Date, incident: Incident) {
-  database.read(request, state => incident.validate(error.found(state.timetable(day))))
+  incident.validate()
+  database.read(request, state => {
+    if not state.plans.has(day) { fail error.not_found() }
+    if not state.has_call_for(day, incident) {
+      fail invalid("no call in the timetable has that train, station and track")
+    }
+  })
 }
 
 fn add(controller: Controller, request: Request, day: Date, incident: Incident) -> Response {

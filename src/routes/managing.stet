@@ -3,17 +3,18 @@
 import error
 import json { Json }
 import time { Date }
-import server/http { Request, SignedIn }
+import server/http { Request, Response, SignedIn }
 import server/verbs { Verbs }
 import /src/ranking { Order, Ranked, Ranking }
 import /src/refusal { invalid }
 import /src/state { database }
 import /src/timetable { Name }
 import /src/trace { Share, Trace }
-import /src/views { LossView, Summary, TreeView }
+import /src/views { LossView, Summary }
 
 pub fn add_routes(edit router: http.Router<Text>) {
-  router.with(http.Options { cpu: 30s }, group => {
+  // The largest day takes about a second, and a ranking may cover a month of them.
+  router.with(http.Options { cpu: 60s, time_limit: 2m, memory: 1 << 30 }, group => {
     group.read("GET /days/:day/summary", summary)
     group.read("GET /days/:day/losses", losses)
     group.read("GET /days/:day/incidents/:id/tree", tree)
@@ -57,10 +58,11 @@ fn losses(_: SignedIn<Text>, request: Request, day: Date, wanted: WantedLosses) 
   })
 }
 
-fn tree(_: SignedIn<Text>, request: Request, day: Date, id: Str) -> TreeView {
+fn tree(_: SignedIn<Text>, request: Request, day: Date, id: Str) -> Response {
   database.read(request, state => {
     ran = error.found(state.day(day))
-    views.tree_view(ran, error.found(ran.incidents.find_where(each => each.id == id)))
+    incident = error.found(ran.incidents.find_where(each => each.id == id))
+    http.json_of(200, views.tree_view(ran, incident))
   })
 }
 

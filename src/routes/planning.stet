@@ -26,6 +26,7 @@ fn replace(planner: Planner, request: Request, day: Date, timetable: Timetable) 
   })
 }
 
-fn show(_: SignedIn<Text>, request: Request, day: Date) -> Timetable {
-  error.found(database.read(request, state => state.timetable(day)))
+fn show(_: SignedIn<Text>, request: Request, day: Date) -> Response {
+  // The reply can be large, so it's encoded inside the read, where other requests get their turns.
+  database.read(request, state => http.json_of(200, error.found(state.timetable(day))))
 }
