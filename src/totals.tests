@@ -1,0 +1,119 @@
+// The rules in NOTES.md, tried on random railways. These look only at what was sent in and at the
+// findings, and not at how the findings were reached.
+import random
+import ./times { second_of }
+import ./worlds { World, random_world }
+import ./ranking { Ranking }
+import ./trace { Share }
+import ./views
+import ./samples
+
+fn for_many_worlds(seed: u32, check: fn(World, Day, Trace)) {
+  for offset in 0..20 {
+    world = random_world(u64(seed) * 20 + u64(offset))
+    day = world.day()
+    check(world, day, Trace(day))
+  }
+}
+
+fn for_each_share(seed: u32, check: fn(Day, Trace, Size, Share)) {
+  for_many_worlds(seed, (_, day, trace) => {
+    for point, shares in trace.shares {
+      for share in shares { check(day, trace, point, share) }
+    }
+  })
+}
+
+test "what's assigned is the trains' last lateness and all that they made up" (seed: u32) {
+  for_many_worlds(seed, (world, day, _) => {
+    var expected = 0
+    for train in world.timetable.trains {
+      var late = 0
+      for each in train.timings() {
+        report = world.reports.first_where(
+          it => it.train == train.name and it.timing() == each.timing
+        ) else continue
+        now_late = max(second_of(report.at) - each.planned, 0)
+        expected += max(late - now_late, 0)
+        late = now_late
+      }
+
+      expected += late
+    }
+
+    summary = views.summary(samples.today, day)
+    expect summary.lost_seconds == expected
+    expect summary.incidents.sum(each => each.total.value.seconds) + summary.unexplained.seconds
+      == expected
+  })
+}
+
+test "an incident's tree adds up to its total" (seed: u32) {
+  for_many_worlds(seed, (_, day, _) => {
+    for incident in 0..day.incidents.size {
+      shown = views.tree_view(day, incident)
+      total = shown.cost.value.total.value
+      roots = shown.nodes.filter(node => node.parent is none)
+      expect shown.nodes.sum(node => node.seconds) == total.seconds
+      expect roots.sum(node => node.branch_seconds) == total.seconds
+      expect roots.sum(node => node.seconds) == total.direct_seconds
+      expect Set.of(shown.nodes.map(node => node.point.value.train)).size == total.trains
+    }
+  })
+}
+
+test "each knock-on second is ranked at one place" (seed: u32) {
+  for_many_worlds(seed, (_, day, trace) => {
+    var ranking = Ranking()
+    ranking.add(day)
+    totals = Totals(day, trace)
+    expect ranking.ranked(:multiplier).sum(place => place.knock_on_seconds)
+      == totals.by_incident.sum(total => total.knock_on_seconds)
+        + totals.unexplained.knock_on_seconds
+  })
+}
+
+test "a train that's blamed was seen on the track before the one that it held" (seed: u32) {
+  for_each_share(seed, (day, _, point, share) => {
+    hold = share.hold else return
+    (held, holder) = (day.points[point], day.points[hold.by])
+    expect holder.train != held.train and day.reported(hold.by) < day.reported(point)
+    if hold.reason is :late_train { expect share.seconds <= holder.lateness() }
+
+    track = hold.track else return
+    expect first_seen(day, hold.by, track) < first_seen(day, point, track)
+  })
+}
+
+// Returns the first report of the train's stay on the track, or of its run along it.
+fn first_seen(day: Day, point: Size, track: Text) -> Int {
+  at = day.points[point].at
+  expect at.platform == track or at.line == track
+  is_leaving =
+    (at.line == track) == (at.timing.event is :arrival) and point > day.points[point].first
+  (if is_leaving { day.points[point - 1].actual } else { none }) else day.reported(point)
+}
+
+test "every charge leads back to time that was lost while its incident was in force" (seed: u32) {
+  for_each_share(seed, (day, trace, point, share) => {
+    expect share.seconds > 0
+    if share.parent is some(parent) {
+      expect trace.share(parent).incident == share.incident
+      source = if share.hold?.reason == :missed_turn { point } else { share.hold?.by else point }
+      expect day.points[parent.point].train == day.points[source].train and parent.point <= source
+    } else if share.incident is some(index) {
+      incident = day.incidents[index].incident.value
+      end = min(incident.ended.map(second_of) else Int.max_value(), day.reported(point))
+      expect share.hold is none and share.seconds <= end - second_of(incident.started)
+      expect incident.train is none or incident.train == day.points[point].train
+    }
+  })
+}
+
+test "the order of the reports makes no difference" (seed: u32) {
+  for_many_worlds(seed, (world, _, trace) => {
+    var shuffled = copy world, rng = random.new(seed)
+    rng.shuffle(edit shuffled.reports)
+    expect Trace(shuffled.day()) == trace
+  })
+}

@@ -1,0 +1,112 @@
+// Small, crowded railways, made at random. Times are a few seconds apart, so ties are common.
+import random { Rng }
+import ./incident { Incident }
+import ./reports { Report }
+import ./samples { at, day_of, reports_of }
+import ./times { second_of, timestamp }
+import ./timetable { Call, Connection, Name, Timetable, Track, Train, Turnaround }
+import ./day { Day }
+
+pub data World { timetable: Timetable, reports: List<Report>, incidents: List<Incident> }
+
+pub fn World.day(self) -> Day { day_of(@timetable, @reports, @incidents) }
+
+const stations: List<Name> = ["A", "B", "C"]
+const tracks: List<Name> = ["A1", "B1", "C1", "AB", "AC", "BC"]
+
+fn pick(edit rng: Rng, names: [Name]) -> Name { names[rng.below(names.size)] }
+
+pub fn random_world(seed: u64) -> World {
+  var rng = random.new(seed)
+  var world = World { timetable: Timetable { trains: [] }, reports: [], incidents: [] }
+  for name in tracks {
+    world.timetable.tracks.push(Track { name, min_gap_seconds: rng.below(6) })
+  }
+
+  for number in 0..2 + rng.below(6) {
+    train = random_train(edit rng, "t{number}")
+    world.timetable.trains.push(train)
+    world.reports.append(random_run(edit rng, train))
+  }
+
+  add_links(edit rng, edit world.timetable)
+  for _ in 0..rng.below(6) { world.incidents.push(random_incident(edit rng)) }
+  world.incidents.sort_by_int(each => second_of(each.started))
+  world
+}
+
+fn random_train(edit rng: Rng, name: Name) -> Train {
+  var calls = List<Call>(), clock = second_of(at("08:00")) + rng.below(30), here = rng.below(3)
+  last = 1 + rng.below(3)
+  for index in 0..=last {
+    var call = Call { station: stations[here] }
+    next = (here + 1 + rng.below(2)) % 3
+    if rng.below(3) > 0 { call.platform = "{stations[here]}1" }
+    if index > 0 { call.arrives = timestamp(clock) }
+    if index < last {
+      clock += rng.below(3)
+      call.departs = timestamp(clock)
+      if rng.below(5) > 0 {
+        call.line = stations[min(here, next)] + stations[max(here, next)]
+      }
+    }
+
+    calls.push(call)
+    clock += rng.below(8)
+    here = next
+  }
+
+  Train { name, calls }
+}
+
+// The train loses and makes up time, may run early, and isn't always reported.
+fn random_run(edit rng: Rng, train: Train) -> List<Report> {
+  var reports = List<Report>(), late = 0, clock = 0
+  for report in reports_of(train) {
+    late += if rng.below(3) == 0 { rng.below(14) } else { rng.below(4) - 2 }
+    clock = max(clock, second_of(report.at) + late)
+    if rng.below(10) > 0 { reports.push(Report { ..report, at: timestamp(clock) }) }
+  }
+
+  reports
+}
+
+fn add_links(edit rng: Rng, edit timetable: Timetable) {
+  trains = copy timetable.trains
+  for from in trains {
+    for to in trains.filter(each => each.name != from.name) {
+      for arrival in from.timings().filter(each => each.timing.event is :arrival) {
+        for departure in to.timings().filter(each => each.timing.event is :departure) {
+          station = arrival.timing.station
+          if station != departure.timing.station or arrival.planned > departure.planned { continue }
+          if rng.below(3) > 0 { continue }
+          (from_train, to_train, min_gap_seconds) = (from.name, to.name, rng.below(6))
+          if from.timings().last() == arrival and to.timings()[0] == departure {
+            timetable.turnarounds.push(Turnaround { from_train, to_train, min_gap_seconds })
+          } else {
+            (from_visit, to_visit) = (arrival.timing.visit, departure.timing.visit)
+            timetable.connections.push(Connection {
+              station,
+              from_train,
+              to_train,
+              min_gap_seconds,
+              from_visit,
+              to_visit,
+            })
+          }
+        }
+      }
+    }
+  }
+}
+
+fn random_incident(edit rng: Rng) -> Incident {
+  start = second_of(at("08:00")) + rng.below(50)
+  var incident = Incident { title: "Something", started: timestamp(start) }
+  if rng.below(6) > 0 { incident.ended = timestamp(start + 1 + rng.below(15)) }
+  kind = rng.below(5)
+  if kind <= 1 { incident.train = "t{rng.below(4)}" }
+  if kind == 1 or kind == 2 { incident.station = pick(edit rng, stations) }
+  if kind >= 3 { incident.track = pick(edit rng, tracks) }
+  incident
+}
