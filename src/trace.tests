@@ -1,7 +1,9 @@
 import ./incident { Incident }
+import ./model { Second }
 import ./reports { Report }
 import ./samples { connection, day_of, door_jam, railway, ran, train, turnaround }
 import ./timetable { Timetable, Train }
+import ./worlds { random_world }
 
 // Describes each share as its train, minutes, incident, and the train whose delay it came from.
 fn traced(timetable: Timetable, reports: [Report], incidents: [Incident]) -> List<Text> {
@@ -89,3 +91,37 @@ test "one jammed door delays forty trains" {
 }
 
 fn hours(minutes: Int) -> Text { "{(minutes / 60).zero_pad(2)}:{(minutes % 60).zero_pad(2)}" }
+
+test "every second is assigned as the slow model assigns it" (seed: u32) {
+  for offset in 0..10 {
+    world = random_world(u64(seed) * 10 + u64(offset))
+    found = Trace(world.day()).shares.map(shares => shares.flat_map(share => {
+      incident = share.incident.map(index => Int(index))
+      List.filled(share.seconds, Second { incident, held_by: share.hold.map(hold => Int(hold.by)) })
+    }))
+
+    expect found == model.lost_seconds(world)
+  }
+}
+
+test "the random railways have every kind of hold, for every reason that it can have" {
+  var seen = Set<Text>()
+  for seed in 0..200 {
+    for share in Trace(random_world(u64(seed)).day()).shares.flat_map(shares => shares) {
+      if share.hold is some(hold) { seen.add("{hold.kind.name} {hold.reason.name}") }
+    }
+  }
+
+  expect seen.size == 7
+}
+
+test "only the last 20 trains to pass an overdue train are looked at" {
+  var trains: List<Train> = [train("stuck", "Ash 08:00 >up, Birch 08:10")]
+  var reports = ran(["stuck: Ash 10:00, Birch 10:10"])
+  for n in 1..=25 {
+    trains.push(train("{n}", "Ash {hours(480 + 3 * n)} >up, Birch {hours(490 + 3 * n)}"))
+    reports.append(samples.reports_of(trains[n]))
+  }
+
+  expect traced(railway(trains), reports, []).count(line => line.ends_with("from stuck")) == 20
+}
