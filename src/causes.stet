@@ -1,7 +1,7 @@
 // Decides what each second of a loss was lost to. Every possible cause covers some of the seconds
 // for which the train was overdue, and each second goes to the strongest that covers it.
 import ./day { Day }
-import ./holds { Hold, Traffic }
+import ./holds { Hold, Traffic, is_fair }
 import ./incident { Incident }
 import ./times { second_of }
 
@@ -13,10 +13,23 @@ pub data Span { from: Int, until: Int, cause: Cause }
 
 pub fn Span.seconds(self) -> Int { @until - @from }
 
+spec fn is_within(piece: Span, span: Span) -> Bool {
+  piece.cause == span.cause and span.from <= piece.from and piece.until <= span.until
+}
+
 // Cuts `from..until` into pieces, in order. Each second goes to the first candidate that covers it.
 pub fn divide(from: Int, until: Int, candidates: [Span]) -> List<Span> {
+  claim result.sum(piece => piece.until - piece.from) == max(until - from, 0)
+  claim every piece in result { from <= piece.from < piece.until <= until }
+  claim every index in 1..result.size { result[index - 1].until == result[index].from }
+  claim every piece in result {
+    piece.cause is :unknown or any each in candidates { is_within(piece, each) }
+  }
+
   var pieces = List<Span>(), start = from
   while start < until {
+    invariant pieces.sum(piece => piece.until - piece.from) == start - from
+
     piece = first_piece(start, until, candidates)
     start = piece.until
     pieces.push(piece)
@@ -26,6 +39,10 @@ pub fn divide(from: Int, until: Int, candidates: [Span]) -> List<Span> {
 }
 
 fn first_piece(from: Int, until: Int, candidates: [Span]) -> Span {
+  proved require from < until
+  claim from == result.from < result.until <= until
+  claim result.cause is :unknown or any each in candidates { is_within(result, each) }
+
   var end = until
   for each in candidates {
     if each.from <= from < each.until {
@@ -44,7 +61,11 @@ pub type Evidence {
   incidents: Map<Text, List<Size>>,  // Each is under one of the names that it has to match.
 }
 
+pub spec fn Evidence.is_for(self, day: Day) -> Bool { @traffic.is_for(day) }
+
 pub fn Evidence.new(day: Day) -> Evidence {
+  claim result.is_for(day)
+
   var incidents = Map<Text, List<Size>>()
   for index, each in day.incidents {
     Incident { train, station, track, .. } = each.incident.value
@@ -57,6 +78,13 @@ pub fn Evidence.new(day: Day) -> Evidence {
 
 // Divides the time that was lost at this point among its causes.
 pub fn Evidence.explain(self, day: Day, point: Size) -> List<Span> {
+  proved require @is_for(day)
+  claim result.sum(piece => piece.until - piece.from) == day.growth(point)
+  claim every piece in result { piece.from < piece.until }
+  claim every piece in result {
+    if piece.cause is :held(hold) { is_fair(day, point, hold) }
+  }
+
   // Where several trains held this one, the one that let it go last is what it waited for.
   var holds = @traffic.holds(day, point)
   holds.sort_by_int(hold => -hold.until)

@@ -32,7 +32,13 @@ pub fn Day.new(
 
 // Returns the train's last point before this one that has a report.
 pub fn Day.last_report(self, point: Size) -> Size? {
+  claim last_late_by(@points, @points[point].first, point)
+    == if result is some(last) { late_by(@points[last]) } else { 0 }
+
   for earlier in reverse @points[point].first..point {
+    invariant last_late_by(@points, @points[point].first, point)
+      == last_late_by(@points, @points[point].first, earlier)
+
     if @points[earlier].actual is not none { return earlier }
   }
 
@@ -47,13 +53,58 @@ pub fn Day.carried(self, point: Size) -> Int {
 // Returns when the train would have reached this point, had it lost no more time.
 pub fn Day.due(self, point: Size) -> Int { @points[point].at.planned + @carried(point) }
 
+// How late the reports show a train to be, in the words of the rule.
+spec fn late_by(point: Point) -> Int {
+  if point.actual is some(actual) and actual > point.at.planned {
+    actual - point.at.planned
+  } else {
+    0
+  }
+}
+
+// How late a train was at its last report among the points `first..until`.
+spec fn last_late_by(points: [Point], first: Int, until: Int) -> Int {
+  claim result >= 0
+
+  if until <= first or not 0 < until <= points.size { return 0 }
+  last = points[until - 1]
+  if last.actual is none { last_late_by(points, first, until - 1) } else { late_by(last) }
+}
+
+// The time that's newly lost at a point is the growth in lateness since the train's last report.
+pub spec fn Day.growth(self, point: Int) -> Int {
+  if not 0 <= point < @points.size { return 0 }
+  max(late_by(@points[point]) - last_late_by(@points, @points[point].first, point), 0)
+}
+
+spec fn Day.made_up(self, point: Int) -> Int {
+  if not 0 <= point < @points.size or @points[point].actual is none { return 0 }
+  max(last_late_by(@points, @points[point].first, point) - late_by(@points[point]), 0)
+}
+
+// No delay is counted twice, or missed: what a train has lost so far, less what it has made up, is
+// just how late it was when it was last seen.
+pub proof fn losses_add_up_to_lateness(day: Day, first: Int, until: Int) {
+  require 0 <= first <= until <= day.points.size
+  require every point in first..until { day.points[point].first == first }
+  claim range_list(first, until).sum(point => day.growth(point) - day.made_up(point))
+    == last_late_by(day.points, first, until)
+
+  if first < until { losses_add_up_to_lateness(day, first, until - 1) }
+}
+
 pub fn Day.newly_lost(self, point: Size) -> Int {
+  claim result == @growth(point)
+
   if @points[point].actual is none { return 0 }
   max(@points[point].lateness() - @carried(point), 0)
 }
 
 // Returns the points where time was lost, in the order that they were reached.
 pub fn Day.losses(self) -> List<Size> {
+  claim every point in 0..@points.size { result.has(point) == (@growth(point) > 0) }
+  claim every point in result { point < @points.size }
+
   var losses = List<Size>()
   for point in 0..@points.size {
     if @newly_lost(point) > 0 { losses.push(point) }

@@ -17,7 +17,45 @@ pub type Reason =
 // The arrival or departure `by` kept a train waiting for the seconds `from..until`.
 pub data Hold { kind: Kind, reason: Reason, by: Size, track: Name?, from: Int, until: Int }
 
-data Awaited { kind: Kind, arrival: Size, min_gap: Gap }
+// Whether the reports bear out a hold on the train at `point`. The other train's event came first,
+// and if they shared a track, it was on that track before this train came onto it.
+pub spec fn is_fair(day: Day, point: Int, hold: Hold) -> Bool {
+  is_earlier(day, hold.by, point)
+    and if hold.track is some(track) {
+      day.points[hold.by].train != day.points[point].train
+        and is_on(day, hold.by, track)
+        and is_on(day, point, track)
+        and (is_earlier(day, came_onto(day, hold.by, track), came_onto(day, point, track))
+          or is_earlier(day, hold.by, came_onto(day, point, track)))
+    } else {
+      hold.kind is not :train_ahead
+    }
+}
+
+spec fn is_earlier(day: Day, first: Int, second: Int) -> Bool {
+  0 <= first < day.points.size
+    and 0 <= second < day.points.size
+    and day.points[first].actual is some(before)
+    and day.points[second].actual is some(after)
+    and before < after
+}
+
+spec fn is_on(day: Day, point: Int, track: Name) -> Bool {
+  0 <= point < day.points.size
+    and (day.points[point].at.platform == track or day.points[point].at.line == track)
+}
+
+// An arrival ends a run along a line, and a departure ends a stand at a platform. Both began at the
+// train's point before, if it has one.
+spec fn came_onto(day: Day, point: Int, track: Name) -> Int {
+  if not 0 <= point < day.points.size or point <= day.points[point].first { return point }
+  match day.points[point].at.timing.event {
+    :arrival => if day.points[point].at.line == track { point - 1 } else { point }
+    :departure => if day.points[point].at.platform == track { point - 1 } else { point }
+  }
+}
+
+data Awaited { kind: LinkKind, arrival: Size, min_gap: Gap }
 
 // A day's shared tracks and links, arranged for looking up.
 pub type Traffic {
@@ -26,12 +64,20 @@ pub type Traffic {
   // The reported points at each end of each track, by track and station, in the order they passed.
   // Following a train, waiting for a single line and waiting for a platform are then all the same
   // thing: being the next to pass that end.
-  passages: Map<(Text, Text), List<Size>> = Map(),
+  passages: Map<(Name, Name), List<Size>> = Map(),
 
   awaited: Map<Size, List<Awaited>> = Map(),  // By the departure that waits.
 }
 
+pub spec fn Traffic.is_for(self, day: Day) -> Bool {
+  every end, passed in @passages {
+    every point in passed { is_on(day, point, end.0) }
+  }
+}
+
 pub fn Traffic.new(day: Day) -> Traffic {
+  claim result.is_for(day)
+
   var traffic = Traffic {}, firsts = List<Size>()
   for track in day.timetable.tracks { traffic.gaps[track.name] = track.min_gap_seconds }
   for index, point in day.points {
@@ -45,15 +91,10 @@ pub fn Traffic.new(day: Day) -> Traffic {
   for _, edit passed in traffic.passages { passed.sort_by_int(point => day.reported(point)) }
 
   for link in links.resolve(day.timetable) catch _ { panic("a saved timetable is valid") } {
-    kind: Kind = match link.kind {
-      :turnaround => :turnaround
-      :connection => :connection
-    }
-
     arrival = firsts[link.arrival.train] + link.arrival.timing
     departure = firsts[link.departure.train] + link.departure.timing
     traffic.awaited.get_or_insert(departure, [])
-      .push(Awaited { kind, arrival, min_gap: link.min_gap })
+      .push(Awaited { kind: link.kind, arrival, min_gap: link.min_gap })
   }
 
   traffic
@@ -61,6 +102,9 @@ pub fn Traffic.new(day: Day) -> Traffic {
 
 // Returns all that held the train while it was overdue at this point. They may overlap.
 pub fn Traffic.holds(self, day: Day, point: Size) -> List<Hold> {
+  proved require @is_for(day)
+  claim every hold in result { is_fair(day, point, hold) }
+
   var holds = List<Hold>()
   if @awaited.get(point) is some(arrivals) {
     for each in arrivals { holds.append(link_holds(day, point, each)) }
@@ -78,7 +122,12 @@ fn link_holds(day: Day, point: Size, awaited: Awaited) -> List<Hold> {
   arrived = day.points[awaited.arrival].actual else return []
   if arrived >= day.reported(point) { return [] }  // It left without waiting.
   until = min(arrived + awaited.min_gap, day.reported(point))
-  in_turn(day, point, awaited.kind, awaited.arrival, none, until)
+  kind: Kind = match awaited.kind {
+    :turnaround => :turnaround
+    :connection => :connection
+  }
+
+  in_turn(day, point, kind, awaited.arrival, none, until)
 }
 
 // A train that was due first holds this one from the start. Its lateness accounts for the last
@@ -93,6 +142,9 @@ fn in_turn(day: Day, point: Size, kind: Kind, by: Size, track: Name?, until: Int
 
 // Goes back through the trains that passed this end of the track just before this one.
 fn Traffic.queue_holds(self, day: Day, point: Size, track: Name) -> List<Hold> {
+  proved require @is_for(day), is_on(day, point, track)
+  claim every hold in result { is_fair(day, point, hold) }
+
   gap = @gaps.get(track) else panic("a saved timetable lists its tracks")
   passed = @passages.get((track, day.points[point].at.timing.station))
     else panic("this point passed there itself")
@@ -133,6 +185,7 @@ fn entry(day: Day, point: Size, track: Name) -> Size {
 // first seen there.
 fn taken_first(day: Day, by: Size, point: Size, track: Name) -> Int? {
   if day.points[by].train == day.points[point].train { return none }
+  if day.reported(by) >= day.reported(point) { return none }
   entered = try day.points[entry(day, point, track)].actual
   taken = day.points[entry(day, by, track)].actual else day.reported(by)
   if taken < entered { taken } else { none }

@@ -4,7 +4,7 @@
 // or slack in a gap, uses up the oldest delay first.
 import ./causes { Evidence, Span }
 import ./day { Day }
-import ./holds { Hold }
+import ./holds { Hold, is_fair }
 
 pub data ShareId { point: Size, index: Size }
 
@@ -19,12 +19,35 @@ pub data Share {
 // Each point's shares, from the oldest. A point that lost nothing has none.
 pub data Trace { shares: List<List<Share>> }
 
+spec fn is_sound(day: Day, point: Int, share: Share) -> Bool {
+  share.seconds > 0 and if share.hold is some(hold) { is_fair(day, point, hold) } else { true }
+}
+
+// Every second of newly lost time is in exactly one share.
+pub spec fn Trace.accounts_for(self, day: Day) -> Bool {
+  @shares.size == day.points.size and every point in 0..@shares.size {
+    @shares[point].sum(share => share.seconds) == day.growth(point)
+  }
+}
+
 pub fn Trace.new(day: Day) -> Trace {
+  claim result.accounts_for(day)
+  claim every point, shares in result.shares {
+    every share in shares { is_sound(day, point, share) }
+  }
+
   evidence = Evidence(day)
   var trace = Trace { shares: List.filled(day.points.size, List<Share>()) }
 
   // A train is only held by what happened earlier, so that has always been traced already.
-  for point in day.losses() {
+  losses = day.losses()
+  for done, point in losses {
+    invariant trace.shares.size == day.points.size
+    invariant every each in 0..day.points.size {
+      trace.shares[each].sum(share => share.seconds)
+        == if losses[..done].has(each) { day.growth(each) } else { 0 }
+    }
+
     trace.shares[point] = trace.shares_for(day, point, evidence.explain(day, point))
   }
 
@@ -34,6 +57,14 @@ pub fn Trace.new(day: Day) -> Trace {
 pub fn Trace.share(self, id: ShareId) -> read Share { @shares[id.point][id.index] }
 
 fn Trace.shares_for(self, day: Day, point: Size, pieces: [Span]) -> List<Share> {
+  proved require every piece in pieces { piece.from < piece.until }
+  proved require every piece in pieces {
+    if piece.cause is :held(hold) { is_fair(day, point, hold) }
+  }
+
+  claim result.sum(share => share.seconds) == pieces.sum(piece => piece.until - piece.from)
+  claim every share in result { is_sound(day, point, share) }
+
   var shares = List<Share>()
   for piece in pieces {
     seconds = piece.seconds()
@@ -76,10 +107,18 @@ pub fn Trace.lateness_at(self, day: Day, point: Size) -> List<Part> {
 // Goes back through what a train has lost, from `latest`, its shares at this point. It passes over
 // `skip` seconds, and returns the next `count`, from the newest.
 fn Trace.newest(self, day: Day, point: Size, latest: [Share], skip: Int, count: Int) -> List<Part> {
+  require count >= 0
+  claim result.sum(part => part.seconds) == count
+  claim every part in result { part.seconds > 0 }
+
   var parts = List<Part>(), to_skip = skip, wanted = count
   for earlier in reverse day.points[point].first..point + 1 {
+    invariant parts.sum(part => part.seconds) + wanted == count
+
     if wanted == 0 { break }
     for index, share in reverse (if earlier == point { latest } else { @shares[earlier][..] }) {
+      invariant parts.sum(part => part.seconds) + wanted == count
+
       skipped = min(share.seconds, to_skip)
       seconds = min(share.seconds - skipped, wanted)
       to_skip -= skipped
@@ -102,6 +141,10 @@ fn Trace.newest(self, day: Day, point: Size, latest: [Share], skip: Int, count: 
 // id of its oldest part. Without this, every small loss along a queue of trains would be repeated
 // in all that follow it.
 fn by_incident(parts: [Part]) -> List<Part> {
+  proved require every part in parts { part.seconds > 0 }
+  claim result.sum(part => part.seconds) == parts.sum(part => part.seconds)
+  claim every part in result { part.seconds > 0 }
+
   var merged = List<Part>()
   for part in reverse parts {
     if merged.find_where(each => each.incident == part.incident) is some(index) {
