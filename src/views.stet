@@ -6,7 +6,7 @@ import ./day { Day }
 import ./holds { Kind, Reason }
 import ./times { timestamp }
 import ./timetable { Event, Timing }
-import ./totals { Total, Totals }
+import ./totals { Total, Totals, all_lost }
 import ./trace { Share, Trace }
 import ./tree
 
@@ -77,7 +77,7 @@ pub data TotalView is Json {
 }
 
 fn total_view(total: Total) -> TotalView {
-  Total { seconds, knock_on_seconds, trains } = total
+  Total { seconds, knock_on_seconds, trains, .. } = total
   direct_seconds = seconds - knock_on_seconds
   TotalView { minutes: minutes(seconds), seconds, direct_seconds, knock_on_seconds, trains }
 }
@@ -101,6 +101,11 @@ pub data Summary is Json {
 }
 
 pub fn summary(date: Date, day: Day) -> Summary {
+  // What a manager is shown adds up to all the time that was newly lost.
+  claim result.lost_seconds == all_lost(day)
+  claim result.incidents.sum(each => each.total.value.seconds) + result.unexplained.seconds
+    == all_lost(day)
+
   totals = Totals(day, Trace(day))
   var incidents = List.filled_by(day.incidents.size, index => incident_cost(day, totals, index))
   incidents.sort_by_int(each => -each.total.value.seconds)
