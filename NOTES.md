@@ -21,3 +21,26 @@ SPEC.md is a brief, so these were decided here. The owner may want them otherwis
    on the order in which reports came.
 6. Only planners change the timetable, only trackside systems the reports, and only controllers the
    incidents.
+
+## Other rules
+- Fractions of a second are dropped. Minutes are rounded to a tenth and multipliers down to a
+  hundredth, so only seconds add up exactly.
+- A day's planned and reported times lie between 24 hours before its midnight in UTC and 72 after.
+- A train's reported times can't go backward along its calls, and a second time for the same event
+  is refused until the first is withdrawn.
+- A new timetable is refused if the day's reports don't fit it. Otherwise the day is traced against
+  the new times. An incident whose train or place it drops is kept, and explains nothing.
+- A day needs its timetable before its reports or incidents, and an incident has to match a call.
+- Time lost across missing reports shows at the next report. An incident anywhere on that stretch
+  can explain it, but only holds at that report's own event are seen. A cancellation isn't a loss.
+- Of two trains that came onto a track in the same second, neither holds the other. Nor is a train
+  held on a track if its own entry wasn't reported, or by an arrival that it didn't wait for.
+- Of the trains that passed an overdue train at one end of a track, the last 20 are looked at.
+- On a tie, a turnaround comes before a connection, then a platform, then a line. Of incidents, the
+  one that started first comes first.
+- If a train passes on several losses from one incident, the tree hangs them from the oldest.
+- Findings are worked out afresh for each request, so pages of losses can shift as reports come in.
+- A day can have 5,000 trains, 100,000 calls, 20,000 tracks, 20,000 connections and turnarounds, and
+  1,000 incidents. A train can have 200 calls, a batch 1,000 reports, a name 64 bytes, a title 500,
+  and a gap 24 hours. A day whose tracing needs over 1 GiB gets 507.
+- No name or token may be in two roles' lists.

@@ -1,3 +1,124 @@
 # Who Delayed the Trains
 
-An HTTP service that traces commuter train delays back to the incidents that caused them.
+An HTTP service that finds each place where a train lost time, and traces it through shared track,
+connections and turnarounds to the incident that began it. Planners supply each day's timetable,
+trackside systems report arrivals and departures, and controllers post incidents. Managers get each
+incident's total and tree of consequences, and rankings of the places where delay multiplies.
+
+## Running it
+
+Build it with `stet build`. Each role needs a list of `name:token` pairs, separated by commas.
+
+```sh
+export PLANNER_TOKENS=pat:change-me-planner TRACKSIDE_TOKENS=feed:change-me-trackside
+export CONTROLLER_TOKENS=cy:change-me-controller MANAGER_TOKENS=mo:change-me-manager
+tmp/main
+```
+
+It listens on `HOST` and `PORT` (127.0.0.1:8080), and keeps its data in `DATA` (data/). If it's
+called by a domain name, list that in `HOSTS`. Then, in another shell:
+
+```sh
+as() { curl -s -w '\n' -H "authorization: Bearer change-me-$1" "${@:2}"; }
+day=127.0.0.1:8080/days/2027-01-08
+
+as planner -X PUT $day/timetable --json '{
+  "tracks": [{"name": "Ash-Birch", "min_gap_seconds": 120}],
+  "trains": [
+    {"name": "1A", "calls": [
+      {"station": "Ash", "departs": "2027-01-08T08:00:00Z", "line": "Ash-Birch"},
+      {"station": "Birch", "arrives": "2027-01-08T08:10:00Z"}]},
+    {"name": "2A", "calls": [
+      {"station": "Ash", "departs": "2027-01-08T08:05:00Z", "line": "Ash-Birch"},
+      {"station": "Birch", "arrives": "2027-01-08T08:15:00Z"}]},
+    {"name": "3B", "calls": [
+      {"station": "Birch", "departs": "2027-01-08T08:22:00Z"},
+      {"station": "Cedar", "arrives": "2027-01-08T08:30:00Z"}]}],
+  "turnarounds": [{"from_train": "2A", "to_train": "3B", "min_gap_seconds": 300}]}'
+
+as trackside $day/reports --json '{"reports": [
+  {"train": "1A", "station": "Ash", "event": "departure", "at": "2027-01-08T08:10:00Z"},
+  {"train": "2A", "station": "Ash", "event": "departure", "at": "2027-01-08T08:12:00Z"},
+  {"train": "2A", "station": "Birch", "event": "arrival", "at": "2027-01-08T08:22:00Z"},
+  {"train": "3B", "station": "Birch", "event": "departure", "at": "2027-01-08T08:27:30Z"}]}'
+
+id=$(as controller $day/incidents --json '{"title": "Jammed door", "train": "1A", "station": "Ash",
+  "started": "2027-01-08T08:00:00Z", "ended": "2027-01-08T08:10:00Z"}' | cut -d'"' -f4)
+
+as manager $day/summary              # The door cost 22 minutes, and half a minute is unexplained.
+as manager $day/incidents/$id/tree   # 1A lost 10, which cost 2A 7, which cost 3B 5.
+as manager '127.0.0.1:8080/places?from=2027-01-08'
+```
+
+## Routes
+
+Any role may read. A write has one role. Times are RFC 3339, and `DAY` stands for `/days/2027-01-08`.
+
+| Route | Role | What it does |
+|-|-|-|
+| `PUT DAY/timetable` | planner | Replaces the day's `trains`, `tracks`, `connections` and `turnarounds` |
+| `POST DAY/reports` | trackside | Saves all of a batch, or none of it. Reports may come in any order, and twice |
+| `DELETE DAY/reports?train=&station=&event=` | trackside | Withdraws a report, so that it can be corrected |
+| `POST DAY/incidents` | controller | Posts an incident. Send an `idempotency-key` header to make a retry safe |
+| `PUT`, `DELETE DAY/incidents/:id` | controller | Replaces one, as to end it, or withdraws it |
+| `GET DAY/timetable`, `DAY/reports?train=`, `DAY/incidents` | | Returns what was saved |
+| `GET DAY/summary` | | Each incident's total, from the costliest, and what's unexplained |
+| `GET DAY/losses` | | Each loss and its shares, in time order. Takes `train`, `unexplained=true` for where unexplained delay began, `limit`, and `from`, which is the last page's `next` |
+| `GET DAY/incidents/:id/tree` | | The incident's consequences. `nodes` is depth first, each with its `parent`, since a queue can be too deep for nested JSON |
+| `GET /places?from=&through=` | | Ranks places over 1 to 31 days, `by=knock_on` or `by=multiplier`. Takes `limit` |
+| `GET /healthz` | | Needs no token |
+
+- A **call** may name its `platform`, and the `line` to its next call. Both are **tracks**, each
+  with a `min_gap_seconds`. A single line is one track that's used both ways. To time a train where
+  it doesn't stop, give it a call that arrives and departs at once.
+- A **connection** is a `station`, `from_train`, `to_train` and `min_gap_seconds`. A **turnaround**
+  is the same without the station.
+- If a train arrives at, or departs from, one station twice, say which time with `visit` in a
+  report, and `from_visit` or `to_visit` in a connection.
+- An **incident** names a `train`, a `station`, a `track`, or several that all have to match. It's
+  in force until it has an `ended`.
+- A refusal has an `error` and a `message`: 400 if it's malformed, 422 if it can't be so, and 409 if
+  it contradicts what's saved.
+
+## How time is assigned
+
+A train *newly loses* time where it's later than at its last report. Early counts as on time. Each
+second for which it was overdue goes to the first of these that covers it:
+
+1. **An incident that names the train.** For a standing train, an incident covers the seconds that
+   it was in force. For a moving one, it covers as many as it was in force during the run.
+2. **A late train** that was ahead on a track, or was its connection or its vehicle (`late_train`).
+   That holds it until the gap has passed, and covers no more seconds than that train was late. If
+   there are several, it's the one that let it go last. The seconds go to whatever caused the newest
+   of that train's lateness.
+3. **An incident at the station or on the track.**
+4. **Any other hold.** If the train was late and another took its turn on a track (`missed_turn`),
+   the wait goes to the main cause of its own lateness. Time that the other then lost on that track
+   counts under 2. If the timetable was too tight, or the other ran early (`no_room`), it's
+   unexplained.
+5. **Unexplained.**
+
+In a ranking, a place is a track, or a station for its connections and turnarounds.
+`knock_on_seconds` is the delay that was passed on there, `brought_seconds` is the lateness that
+came from elsewhere to cause it, and `multiplier` is their sum over `brought_seconds`.
+
+## What's proved, and what's tested
+
+Proved, for every day whose tracing finishes:
+- A loss is just the growth in a train's lateness since its last report. Its losses, less the time
+  that it made up, equal its lateness, so carried delay isn't counted again.
+- Each loss's shares add up to it exactly. The summary's incidents and its unexplained total add up
+  to all the losses.
+- A train is only named as holding another if its reported event came first. On shared track, it was
+  also reported on that track before the other came onto it.
+
+Checked at run time:
+- On every change: only the right role changes each kind of data, and all reports fit the timetable.
+- On every tracing: a train has lost the seconds that it passes on. The proved sums rely on this.
+
+Only tested:
+- Laying out each train's events in order, with their tracks and reports. The proofs start from that.
+- That holds are found, and which incident each second goes to. These are compared with a slow
+  model, second by second, on random railways.
+- Trees, rankings, the JSON, sign-in, and what happens in races, crashes and disk faults.
+- The largest day that's allowed, through the built server. It's traced in about a second.
