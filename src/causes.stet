@@ -28,6 +28,7 @@ pub fn divide(from: Int, until: Int, candidates: [Span]) -> List<Span> {
 
   var pieces = List<Span>(), start = from
   while start < until {
+    // The pieces so far cover each second before `start` once.
     invariant pieces.sum(piece => piece.until - piece.from) == start - from
 
     piece = first_piece(start, until, candidates)

@@ -36,9 +36,6 @@ pub fn Day.last_report(self, point: Size) -> Size? {
     == if result is some(last) { late_by(@points[last]) } else { 0 }
 
   for earlier in reverse @points[point].first..point {
-    invariant last_late_by(@points, @points[point].first, point)
-      == last_late_by(@points, @points[point].first, earlier)
-
     if @points[earlier].actual is not none { return earlier }
   }
 

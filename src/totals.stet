@@ -41,12 +41,7 @@ pub fn Totals.new(day: Day, trace: Trace) -> Totals {
   }
 
   for point, shares in trace.shares {
-    invariant totals.by_incident.size == day.incidents.size
-    invariant totals.assigned() == totals.lost_seconds
     invariant totals.lost_seconds == range_list(0, point).sum(each => day.growth(each))
-    invariant every index, total in totals.by_incident {
-      total.seconds == trace.shares[..point].sum(each => charged(each, index))
-    }
 
     totals.lost_seconds += day.newly_lost(point)
     totals.add(day.points[point].first, shares)

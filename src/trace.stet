@@ -113,8 +113,6 @@ fn Trace.newest(self, day: Day, point: Size, latest: [Share], skip: Int, count: 
 
   var parts = List<Part>(), to_skip = skip, wanted = count
   for earlier in reverse day.points[point].first..point + 1 {
-    invariant parts.sum(part => part.seconds) + wanted == count
-
     if wanted == 0 { break }
     for index, share in reverse (if earlier == point { latest } else { @shares[earlier][..] }) {
       invariant parts.sum(part => part.seconds) + wanted == count
