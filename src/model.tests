@@ -3,10 +3,14 @@
 import time { Timestamp }
 import ./worlds { World }
 
-// A lost second: the incident that it began with, and the event of another train that held it.
-pub data Second { incident: Int?, held_by: Int? }
+// The event of another train that kept this one waiting. `kind` and `reason` are the API's words.
+pub data Held { by: Int, kind: Text, track: Text?, reason: Text }
 
-data Event {
+// A lost second. Those that are shown together have one `share`, which is their event and a
+// position there. `parent` is the share that they were passed on from.
+pub data Second { share: (Int, Int), incident: Int?, held: Held?, parent: (Int, Int)? }
+
+pub data Event {
   train: Text,
   station: Text,
   is_arrival: Bool,
@@ -17,17 +21,19 @@ data Event {
   line: Text?,
 }
 
-type Blame = incident(Int) | late(by: Int, until: Int) | missed_turn(by: Int) | no_room(by: Int)
+type Blame = incident(Int) | held(Held)
 data Cover { from: Int, until: Int, blame: Blame }
 
-type Model { world: World, events: List<Event>, lost: List<List<Second>> }
+fn Cover.is_late_train(self) -> Bool { @blame is :held(held) and held.reason == "late_train" }
 
-// Returns the seconds that were lost at each arrival and departure, in the timetable's order.
-pub fn lost_seconds(world: World) -> List<List<Second>> {
+// `lost` has the seconds that were lost at each arrival and departure, in the timetable's order.
+pub data Model { world: World, events: List<Event>, lost: List<List<Second>> }
+
+pub fn Model.new(world: World) -> Model {
   events = events_of(world)
   var model = Model { world, events, lost: List.filled(events.size, List<Second>()) }
   for e in model.reported().sorted_by(e => model.actual(e)) { model.assign(e) }
-  model.lost
+  model
 }
 
 fn seconds(at: Timestamp) -> Int { at.moment().seconds() }
@@ -86,10 +92,8 @@ fn Model.history(self, e: Int) -> List<Second> { @so_far(e).flat_map(it => @lost
 fn Model.assign(edit self, e: Int) {
   held = @holds(e).sorted_by(it => -it.until)
   (own, local) = @incidents(e)
-  ranked = own
-    + held.filter(it => it.blame is :late(_, _))
-    + local
-    + held.filter(it => it.blame is not :late(_, _))
+  ranked =
+    own + held.filter(it => it.is_late_train()) + local + held.filter(it => not it.is_late_train())
   var second = @due(e)
   while second < @actual(e) {
     // Takes all the seconds in a row that have the same cover.
@@ -99,29 +103,39 @@ fn Model.assign(edit self, e: Int) {
       second += 1
     }
 
-    added = @trace(e, winner.map(index => ranked[index].blame), start, second)
+    added = @trace(e, winner.map(index => ranked[index]), start, second)
     @lost[e].append(added)
   }
 }
 
-fn Model.trace(self, e: Int, blame: Blame?, from: Int, until: Int) -> List<Second> {
+fn Model.trace(self, e: Int, winner: Cover?, from: Int, until: Int) -> List<Second> {
   count = until - from
-  match blame {
-    none => List.filled(count, Second { incident: none, held_by: none })
-    some(:incident(incident)) => List.filled(count, Second { incident, held_by: none })
-    some(:no_room(by)) => List.filled(count, Second { incident: none, held_by: by })
-    some(:missed_turn(by)) => {
-      own = @history(e).last_items(from - @events[e].planned).map(it => it.incident)
-      most = own.map(it => own.count(other => other == it)).max() else 0
-      incident =
-        own[own.find_where(it => own.count(other => other == it) == most) else panic("it was late")]
-      List.filled(count, Second { incident, held_by: by })
+  next = @lost[e].last().map(it => it.share.1 + 1) else 0
+  unexplained = Second { share: (e, next), incident: none, held: none, parent: none }
+  cover = winner else return List.filled(count, unexplained)
+  match cover.blame {
+    :incident(incident) => List.filled(count, Second { ..unexplained, incident })
+    :held(held) if held.reason == "no_room" => List.filled(count, Second { ..unexplained, held })
+    :held(held) if held.reason == "missed_turn" => {
+      own = @history(e).last_items(from - @events[e].planned)
+      most = own.map(it => own.count(other => other.incident == it.incident)).max() else 0
+      main = own.first_where(it => own.count(other => other.incident == it.incident) == most)
+        else panic("it was late")
+      List.filled(count, Second { ..unexplained, incident: main.incident, held, parent: main.share })
     }
-    some(:late(by, released)) => {
-      passed = @history(by).last_items(released - from)[..count].map(it => it.incident)
-      passed
-        .sorted_by(it => passed.find(it) else 0)
-        .map(incident => Second { incident, held_by: by })
+    :held(held) => {
+      // Each incident gets one share, which hangs from the oldest of its seconds.
+      passed = @history(held.by).last_items(cover.until - from)[..count]
+      var seen = List<Int?>(), added = List<Second>()
+      for oldest in passed {
+        incident = oldest.incident
+        if seen.has(incident) { continue }
+        second = Second { share: (e, next + seen.size), incident, held, parent: oldest.share }
+        added.grow_by(passed.count(it => it.incident == incident), second)
+        seen.push(incident)
+      }
+
+      added
     }
   }
 }
@@ -166,9 +180,10 @@ fn Model.incidents(self, e: Int) -> (List<Cover>, List<Cover>) {
 
 fn Model.holds(self, e: Int) -> List<Cover> {
   (here, timetable) = (@events[e], @world.timetable)
-  var awaited = List<(Int, Int)>()
+  var awaited = List<(Text, Int, Int)>()
   for it in timetable.turnarounds.filter(it => it.to_train == here.train and @so_far(e).size == 1) {
-    awaited.push((@of_train(it.from_train).max() else panic("it runs"), it.min_gap_seconds))
+    last = @of_train(it.from_train).max() else panic("it runs")
+    awaited.push(("turnaround", last, it.min_gap_seconds))
   }
 
   for it in timetable.connections {
@@ -180,25 +195,27 @@ fn Model.holds(self, e: Int) -> List<Cover> {
 
     arrivals = @of_train(it.from_train)
       .filter(a => @events[a].is_arrival and @events[a].station == it.station)
-    awaited.push((arrivals[it.from_visit - 1], it.min_gap_seconds))
+    awaited.push(("connection", arrivals[it.from_visit - 1], it.min_gap_seconds))
   }
 
   var covers = List<Cover>()
-  for (by, gap) in awaited {
-    if @reported().has(by) and @actual(by) < @actual(e) { covers.append(@in_turn(e, by, gap)) }
+  for (kind, by, gap) in awaited {
+    if @reported().has(by) and @actual(by) < @actual(e) { covers.append(@in_turn(e, by, gap, kind, none)) }
   }
 
   for track in [here.platform, here.line] { covers.append(@queue(e, track else continue)) }
   covers
 }
 
-fn Model.in_turn(self, e: Int, by: Int, gap: Int) -> List<Cover> {
+fn Model.in_turn(self, e: Int, by: Int, gap: Int, kind: Str, track: Text?) -> List<Cover> {
   until = min(@actual(by) + gap, @actual(e))
   [
-    Cover { from: until - @late(by), until, blame: :late(by, until) },
-    Cover { from: @due(e), until: until - @late(by), blame: :no_room(by) },
+    hold(until - @late(by), until, Held { by, kind, track, reason: "late_train" }),
+    hold(@due(e), until - @late(by), Held { by, kind, track, reason: "no_room" }),
   ]
 }
+
+fn hold(from: Int, until: Int, held: Held) -> Cover { Cover { from, until, blame: :held(held) } }
 
 // A train comes onto a platform by arriving, and onto a line by departing.
 fn Model.came_on(self, e: Int, track: Text) -> Int {
@@ -210,6 +227,7 @@ fn Model.queue(self, e: Int, track: Text) -> List<Cover> {
   gap = @world.timetable.tracks.first_where(it => it.name == track)?.min_gap_seconds else 0
   mine = @events[@came_on(e, track)]
   entered = mine.actual else return []
+  kind = "train_ahead"
   others = @reported().filter(by => {
     it = @events[by]
     it.train != mine.train
@@ -222,17 +240,14 @@ fn Model.queue(self, e: Int, track: Text) -> List<Cover> {
     theirs = @events[@came_on(by, track)]
     taken = theirs.actual else @actual(by)
     if taken >= entered or @actual(by) >= @actual(e) { continue }
-    if theirs.planned <= mine.planned { return covers + @in_turn(e, by, gap) }
+    if theirs.planned <= mine.planned { return covers + @in_turn(e, by, gap, kind, track) }
 
     until = min(@actual(by) + gap, @actual(e))
     lost_on_track = if taken == @actual(by) { 0 } else { @lost[by].size }
     split = max(until - lost_on_track, taken)
-    covers.push(Cover { from: split, until, blame: :late(by, until) })
-    covers.push(Cover {
-      from: taken,
-      until: split,
-      blame: if mine.planned < taken { :missed_turn(by) } else { :no_room(by) },
-    })
+    reason = if mine.planned < taken { "missed_turn" } else { "no_room" }
+    covers.push(hold(split, until, Held { by, kind, track, reason: "late_train" }))
+    covers.push(hold(taken, split, Held { by, kind, track, reason }))
   }
 
   covers

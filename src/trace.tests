@@ -1,5 +1,5 @@
 import ./incident { Incident }
-import ./model { Second }
+import ./model { Held, Model, Second }
 import ./reports { Report }
 import ./samples { connection, day_of, door_jam, railway, ran, train, turnaround }
 import ./timetable { Timetable, Train }
@@ -95,13 +95,26 @@ fn hours(minutes: Int) -> Text { "{(minutes / 60).zero_pad(2)}:{(minutes % 60).z
 test "every second is assigned as the slow model assigns it" (seed: u32) {
   for offset in 0..10 {
     world = random_world(u64(seed) * 10 + u64(offset))
-    found = Trace(world.day()).shares.map(shares => shares.flat_map(share => {
-      incident = share.incident.map(index => Int(index))
-      List.filled(share.seconds, Second { incident, held_by: share.hold.map(hold => Int(hold.by)) })
-    }))
-
-    expect found == model.lost_seconds(world)
+    expect seconds_of(Trace(world.day())) == Model(world).lost
   }
+}
+
+fn seconds_of(trace: Trace) -> List<List<Second>> {
+  var lost = List.filled(trace.shares.size, List<Second>())
+  for point, shares in trace.shares {
+    for index, share in shares {
+      lost[point].grow_by(share.seconds, Second {
+        share: (point, index),
+        incident: share.incident.map(each => Int(each)),
+        held: share.hold.map(hold => {
+          Held { by: hold.by, kind: hold.kind.name, track: hold.track, reason: hold.reason.name }
+        }),
+        parent: share.parent.map(id => (Int(id.point), Int(id.index))),
+      })
+    }
+  }
+
+  lost
 }
 
 test "the random railways have every kind of hold, for every reason that it can have" {
