@@ -32,7 +32,7 @@ pub data Model { world: World, events: List<Event>, lost: List<List<Second>> }
 pub fn Model.new(world: World) -> Model {
   events = events_of(world)
   var model = Model { world, events, lost: List.filled(events.size, List<Second>()) }
-  for e in model.reported().sorted_by(e => model.actual(e)) { model.assign(e) }
+  for e in model.in_time_order() { model.assign(e) }
   model
 }
 
@@ -75,7 +75,8 @@ fn events_of(world: World) -> List<Event> {
 fn Model.all(self) -> List<Int> { List.filled_by(@events.size, e => e) }
 fn Model.reported(self) -> List<Int> { @all().filter(e => @events[e].actual is not none) }
 fn Model.actual(self, e: Int) -> Int { @events[e].actual else panic("it was reported") }
-fn Model.late(self, e: Int) -> Int { max(@actual(e) - @events[e].planned, 0) }
+pub fn Model.in_time_order(self) -> List<Int> { @reported().sorted_by(e => @actual(e)) }
+pub fn Model.late(self, e: Int) -> Int { max(@actual(e) - @events[e].planned, 0) }
 fn Model.of_train(self, name: Str) -> List<Int> { @all().filter(e => @events[e].train == name) }
 fn Model.so_far(self, e: Int) -> List<Int> { @of_train(@events[e].train).filter(it => it <= e) }
 
@@ -83,11 +84,11 @@ fn Model.previous(self, e: Int) -> Int? {
   @so_far(e).last_where(it => it < e and @events[it].actual is not none)
 }
 
-fn Model.due(self, e: Int) -> Int {
+pub fn Model.due(self, e: Int) -> Int {
   @events[e].planned + (@previous(e).map(it => @late(it)) else 0)
 }
 
-fn Model.history(self, e: Int) -> List<Second> { @so_far(e).flat_map(it => @lost[it]) }
+pub fn Model.history(self, e: Int) -> List<Second> { @so_far(e).flat_map(it => @lost[it]) }
 
 fn Model.assign(edit self, e: Int) {
   held = @holds(e).sorted_by(it => -it.until)
@@ -121,7 +122,12 @@ fn Model.trace(self, e: Int, winner: Cover?, from: Int, until: Int) -> List<Seco
       most = own.map(it => own.count(other => other.incident == it.incident)).max() else 0
       main = own.first_where(it => own.count(other => other.incident == it.incident) == most)
         else panic("it was late")
-      List.filled(count, Second { ..unexplained, incident: main.incident, held, parent: main.share })
+      List.filled(count, Second {
+        ..unexplained,
+        incident: main.incident,
+        held,
+        parent: main.share,
+      })
     }
     :held(held) => {
       // Each incident gets one share, which hangs from the oldest of its seconds.
@@ -200,7 +206,9 @@ fn Model.holds(self, e: Int) -> List<Cover> {
 
   var covers = List<Cover>()
   for (kind, by, gap) in awaited {
-    if @reported().has(by) and @actual(by) < @actual(e) { covers.append(@in_turn(e, by, gap, kind, none)) }
+    if @reported().has(by) and @actual(by) < @actual(e) {
+      covers.append(@in_turn(e, by, gap, kind, none))
+    }
   }
 
   for track in [here.platform, here.line] { covers.append(@queue(e, track else continue)) }

@@ -1,4 +1,6 @@
+import ./model { Model, Second }
 import ./samples { connection, day_of, railway, ran, train }
+import ./worlds { random_world }
 
 fn lines(ranking: Ranking, by: Order) -> List<Text> {
   ranking.ranked(by).map(each => {
@@ -49,4 +51,64 @@ test "a train that misses its turn multiplies its own delay" {
   var ranking = Ranking()
   ranking.add(day_of(timetable, ran(["b: Ash 08:04, Birch 08:14", "a: Ash 08:06, Birch 08:16"])))
   expect lines(ranking, :knock_on) == ["up: 4 brought, 2 more, 1 held, x1.50"]
+}
+
+test "places that tie go by name, and a track comes before a station of the same name" {
+  var ranking = Ranking()
+  for (kind, name) in [(PlaceKind.station, "b"), (:track, "b"), (:station, "a"), (:track, "c")] {
+    ranking.tallies[Place { kind, name }] = Tally { brought_seconds: 3, knock_on_seconds: 2 }
+  }
+
+  places = ranking.ranked(each(Order.all))
+  expect places.map(it => "{it.place.value.kind.name} {it.place.value.name} x{it.multiplier}")
+    == ["station a x1.66", "track b x1.66", "station b x1.66", "track c x1.66"]
+}
+
+// Returns where a second of the slow model was passed on, if it was.
+fn passed_at(slow: Model, second: Second) -> Place? {
+  held = try second.held
+  if held.reason == "no_room" { return none }
+  if held.track is some(name) { return Place { kind: :track, name } }
+  Place { kind: :station, name: slow.events[held.by].station }
+}
+
+// Works out one place's figures from the slow model's seconds, a train at a time.
+fn expected_at(place: Place, days: [Model]) -> Ranked {
+  var knock_on_seconds = 0, brought_seconds = 0, trains_held = 0
+  for slow in days {
+    here = slow.lost.flat_map(it => it).filter(it => passed_at(slow, it) == place)
+    late_events = here.filter_map(it => {
+      it.held.map(held => if held.reason == "late_train" { held.by } else { it.share.0 })
+    })
+
+    knock_on_seconds += here.size
+    for each in slow.world.timetable.trains {
+      if here.any(it => slow.events[it.share.0].train == each.name) { trains_held += 1 }
+      brought = late_events.filter(e => slow.events[e].train == each.name).map(e => {
+        slow.history(e).last_items(slow.late(e)).count(it => passed_at(slow, it) != place)
+      })
+
+      brought_seconds += brought.max() else 0
+    }
+  }
+
+  multiplier = Multiplier.units(100 * (brought_seconds + knock_on_seconds) / brought_seconds)
+  Ranked { place: format.Flat(place), knock_on_seconds, brought_seconds, multiplier, trains_held }
+}
+
+test "a ranking of several days is the slow model's" (seed: u32) {
+  var ranking = Ranking(), days = List<Model>(), places = Set<Place>()
+  for offset in 0..4 {
+    slow = Model(random_world(u64(seed) * 4 + u64(offset)))
+    ranking.add(slow.world.day())
+    places.extend(slow.lost.flat_map(it => it).filter_map(it => passed_at(slow, it)))
+    days.push(slow)
+
+    // Each sort is stable, so the one before it breaks its ties.
+    by_name = places.keys().sorted_by(it => it.name).map(place => expected_at(place, days))
+    expect ranking.ranked(:knock_on)
+      == by_name.sorted_by(it => -it.multiplier.units).sorted_by(it => -it.knock_on_seconds)
+    expect ranking.ranked(:multiplier)
+      == by_name.sorted_by(it => -it.knock_on_seconds).sorted_by(it => -it.multiplier.units)
+  }
 }
