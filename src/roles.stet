@@ -5,6 +5,7 @@ import settings
 import server/auth
 import server/config
 import server/http { SignedIn }
+import server/saved_state { Tx }
 import server/verbs { NoDatabase }
 
 // The library knows a role by its number. A higher one doesn't include a lower one here.
@@ -49,6 +50,12 @@ pub fn Credentials.sign_in(self, request: http.SignInRequest) -> auth.SignIn<Tex
 
 fn require_role(caller: SignedIn<Text>, role: Role) {
   if caller.role != role.number { fail error.forbidden() }
+}
+
+// Each change begins with this. The route has already refused other roles, but the proofs of the
+// rules in state.stet only see what the change itself tests.
+pub fn change_as(role: Role, tx: Tx) {
+  if tx.role != role.number { fail error.forbidden() }
 }
 
 pub check Planner { pub caller: SignedIn<Text> }

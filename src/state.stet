@@ -40,15 +40,18 @@ pub State is saved_state.Stored {
     is_planner = tx.role == Role.planner.number
     by_planner = plans.all_changes(before.plans, (_, _, _) => is_planner)
       and trains.all_changes(before.trains, (_, _, _) => is_planner)
-    tx.guard_rule("only a planner changes the timetable", by_planner)
+    kept_by_planner = tx.keeps_rule("only a planner changes the timetable", by_planner)
+    proved require kept_by_planner
 
     is_trackside = tx.role == Role.trackside.number
     by_trackside = runs.all_changes(before.runs, (_, _, _) => is_trackside)
-    tx.guard_rule("only a trackside system changes the reports", by_trackside)
+    kept_by_trackside = tx.keeps_rule("only a trackside system changes the reports", by_trackside)
+    proved require kept_by_trackside
 
     is_controller = tx.role == Role.controller.number
     by_controller = incidents.all_changes(before.incidents, (_, _, _) => is_controller)
-    tx.guard_rule("only a controller changes the incidents", by_controller)
+    kept_by_controller = tx.keeps_rule("only a controller changes the incidents", by_controller)
+    proved require kept_by_controller
 
     runs_fit = runs.all_changes(
       before.runs,

@@ -6,7 +6,7 @@ import server/http { Created, Reply, Request, Response, SignedIn }
 import server/verbs { Verbs }
 import /src/incident { Identified, Incident, max_incidents }
 import /src/refusal { conflict, invalid }
-import /src/roles { Controller }
+import /src/roles { Controller, change_as }
 import /src/state { database }
 
 pub fn add_routes(edit router: http.Router<Text>) {
@@ -38,6 +38,7 @@ fn validate(request: Request, day: Date, incident: Incident) {
 fn add(controller: Controller, request: Request, day: Date, incident: Incident) -> Response {
   validate(request, day, incident)
   database.write(request, controller.caller, (state, tx) => {
+    change_as(:controller, tx)
     if state.incidents.count_under(day) >= max_incidents {
       fail conflict("a day can have {max_incidents} incidents at most")
     }
@@ -56,7 +57,8 @@ fn amend(
   incident: Incident,
 ) -> Response {
   validate(request, day, incident)
-  database.write(request, controller.caller, (state, _) => {
+  database.write(request, controller.caller, (state, tx) => {
+    change_as(:controller, tx)
     if not state.incidents.has((day, id)) { fail error.not_found() }
     state.incidents.put((day, id), incident)
     http.json_of(200, Identified(id, incident))
@@ -64,7 +66,8 @@ fn amend(
 }
 
 fn withdraw(controller: Controller, request: Request, day: Date, id: Str) -> Response {
-  database.write(request, controller.caller, (state, _) => {
+  database.write(request, controller.caller, (state, tx) => {
+    change_as(:controller, tx)
     if not state.incidents.has((day, id)) { fail error.not_found() }
     state.incidents.remove((day, id))
     http.empty(204)

@@ -4,7 +4,7 @@ import json { Json }
 import time { Date }
 import server/http { Request, Response, SignedIn }
 import server/verbs { Verbs }
-import /src/roles { Planner }
+import /src/roles { Planner, change_as }
 import /src/state { database }
 import /src/timetable { Timetable }
 
@@ -20,7 +20,8 @@ data Saved is Json { trains: Int, calls: Int }
 
 fn replace(planner: Planner, request: Request, day: Date, timetable: Timetable) -> Response {
   request.compute(() => timetable.validate(day))
-  database.write(request, planner.caller, (state, _) => {
+  database.write(request, planner.caller, (state, tx) => {
+    change_as(:planner, tx)
     state.replace_timetable(day, timetable)
     http.json_of(200, Saved { trains: timetable.trains.size, calls: timetable.call_count() })
   })

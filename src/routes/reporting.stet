@@ -5,7 +5,7 @@ import time { Date }
 import server/http { Request, Response, SignedIn }
 import server/verbs { Verbs }
 import /src/reports { Report, Run }
-import /src/roles { Trackside }
+import /src/roles { Trackside, change_as }
 import /src/state { database }
 import /src/timetable { Event, Name, Timing, Visit }
 
@@ -23,7 +23,8 @@ data Reports is Json { reports: Batch }
 data Recorded is Json { added: Int, repeated: Int }
 
 fn record(trackside: Trackside, request: Request, day: Date, sent: Reports) -> Response {
-  database.write(request, trackside.caller, (state, _) => {
+  database.write(request, trackside.caller, (state, tx) => {
+    change_as(:trackside, tx)
     added = state.record(day, sent.reports)
     http.json_of(200, Recorded { added, repeated: sent.reports.size - added })
   })
@@ -42,7 +43,8 @@ data OfTiming is http.Query { train: Name, station: Name, event: Event, visit: V
 
 fn withdraw(trackside: Trackside, request: Request, day: Date, wanted: OfTiming) -> Response {
   timing = Timing { station: wanted.station, event: wanted.event, visit: wanted.visit }
-  database.write(request, trackside.caller, (state, _) => {
+  database.write(request, trackside.caller, (state, tx) => {
+    change_as(:trackside, tx)
     if not state.withdraw(day, wanted.train, timing) { fail error.not_found() }
     http.empty(204)
   })
