@@ -34,6 +34,21 @@ pub fn Run.record(edit self, day: Date, report: Report) -> Bool {
   true
 }
 
+// Returns how many of one train's reports are new.
+pub fn Run.record_all(edit self, day: Date, reports: [Report]) -> Int {
+  claim every timing, second in old @seconds { @seconds.get(timing) == second }
+  claim if succeeds {
+    every report in reports { @seconds.get(report.timing()) == second_of(report.at) }
+  }
+
+  var added = 0
+  for report in reports {
+    if @record(day, report) { added += 1 }
+  }
+
+  added
+}
+
 // Says why this can't be a run of the train, or returns none if it can.
 pub fn Run.misfit(self, train: Train) -> Text? {
   timings = train.timings().map(each => each.timing)

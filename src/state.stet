@@ -14,6 +14,9 @@ import ./timetable { Call, Connection, Name, Timetable, Timing, Track, Train, Tu
 // A timetable without its trains, which have a row each.
 pub data Plan { tracks: List<Track>, connections: List<Connection>, turnarounds: List<Turnaround> }
 
+// Its number tells it from an earlier withdrawal of the same report.
+data Withdrawal { number: Int, day: Date, train: Text, timing: Timing }
+
 pub type State {
   pub plans: store.Table<Date, Plan, store.OnDisk> = store.Table(),
 
@@ -25,6 +28,10 @@ pub type State {
 
   // By day and id.
   pub incidents: store.Table<(Date, Text), Incident, store.OnDisk> = store.Table(),
+
+  // Only `withdraw` sets this. It's how the rules tell a report that's withdrawn from one that's
+  // lost.
+  last_withdrawal: Withdrawal? = none,
 }
 
 pub State is store.Tables
@@ -35,7 +42,7 @@ pub State is saved_state.Stored {
   // This runs after every change, whichever route made it. If a rule is broken, nothing is saved.
   fn rules(before: State, after: State, edit tx: Tx) {
     // A new table won't compile until it's listed here.
-    State { plans, trains, runs, incidents } = after
+    State { plans, trains, runs, incidents, last_withdrawal } = after
 
     is_planner = tx.role == Role.planner.number
     by_planner = plans.all_changes(before.plans, (_, _, _) => is_planner)
@@ -52,6 +59,21 @@ pub State is saved_state.Stored {
     by_controller = incidents.all_changes(before.incidents, (_, _, _) => is_controller)
     kept_by_controller = tx.keeps_rule("only a controller changes the incidents", by_controller)
     proved require kept_by_controller
+
+    withdrawn = if last_withdrawal == before.last_withdrawal { none } else { last_withdrawal }
+    none_lost = runs.all_changes(before.runs, ((day, name), was, now) => {
+      run = was else return true
+      every timing, second in run.seconds {
+        if now?.seconds.get(timing) is some(saved) {
+          saved == second
+        } else {
+          withdrawn is some(it) and it.day == day and it.train == name and it.timing == timing
+        }
+      }
+    })
+
+    kept_none_lost = tx.keeps_rule("a report is kept until it's withdrawn", none_lost)
+    proved require kept_none_lost
 
     runs_fit = runs.all_changes(
       before.runs,
@@ -100,17 +122,45 @@ fn State.run_misfit(self, day: Date, name: Name) -> Text? {
   run.misfit(@train(day, name) else return "train {name} has reports, but isn't in the timetable")
 }
 
+spec fn State.saved_second(self, key: (Date, Text), timing: Timing) -> Int? {
+  (try @runs.row(key)).seconds.get(timing)
+}
+
 // Returns how many of the reports are new. If it fails, only the change's rollback undoes the rest.
 pub fn State.record(edit self, day: Date, reports: [Report]) -> Int {
+  // Each report that's acknowledged has been saved, with its time, and no earlier one is touched.
+  claim if succeeds {
+    every report in reports {
+      @saved_second((day, report.train), report.timing()) == second_of(report.at)
+    }
+  }
+
+  claim every key: (Date, Text), timing: Timing {
+    if (old self).saved_second(key, timing) is some(second) { @saved_second(key, timing) == second }
+  }
+
+  by_train = reports.group_by(report => report.train)
   var added = 0
-  for name, of_train in reports.group_by(report => report.train) {
-    train = @train(day, name) else fail invalid("train {name} isn't in the timetable of {day}")
-    var run = @run(day, name)
-    for report in of_train {
-      if run.record(day, report) { added += 1 }
+  for name, of_train in by_train {
+    invariant every key: (Date, Text), timing: Timing {
+      if (old self).saved_second(key, timing) is some(second) {
+        @saved_second(key, timing) == second
+      }
     }
 
+    invariant every report in reports {
+      _rest.has(report.train)
+        or @saved_second((day, report.train), report.timing()) == second_of(report.at)
+    }
+
+    train = @train(day, name) else fail invalid("train {name} isn't in the timetable of {day}")
+    var run = @run(day, name)
+    added += run.record_all(day, of_train)
     if run.misfit(train) is some(reason) { fail conflict(reason) }
+    prove every report in reports {
+      if report.train == name { of_train.has(report) }
+    }
+
     @runs.put((day, name), run)
   }
 
@@ -122,6 +172,8 @@ pub fn State.withdraw(edit self, day: Date, name: Str, timing: Timing) -> Bool {
   var run = @run(day, name)
   if run.seconds.swap_remove(timing) is none { return false }
   if run.seconds.is_empty() { @runs.remove((day, name)) } else { @runs.put((day, name), run) }
+  number = (@last_withdrawal?.number else 0) + 1
+  @last_withdrawal = Withdrawal { number, day, train: name, timing }
   true
 }
 

@@ -45,3 +45,30 @@ test "every report fits the timetable" {
   _ = reported.record(today, reports_of(one_train().trains[0]))
   expect not allows(:planner, reported, state => state.trains.remove((today, "1")))
 }
+
+test "a report is kept until it's withdrawn" {
+  key = (today, "1")
+  reports = reports_of(one_train().trains[0])
+  (departure, arrival) = (reports[0].timing(), reports[1].timing())
+  var reported = planned()
+  _ = reported.record(today, reports)
+  expect allows(:trackside, reported, state => { _ = state.withdraw(today, "1", departure) })
+
+  var moved = reported.run(today, "1"), shorter = reported.run(today, "1")
+  moved.seconds[arrival] += 1
+  _ = shorter.seconds.swap_remove(arrival)
+  expect not allows(:trackside, reported, state => state.runs.put(key, moved))
+  expect not allows(:trackside, reported, state => state.runs.put(key, shorter))
+  expect not allows(:trackside, reported, state => state.runs.remove(key))
+
+  // A withdrawal doesn't excuse the loss of another report, or of its own once that's sent again.
+  expect not allows(:trackside, reported, state => {
+    _ = state.withdraw(today, "1", departure)
+    state.runs.remove(key)
+  })
+
+  _ = reported.withdraw(today, "1", arrival)
+  _ = reported.record(today, reports)
+  expect not allows(:trackside, reported, state => state.runs.put(key, shorter))
+  expect allows(:trackside, reported, state => { _ = state.withdraw(today, "1", arrival) })
+}

@@ -1,5 +1,5 @@
 import tasks
-import server/scenarios { Reply }
+import server/scenarios { Reply, power_loss, start }
 import /src/clients { client, day_path, plan, send, with_server }
 import /src/samples { at, railway, reports_of, train }
 import ../times
@@ -119,5 +119,67 @@ test "whatever fails, an acknowledged report is kept, and sending it again is sa
     }
 
     expect send(all).int_at("repeated") == kept.size and saved() == all
+  })
+}
+
+// A choice of two times for each of the train's four events. The later one is after the next event.
+type Position = Int where 0 <= it <= 3
+data Choice { position: Position, is_late: Bool }
+type Action = send(Choice, Choice) | withdraw(Position) | replan | power_loss
+type Actions = List<Action> where it.size <= 12
+
+fn Choice.report(self) -> Report {
+  ran = if @is_late { "Ash 08:07, Birch 08:12 08:13, Cedar 08:17" } else { calls }
+  reports_of(train("1", ran))[@position]
+}
+
+fn withdraw_report(report: Report) -> Reply {
+  client(:trackside)
+    .delete("{day_path}/reports?train=1&station={report.station}&event={report.event.name}")
+}
+
+test "the saved reports are those that were acknowledged and not withdrawn" (actions: Actions) {
+  with_train(() => {
+    var kept: List<Report?> = [none, none, none, none]
+    for action in actions {
+      match action {
+        :send(first, second) => {
+          var next = copy kept, agrees = true
+          for choice in [first, second] {
+            if next[choice.position] is some(known) and known != choice.report() { agrees = false }
+            next[choice.position] = choice.report()
+          }
+
+          fits =
+            agrees and next.filter_map(it => it.map(each => times.second_of(each.at))).is_sorted()
+          expect send([first.report(), second.report()]).status() == if fits { 200 } else { 409 }
+          if fits { kept = next }
+        }
+        :withdraw(position) => {
+          expect withdraw_report(Choice { position, is_late: false }.report()).status()
+            == if kept[position] is none { 404 } else { 204 }
+          kept[position] = none
+        }
+        :replan => expect plan(railway([train("1", calls), train("2", calls)])).status() == 200
+        :power_loss => {
+          power_loss()
+          start([])
+        }
+      }
+
+      expect saved() == kept.filter_map(it => it)
+    }
+  })
+}
+
+test "withdrawals that race each other and a report take only what they name" {
+  with_train(() => {
+    all = reports_of(train("1", calls))
+    _ = send(all[..3])
+    statuses = simulate(only: [], () => tasks.map_index(3, i => {
+      if i == 2 { send([all[3]]).status() } else { withdraw_report(all[i]).status() }
+    }))
+
+    expect statuses == [204, 204, 200] and saved() == all[2..]
   })
 }
