@@ -2,7 +2,7 @@
 // that was newly lost there.
 import ./incident { Identified }
 import ./reports { Run }
-import ./timetable { Name, PlannedTiming, Timetable }
+import ./timetable { Name, PlannedTiming, Timetable, Train, has_unique_names }
 
 // One arrival or departure. A train's points are together and in order, from `first` on.
 pub data Point { train: Name, first: Size, at: PlannedTiming, actual: Int? }
@@ -10,7 +10,59 @@ pub data Point { train: Name, first: Size, at: PlannedTiming, actual: Int? }
 // Running early isn't negative lateness, so a train that waits for its time loses nothing.
 pub fn Point.lateness(self) -> Int { max((@actual else return 0) - @at.planned, 0) }
 
-pub data Day { timetable: Timetable, points: List<Point>, incidents: List<Identified> }
+// Each point from a train's first to any other of its points is that train's too.
+pub spec fn are_together(points: [Point]) -> Bool {
+  every point, here in points {
+    here.first <= point and every earlier in here.first..point {
+      points[earlier].first == here.first and points[earlier].train == here.train
+    }
+  }
+}
+
+// Returns each train's arrivals and departures, beside their reports. `runs` are by train.
+pub fn lay_out(trains: [Train], runs: Map<Text, Run>) -> List<Point> {
+  claim result.map(point => point.at) == trains.flat_map(train => train.timings())
+  claim result.map(point => point.train)
+    == trains.flat_map(train => train.timings().map(_ => train.name))
+  claim every point in result {
+    point.actual == runs.get(point.train)?.seconds.get(point.at.timing)
+  }
+
+  claim are_together(result)
+  claim if has_unique_names(trains) {
+    every one in result, other in result {
+      if one.train == other.train { one.first == other.first }
+    }
+  }
+
+  var points = List<Point>()
+  for done, train in trains {
+    invariant are_together(points)
+    invariant every point in points {
+      any index in 0..done { trains[index].name == point.train }
+    }
+
+    invariant if has_unique_names(trains) {
+      every one in points, other in points {
+        if one.train == other.train { one.first == other.first }
+      }
+    }
+
+    first = points.size
+    run = runs.get(train.name)
+    points.append(train.timings()
+      .map(at => Point { train: train.name, first, at, actual: run?.seconds.get(at.timing) }))
+  }
+
+  points
+}
+
+pub type Day {
+  pub readonly timetable: Timetable,
+  pub readonly points: List<Point>,
+  pub readonly incidents: List<Identified>,
+}
+  claim are_together(@points)
 
 // `runs` are by train, and have to fit the timetable.
 pub fn Day.new(
@@ -18,15 +70,10 @@ pub fn Day.new(
   runs: Map<Text, Run>,
   take incidents: List<Identified>,
 ) -> Day {
-  var points = List<Point>()
-  for train in timetable.trains {
-    first = points.size
-    run = runs.get(train.name)
-    for at in train.timings() {
-      points.push(Point { train: train.name, first, at, actual: run?.seconds.get(at.timing) })
-    }
-  }
+  claim result.timetable == timetable and result.incidents == incidents
+  claim result.points == lay_out(timetable.trains, runs)
 
+  points = lay_out(timetable.trains, runs)
   Day { timetable, points, incidents }
 }
 
@@ -81,13 +128,22 @@ spec fn Day.made_up(self, point: Int) -> Int {
 
 // No delay is counted twice, or missed: what a train has lost so far, less what it has made up, is
 // just how late it was when it was last seen.
-pub proof fn losses_add_up_to_lateness(day: Day, first: Int, until: Int) {
+pub proof fn losses_add_up_to_lateness(day: Day, point: Size) {
+  require point < day.points.size and day.points[point].actual is not none
+  claim range_list(day.points[point].first, point + 1)
+      .sum(each => day.growth(each) - day.made_up(each))
+    == late_by(day.points[point])
+
+  losses_add_up(day, day.points[point].first, point + 1)
+}
+
+proof fn losses_add_up(day: Day, first: Int, until: Int) {
   require 0 <= first <= until <= day.points.size
   require every point in first..until { day.points[point].first == first }
   claim range_list(first, until).sum(point => day.growth(point) - day.made_up(point))
     == last_late_by(day.points, first, until)
 
-  if first < until { losses_add_up_to_lateness(day, first, until - 1) }
+  if first < until { losses_add_up(day, first, until - 1) }
 }
 
 pub fn Day.newly_lost(self, point: Size) -> Int {

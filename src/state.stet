@@ -9,7 +9,9 @@ import ./refusal { conflict, invalid }
 import ./reports { Report, Run }
 import ./roles { Role }
 import ./times { second_of }
-import ./timetable { Call, Connection, Name, Timetable, Timing, Track, Train, Turnaround }
+import ./timetable {
+  Call, Connection, Name, Timetable, Timing, Track, Train, Turnaround, has_unique_names,
+}
 
 // A timetable without its trains, which have a row each.
 pub data Plan { tracks: List<Track>, connections: List<Connection>, turnarounds: List<Turnaround> }
@@ -102,9 +104,14 @@ pub fn State.replace_timetable(edit self, day: Date, timetable: Timetable) {
 
 // Its trains are in the order of their names.
 pub fn State.timetable(self, day: Date) -> Timetable? {
+  claim if result is some(found) { has_unique_names(found.trains) }
+
   Plan { tracks, connections, turnarounds } = try @plans.get(day)
   var trains = List<Train>()
   for row in @trains.all().under(day) {
+    invariant has_unique_names(trains)
+    invariant every train in trains { not _rest.rows_left().has((day, train.name)) }
+
     trains.push(Train { name: row.key().1, calls: row.value() })
   }
 
@@ -186,6 +193,13 @@ pub fn State.incidents_of(self, day: Date) -> List<Identified> {
 }
 
 pub fn State.day(self, day: Date) -> Day? {
+  // A train's delay is carried along all of its points, since they have one `first`.
+  claim if result is some(found) {
+    every one in found.points, other in found.points {
+      (one.train == other.train) == (one.first == other.first)
+    }
+  }
+
   timetable = try @timetable(day)
   var runs = Map<Text, Run>()
   for row in @runs.all().under(day) { runs[row.key().1] = row.value() }

@@ -26,6 +26,10 @@ pub data Call is Json {
 
 pub data Train is Json { name: Name, calls: List<Call> }
 
+pub spec fn has_unique_names(trains: [Train]) -> Bool {
+  every later in 0..trains.size, earlier in 0..later { trains[earlier].name != trains[later].name }
+}
+
 // Track that trains share: a platform, or a line between two stations, which may be used both ways.
 // Two trains pass the same end of it at least the gap apart.
 pub data Track is Json { name: Name, min_gap_seconds: Gap }
