@@ -1,6 +1,6 @@
 // Finds the other trains that kept a train waiting, and for which seconds.
 import ./day { Day }
-import ./links { LinkKind }
+import ./links { Link, connects, turns_round }
 import ./timetable { Gap, Name }
 
 // How many of the trains that passed while a train was overdue are looked at, from the last back.
@@ -17,19 +17,27 @@ pub type Reason =
 // The arrival or departure `by` kept a train waiting for the seconds `from..until`.
 pub data Hold { kind: Kind, reason: Reason, by: Size, track: Name?, from: Int, until: Int }
 
-// Whether the reports bear out a hold on the train at `point`. The other train's event came first,
-// and if they shared a track, it was on that track before this train came onto it.
+// Whether the timetable and the reports bear out blaming the event `by` for a wait at `point`. It
+// was another train's, and came first. That train was this one's vehicle or its connection, or else
+// it passed the same end of a track, and was on that track before this train came onto it.
+pub spec fn may_blame(day: Day, point: Int, by: Int, kind: Kind, track: Text?) -> Bool {
+  is_earlier(day, by, point) and day.points[by].train != day.points[point].train and match kind {
+    :turnaround => track is none and turns_round(day.timetable, day.points, by, point)
+    :connection => track is none and connects(day.timetable, day.points[by], day.points[point])
+    :train_ahead => track is some(name) and used_first(day, by, point, name)
+  }
+}
+
 pub spec fn is_fair(day: Day, point: Int, hold: Hold) -> Bool {
-  is_earlier(day, hold.by, point)
-    and if hold.track is some(track) {
-      day.points[hold.by].train != day.points[point].train
-        and is_on(day, hold.by, track)
-        and is_on(day, point, track)
-        and (is_earlier(day, came_onto(day, hold.by, track), came_onto(day, point, track))
-          or is_earlier(day, hold.by, came_onto(day, point, track)))
-    } else {
-      hold.kind is not :train_ahead
-    }
+  may_blame(day, point, hold.by, hold.kind, hold.track)
+}
+
+spec fn used_first(day: Day, by: Int, point: Int, track: Text) -> Bool {
+  is_on(day, by, track)
+    and is_on(day, point, track)
+    and day.points[by].at.timing.station == day.points[point].at.timing.station
+    and (is_earlier(day, came_onto(day, by, track), came_onto(day, point, track))
+      or is_earlier(day, by, came_onto(day, point, track)))
 }
 
 spec fn is_earlier(day: Day, first: Int, second: Int) -> Bool {
@@ -40,22 +48,20 @@ spec fn is_earlier(day: Day, first: Int, second: Int) -> Bool {
     and before < after
 }
 
-spec fn is_on(day: Day, point: Int, track: Name) -> Bool {
+spec fn is_on(day: Day, point: Int, track: Text) -> Bool {
   0 <= point < day.points.size
     and (day.points[point].at.platform == track or day.points[point].at.line == track)
 }
 
 // An arrival ends a run along a line, and a departure ends a stand at a platform. Both began at the
 // train's point before, if it has one.
-spec fn came_onto(day: Day, point: Int, track: Name) -> Int {
+spec fn came_onto(day: Day, point: Int, track: Text) -> Int {
   if not 0 <= point < day.points.size or point <= day.points[point].first { return point }
   match day.points[point].at.timing.event {
     :arrival => if day.points[point].at.line == track { point - 1 } else { point }
     :departure => if day.points[point].at.platform == track { point - 1 } else { point }
   }
 }
-
-data Awaited { kind: LinkKind, arrival: Size, min_gap: Gap }
 
 // A day's shared tracks and links, arranged for looking up.
 pub type Traffic {
@@ -66,22 +72,27 @@ pub type Traffic {
   // thing: being the next to pass that end.
   passages: Map<(Name, Name), List<Size>> = Map(),
 
-  awaited: Map<Size, List<Awaited>> = Map(),  // By the departure that waits.
+  awaited: Map<Size, List<Link>> = Map(),  // By the departure that waits.
 }
 
 pub spec fn Traffic.is_for(self, day: Day) -> Bool {
-  every end, passed in @passages {
-    every point in passed { is_on(day, point, end.0) }
+  has_passages = every end, passed in @passages, point in passed {
+    is_on(day, point, end.0) and day.points[point].at.timing.station == end.1
+  }
+
+  has_passages and every departure, awaited in @awaited, link in awaited {
+    link.departure == departure
+      and link.is_in(day.timetable, day.points)
+      and day.points[link.arrival].train != day.points[departure].train
   }
 }
 
 pub fn Traffic.new(day: Day) -> Traffic {
   claim result.is_for(day)
 
-  var traffic = Traffic {}, firsts = List<Size>()
+  var traffic = Traffic {}
   for track in day.timetable.tracks { traffic.gaps[track.name] = track.min_gap_seconds }
   for index, point in day.points {
-    if point.first == index { firsts.push(index) }
     if point.actual is none { continue }
     for track in [point.at.platform, point.at.line] {
       traffic.passages.get_or_insert((track else continue, point.at.timing.station), []).push(index)
@@ -90,11 +101,10 @@ pub fn Traffic.new(day: Day) -> Traffic {
 
   for _, edit passed in traffic.passages { passed.sort_by_int(point => day.reported(point)) }
 
-  for link in links.resolve(day.timetable) catch _ { panic("a saved timetable is valid") } {
-    arrival = firsts[link.arrival.train] + link.arrival.timing
-    departure = firsts[link.departure.train] + link.departure.timing
-    traffic.awaited.get_or_insert(departure, [])
-      .push(Awaited { kind: link.kind, arrival, min_gap: link.min_gap })
+  for link in links.resolve(day.timetable, day.points) catch _ {
+    panic("a saved timetable is valid")
+  } {
+    traffic.awaited.get_or_insert(link.departure, []).push(link)
   }
 
   traffic
@@ -118,7 +128,7 @@ pub fn Traffic.holds(self, day: Day, point: Size) -> List<Hold> {
   holds.filter(hold => max(hold.from, day.due(point)) < hold.until)
 }
 
-fn link_holds(day: Day, point: Size, awaited: Awaited) -> List<Hold> {
+fn link_holds(day: Day, point: Size, awaited: Link) -> List<Hold> {
   arrived = day.points[awaited.arrival].actual else return []
   if arrived >= day.reported(point) { return [] }  // It left without waiting.
   until = min(arrived + awaited.min_gap, day.reported(point))

@@ -1,6 +1,7 @@
 // What planners supply for one service day, and the checks that it makes sense.
 import json { Json }
 import time { Date, Timestamp }
+import ./day { lay_out }
 import ./links
 import ./refusal { invalid }
 import ./times { is_near_day, second_of }
@@ -103,7 +104,7 @@ pub fn Timetable.validate(self, day: Date) {
   }
 
   @validate_tracks()
-  _ = links.resolve(self)
+  _ = links.resolve(self, lay_out(@trains, Map()))
 }
 
 fn Train.validate(self, day: Date) {
