@@ -1,6 +1,8 @@
 // Decides what each second of a loss was lost to. Every possible cause covers some of the seconds
 // for which the train was overdue, and each second goes to the strongest that covers it.
-import ./day { Day }
+part proofs/causes
+
+import ./day { Day, Point, last_late_by, last_reported }
 import ./holds { Hold, Traffic, is_fair }
 import ./incident { Incident }
 import ./times { second_of }
@@ -17,11 +19,29 @@ spec fn is_within(piece: Span, span: Span) -> Bool {
   piece.cause == span.cause and span.from <= piece.from and piece.until <= span.until
 }
 
+// Whether the first of the candidates that reach into this piece, if any does, is its cause.
+spec fn goes_to_first(piece: Span, candidates: [Span]) -> Bool {
+  every index, each in candidates {
+    if max(each.from, piece.from) < min(each.until, piece.until) {
+      any first in 0..=index { is_within(piece, candidates[first]) }
+    }
+  }
+}
+
+// Whether the pieces follow one another from `from` on, with no gap.
+pub spec fn run_on_from(pieces: [Span], from: Int) -> Bool {
+  every index, piece in pieces {
+    piece.from < piece.until
+      and piece.from == if index == 0 { from } else { pieces[index - 1].until }
+  }
+}
+
 // Cuts `from..until` into pieces, in order. Each second goes to the first candidate that covers it.
 pub fn divide(from: Int, until: Int, candidates: [Span]) -> List<Span> {
   claim result.sum(piece => piece.until - piece.from) == max(until - from, 0)
   claim every piece in result { from <= piece.from < piece.until <= until }
-  claim every index in 1..result.size { result[index - 1].until == result[index].from }
+  claim run_on_from(result, from)
+  claim every piece in result { goes_to_first(piece, candidates) }
   claim every piece in result {
     piece.cause is :unknown or any each in candidates { is_within(piece, each) }
   }
@@ -30,6 +50,7 @@ pub fn divide(from: Int, until: Int, candidates: [Span]) -> List<Span> {
   while start < until {
     // The pieces so far cover each second before `start` once.
     invariant pieces.sum(piece => piece.until - piece.from) == start - from
+    invariant run_on_from(pieces, from) and start == (pieces.last()?.until else from)
 
     piece = first_piece(start, until, candidates)
     start = piece.until
@@ -43,6 +64,7 @@ fn first_piece(from: Int, until: Int, candidates: [Span]) -> Span {
   proved require from < until
   claim from == result.from < result.until <= until
   claim result.cause is :unknown or any each in candidates { is_within(result, each) }
+  claim goes_to_first(result, candidates)
 
   var end = until
   for each in candidates {
@@ -62,13 +84,89 @@ pub type Evidence {
   incidents: Map<Text, List<Size>>,  // Each is under one of the names that it has to match.
 }
 
-pub spec fn Evidence.is_for(self, day: Day) -> Bool { @traffic.is_for(day) }
+pub spec fn Evidence.is_for(self, day: Day) -> Bool {
+  @traffic.is_for(day)
+    and every index, each in day.incidents { is_filed(@incidents, index, each.incident.value) }
+}
+
+spec fn is_filed(by_name: Map<Text, List<Size>>, index: Int, incident: Incident) -> Bool {
+  name = (incident.train else incident.track else incident.station) else return false
+  by_name.get(name) is some(filed) and any each in filed { each == index }
+}
+
+// Whether the incident's train, station and track all match this arrival or departure.
+spec fn applies(day: Day, incident: Int, point: Point) -> Bool {
+  posted = day.incidents.get(incident)?.incident.value else return false
+  (posted.train is none or posted.train == point.train)
+    and (posted.station is none or posted.station == point.at.timing.station)
+    and (posted.track is none or posted.track == point.at.platform or posted.track == point.at.line)
+}
+
+// Whether the train met the incident on its way from its last report to this one.
+spec fn meets(day: Day, point: Int, incident: Int) -> Bool {
+  0 <= point < day.points.size
+    and any passed in last_reported(day.points, day.points[point].first, point) + 1..=point {
+      applies(day, incident, day.points[passed])
+    }
+}
+
+// A train stood still if it's departing, and no report is missing just before that.
+spec fn stood(day: Day, point: Int) -> Bool {
+  0 <= point < day.points.size
+    and day.points[point].at.timing.event is :departure
+    and last_reported(day.points, day.points[point].first, point) == point - 1
+}
+
+// The first second in which the time that's lost here could have been lost: when a standing train
+// was due to leave, or when a moving one was last reported, or else was to begin its run.
+spec fn exposed_from(day: Day, point: Int) -> Int {
+  here = day.points.get(point) else return 0
+  if stood(day, point) {
+    return here.at.planned + last_late_by(day.points, here.first, point)
+  }
+
+  last = last_reported(day.points, here.first, point)
+  if last < here.first { day.points[here.first].at.planned } else { day.points[last].actual else 0 }
+}
+
+// For how many seconds the incident was in force while the train could have been losing the time
+// that shows here. It's 0 for one that the train didn't meet.
+pub spec fn in_force(day: Day, point: Int, incident: Int) -> Int {
+  claim result >= 0
+
+  if not meets(day, point, incident) { return 0 }
+  now = day.points[point].actual else return 0
+  posted = day.incidents[incident].incident.value
+  until = if posted.ended is some(ended) { min(second_of(ended), now) } else { now }
+  max(until - max(second_of(posted.started), exposed_from(day, point)), 0)
+}
+
+// The steps of "How time is assigned" in README.md, where 1 is the strongest.
+pub spec fn rank(day: Day, cause: Cause) -> Int {
+  match cause {
+    :incident(index) => if day.incidents.get(index)?.incident.value.train is none { 3 } else { 1 }
+    :held(hold) => if hold.reason is :late_train { 2 } else { 4 }
+    :unknown => 5
+  }
+}
+
+pub spec fn seconds_to(pieces: [Span], cause: Cause) -> Int {
+  pieces.sum(piece => if piece.cause == cause { piece.until - piece.from } else { 0 })
+}
+
+pub spec fn seconds_ranked(day: Day, pieces: [Span], weakest: Int) -> Int {
+  pieces.sum(piece => if rank(day, piece.cause) <= weakest { piece.until - piece.from } else { 0 })
+}
 
 pub fn Evidence.new(day: Day) -> Evidence {
   claim result.is_for(day)
 
   var incidents = Map<Text, List<Size>>()
   for index, each in day.incidents {
+    invariant every done in 0..index {
+      is_filed(incidents, done, day.incidents[done].incident.value)
+    }
+
     Incident { train, station, track, .. } = each.incident.value
     name = train else track else station else panic("a saved incident names something")
     incidents.get_or_insert(name, []).push(index)
@@ -86,6 +184,17 @@ pub fn Evidence.explain(self, day: Day, point: Size) -> List<Span> {
     if piece.cause is :held(hold) { is_fair(day, point, hold) }
   }
 
+  // No incident gets more seconds than it was in force for, and only a cause that's as strong can
+  // take those from it.
+  claim every incident: Size {
+    seconds_to(result, :incident(incident)) <= in_force(day, point, incident)
+  }
+
+  claim every incident: Size {
+    seconds_ranked(day, result, rank(day, :incident(incident)))
+      >= min(in_force(day, point, incident), day.growth(point))
+  }
+
   // Where several trains held this one, the one that let it go last is what it waited for.
   var holds = @traffic.holds(day, point)
   holds.sort_by_int(hold => -hold.until)
@@ -94,9 +203,50 @@ pub fn Evidence.explain(self, day: Day, point: Size) -> List<Span> {
   var candidates =
     incidents.filter(span => span.cause is :incident(index) and names_train(day, index))
   candidates.append(holds.filter(hold => hold.reason is :late_train).map(span_of))
-  candidates.append(incidents)
+  candidates.append(
+    incidents.filter(span => span.cause is :incident(index) and not names_train(day, index))
+  )
   candidates.append(holds.filter(hold => hold.reason is not :late_train).map(span_of))
-  divide(day.due(point), day.reported(point), candidates)
+  pieces = divide(day.due(point), day.reported(point), candidates)
+
+  prove every span in incidents { candidates.has(span) }
+  prove every span in candidates {
+    if span.cause is :incident(_) { incidents.has(span) }
+  }
+
+  prove every later in 0..candidates.size, earlier in 0..later {
+    rank(day, candidates[earlier].cause) <= rank(day, candidates[later].cause)
+  }
+
+  prove every incident: Size {
+    seconds_to(pieces, :incident(incident)) <= in_force(day, point, incident)
+  } by {
+    at_most_its_span(
+      pieces,
+      day.due(point),
+      incidents,
+      :incident(incident),
+      in_force(day, point, incident),
+    )
+  }
+
+  prove every incident: Size {
+    seconds_ranked(day, pieces, rank(day, :incident(incident)))
+      >= min(in_force(day, point, incident), day.growth(point))
+  } by {
+    spec from = covered_from(day, point, incident)
+    at_least_what_is_covered(
+      day,
+      pieces,
+      day.due(point),
+      candidates,
+      rank(day, :incident(incident)),
+      from,
+      from + in_force(day, point, incident),
+    )
+  }
+
+  pieces
 }
 
 fn span_of(hold: Hold) -> Span {
@@ -115,28 +265,65 @@ fn first_unreported(day: Day, point: Size) -> Size {
 // Returns the incidents that apply to the train between its last report and this one, whatever
 // their times. Those that name the train come first, and then those that started first.
 fn Evidence.incidents_met(self, day: Day, point: Size) -> List<Size> {
+  proved require @is_for(day)
+  claim every incident: Size { result.has(incident) == meets(day, point, incident) }
+  claim is_in_order(day, result)
+
   var met = List<Size>()
-  for passed in day.points[first_unreported(day, point)..point + 1] {
-    for name in [
-      some(passed.train),
-      some(passed.at.timing.station),
-      passed.at.platform,
-      passed.at.line,
-    ] {
-      for index in @incidents.get(name else continue) else continue {
-        if day.incidents[index].incident.value.applies_to(passed.train, passed.at) {
-          met.push(index)
-        }
-      }
+  from = first_unreported(day, point)
+  for passed in from..point + 1 {
+    invariant every incident: Size {
+      met.has(incident) == any each in from..passed { applies(day, incident, day.points[each]) }
     }
+
+    @add_incidents_at(day, day.points[passed], edit met)
   }
 
+  prove every incident: Size { met.has(incident) == meets(day, point, incident) }
   met.sort_by_int(index => if names_train(day, index) { index } else { day.incidents.size + index })
   met.dedup()
   met
 }
 
+// Adds each incident that applies to this arrival or departure, perhaps more than once.
+fn Evidence.add_incidents_at(self, day: Day, passed: Point, edit met: List<Size>) {
+  proved require @is_for(day)
+  claim every incident: Size {
+    met.has(incident) == ((old met).has(incident) or applies(day, incident, passed))
+  }
+
+  @add_filed(day, passed.train, passed, edit met)
+  @add_filed(day, passed.at.timing.station, passed, edit met)
+  if passed.at.platform is some(platform) { @add_filed(day, platform, passed, edit met) }
+  if passed.at.line is some(line) { @add_filed(day, line, passed, edit met) }
+}
+
+fn Evidence.add_filed(self, day: Day, name: Str, passed: Point, edit met: List<Size>) {
+  filed = @incidents.get(name) else return
+  for done, index in filed {
+    invariant every incident: Size {
+      met.has(incident)
+        == ((old met).has(incident)
+          or (filed[..done].has(incident) and applies(day, incident, passed)))
+    }
+
+    if day.incidents[index].incident.value.applies_to(passed.train, passed.at) { met.push(index) }
+  }
+}
+
 fn incident_spans(day: Day, point: Size, incidents: [Size]) -> List<Span> {
+  proved require is_in_order(day, incidents),
+    every incident in incidents { meets(day, point, incident) }
+  claim every span in result {
+    span.cause is :incident(index) and span.until - span.from == in_force(day, point, index)
+  }
+
+  claim every one in result, other in result {
+    if one.cause == other.cause { one == other }
+  }
+
+  claim every incident in incidents { is_covered(day, point, result, incident) }
+
   (due, now) = (day.due(point), day.reported(point))
   here = day.points[point]
   was_standing = here.at.timing.event is :departure and first_unreported(day, point) == point
@@ -147,10 +334,30 @@ fn incident_spans(day: Day, point: Size, incidents: [Size]) -> List<Span> {
   }
 
   var spans = List<Span>(), end = now
-  for index in incidents {
+  for done, index in incidents {
+    invariant end <= now
+    invariant every span in spans {
+      span.cause is :incident(each) and span.until - span.from == in_force(day, point, each)
+    }
+
+    invariant every span in spans, later in done..incidents.size {
+      span.cause != :incident(incidents[later])
+    }
+
+    invariant every one in spans, other in spans {
+      if one.cause == other.cause { one == other }
+    }
+
+    invariant every later in done..incidents.size, second in end..now {
+      covers(day, spans, rank(day, :incident(incidents[later])), second)
+    }
+
+    invariant every earlier in 0..done { is_covered(day, point, spans, incidents[earlier]) }
+
     incident = day.incidents[index].incident.value
     from = max(second_of(incident.started), if was_standing { due } else { set_out })
     until = if incident.ended is some(ended) { min(second_of(ended), now) } else { now }
+    prove in_force(day, point, index) == max(until - from, 0)
     if until <= from { continue }
     if was_standing {
       spans.push(Span { from, until, cause: :incident(index) })

@@ -79,6 +79,8 @@ pub fn Day.new(
 
 // Returns the train's last point before this one that has a report.
 pub fn Day.last_report(self, point: Size) -> Size? {
+  claim (result else @points[point].first - 1)
+    == last_reported(@points, @points[point].first, point)
   claim last_late_by(@points, @points[point].first, point)
     == if result is some(last) { late_by(@points[last]) } else { 0 }
 
@@ -98,7 +100,7 @@ pub fn Day.carried(self, point: Size) -> Int {
 pub fn Day.due(self, point: Size) -> Int { @points[point].at.planned + @carried(point) }
 
 // How late the reports show a train to be, in the words of the rule.
-spec fn late_by(point: Point) -> Int {
+pub spec fn late_by(point: Point) -> Int {
   if point.actual is some(actual) and actual > point.at.planned {
     actual - point.at.planned
   } else {
@@ -106,8 +108,17 @@ spec fn late_by(point: Point) -> Int {
   }
 }
 
+// The last of the points `first..until` that has a report, or `first - 1` if none has.
+pub spec fn last_reported(points: [Point], first: Int, until: Int) -> Int {
+  claim result == first - 1
+    or (first <= result < until and 0 <= result < points.size and points[result].actual is not none)
+
+  if until <= first or not 0 < until <= points.size { return first - 1 }
+  if points[until - 1].actual is none { last_reported(points, first, until - 1) } else { until - 1 }
+}
+
 // How late a train was at its last report among the points `first..until`.
-spec fn last_late_by(points: [Point], first: Int, until: Int) -> Int {
+pub spec fn last_late_by(points: [Point], first: Int, until: Int) -> Int {
   claim result >= 0
 
   if until <= first or not 0 < until <= points.size { return 0 }
