@@ -15,6 +15,14 @@ pub data Span { from: Int, until: Int, cause: Cause }
 
 pub fn Span.seconds(self) -> Int { @until - @from }
 
+pub spec fn Span.is_fair(self, day: Day, point: Int) -> Bool {
+  if @cause is :held(hold) {
+    is_fair(day, point, hold) and hold.from <= @from and @until <= hold.until
+  } else {
+    true
+  }
+}
+
 spec fn is_within(piece: Span, span: Span) -> Bool {
   piece.cause == span.cause and span.from <= piece.from and piece.until <= span.until
 }
@@ -179,10 +187,11 @@ pub fn Evidence.new(day: Day) -> Evidence {
 pub fn Evidence.explain(self, day: Day, point: Size) -> List<Span> {
   proved require @is_for(day)
   claim result.sum(piece => piece.until - piece.from) == day.growth(point)
-  claim every piece in result { piece.from < piece.until }
-  claim every piece in result {
-    if piece.cause is :held(hold) { is_fair(day, point, hold) }
-  }
+  claim run_on_from(
+    result,
+    day.points[point].at.planned + last_late_by(day.points, day.points[point].first, point),
+  )
+  claim every piece in result { piece.is_fair(day, point) }
 
   // No incident gets more seconds than it was in force for, and only a cause that's as strong can
   // take those from it.
@@ -235,6 +244,10 @@ pub fn Evidence.explain(self, day: Day, point: Size) -> List<Span> {
       >= min(in_force(day, point, incident), day.growth(point))
   } by {
     spec from = covered_from(day, point, incident)
+
+    // These two steps keep the search short.
+    prove is_covered(day, point, incidents, incident)
+    prove is_covered(day, point, candidates, incident)
     at_least_what_is_covered(
       day,
       pieces,

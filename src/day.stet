@@ -63,6 +63,32 @@ pub type Day {
   pub readonly incidents: List<Identified>,
 }
   claim are_together(@points)
+  claim never_go_back(@points)
+
+spec fn never_go_back(points: [Point]) -> Bool {
+  every point, here in points, earlier in here.first..point {
+    if points[earlier].actual is some(before) and here.actual is some(after) { before <= after }
+  }
+}
+
+// The store refuses such reports, but a proof can't know what a request will read from it.
+fn check_never_go_back(points: [Point]) {
+  proved require are_together(points)
+  claim never_go_back(points)
+
+  var latest = Int.min_value()
+  for index, point in points {
+    invariant never_go_back(points[..index])
+    invariant index == 0 or every earlier in points[index - 1].first..index {
+      (points[earlier].actual else latest) <= latest
+    }
+
+    if point.first == index { latest = Int.min_value() }
+    actual = point.actual else continue
+    if actual < latest { panic("a train's saved reports don't go back in time") }
+    latest = actual
+  }
+}
 
 // `runs` are by train, and have to fit the timetable.
 pub fn Day.new(
@@ -74,6 +100,7 @@ pub fn Day.new(
   claim result.points == lay_out(timetable.trains, runs)
 
   points = lay_out(timetable.trains, runs)
+  check_never_go_back(points)
   Day { timetable, points, incidents }
 }
 
@@ -164,13 +191,26 @@ pub fn Day.newly_lost(self, point: Size) -> Int {
   max(@points[point].lateness() - @carried(point), 0)
 }
 
+// The order in which points are traced. Those of one second go by their positions.
+pub spec fn Day.precedes(self, one: Int, other: Int) -> Bool {
+  first = @points.get(one)?.actual else return false
+  second = @points.get(other)?.actual else return false
+  first < second or (first == second and one < other)
+}
+
 // Returns the points where time was lost, in the order that they were reached.
 pub fn Day.losses(self) -> List<Size> {
   claim every point in 0..@points.size { result.has(point) == (@growth(point) > 0) }
   claim every point in result { point < @points.size }
+  claim every later in 0..result.size, earlier in 0..later {
+    @precedes(result[earlier], result[later])
+  }
 
   var losses = List<Size>()
   for point in 0..@points.size {
+    invariant every each in losses { each < point }
+    invariant every later in 0..losses.size, earlier in 0..later { losses[earlier] < losses[later] }
+
     if @newly_lost(point) > 0 { losses.push(point) }
   }
 

@@ -1,5 +1,5 @@
 // Finds the other trains that kept a train waiting, and for which seconds.
-import ./day { Day }
+import ./day { Day, last_late_by, late_by }
 import ./links { Link, connects, turns_round }
 import ./timetable { Gap, Name }
 
@@ -29,7 +29,15 @@ pub spec fn may_blame(day: Day, point: Int, by: Int, kind: Kind, track: Text?) -
 }
 
 pub spec fn is_fair(day: Day, point: Int, hold: Hold) -> Bool {
-  may_blame(day, point, hold.by, hold.kind, hold.track)
+  may_blame(day, point, hold.by, hold.kind, hold.track) and match hold.reason {
+    // It covers no more seconds than the other train was late.
+    :late_train => hold.until - hold.from <= late_by(day.points[hold.by])
+
+    // This train was already late when it began.
+    :missed_turn => hold.from > day.points[point].at.planned
+      or last_late_by(day.points, day.points[point].first, point) > 0
+    :no_room => true
+  }
 }
 
 spec fn used_first(day: Day, by: Int, point: Int, track: Text) -> Bool {

@@ -44,6 +44,13 @@ test "every report fits the timetable" {
   var reported = planned()
   _ = reported.record(today, reports_of(one_train().trains[0]))
   expect not allows(:planner, reported, state => state.trains.remove((today, "1")))
+
+  // The tracing relies on this.
+  backward = Run {
+    seconds: Map.of(one_train().trains[0].timings(), at => (at.timing, -at.planned)),
+  }
+
+  expect not allows(:trackside, planned(), state => state.runs.put((today, "1"), backward))
 }
 
 test "a report is kept until it's withdrawn" {

@@ -2,8 +2,10 @@
 //
 // A train's lateness is taken to be the newest of the seconds that it has lost. So making up time,
 // or slack in a gap, uses up the oldest delay first.
-import ./causes { Evidence, Span }
-import ./day { Day }
+part proofs/trace
+
+import ./causes { Evidence, Span, run_on_from }
+import ./day { Day, last_late_by, late_by }
 import ./holds { Hold, is_fair }
 
 pub data ShareId { point: Size, index: Size }
@@ -20,7 +22,13 @@ pub data Share {
 pub data Trace { shares: List<List<Share>> }
 
 spec fn is_sound(day: Day, point: Int, share: Share) -> Bool {
-  share.seconds > 0 and if share.hold is some(hold) { is_fair(day, point, hold) } else { true }
+  share.seconds > 0
+    and if share.hold is some(hold) {
+      is_fair(day, point, hold)
+        and (hold.reason is not :late_train or share.seconds <= late_by(day.points[hold.by]))
+    } else {
+      true
+    }
 }
 
 // Every second of newly lost time is in exactly one share.
@@ -30,11 +38,13 @@ pub spec fn Trace.accounts_for(self, day: Day) -> Bool {
   }
 }
 
+pub spec fn Trace.is_sound(self, day: Day) -> Bool {
+  every point, shares in @shares, share in shares { is_sound(day, point, share) }
+}
+
 pub fn Trace.new(day: Day) -> Trace {
   claim result.accounts_for(day)
-  claim every point, shares in result.shares {
-    every share in shares { is_sound(day, point, share) }
-  }
+  claim result.is_sound(day)
 
   evidence = Evidence(day)
   var trace = Trace { shares: List.filled(day.points.size, List<Share>()) }
@@ -48,6 +58,12 @@ pub fn Trace.new(day: Day) -> Trace {
         == if losses[..done].has(each) { day.growth(each) } else { 0 }
     }
 
+    invariant trace.is_sound(day)
+
+    prove every each in 0..day.points.size {
+      if day.precedes(each, point) and day.growth(each) > 0 { losses[..done].has(each) }
+    }
+
     trace.shares[point] = trace.shares_for(day, point, evidence.explain(day, point))
   }
 
@@ -57,16 +73,22 @@ pub fn Trace.new(day: Day) -> Trace {
 pub fn Trace.share(self, id: ShareId) -> read Share { @shares[id.point][id.index] }
 
 fn Trace.shares_for(self, day: Day, point: Size, pieces: [Span]) -> List<Share> {
-  proved require every piece in pieces { piece.from < piece.until }
-  proved require every piece in pieces {
-    if piece.cause is :held(hold) { is_fair(day, point, hold) }
-  }
+  proved require @is_ready_for(day, point), @is_sound(day)
+  proved require run_on_from(pieces, day.points[point].at.planned + carried(day, point))
+  proved require every piece in pieces { piece.is_fair(day, point) }
 
   claim result.sum(share => share.seconds) == pieces.sum(piece => piece.until - piece.from)
   claim every share in result { is_sound(day, point, share) }
 
   var shares = List<Share>()
-  for piece in pieces {
+  for done, piece in pieces {
+    invariant shares.sum(share => share.seconds)
+      == pieces[..done].sum(each => each.until - each.from)
+    invariant done == 0
+      or pieces[done - 1].until
+        == day.points[point].at.planned + carried(day, point) + shares.sum(share => share.seconds)
+    invariant every share in shares { is_sound(day, point, share) }
+
     seconds = piece.seconds()
     match piece.cause {
       :incident(incident) => shares.push(Share { seconds, incident })
@@ -81,9 +103,7 @@ fn Trace.shares_for(self, day: Day, point: Size, pieces: [Span]) -> List<Share> 
         :missed_turn => {
           // A little lateness can cost a long wait, so all of it goes to the main cause.
           own = @newest(day, point, shares, 0, piece.from - day.points[point].at.planned)
-          largest = by_incident(own).max_by(part => part.seconds)
-            else panic("only a late train misses its turn")
-          shares.push(largest.passed_on(seconds, hold))
+          shares.push(largest(by_incident(own)).passed_on(seconds, hold))
         }
       }
     }
@@ -99,23 +119,49 @@ fn Part.passed_on(self, seconds: Int, hold: Hold) -> Share {
   Share { seconds, incident: @incident, hold, parent: @id }
 }
 
+fn largest(parts: [Part]) -> Part {
+  proved require parts.size > 0
+  claim never panics
+
+  parts.max_by(part => part.seconds) else panic("its callers prove that there's a part")
+}
+
 // Returns the parts that make up a train's lateness at this point.
 pub fn Trace.lateness_at(self, day: Day, point: Size) -> List<Part> {
+  proved require @accounts_for(day), @is_sound(day), point < day.points.size
+
   @newest(day, point, @shares[point], 0, day.points[point].lateness())
 }
 
 // Goes back through what a train has lost, from `latest`, its shares at this point. It passes over
 // `skip` seconds, and returns the next `count`, from the newest.
 fn Trace.newest(self, day: Day, point: Size, latest: [Share], skip: Int, count: Int) -> List<Part> {
-  require count >= 0
+  // The train has always lost enough, so this never runs out of shares.
+  proved require @is_traced_up_to(day, point),
+    @is_sound(day),
+    every share in latest { share.seconds > 0 }
+  proved require skip >= 0, count >= 0
+  proved require skip + count <= carried(day, point) + latest.sum(share => share.seconds)
   claim result.sum(part => part.seconds) == count
   claim every part in result { part.seconds > 0 }
 
   var parts = List<Part>(), to_skip = skip, wanted = count
   for earlier in reverse day.points[point].first..point + 1 {
+    invariant parts.sum(part => part.seconds) + wanted == count and wanted >= 0 and to_skip >= 0
+    invariant to_skip + wanted
+      <= if earlier > point {
+        carried(day, point) + latest.sum(share => share.seconds)
+      } else {
+        last_late_by(day.points, day.points[point].first, earlier)
+      }
+
     if wanted == 0 { break }
-    for index, share in reverse (if earlier == point { latest } else { @shares[earlier][..] }) {
-      invariant parts.sum(part => part.seconds) + wanted == count
+    shares = if earlier == point { latest } else { @shares[earlier][..] }
+    for index, share in reverse shares {
+      invariant parts.sum(part => part.seconds) + wanted == count and wanted >= 0 and to_skip >= 0
+      invariant to_skip + wanted
+        <= last_late_by(day.points, day.points[point].first, earlier)
+          + shares[..index].sum(each => each.seconds)
 
       skipped = min(share.seconds, to_skip)
       seconds = min(share.seconds - skipped, wanted)
@@ -131,7 +177,6 @@ fn Trace.newest(self, day: Day, point: Size, latest: [Share], skip: Int, count: 
     }
   }
 
-  if wanted != 0 { panic("a train has lost at least as much as it's late") }
   parts
 }
 
