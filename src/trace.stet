@@ -4,7 +4,7 @@
 // or slack in a gap, uses up the oldest delay first.
 part proofs/trace
 
-import ./causes { Evidence, Span, run_on_from }
+import ./causes { Evidence, Cause, Span, in_force, rank, run_on_from, seconds_ranked, seconds_to }
 import ./day { Day, last_late_by, late_by }
 import ./holds { Hold, is_fair }
 
@@ -42,9 +42,34 @@ pub spec fn Trace.is_sound(self, day: Day) -> Bool {
   every point, shares in @shares, share in shares { is_sound(day, point, share) }
 }
 
+// What these seconds were lost to at their own point, wherever that began.
+pub spec fn Share.cause(self) -> Cause {
+  if @hold is some(hold) { return :held(hold) }
+  if @incident is some(incident) { :incident(incident) } else { :unknown }
+}
+
+pub spec fn lost_to(shares: [Share], incident: Size) -> Int {
+  shares.sum(share => if share.cause() == :incident(incident) { share.seconds } else { 0 })
+}
+
+pub spec fn lost_to_rank(day: Day, shares: [Share], weakest: Int) -> Int {
+  shares.sum(share => if rank(day, share.cause()) <= weakest { share.seconds } else { 0 })
+}
+
+// A train loses no more seconds to an incident than it was in force for. It loses at least as many,
+// or all that it lost, to that incident or to causes as strong, so those aren't just unexplained.
+pub spec fn respects_incidents(day: Day, point: Int, shares: [Share]) -> Bool {
+  every incident: Size {
+    lost_to(shares, incident) <= in_force(day, point, incident)
+      and lost_to_rank(day, shares, rank(day, :incident(incident)))
+        >= min(in_force(day, point, incident), day.growth(point))
+  }
+}
+
 pub fn Trace.new(day: Day) -> Trace {
   claim result.accounts_for(day)
   claim result.is_sound(day)
+  claim every point, shares in result.shares { respects_incidents(day, point, shares) }
 
   evidence = Evidence(day)
   var trace = Trace { shares: List.filled(day.points.size, List<Share>()) }
@@ -59,6 +84,13 @@ pub fn Trace.new(day: Day) -> Trace {
     }
 
     invariant trace.is_sound(day)
+    invariant every each, shares in trace.shares {
+      if losses[..done].has(each) {
+        respects_incidents(day, each, shares)
+      } else {
+        shares.is_empty()
+      }
+    }
 
     prove every each in 0..day.points.size {
       if day.precedes(each, point) and day.growth(each) > 0 { losses[..done].has(each) }
@@ -79,6 +111,13 @@ fn Trace.shares_for(self, day: Day, point: Size, pieces: [Span]) -> List<Share> 
 
   claim result.sum(share => share.seconds) == pieces.sum(piece => piece.until - piece.from)
   claim every share in result { is_sound(day, point, share) }
+  claim every incident: Size {
+    lost_to(result, incident) == seconds_to(pieces, :incident(incident))
+  }
+
+  claim every weakest in 1..=5 {
+    lost_to_rank(day, result, weakest) == seconds_ranked(day, pieces, weakest)
+  }
 
   var shares = List<Share>()
   for done, piece in pieces {
@@ -88,28 +127,53 @@ fn Trace.shares_for(self, day: Day, point: Size, pieces: [Span]) -> List<Share> 
       or pieces[done - 1].until
         == day.points[point].at.planned + carried(day, point) + shares.sum(share => share.seconds)
     invariant every share in shares { is_sound(day, point, share) }
-
-    seconds = piece.seconds()
-    match piece.cause {
-      :incident(incident) => shares.push(Share { seconds, incident })
-      :unknown => shares.push(Share { seconds })
-      :held(hold) => match hold.reason {
-        :no_room => shares.push(Share { seconds, hold })
-        :late_train => {
-          // The hold's last second stands for the newest second of the other train's lateness.
-          passed_on = @newest(day, hold.by, @shares[hold.by], hold.until - piece.until, seconds)
-          for part in by_incident(passed_on) { shares.push(part.passed_on(part.seconds, hold)) }
-        }
-        :missed_turn => {
-          // A little lateness can cost a long wait, so all of it goes to the main cause.
-          own = @newest(day, point, shares, 0, piece.from - day.points[point].at.planned)
-          shares.push(largest(by_incident(own)).passed_on(seconds, hold))
-        }
-      }
+    invariant every incident: Size {
+      lost_to(shares, incident) == seconds_to(pieces[..done], :incident(incident))
     }
+
+    invariant every weakest in 1..=5 {
+      lost_to_rank(day, shares, weakest) == seconds_ranked(day, pieces[..done], weakest)
+    }
+
+    spec before = shares
+    @add_shares(day, point, piece, edit shares)
+    proof adds_to_one_cause(day, before, shares, piece.cause)
   }
 
   shares
+}
+
+// Adds the shares for one piece to those that the point has so far.
+fn Trace.add_shares(self, day: Day, point: Size, piece: Span, edit shares: List<Share>) {
+  proved require @is_ready_for(day, point), @is_sound(day), piece.is_fair(day, point)
+  proved require piece.from < piece.until, every share in shares { share.seconds > 0 }
+  proved require piece.from
+    == day.points[point].at.planned + carried(day, point) + shares.sum(share => share.seconds)
+  spec before = (old shares).size
+  claim (old shares).is_prefix_of(shares)
+  claim shares[before..].sum(share => share.seconds) == piece.until - piece.from
+  claim every share in shares[before..] {
+    share.cause() == piece.cause and is_sound(day, point, share)
+  }
+
+  seconds = piece.seconds()
+  match piece.cause {
+    :incident(incident) => shares.push(Share { seconds, incident })
+    :unknown => shares.push(Share { seconds })
+    :held(hold) => match hold.reason {
+      :no_room => shares.push(Share { seconds, hold })
+      :late_train => {
+        // The hold's last second stands for the newest second of the other train's lateness.
+        passed_on = @newest(day, hold.by, @shares[hold.by], hold.until - piece.until, seconds)
+        for part in by_incident(passed_on) { shares.push(part.passed_on(part.seconds, hold)) }
+      }
+      :missed_turn => {
+        // A little lateness can cost a long wait, so all of it goes to the main cause.
+        own = @newest(day, point, shares, 0, piece.from - day.points[point].at.planned)
+        shares.push(largest(by_incident(own)).passed_on(seconds, hold))
+      }
+    }
+  }
 }
 
 // Some or all of a share's seconds.

@@ -24,3 +24,21 @@ spec fn Trace.is_ready_for(self, day: Day, point: Size) -> Bool {
       if day.precedes(each, point) or day.points[each].actual is none { @has_traced(day, each) }
     }
 }
+
+proof fn adds_to_one_cause(day: Day, before: [Share], after: [Share], cause: Cause) {
+  require before.is_prefix_of(after), every share in after[before.size..] { share.cause() == cause }
+
+  spec added = after[before.size..].sum(share => share.seconds)
+  claim after.sum(share => share.seconds) == before.sum(share => share.seconds) + added
+  claim every incident: Size {
+    lost_to(after, incident)
+      == lost_to(before, incident) + if cause == :incident(incident) { added } else { 0 }
+  }
+
+  claim every weakest in 1..=5 {
+    lost_to_rank(day, after, weakest)
+      == lost_to_rank(day, before, weakest) + if rank(day, cause) <= weakest { added } else { 0 }
+  }
+
+  prove after == before + after[before.size..]
+}
