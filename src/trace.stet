@@ -23,6 +23,7 @@ pub data Trace { shares: List<List<Share>> }
 
 spec fn is_sound(day: Day, point: Int, share: Share) -> Bool {
   share.seconds > 0
+    and day.points.get(point)?.actual is not none
     and if share.hold is some(hold) {
       is_fair(day, point, hold)
         and (hold.reason is not :late_train or share.seconds <= late_by(day.points[hold.by]))
@@ -66,10 +67,80 @@ pub spec fn respects_incidents(day: Day, point: Int, shares: [Share]) -> Bool {
   }
 }
 
+pub spec fn Trace.find(self, id: ShareId) -> Share? {
+  shares = @shares.get(id.point) else return none
+  shares.get(id.index)
+}
+
+// The event whose lateness a hold passes on: the other train's, unless this one missed its turn.
+pub spec fn late_point(point: Int, hold: Hold) -> Int {
+  if hold.reason is :missed_turn { point } else { hold.by }
+}
+
+// Delay that's passed on has a parent, which the late train lost earlier and which began with the
+// same incident. Any other hold is unexplained. `before` has the point's shares before this one.
+pub spec fn Trace.has_source(self, day: Day, point: Int, before: [Share], share: Share) -> Bool {
+  hold = share.hold else return share.parent is none
+  if hold.reason is :no_room { return share.parent is none and share.incident is none }
+  parent = share.parent else return false
+  late = day.points.get(late_point(point, hold)) else return false
+  source = if parent.point == point { before.get(parent.index) } else { @find(parent) }
+  late.first <= parent.point <= late_point(point, hold)
+    and (parent.point == point or day.precedes(parent.point, point))
+    and source is some(earlier)
+    and earlier.incident == share.incident
+}
+
+pub spec fn Trace.have_sources(self, day: Day, point: Int, shares: [Share]) -> Bool {
+  every index, share in shares { @has_source(day, point, shares[..index], share) }
+}
+
+// All that's proved of a day's trace.
+pub spec fn Trace.explains(self, day: Day) -> Bool {
+  @accounts_for(day) and @is_sound(day) and every point, shares in @shares {
+    respects_incidents(day, point, shares) and @have_sources(day, point, shares)
+  }
+}
+
+// Follows a share's parents for as long as it has them.
+spec fn Trace.origin(self, day: Day, id: ShareId) -> ShareId {
+  decreases ((day.points.get(id.point)?.actual else 0) + (1 << 63), id.point, id.index)
+
+  parent = @find(id)?.parent else return id
+  if is_before(day, parent, id) { @origin(day, parent) } else { id }
+}
+
+pub spec fn is_before(day: Day, one: ShareId, other: ShareId) -> Bool {
+  day.precedes(one.point, other.point) or (one.point == other.point and one.index < other.index)
+}
+
+// Whatever an incident is charged with leads back, train by train, to time that a train lost to
+// that incident itself while it was in force.
+pub proof fn every_charge_leads_back(day: Day, trace: Trace, id: ShareId, incident: Size) {
+  require trace.explains(day), trace.find(id)?.incident == incident
+  decreases ((day.points.get(id.point)?.actual else 0) + (1 << 63), id.point, id.index)
+
+  spec origin = trace.origin(day, id)
+  claim trace.find(origin) is some(share)
+    and share.incident == incident
+    and share.hold is none
+    and 0 < share.seconds <= in_force(day, origin.point, incident)
+
+  prove trace.has_source(
+    day,
+    id.point,
+    trace.shares[id.point][..id.index],
+    trace.shares[id.point][id.index],
+  )
+  if trace.find(id)?.parent is some(parent) {
+    every_charge_leads_back(day, trace, parent, incident)
+  } else {
+    prove trace.shares[id.point][id.index].seconds <= lost_to(trace.shares[id.point], incident)
+  }
+}
+
 pub fn Trace.new(day: Day) -> Trace {
-  claim result.accounts_for(day)
-  claim result.is_sound(day)
-  claim every point, shares in result.shares { respects_incidents(day, point, shares) }
+  claim result.explains(day)
 
   evidence = Evidence(day)
   var trace = Trace { shares: List.filled(day.points.size, List<Share>()) }
@@ -84,6 +155,7 @@ pub fn Trace.new(day: Day) -> Trace {
     }
 
     invariant trace.is_sound(day)
+    invariant every each, shares in trace.shares { trace.have_sources(day, each, shares) }
     invariant every each, shares in trace.shares {
       if losses[..done].has(each) {
         respects_incidents(day, each, shares)
@@ -96,7 +168,9 @@ pub fn Trace.new(day: Day) -> Trace {
       if day.precedes(each, point) and day.growth(each) > 0 { losses[..done].has(each) }
     }
 
+    spec before = trace
     trace.shares[point] = trace.shares_for(day, point, evidence.explain(day, point))
+    proof sources_are_kept(day, before, trace, point)
   }
 
   trace
@@ -111,6 +185,7 @@ fn Trace.shares_for(self, day: Day, point: Size, pieces: [Span]) -> List<Share> 
 
   claim result.sum(share => share.seconds) == pieces.sum(piece => piece.until - piece.from)
   claim every share in result { is_sound(day, point, share) }
+  claim @have_sources(day, point, result)
   claim every incident: Size {
     lost_to(result, incident) == seconds_to(pieces, :incident(incident))
   }
@@ -127,6 +202,7 @@ fn Trace.shares_for(self, day: Day, point: Size, pieces: [Span]) -> List<Share> 
       or pieces[done - 1].until
         == day.points[point].at.planned + carried(day, point) + shares.sum(share => share.seconds)
     invariant every share in shares { is_sound(day, point, share) }
+    invariant @have_sources(day, point, shares)
     invariant every incident: Size {
       lost_to(shares, incident) == seconds_to(pieces[..done], :incident(incident))
     }
@@ -151,6 +227,7 @@ fn Trace.add_shares(self, day: Day, point: Size, piece: Span, edit shares: List<
     == day.points[point].at.planned + carried(day, point) + shares.sum(share => share.seconds)
   spec before = (old shares).size
   claim (old shares).is_prefix_of(shares)
+  claim every share in shares[before..] { @has_source(day, point, old shares, share) }
   claim shares[before..].sum(share => share.seconds) == piece.until - piece.from
   claim every share in shares[before..] {
     share.cause() == piece.cause and is_sound(day, point, share)
@@ -186,6 +263,7 @@ fn Part.passed_on(self, seconds: Int, hold: Hold) -> Share {
 fn largest(parts: [Part]) -> Part {
   proved require parts.size > 0
   claim never panics
+  claim parts.has(result)
 
   parts.max_by(part => part.seconds) else panic("its callers prove that there's a part")
 }
@@ -207,7 +285,7 @@ fn Trace.newest(self, day: Day, point: Size, latest: [Share], skip: Int, count: 
   proved require skip >= 0, count >= 0
   proved require skip + count <= carried(day, point) + latest.sum(share => share.seconds)
   claim result.sum(part => part.seconds) == count
-  claim every part in result { part.seconds > 0 }
+  claim every part in result { part.seconds > 0 and @is_part(day, point, latest, part) }
 
   var parts = List<Part>(), to_skip = skip, wanted = count
   for earlier in reverse day.points[point].first..point + 1 {
@@ -251,6 +329,9 @@ fn by_incident(parts: [Part]) -> List<Part> {
   proved require every part in parts { part.seconds > 0 }
   claim result.sum(part => part.seconds) == parts.sum(part => part.seconds)
   claim every part in result { part.seconds > 0 }
+  claim every part in result {
+    any each in parts { each.id == part.id and each.incident == part.incident }
+  }
 
   var merged = List<Part>()
   for part in reverse parts {

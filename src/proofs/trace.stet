@@ -42,3 +42,23 @@ proof fn adds_to_one_cause(day: Day, before: [Share], after: [Share], cause: Cau
 
   prove after == before + after[before.size..]
 }
+
+// Whether this is part of what the train has lost so far, where `latest` is its shares at `point`.
+spec fn Trace.is_part(self, day: Day, point: Size, latest: [Share], part: Part) -> Bool {
+  whole = if part.id.point == point { latest.get(part.id.index) } else { @find(part.id) }
+  point < day.points.size
+    and day.points[point].first <= part.id.point <= point
+    and whole is some(share)
+    and share.incident == part.incident
+}
+
+// A point that had no shares was nobody's parent, so giving it some changes no other's source.
+proof fn sources_are_kept(day: Day, before: Trace, after: Trace, point: Size) {
+  require point < before.shares.size,
+    before.shares[point].is_empty(),
+    after.shares.size == before.shares.size
+  require every each, shares in before.shares { each == point or after.shares[each] == shares }
+  require every each, shares in before.shares { before.have_sources(day, each, shares) }
+  require before.have_sources(day, point, after.shares[point])
+  claim every each, shares in after.shares { after.have_sources(day, each, shares) }
+}
