@@ -1,8 +1,10 @@
 // Ranks the places where delay multiplies: where trains that came in late made others late.
+part proofs/ranking
+
 import format
 import json { Json }
 import ./day { Day }
-import ./trace { ShareId, Trace }
+import ./trace { ShareId, Trace, is_before, late_point }
 
 pub type PlaceKind = track | station
 
@@ -13,46 +15,107 @@ pub data Place is Json { kind: PlaceKind, name: Text }
 data Tally { brought_seconds: Int = 0, knock_on_seconds: Int = 0, trains_held: Int = 0 }
 
 pub type Ranking { tallies: Map<Place, Tally> }
+  // Delay is only passed on at a place if some was brought there, so a multiplier is never by 0.
+  claim every _, tally in @tallies { tally.brought_seconds > 0 }
 
 pub fn Ranking.new() -> Ranking { Ranking { tallies: Map() } }
 
 // Returns where this share was passed on, or none if it's a direct loss.
 fn place_of(day: Day, trace: Trace, id: ShareId) -> Place? {
+  claim result == passed_on_at(day, trace, id)
+
   share = trace.share(id)
   _ = try share.parent
   if share.hold?.track is some(name) { return Place { kind: :track, name } }
   Place { kind: :station, name: day.points[id.point].at.timing.station }
 }
 
+// What a day has added so far. Here a train is given by its first point.
+type Counted {
+  held: Set<(Place, Size)> = Set(),
+  late_points: Set<(Place, Size)> = Set(),
+  brought: Map<(Place, Size), Int> = Map(),  // By place and train.
+}
+
 pub fn Ranking.add(edit self, day: Day) {
   trace = Trace(day)
+  var counted = Counted {}
+  losses = day.losses()
+  for done, point in losses {
+    invariant counted.is_within(@tallies)
+    invariant every id: ShareId {
+      if losses[..done].has(id.point) { is_tallied(@tallies, day, trace, id) }
+    }
 
-  // Here a train is given by its first point.
-  var held = Set<(Place, Size)>(), sources = Set<(Place, Size)>()
-  for point, shares in trace.shares {
-    for index, share in shares {
-      place = place_of(day, trace, ShareId { point, index }) else continue
-      hold = share.hold else panic("delay is only passed on by a hold")
-      @tallies.get_or_insert(place, Tally {}).knock_on_seconds += share.seconds
-      held.add((place, day.points[point].first))
-      sources.add((place, if hold.reason is :missed_turn { point } else { hold.by }))
+    prove every id: ShareId {
+      if day.precedes(id.point, point) and trace.find(id) is not none {
+        losses[..done].has(id.point)
+      }
+    }
+
+    for index in 0..trace.shares[point].size {
+      invariant counted.is_within(@tallies)
+      invariant every id: ShareId {
+        if losses[..done].has(id.point) or (id.point == point and id.index < index) {
+          is_tallied(@tallies, day, trace, id)
+        }
+      }
+
+      @add_share(day, trace, ShareId { point, index }, edit counted)
     }
   }
+}
 
-  for (place, _) in held { @tallies.get_or_insert(place, Tally {}).trains_held += 1 }
-
-  // A train brings its lateness to a place once, however many it holds there. What it picked up in
-  // that same place's queue isn't brought.
-  var brought = Map<(Place, Size), Int>()
-  for (place, point) in sources {
-    parts = trace.lateness_at(day, point).filter(part => place_of(day, trace, part.id) != place)
-    edit most = brought.get_or_insert((place, day.points[point].first), 0)
-    most = max(most, parts.sum(part => part.seconds))
+fn Ranking.add_share(edit self, day: Day, trace: Trace, id: ShareId, edit counted: Counted) {
+  proved require trace.explains(day), trace.find(id) is not none, counted.is_within(@tallies)
+  proved require every other: ShareId {
+    if is_before(day, other, id) { is_tallied(@tallies, day, trace, other) }
   }
 
-  for (place, _), seconds in brought {
-    @tallies.get_or_insert(place, Tally {}).brought_seconds += seconds
+  claim counted.is_within(@tallies) and is_tallied(@tallies, day, trace, id)
+  claim every place, _ in old @tallies { @tallies.has(place) }
+
+  place = place_of(day, trace, id) else return
+  share = trace.share(id)
+  hold = share.hold else panic("delay is only passed on by a hold")
+  edit tally = @tallies.get_or_insert(place, Tally {})
+  tally.knock_on_seconds += share.seconds
+  if counted.held.add((place, day.points[id.point].first)) { tally.trains_held += 1 }
+
+  // A train brings its lateness to a place once, however many it holds there.
+  late = if hold.reason is :missed_turn { id.point } else { hold.by }
+  if not counted.late_points.add((place, late)) { return }
+  edit most = counted.brought.get_or_insert((place, day.points[late].first), 0)
+  more = max(brought_to(place, day, trace, id, late) - most, 0)
+  most += more
+  tally.brought_seconds += more
+}
+
+// Returns the lateness at the point `late`, which passed on the share `id`. What the train picked
+// up in that same place's queue isn't brought.
+fn brought_to(place: Place, day: Day, trace: Trace, id: ShareId, late: Size) -> Int {
+  proved require trace.explains(day)
+  proved require trace.find(id) is some(share)
+    and share.parent is not none
+    and share.hold is some(hold)
+    and late == late_point(id.point, hold)
+
+  // The first hold at a place has lateness from elsewhere behind it.
+  claim if every other: ShareId {
+    if is_before(day, other, id) { passed_on_at(day, trace, other) != place }
+  } {
+    result > 0
   }
+
+  parts = trace.lateness_at(day, late)
+  prove trace.has_source(
+    day,
+    id.point,
+    trace.shares[id.point][..id.index],
+    trace.shares[id.point][id.index],
+  )
+  prove any part in parts { is_before(day, part.id, id) }
+  parts.sum(part => if place_of(day, trace, part.id) == place { 0 } else { part.seconds })
 }
 
 pub type Multiplier = Decimal(2)
@@ -68,13 +131,30 @@ pub data Ranked is Json {
 
 pub type Order = knock_on | multiplier
 
+fn multiplier_of(brought_seconds: Int, knock_on_seconds: Int) -> Multiplier {
+  proved require brought_seconds > 0
+
+  Multiplier.units(100 + knock_on_seconds * 100 / brought_seconds)
+}
+
+spec fn is_no_better(one: Ranked, other: Ranked, by: Order) -> Bool {
+  match by {
+    :knock_on => one.knock_on_seconds >= other.knock_on_seconds
+    :multiplier => one.multiplier.units >= other.multiplier.units
+  }
+}
+
 // Returns the places from the worst. Ties go by the other measure, and then by name.
 pub fn Ranking.ranked(self, by: Order) -> List<Ranked> {
+  claim result.size == @tallies.size
+  claim every later in 0..result.size, earlier in 0..later {
+    is_no_better(result[earlier], result[later], by)
+  }
+
   var places = @tallies.map((place, tally) => {
     Tally { brought_seconds, knock_on_seconds, trains_held } = tally
 
-    // The first hold at a place always has lateness from elsewhere behind it, so this isn't by 0.
-    multiplier = Multiplier.units(100 + knock_on_seconds * 100 / brought_seconds)
+    multiplier = multiplier_of(brought_seconds, knock_on_seconds)
     Ranked { place: format.Flat(place), knock_on_seconds, brought_seconds, multiplier, trains_held }
   })
 

@@ -82,6 +82,7 @@ pub spec fn late_point(point: Int, hold: Hold) -> Int {
 pub spec fn Trace.has_source(self, day: Day, point: Int, before: [Share], share: Share) -> Bool {
   hold = share.hold else return share.parent is none
   if hold.reason is :no_room { return share.parent is none and share.incident is none }
+  if before.is_empty() and hold.reason is :missed_turn and carried(day, point) == 0 { return false }
   parent = share.parent else return false
   late = day.points.get(late_point(point, hold)) else return false
   source = if parent.point == point { before.get(parent.index) } else { @find(parent) }
@@ -271,6 +272,12 @@ fn largest(parts: [Part]) -> Part {
 // Returns the parts that make up a train's lateness at this point.
 pub fn Trace.lateness_at(self, day: Day, point: Size) -> List<Part> {
   proved require @accounts_for(day), @is_sound(day), point < day.points.size
+  claim result.sum(part => part.seconds) == late_by(day.points[point])
+  claim every part in result {
+    part.seconds > 0 and @is_part(day, point, @shares[point], part)
+  }
+
+  claim if day.growth(point) > 0 { reaches_back(day, point, result) }
 
   @newest(day, point, @shares[point], 0, day.points[point].lateness())
 }
@@ -286,6 +293,10 @@ fn Trace.newest(self, day: Day, point: Size, latest: [Share], skip: Int, count: 
   proved require skip + count <= carried(day, point) + latest.sum(share => share.seconds)
   claim result.sum(part => part.seconds) == count
   claim every part in result { part.seconds > 0 and @is_part(day, point, latest, part) }
+  spec reaches_first = skip == 0
+    and latest.size > 0
+    and count == carried(day, point) + latest.sum(share => share.seconds)
+  claim if reaches_first { reaches_back(day, point, result) }
 
   var parts = List<Part>(), to_skip = skip, wanted = count
   for earlier in reverse day.points[point].first..point + 1 {
@@ -297,6 +308,15 @@ fn Trace.newest(self, day: Day, point: Size, latest: [Share], skip: Int, count: 
         last_late_by(day.points, day.points[point].first, earlier)
       }
 
+    invariant if reaches_first {
+      to_skip == 0
+        and if earlier > point {
+          wanted == count
+        } else {
+          (wanted > 0 and wanted == carried(day, point)) or reaches_back(day, point, parts)
+        }
+    }
+
     if wanted == 0 { break }
     shares = if earlier == point { latest } else { @shares[earlier][..] }
     for index, share in reverse shares {
@@ -304,6 +324,14 @@ fn Trace.newest(self, day: Day, point: Size, latest: [Share], skip: Int, count: 
       invariant to_skip + wanted
         <= last_late_by(day.points, day.points[point].first, earlier)
           + shares[..index].sum(each => each.seconds)
+      invariant if reaches_first {
+        to_skip == 0
+          and ((wanted > 0
+              and wanted
+                == carried(day, point)
+                  + if earlier == point { shares[..index].sum(each => each.seconds) } else { 0 })
+            or reaches_back(day, point, parts))
+      }
 
       skipped = min(share.seconds, to_skip)
       seconds = min(share.seconds - skipped, wanted)

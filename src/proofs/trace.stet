@@ -62,3 +62,11 @@ proof fn sources_are_kept(day: Day, before: Trace, after: Trace, point: Size) {
   require before.have_sources(day, point, after.shares[point])
   claim every each, shares in after.shares { after.have_sources(day, each, shares) }
 }
+
+// Whether the parts reach back to what the train brought to the point, or if it brought nothing, to
+// the first share that it lost there.
+spec fn reaches_back(day: Day, point: Int, parts: [Part]) -> Bool {
+  any part in parts {
+    part.id.point < point or (carried(day, point) == 0 and part.id.index == 0)
+  }
+}

@@ -1,0 +1,20 @@
+// Why some lateness has always been brought to a place that's ranked.
+part of ranking
+
+spec fn passed_on_at(day: Day, trace: Trace, id: ShareId) -> Place? {
+  share = trace.find(id) else return none
+  if share.parent is none { return none }
+  if share.hold?.track is some(name) { return Place { kind: :track, name } }
+  point = day.points.get(id.point) else return none
+  Place { kind: :station, name: point.at.timing.station }
+}
+
+spec fn is_tallied(tallies: Map<Place, Tally>, day: Day, trace: Trace, id: ShareId) -> Bool {
+  place = passed_on_at(day, trace, id) else return true
+  tallies.has(place)
+}
+
+spec fn Counted.is_within(self, tallies: Map<Place, Tally>) -> Bool {
+  (every key in @late_points { tallies.has(key.0) })
+    and every key, _ in @brought { tallies.has(key.0) }
+}
