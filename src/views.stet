@@ -2,12 +2,13 @@
 import format
 import json { Json }
 import time { Date, Timestamp }
-import ./day { Day }
-import ./holds { Kind, Reason }
+import ./causes { in_force }
+import ./day { Day, Point, last_late_by }
+import ./holds { Kind, Reason, may_blame }
 import ./times { timestamp }
 import ./timetable { Event, Timing }
-import ./totals { Total, Totals, all_lost }
-import ./trace { Share, Trace }
+import ./totals { Total, Totals, all_lost, charged }
+import ./trace { Share, Trace, lost_to }
 import ./tree
 
 // Where and when a train was.
@@ -20,6 +21,13 @@ pub data PointView is Json {
   actual: Timestamp,
 }
 
+spec fn PointView.shows(self, point: Point) -> Bool {
+  @train == point.train
+    and @station == point.at.timing.station
+    and @event == point.at.timing.event
+    and @visit == point.at.timing.visit
+}
+
 pub fn point_view(day: Day, point: Size) -> format.Flat<PointView> {
   at = day.points[point].at
   Timing { station, event, visit } = at.timing
@@ -28,6 +36,13 @@ pub fn point_view(day: Day, point: Size) -> format.Flat<PointView> {
 }
 
 pub data HoldView is Json { train: Text, kind: Kind, track: Text?, reason: Reason }
+
+// Whether the train that's named may be blamed, in that way, for a wait at this point.
+spec fn HoldView.is_fair(self, day: Day, point: Int) -> Bool {
+  any by, other in day.points {
+    other.train == @train and may_blame(day, point, by, @kind, @track)
+  }
+}
 
 pub fn hold_view(day: Day, share: Share) -> HoldView? {
   hold = try share.hold
@@ -55,6 +70,24 @@ pub data LossView is Json {
 }
 
 pub fn loss_view(day: Day, trace: Trace, point: Size) -> LossView {
+  proved require trace.explains(day)
+  claim result.point.value.shows(day.points[point])
+  claim result.carried_seconds == last_late_by(day.points, day.points[point].first, point)
+  claim result.lost_seconds == day.growth(point)
+  claim result.shares.sum(shown => shown.seconds) == day.growth(point)
+
+  // The shares are the trace's, and a train is only named if it may be blamed.
+  claim result.shares.size == trace.shares[point].size
+  claim every index, shown in result.shares {
+    shown.seconds == trace.shares[point][index].seconds
+      and shown.incident == trace.shares[point][index].incident.map(each => day.incidents[each].id)
+      and shown.held_by?.reason == trace.shares[point][index].hold?.reason
+  }
+
+  claim every shown in result.shares {
+    if shown.held_by is some(held_by) { held_by.is_fair(day, point) }
+  }
+
   LossView {
     point: point_view(day, point),
     carried_seconds: day.carried(point),
@@ -84,10 +117,27 @@ fn total_view(total: Total) -> TotalView {
 
 pub data IncidentCost is Json { id: Text, title: Text, total: format.Flat<TotalView> }
 
+spec fn IncidentCost.is_for(self, day: Day, trace: Trace, incident: Size) -> Bool {
+  @id == day.incidents.get(incident)?.id
+    and @total.value.seconds == trace.shares.sum(shares => charged(shares, incident))
+}
+
 fn incident_cost(day: Day, totals: Totals, index: Size) -> IncidentCost {
   posted = day.incidents[index]
   total = format.Flat(total_view(totals.by_incident[index]))
   IncidentCost { id: posted.id, title: posted.incident.value.title, total }
+}
+
+spec fn is_costliest_first(costs: [IncidentCost]) -> Bool {
+  every index in 1..costs.size {
+    costs[index - 1].total.value.seconds >= costs[index].total.value.seconds
+  }
+}
+
+fn sort_costliest_first(edit costs: List<IncidentCost>) {
+  claim is_costliest_first(costs) and is_permutation(costs, old costs)
+
+  costs.sort_by(each => -each.total.value.seconds)
 }
 
 pub data Summary is Json {
@@ -106,9 +156,21 @@ pub fn summary(date: Date, day: Day) -> Summary {
   claim result.incidents.sum(each => each.total.value.seconds) + result.unexplained.seconds
     == all_lost(day)
 
-  totals = Totals(day, Trace(day))
+  // Each incident is shown with the seconds that lead back to it, from the costliest.
+  claim result.incidents.size == day.incidents.size
+  claim every index in 0..day.incidents.size {
+    any shown in result.incidents { shown.is_for(day, Trace(day), index) }
+  }
+
+  claim is_costliest_first(result.incidents)
+
+  trace = Trace(day)
+  totals = Totals(day, trace)
   var incidents = List.filled_by(day.incidents.size, index => incident_cost(day, totals, index))
-  incidents.sort_by_int(each => -each.total.value.seconds)
+
+  // This step keeps the search short.
+  prove every index, shown in incidents { shown.is_for(day, trace, index) }
+  sort_costliest_first(edit incidents)
   Summary {
     day: date,
     planned_events: day.points.size,
@@ -133,13 +195,48 @@ pub data NodeView {
 
 pub NodeView is Json { writes_null = true }
 
+// A node with no parent lost its seconds while the incident was in force. Any other names a train
+// that may be blamed, and hangs from that train's node, or from its own train's if it missed its
+// turn.
+spec fn NodeView.is_fair(self, day: Day, point: Int, incident: Size, before: [NodeView]) -> Bool {
+  here = day.points.get(point) else return false
+  if not @point.value.shows(here) { return false }
+  parent = @parent else return @held_by is none and @seconds <= in_force(day, point, incident)
+  held_by = @held_by else return false
+  late_train = if held_by.reason is :missed_turn { here.train } else { held_by.train }
+  held_by.is_fair(day, point) and before.get(parent)?.point.value.train == late_train
+}
+
 pub data TreeView is Json { cost: format.Flat<IncidentCost>, nodes: List<NodeView> }
 
 pub fn tree_view(day: Day, incident: Size) -> TreeView {
+  claim result.cost.value.is_for(day, Trace(day), incident)
+  claim every id, node in result.nodes {
+    node.id == id
+      and any point in 0..day.points.size { node.is_fair(day, point, incident, result.nodes[..id]) }
+  }
+
   trace = Trace(day)
   var nodes = List<NodeView>()
-  for id, node in tree.consequences(day, trace, incident) {
+  found = tree.consequences(day, trace, incident)
+  for id, node in found {
+    invariant nodes.size == id
+    invariant every done, shown in nodes {
+      shown.id == done and shown.is_fair(day, found[done].share.point, incident, nodes[..done])
+    }
+
     share = trace.share(node.share)
+    prove node.fits(trace, incident, found[..id])
+    prove trace.has_source(
+      day,
+      node.share.point,
+      trace.shares[node.share.point][..node.share.index],
+      share,
+    )
+    prove if share.parent is none {
+      share.seconds <= lost_to(trace.shares[node.share.point], incident)
+    }
+
     nodes.push(NodeView {
       id,
       parent: node.parent,
