@@ -1,9 +1,21 @@
 // An incident's consequences, as a tree of the shares that began with it.
+part proofs/tree
+
 import ./day { Day }
 import ./trace { ShareId, Trace }
 
 // `parent` is a position in the list of nodes. `branch_seconds` includes all that's below this one.
 pub data Node { share: ShareId, parent: Size?, depth: Int, branch_seconds: Int }
+
+type Children = Map<ShareId?, List<ShareId>>
+
+pub spec fn has_node(nodes: [Node], id: ShareId) -> Bool {
+  any node in nodes { node.share == id }
+}
+
+spec fn has_no_repeat(nodes: [Node]) -> Bool {
+  every later in 0..nodes.size, earlier in 0..later { nodes[earlier].share != nodes[later].share }
+}
 
 // Whether the node is one of the incident's shares, and hangs from the node of that share's parent.
 pub spec fn Node.fits(self, trace: Trace, incident: Size, before: [Node]) -> Bool {
@@ -21,44 +33,116 @@ pub spec fn Node.fits(self, trace: Trace, incident: Size, before: [Node]) -> Boo
 // Returns the nodes depth first, with each one's children in the order that they happened. It's a
 // list, and doesn't recurse, because a queue of trains can make it thousands deep.
 pub fn consequences(day: Day, trace: Trace, incident: Size) -> List<Node> {
+  proved require trace.explains(day)
   claim every index, node in result { node.fits(trace, incident, result[..index]) }
 
-  var children = Map<ShareId?, List<ShareId>>()
-  for point in day.losses() {
+  // Each of the incident's shares is there just once.
+  claim every id: ShareId {
+    if trace.find(id)?.incident == incident { has_node(result, id) }
+  }
+
+  claim has_no_repeat(result)
+
+  children = children_by_parent(day, trace, incident)
+  var nodes = List<Node>(), pending = List<Node>()
+  loop {
+    invariant every index, node in nodes { node.fits(trace, incident, nodes[..index]) }
+    invariant every node in pending { node.fits(trace, incident, nodes) }
+    invariant has_no_repeat(nodes), has_no_repeat(pending)
+    invariant every node in pending { not has_node(nodes, node.share) }
+
+    // All the nodes but the last have had their children added.
+    invariant every id: ShareId {
+      (has_node(nodes, id) or has_node(pending, id))
+        == (nodes.size > 0 and is_child(trace, incident, nodes[..nodes.size - 1], id))
+    }
+
+    spec waiting = pending
+    add_children(trace, incident, children, nodes, edit pending)
+    prove every id: ShareId {
+      (has_node(nodes, id) or has_node(pending, id)) == is_child(trace, incident, nodes, id)
+    }
+
+    nodes.push(pending.pop() else break)
+  }
+
+  prove every id: ShareId {
+    if trace.find(id)?.incident == incident { has_node(nodes, id) }
+  } by {
+    is_reached(day, trace, incident, nodes, id)
+  }
+
+  add_up_branches(edit nodes)
+  nodes
+}
+
+// Returns the incident's shares by their parents, in the order that they happened.
+fn children_by_parent(day: Day, trace: Trace, incident: Size) -> Children {
+  proved require trace.explains(day)
+  claim are_children(result, trace, incident)
+
+  var children = Children()
+  losses = day.losses()
+  for done, point in losses {
+    invariant lists_only_children(children, trace, incident)
+    invariant every id: ShareId {
+      is_listed(children, trace, id)
+        == (trace.find(id)?.incident == incident and losses[..done].has(id.point))
+    }
+
+    prove not losses[..done].has(point)
     for index, share in trace.shares[point] {
+      invariant lists_only_children(children, trace, incident)
+      invariant every id: ShareId {
+        is_listed(children, trace, id)
+          == (trace.find(id)?.incident == incident
+            and (losses[..done].has(id.point) or (id.point == point and id.index < index)))
+      }
+
       if share.incident == incident {
         children.get_or_insert(share.parent, []).push(ShareId { point, index })
       }
     }
   }
 
-  prove every parent, ids in children, id in ids {
-    trace.find(id) is some(share) and share.incident == incident and share.parent == parent
+  children
+}
+
+// Adds the last node's children, or the roots if there's no node yet, so that the first is on top.
+fn add_children(
+  trace: Trace,
+  incident: Size,
+  children: Children,
+  nodes: [Node],
+  edit pending: List<Node>,
+) {
+  proved require are_children(children, trace, incident)
+  spec added = (old pending).size
+  claim (old pending).is_prefix_of(pending) and has_no_repeat(pending[added..])
+  claim every node in pending[added..] { node.fits(trace, incident, nodes) }
+  claim every id: ShareId {
+    has_node(pending[added..], id)
+      == (trace.find(id) is some(share)
+        and share.incident == incident
+        and share.parent == nodes.last()?.share)
   }
 
-  var nodes = List<Node>(), pending = List<Node>()
-  loop {
-    invariant every index, node in nodes { node.fits(trace, incident, nodes[..index]) }
-    invariant every node in pending { node.fits(trace, incident, nodes) }
+  ids = children.get(nodes.last()?.share) else return
+  parent: Size? = if nodes.is_empty() { none } else { nodes.size - 1 }
+  depth = nodes.last().map(node => node.depth + 1) else 0
+  pending.append(ids.reversed()
+    .map(share => Node { share, parent, depth, branch_seconds: trace.share(share).seconds }))
+}
 
-    parent: Size? = if nodes.is_empty() { none } else { nodes.size - 1 }
-    depth = nodes.last().map(node => node.depth + 1) else 0
-    if children.get(nodes.last()?.share) is some(ids) {
-      for share in reverse ids {
-        pending.push(Node { share, parent, depth, branch_seconds: trace.share(share).seconds })
-      }
-    }
-
-    nodes.push(pending.pop() else break)
+fn add_up_branches(edit nodes: List<Node>) {
+  claim nodes.size == (old nodes).size
+  claim every index, node in nodes {
+    node == Node { ..(old nodes)[index], branch_seconds: node.branch_seconds }
   }
 
   for index in reverse 0..nodes.size {
-    invariant every each, node in nodes { node.fits(trace, incident, nodes[..each]) }
-
     if nodes[index].parent is some(parent) {
       nodes[parent].branch_seconds += nodes[index].branch_seconds
     }
   }
-
-  nodes
 }

@@ -211,6 +211,12 @@ pub data TreeView is Json { cost: format.Flat<IncidentCost>, nodes: List<NodeVie
 
 pub fn tree_view(day: Day, incident: Size) -> TreeView {
   claim result.cost.value.is_for(day, Trace(day), incident)
+
+  // It has a node for each of the consequences, with that share's seconds.
+  spec shares =
+    tree.consequences(day, Trace(day), incident).map(node => Trace(day).find(node.share))
+  claim result.nodes.size == shares.size
+  claim every id, node in result.nodes { node.seconds == shares[id]?.seconds }
   claim every id, node in result.nodes {
     node.id == id
       and any point in 0..day.points.size { node.is_fair(day, point, incident, result.nodes[..id]) }
@@ -221,6 +227,7 @@ pub fn tree_view(day: Day, incident: Size) -> TreeView {
   found = tree.consequences(day, trace, incident)
   for id, node in found {
     invariant nodes.size == id
+    invariant every done, shown in nodes { shown.seconds == trace.find(found[done].share)?.seconds }
     invariant every done, shown in nodes {
       shown.id == done and shown.is_fair(day, found[done].share.point, incident, nodes[..done])
     }
