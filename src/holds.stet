@@ -170,11 +170,14 @@ fn Traffic.queue_holds(self, day: Day, point: Size, track: Name) -> List<Hold> {
   earlier = passed[..passed.partition_point(other => day.reported(other) < now)]
   due_on_track = day.points[entry(day, point, track)].at.planned
 
-  var holds = List<Hold>()
-  for by in reverse earlier.last_items(max_queue) {
+  // A train passes a platform twice, as it arrives and as it departs.
+  var holds = List<Hold>(), trains = List<Size>()
+  for by in reverse earlier.last_items(2 * max_queue) {
     until = min(day.reported(by) + gap, now)
     if until <= day.due(point) { break }
     taken = taken_first(day, by, point, track) else continue
+    trains.push_unique(day.points[by].first)
+    if trains.size > max_queue { break }
     if day.points[entry(day, by, track)].at.planned <= due_on_track {
       holds.append(in_turn(day, point, :train_ahead, by, track, until))
       break  // That covers whatever passed before it.

@@ -138,3 +138,15 @@ test "only the last 20 trains to pass an overdue train are looked at" {
 
   expect traced(railway(trains), reports, []).count(line => line.ends_with("from stuck")) == 20
 }
+
+test "at a platform too it's the last 20 trains, though each both arrives and departs there" {
+  var trains: List<Train> = [train("stuck", "Ash 07:50, Birch 08:00 @p")]
+  var reports = ran(["stuck: Ash 07:50, Birch 10:00"])
+  for n in 1..=25 {
+    stop = "Birch {hours(480 + 4 * n)} {hours(481 + 4 * n)} @p"
+    trains.push(train("{n}", "Ash {hours(470 + 4 * n)}, {stop}, Cedar {hours(490 + 4 * n)}"))
+    reports.append(samples.reports_of(trains[n]))
+  }
+
+  expect traced(railway(trains), reports, []).count(line => line.ends_with("from stuck")) == 20
+}
