@@ -50,10 +50,14 @@ fn seconds_of(slow: Model, incident: Int?) -> List<Second> {
   slow.in_time_order().flat_map(e => slow.lost[e]).filter(it => it.incident == incident)
 }
 
+fn expected_minutes(seconds: Int) -> Minutes {
+  Minutes.units(seconds.mul_div(10, 60, :half_up) else panic("it's small"))
+}
+
 fn expected_total(slow: Model, incident: Int?) -> TotalView {
   all = seconds_of(slow, incident)
   TotalView {
-    minutes: Minutes.units(all.size.mul_div(10, 60, :half_up) else panic("it's small")),
+    minutes: expected_minutes(all.size),
     seconds: all.size,
     direct_seconds: all.count(it => it.parent is none),
     knock_on_seconds: all.count(it => it.parent is not none),
@@ -72,6 +76,8 @@ test "the summary is the slow model's" (seed: u32) {
     costs = List.filled_by(slow.world.incidents.size, index => expected_cost(slow, index))
     expect shown.incidents == costs.sorted_by(each => -each.total.value.seconds)
     expect shown.unexplained == expected_total(slow, none)
+    expect shown.lost_seconds == slow.lost.sum(seconds => seconds.size)
+    expect shown.day == samples.today and shown.lost_minutes == expected_minutes(shown.lost_seconds)
     expect shown.planned_events == slow.events.size
     expect shown.reported_events == slow.world.reports.size
   })
