@@ -104,21 +104,50 @@ came from elsewhere to cause it, and `multiplier` is their sum over `brought_sec
 
 ## What's proved, and what's tested
 
-Proved, for every day whose tracing finishes:
-- A loss is just the growth in a train's lateness since its last report. Its losses, less the time
-  that it made up, equal its lateness, so carried delay isn't counted again.
-- Each loss's shares add up to it exactly. The summary's incidents and its unexplained total add up
-  to all the losses.
-- A train is only named as holding another if its reported event came first. On shared track, it was
-  also reported on that track before the other came onto it.
+Proved of the saved data, for every route, taking the store's own code on trust:
+- Only planners change the timetable, only trackside systems the reports, and only controllers the
+  incidents. Which role a token has is only tested.
+- Each report in a batch that's accepted is saved with its time. No change alters a saved report, or
+  removes one without withdrawing it. That it outlasts a crash is only tested.
+
+Proved of the findings, for every day whose tracing finishes:
+- **Losses.** A day has each train's planned events, together and beside their own reports. A loss
+  is just the growth in a train's lateness since its last report. Its losses, less the time that it
+  made up, equal its lateness, so carried delay isn't counted again. Listing one train's events from
+  its calls is only tested.
+- **Sums.** Each loss's shares add up to it exactly. The summary shows each incident with the seconds
+  of its own shares, from the costliest, and those and the unexplained add up to all the losses.
+- **Incidents.** A train loses no more seconds directly to an incident than that was in force while
+  it stood overdue, or since its last report if it was moving, and none unless the incident's train
+  and place match. Those seconds go to that incident or to a cause at its step above or an earlier
+  one. Which of several such causes gets a second is only tested.
+- **Knock-on delay.** Each share that's passed on has the incident of something that the late train
+  had lost earlier, so every charge leads back to time lost while its incident was in force. A late
+  train has always lost the seconds that it passes on, and no share that it causes is longer than it
+  was late. How a hold is divided among that train's incidents is only tested.
+- **Blame.** A loss or a tree only names another train if its reported event came first. For a
+  connection or a turnaround, the timetable links those two events. On shared track, it passed the
+  same end, and was reported on that track before the other came onto it. That every hold is found,
+  how long it lasts and which reason it's given are only tested.
+- **Trees.** A tree has each of its incident's shares once. A node hangs from a node of the train
+  that it blames, or of its own train if it missed its turn. `branch_seconds` and the order of the
+  nodes are only tested.
+- **Rankings.** `brought_seconds` is never 0, and places are in order of the measure that was asked
+  for. The figures themselves, and how ties are broken, are only tested.
 
 Checked at run time:
-- On every change: only the right role changes each kind of data, and all reports fit the timetable.
-- On every tracing: a train has lost the seconds that it passes on. The proved sums rely on this.
+- On every change: all reports fit the timetable, so a train's don't go back in time. The proofs of
+  the findings rely on that, and each tracing checks it again.
+- A timetable or an incident is validated by the route that saves it. A tracing that met a link to
+  nothing, an unlisted track or an incident that names nothing would get 500. It isn't proved that a
+  tracing always finishes.
 
 Only tested:
-- Laying out each train's events in order, with their tracks and reports. The proofs start from that.
-- That holds are found, and which incident each second goes to. These are compared with a slow
-  model, second by second, on random railways.
-- Trees, rankings, the JSON, sign-in, and what happens in races, crashes and disk faults.
+- Every field of the losses, the summary, the trees and the rankings is compared with a slow model
+  that looks at each second, on random railways. The model follows this page, so it shares any
+  mistake here. It has no limit of 20 trains, which is tested by examples.
+- That the order of the reports makes no difference, and that the server keeps what a plain list
+  would through random reports, withdrawals, new timetables and power failures.
+- Reading a day from the store, filters and pages, the JSON, sign-in, and what happens in races,
+  crashes and disk faults.
 - The largest day that's allowed, through the built server. It's traced in about a second.

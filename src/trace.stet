@@ -72,6 +72,12 @@ pub spec fn Trace.find(self, id: ShareId) -> Share? {
   shares.get(id.index)
 }
 
+// The lateness that the train brought with it to this point.
+spec fn carried(day: Day, point: Int) -> Int {
+  here = day.points.get(point) else return 0
+  last_late_by(day.points, here.first, point)
+}
+
 // The event whose lateness a hold passes on: the other train's, unless this one missed its turn.
 pub spec fn late_point(point: Int, hold: Hold) -> Int {
   if hold.reason is :missed_turn { point } else { hold.by }
@@ -82,6 +88,8 @@ pub spec fn late_point(point: Int, hold: Hold) -> Int {
 pub spec fn Trace.has_source(self, day: Day, point: Int, before: [Share], share: Share) -> Bool {
   hold = share.hold else return share.parent is none
   if hold.reason is :no_room { return share.parent is none and share.incident is none }
+
+  // Only a train that's already late can miss its turn.
   if before.is_empty() and hold.reason is :missed_turn and carried(day, point) == 0 { return false }
   parent = share.parent else return false
   late = day.points.get(late_point(point, hold)) else return false

@@ -1,11 +1,6 @@
 // What the tracing of one point relies on.
 part of trace
 
-spec fn carried(day: Day, point: Int) -> Int {
-  here = day.points.get(point) else return 0
-  last_late_by(day.points, here.first, point)
-}
-
 spec fn Trace.has_traced(self, day: Day, point: Int) -> Bool {
   0 <= point < @shares.size and @shares[point].sum(share => share.seconds) == day.growth(point)
 }
