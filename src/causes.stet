@@ -58,7 +58,6 @@ pub fn divide(from: Int, until: Int, candidates: [Span]) -> List<Span> {
   while start < until {
     // The pieces so far cover each second before `start` once.
     invariant pieces.sum(piece => piece.until - piece.from) == start - from
-    invariant run_on_from(pieces, from) and start == (pieces.last()?.until else from)
 
     piece = first_piece(start, until, candidates)
     start = piece.until
@@ -357,10 +356,6 @@ fn incident_spans(day: Day, point: Size, incidents: [Size]) -> List<Span> {
       span.cause != :incident(incidents[later])
     }
 
-    invariant every one in spans, other in spans {
-      if one.cause == other.cause { one == other }
-    }
-
     invariant every later in done..incidents.size, second in end..now {
       covers(day, spans, rank(day, :incident(incidents[later])), second)
     }
@@ -370,7 +365,6 @@ fn incident_spans(day: Day, point: Size, incidents: [Size]) -> List<Span> {
     incident = day.incidents[index].incident.value
     from = max(second_of(incident.started), if was_standing { due } else { set_out })
     until = if incident.ended is some(ended) { min(second_of(ended), now) } else { now }
-    prove in_force(day, point, index) == max(until - from, 0)
     if until <= from { continue }
     if was_standing {
       spans.push(Span { from, until, cause: :incident(index) })

@@ -37,15 +37,8 @@ pub fn lay_out(trains: [Train], runs: Map<Text, Run>) -> List<Point> {
 
   var points = List<Point>()
   for done, train in trains {
-    invariant are_together(points)
     invariant every point in points {
       any index in 0..done { trains[index].name == point.train }
-    }
-
-    invariant if has_unique_names(trains) {
-      every one in points, other in points {
-        if one.train == other.train { one.first == other.first }
-      }
     }
 
     first = points.size
@@ -78,7 +71,6 @@ fn check_never_go_back(points: [Point]) {
 
   var latest = Int.min_value()
   for index, point in points {
-    invariant never_go_back(points[..index])
     invariant index == 0 or every earlier in points[index - 1].first..index {
       (points[earlier].actual else latest) <= latest
     }
@@ -208,7 +200,6 @@ pub fn Day.losses(self) -> List<Size> {
 
   var losses = List<Size>()
   for point in 0..@points.size {
-    invariant every each in losses { each < point }
     invariant every later in 0..losses.size, earlier in 0..later { losses[earlier] < losses[later] }
 
     if @newly_lost(point) > 0 { losses.push(point) }

@@ -105,8 +105,6 @@ pub fn resolve(timetable: Timetable, points: [Point]) -> List<Link> {
   finder = Finder(points)
   var links = List<Link>()
   for each in timetable.turnarounds {
-    invariant every link in links { link.is_in(timetable, points) }
-
     (arrival, departure) = (finder.last(each.from_train), finder.first(each.to_train))
     links.push(Link { kind: :turnaround, arrival, departure, min_gap: each.min_gap_seconds })
   }

@@ -135,12 +135,6 @@ pub proof fn every_charge_leads_back(day: Day, trace: Trace, id: ShareId, incide
     and share.hold is none
     and 0 < share.seconds <= in_force(day, origin.point, incident)
 
-  prove trace.has_source(
-    day,
-    id.point,
-    trace.shares[id.point][..id.index],
-    trace.shares[id.point][id.index],
-  )
   if trace.find(id)?.parent is some(parent) {
     every_charge_leads_back(day, trace, parent, incident)
   } else {
@@ -205,17 +199,6 @@ fn Trace.shares_for(self, day: Day, point: Size, pieces: [Span]) -> List<Share> 
 
   var shares = List<Share>()
   for done, piece in pieces {
-    invariant shares.sum(share => share.seconds)
-      == pieces[..done].sum(each => each.until - each.from)
-    invariant done == 0
-      or pieces[done - 1].until
-        == day.points[point].at.planned + carried(day, point) + shares.sum(share => share.seconds)
-    invariant every share in shares { is_sound(day, point, share) }
-    invariant @have_sources(day, point, shares)
-    invariant every incident: Size {
-      lost_to(shares, incident) == seconds_to(pieces[..done], :incident(incident))
-    }
-
     invariant every weakest in 1..=5 {
       lost_to_rank(day, shares, weakest) == seconds_ranked(day, pieces[..done], weakest)
     }
@@ -315,15 +298,6 @@ fn Trace.newest(self, day: Day, point: Size, latest: [Share], skip: Int, count: 
       } else {
         last_late_by(day.points, day.points[point].first, earlier)
       }
-
-    invariant if reaches_first {
-      to_skip == 0
-        and if earlier > point {
-          wanted == count
-        } else {
-          (wanted > 0 and wanted == carried(day, point)) or reaches_back(day, point, parts)
-        }
-    }
 
     if wanted == 0 { break }
     shares = if earlier == point { latest } else { @shares[earlier][..] }

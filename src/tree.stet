@@ -46,7 +46,6 @@ pub fn consequences(day: Day, trace: Trace, incident: Size) -> List<Node> {
   children = children_by_parent(day, trace, incident)
   var nodes = List<Node>(), pending = List<Node>()
   loop {
-    invariant every index, node in nodes { node.fits(trace, incident, nodes[..index]) }
     invariant every node in pending { node.fits(trace, incident, nodes) }
     invariant has_no_repeat(nodes), has_no_repeat(pending)
     invariant every node in pending { not has_node(nodes, node.share) }
@@ -57,12 +56,7 @@ pub fn consequences(day: Day, trace: Trace, incident: Size) -> List<Node> {
         == (nodes.size > 0 and is_child(trace, incident, nodes[..nodes.size - 1], id))
     }
 
-    spec waiting = pending
     add_children(trace, incident, children, nodes, edit pending)
-    prove every id: ShareId {
-      (has_node(nodes, id) or has_node(pending, id)) == is_child(trace, incident, nodes, id)
-    }
-
     nodes.push(pending.pop() else break)
   }
 

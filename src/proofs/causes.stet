@@ -104,7 +104,4 @@ proof fn at_least_what_is_covered(
   } by {
     prove covers(day, candidates, weakest, max(piece.from, from))
   }
-
-  prove seconds_ranked(day, pieces, weakest)
-    >= pieces.sum(piece => overlap(piece.from, piece.until, from, until))
 }

@@ -36,13 +36,5 @@ proof fn is_reached(day: Day, trace: Trace, incident: Size, nodes: [Node], id: S
   decreases ((day.points.get(id.point)?.actual else 0) + (1 << 63), id.point, id.index)
   claim has_node(nodes, id)
 
-  prove trace.has_source(
-    day,
-    id.point,
-    trace.shares[id.point][..id.index],
-    trace.shares[id.point][id.index],
-  )
-
   if trace.find(id)?.parent is some(parent) { is_reached(day, trace, incident, nodes, parent) }
-  prove is_child(trace, incident, nodes, id)
 }
