@@ -10,8 +10,8 @@ SPEC.md is a brief, so these were decided here. The owner may want them otherwis
 - **Which delay does a train shed when it makes up time?** The oldest. So it passes on its newest.
 - **What does "delay multiplies" measure?** The seconds that trains lost to each other at a place,
   set against the lateness that was brought there. That's all of a train's lateness as it passed,
-  less what it lost in that place's queue, even if only some of it held anyone. So a train that missed
-  its turn and then lost an hour to something else at the same stop brings that hour too.
+  less what it lost in that place's queue, even if only some of it held anyone. So a train that
+  missed its turn and then lost an hour to something else at the same stop brings that hour too.
 
 ## Rules that must always hold
 1. Every second of newly lost time is assigned exactly once, to an incident or to unexplained.

@@ -107,8 +107,8 @@ came from elsewhere to cause it, and `multiplier` is their sum over `brought_sec
 Proved of the saved data, for every route, taking the store's own code on trust:
 - Only planners change the timetable, only trackside systems the reports, and only controllers the
   incidents. Which role a token has is only tested.
-- Each report in a batch that's accepted is saved with its time. No change alters a saved report, or
-  removes one without withdrawing it. That it outlasts a crash is only tested.
+- No change alters a saved report, or removes one without withdrawing it. Recording a batch saves
+  each report with its time, or fails. The route's reply, and outlasting a crash, are only tested.
 
 Proved of the findings, for every day whose tracing finishes:
 - **Losses.** A day has each train's planned events, together and beside their own reports. A loss
@@ -119,8 +119,8 @@ Proved of the findings, for every day whose tracing finishes:
   of its own shares, from the costliest, and those and the unexplained add up to all the losses.
 - **Incidents.** A train loses no more seconds directly to an incident than that was in force while
   it stood overdue, or since its last report if it was moving, and none unless the incident's train
-  and place match. Those seconds go to that incident or to a cause at its step above or an earlier
-  one. Which of several such causes gets a second is only tested.
+  and place match. At least that many seconds, or else the whole loss, go to causes at that
+  incident's step in the list above, or an earlier one. Which of those gets each is only tested.
 - **Knock-on delay.** Each share that's passed on has the incident of something that the late train
   had lost earlier, so every charge leads back to time lost while its incident was in force. A late
   train has always lost the seconds that it passes on, and no share that it causes is longer than it

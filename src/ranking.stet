@@ -147,6 +147,7 @@ spec fn is_no_better(one: Ranked, other: Ranked, by: Order) -> Bool {
 // Returns the places from the worst. Ties go by the other measure, and then by name.
 pub fn Ranking.ranked(self, by: Order) -> List<Ranked> {
   claim result.size == @tallies.size
+  claim every each in result { each.brought_seconds > 0 }
   claim every later in 0..result.size, earlier in 0..later {
     is_no_better(result[earlier], result[later], by)
   }
