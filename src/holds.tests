@@ -1,6 +1,6 @@
 import ./reports { Report }
 import ./samples { connection, day_of, railway, ran, train, turnaround }
-import ./timetable { Timetable }
+import ./timetable { Timetable, Turnaround }
 import ./times
 
 fn clock(second: Int) -> Text { "{times.timestamp(second)}"[11..16] }
@@ -103,4 +103,16 @@ test "a train waits for its vehicle or a connection, but not for one that it lef
 test "a train doesn't hold itself" {
   shuttle = railway([train("1", "Ash 08:00 >one, Birch 08:10 08:11 @b1 >one, Ash 08:21")])
   expect all_holds(shuttle, ran(["1: Ash 08:00, Birch 08:12 08:14, Ash 08:24"])).is_empty()
+}
+
+test "a train's own vehicle isn't the train ahead of it, though the track's gap is the longer" {
+  (incoming, outgoing) = each(
+    ("Ash 08:00, Birch 08:10 @b1", "Birch 08:15 @b1, Ash 08:25"),
+    ("Ash 08:00 >one, Birch 08:10", "Birch 08:15 >one, Ash 08:25"),
+  )
+
+  var timetable = railway([train("in", incoming), train("out", outgoing)])
+  timetable.turnarounds = [Turnaround { ..turnaround("in", "out"), min_gap_seconds: 60 }]
+  expect all_holds(timetable, ran(["in: Ash 08:10, Birch 08:20", "out: Birch 08:22, Ash 08:32"]))
+    == ["in held out 08:15-08:21 turnaround late_train"]
 }
