@@ -1,7 +1,7 @@
 // Finds the other trains that kept a train waiting, and for which seconds.
 import ./day { Day, last_late_by, late_by }
 import ./links { Link, connects, turns_round }
-import ./timetable { Gap, Name }
+import ./timetable { Gap, Name, Timetable }
 
 // How many of the trains that passed while a train was overdue are looked at, from the last back.
 // Without a limit, a day whose trains ran in reverse order would take cubic time.
@@ -19,13 +19,21 @@ pub data Hold { kind: Kind, reason: Reason, by: Size, track: Name?, from: Int, u
 
 // Whether the timetable and the reports bear out blaming the event `by` for a wait at `point`. It
 // was another train's, and came first. That train was this one's vehicle or its connection, or else
-// it passed the same end of a track, and was on that track before this train came onto it.
+// it was another vehicle that passed the same end of a track, and was on that track before this
+// train came onto it.
 pub spec fn may_blame(day: Day, point: Int, by: Int, kind: Kind, track: Text?) -> Bool {
   is_earlier(day, by, point) and day.points[by].train != day.points[point].train and match kind {
     :turnaround => track is none and turns_round(day.timetable, day.points, by, point)
     :connection => track is none and connects(day.timetable, day.points[by], day.points[point])
-    :train_ahead => track is some(name) and used_first(day, by, point, name)
+    :train_ahead => track is some(name)
+      and used_first(day, by, point, name)
+      and not becomes(day.timetable, day.points[by].train, day.points[point].train)
   }
+}
+
+// Whether the vehicle of the train `from` goes on to run the train `to`.
+spec fn becomes(timetable: Timetable, from: Text, to: Text) -> Bool {
+  any each in timetable.turnarounds { each.from_train == from and each.to_train == to }
 }
 
 pub spec fn is_fair(day: Day, point: Int, hold: Hold) -> Bool {
