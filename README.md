@@ -127,8 +127,9 @@ Proved of the findings, for every day whose tracing finishes:
   was late. How a hold is divided among that train's incidents is only tested.
 - **Blame.** A loss or a tree only names another train if its reported event came first. For a
   connection or a turnaround, the timetable links those two events. On shared track, it passed the
-  same end, and was reported on that track before the other came onto it. That every hold is found,
-  how long it lasts and which reason it's given are only tested.
+  same end, was reported on that track before the other came onto it, and isn't the other's own
+  incoming vehicle. That every hold is found, how long it lasts and which reason it's given are only
+  tested.
 - **Trees.** A tree has each of its incident's shares once. A node hangs from a node of the train
   that it blames, or of its own train if it missed its turn. `branch_seconds` and the order of the
   nodes are only tested.

@@ -89,6 +89,7 @@ pub type Traffic {
   passages: Map<(Name, Name), List<Size>> = Map(),
 
   awaited: Map<Size, List<Link>> = Map(),  // By the departure that waits.
+  turnarounds: Set<(Name, Name)> = Set(),  // Each is from one train to the next.
 }
 
 pub spec fn Traffic.is_for(self, day: Day) -> Bool {
@@ -96,7 +97,11 @@ pub spec fn Traffic.is_for(self, day: Day) -> Bool {
     is_on(day, point, end.0) and day.points[point].at.timing.station == end.1
   }
 
-  has_passages and every departure, awaited in @awaited, link in awaited {
+  has_turnarounds = every each in day.timetable.turnarounds {
+    @turnarounds.has((each.from_train, each.to_train))
+  }
+
+  has_passages and has_turnarounds and every departure, awaited in @awaited, link in awaited {
     link.departure == departure
       and link.is_in(day.timetable, day.points)
       and day.points[link.arrival].train != day.points[departure].train
@@ -108,6 +113,10 @@ pub fn Traffic.new(day: Day) -> Traffic {
 
   var traffic = Traffic {}
   for track in day.timetable.tracks { traffic.gaps[track.name] = track.min_gap_seconds }
+  for each in day.timetable.turnarounds {
+    traffic.turnarounds.add((each.from_train, each.to_train))
+  }
+
   for index, point in day.points {
     if point.actual is none { continue }
     for track in [point.at.platform, point.at.line] {
@@ -183,7 +192,7 @@ fn Traffic.queue_holds(self, day: Day, point: Size, track: Name) -> List<Hold> {
   for by in reverse earlier.last_items(2 * max_queue) {
     until = min(day.reported(by) + gap, now)
     if until <= day.due(point) { break }
-    taken = taken_first(day, by, point, track) else continue
+    taken = @taken_first(day, by, point, track) else continue
     trains.push_unique(day.points[by].first)
     if trains.size > max_queue { break }
     if day.points[entry(day, by, track)].at.planned <= due_on_track {
@@ -210,10 +219,11 @@ fn entry(day: Day, point: Size, track: Name) -> Size {
   if leaves == track and point > day.points[point].first { point - 1 } else { point }
 }
 
-// If the reports show that another train was on the track before this one, returns when it was
+// If the reports show that another vehicle was on the track before this one, returns when it was
 // first seen there.
-fn taken_first(day: Day, by: Size, point: Size, track: Name) -> Int? {
-  if day.points[by].train == day.points[point].train { return none }
+fn Traffic.taken_first(self, day: Day, by: Size, point: Size, track: Name) -> Int? {
+  (ahead, behind) = (day.points[by].train, day.points[point].train)
+  if ahead == behind or @turnarounds.has((ahead, behind)) { return none }
   if day.reported(by) >= day.reported(point) { return none }
   entered = try day.points[entry(day, point, track)].actual
   taken = day.points[entry(day, by, track)].actual else day.reported(by)

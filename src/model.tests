@@ -239,6 +239,9 @@ fn Model.queue(self, e: Int, track: Text) -> List<Cover> {
   others = @reported().filter(by => {
     it = @events[by]
     it.train != mine.train
+      and not @world.timetable.turnarounds.any(
+        turn => (turn.from_train, turn.to_train) == (it.train, mine.train)
+      )
       and it.station == @events[e].station
       and [it.platform, it.line].has(track)
   })
