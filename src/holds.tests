@@ -116,3 +116,36 @@ test "a train's own vehicle isn't the train ahead of it, though the track's gap 
   expect all_holds(timetable, ran(["in: Ash 08:10, Birch 08:20", "out: Birch 08:22, Ash 08:32"]))
     == ["in held out 08:15-08:21 turnaround late_train"]
 }
+
+// The vehicle of `in` becomes `out` at the platform b1, which `other` uses too.
+fn terminus(other: Str) -> Timetable {
+  var timetable = railway([
+    train("in", "Ash 08:00, Birch 08:10 @b1"),
+    train("out", "Birch 08:20 @b1, Ash 08:30"),
+    train("other", other),
+  ])
+
+  timetable.turnarounds = [turnaround("in", "out")]
+  timetable
+}
+
+test "a train isn't held by one that came onto the platform after its vehicle" {
+  reports = ran([
+    "in: Ash 08:00, Birch 08:10",
+    "other: Dale 08:20, Birch 08:30",
+    "out: Birch 08:31, Ash 08:41",
+  ])
+
+  expect all_holds(terminus("Dale 08:05, Birch 08:15 @b1"), reports).is_empty()
+}
+
+test "a vehicle keeps its platform for as long as it takes to turn round" {
+  reports = ran([
+    "in: Ash 08:00, Birch 08:10",
+    "out: Birch 08:20, Ash 08:30",
+    "other: Dale 08:02, Birch 08:22",
+  ])
+
+  expect all_holds(terminus("Dale 07:50, Birch 08:00 @b1"), reports)
+    .has("out held other 08:10-08:22 train_ahead missed_turn")
+}
