@@ -149,3 +149,36 @@ test "a vehicle keeps its platform for as long as it takes to turn round" {
   expect all_holds(terminus("Dale 07:50, Birch 08:00 @b1"), reports)
     .has("out held other 08:10-08:22 train_ahead missed_turn")
 }
+
+type Minute = Int where 0 <= it <= 15
+
+// Returns each second for which a train was held on a track, and whether that train was `other`.
+fn seconds_held(timetable: Timetable, reports: [Report]) -> Set<(Int, Bool)> {
+  day = day_of(timetable, reports)
+  traffic = Traffic(day)
+  var held = Set<(Int, Bool)>()
+  for point in day.losses() {
+    for hold in traffic.holds(day, point).filter(it => it.kind is :train_ahead) {
+      for second in max(hold.from, day.due(point))..hold.until {
+        held.add((second, day.points[point].train == "other"))
+      }
+    }
+  }
+
+  held
+}
+
+test "a vehicle that turns round holds and is held just as a train that calls there is" (
+  planned: Minute,
+  late: Minute,
+  overstay: Minute,
+) {
+  (due, arrives) = (planned * 2, planned * 2 + late)
+  turning = terminus("Dale 07:50, Birch 08:{due.zero_pad(2)} @b1")
+  calling = railway([train("in", "Ash 08:00, Birch 08:10 08:20 @b1, Ash 08:30"), turning.trains[2]])
+
+  other = "other: Dale 07:50, Birch 08:{arrives.zero_pad(2)}"
+  onward = "08:{20 + overstay}, Ash 08:{30 + overstay}"
+  expect seconds_held(turning, ran([other, "in: Ash 08:00, Birch 08:10", "out: Birch {onward}"]))
+    == seconds_held(calling, ran([other, "in: Ash 08:00, Birch 08:10 {onward}"]))
+}
