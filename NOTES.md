@@ -12,6 +12,10 @@ SPEC.md is a brief, so these were decided here. The owner may want them otherwis
   set against the lateness that was brought there. That's all of a train's lateness as it passed,
   less what it lost in that place's queue, even if only some of it held anyone. So a train that
   missed its turn and then lost an hour to something else at the same stop brings that hour too.
+- **Where is a vehicle while it turns round?** If both runs name one platform, it stands there,
+  unless another train leaves that platform meanwhile. Then it's taken to have been in a siding, so
+  that train can be blamed for holding it. Where two vehicles share a long platform, that blames
+  the one that came second. Planners would have to say which vehicles stay.
 
 ## Rules that must always hold
 1. Every second of newly lost time is assigned exactly once, to an incident or to unexplained.

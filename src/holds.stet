@@ -90,6 +90,9 @@ pub type Traffic {
 
   awaited: Map<Size, List<Link>> = Map(),  // By the departure that waits.
   turnarounds: Set<(Name, Name)> = Set(),  // Each is from one train to the next.
+
+  // By a train's first departure, the arrival since which its vehicle had stood at that platform.
+  stays: Map<Size, Size> = Map(),
 }
 
 pub spec fn Traffic.is_for(self, day: Day) -> Bool {
@@ -101,11 +104,18 @@ pub spec fn Traffic.is_for(self, day: Day) -> Bool {
     @turnarounds.has((each.from_train, each.to_train))
   }
 
-  has_passages and has_turnarounds and every departure, awaited in @awaited, link in awaited {
-    link.departure == departure
-      and link.is_in(day.timetable, day.points)
-      and day.points[link.arrival].train != day.points[departure].train
+  has_stays = every departure, arrival in @stays {
+    is_earlier(day, arrival, departure) and day.points[departure].first == departure
   }
+
+  has_passages
+    and has_turnarounds
+    and has_stays
+    and every departure, awaited in @awaited, link in awaited {
+      link.departure == departure
+        and link.is_in(day.timetable, day.points)
+        and day.points[link.arrival].train != day.points[departure].train
+    }
 }
 
 pub fn Traffic.new(day: Day) -> Traffic {
@@ -130,9 +140,37 @@ pub fn Traffic.new(day: Day) -> Traffic {
     panic("a saved timetable is valid")
   } {
     traffic.awaited.get_or_insert(link.departure, []).push(link)
+    if link.kind is :turnaround and traffic.stayed(day, link) {
+      // Vehicles that are joined into one train have had the platform since the first came.
+      edit since = traffic.stays.get_or_insert(link.departure, link.arrival)
+      if day.reported(link.arrival) < day.reported(since) { since = link.arrival }
+    }
   }
 
   traffic
+}
+
+// Whether a vehicle stood at one platform from the end of one run until the start of the next. If a
+// train left that platform meanwhile, the vehicle may have been in a siding.
+fn Traffic.stayed(self, day: Day, turnaround: Link) -> Bool {
+  claim if result { is_earlier(day, turnaround.arrival, turnaround.departure) }
+
+  (from, to) = (day.points[turnaround.arrival], day.points[turnaround.departure])
+  platform = from.at.platform else return false
+  (arrived, left) = (from.actual else return false, to.actual else return false)
+  if to.at.platform != platform or arrived >= left { return false }
+
+  passed = @passed_before(day, turnaround.departure, platform)
+  meanwhile = passed[passed.partition_point(other => day.reported(other) <= arrived)..]
+  meanwhile.all(other => day.points[other].at.timing.event is :arrival)
+}
+
+// Returns the points that passed this end of the track before this one, in order.
+fn Traffic.passed_before(self, day: Day, point: Size, track: Name) -> [Size] {
+  passed = @passages.get((track, day.points[point].at.timing.station))
+    else panic("this point passed there itself")
+  now = day.reported(point)
+  passed[..passed.partition_point(other => day.reported(other) < now)]
 }
 
 // Returns all that held the train while it was overdue at this point. They may overlap.
@@ -181,28 +219,29 @@ fn Traffic.queue_holds(self, day: Day, point: Size, track: Name) -> List<Hold> {
   claim every hold in result { is_fair(day, point, hold) }
 
   gap = @gaps.get(track) else panic("a saved timetable lists its tracks")
-  passed = @passages.get((track, day.points[point].at.timing.station))
-    else panic("this point passed there itself")
   now = day.reported(point)
-  earlier = passed[..passed.partition_point(other => day.reported(other) < now)]
+  turn = day.points[@vehicle_entry(day, point, track)].at.planned
   due_on_track = day.points[entry(day, point, track)].at.planned
 
   // A train passes a platform twice, as it arrives and as it departs.
   var holds = List<Hold>(), trains = List<Size>()
-  for by in reverse earlier.last_items(2 * max_queue) {
+  for by in reverse @passed_before(day, point, track).last_items(2 * max_queue) {
     until = min(day.reported(by) + gap, now)
     if until <= day.due(point) { break }
-    taken = @taken_first(day, by, point, track) else continue
+    if not @was_first(day, by, point, track) { continue }
     trains.push_unique(day.points[by].first)
     if trains.size > max_queue { break }
-    if day.points[entry(day, by, track)].at.planned <= due_on_track {
+    came_on = day.points[@vehicle_entry(day, by, track)]
+    if came_on.at.planned <= turn {
       holds.append(in_turn(day, point, :train_ahead, by, track, until))
       break  // That covers whatever passed before it.
     }
 
     // One that was due later was only in the way once it had taken the track. Time that it then
     // lost on the track is still its own doing.
-    overstay = if taken < day.reported(by) { day.newly_lost(by) } else { 0 }
+    taken = came_on.actual else day.reported(by)
+    lost = max(day.points[by].lateness() - came_on.lateness(), 0)
+    overstay = if taken < day.reported(by) { lost } else { 0 }
     if_prompt = max(until - overstay, taken)
     reason: Reason = if due_on_track < taken { :missed_turn } else { :no_room }
     holds.push(Hold { kind: :train_ahead, reason: :late_train, by, track, from: if_prompt, until })
@@ -219,13 +258,20 @@ fn entry(day: Day, point: Size, track: Name) -> Size {
   if leaves == track and point > day.points[point].first { point - 1 } else { point }
 }
 
-// If the reports show that another vehicle was on the track before this one, returns when it was
-// first seen there.
-fn Traffic.taken_first(self, day: Day, by: Size, point: Size, track: Name) -> Int? {
+// The same for its vehicle, which may have come onto a platform at the end of its last run.
+fn Traffic.vehicle_entry(self, day: Day, point: Size, track: Name) -> Size {
+  if day.points[point].at.platform == track and @stays.get(point) is some(arrival) {
+    return arrival
+  }
+
+  entry(day, point, track)
+}
+
+// Whether the reports show that a train of another vehicle was on the track before this one's was.
+fn Traffic.was_first(self, day: Day, by: Size, point: Size, track: Name) -> Bool {
   (ahead, behind) = (day.points[by].train, day.points[point].train)
-  if ahead == behind or @turnarounds.has((ahead, behind)) { return none }
-  if day.reported(by) >= day.reported(point) { return none }
-  entered = try day.points[entry(day, point, track)].actual
-  taken = day.points[entry(day, by, track)].actual else day.reported(by)
-  if taken < entered { taken } else { none }
+  if ahead == behind or @turnarounds.has((ahead, behind)) { return false }
+  if day.reported(by) >= day.reported(point) { return false }
+  entered = day.points[@vehicle_entry(day, point, track)].actual else return false
+  (day.points[entry(day, by, track)].actual else day.reported(by)) < entered
 }

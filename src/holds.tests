@@ -143,24 +143,35 @@ test "a vehicle keeps its platform for as long as it takes to turn round" {
   reports = ran([
     "in: Ash 08:00, Birch 08:10",
     "out: Birch 08:20, Ash 08:30",
-    "other: Dale 08:02, Birch 08:22",
+    "other: Dale 08:00, Birch 08:22",
   ])
 
   expect all_holds(terminus("Dale 07:50, Birch 08:00 @b1"), reports)
     .has("out held other 08:10-08:22 train_ahead missed_turn")
 }
 
+test "a vehicle may have been in a siding if another train left its platform meanwhile" {
+  reports = ran([
+    "in: Ash 08:00, Birch 08:10",
+    "other: Dale 08:05, Birch 08:14 08:25, Elm 08:35",
+    "out: Birch 08:27, Ash 08:37",
+  ])
+
+  expect all_holds(terminus("Dale 08:05, Birch 08:14 08:15 @b1, Elm 08:25"), reports)
+    == ["other held out 08:20-08:27 train_ahead late_train"]
+}
+
 type Minute = Int where 0 <= it <= 15
 
-// Returns each second for which a train was held on a track, and whether that train was `other`.
-fn seconds_held(timetable: Timetable, reports: [Report]) -> Set<(Int, Bool)> {
+// Returns each second for which a train was held on a track, why, and whether it was `other`.
+fn seconds_held(timetable: Timetable, reports: [Report]) -> Set<(Int, Reason, Bool)> {
   day = day_of(timetable, reports)
   traffic = Traffic(day)
-  var held = Set<(Int, Bool)>()
+  var held = Set<(Int, Reason, Bool)>()
   for point in day.losses() {
     for hold in traffic.holds(day, point).filter(it => it.kind is :train_ahead) {
       for second in max(hold.from, day.due(point))..hold.until {
-        held.add((second, day.points[point].train == "other"))
+        held.add((second, hold.reason, day.points[point].train == "other"))
       }
     }
   }
@@ -178,7 +189,8 @@ test "a vehicle that turns round holds and is held just as a train that calls th
   calling = railway([train("in", "Ash 08:00, Birch 08:10 08:20 @b1, Ash 08:30"), turning.trains[2]])
 
   other = "other: Dale 07:50, Birch 08:{arrives.zero_pad(2)}"
+  inward = "in: Ash 08:00, Birch {each("08:10", "08:16")}"
   onward = "08:{20 + overstay}, Ash 08:{30 + overstay}"
-  expect seconds_held(turning, ran([other, "in: Ash 08:00, Birch 08:10", "out: Birch {onward}"]))
-    == seconds_held(calling, ran([other, "in: Ash 08:00, Birch 08:10 {onward}"]))
+  expect seconds_held(turning, ran([other, inward, "out: Birch {onward}"]))
+    == seconds_held(calling, ran([other, "{inward} {onward}"]))
 }

@@ -231,10 +231,25 @@ fn Model.came_on(self, e: Int, track: Text) -> Int {
   @so_far(e).last_where(it => @events[it].is_arrival == is_platform) else e
 }
 
+// A vehicle that turns round at a platform has had it since it arrived, unless a train left it
+// meanwhile.
+fn Model.vehicle_came_on(self, e: Int, track: Text) -> Int {
+  if @so_far(e).size > 1 or @events[e].platform != track { return @came_on(e, track) }
+  departures =
+    @reported().filter(it => @events[it].platform == track and not @events[it].is_arrival)
+  arrivals = @world.timetable.turnarounds
+    .filter(it => it.to_train == @events[e].train)
+    .filter_map(it => @of_train(it.from_train).max())
+    .filter(a => @events[a].platform == track and @reported().has(a) and @actual(a) < @actual(e))
+    .filter(a => not departures.any(it => @actual(a) < @actual(it) < @actual(e)))
+  arrivals.min_by(a => @actual(a)) else e
+}
+
 fn Model.queue(self, e: Int, track: Text) -> List<Cover> {
   gap = @world.timetable.tracks.first_where(it => it.name == track)?.min_gap_seconds else 0
   mine = @events[@came_on(e, track)]
-  entered = mine.actual else return []
+  vehicle = @events[@vehicle_came_on(e, track)]
+  entered = vehicle.actual else return []
   kind = "train_ahead"
   others = @reported().filter(by => {
     it = @events[by]
@@ -248,13 +263,15 @@ fn Model.queue(self, e: Int, track: Text) -> List<Cover> {
 
   var covers = List<Cover>()
   for by in others.sorted_by(by => @actual(by)).reversed() {
-    theirs = @events[@came_on(by, track)]
+    seen = @events[@came_on(by, track)].actual else @actual(by)
+    if seen >= entered or @actual(by) >= @actual(e) { continue }
+    theirs = @events[@vehicle_came_on(by, track)]
     taken = theirs.actual else @actual(by)
-    if taken >= entered or @actual(by) >= @actual(e) { continue }
-    if theirs.planned <= mine.planned { return covers + @in_turn(e, by, gap, kind, track) }
+    if theirs.planned <= vehicle.planned { return covers + @in_turn(e, by, gap, kind, track) }
 
     until = min(@actual(by) + gap, @actual(e))
-    lost_on_track = if taken == @actual(by) { 0 } else { @lost[by].size }
+    late_onto_track = max(taken - theirs.planned, 0)
+    lost_on_track = if taken == @actual(by) { 0 } else { max(@late(by) - late_onto_track, 0) }
     split = max(until - lost_on_track, taken)
     reason = if mine.planned < taken { "missed_turn" } else { "no_room" }
     covers.push(hold(split, until, Held { by, kind, track, reason: "late_train" }))
