@@ -110,6 +110,30 @@ test "every charge leads back to time that was lost while its incident was in fo
   })
 }
 
+test "a train loses no more to incidents than the time for which any was in force" (seed: u32) {
+  for_many_worlds(seed, (world, day, trace) => {
+    for point in day.losses() {
+      direct = trace.shares[point].filter(it => it.incident is not none and it.parent is none)
+      var in_force = Set<Int>()
+      for index in direct.filter_map(share => share.incident) {
+        incident = world.incidents[index]
+        end = min(incident.ended.map(second_of) else Int.max_value(), day.reported(point))
+        for second in second_of(incident.started)..end { in_force.add(second) }
+      }
+
+      expect direct.sum(share => share.seconds) <= in_force.size
+    }
+  })
+}
+
+test "an incident that's posted twice costs no more than it did" (seed: u32) {
+  for_many_worlds(seed, (world, day, trace) => {
+    twice = World { ..world, incidents: world.incidents.flat_map(it => [it, it]) }.day()
+    expect Totals(twice, Trace(twice)).by_incident
+      == Totals(day, trace).by_incident.flat_map(total => [total, Total {}])
+  })
+}
+
 test "the order of the reports makes no difference" (seed: u32) {
   for_many_worlds(seed, (world, _, trace) => {
     var shuffled = copy world, rng = random.new(seed)
