@@ -217,14 +217,13 @@ pub fn Evidence.explain(self, day: Day, point: Size) -> List<Span> {
   candidates.append(holds.filter(hold => hold.reason is not :late_train).map(span_of))
   pieces = divide(day.due(point), day.reported(point), candidates)
 
+  prove every span in candidates { span.is_fair(day, point) }
   prove every span in incidents { candidates.has(span) }
   prove every span in candidates {
     if span.cause is :incident(_) { incidents.has(span) }
   }
 
-  prove every later in 0..candidates.size, earlier in 0..later {
-    rank(day, candidates[earlier].cause) <= rank(day, candidates[later].cause)
-  }
+  prove are_strongest_first(day, candidates)
 
   prove every incident: Size {
     seconds_to(pieces, :incident(incident)) <= in_force(day, point, incident)
@@ -323,11 +322,12 @@ fn Evidence.add_filed(self, day: Day, name: Str, passed: Point, edit met: List<S
   }
 }
 
+// Returns the seconds of the loss that each incident covers.
 fn incident_spans(day: Day, point: Size, incidents: [Size]) -> List<Span> {
   proved require is_in_order(day, incidents),
     every incident in incidents { meets(day, point, incident) }
   claim every span in result {
-    span.cause is :incident(index) and span.until - span.from == in_force(day, point, index)
+    span.cause is :incident(index) and span.until - span.from <= in_force(day, point, index)
   }
 
   claim every one in result, other in result {
@@ -336,45 +336,85 @@ fn incident_spans(day: Day, point: Size, incidents: [Size]) -> List<Span> {
 
   claim every incident in incidents { is_covered(day, point, result, incident) }
 
-  (due, now) = (day.due(point), day.reported(point))
   here = day.points[point]
-  was_standing = here.at.timing.event is :departure and first_unreported(day, point) == point
+  if here.at.timing.event is :departure and first_unreported(day, point) == point {
+    return spans_in_force(day, point, incidents, day.due(point))
+  }
+
+  // Nothing says which seconds a moving train lost. So the incidents cover as many as they were in
+  // force during the run, back from the report.
   set_out = if day.last_report(point) is some(last) {
     day.reported(last)
   } else {
     day.points[here.first].at.planned
   }
 
-  var spans = List<Span>(), end = now
+  end_to_end(spans_in_force(day, point, incidents, set_out), set_out, day.reported(point))
+}
+
+// Returns when each incident was in force, between `since` and this point's report.
+fn spans_in_force(day: Day, point: Size, incidents: [Size], since: Int) -> List<Span> {
+  proved require is_in_order(day, incidents), since == exposed_from(day, point)
+  proved require every incident in incidents { meets(day, point, incident) }
+  claim every span in result {
+    since <= span.from < span.until <= (day.points[point].actual else 0)
+      and span.cause is :incident(index)
+      and span.until - span.from == in_force(day, point, index)
+  }
+
+  claim have_own_causes(result) and are_strongest_first(day, result)
+  claim every incident in incidents { is_listed(day, point, result, incident) }
+
+  now = day.reported(point)
+  var spans = List<Span>()
   for done, index in incidents {
-    invariant end <= now
     invariant every span in spans {
       span.cause is :incident(each) and span.until - span.from == in_force(day, point, each)
     }
 
     invariant every span in spans, later in done..incidents.size {
       span.cause != :incident(incidents[later])
+        and rank(day, span.cause) <= rank(day, :incident(incidents[later]))
     }
 
-    invariant every later in done..incidents.size, second in end..now {
-      covers(day, spans, rank(day, :incident(incidents[later])), second)
-    }
-
-    invariant every earlier in 0..done { is_covered(day, point, spans, incidents[earlier]) }
+    invariant every earlier in 0..done { is_listed(day, point, spans, incidents[earlier]) }
 
     incident = day.incidents[index].incident.value
-    from = max(second_of(incident.started), if was_standing { due } else { set_out })
+    from = max(second_of(incident.started), since)
     until = if incident.ended is some(ended) { min(second_of(ended), now) } else { now }
-    if until <= from { continue }
-    if was_standing {
-      spans.push(Span { from, until, cause: :incident(index) })
-    } else {
-      // Nothing says which seconds a moving train lost. So each incident covers as many as it was
-      // in force during the run, and they're laid end to end, back from the report.
-      spans.push(Span { from: end - (until - from), until: end, cause: :incident(index) })
-      end -= until - from
-    }
+    if from < until { spans.push(Span { from, until, cause: :incident(index) }) }
   }
 
   spans
+}
+
+// Lays spans that are within `from..until` end to end, back from `until`. A second that several
+// have is only laid for the first of them.
+fn end_to_end(spans: [Span], from: Int, until: Int) -> List<Span> {
+  proved require have_own_causes(spans)
+  proved require every span in spans {
+    from <= span.from < span.until <= until and span.cause is not :unknown
+  }
+
+  claim result.size == spans.size
+  claim every index, span in spans { is_laid(result, index, span, until) }
+
+  pieces = divide(from, until, spans)
+  var laid = List<Span>(), end = until
+  for done, span in spans {
+    invariant laid.size == done and until - end == seconds_to_any(pieces, spans[..done])
+    invariant every second in end..until {
+      any each in laid { each.from <= second < each.until }
+    }
+
+    invariant every index in 0..done { is_laid(laid, index, spans[index], until) }
+
+    proof at_most_its_span(pieces, from, spans, span.cause, span.until - span.from)
+    proof goes_to_it_or_earlier(pieces, from, spans, done)
+    seconds = pieces.sum(piece => if piece.cause == span.cause { piece.seconds() } else { 0 })
+    laid.push(Span { from: end - seconds, until: end, cause: span.cause })
+    end -= seconds
+  }
+
+  laid
 }

@@ -156,7 +156,7 @@ fn Model.incidents(self, e: Int) -> (List<Cover>, List<Cover>) {
     @previous(e).map(it => @actual(it)) else @events[since[0]].planned
   }
 
-  var own = List<Cover>(), local = List<Cover>(), used = 0
+  var own = List<Cover>(), local = List<Cover>(), used = Set<Int>()
   for names_train in [true, false] {
     for index, incident in @world.incidents {
       applies = since.map(it => @events[it]).any(it => {
@@ -173,9 +173,10 @@ fn Model.incidents(self, e: Int) -> (List<Cover>, List<Cover>) {
         }
       }
 
+      if not is_standing { in_force.retain(second => not used.has(second)) }
       first = in_force.first() else continue
-      used += in_force.size
-      from = if is_standing { first } else { @actual(e) - used }
+      used.extend(in_force)
+      from = if is_standing { first } else { @actual(e) - used.size }
       cover = Cover { from, until: from + in_force.size, blame: :incident(index) }
       if names_train { own.push(cover) } else { local.push(cover) }
     }

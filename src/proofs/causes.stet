@@ -33,6 +33,43 @@ spec fn is_covered(day: Day, point: Int, spans: [Span], incident: Size) -> Bool 
   }
 }
 
+spec fn have_own_causes(spans: [Span]) -> Bool {
+  every later in 0..spans.size, earlier in 0..later { spans[earlier].cause != spans[later].cause }
+}
+
+spec fn are_strongest_first(day: Day, spans: [Span]) -> Bool {
+  every later in 0..spans.size, earlier in 0..later {
+    rank(day, spans[earlier].cause) <= rank(day, spans[later].cause)
+  }
+}
+
+// Whether the incident has a span, if it was in force at all.
+spec fn is_listed(day: Day, point: Int, spans: [Span], incident: Size) -> Bool {
+  posted = day.incidents.get(incident)?.incident.value else return false
+  from = max(second_of(posted.started), exposed_from(day, point))
+  in_force(day, point, incident) == 0
+    or any span in spans { span.cause == :incident(incident) and span.from == from }
+}
+
+// Whether `laid[index]` is no longer than the span, and it and those before it cover that many
+// seconds back from `until`.
+spec fn is_laid(laid: [Span], index: Int, span: Span, until: Int) -> Bool {
+  0 <= index < laid.size
+    and laid[index].cause == span.cause
+    and laid[index].until - laid[index].from <= span.until - span.from
+    and every second in until - (span.until - span.from)..until {
+      any each in 0..=index { laid[each].from <= second < laid[each].until }
+    }
+}
+
+spec fn has_cause(spans: [Span], cause: Cause) -> Bool {
+  any span in spans { span.cause == cause }
+}
+
+spec fn seconds_to_any(pieces: [Span], spans: [Span]) -> Int {
+  pieces.sum(piece => if has_cause(spans, piece.cause) { piece.until - piece.from } else { 0 })
+}
+
 spec fn overlap(from: Int, until: Int, other_from: Int, other_until: Int) -> Int {
   max(min(until, other_until) - max(from, other_from), 0)
 }
@@ -64,7 +101,7 @@ proof fn at_most_its_span(pieces: [Span], start: Int, spans: [Span], cause: Caus
   }
 
   require every span in spans {
-    if span.cause == cause { span.until - span.from == most }
+    if span.cause == cause { span.until - span.from <= most }
   }
 
   claim seconds_to(pieces, cause) <= most
@@ -90,10 +127,7 @@ proof fn at_least_what_is_covered(
   until: Int,
 ) {
   require run_on_from(pieces, start), every piece in pieces { goes_to_first(piece, candidates) }
-  require every later in 0..candidates.size, earlier in 0..later {
-    rank(day, candidates[earlier].cause) <= rank(day, candidates[later].cause)
-  }
-
+  require are_strongest_first(day, candidates)
   require every second in from..until { covers(day, candidates, weakest, second) }
   claim seconds_ranked(day, pieces, weakest)
     >= overlap(start, start + pieces.sum(piece => piece.until - piece.from), from, until)
@@ -103,5 +137,26 @@ proof fn at_least_what_is_covered(
     if overlap(piece.from, piece.until, from, until) > 0 { rank(day, piece.cause) <= weakest }
   } by {
     prove covers(day, candidates, weakest, max(piece.from, from))
+  }
+}
+
+// Each of a span's seconds goes to its own cause, or to an earlier span's.
+proof fn goes_to_it_or_earlier(pieces: [Span], start: Int, spans: [Span], index: Int) {
+  require run_on_from(pieces, start), every piece in pieces { goes_to_first(piece, spans) }
+  require 0 <= index < spans.size, have_own_causes(spans)
+
+  spec span = spans[index]
+
+  require start <= span.from < span.until <= start + pieces.sum(piece => piece.until - piece.from)
+
+  claim seconds_to_any(pieces, spans[..index + 1])
+    == seconds_to_any(pieces, spans[..index]) + seconds_to(pieces, span.cause)
+  claim seconds_to_any(pieces, spans[..index + 1]) >= span.until - span.from
+
+  overlaps_add_up(pieces, start, span.from, span.until)
+  prove every piece in pieces {
+    if overlap(piece.from, piece.until, span.from, span.until) > 0 {
+      has_cause(spans[..index + 1], piece.cause)
+    }
   }
 }
