@@ -77,6 +77,16 @@ test "a missed turn goes to what made the train late, and not to the train that 
     == ["b: 2 i1", "a: 6 i0", "a: 1 unexplained", "a: 2 i0 from a"]
 }
 
+test "a train that breaks down on its way, and so misses its turn, charges the wait to that" {
+  timetable = railway([
+    train("a", "Ash 08:00, Birch 08:10 @p"),
+    train("b", "Dale 08:00, Birch 08:18 08:28 @p, Elm 08:40"),
+  ])
+  reports = ran(["a: Ash 08:00, Birch 08:30", "b: Dale 08:00, Birch 08:18 08:28, Elm 08:40"])
+  breakdown = Incident { ..door_jam("a", "Ash", "08:02", "08:12"), station: none }
+  expect traced(timetable, reports, [breakdown]) == ["a: 10 i0", "a: 10 i0 from a"]
+}
+
 test "one jammed door delays forty trains" {
   clock = 8 * 60
   var trains = List<Train>(), reports = List<Report>()
