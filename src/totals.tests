@@ -2,7 +2,7 @@
 // findings, and not at how the findings were reached.
 import random
 import ./times { second_of }
-import ./worlds { World, random_world }
+import ./worlds { World, random_queue, random_world }
 import ./ranking { Ranking }
 import ./trace { Share }
 import ./views
@@ -132,6 +132,13 @@ test "an incident that's posted twice costs no more than it did" (seed: u32) {
     expect Totals(twice, Trace(twice)).by_incident
       == Totals(day, trace).by_incident.flat_map(total => [total, Total {}])
   })
+}
+
+test "all that one incident cost a queue is charged to it" (seed: u32) {
+  for vehicles in 1..=8 {
+    summary = views.summary(samples.today, random_queue(u64(seed), vehicles).day())
+    expect summary.lost_seconds > 0 and summary.unexplained.seconds == 0
+  }
 }
 
 test "the order of the reports makes no difference" (seed: u32) {

@@ -110,3 +110,83 @@ fn random_incident(edit rng: Rng) -> Incident {
   if kind >= 3 { incident.track = pick(edit rng, tracks) }
   incident
 }
+
+// One vehicle's call at the platform, as it's planned and as it goes.
+data Stop { number: Int, due: Int, dwell: Int, turns: Bool, set_out_late: Int = 0, ready: Int }
+
+const run_seconds = 5
+
+// A timetable with room for every train, and one incident, which stops the first train before it
+// sets out, on its way or at the platform. Trains then lose time only by waiting for that platform,
+// which goes to any of those that are waiting. So every lost second is the incident's.
+pub fn random_queue(seed: u64, vehicles: Int) -> World {
+  var rng = random.new(seed), waiting = List<Stop>(), clock = second_of(at("08:00"))
+  gap = 1 + rng.below(3)
+  for number in 0..vehicles {
+    dwell = 1 + rng.below(4)
+    waiting.push(Stop { number, due: clock, dwell, turns: rng.below(2) == 0, ready: clock })
+    clock += dwell + gap + rng.below(3)
+  }
+
+  (first, place, lasts) = (waiting[0], rng.below(3), 1 + rng.below(8 * vehicles))
+  started = if place == 2 { first.due + first.dwell } else { first.due - run_seconds }
+  train: Name = if place == 2 and first.turns { "out0" } else { "in0" }
+  incident = Incident {
+    title: "Jam",
+    started: timestamp(started),
+    ended: timestamp(started + lasts),
+    train,
+  }
+
+  if place == 0 { waiting[0].set_out_late = lasts }
+  if place <= 1 { waiting[0].ready += lasts }
+
+  timetable = Timetable { trains: [], tracks: [Track { name: "B1", min_gap_seconds: gap }] }
+  var world = World { timetable, reports: [], incidents: [incident] }, free = 0
+  while waiting.map(stop => stop.ready).min() is some(soonest) {
+    arrives = max(free, soonest)
+    ready = waiting.filter(stop => stop.ready <= arrives)
+    stop = ready[rng.below(ready.size)]
+    departs = arrives + stop.dwell + if place == 2 and stop.number == 0 { lasts } else { 0 }
+    world.add_stop(stop, arrives, departs)
+    waiting.retain(other => other != stop)
+    free = departs + gap
+  }
+
+  world
+}
+
+fn World.add_stop(edit self, stop: Stop, arrives: Int, departs: Int) {
+  set_out = stop.due - run_seconds
+  planned = stop.trains(set_out, stop.due, stop.due + stop.dwell)
+  @timetable.trains.extend(planned)
+  @reports.append(stop.trains(set_out + stop.set_out_late, arrives, departs).flat_map(reports_of))
+  if planned is [from, to] {
+    @timetable.turnarounds.push(Turnaround {
+      from_train: from.name,
+      to_train: to.name,
+      min_gap_seconds: stop.dwell,
+    })
+  }
+}
+
+// Returns the one train that calls at these times, or the two that the vehicle runs as.
+fn Stop.trains(self, set_out: Int, arrives: Int, departs: Int) -> List<Train> {
+  origin = Call { station: "A", departs: timestamp(set_out) }
+  here = Call {
+    station: "B",
+    arrives: timestamp(arrives),
+    departs: timestamp(departs),
+    platform: "B1",
+  }
+
+  end = Call { station: "C", arrives: timestamp(departs + run_seconds) }
+  if not @turns {
+    return [Train { name: "in{@number}", calls: [origin, here, end] }]
+  }
+
+  [
+    Train { name: "in{@number}", calls: [origin, Call { ..here, departs: none }] },
+    Train { name: "out{@number}", calls: [Call { ..here, arrives: none }, end] },
+  ]
+}
