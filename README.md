@@ -86,8 +86,9 @@ A train *newly loses* time where it's later than at its last report. Early count
 second for which it was overdue goes to the first of these that covers it:
 
 1. **An incident that names the train.** For a standing train, an incident covers the seconds that
-   it was in force. For a moving one, it covers as many as it was in force during the run. A second
-   in which several were in force counts for just one of them, here or under 3.
+   it was in force. For a moving one, it covers as many as it was in force during the run, and a
+   second in which several were in force counts for just one of them. They're the last seconds of
+   the loss, or the first if that leaves fewer without a cause. The same goes for 3.
 2. **A late train** that was ahead on a track, or was its connection or its vehicle (`late_train`).
    That holds it until the gap has passed, and covers no more seconds than that train was late. If
    there are several, it's the one that let it go last. The seconds go to whatever caused the newest

@@ -207,7 +207,10 @@ pub fn Evidence.explain(self, day: Day, point: Size) -> List<Span> {
   var holds = @traffic.holds(day, point)
   holds.sort_by_int(hold => -hold.until)
 
-  incidents = incident_spans(day, point, @incidents_met(day, point))
+  latest = incident_spans(day, point, @incidents_met(day, point))
+  shift = shift_off_holds(day, point, latest, holds)
+  incidents =
+    latest.map(span => Span { ..span, from: span.from - shift, until: span.until - shift })
   var candidates =
     incidents.filter(span => span.cause is :incident(index) and names_train(day, index))
   candidates.append(holds.filter(hold => hold.reason is :late_train).map(span_of))
@@ -241,11 +244,19 @@ pub fn Evidence.explain(self, day: Day, point: Size) -> List<Span> {
     seconds_ranked(day, pieces, rank(day, :incident(incident)))
       >= min(in_force(day, point, incident), day.growth(point))
   } by {
-    spec from = covered_from(day, point, incident)
+    spec from = covered_from(day, point, incident) - shift
 
-    // These two steps keep the search short.
-    prove is_covered(day, point, incidents, incident)
-    prove is_covered(day, point, candidates, incident)
+    // These steps keep the search short.
+    prove is_covered(day, point, latest, incident, 0)
+    prove is_covered(day, point, incidents, incident, shift) by {
+      stays_covered(day, point, latest, incidents, incident, shift)
+    }
+
+    prove is_covered(day, point, candidates, incident, shift)
+    prove if shift > 0 and in_force(day, point, incident) > 0 { from >= day.due(point) } by {
+      prove covers(day, latest, rank(day, :incident(incident)), from + shift)
+    }
+
     at_least_what_is_covered(
       day,
       pieces,
@@ -271,6 +282,10 @@ fn names_train(day: Day, incident: Size) -> Bool {
 // Returns the first point whose loss shows here, which is the one after the last report.
 fn first_unreported(day: Day, point: Size) -> Size {
   (day.last_report(point) else return day.points[point].first) + 1
+}
+
+fn was_standing(day: Day, point: Size) -> Bool {
+  day.points[point].at.timing.event is :departure and first_unreported(day, point) == point
 }
 
 // Returns the incidents that apply to the train between its last report and this one, whatever
@@ -334,19 +349,16 @@ fn incident_spans(day: Day, point: Size, incidents: [Size]) -> List<Span> {
     if one.cause == other.cause { one == other }
   }
 
-  claim every incident in incidents { is_covered(day, point, result, incident) }
+  claim every incident in incidents { is_covered(day, point, result, incident, 0) }
 
-  here = day.points[point]
-  if here.at.timing.event is :departure and first_unreported(day, point) == point {
-    return spans_in_force(day, point, incidents, day.due(point))
-  }
+  if was_standing(day, point) { return spans_in_force(day, point, incidents, day.due(point)) }
 
   // Nothing says which seconds a moving train lost. So the incidents cover as many as they were in
   // force during the run, back from the report.
   set_out = if day.last_report(point) is some(last) {
     day.reported(last)
   } else {
-    day.points[here.first].at.planned
+    day.points[day.points[point].first].at.planned
   }
 
   end_to_end(spans_in_force(day, point, incidents, set_out), set_out, day.reported(point))
@@ -417,4 +429,29 @@ fn end_to_end(spans: [Span], from: Int, until: Int) -> List<Span> {
   }
 
   laid
+}
+
+// A moving train's incidents cover the last seconds of its loss, or else the first if that leaves
+// fewer unexplained, as when it was delayed and then had to wait. Returns how far back they go.
+fn shift_off_holds(day: Day, point: Size, incidents: [Span], holds: [Hold]) -> Int {
+  claim result >= 0
+  claim result == 0 or every span in incidents { span.from - result >= day.due(point) }
+
+  if was_standing(day, point) { return 0 }
+  (due, now) = (day.due(point), day.reported(point))
+  spare = (incidents.map(span => span.from).min() else return 0) - due
+  if spare <= 0 { return 0 }
+
+  if seconds_unheld(now - spare, now, holds) < seconds_unheld(due, due + spare, holds) {
+    spare
+  } else {
+    0
+  }
+}
+
+// Returns how many of the seconds `from..until` have no hold that passes on delay.
+fn seconds_unheld(from: Int, until: Int, holds: [Hold]) -> Int {
+  passing_on = holds.filter(hold => hold.reason is not :no_room).map(span_of)
+  divide(from, until, passing_on)
+    .sum(piece => if piece.cause is :unknown { piece.seconds() } else { 0 })
 }

@@ -92,7 +92,7 @@ pub fn Model.history(self, e: Int) -> List<Second> { @so_far(e).flat_map(it => @
 
 fn Model.assign(edit self, e: Int) {
   held = @holds(e).sorted_by(it => -it.until)
-  (own, local) = @incidents(e)
+  (own, local) = @incidents(e, held)
   ranked =
     own + held.filter(it => it.is_late_train()) + local + held.filter(it => not it.is_late_train())
   var second = @due(e)
@@ -147,7 +147,7 @@ fn Model.trace(self, e: Int, winner: Cover?, from: Int, until: Int) -> List<Seco
 }
 
 // Returns the covers of the incidents that name this train, and then of the others.
-fn Model.incidents(self, e: Int) -> (List<Cover>, List<Cover>) {
+fn Model.incidents(self, e: Int, held: [Cover]) -> (List<Cover>, List<Cover>) {
   since = @so_far(e).filter(it => it > (@previous(e) else -1))
   is_standing = since.size == 1 and not @events[e].is_arrival
   began = if is_standing {
@@ -182,8 +182,22 @@ fn Model.incidents(self, e: Int) -> (List<Cover>, List<Cover>) {
     }
   }
 
-  (own, local)
+  // A moving train's covers go first if more of the seconds there have no other explanation.
+  unheld = List.filled_by(max(@actual(e) - @due(e), 0), i => {
+    not held.any(
+      it => it.from <= @due(e) + i < it.until
+        and it.blame is :held(hold)
+        and hold.reason != "no_room"
+    )
+  })
+
+  go_first = not is_standing
+    and unheld.first_items(used.size).count(it => it) > unheld.last_items(used.size).count(it => it)
+  back = if go_first { unheld.size - used.size } else { 0 }
+  (own.map(it => it.earlier(back)), local.map(it => it.earlier(back)))
 }
+
+fn Cover.earlier(self, by: Int) -> Cover { Cover { ..self, from: @from - by, until: @until - by } }
 
 fn Model.holds(self, e: Int) -> List<Cover> {
   (here, timetable) = (@events[e], @world.timetable)

@@ -16,7 +16,7 @@ spec fn covers(day: Day, spans: [Span], weakest: Int, second: Int) -> Bool {
   }
 }
 
-// Where the seconds begin that an incident would cover if there were no other.
+// Where the seconds begin that an incident would cover if there were no other, and no hold.
 spec fn covered_from(day: Day, point: Int, incident: Int) -> Int {
   if not meets(day, point, incident) { return 0 }
   if stood(day, point) {
@@ -26,8 +26,8 @@ spec fn covered_from(day: Day, point: Int, incident: Int) -> Int {
   }
 }
 
-spec fn is_covered(day: Day, point: Int, spans: [Span], incident: Size) -> Bool {
-  from = covered_from(day, point, incident)
+spec fn is_covered(day: Day, point: Int, spans: [Span], incident: Size, shift: Int) -> Bool {
+  from = covered_from(day, point, incident) - shift
   every second in from..from + in_force(day, point, incident) {
     covers(day, spans, rank(day, :incident(incident)), second)
   }
@@ -158,5 +158,31 @@ proof fn goes_to_it_or_earlier(pieces: [Span], start: Int, spans: [Span], index:
     if overlap(piece.from, piece.until, span.from, span.until) > 0 {
       has_cause(spans[..index + 1], piece.cause)
     }
+  }
+}
+
+proof fn stays_covered(
+  day: Day,
+  point: Int,
+  spans: [Span],
+  shifted: [Span],
+  incident: Size,
+  shift: Int,
+) {
+  require is_covered(day, point, spans, incident, 0), shifted.size == spans.size
+  require every index, span in shifted {
+    span.cause == spans[index].cause
+      and span.from == spans[index].from - shift
+      and span.until == spans[index].until - shift
+  }
+
+  claim is_covered(day, point, shifted, incident, shift)
+
+  spec from = covered_from(day, point, incident) - shift
+  spec weakest = rank(day, :incident(incident))
+  prove every second in from..from + in_force(day, point, incident) {
+    covers(day, shifted, weakest, second)
+  } by {
+    prove covers(day, spans, weakest, second + shift)
   }
 }
