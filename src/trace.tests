@@ -100,6 +100,20 @@ test "one jammed door delays forty trains" {
   expect lines[1..] == List.filled_by(40, n => "{n + 1}: {40 - n} i0 from {n}")
 }
 
+test "a train that's let go last of the forty still charges its wait to the jammed door" {
+  var trains = List<Train>(), reports = List<Report>()
+  for turn, n in [0] + List.filled_by(39, n => n + 2) + [1] {
+    (planned, actual) = (480 + 3 * n, 530 + 2 * turn)
+    trains.push(train("{n}", "Ash {hours(planned)} >up, Birch {hours(planned + 10)}"))
+    reports.append(ran(["{n}: Ash {hours(actual)}, Birch {hours(actual + 10)}"]))
+  }
+
+  lines = traced(railway(trains), reports, [door_jam("0", "Ash", "08:00", "08:50")])
+    .filter(line => line.starts_with("1:"))
+  expect lines[0] == "1: 49 i0 from 0"
+  expect lines[1..] == List<Text>.filled(39, "1: 2 i0 from 1")
+}
+
 fn hours(minutes: Int) -> Text { "{(minutes / 60).zero_pad(2)}:{(minutes % 60).zero_pad(2)}" }
 
 test "every second is assigned as the slow model assigns it" (seed: u32) {
