@@ -134,8 +134,8 @@ test "an incident that's posted twice costs no more than it did" (seed: u32) {
   })
 }
 
-test "all that one incident cost a queue is charged to it" (seed: u32) {
-  for vehicles in 1..=8 {
+test "all that one incident cost a queue is charged to it, with up to forty behind" (seed: u32) {
+  for vehicles in [1, 2, 3, 4, 5, 6, 7, 8, 41] {
     summary = views.summary(samples.today, random_queue(u64(seed), vehicles).day())
     expect summary.lost_seconds > 0 and summary.unexplained.seconds == 0
   }
