@@ -41,8 +41,8 @@ SPEC.md is a brief, so these were decided here. The owner may want them otherwis
   can explain it, but only holds at that report's own event are seen. A cancellation isn't a loss.
 - Of two trains that came onto a track in the same second, neither holds the other. Nor is a train
   held on a track if its own entry wasn't reported, or by an arrival that it didn't wait for.
-- Of the trains that passed an overdue train at one end of a track, the last 20 are looked at,
-  among the last 40 arrivals and departures there.
+- Of the trains that passed an overdue train at one end of a track, the last 100 are looked at,
+  among the last 200 arrivals and departures there. The wait before those is unexplained.
 - On a tie, a turnaround comes before a connection, then a platform, then a line. Of incidents, the
   one that started first comes first.
 - If a train passes on several losses from one incident, the tree hangs them from the oldest.

@@ -148,7 +148,7 @@ Checked at run time:
 Only tested:
 - Every field of the losses, the summary, the trees and the rankings is compared with a slow model
   that looks at each second, on random railways. The model follows this page, so it shares any
-  mistake here. It has no limit of 20 trains, which is tested by examples.
+  mistake here. It has no limit of 100 trains, which is tested by examples.
 - That the order of the reports makes no difference, and that the server keeps what a plain list
   would through random reports, withdrawals, new timetables and power failures.
 - Reading a day from the store, filters and pages, the JSON, sign-in, and what happens in races,

@@ -4,8 +4,9 @@ import ./links { Link, connects, turns_round }
 import ./timetable { Gap, Name, Timetable }
 
 // How many of the trains that passed while a train was overdue are looked at, from the last back.
-// Without a limit, a day whose trains ran in reverse order would take cubic time.
-pub const max_queue = 20
+// Without a limit, a day whose trains ran in reverse order would take cubic time. This one has
+// room for the forty trains of SPEC.md, even if each turns round and so counts as two.
+pub const max_queue = 100
 
 pub type Kind = turnaround | connection | train_ahead
 

@@ -152,25 +152,25 @@ test "the random railways have every kind of hold, for every reason that it can 
   expect seen.size == 7
 }
 
-test "only the last 20 trains to pass an overdue train are looked at" {
+test "only the last 100 trains to pass an overdue train are looked at" {
   var trains: List<Train> = [train("stuck", "Ash 08:00 >up, Birch 08:10")]
-  var reports = ran(["stuck: Ash 10:00, Birch 10:10"])
-  for n in 1..=25 {
+  var reports = ran(["stuck: Ash 16:00, Birch 16:10"])
+  for n in 1..=105 {
     trains.push(train("{n}", "Ash {hours(480 + 3 * n)} >up, Birch {hours(490 + 3 * n)}"))
     reports.append(samples.reports_of(trains[n]))
   }
 
-  expect traced(railway(trains), reports, []).count(line => line.ends_with("from stuck")) == 20
+  expect traced(railway(trains), reports, []).count(line => line.ends_with("from stuck")) == 100
 }
 
-test "at a platform too it's the last 20 trains, though each both arrives and departs there" {
+test "at a platform too it's the last 100 trains, though each both arrives and departs there" {
   var trains: List<Train> = [train("stuck", "Ash 07:50, Birch 08:00 @p")]
-  var reports = ran(["stuck: Ash 07:50, Birch 10:00"])
-  for n in 1..=25 {
+  var reports = ran(["stuck: Ash 07:50, Birch 16:00"])
+  for n in 1..=105 {
     stop = "Birch {hours(480 + 4 * n)} {hours(481 + 4 * n)} @p"
     trains.push(train("{n}", "Ash {hours(470 + 4 * n)}, {stop}, Cedar {hours(490 + 4 * n)}"))
     reports.append(samples.reports_of(trains[n]))
   }
 
-  expect traced(railway(trains), reports, []).count(line => line.ends_with("from stuck")) == 20
+  expect traced(railway(trains), reports, []).count(line => line.ends_with("from stuck")) == 100
 }
