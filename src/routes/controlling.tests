@@ -1,7 +1,7 @@
 import tasks
 import server/scenarios
 import /src/clients { client, day_path, plan, post_incident, with_server }
-import /src/samples { at, door_jam, railway, train }
+import /src/samples { at, door_jam, fault, railway, train }
 
 with scenarios
 
@@ -72,5 +72,30 @@ test "whatever fails, a retry with the same key doesn't post an incident twice" 
     _ = simulate(() => tasks.map_index(2, _ => controller.post("{day_path}/incidents", body)))
     expect controller.post("{day_path}/incidents", body).status() == 201
     expect listed().size == 1
+  })
+}
+
+fn divert() {
+  expect plan(railway([train("1", "Ash 08:00 >down, Cedar 08:10")])).status() == 200
+}
+
+test "a line's fault can be ended after the planner has sent the trains another way" {
+  with_train(() => {
+    ended = fault("up", "07:00", "07:30")
+    id = post_incident(Incident { ..ended, ended: none }).text_at("id")
+    divert()
+    expect client(:controller).put("{day_path}/incidents/{id}", json.encode(ended)).status() == 200
+    expect listed() == [Identified(id, ended)]
+  })
+}
+
+test "a retry gets its first reply, though the timetable has changed since" {
+  with_train(() => {
+    controller = client(:controller).with_header("idempotency-key", "fault")
+    body = json.encode(fault("up", "07:00", "07:30"))
+    first = controller.post("{day_path}/incidents", body)
+    divert()
+    again = controller.post("{day_path}/incidents", body)
+    expect again.status() == 201 and again.body == first.body
   })
 }
