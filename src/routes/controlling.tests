@@ -99,3 +99,40 @@ test "a retry gets its first reply, though the timetable has changed since" {
     expect again.status() == 201 and again.body == first.body
   })
 }
+
+// The train takes one of the two lines.
+type Line = up | down
+type Action = amend(Line) | replan(Line)
+type Actions = List<Action> where it.size <= 8
+
+fn amend_once(step: Int, id: Str, line: Line) -> Int {
+  client(:controller)
+    .with_header("idempotency-key", "step-{step}")
+    .put("{day_path}/incidents/{id}", json.encode(fault(line.name, "07:00", "07:1{step}")))
+    .status()
+}
+
+test "the timetable only decides which place an incident may be moved to" (actions: Actions) {
+  with_train(() => {
+    id = post_incident(fault("up", "07:00", "07:30")).text_at("id")
+    var in_use = Line.up, named = Line.up, accepted = List<(Int, Line)>()
+    for step, action in actions {
+      match action {
+        :replan(line) => {
+          expect plan(railway([train("1", "Ash 08:00 >{line.name}, Cedar 08:10")])).status() == 200
+          in_use = line
+        }
+        :amend(line) if line == in_use or line == named => {
+          expect amend_once(step, id, line) == 200
+          accepted.push((step, line))
+          named = line
+        }
+        :amend(line) => expect amend_once(step, id, line) == 422
+      }
+
+      // A retry is answered as it was, and changes nothing.
+      for (earlier, line) in accepted { expect amend_once(earlier, id, line) == 200 }
+      expect listed().map(each => each.incident.value.track else "") == [named.name]
+    }
+  })
+}
