@@ -35,8 +35,10 @@ SPEC.md is a brief, so these were decided here. The owner may want them otherwis
 - A train's reported times can't go backward along its calls, and a second time for the same event
   is refused until the first is withdrawn.
 - A new timetable is refused if the day's reports don't fit it. Otherwise the day is traced against
-  the new times. An incident whose train or place it drops is kept, and explains nothing.
-- A day needs its timetable before its reports or incidents, and an incident has to match a call.
+  the new times. An incident whose train or place it drops is kept, and explains nothing. It can
+  still be amended, as to end it.
+- A day needs its timetable before its reports or incidents, and an incident has to match a call
+  when it's posted, or moved to another train or place.
 - Time lost across missing reports shows at the next report. An incident anywhere on that stretch
   can explain it, but only holds at that report's own event are seen. A cancellation isn't a loss.
 - Of two trains that came onto a track in the same second, neither holds the other. Nor is a train

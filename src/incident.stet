@@ -36,6 +36,10 @@ pub fn Incident.applies_anywhere_to(self, train: Train) -> Bool {
   train.timings().any(at => @applies_to(train.name, at))
 }
 
+pub fn Incident.names_same_as(self, other: Incident) -> Bool {
+  @train == other.train and @station == other.station and @track == other.track
+}
+
 pub fn Incident.validate(self) {
   if @train is none and @station is none and @track is none {
     fail invalid("an incident needs a train, a station or a track")

@@ -22,23 +22,27 @@ pub fn add_routes(edit router: http.Router<Text>) {
   router.read("GET /days/:day/incidents", list)
 }
 
-// Refuses an incident that could explain nothing, as when a name is misspelled. That may read every
-// train, so it's kept out of the change. If a new timetable then drops what the incident names, the
-// incident just explains nothing.
-fn validate(request: Request, day: Date, incident: Incident) {
-  incident.validate()
+// This may read every train, so it's kept out of the change. If a new timetable then drops what the
+// incident names, the incident just explains nothing.
+fn matches_a_call(request: Request, day: Date, incident: Incident) -> Bool {
   database.read(request, state => {
     if not state.plans.has(day) { fail error.not_found() }
-    if not state.has_call_for(day, incident) {
-      fail invalid("no call in the timetable has that train, station and track")
-    }
+    state.has_call_for(day, incident)
   })
 }
 
+// Refuses an incident that could explain nothing, as when a name is misspelled. Fail with this
+// inside the change, so that a retry gets its first reply even if the timetable has changed.
+fn no_such_call() -> error.Error {
+  invalid("no call in the timetable has that train, station and track")
+}
+
 fn add(controller: Controller, request: Request, day: Date, incident: Incident) -> Response {
-  validate(request, day, incident)
+  incident.validate()
+  is_matched = matches_a_call(request, day, incident)
   database.write(request, controller.caller, (state, tx) => {
     change_as(:controller, tx)
+    if not is_matched { fail no_such_call() }
     if state.incidents.count_under(day) >= max_incidents {
       fail conflict("a day can have {max_incidents} incidents at most")
     }
@@ -56,10 +60,14 @@ fn amend(
   id: Str,
   incident: Incident,
 ) -> Response {
-  validate(request, day, incident)
+  incident.validate()
+  is_matched = matches_a_call(request, day, incident)
   database.write(request, controller.caller, (state, tx) => {
     change_as(:controller, tx)
-    if not state.incidents.has((day, id)) { fail error.not_found() }
+    saved = error.found(state.incidents.get((day, id)))
+
+    // One whose place has since left the timetable still has to be ended.
+    if not is_matched and not incident.names_same_as(saved) { fail no_such_call() }
     state.incidents.put((day, id), incident)
     http.json_of(200, Identified(id, incident))
   })
