@@ -3,19 +3,38 @@
 ## Open questions
 SPEC.md is a brief, so these were decided here. The owner may want them otherwise.
 - **Do trains of different service days hold each other?** Not here. Each day is traced alone, so
-  what the last train of Monday does to the first of Tuesday is unexplained.
+  what the last train of Monday does to the first of Tuesday is unexplained. A railway that runs
+  all night would need the days traced together.
 - **Who is charged when several causes cover the same second?** First an incident that names the
   train, then the late train that let it go last, then an incident at the place, and last a train
-  that took its turn on the track.
+  that took its turn on the track. So a train that's held by a closed station is charged to a late
+  train that was due first and left just before it, even if that was far away for most of the wait.
+  The alternative is to put the place's incident first.
 - **Which delay does a train shed when it makes up time?** The oldest. So it passes on its newest.
 - **What does "delay multiplies" measure?** The seconds that trains lost to each other at a place,
   set against the lateness that was brought there. That's all of a train's lateness as it passed,
   less what it lost in that place's queue, even if only some of it held anyone. So a train that
-  missed its turn and then lost an hour to something else at the same stop brings that hour too.
+  missed its turn and then lost an hour to something else at the same stop brings that hour too,
+  which can turn a multiplier of 1.50 into 1.03. It could count only what was lost before the wait.
 - **Where is a vehicle while it turns round?** If both runs name one platform, it stands there,
   unless another train leaves that platform meanwhile. Then it's taken to have been in a siding, so
   that train can be blamed for holding it. Where two vehicles share a long platform, that blames
   the one that came second. Planners would have to say which vehicles stay.
+- **Can an event hold a train that moves in the same second?** Not here. So with a gap of 0, or
+  reports in whole minutes, a train that leaves as its vehicle, connection or track comes free has
+  its whole wait unexplained. The alternative is to take an arrival as before a departure.
+- **Should holds be guessed where a report is missing?** Not here. If a train's first departure
+  isn't reported, its wait for a late vehicle is unexplained. It could be inferred from the next
+  report.
+- **Where on its run did a moving train lose time?** Nothing says, so an incident at the next
+  station is charged if it was in force during the run, even if it ended before the train could have
+  got there. It could count only from when the train was due.
+- **May a planner retime a train that has run?** Yes, and its delay then goes from the findings. The
+  alternative is to refuse a new time for an event that has a report.
+- **Are the limits on tracing high enough?** A train that more than 100 others pass loses sight of
+  the earlier ones. 5,000 trains that each take on 1,000 incidents at four stations get 507, as does
+  any ranking that has that day. A month of the largest days takes 30 s of a request's 60 s, and
+  several of those at once may get 503. Storing each day's findings would cure just the last.
 
 ## Rules that must always hold
 1. Every second of newly lost time is assigned exactly once, to an incident or to unexplained.
@@ -42,9 +61,10 @@ SPEC.md is a brief, so these were decided here. The owner may want them otherwis
 - Time lost across missing reports shows at the next report. An incident anywhere on that stretch
   can explain it, but only holds at that report's own event are seen. A cancellation isn't a loss.
 - Of two trains that came onto a track in the same second, neither holds the other. Nor is a train
-  held on a track if its own entry wasn't reported, or by an arrival that it didn't wait for.
+  held on a track if its own entry wasn't reported, or by an arrival that it didn't wait for. Its
+  own incoming vehicle only holds it for the turnaround's gap, and never as the train ahead.
 - Of the trains that passed an overdue train at one end of a track, the last 100 are looked at,
-  among the last 200 arrivals and departures there. The wait before those is unexplained.
+  among the last 200 arrivals and departures there. Holds by earlier ones aren't seen.
 - On a tie, a turnaround comes before a connection, then a platform, then a line. Of incidents, the
   one that started first comes first.
 - If a train passes on several losses from one incident, the tree hangs them from the oldest.

@@ -101,8 +101,9 @@ second for which it was overdue goes to the first of these that covers it:
 5. **Unexplained.**
 
 In a ranking, a place is a track, or a station for its connections and turnarounds.
-`knock_on_seconds` is the delay that was passed on there, `brought_seconds` is the lateness that
-came from elsewhere to cause it, and `multiplier` is their sum over `brought_seconds`.
+`knock_on_seconds` is the delay that was passed on there, `brought_seconds` is how late the trains
+that caused it were as they passed, less what they lost in that place's queue, and `multiplier` is
+their sum over `brought_seconds`.
 
 ## What's proved, and what's tested
 
@@ -122,7 +123,8 @@ Proved of the findings, for every day whose tracing finishes:
 - **Incidents.** A train loses no more seconds directly to an incident than that was in force while
   it stood overdue, or since its last report if it was moving, and none unless the incident's train
   and place match. At least that many seconds, or else the whole loss, go to causes at that
-  incident's step in the list above, or an earlier one. Which of those gets each is only tested.
+  incident's step in the list above, or an earlier one. Which of those gets each is only tested, and
+  so is the rule that overlapping incidents explain each second just once.
 - **Knock-on delay.** Each share that's passed on has the incident of something that the late train
   had lost earlier, so every charge leads back to time lost while its incident was in force. A late
   train has always lost the seconds that it passes on, and no share that it causes is longer than it
@@ -131,7 +133,7 @@ Proved of the findings, for every day whose tracing finishes:
   connection or a turnaround, the timetable links those two events. On shared track, it passed the
   same end, was reported on that track before the other came onto it, and isn't the other's own
   incoming vehicle. That every hold is found, how long it lasts and which reason it's given are only
-  tested.
+  tested, and so is the rule that a vehicle keeps its platform while it turns round.
 - **Trees.** A tree has each of its incident's shares once. A node hangs from a node of the train
   that it blames, or of its own train if it missed its turn. `branch_seconds` and the order of the
   nodes are only tested.
@@ -149,6 +151,8 @@ Only tested:
 - Every field of the losses, the summary, the trees and the rankings is compared with a slow model
   that looks at each second, on random railways. The model follows this page, so it shares any
   mistake here. It has no limit of 100 trains, which is tested by examples.
+- That one incident is charged with all that it costs up to forty trains that queue for a platform,
+  whatever order they're let go in. That test doesn't follow this page's rules.
 - That the order of the reports makes no difference, and that the server keeps what a plain list
   would through random reports, withdrawals, new timetables and power failures.
 - Reading a day from the store, filters and pages, the JSON, sign-in, and what happens in races,
