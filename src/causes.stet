@@ -380,16 +380,10 @@ fn spans_in_force(day: Day, point: Size, incidents: [Size], since: Int) -> List<
   now = day.reported(point)
   var spans = List<Span>()
   for done, index in incidents {
-    invariant every span in spans {
-      span.cause is :incident(each) and span.until - span.from == in_force(day, point, each)
-    }
-
     invariant every span in spans, later in done..incidents.size {
       span.cause != :incident(incidents[later])
         and rank(day, span.cause) <= rank(day, :incident(incidents[later]))
     }
-
-    invariant every earlier in 0..done { is_listed(day, point, spans, incidents[earlier]) }
 
     incident = day.incidents[index].incident.value
     from = max(second_of(incident.started), since)

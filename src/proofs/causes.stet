@@ -108,9 +108,6 @@ proof fn at_most_its_span(pieces: [Span], start: Int, spans: [Span], cause: Caus
 
   if spans.first_where(each => each.cause == cause) is some(span) {
     overlaps_add_up(pieces, start, span.from, span.until)
-    prove every piece in pieces {
-      if piece.cause == cause { is_within(piece, span) }
-    }
 
     prove seconds_to(pieces, cause)
       <= pieces.sum(piece => overlap(piece.from, piece.until, span.from, span.until))
@@ -182,7 +179,5 @@ proof fn stays_covered(
   spec weakest = rank(day, :incident(incident))
   prove every second in from..from + in_force(day, point, incident) {
     covers(day, shifted, weakest, second)
-  } by {
-    prove covers(day, spans, weakest, second + shift)
   }
 }
