@@ -2,7 +2,8 @@ import ./incident { Incident }
 import ./model { Held, Model, Second }
 import ./reports { Report }
 import ./samples { connection, day_of, door_jam, railway, ran, train, turnaround }
-import ./timetable { Timetable, Train }
+import ./timetable { Connection, Timetable, Train, Turnaround }
+import ./views
 import ./worlds { random_world }
 
 // Describes each share as its train, minutes, incident, and the train whose delay it came from.
@@ -112,6 +113,56 @@ test "a train that's let go last of the forty still charges its wait to the jamm
     .filter(line => line.starts_with("1:"))
   expect lines[0] == "1: 49 i0 from 0"
   expect lines[1..] == List<Text>.filled(39, "1: 2 i0 from 1")
+}
+
+// Describes each of one train's shares as a manager is shown it.
+fn shown(day: Day, name: Str) -> List<Text> {
+  trace = Trace(day)
+  losses = day.losses().filter(point => day.points[point].train == name)
+  losses.flat_map(point => views.loss_view(day, trace, point).shares).map(share => {
+    held = share.held_by.map(by => " by {by.train} {by.kind.name} {by.reason.name}") else ""
+    "{share.seconds} {share.incident else "unexplained"}{held}"
+  })
+}
+
+fn first_total(day: Day) -> Int {
+  views.summary(samples.today, day).incidents[0].total.value.seconds
+}
+
+fn door() -> Incident { door_jam("1A", "Ash", "08:00", "08:10") }
+
+// 3B waits at Birch for 1A, by a link of this kind.
+fn linked(kind: Str, min_gap_seconds: timetable.Gap) -> Timetable {
+  var timetable =
+    railway([train("1A", "Ash 08:00, Birch 08:10"), train("3B", "Birch 08:12, Cedar 08:20")])
+  if kind == "turnaround" {
+    timetable.turnarounds = [Turnaround { ..turnaround("1A", "3B"), min_gap_seconds }]
+  } else {
+    timetable.connections = [Connection { ..connection("1A", "3B", "Birch"), min_gap_seconds }]
+  }
+
+  timetable
+}
+
+test "a train that leaves in the second that its connection or vehicle arrives was held by it" {
+  kind = each("connection", "turnaround")
+  var timetable = linked(kind, 0)
+  if each(false, true) { timetable.trains.reverse() }
+  day = day_of(timetable, ran(["1A: Ash 08:10, Birch 08:20", "3B: Birch 08:20"]), [door()])
+  expect shown(day, "3B") == ["480 i0 by 1A {kind} late_train"]
+  expect first_total(day) == 1080
+}
+
+test "a train that arrives in the second that its platform is left was held by that train" {
+  var timetable = railway([
+    train("5C", "Ash 07:55, Birch 08:05 08:06 @p, Cedar 08:16"),
+    train("4C", "Ash 07:50, Birch 08:00 08:01 @p, Cedar 08:11"),
+  ])
+
+  timetable.tracks[0].min_gap_seconds = 45
+  reports = ran(["4C: Ash 07:50, Birch 08:00 08:11", "5C: Ash 07:55, Birch 08:11"])
+  day = day_of(timetable, reports, [door_jam("4C", "Birch", "08:01", "08:11")])
+  expect shown(day, "5C") == ["360 i0 by 4C train_ahead late_train"]
 }
 
 fn hours(minutes: Int) -> Text { "{(minutes / 60).zero_pad(2)}:{(minutes % 60).zero_pad(2)}" }
