@@ -2,7 +2,7 @@
 // findings, and not at how the findings were reached.
 import random
 import ./times { second_of }
-import ./worlds { World, random_queue, random_world }
+import ./worlds { World, random_queue, random_relay, random_world }
 import ./ranking { Ranking }
 import ./trace { Share }
 import ./views
@@ -137,6 +137,13 @@ test "an incident that's posted twice costs no more than it did" (seed: u32) {
 test "all that one incident cost a queue is charged to it, with up to forty behind" (seed: u32) {
   for vehicles in [1, 2, 3, 4, 5, 6, 7, 8, 41] {
     summary = views.summary(samples.today, random_queue(u64(seed), vehicles).day())
+    expect summary.lost_seconds > 0 and summary.unexplained.seconds == 0
+  }
+}
+
+test "all that one incident cost a relay of trains is charged to it" (seed: u32) {
+  for trains in [2, 3, 4, 5, 6, 7, 8, 41] {
+    summary = views.summary(samples.today, random_relay(u64(seed), trains).day())
     expect summary.lost_seconds > 0 and summary.unexplained.seconds == 0
   }
 }

@@ -121,7 +121,7 @@ const run_seconds = 5
 // which goes to any of those that are waiting. So every lost second is the incident's.
 pub fn random_queue(seed: u64, vehicles: Int) -> World {
   var rng = random.new(seed), waiting = List<Stop>(), clock = second_of(at("08:00"))
-  gap = 1 + rng.below(3)
+  gap = rng.below(4)
   for number in 0..vehicles {
     dwell = 1 + rng.below(4)
     waiting.push(Stop { number, due: clock, dwell, turns: rng.below(2) == 0, ready: clock })
@@ -189,4 +189,60 @@ fn Stop.trains(self, set_out: Int, arrives: Int, departs: Int) -> List<Train> {
     Train { name: "in{@number}", calls: [origin, Call { ..here, departs: none }] },
     Train { name: "out{@number}", calls: [Call { ..here, arrives: none }, end] },
   ]
+}
+
+type Handover = connection | turnaround | single_line
+
+// Trains shuttle between two stations, and each can only set out once the one before has arrived.
+// The timetable has room for that, and one incident stops the first train. So every lost second is
+// the incident's. Gaps and runs may take no time, and the trains are listed in any order.
+pub fn random_relay(seed: u64, trains: Int) -> World {
+  var rng = random.new(seed), planned = second_of(at("08:00"))
+  var actual = planned + 1 + rng.below(20)
+  incident =
+    Incident { title: "Jam", started: timestamp(planned), ended: timestamp(actual), train: "t0" }
+  var world = World { timetable: Timetable { trains: [] }, reports: [], incidents: [incident] }
+  var line: Name? = none
+  for number in 0..trains {
+    (handover, gap) = (Handover.all[rng.below(3)], rng.below(3))
+    if handover is :single_line and line is none {
+      line = "line{number}"
+      world.timetable.tracks.push(Track { name: "line{number}", min_gap_seconds: gap })
+    }
+
+    // The reports can only show who was first on a line if it takes time to run along.
+    run = if line is none { rng.below(2) } else { 2 + rng.below(2) }
+    world.timetable.trains.push(leg(number, line, planned, run))
+    world.reports.append(reports_of(leg(number, line, actual, run)))
+
+    var wait = gap
+    if handover is :single_line {
+      wait = world.timetable.tracks.last()?.min_gap_seconds else panic("the line was listed")
+    } else {
+      line = none
+      if number + 1 < trains { world.add_link(number, handover, gap) }
+    }
+
+    planned += run + wait + rng.below(2)
+    actual = max(planned, actual + run + wait)
+  }
+
+  rng.shuffle(edit world.timetable.trains)
+  world
+}
+
+fn leg(number: Int, line: Name?, departs: Int, run: Int) -> Train {
+  from = Call { station: stations[number % 2], departs: timestamp(departs), line }
+  to = Call { station: stations[(number + 1) % 2], arrives: timestamp(departs + run) }
+  Train { name: "t{number}", calls: [from, to] }
+}
+
+fn World.add_link(edit self, from: Int, handover: Handover, min_gap_seconds: Int) {
+  (from_train, to_train) = ("t{from}", "t{from + 1}")
+  if handover is :turnaround {
+    @timetable.turnarounds.push(Turnaround { from_train, to_train, min_gap_seconds })
+  } else {
+    station = stations[(from + 1) % 2]
+    @timetable.connections.push(Connection { station, from_train, to_train, min_gap_seconds })
+  }
 }
