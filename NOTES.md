@@ -20,9 +20,6 @@ SPEC.md is a brief, so these were decided here. The owner may want them otherwis
   unless another train leaves that platform meanwhile. Then it's taken to have been in a siding, so
   that train can be blamed for holding it. Where two vehicles share a long platform, that blames
   the one that came second. Planners would have to say which vehicles stay.
-- **Can an event hold a train that moves in the same second?** Not here. So with a gap of 0, or
-  reports in whole minutes, a train that leaves as its vehicle, connection or track comes free has
-  its whole wait unexplained. The alternative is to take an arrival as before a departure.
 - **Should holds be guessed where a report is missing?** Not here. If a train's first departure
   isn't reported, its wait for a late vehicle is unexplained. It could be inferred from the next
   report.
@@ -46,6 +43,7 @@ SPEC.md is a brief, so these were decided here. The owner may want them otherwis
    on the order in which reports came.
 6. Only planners change the timetable, only trackside systems the reports, and only controllers the
    incidents.
+7. No wait leads back to itself.
 
 ## Other rules
 - Fractions of a second are dropped. Minutes are rounded to a tenth and multipliers down to a
@@ -63,8 +61,11 @@ SPEC.md is a brief, so these were decided here. The owner may want them otherwis
 - Of two trains that came onto a track in the same second, neither holds the other. Nor is a train
   held on a track if its own entry wasn't reported, or by an arrival that it didn't wait for. Its
   own incoming vehicle only holds it for the turnaround's gap, and never as the train ahead.
+- A train that sets out from a platform in the second that another passes it was there first if its
+  vehicle was, unless the other's vehicle is joined to it.
 - Of the trains that passed an overdue train at one end of a track, the last 100 are looked at,
-  among the last 200 arrivals and departures there. Holds by earlier ones aren't seen.
+  among the last 200 arrivals and departures there before its own second, and 200 in that second.
+  Holds by earlier ones aren't seen.
 - On a tie, a turnaround comes before a connection, then a platform, then a line. Of incidents, the
   one that started first comes first.
 - If a train passes on several losses from one incident, the tree hangs them from the oldest.

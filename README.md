@@ -100,6 +100,11 @@ second for which it was overdue goes to the first of these that covers it:
    unexplained.
 5. **Unexplained.**
 
+**In the same second.** An event can hold another train's event of the same second. On a track, the
+train ahead must still have come onto it in an earlier second. If the waits of one second form a
+ring, a wait in that ring is dropped if it's for an event that was planned later, or for the same
+time by a train that's listed later. Its seconds go to the next cause that covers them.
+
 In a ranking, a place is a track, or a station for its connections and turnarounds.
 `knock_on_seconds` is the delay that was passed on there, `brought_seconds` is how late the trains
 that caused it were as they passed, less what they lost in that place's queue, and `multiplier` is
@@ -129,11 +134,12 @@ Proved of the findings, for every day whose tracing finishes:
   had lost earlier, so every charge leads back to time lost while its incident was in force. A late
   train has always lost the seconds that it passes on, and no share that it causes is longer than it
   was late. How a hold is divided among that train's incidents is only tested.
-- **Blame.** A loss or a tree only names another train if its reported event came first. For a
+- **Blame.** A loss or a tree only names another train if its reported event was no later. For a
   connection or a turnaround, the timetable links those two events. On shared track, it passed the
-  same end, was reported on that track before the other came onto it, and isn't the other's own
-  incoming vehicle. That every hold is found, how long it lasts and which reason it's given are only
-  tested, and so is the rule that a vehicle keeps its platform while it turns round.
+  same end, it or its vehicle was reported on that track in an earlier second than the other came
+  onto it, and it isn't the other's own incoming vehicle. That every hold is found, how long it
+  lasts and which reason it's given are only tested, and so is the rule that a vehicle keeps its
+  platform while it turns round.
 - **Trees.** A tree has each of its incident's shares once. A node hangs from a node of the train
   that it blames, or of its own train if it missed its turn. `branch_seconds` and the order of the
   nodes are only tested.
@@ -143,6 +149,8 @@ Proved of the findings, for every day whose tracing finishes:
 Checked at run time:
 - On every change: all reports fit the timetable, so a train's don't go back in time. The proofs of
   the findings rely on that, and each tracing checks it again.
+- On every tracing: no wait leads back to itself. The proofs of knock-on delay and trees rely on
+  that. Where a ring is broken, and that other waits still count, are only tested.
 - A timetable or an incident is validated by the route that saves it. A tracing that met a link to
   nothing, an unlisted track or an incident that names nothing would get 500. It isn't proved that a
   tracing always finishes.
@@ -152,7 +160,8 @@ Only tested:
   that looks at each second, on random railways. The model follows this page, so it shares any
   mistake here. It has no limit of 100 trains, which is tested by examples.
 - That one incident is charged with all that it costs up to forty trains that queue for a platform,
-  whatever order they're let go in. That test doesn't follow this page's rules.
+  whatever order they're let go in, or that wait in turn for connections, vehicles and single lines.
+  Gaps may be 0. Those tests don't follow this page's rules.
 - That the order of the reports makes no difference, and that the server keeps what a plain list
   would through random reports, withdrawals, new timetables and power failures.
 - Reading a day from the store, filters and pages, the JSON, sign-in, and what happens in races,

@@ -15,6 +15,10 @@ pub data Span { from: Int, until: Int, cause: Cause }
 
 pub fn Span.seconds(self) -> Int { @until - @from }
 
+pub fn Span.held_by(self) -> Size? {
+  if @cause is :held(hold) { hold.by } else { none }
+}
+
 pub spec fn Span.is_fair(self, day: Day, point: Int) -> Bool {
   if @cause is :held(hold) {
     is_fair(day, point, hold) and hold.from <= @from and @until <= hold.until
@@ -181,6 +185,10 @@ pub fn Evidence.new(day: Day) -> Evidence {
 
   Evidence { traffic: Traffic(day), incidents }
 }
+
+pub fn Evidence.tied(self, day: Day) -> Set<Size> { @traffic.tied(day) }
+
+pub fn Evidence.drop_wait(edit self, point: Size, by: Size) { @traffic.drop_wait(point, by) }
 
 // Divides the time that was lost at this point among its causes.
 pub fn Evidence.explain(self, day: Day, point: Size) -> List<Span> {

@@ -183,7 +183,7 @@ pub fn Day.newly_lost(self, point: Size) -> Int {
   max(@points[point].lateness() - @carried(point), 0)
 }
 
-// The order in which points are traced. Those of one second go by their positions.
+// The order in which points are shown. Those of one second go by their positions.
 pub spec fn Day.precedes(self, one: Int, other: Int) -> Bool {
   first = @points.get(one)?.actual else return false
   second = @points.get(other)?.actual else return false

@@ -19,11 +19,11 @@ pub type Reason =
 pub data Hold { kind: Kind, reason: Reason, by: Size, track: Name?, from: Int, until: Int }
 
 // Whether the timetable and the reports bear out blaming the event `by` for a wait at `point`. It
-// was another train's, and came first. That train was this one's vehicle or its connection, or else
+// was another train's, and no later. That train was this one's vehicle or its connection, or else
 // it was another vehicle that passed the same end of a track, and was on that track before this
 // train came onto it.
 pub spec fn may_blame(day: Day, point: Int, by: Int, kind: Kind, track: Text?) -> Bool {
-  is_earlier(day, by, point) and day.points[by].train != day.points[point].train and match kind {
+  is_no_later(day, by, point) and day.points[by].train != day.points[point].train and match kind {
     :turnaround => track is none and turns_round(day.timetable, day.points, by, point)
     :connection => track is none and connects(day.timetable, day.points[by], day.points[point])
     :train_ahead => track is some(name)
@@ -54,7 +54,23 @@ spec fn used_first(day: Day, by: Int, point: Int, track: Text) -> Bool {
     and is_on(day, point, track)
     and day.points[by].at.timing.station == day.points[point].at.timing.station
     and (is_earlier(day, came_onto(day, by, track), came_onto(day, point, track))
-      or is_earlier(day, by, came_onto(day, point, track)))
+      or is_earlier(day, by, came_onto(day, point, track))
+      or any arrival in 0..day.points.size {
+        turns_at(day, arrival, by, track) and is_earlier(day, arrival, came_onto(day, point, track))
+      })
+}
+
+// Whether a vehicle ends one run at this platform, and begins its next there.
+spec fn turns_at(day: Day, arrival: Int, departure: Int, platform: Text?) -> Bool {
+  turns_round(day.timetable, day.points, arrival, departure)
+    and day.points[arrival].at.platform == platform
+    and day.points[departure].at.platform == platform
+}
+
+spec fn is_no_later(day: Day, first: Int, second: Int) -> Bool {
+  day.points.get(first)?.actual is some(before)
+    and day.points.get(second)?.actual is some(after)
+    and before <= after
 }
 
 spec fn is_earlier(day: Day, first: Int, second: Int) -> Bool {
@@ -94,6 +110,8 @@ pub type Traffic {
 
   // By a train's first departure, the arrival since which its vehicle had stood at that platform.
   stays: Map<Size, Size> = Map(),
+
+  dropped: Set<(Size, Size)> = Set(),  // Each is a point, and one that it can't have waited for.
 }
 
 pub spec fn Traffic.is_for(self, day: Day) -> Bool {
@@ -106,7 +124,8 @@ pub spec fn Traffic.is_for(self, day: Day) -> Bool {
   }
 
   has_stays = every departure, arrival in @stays {
-    is_earlier(day, arrival, departure) and day.points[departure].first == departure
+    is_earlier(day, arrival, departure)
+      and turns_at(day, arrival, departure, day.points[departure].at.platform)
   }
 
   has_passages
@@ -154,25 +173,51 @@ pub fn Traffic.new(day: Day) -> Traffic {
 // Whether a vehicle stood at one platform from the end of one run until the start of the next. If a
 // train left that platform meanwhile, the vehicle may have been in a siding.
 fn Traffic.stayed(self, day: Day, turnaround: Link) -> Bool {
-  claim if result { is_earlier(day, turnaround.arrival, turnaround.departure) }
+  claim if result {
+    is_earlier(day, turnaround.arrival, turnaround.departure)
+      and day.points[turnaround.arrival].at.platform == day.points[turnaround.departure].at.platform
+  }
 
   (from, to) = (day.points[turnaround.arrival], day.points[turnaround.departure])
   platform = from.at.platform else return false
   (arrived, left) = (from.actual else return false, to.actual else return false)
   if to.at.platform != platform or arrived >= left { return false }
 
-  passed = @passed_before(day, turnaround.departure, platform)
+  (passed, _) = @passed(day, turnaround.departure, platform)
   meanwhile = passed[passed.partition_point(other => day.reported(other) <= arrived)..]
   meanwhile.all(other => day.points[other].at.timing.event is :arrival)
 }
 
-// Returns the points that passed this end of the track before this one, in order.
-fn Traffic.passed_before(self, day: Day, point: Size, track: Name) -> [Size] {
+// Returns the points that passed this end of the track before this one's second, in order, and then
+// those that passed in it, which include this one.
+fn Traffic.passed(self, day: Day, point: Size, track: Name) -> ([Size], [Size]) {
   passed = @passages.get((track, day.points[point].at.timing.station))
     else panic("this point passed there itself")
   now = day.reported(point)
-  passed[..passed.partition_point(other => day.reported(other) < now)]
+  before = passed.partition_point(other => day.reported(other) < now)
+  rest = passed[before..]
+  (passed[..before], rest[..rest.partition_point(other => day.reported(other) == now)])
 }
+
+// Returns the points that were reported in the same second as an event that could hold them.
+pub fn Traffic.tied(self, day: Day) -> Set<Size> {
+  var tied = Set<Size>()
+  for _, passed in @passages {
+    for together in passed.chunks_by(point => day.reported(point)) {
+      if together.size > 1 { tied.extend(together) }
+    }
+  }
+
+  for point, arrivals in @awaited {
+    now = day.points[point].actual else continue
+    if arrivals.any(each => day.points[each.arrival].actual == now) { tied.add(point) }
+  }
+
+  tied
+}
+
+// From now on, the event `by` doesn't hold this point.
+pub fn Traffic.drop_wait(edit self, point: Size, by: Size) { @dropped.add((point, by)) }
 
 // Returns all that held the train while it was overdue at this point. They may overlap.
 pub fn Traffic.holds(self, day: Day, point: Size) -> List<Hold> {
@@ -181,7 +226,7 @@ pub fn Traffic.holds(self, day: Day, point: Size) -> List<Hold> {
 
   var holds = List<Hold>()
   if @awaited.get(point) is some(arrivals) {
-    for each in arrivals { holds.append(link_holds(day, point, each)) }
+    for each in arrivals { holds.append(@link_holds(day, point, each)) }
   }
 
   at = day.points[point].at
@@ -192,9 +237,10 @@ pub fn Traffic.holds(self, day: Day, point: Size) -> List<Hold> {
   holds.filter(hold => max(hold.from, day.due(point)) < hold.until)
 }
 
-fn link_holds(day: Day, point: Size, awaited: Link) -> List<Hold> {
+fn Traffic.link_holds(self, day: Day, point: Size, awaited: Link) -> List<Hold> {
   arrived = day.points[awaited.arrival].actual else return []
-  if arrived >= day.reported(point) { return [] }  // It left without waiting.
+  if arrived > day.reported(point) { return [] }  // It left without waiting.
+  if @dropped.has((point, awaited.arrival)) { return [] }
   until = min(arrived + awaited.min_gap, day.reported(point))
   kind: Kind = match awaited.kind {
     :turnaround => :turnaround
@@ -225,11 +271,13 @@ fn Traffic.queue_holds(self, day: Day, point: Size, track: Name) -> List<Hold> {
   due_on_track = day.points[entry(day, point, track)].at.planned
 
   // A train passes a platform twice, as it arrives and as it departs.
+  (before, with_it) = @passed(day, point, track)
+  passed = before.last_items(2 * max_queue) + with_it.last_items(2 * max_queue)
   var holds = List<Hold>(), trains = List<Size>()
-  for by in reverse @passed_before(day, point, track).last_items(2 * max_queue) {
+  for by in reverse passed {
     until = min(day.reported(by) + gap, now)
     if until <= day.due(point) { break }
-    if not @was_first(day, by, point, track) { continue }
+    if not @was_first(day, by, point, track) or @dropped.has((point, by)) { continue }
     trains.push_unique(day.points[by].first)
     if trains.size > max_queue { break }
     came_on = day.points[@vehicle_entry(day, by, track)]
@@ -272,7 +320,12 @@ fn Traffic.vehicle_entry(self, day: Day, point: Size, track: Name) -> Size {
 fn Traffic.was_first(self, day: Day, by: Size, point: Size, track: Name) -> Bool {
   (ahead, behind) = (day.points[by].train, day.points[point].train)
   if ahead == behind or @turnarounds.has((ahead, behind)) { return false }
-  if day.reported(by) >= day.reported(point) { return false }
+  if day.reported(by) > day.reported(point) { return false }
   entered = day.points[@vehicle_entry(day, point, track)].actual else return false
-  (day.points[entry(day, by, track)].actual else day.reported(by)) < entered
+
+  // A train that sets out in this very second was only there first if its vehicle was, and that
+  // doesn't hold another vehicle that it's joined to.
+  by_vehicle = day.reported(by) == day.reported(point) and not @turnarounds.has((behind, ahead))
+  came_on = if by_vehicle { @vehicle_entry(day, by, track) } else { entry(day, by, track) }
+  (day.points[came_on].actual else day.reported(by)) < entered
 }

@@ -96,8 +96,10 @@ test "a train waits for its vehicle or a connection, but not for one that it lef
   waited = ran(["in: Ash 08:00, Birch 08:20", "out: Birch 08:24, Cedar 08:34"])
   expect all_holds(turning, waited) == ["in held out 08:15-08:24 turnaround late_train"]
   expect all_holds(connecting, waited) == ["in held out 08:15-08:23 connection late_train"]
-  expect all_holds(connecting, ran(["in: Ash 08:00, Birch 08:20", "out: Birch 08:20, Cedar 08:30"]))
-    .is_empty()
+  expect all_holds(connecting, ran([
+    "in: Ash 08:00, Birch 08:20:01",
+    "out: Birch 08:20, Cedar 08:30",
+  ])).is_empty()
 }
 
 test "a train doesn't hold itself" {
@@ -193,4 +195,12 @@ test "a vehicle that turns round holds and is held just as a train that calls th
   onward = "08:{20 + overstay}, Ash 08:{30 + overstay}"
   expect seconds_held(turning, ran([other, inward, "out: Birch {onward}"]))
     == seconds_held(calling, ran([other, "{inward} {onward}"]))
+}
+
+test "a train isn't held by the one that its vehicle is joined to" {
+  var timetable = terminus("Dale 08:00, Birch 08:12 @b1")
+  timetable.turnarounds.push(turnaround("other", "out"))
+  reports =
+    ran(["in: Ash 08:00, Birch 08:10", "other: Dale 08:00, Birch 08:25", "out: Birch 08:25"])
+  expect all_holds(timetable, reports).all(hold => hold.starts_with("other held out"))
 }

@@ -1,5 +1,6 @@
 // A slow model of "How time is assigned" in README.md, which looks at each second by itself. It
 // calls none of the code that it checks.
+import graph
 import time { Timestamp }
 import ./worlds { World }
 
@@ -27,13 +28,45 @@ data Cover { from: Int, until: Int, blame: Blame }
 fn Cover.is_late_train(self) -> Bool { @blame is :held(held) and held.reason == "late_train" }
 
 // `lost` has the seconds that were lost at each arrival and departure, in the timetable's order.
-pub data Model { world: World, events: List<Event>, lost: List<List<Second>> }
+// `dropped` has each wait that closed a ring, as the event that waited and the one that it awaited.
+pub data Model {
+  world: World,
+  events: List<Event>,
+  lost: List<List<Second>>,
+  dropped: List<(Int, Int)> = [],
+}
 
 pub fn Model.new(world: World) -> Model {
   events = events_of(world)
   var model = Model { world, events, lost: List.filled(events.size, List<Second>()) }
-  for e in model.in_time_order() { model.assign(e) }
+  awaited = model.break_rings()
+  var left = model.all()
+  while not left.is_empty() {
+    next = left.find_where(e => not awaited[e].any(it => left.has(it))) else panic("there's a ring")
+    model.assign(left.remove(next))
+  }
+
   model
+}
+
+// Returns what each event waits for once no ring is left.
+fn Model.break_rings(edit self) -> List<List<Int>> {
+  loop {
+    awaited = @all().map(e => @so_far(e).filter(it => it < e) + @holders(e))
+    var closing = List<(Int, Int)>()
+    for e in @all() {
+      for by in awaited[e].filter(by => (@events[by].planned, by) > (@events[e].planned, e)) {
+        if graph.reachable([by], it => awaited[it]).has(e) { closing.push((e, by)) }
+      }
+    }
+
+    if closing.is_empty() { return awaited }
+    @dropped.append(closing)
+  }
+}
+
+fn Model.holders(self, e: Int) -> List<Int> {
+  @winners(e).filter_map(it => if it.0?.blame is some(:held(held)) { held.by } else { none })
 }
 
 fn seconds(at: Timestamp) -> Int { at.moment().seconds() }
@@ -91,11 +124,20 @@ pub fn Model.due(self, e: Int) -> Int {
 pub fn Model.history(self, e: Int) -> List<Second> { @so_far(e).flat_map(it => @lost[it]) }
 
 fn Model.assign(edit self, e: Int) {
+  for (winner, from, until) in @winners(e) {
+    added = @trace(e, winner, from, until)
+    @lost[e].append(added)
+  }
+}
+
+// Returns each run of lost seconds, with the cover that gets it.
+fn Model.winners(self, e: Int) -> List<(Cover?, Int, Int)> {
+  if @events[e].actual is none or @actual(e) <= @due(e) { return [] }
   held = @holds(e).sorted_by(it => -it.until)
   (own, local) = @incidents(e, held)
   ranked =
     own + held.filter(it => it.is_late_train()) + local + held.filter(it => not it.is_late_train())
-  var second = @due(e)
+  var second = @due(e), runs = List<(Cover?, Int, Int)>()
   while second < @actual(e) {
     // Takes all the seconds in a row that have the same cover.
     start = second
@@ -104,9 +146,10 @@ fn Model.assign(edit self, e: Int) {
       second += 1
     }
 
-    added = @trace(e, winner.map(index => ranked[index]), start, second)
-    @lost[e].append(added)
+    runs.push((winner.map(index => ranked[index]), start, second))
   }
+
+  runs
 }
 
 fn Model.trace(self, e: Int, winner: Cover?, from: Int, until: Int) -> List<Second> {
@@ -221,7 +264,7 @@ fn Model.holds(self, e: Int) -> List<Cover> {
 
   var covers = List<Cover>()
   for (kind, by, gap) in awaited {
-    if @reported().has(by) and @actual(by) < @actual(e) {
+    if @reported().has(by) and @actual(by) <= @actual(e) and not @dropped.has((e, by)) {
       covers.append(@in_turn(e, by, gap, kind, none))
     }
   }
@@ -278,10 +321,18 @@ fn Model.queue(self, e: Int, track: Text) -> List<Cover> {
 
   var covers = List<Cover>()
   for by in others.sorted_by(by => @actual(by)).reversed() {
-    seen = @events[@came_on(by, track)].actual else @actual(by)
-    if seen >= entered or @actual(by) >= @actual(e) { continue }
     theirs = @events[@vehicle_came_on(by, track)]
     taken = theirs.actual else @actual(by)
+    joins = @world.timetable.turnarounds.any(
+      turn => (turn.from_train, turn.to_train) == (mine.train, @events[by].train)
+    )
+    seen = if @actual(by) == @actual(e) and not joins {
+      taken
+    } else {
+      @events[@came_on(by, track)].actual else @actual(by)
+    }
+
+    if seen >= entered or @actual(by) > @actual(e) or @dropped.has((e, by)) { continue }
     if theirs.planned <= vehicle.planned { return covers + @in_turn(e, by, gap, kind, track) }
 
     until = min(@actual(by) + gap, @actual(e))

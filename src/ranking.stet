@@ -4,7 +4,7 @@ part proofs/ranking
 import format
 import json { Json }
 import ./day { Day }
-import ./trace { ShareId, Trace, is_before, late_point }
+import ./trace { ShareId, Trace, late_point }
 
 pub type PlaceKind = track | station
 
@@ -40,7 +40,7 @@ type Counted {
 pub fn Ranking.add(edit self, day: Day) {
   trace = Trace(day)
   var counted = Counted {}
-  losses = day.losses()
+  losses = trace.order.losses(day)
   for done, point in losses {
     invariant counted.is_within(@tallies)
     invariant every id: ShareId {
@@ -48,7 +48,7 @@ pub fn Ranking.add(edit self, day: Day) {
     }
 
     prove every id: ShareId {
-      if day.precedes(id.point, point) and trace.find(id) is not none {
+      if trace.order.precedes(day, id.point, point) and trace.find(id) is not none {
         losses[..done].has(id.point)
       }
     }
@@ -69,7 +69,7 @@ pub fn Ranking.add(edit self, day: Day) {
 fn Ranking.add_share(edit self, day: Day, trace: Trace, id: ShareId, edit counted: Counted) {
   proved require trace.explains(day), trace.find(id) is not none, counted.is_within(@tallies)
   proved require every other: ShareId {
-    if is_before(day, other, id) { is_tallied(@tallies, day, trace, other) }
+    if trace.is_before(day, other, id) { is_tallied(@tallies, day, trace, other) }
   }
 
   claim counted.is_within(@tallies) and is_tallied(@tallies, day, trace, id)
@@ -102,7 +102,7 @@ fn brought_to(place: Place, day: Day, trace: Trace, id: ShareId, late: Size) -> 
 
   // The first hold at a place has lateness from elsewhere behind it.
   claim if every other: ShareId {
-    if is_before(day, other, id) { passed_on_at(day, trace, other) != place }
+    if trace.is_before(day, other, id) { passed_on_at(day, trace, other) != place }
   } {
     result > 0
   }
@@ -114,7 +114,7 @@ fn brought_to(place: Place, day: Day, trace: Trace, id: ShareId, late: Size) -> 
     trace.shares[id.point][..id.index],
     trace.shares[id.point][id.index],
   )
-  prove any part in parts { is_before(day, part.id, id) }
+  prove any part in parts { trace.is_before(day, part.id, id) }
   parts.sum(part => if place_of(day, trace, part.id) == place { 0 } else { part.seconds })
 }
 

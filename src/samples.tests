@@ -5,6 +5,8 @@ import ./incident { Identified, Incident }
 import ./reports { Report, Run }
 import ./times
 import ./timetable { Call, Connection, Name, Timetable, Timing, Track, Train, Turnaround }
+import ./trace { Trace }
+import ./views
 
 pub const today = Date { year: 2027, month: 3, day: 1 }
 
@@ -91,4 +93,14 @@ pub fn day_of(timetable: Timetable, reports: [Report], incidents: [Incident] = [
 
 pub fn fault(track: Name, started: Str, ended: Str) -> Incident {
   Incident { title: "Signal fault", started: at(started), ended: at(ended), track }
+}
+
+// Describes each of one train's shares as a manager is shown it.
+pub fn shown(day: Day, name: Str) -> List<Text> {
+  trace = Trace(day)
+  losses = day.losses().filter(point => day.points[point].train == name)
+  losses.flat_map(point => views.loss_view(day, trace, point).shares).map(share => {
+    held = share.held_by.map(by => " by {by.train} {by.kind.name} {by.reason.name}") else ""
+    "{share.seconds} {share.incident else "unexplained"}{held}"
+  })
 }

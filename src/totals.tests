@@ -1,5 +1,6 @@
 // The rules in NOTES.md, tried on random railways. These look only at what was sent in and at the
 // findings, and not at how the findings were reached.
+import graph
 import random
 import ./times { second_of }
 import ./worlds { World, random_queue, random_relay, random_world }
@@ -77,11 +78,20 @@ test "a train that's blamed was seen on the track before the one that it held" (
   for_each_share(seed, (day, _, point, share) => {
     hold = share.hold else return
     (held, holder) = (day.points[point], day.points[hold.by])
-    expect holder.train != held.train and day.reported(hold.by) < day.reported(point)
+    expect holder.train != held.train and day.reported(hold.by) <= day.reported(point)
     if hold.reason is :late_train { expect share.seconds <= holder.lateness() }
 
     track = hold.track else return
-    expect first_seen(day, hold.by, track) < first_seen(day, point, track)
+    var seen = first_seen(day, hold.by, track)
+    if day.reported(hold.by) == day.reported(point) and holder.first == hold.by {
+      // Its vehicle may have come onto the platform as another train.
+      for each in day.timetable.turnarounds.filter(it => it.to_train == holder.train) {
+        arrival = day.points.last_where(it => it.train == each.from_train) else panic("it runs")
+        if arrival.at.platform == track { seen = min(seen, arrival.actual else continue) }
+      }
+    }
+
+    expect seen < first_seen(day, point, track)
   })
 }
 
@@ -92,6 +102,21 @@ fn first_seen(day: Day, point: Size, track: Text) -> Int {
   is_leaving =
     (at.line == track) == (at.timing.event is :arrival) and point > day.points[point].first
   (if is_leaving { day.points[point - 1].actual } else { none }) else day.reported(point)
+}
+
+test "no wait leads back to itself, for whatever reason a train was held" (seed: u32) {
+  for_many_worlds(seed, (_, day, trace) => {
+    for point in day.losses() {
+      holders = trace.shares[point].filter_map(share => share.hold?.by)
+      awaited = graph.reachable(holders, by => {
+        var earlier = trace.shares[by].filter_map(share => share.hold?.by)
+        if by > day.points[by].first { earlier.push(by - 1) }
+        earlier
+      })
+
+      expect not awaited.has(point)
+    }
+  })
 }
 
 test "every charge leads back to time that was lost while its incident was in force" (seed: u32) {

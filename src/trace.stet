@@ -7,6 +7,7 @@ part proofs/trace
 import ./causes { Evidence, Cause, Span, in_force, rank, run_on_from, seconds_ranked, seconds_to }
 import ./day { Day, last_late_by, late_by }
 import ./holds { Hold, is_fair }
+import ./order { Order }
 
 pub data ShareId { point: Size, index: Size }
 
@@ -19,7 +20,7 @@ pub data Share {
 }
 
 // Each point's shares, from the oldest. A point that lost nothing has none.
-pub data Trace { shares: List<List<Share>> }
+pub data Trace { shares: List<List<Share>>, order: Order }
 
 spec fn is_sound(day: Day, point: Int, share: Share) -> Bool {
   share.seconds > 0
@@ -95,7 +96,7 @@ pub spec fn Trace.has_source(self, day: Day, point: Int, before: [Share], share:
   late = day.points.get(late_point(point, hold)) else return false
   source = if parent.point == point { before.get(parent.index) } else { @find(parent) }
   late.first <= parent.point <= late_point(point, hold)
-    and (parent.point == point or day.precedes(parent.point, point))
+    and (parent.point == point or @order.precedes(day, parent.point, point))
     and source is some(earlier)
     and earlier.incident == share.incident
 }
@@ -106,28 +107,39 @@ pub spec fn Trace.have_sources(self, day: Day, point: Int, shares: [Share]) -> B
 
 // All that's proved of a day's trace.
 pub spec fn Trace.explains(self, day: Day) -> Bool {
-  @accounts_for(day) and @is_sound(day) and every point, shares in @shares {
+  @order.is_for(day) and @accounts_for(day) and @is_sound(day) and every point, shares in @shares {
     respects_incidents(day, point, shares) and @have_sources(day, point, shares)
   }
 }
 
 // Follows a share's parents for as long as it has them.
 spec fn Trace.origin(self, day: Day, id: ShareId) -> ShareId {
-  decreases ((day.points.get(id.point)?.actual else 0) + (1 << 63), id.point, id.index)
+  decreases (
+    (day.points.get(id.point)?.actual else 0) + (1 << 63),
+    @order.turn(id.point),
+    id.point,
+    id.index,
+  )
 
   parent = @find(id)?.parent else return id
-  if is_before(day, parent, id) { @origin(day, parent) } else { id }
+  if @is_before(day, parent, id) { @origin(day, parent) } else { id }
 }
 
-pub spec fn is_before(day: Day, one: ShareId, other: ShareId) -> Bool {
-  day.precedes(one.point, other.point) or (one.point == other.point and one.index < other.index)
+pub spec fn Trace.is_before(self, day: Day, one: ShareId, other: ShareId) -> Bool {
+  @order.precedes(day, one.point, other.point)
+    or (one.point == other.point and one.index < other.index)
 }
 
 // Whatever an incident is charged with leads back, train by train, to time that a train lost to
 // that incident itself while it was in force.
 pub proof fn every_charge_leads_back(day: Day, trace: Trace, id: ShareId, incident: Size) {
   require trace.explains(day), trace.find(id)?.incident == incident
-  decreases ((day.points.get(id.point)?.actual else 0) + (1 << 63), id.point, id.index)
+  decreases (
+    (day.points.get(id.point)?.actual else 0) + (1 << 63),
+    trace.order.turn(id.point),
+    id.point,
+    id.index,
+  )
 
   spec origin = trace.origin(day, id)
   claim trace.find(origin) is some(share)
@@ -145,11 +157,12 @@ pub proof fn every_charge_leads_back(day: Day, trace: Trace, id: ShareId, incide
 pub fn Trace.new(day: Day) -> Trace {
   claim result.explains(day)
 
-  evidence = Evidence(day)
-  var trace = Trace { shares: List.filled(day.points.size, List<Share>()) }
+  var evidence = Evidence(day)
+  order = Order(day, edit evidence)
+  var trace = Trace { shares: List.filled(day.points.size, List<Share>()), order }
 
-  // A train is only held by what happened earlier, so that has always been traced already.
-  losses = day.losses()
+  // A train is only held by what's earlier in this order, so that has always been traced already.
+  losses = trace.order.losses(day)
   for done, point in losses {
     invariant trace.shares.size == day.points.size
     invariant every each in 0..day.points.size {
@@ -168,11 +181,16 @@ pub fn Trace.new(day: Day) -> Trace {
     }
 
     prove every each in 0..day.points.size {
-      if day.precedes(each, point) and day.growth(each) > 0 { losses[..done].has(each) }
+      if trace.order.precedes(day, each, point) and day.growth(each) > 0 {
+        losses[..done].has(each)
+      }
     }
 
+    pieces = evidence.explain(day, point)
+    trace.order.check_allows(day, point, pieces)
+
     spec before = trace
-    trace.shares[point] = trace.shares_for(day, point, evidence.explain(day, point))
+    trace.shares[point] = trace.shares_for(day, point, pieces)
     proof sources_are_kept(day, before, trace, point)
   }
 
@@ -184,7 +202,9 @@ pub fn Trace.share(self, id: ShareId) -> read Share { @shares[id.point][id.index
 fn Trace.shares_for(self, day: Day, point: Size, pieces: [Span]) -> List<Share> {
   proved require @is_ready_for(day, point), @is_sound(day)
   proved require run_on_from(pieces, day.points[point].at.planned + carried(day, point))
-  proved require every piece in pieces { piece.is_fair(day, point) }
+  proved require every piece in pieces {
+    piece.is_fair(day, point) and @order.allows(day, point, piece)
+  }
 
   claim result.sum(share => share.seconds) == pieces.sum(piece => piece.until - piece.from)
   claim every share in result { is_sound(day, point, share) }
@@ -214,6 +234,7 @@ fn Trace.shares_for(self, day: Day, point: Size, pieces: [Span]) -> List<Share> 
 // Adds the shares for one piece to those that the point has so far.
 fn Trace.add_shares(self, day: Day, point: Size, piece: Span, edit shares: List<Share>) {
   proved require @is_ready_for(day, point), @is_sound(day), piece.is_fair(day, point)
+  proved require @order.allows(day, point, piece)
   proved require piece.from < piece.until, every share in shares { share.seconds > 0 }
   proved require piece.from
     == day.points[point].at.planned + carried(day, point) + shares.sum(share => share.seconds)

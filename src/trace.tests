@@ -1,7 +1,7 @@
 import ./incident { Incident }
 import ./model { Held, Model, Second }
 import ./reports { Report }
-import ./samples { connection, day_of, door_jam, railway, ran, train, turnaround }
+import ./samples { connection, day_of, door_jam, railway, ran, shown, train, turnaround }
 import ./timetable { Connection, Timetable, Train, Turnaround }
 import ./views
 import ./worlds { random_world }
@@ -115,16 +115,6 @@ test "a train that's let go last of the forty still charges its wait to the jamm
   expect lines[1..] == List<Text>.filled(39, "1: 2 i0 from 1")
 }
 
-// Describes each of one train's shares as a manager is shown it.
-fn shown(day: Day, name: Str) -> List<Text> {
-  trace = Trace(day)
-  losses = day.losses().filter(point => day.points[point].train == name)
-  losses.flat_map(point => views.loss_view(day, trace, point).shares).map(share => {
-    held = share.held_by.map(by => " by {by.train} {by.kind.name} {by.reason.name}") else ""
-    "{share.seconds} {share.incident else "unexplained"}{held}"
-  })
-}
-
 fn first_total(day: Day) -> Int {
   views.summary(samples.today, day).incidents[0].total.value.seconds
 }
@@ -201,6 +191,12 @@ test "the random railways have every kind of hold, for every reason that it can 
   }
 
   expect seen.size == 7
+}
+
+test "the random railways have rings of waits" {
+  var rings = 0
+  for seed in 0..1000 { rings += Model(random_world(u64(seed))).dropped.size }
+  expect rings >= 10
 }
 
 test "only the last 100 trains to pass an overdue train are looked at" {

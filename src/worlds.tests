@@ -16,7 +16,7 @@ const tracks: List<Name> = ["A1", "B1", "C1", "AB", "AC", "BC"]
 
 fn pick(edit rng: Rng, names: [Name]) -> Name { names[rng.below(names.size)] }
 
-pub fn random_world(seed: u64) -> World {
+fn exact_world(seed: u64) -> World {
   var rng = random.new(seed)
   var world = World { timetable: Timetable { trains: [] }, reports: [], incidents: [] }
   for name in tracks {
@@ -32,6 +32,14 @@ pub fn random_world(seed: u64) -> World {
   add_links(edit rng, edit world.timetable)
   for _ in 0..rng.below(6) { world.incidents.push(random_incident(edit rng)) }
   world.incidents.sort_by_int(each => second_of(each.started))
+  world
+}
+
+// Some have coarse clocks, so that many trains move in one second, and some wait in a ring.
+pub fn random_world(seed: u64) -> World {
+  var world = exact_world(seed)
+  grain = [1, 1, 1, 10, 30][Int(seed % 5)]
+  for edit report in world.reports { report.at = timestamp(second_of(report.at).round_up(grain)) }
   world
 }
 
@@ -199,8 +207,13 @@ type Handover = connection | turnaround | single_line
 pub fn random_relay(seed: u64, trains: Int) -> World {
   var rng = random.new(seed), planned = second_of(at("08:00"))
   var actual = planned + 1 + rng.below(20)
-  incident =
-    Incident { title: "Jam", started: timestamp(planned), ended: timestamp(actual), train: "t0" }
+  incident = Incident {
+    title: "Jam",
+    started: timestamp(planned),
+    ended: timestamp(actual),
+    train: "t0",
+  }
+
   var world = World { timetable: Timetable { trains: [] }, reports: [], incidents: [incident] }
   var line: Name? = none
   for number in 0..trains {

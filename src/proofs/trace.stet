@@ -14,9 +14,12 @@ spec fn Trace.is_traced_up_to(self, day: Day, point: Size) -> Bool {
 // Each point has its shares if it comes before this one, or has no report.
 spec fn Trace.is_ready_for(self, day: Day, point: Size) -> Bool {
   point < day.points.size
+    and @order.is_for(day)
     and day.points[point].actual is not none
     and every each in 0..day.points.size {
-      if day.precedes(each, point) or day.points[each].actual is none { @has_traced(day, each) }
+      if @order.precedes(day, each, point) or day.points[each].actual is none {
+        @has_traced(day, each)
+      }
     }
 }
 
@@ -51,7 +54,8 @@ spec fn Trace.is_part(self, day: Day, point: Size, latest: [Share], part: Part) 
 proof fn sources_are_kept(day: Day, before: Trace, after: Trace, point: Size) {
   require point < before.shares.size,
     before.shares[point].is_empty(),
-    after.shares.size == before.shares.size
+    after.shares.size == before.shares.size,
+    after.order == before.order
   require every each, shares in before.shares { each == point or after.shares[each] == shares }
   require every each, shares in before.shares { before.have_sources(day, each, shares) }
   require before.have_sources(day, point, after.shares[point])

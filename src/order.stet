@@ -1,0 +1,109 @@
+// The order in which a day's points are traced, so that each comes after all that it waited for.
+// Time settles that, except within one second, where the waits may even form a ring.
+import graph { Graph }
+import ./causes { Evidence, Span }
+import ./day { Day }
+
+// Points of one second go by their turns.
+pub type Order { turns: List<u32> }
+
+pub spec fn Order.turn(self, point: Int) -> Int { @turns.get(point) else 0 }
+
+pub spec fn Order.precedes(self, day: Day, one: Int, other: Int) -> Bool {
+  first = day.points.get(one)?.actual else return false
+  second = day.points.get(other)?.actual else return false
+  first < second
+    or (first == second
+      and (@turn(one) < @turn(other) or (@turn(one) == @turn(other) and one < other)))
+}
+
+// Whether whatever held the train for this piece of a loss comes before it.
+pub spec fn Order.allows(self, day: Day, point: Int, piece: Span) -> Bool {
+  if piece.cause is :held(hold) { @precedes(day, hold.by, point) } else { true }
+}
+
+// Whether it keeps each train's own points in order.
+pub spec fn Order.is_for(self, day: Day) -> Bool {
+  @turns.size == day.points.size and every point, here in day.points, earlier in here.first..point {
+    @turns[earlier] <= @turns[point]
+  }
+}
+
+// Breaks each ring, by dropping from the evidence its waits for events that were planned later.
+// Their seconds go to other causes, which may form another ring, so it then looks again.
+pub fn Order.new(day: Day, edit evidence: Evidence) -> Order {
+  proved require evidence.is_for(day)
+  claim evidence.is_for(day) and result.is_for(day)
+
+  var awaited = Map<Size, List<Size>>()
+  var unsettled = evidence.tied(day).keys().filter(point => day.newly_lost(point) > 0)
+  loop {
+    for point in unsettled {
+      awaited[point] = evidence.explain(day, point).filter_map(piece => piece.held_by())
+    }
+
+    // The points of a ring share a turn. Any other point's is after those that it waits for.
+    turns = waits(day, awaited).strongly_connected_components().labels
+    unsettled.clear()
+    for point, holders in awaited {
+      closing = holders.filter(by => turns[by] == turns[point] and is_planned_later(day, by, point))
+      for by in closing { evidence.drop_wait(point, by) }
+      if not closing.is_empty() { unsettled.push(point) }
+    }
+
+    if unsettled.is_empty() { return checked(day, turns) }
+  }
+}
+
+// Each point waits for its train's point before, and for those that held it.
+fn waits(day: Day, awaited: Map<Size, List<Size>>) -> Graph {
+  Graph.filled_by(day.points.size, (edges, point) => {
+    if point > day.points[point].first { edges.add(point - 1) }
+    if awaited.get(point) is some(holders) {
+      for by in holders { edges.add(by) }
+    }
+  })
+}
+
+// A train's own points are in this order too, so every ring has a wait that goes against it.
+fn is_planned_later(day: Day, one: Size, other: Size) -> Bool {
+  (day.points[one].at.planned, one) > (day.points[other].at.planned, other)
+}
+
+// The graph's order isn't proved, so this and `check_allows` test what the proofs need of it.
+fn checked(day: Day, take turns: List<u32>) -> Order {
+  proved require turns.size == day.points.size
+  claim result.is_for(day)
+
+  for point, here in day.points {
+    if point > here.first and turns[point - 1] > turns[point] {
+      panic("a point waits for its train's point before")
+    }
+  }
+
+  Order { turns }
+}
+
+pub fn Order.check_allows(self, day: Day, point: Size, pieces: [Span]) {
+  claim every piece in pieces { @allows(day, point, piece) }
+
+  for piece in pieces {
+    by = piece.held_by() else continue
+    if (day.reported(by), @turns[by]) >= (day.reported(point), @turns[point]) {
+      panic("no wait leads back to itself")
+    }
+  }
+}
+
+// Returns the points where time was lost, in this order.
+pub fn Order.losses(self, day: Day) -> List<Size> {
+  claim every point in 0..day.points.size { result.has(point) == (day.growth(point) > 0) }
+  claim every point in result { point < day.points.size }
+  claim every later in 0..result.size, earlier in 0..later {
+    @precedes(day, result[earlier], result[later])
+  }
+
+  var losses = day.losses()
+  losses.sort_by(point => (day.reported(point), @turns[point], point))
+  losses
+}
