@@ -1,5 +1,6 @@
 import ./incident { Incident }
 import ./model { Held, Model, Second }
+import ./ranking { Ranking }
 import ./reports { Report }
 import ./samples { connection, day_of, door_jam, railway, ran, shown, train, turnaround }
 import ./timetable { Connection, Timetable, Train, Turnaround }
@@ -153,6 +154,46 @@ test "a train that arrives in the second that its platform is left was held by t
   reports = ran(["4C: Ash 07:50, Birch 08:00 08:11", "5C: Ash 07:55, Birch 08:11"])
   day = day_of(timetable, reports, [door_jam("4C", "Birch", "08:01", "08:11")])
   expect shown(day, "5C") == ["360 i0 by 4C train_ahead late_train"]
+}
+
+// 3B's departure from Birch isn't reported.
+fn reaches_cedar() -> List<Report> { copy ran(["3B: Birch 08:23, Cedar 08:31"])[1..] }
+
+fn waited_for_vehicle() -> List<Text> { ["600 i0 by 1A turnaround late_train", "60 unexplained"] }
+
+test "a wait for a vehicle is found, and ranked where it turns, if the departure isn't reported" {
+  incoming = ran([each("1A: Ash 08:10, Birch 08:20", "1A: Ash 08:10")])
+  day = day_of(linked("turnaround", 120), incoming + reaches_cedar(), [door()])
+  expect shown(day, "3B") == waited_for_vehicle()
+
+  var ranking = Ranking()
+  ranking.add(day)
+  expect ranking.ranked(:knock_on).map(it => "{it.place.value.name} {it.knock_on_seconds}")
+    == ["Birch 600"]
+}
+
+test "a vehicle is taken to arrive as late as it last was, until its arrival is reported" {
+  timetable = linked("turnaround", 120)
+  guessed = day_of(timetable, ran(["1A: Ash 08:10", "3B: Birch 08:23"]), [door()])
+  expect shown(guessed, "3B") == waited_for_vehicle()
+
+  known = day_of(timetable, ran(["1A: Ash 08:10, Birch 08:15", "3B: Birch 08:23"]), [door()])
+  expect shown(known, "3B") == ["300 i0 by 1A turnaround late_train", "360 unexplained"]
+}
+
+test "nothing is guessed without a report, from a later report, or for a connection" {
+  outgoing = each(ran(["3B: Birch 08:23"]), reaches_cedar())
+  for (kind, incoming) in [
+    ("turnaround", List<Report>()),
+    ("turnaround", ran(["1A: Ash 08:31:01"])),
+    ("connection", ran(["1A: Ash 08:10"])),
+  ] {
+    expect shown(day_of(linked(kind, 120), incoming + outgoing, [door()]), "3B")
+      == ["660 unexplained"]
+  }
+
+  later = ran(["1A: Ash 08:24", "3B: Birch 08:23"])
+  expect shown(day_of(linked("turnaround", 120), later, [door()]), "3B") == ["660 unexplained"]
 }
 
 fn hours(minutes: Int) -> Text { "{(minutes / 60).zero_pad(2)}:{(minutes % 60).zero_pad(2)}" }
