@@ -173,6 +173,15 @@ test "all that one incident cost a relay of trains is charged to it" (seed: u32)
   }
 }
 
+test "a relay's incident costs the same if reports at its turnarounds are lost" (seed: u32) {
+  for trains in [2, 3, 4, 5, 6, 7, 8, 41] {
+    var world = random_relay(u64(seed), trains)
+    complete = views.summary(samples.today, world.day())
+    world.lose_reports_at_turnarounds(u64(seed) + 1)
+    expect views.summary(samples.today, world.day()).incidents == complete.incidents
+  }
+}
+
 test "the order of the reports makes no difference" (seed: u32) {
   for_many_worlds(seed, (world, _, trace) => {
     var shuffled = copy world, rng = random.new(seed)

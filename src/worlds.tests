@@ -4,7 +4,7 @@ import ./incident { Incident }
 import ./reports { Report }
 import ./samples { at, day_of, reports_of }
 import ./times { second_of, timestamp }
-import ./timetable { Call, Connection, Name, Timetable, Track, Train, Turnaround }
+import ./timetable { Call, Connection, Event, Name, Timetable, Track, Train, Turnaround }
 import ./day { Day }
 
 pub data World { timetable: Timetable, reports: List<Report>, incidents: List<Incident> }
@@ -242,6 +242,21 @@ pub fn random_relay(seed: u64, trains: Int) -> World {
 
   rng.shuffle(edit world.timetable.trains)
   world
+}
+
+// Loses either report at a relay's turnarounds, or both. Each train keeps one, and a train on a line
+// keeps the one that shows it coming onto that.
+pub fn World.lose_reports_at_turnarounds(edit self, seed: u64) {
+  var rng = random.new(seed)
+  for each in @timetable.turnarounds {
+    for (name, event) in [(each.from_train, Event.arrival), (each.to_train, Event.departure)] {
+      is_on_line = @timetable.trains.any(it => it.name == name and it.calls[0].line is not none)
+      is_needed =
+        @reports.count(it => it.train == name) == 1 or (event is :departure and is_on_line)
+      if is_needed or rng.below(2) == 0 { continue }
+      @reports.retain(it => it.train != name or it.event != event)
+    }
+  }
 }
 
 fn leg(number: Int, line: Name?, departs: Int, run: Int) -> Train {
