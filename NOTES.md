@@ -20,9 +20,10 @@ SPEC.md is a brief, so these were decided here. The owner may want them otherwis
   unless another train leaves that platform meanwhile. Then it's taken to have been in a siding, so
   that train can be blamed for holding it. Where two vehicles share a long platform, that blames
   the one that came second. Planners would have to say which vehicles stay.
-- **Should holds be guessed where a report is missing?** Not here. If a train's first departure
-  isn't reported, its wait for a late vehicle is unexplained. It could be inferred from the next
-  report.
+- **Can a vehicle hold a train that's reported leaving before the vehicle's guessed arrival?** Not
+  here, just as if that arrival had been reported. So if a vehicle makes up more time than the gap
+  on its unreported run, the wait is unexplained. The alternative is to take it to have arrived in
+  time, which would blame more swapped vehicles.
 - **Where on its run did a moving train lose time?** Nothing says, so an incident at the next
   station is charged if it was in force during the run, even if it ended before the train could have
   got there. It could count only from when the train was due.
@@ -57,7 +58,8 @@ SPEC.md is a brief, so these were decided here. The owner may want them otherwis
 - A day needs its timetable before its reports or incidents, and an incident has to match a call
   when it's posted, or moved to another train or place.
 - Time lost across missing reports shows at the next report. An incident anywhere on that stretch
-  can explain it, but only holds at that report's own event are seen. A cancellation isn't a loss.
+  can explain it, but only holds at that report's own event are seen, and the wait for a vehicle. A
+  cancellation isn't a loss.
 - Of two trains that came onto a track in the same second, neither holds the other. Nor is a train
   held on a track if its own entry wasn't reported, or by an arrival that it didn't wait for. Its
   own incoming vehicle only holds it for the turnaround's gap, and never as the train ahead.

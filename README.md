@@ -105,6 +105,16 @@ train ahead must still have come onto it in an earlier second. If the waits of o
 ring, a wait in that ring is dropped if it's for an event that was planned later, or for the same
 time by a train that's listed later. Its seconds go to the next cause that covers them.
 
+**Missing reports at a turnaround.** Connections and tracks need their reports, but a wait for a
+vehicle is worked out without them. That's a guess, and a swapped vehicle can fool it. It makes no new
+loss, and a report that comes in afterwards replaces it.
+- If the incoming train's arrival is missing, it's taken to have arrived as late as it was at its last
+  report, and passes on no more than that. If it has no report, or its last is later than the one that
+  shows the loss, it holds nobody.
+- If the outgoing train's first departure is missing, it waited from its planned departure until its
+  vehicle had arrived and the gap had passed. That covers the first seconds of the loss at its first
+  report, and is ranked at the station where the vehicle turns.
+
 In a ranking, a place is a track, or a station for its connections and turnarounds.
 `knock_on_seconds` is the delay that was passed on there, `brought_seconds` is how late the trains
 that caused it were as they passed, less what they lost in that place's queue, and `multiplier` is
@@ -135,7 +145,8 @@ Proved of the findings, for every day whose tracing finishes:
   train has always lost the seconds that it passes on, and no share that it causes is longer than it
   was late. How a hold is divided among that train's incidents is only tested.
 - **Blame.** A loss or a tree only names another train if its reported event was no later. For a
-  connection or a turnaround, the timetable links those two events. On shared track, it passed the
+  connection, the timetable links those two events. For a turnaround, it links the two trains, and
+  the events are the last report of one and the first of the other. On shared track, it passed the
   same end, it or its vehicle was reported on that track in an earlier second than the other came
   onto it, and it isn't the other's own incoming vehicle. That every hold is found, how long it
   lasts and which reason it's given are only tested, and so is the rule that a vehicle keeps its
@@ -161,7 +172,7 @@ Only tested:
   mistake here. It has no limit of 100 trains, which is tested by examples.
 - That one incident is charged with all that it costs up to forty trains that queue for a platform,
   whatever order they're let go in, or that wait in turn for connections, vehicles and single lines.
-  Gaps may be 0. Those tests don't follow this page's rules.
+  Gaps may be 0, and reports at turnarounds missing. Those tests don't follow this page's rules.
 - That the order of the reports makes no difference, and that the server keeps what a plain list
   would through random reports, withdrawals, new timetables and power failures.
 - Reading a day from the store, filters and pages, the JSON, sign-in, and what happens in races,

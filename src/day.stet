@@ -110,6 +110,23 @@ pub fn Day.last_report(self, point: Size) -> Size? {
   none
 }
 
+// Returns a train's first point that has a report, given its first of all.
+pub fn Day.first_report(self, first: Size) -> Size? {
+  claim if result is some(point) {
+    point < @points.size
+      and @points[point].first == first
+      and every earlier in first..point { @points[earlier].actual is none }
+  }
+
+  var point = first
+  while @points.get(point)?.first == first {
+    if @points[point].actual is not none { return point }
+    point += 1
+  }
+
+  none
+}
+
 // Returns the lateness that the train brought with it to this point.
 pub fn Day.carried(self, point: Size) -> Int {
   @points[@last_report(point) else return 0].lateness()

@@ -1,5 +1,5 @@
 // Finds the other trains that kept a train waiting, and for which seconds.
-import ./day { Day, last_late_by, late_by }
+import ./day { Day, last_late_by, last_reported, late_by }
 import ./links { Link, connects, turns_round }
 import ./timetable { Gap, Name, Timetable }
 
@@ -15,7 +15,8 @@ pub type Reason =
   | missed_turn  // This train was due first, but was late, so the other went ahead.
   | no_room      // No delay is behind it: the timetable is too tight, or the other ran early.
 
-// The arrival or departure `by` kept a train waiting for the seconds `from..until`.
+// The arrival or departure `by` kept a train waiting for the seconds `from..until`. If a vehicle's
+// arrival wasn't reported, `by` is its last report.
 pub data Hold { kind: Kind, reason: Reason, by: Size, track: Name?, from: Int, until: Int }
 
 // Whether the timetable and the reports bear out blaming the event `by` for a wait at `point`. It
@@ -24,12 +25,24 @@ pub data Hold { kind: Kind, reason: Reason, by: Size, track: Name?, from: Int, u
 // train came onto it.
 pub spec fn may_blame(day: Day, point: Int, by: Int, kind: Kind, track: Text?) -> Bool {
   is_no_later(day, by, point) and day.points[by].train != day.points[point].train and match kind {
-    :turnaround => track is none and turns_round(day.timetable, day.points, by, point)
+    :turnaround => track is none and shows_turnaround(day, by, point)
     :connection => track is none and connects(day.timetable, day.points[by], day.points[point])
     :train_ahead => track is some(name)
       and used_first(day, by, point, name)
       and not becomes(day.timetable, day.points[by].train, day.points[point].train)
   }
+}
+
+// Whether `by` is the last report of a vehicle's run, and `point` is the first of its next.
+spec fn shows_turnaround(day: Day, by: Int, point: Int) -> Bool {
+  from = day.points.get(by) else return false
+  to = day.points.get(point) else return false
+  (every earlier in to.first..point { day.points[earlier].actual is none })
+    and any arrival in by..day.points.size {
+      turns_round(day.timetable, day.points, arrival, to.first)
+        and day.points[arrival].first == from.first
+        and last_reported(day.points, from.first, arrival + 1) == by
+    }
 }
 
 // Whether the vehicle of the train `from` goes on to run the train `to`.
@@ -96,6 +109,9 @@ spec fn came_onto(day: Day, point: Int, track: Text) -> Int {
   }
 }
 
+// A wait for a vehicle or a connection, which keeps `point` overdue before `until`.
+data Wait { point: Size, kind: Kind, by: Size, until: Int }
+
 // A day's shared tracks and links, arranged for looking up.
 pub type Traffic {
   gaps: Map<Text, Gap> = Map(),
@@ -105,7 +121,7 @@ pub type Traffic {
   // thing: being the next to pass that end.
   passages: Map<(Name, Name), List<Size>> = Map(),
 
-  awaited: Map<Size, List<Link>> = Map(),  // By the departure that waits.
+  waits: Map<Size, List<Wait>> = Map(),    // By the point where they show.
   turnarounds: Set<(Name, Name)> = Set(),  // Each is from one train to the next.
 
   // By a train's first departure, the arrival since which its vehicle had stood at that platform.
@@ -128,14 +144,9 @@ pub spec fn Traffic.is_for(self, day: Day) -> Bool {
       and turns_at(day, arrival, departure, day.points[departure].at.platform)
   }
 
-  has_passages
-    and has_turnarounds
-    and has_stays
-    and every departure, awaited in @awaited, link in awaited {
-      link.departure == departure
-        and link.is_in(day.timetable, day.points)
-        and day.points[link.arrival].train != day.points[departure].train
-    }
+  has_passages and has_turnarounds and has_stays and every point, waits in @waits, wait in waits {
+    may_blame(day, point, wait.by, wait.kind, none)
+  }
 }
 
 pub fn Traffic.new(day: Day) -> Traffic {
@@ -159,7 +170,7 @@ pub fn Traffic.new(day: Day) -> Traffic {
   for link in links.resolve(day.timetable, day.points) catch _ {
     panic("a saved timetable is valid")
   } {
-    traffic.awaited.get_or_insert(link.departure, []).push(link)
+    if wait_for(day, link) is some(wait) { traffic.waits.get_or_insert(wait.point, []).push(wait) }
     if link.kind is :turnaround and traffic.stayed(day, link) {
       // Vehicles that are joined into one train have had the platform since the first came.
       edit since = traffic.stays.get_or_insert(link.departure, link.arrival)
@@ -168,6 +179,31 @@ pub fn Traffic.new(day: Day) -> Traffic {
   }
 
   traffic
+}
+
+// Returns none if the reports don't show the link's train waiting. At a turnaround, the nearest
+// report stands in for one that's missing.
+fn wait_for(day: Day, link: Link) -> Wait? {
+  proved require link.is_in(day.timetable, day.points),
+    day.points[link.arrival].train != day.points[link.departure].train
+  claim if result is some(wait) { may_blame(day, wait.point, wait.by, wait.kind, none) }
+
+  (arrival, departure) = (day.points[link.arrival], day.points[link.departure])
+  (kind, by, point) = match link.kind {
+    :connection => (Kind.connection, link.arrival, link.departure)
+    :turnaround => {
+      last = if arrival.actual is none { try day.last_report(link.arrival) } else { link.arrival }
+      (Kind.turnaround, last, try day.first_report(link.departure))
+    }
+  }
+
+  now = try day.points[point].actual
+  if (try day.points[by].actual) > now { return none }
+  arrived = arrival.actual else day.due(link.arrival)
+  if departure.actual is some(left) and arrived > left { return none }  // It left without waiting.
+
+  seconds = arrived + link.min_gap - departure.at.planned
+  Wait { point, kind, by, until: min(day.points[point].at.planned + seconds, now) }
 }
 
 // Whether a vehicle stood at one platform from the end of one run until the start of the next. If a
@@ -208,9 +244,8 @@ pub fn Traffic.tied(self, day: Day) -> Set<Size> {
     }
   }
 
-  for point, arrivals in @awaited {
-    now = day.points[point].actual else continue
-    if arrivals.any(each => day.points[each.arrival].actual == now) { tied.add(point) }
+  for point, waits in @waits {
+    if waits.any(wait => day.reported(wait.by) == day.reported(point)) { tied.add(point) }
   }
 
   tied
@@ -225,8 +260,11 @@ pub fn Traffic.holds(self, day: Day, point: Size) -> List<Hold> {
   claim every hold in result { is_fair(day, point, hold) }
 
   var holds = List<Hold>()
-  if @awaited.get(point) is some(arrivals) {
-    for each in arrivals { holds.append(@link_holds(day, point, each)) }
+  if @waits.get(point) is some(waits) {
+    for wait in waits {
+      if @dropped.has((point, wait.by)) { continue }
+      holds.append(in_turn(day, point, wait.kind, wait.by, none, wait.until))
+    }
   }
 
   at = day.points[point].at
@@ -235,19 +273,6 @@ pub fn Traffic.holds(self, day: Day, point: Size) -> List<Hold> {
   }
 
   holds.filter(hold => max(hold.from, day.due(point)) < hold.until)
-}
-
-fn Traffic.link_holds(self, day: Day, point: Size, awaited: Link) -> List<Hold> {
-  arrived = day.points[awaited.arrival].actual else return []
-  if arrived > day.reported(point) { return [] }  // It left without waiting.
-  if @dropped.has((point, awaited.arrival)) { return [] }
-  until = min(arrived + awaited.min_gap, day.reported(point))
-  kind: Kind = match awaited.kind {
-    :turnaround => :turnaround
-    :connection => :connection
-  }
-
-  in_turn(day, point, kind, awaited.arrival, none, until)
 }
 
 // A train that was due first holds this one from the start. Its lateness accounts for the last

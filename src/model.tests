@@ -244,10 +244,16 @@ fn Cover.earlier(self, by: Int) -> Cover { Cover { ..self, from: @from - by, unt
 
 fn Model.holds(self, e: Int) -> List<Cover> {
   (here, timetable) = (@events[e], @world.timetable)
-  var awaited = List<(Text, Int, Int)>()
-  for it in timetable.turnarounds.filter(it => it.to_train == here.train and @so_far(e).size == 1) {
-    last = @of_train(it.from_train).max() else panic("it runs")
-    awaited.push(("turnaround", last, it.min_gap_seconds))
+  var covers = List<Cover>()
+  for it in timetable.turnarounds.filter(it => it.to_train == here.train and @previous(e) is none) {
+    incoming = @of_train(it.from_train)
+    by = incoming.last_where(a => @reported().has(a)) else continue
+    if @actual(by) > @actual(e) or @dropped.has((e, by)) { continue }
+    (arrival, departure) = (@events[incoming[incoming.size - 1]], @events[@so_far(e)[0]])
+    arrived = arrival.actual else arrival.planned + @late(by)
+    if departure.actual is some(left) and left < arrived { continue }
+    wait = arrived + it.min_gap_seconds - departure.planned
+    covers.append(@in_turn(e, by, @due(e) + wait, "turnaround", none))
   }
 
   for it in timetable.connections {
@@ -259,13 +265,9 @@ fn Model.holds(self, e: Int) -> List<Cover> {
 
     arrivals = @of_train(it.from_train)
       .filter(a => @events[a].is_arrival and @events[a].station == it.station)
-    awaited.push(("connection", arrivals[it.from_visit - 1], it.min_gap_seconds))
-  }
-
-  var covers = List<Cover>()
-  for (kind, by, gap) in awaited {
+    by = arrivals[it.from_visit - 1]
     if @reported().has(by) and @actual(by) <= @actual(e) and not @dropped.has((e, by)) {
-      covers.append(@in_turn(e, by, gap, kind, none))
+      covers.append(@in_turn(e, by, @actual(by) + it.min_gap_seconds, "connection", none))
     }
   }
 
@@ -273,8 +275,8 @@ fn Model.holds(self, e: Int) -> List<Cover> {
   covers
 }
 
-fn Model.in_turn(self, e: Int, by: Int, gap: Int, kind: Str, track: Text?) -> List<Cover> {
-  until = min(@actual(by) + gap, @actual(e))
+fn Model.in_turn(self, e: Int, by: Int, freed: Int, kind: Str, track: Text?) -> List<Cover> {
+  until = min(freed, @actual(e))
   [
     hold(until - @late(by), until, Held { by, kind, track, reason: "late_train" }),
     hold(@due(e), until - @late(by), Held { by, kind, track, reason: "no_room" }),
@@ -333,7 +335,9 @@ fn Model.queue(self, e: Int, track: Text) -> List<Cover> {
     }
 
     if seen >= entered or @actual(by) > @actual(e) or @dropped.has((e, by)) { continue }
-    if theirs.planned <= vehicle.planned { return covers + @in_turn(e, by, gap, kind, track) }
+    if theirs.planned <= vehicle.planned {
+      return covers + @in_turn(e, by, @actual(by) + gap, kind, track)
+    }
 
     until = min(@actual(by) + gap, @actual(e))
     late_onto_track = max(taken - theirs.planned, 0)

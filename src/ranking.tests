@@ -69,7 +69,9 @@ fn passed_at(slow: Model, second: Second) -> Place? {
   held = try second.held
   if held.reason == "no_room" { return none }
   if held.track is some(name) { return Place { kind: :track, name } }
-  Place { kind: :station, name: slow.events[held.by].station }
+  by = slow.events[held.by]
+  end = slow.events.last_where(it => it.train == by.train) else panic("it runs")
+  Place { kind: :station, name: if held.kind == "turnaround" { end.station } else { by.station } }
 }
 
 // Works out one place's figures from the slow model's seconds, a train at a time.

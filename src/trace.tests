@@ -181,6 +181,24 @@ test "a vehicle is taken to arrive as late as it last was, until its arrival is 
   expect shown(known, "3B") == ["300 i0 by 1A turnaround late_train", "360 unexplained"]
 }
 
+test "a guessed wait makes no new loss, and passes on no more than the vehicle was late" {
+  (late, tight) = ("i0 by 1A turnaround late_train", "unexplained by 1A turnaround no_room")
+  for (gap, leaves_ash, arrives, expected) in [
+    (120, "08:10", "08:24", "240 {late}"),
+    (300, "08:01", "08:25", "180 {tight}, 60 {late}, 60 unexplained"),
+    (300, "07:55", "08:23", "180 {tight}"),
+    (120, "08:10", "08:20", ""),
+  ] {
+    reports = ran(["1A: Ash {leaves_ash}"]) + ran(["3B: Birch 08:12, Cedar {arrives}"])[1..]
+    expect shown(day_of(linked("turnaround", gap), reports, [door()]), "3B").join(", ") == expected
+  }
+}
+
+test "a train that's reported leaving before its vehicle's guessed arrival didn't wait for it" {
+  reports = ran(["1A: Ash 08:10", "3B: Birch 08:19"])
+  expect shown(day_of(linked("turnaround", 120), reports, [door()]), "3B") == ["420 unexplained"]
+}
+
 test "nothing is guessed without a report, from a later report, or for a connection" {
   outgoing = each(ran(["3B: Birch 08:23"]), reaches_cedar())
   for (kind, incoming) in [

@@ -244,8 +244,8 @@ pub fn random_relay(seed: u64, trains: Int) -> World {
   world
 }
 
-// Loses either report at a relay's turnarounds, or both. Each train keeps one, and a train on a line
-// keeps the one that shows it coming onto that.
+// Loses either report at a relay's turnarounds, or both. Each train keeps one, and a train on a
+// line keeps the one that shows it coming onto that.
 pub fn World.lose_reports_at_turnarounds(edit self, seed: u64) {
   var rng = random.new(seed)
   for each in @timetable.turnarounds {

@@ -5,7 +5,9 @@ spec fn passed_on_at(day: Day, trace: Trace, id: ShareId) -> Place? {
   share = trace.find(id) else return none
   if share.parent is none { return none }
   if share.hold?.track is some(name) { return Place { kind: :track, name } }
-  point = day.points.get(id.point) else return none
+  here = day.points.get(id.point) else return none
+  point = day.points.get(if share.hold?.kind == :turnaround { here.first } else { id.point })
+    else return none
   Place { kind: :station, name: point.at.timing.station }
 }
 
