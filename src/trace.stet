@@ -88,6 +88,7 @@ pub spec fn late_point(point: Int, hold: Hold) -> Int {
 // same incident. Any other hold is unexplained. `before` has the point's shares before this one.
 pub spec fn Trace.has_source(self, day: Day, point: Int, before: [Share], share: Share) -> Bool {
   hold = share.hold else return share.parent is none
+  if not @order.precedes(day, hold.by, point) { return false }  // So no wait leads back to itself.
   if hold.reason is :no_room { return share.parent is none and share.incident is none }
 
   // Only a train that's already late can miss its turn.
