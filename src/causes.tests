@@ -122,3 +122,36 @@ test "a train waited for whichever let it go last" {
     expect last_loss(timetable, reports, []).join(", ") == expected
   }
 }
+
+fn alarm(started: Str, ended: Str) -> Incident {
+  Incident { title: "Alarm", started: at(started), ended: at(ended), station: "Birch" }
+}
+
+fn long_run() -> Timetable {
+  railway([train("6D", "Ash 08:00 >up, Birch 08:30 08:35 @p, Cedar 08:45")])
+}
+
+test "an incident at a station or a platform explains nothing if it ended before the train was due" {
+  reports = ran(["6D: Ash 08:00, Birch 08:40"])
+  for (incident, expected) in [
+    (alarm("08:02", "08:12"), "10 unknown"),
+    (alarm("08:20", "08:30"), "10 unknown"),
+    (Incident { ..alarm("08:02", "08:12"), train: "6D" }, "10 unknown"),
+    (fault("p", "08:02", "08:12"), "10 unknown"),
+    (alarm("08:26", "08:31"), "5 unknown, 5 i0"),
+    (fault("up", "08:02", "08:12"), "10 i0"),
+    (Incident { ..alarm("08:02", "08:12"), track: "up" }, "10 i0"),
+    (Incident { ..alarm("08:02", "08:12"), station: none, train: "6D" }, "10 i0"),
+  ] {
+    expect last_loss(long_run(), reports, [incident]).join(", ") == expected
+  }
+}
+
+test "a train is due as late as it last was, at each event whose report is missing too" {
+  reports = ran(["6D: Ash 08:05, Birch 08:45 08:50, Cedar 09:00"])
+  expect last_loss(long_run(), reports, [alarm("08:30", "08:35")]) == ["10 unknown"]
+
+  ends = [reports[0], reports[3]]
+  expect last_loss(long_run(), ends, [alarm("08:30", "08:35")]) == ["10 unknown"]
+  expect last_loss(long_run(), ends, [alarm("08:30", "08:36")]) == ["4 unknown", "6 i0"]
+}
