@@ -113,12 +113,25 @@ spec fn applies(day: Day, incident: Int, point: Point) -> Bool {
     and (posted.track is none or posted.track == point.at.platform or posted.track == point.at.line)
 }
 
+// Whether an incident that applies here is at a station or a platform, and was over by the time
+// that a train so late was due.
+spec fn was_over(day: Day, incident: Int, point: Point, late: Int) -> Bool {
+  posted = day.incidents.get(incident)?.incident.value else return false
+  is_at_stop =
+    if posted.track is none { posted.station is not none } else { posted.track != point.at.line }
+  is_at_stop and posted.ended is some(ended) and second_of(ended) <= point.at.planned + late
+}
+
+spec fn counts_at(day: Day, incident: Int, point: Point, late: Int) -> Bool {
+  applies(day, incident, point) and not was_over(day, incident, point, late)
+}
+
 // Whether the train met the incident on its way from its last report to this one.
 spec fn meets(day: Day, point: Int, incident: Int) -> Bool {
-  0 <= point < day.points.size
-    and any passed in last_reported(day.points, day.points[point].first, point) + 1..=point {
-      applies(day, incident, day.points[passed])
-    }
+  here = day.points.get(point) else return false
+  any passed in last_reported(day.points, here.first, point) + 1..=point {
+    counts_at(day, incident, day.points[passed], last_late_by(day.points, here.first, point))
+  }
 }
 
 // A train stood still if it's departing, and no report is missing just before that.

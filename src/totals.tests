@@ -135,6 +135,20 @@ test "every charge leads back to time that was lost while its incident was in fo
   })
 }
 
+test "a train loses nothing to a station's incident that was over before it could be there" (
+  seed: u32,
+) {
+  for_each_share(seed, (day, _, point, share) => {
+    incident = day.incidents[share.incident else return].incident.value
+    if share.parent is not none or incident.track is not none { return }
+    station = incident.station else return
+    ended = second_of(incident.ended else return)
+    expect day.points[day.points[point].first..point + 1].any(
+      it => it.at.timing.station == station and it.at.planned < ended
+    )
+  })
+}
+
 test "a train loses no more to incidents than the time for which any was in force" (seed: u32) {
   for_many_worlds(seed, (world, day, trace) => {
     for point in day.losses() {

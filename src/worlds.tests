@@ -115,7 +115,7 @@ fn random_incident(edit rng: Rng) -> Incident {
   kind = rng.below(5)
   if kind <= 1 { incident.train = "t{rng.below(4)}" }
   if kind == 1 or kind == 2 { incident.station = pick(edit rng, stations) }
-  if kind >= 3 { incident.track = pick(edit rng, tracks) }
+  if kind >= 3 or rng.below(5) == 0 { incident.track = pick(edit rng, tracks) }
   incident
 }
 
