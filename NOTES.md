@@ -24,9 +24,6 @@ SPEC.md is a brief, so these were decided here. The owner may want them otherwis
   here, just as if that arrival had been reported. So if a vehicle makes up more time than the gap
   on its unreported run, the wait is unexplained. The alternative is to take it to have arrived in
   time, which would blame more swapped vehicles.
-- **Where on its run did a moving train lose time?** Nothing says, so an incident at the next
-  station is charged if it was in force during the run, even if it ended before the train could have
-  got there. It could count only from when the train was due.
 - **May a planner retime a train that has run?** Yes, and its delay then goes from the findings. The
   alternative is to refuse a new time for an event that has a report.
 - **Are the limits on tracing high enough?** A train that more than 100 others pass loses sight of

@@ -100,6 +100,11 @@ second for which it was overdue goes to the first of these that covers it:
    unexplained.
 5. **Unexplained.**
 
+**Incidents that were over.** One that names a station or a platform, and no line, explains nothing at
+an arrival or departure if it had ended by the time the train was due there, even if it names the train
+too. "Due" is the planned time plus the train's lateness at its last report. Across missing reports, it
+counts if any event that it matches passes this test.
+
 **In the same second.** An event can hold another train's event of the same second. On a track, the
 train ahead must still have come onto it in an earlier second. If the waits of one second form a
 ring, a wait in that ring is dropped if it's for an event that was planned later, or for the same
@@ -137,9 +142,10 @@ Proved of the findings, for every day whose tracing finishes:
   of its own shares, from the costliest, and those and the unexplained add up to all the losses.
 - **Incidents.** A train loses no more seconds directly to an incident than that was in force while
   it stood overdue, or since its last report if it was moving, and none unless the incident's train
-  and place match. At least that many seconds, or else the whole loss, go to causes at that
-  incident's step in the list above, or an earlier one. Which of those gets each is only tested, and
-  so is the rule that overlapping incidents explain each second just once.
+  and place match and, at a station or a platform, it hadn't ended when the train was due. For such an
+  incident, at least that many seconds, or else the whole loss, go to causes at its step in the list
+  above, or an earlier one. Which of those gets each is only tested, and so is the rule that
+  overlapping incidents explain each second just once.
 - **Knock-on delay.** Each share that's passed on has the incident of something that the late train
   had lost earlier, so every charge leads back to time lost while its incident was in force. A late
   train has always lost the seconds that it passes on, and no share that it causes is longer than it

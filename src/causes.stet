@@ -117,8 +117,12 @@ spec fn applies(day: Day, incident: Int, point: Point) -> Bool {
 // that a train so late was due.
 spec fn was_over(day: Day, incident: Int, point: Point, late: Int) -> Bool {
   posted = day.incidents.get(incident)?.incident.value else return false
-  is_at_stop =
-    if posted.track is none { posted.station is not none } else { posted.track != point.at.line }
+  is_at_stop = if posted.track is none {
+    posted.station is not none
+  } else {
+    posted.track != point.at.line
+  }
+
   is_at_stop and posted.ended is some(ended) and second_of(ended) <= point.at.planned + late
 }
 
@@ -309,21 +313,22 @@ fn was_standing(day: Day, point: Size) -> Bool {
   day.points[point].at.timing.event is :departure and first_unreported(day, point) == point
 }
 
-// Returns the incidents that apply to the train between its last report and this one, whatever
-// their times. Those that name the train come first, and then those that started first.
+// Returns the incidents that the train met between its last report and this one. Those that name
+// the train come first, and then those that started first.
 fn Evidence.incidents_met(self, day: Day, point: Size) -> List<Size> {
   proved require @is_for(day)
   claim every incident: Size { result.has(incident) == meets(day, point, incident) }
   claim is_in_order(day, result)
 
   var met = List<Size>()
-  from = first_unreported(day, point)
+  (from, late) = (first_unreported(day, point), day.carried(point))
   for passed in from..point + 1 {
     invariant every incident: Size {
-      met.has(incident) == any each in from..passed { applies(day, incident, day.points[each]) }
+      met.has(incident)
+        == any each in from..passed { counts_at(day, incident, day.points[each], late) }
     }
 
-    @add_incidents_at(day, day.points[passed], edit met)
+    @add_incidents_at(day, day.points[passed], late, edit met)
   }
 
   prove every incident: Size { met.has(incident) == meets(day, point, incident) }
@@ -332,29 +337,34 @@ fn Evidence.incidents_met(self, day: Day, point: Size) -> List<Size> {
   met
 }
 
-// Adds each incident that applies to this arrival or departure, perhaps more than once.
-fn Evidence.add_incidents_at(self, day: Day, passed: Point, edit met: List<Size>) {
+// Adds each incident that counts at this arrival or departure, perhaps more than once. `late` is
+// the train's lateness at its last report.
+fn Evidence.add_incidents_at(self, day: Day, passed: Point, late: Int, edit met: List<Size>) {
   proved require @is_for(day)
   claim every incident: Size {
-    met.has(incident) == ((old met).has(incident) or applies(day, incident, passed))
+    met.has(incident) == ((old met).has(incident) or counts_at(day, incident, passed, late))
   }
 
-  @add_filed(day, passed.train, passed, edit met)
-  @add_filed(day, passed.at.timing.station, passed, edit met)
-  if passed.at.platform is some(platform) { @add_filed(day, platform, passed, edit met) }
-  if passed.at.line is some(line) { @add_filed(day, line, passed, edit met) }
+  @add_filed(day, passed.train, passed, late, edit met)
+  @add_filed(day, passed.at.timing.station, passed, late, edit met)
+  if passed.at.platform is some(platform) { @add_filed(day, platform, passed, late, edit met) }
+  if passed.at.line is some(line) { @add_filed(day, line, passed, late, edit met) }
 }
 
-fn Evidence.add_filed(self, day: Day, name: Str, passed: Point, edit met: List<Size>) {
+fn Evidence.add_filed(self, day: Day, name: Str, passed: Point, late: Int, edit met: List<Size>) {
   filed = @incidents.get(name) else return
   for done, index in filed {
     invariant every incident: Size {
       met.has(incident)
         == ((old met).has(incident)
-          or (filed[..done].has(incident) and applies(day, incident, passed)))
+          or (filed[..done].has(incident) and counts_at(day, incident, passed, late)))
     }
 
-    if day.incidents[index].incident.value.applies_to(passed.train, passed.at) { met.push(index) }
+    posted = day.incidents[index].incident.value
+    if posted.applies_to(passed.train, passed.at)
+        and not posted.was_over_at(passed.at, passed.at.planned + late) {
+      met.push(index)
+    }
   }
 }
 

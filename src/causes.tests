@@ -72,8 +72,8 @@ test "incidents that were in force together don't explain a moving train's secon
   reports = ran(["1: Ash 08:00, Birch 08:20 08:25, Cedar 08:35"])
   signal = fault("up", "08:02", "08:05")
   expect last_loss(lone_train(), reports, [signal, signal]) == ["7 unknown", "3 i0"]
-  expect last_loss(lone_train(), reports, [signal, door_jam("1", "Birch", "08:04", "08:06")])
-    == ["6 unknown", "2 i0", "2 i1"]
+  breakdown = Incident { ..door_jam("1", "Birch", "08:04", "08:06"), station: none }
+  expect last_loss(lone_train(), reports, [signal, breakdown]) == ["6 unknown", "2 i0", "2 i1"]
 }
 
 test "an incident is found at a station whose reports are missing" {

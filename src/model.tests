@@ -203,6 +203,13 @@ fn Model.incidents(self, e: Int, held: [Cover]) -> (List<Cover>, List<Cover>) {
   for names_train in [true, false] {
     for index, incident in @world.incidents {
       applies = since.map(it => @events[it]).any(it => {
+        names_stop = incident.station is not none or incident.track is not none
+        names_line = incident.track is not none and incident.track == it.line
+        due = it.planned + @due(e) - @events[e].planned
+        if names_stop and not names_line and (incident.ended.map(seconds) else due + 1) <= due {
+          return false
+        }
+
         (incident.train else it.train) == it.train
           and (incident.station else it.station) == it.station
           and (incident.track is none or [it.platform, it.line].has(incident.track))
