@@ -1,35 +1,10 @@
 # Notes
 
 ## Open questions
-SPEC.md is a brief, so these were decided here. The owner may want them otherwise.
-- **Do trains of different service days hold each other?** Not here. Each day is traced alone, so
-  what the last train of Monday does to the first of Tuesday is unexplained. A railway that runs
-  all night would need the days traced together.
-- **Who is charged when several causes cover the same second?** First an incident that names the
-  train, then the late train that let it go last, then an incident at the place, and last a train
-  that took its turn on the track. So a train that's held by a closed station is charged to a late
-  train that was due first and left just before it, even if that was far away for most of the wait.
-  The alternative is to put the place's incident first.
-- **Which delay does a train shed when it makes up time?** The oldest. So it passes on its newest.
-- **What does "delay multiplies" measure?** The seconds that trains lost to each other at a place,
-  set against the lateness that was brought there. That's all of a train's lateness as it passed,
-  less what it lost in that place's queue, even if only some of it held anyone. So a train that
-  missed its turn and then lost an hour to something else at the same stop brings that hour too,
-  which can turn a multiplier of 1.50 into 1.03. It could count only what was lost before the wait.
-- **Where is a vehicle while it turns round?** If both runs name one platform, it stands there,
-  unless another train leaves that platform meanwhile. Then it's taken to have been in a siding, so
-  that train can be blamed for holding it. Where two vehicles share a long platform, that blames
-  the one that came second. Planners would have to say which vehicles stay.
 - **Can a vehicle hold a train that's reported leaving before the vehicle's guessed arrival?** Not
   here, just as if that arrival had been reported. So if a vehicle makes up more time than the gap
   on its unreported run, the wait is unexplained. The alternative is to take it to have arrived in
   time, which would blame more swapped vehicles.
-- **May a planner retime a train that has run?** Yes, and its delay then goes from the findings. The
-  alternative is to refuse a new time for an event that has a report.
-- **Are the limits on tracing high enough?** A train that more than 100 others pass loses sight of
-  the earlier ones. 5,000 trains that each take on 1,000 incidents at four stations get 507, as does
-  any ranking that has that day. A month of the largest days takes 30 s of a request's 60 s, and
-  several of those at once may get 503. Storing each day's findings would cure just the last.
 
 ## Rules that must always hold
 1. Every second of newly lost time is assigned exactly once, to an incident or to unexplained.
@@ -44,14 +19,16 @@ SPEC.md is a brief, so these were decided here. The owner may want them otherwis
 7. No wait leads back to itself.
 
 ## Other rules
+- Each service day is traced alone, so trains of different days don't hold each other.
 - Fractions of a second are dropped. Minutes are rounded to a tenth and multipliers down to a
   hundredth, so only seconds add up exactly.
 - A day's planned and reported times lie between 24 hours before its midnight in UTC and 72 after.
 - A train's reported times can't go backward along its calls, and a second time for the same event
   is refused until the first is withdrawn.
 - A new timetable is refused if the day's reports don't fit it. Otherwise the day is traced against
-  the new times. An incident whose train or place it drops is kept, and explains nothing. It can
-  still be amended, as to end it.
+  the new times, even for a train that has run, whose delay may then go from the findings. An
+  incident whose train or place it drops is kept, and explains nothing. It can still be amended, as
+  to end it.
 - A day needs its timetable before its reports or incidents, and an incident has to match a call
   when it's posted, or moved to another train or place.
 - Time lost across missing reports shows at the next report. An incident anywhere on that stretch
@@ -60,16 +37,24 @@ SPEC.md is a brief, so these were decided here. The owner may want them otherwis
 - Of two trains that came onto a track in the same second, neither holds the other. Nor is a train
   held on a track if its own entry wasn't reported, or by an arrival that it didn't wait for. Its
   own incoming vehicle only holds it for the turnaround's gap, and never as the train ahead.
+- A vehicle stands at its platform while it turns round if both runs name that platform. If another
+  train leaves it meanwhile, the vehicle is taken to have been in a siding, and can be held by it.
 - A train that sets out from a platform in the second that another passes it was there first if its
   vehicle was, unless the other's vehicle is joined to it.
 - Of the trains that passed an overdue train at one end of a track, the last 100 are looked at,
   among the last 200 arrivals and departures there before its own second, and 200 in that second.
   Holds by earlier ones aren't seen.
+- A late train that was due first outranks an incident at the place, even if it was far away for most
+  of the wait.
+- A train that makes up time sheds its oldest delay, so it passes on its newest.
+- The lateness that a train brings to a place counts in full, even what it lost after the wait there.
 - On a tie, a turnaround comes before a connection, then a platform, then a line. Of incidents, the
   one that started first comes first.
 - If a train passes on several losses from one incident, the tree hangs them from the oldest.
 - Findings are worked out afresh for each request, so pages of losses can shift as reports come in.
 - A day can have 5,000 trains, 100,000 calls, 20,000 tracks, 20,000 connections and turnarounds, and
   1,000 incidents. A train can have 200 calls, a batch 1,000 reports, a name 64 bytes, a title 500,
-  and a gap 24 hours. A day whose tracing needs over 1 GiB gets 507.
+  and a gap 24 hours.
+- A day whose tracing needs over 1 GiB gets 507, as does any ranking that has it. A request may
+  compute for 60 s. A month of the largest days takes half of that, and several at once may get 503.
 - No name or token may be in two roles' lists.
