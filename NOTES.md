@@ -38,16 +38,18 @@
   held on a track if its own entry wasn't reported, or by an arrival that it didn't wait for. Its
   own incoming vehicle only holds it for the turnaround's gap, and never as the train ahead.
 - A vehicle stands at its platform while it turns round if both runs name that platform. If another
-  train leaves it meanwhile, the vehicle is taken to have been in a siding, and can be held by it.
-- A train that sets out from a platform in the second that another passes it was there first if its
-  vehicle was, unless the other's vehicle is joined to it.
+  train leaves it in a second between those two events, the vehicle is taken to have been in a
+  siding, and can be held by that train.
+- A train that sets out from a platform in the second that another comes onto it was there first if
+  its vehicle was, unless the other's vehicle is joined to it.
 - Of the trains that passed an overdue train at one end of a track, the last 100 are looked at,
   among the last 200 arrivals and departures there before its own second, and 200 in that second.
   Holds by earlier ones aren't seen.
-- A late train that was due first outranks an incident at the place, even if it was far away for most
-  of the wait.
+- A late train that was due first outranks an incident at the place, even if it was far away for
+  most of the wait.
 - A train that makes up time sheds its oldest delay, so it passes on its newest.
-- The lateness that a train brings to a place counts in full, even what it lost after the wait there.
+- The lateness that a train brings to a place counts in full, even what it lost after the wait
+  there.
 - On a tie, a turnaround comes before a connection, then a platform, then a line. Of incidents, the
   one that started first comes first.
 - If a train passes on several losses from one incident, the tree hangs them from the oldest.

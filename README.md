@@ -100,10 +100,10 @@ second for which it was overdue goes to the first of these that covers it:
    unexplained.
 5. **Unexplained.**
 
-**Incidents that were over.** One that names a station or a platform, and no line, explains nothing at
-an arrival or departure if it had ended by the time the train was due there, even if it names the train
-too. "Due" is the planned time plus the train's lateness at its last report. Across missing reports, it
-counts if any event that it matches passes this test.
+**Incidents that were over.** One that names a station or a platform, and no line, explains nothing
+at an arrival or departure if it had ended by the time the train was due there, even if it names the
+train too. "Due" is the planned time plus the train's lateness at its last report. Across missing
+reports, it counts if any event that it matches passes this test.
 
 **In the same second.** An event can hold another train's event of the same second. On a track, the
 train ahead must still have come onto it in an earlier second. If the waits of one second form a
@@ -111,11 +111,11 @@ ring, a wait in that ring is dropped if it's for an event that was planned later
 time by a train that's listed later. Its seconds go to the next cause that covers them.
 
 **Missing reports at a turnaround.** Connections and tracks need their reports, but a wait for a
-vehicle is worked out without them. That's a guess, and a swapped vehicle can fool it. It makes no new
-loss, and a report that comes in afterwards replaces it.
-- If the incoming train's arrival is missing, it's taken to have arrived as late as it was at its last
-  report, and passes on no more than that. If it has no report, or its last is later than the one that
-  shows the loss, it holds nobody.
+vehicle is worked out without them. That's a guess, and a swapped vehicle can fool it. It makes no
+new loss, and a report that comes in afterwards replaces it.
+- If the incoming train's arrival is missing, it's taken to have arrived as late as it was at its
+  last report, and passes on no more than that. If it has no report, or its last is later than the
+  one that shows the loss, it holds nobody.
 - If the outgoing train's first departure is missing, it waited from its planned departure until its
   vehicle had arrived and the gap had passed. That covers the first seconds of the loss at its first
   report, and is ranked at the station where the vehicle turns.
@@ -138,16 +138,17 @@ Proved of the findings, for every day whose tracing finishes:
   is just the growth in a train's lateness since its last report. Its losses, less the time that it
   made up, equal its lateness, so carried delay isn't counted again. Listing one train's events from
   its calls is only tested.
-- **Sums.** Each loss's shares add up to it exactly. The summary shows each incident with the seconds
-  of its own shares, from the costliest, and those and the unexplained add up to all the losses.
+- **Sums.** Each loss's shares add up to it exactly. The summary shows each incident with the
+  seconds of its own shares, from the costliest, and those and the unexplained add up to all the
+  losses.
 - **Incidents.** A train loses no more seconds directly to an incident than that was in force while
   it stood overdue, or since its last report if it was moving, and none unless the incident's train
-  and place match and, at a station or a platform, it hadn't ended when the train was due. For such an
-  incident, at least that many seconds, or else the whole loss, go to causes at its step in the list
-  above, or an earlier one. Which of those gets each is only tested, and so is the rule that
+  and place match and, at a station or a platform, it hadn't ended when the train was due. For such
+  an incident, at least that many seconds, or else the whole loss, go to causes at its step in the
+  list above, or an earlier one. Which of those gets each is only tested, and so is the rule that
   overlapping incidents explain each second just once.
 - **Knock-on delay.** Each share that's passed on has the incident of something that the late train
-  had lost earlier, so every charge leads back to time lost while its incident was in force. A late
+  had already lost, so every charge leads back to time lost while its incident was in force. A late
   train has always lost the seconds that it passes on, and no share that it causes is longer than it
   was late. How a hold is divided among that train's incidents is only tested.
 - **Blame.** A loss or a tree only names another train if its reported event was no later. For a

@@ -131,7 +131,7 @@ fn long_run() -> Timetable {
   railway([train("6D", "Ash 08:00 >up, Birch 08:30 08:35 @p, Cedar 08:45")])
 }
 
-test "an incident at a station or a platform explains nothing if it ended before the train was due" {
+test "an incident at a stop explains nothing if it had ended when the train was due" {
   reports = ran(["6D: Ash 08:00, Birch 08:40"])
   for (incident, expected) in [
     (alarm("08:02", "08:12"), "10 unknown"),

@@ -201,7 +201,7 @@ pub fn Day.newly_lost(self, point: Size) -> Int {
 }
 
 // The order in which points are shown. Those of one second go by their positions.
-pub spec fn Day.precedes(self, one: Int, other: Int) -> Bool {
+spec fn Day.precedes(self, one: Int, other: Int) -> Bool {
   first = @points.get(one)?.actual else return false
   second = @points.get(other)?.actual else return false
   first < second or (first == second and one < other)

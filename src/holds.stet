@@ -68,9 +68,16 @@ spec fn used_first(day: Day, by: Int, point: Int, track: Text) -> Bool {
     and day.points[by].at.timing.station == day.points[point].at.timing.station
     and (is_earlier(day, came_onto(day, by, track), came_onto(day, point, track))
       or is_earlier(day, by, came_onto(day, point, track))
-      or any arrival in 0..day.points.size {
-        turns_at(day, arrival, by, track) and is_earlier(day, arrival, came_onto(day, point, track))
-      })
+      or vehicle_was_first(day, by, point, track))
+}
+
+// Whether `by` sets out no later than this train comes onto the platform, with a vehicle that came
+// onto it earlier.
+spec fn vehicle_was_first(day: Day, by: Int, point: Int, platform: Text) -> Bool {
+  entered = came_onto(day, point, platform)
+  is_no_later(day, by, entered) and any arrival in 0..day.points.size {
+    turns_at(day, arrival, by, platform) and is_earlier(day, arrival, entered)
+  }
 }
 
 // Whether a vehicle ends one run at this platform, and begins its next there.
@@ -348,9 +355,9 @@ fn Traffic.was_first(self, day: Day, by: Size, point: Size, track: Name) -> Bool
   if day.reported(by) > day.reported(point) { return false }
   entered = day.points[@vehicle_entry(day, point, track)].actual else return false
 
-  // A train that sets out in this very second was only there first if its vehicle was, and that
-  // doesn't hold another vehicle that it's joined to.
-  by_vehicle = day.reported(by) == day.reported(point) and not @turnarounds.has((behind, ahead))
+  // A train that sets out just as this one comes on was there first if its vehicle was, unless this
+  // one's vehicle is joined to it.
+  by_vehicle = entered == day.reported(point) and not @turnarounds.has((behind, ahead))
   came_on = if by_vehicle { @vehicle_entry(day, by, track) } else { entry(day, by, track) }
   (day.points[came_on].actual else day.reported(by)) < entered
 }

@@ -163,6 +163,16 @@ test "a vehicle may have been in a siding if another train left its platform mea
     == ["other held out 08:20-08:27 train_ahead late_train"]
 }
 
+test "a train that leaves a platform together with a turning vehicle isn't held by it" {
+  reports = ran([
+    "in: Ash 08:00, Birch 08:10",
+    "other: Dale 08:05, Birch 08:14 08:25, Elm 08:35",
+    "out: Birch 08:25, Ash 08:35",
+  ])
+
+  expect all_holds(terminus("Dale 08:05, Birch 08:14 08:15 @b1, Elm 08:25"), reports).is_empty()
+}
+
 type Minute = Int where 0 <= it <= 15
 
 // Returns each second for which a train was held on a track, why, and whether it was `other`.

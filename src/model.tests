@@ -335,7 +335,7 @@ fn Model.queue(self, e: Int, track: Text) -> List<Cover> {
     joins = @world.timetable.turnarounds.any(
       turn => (turn.from_train, turn.to_train) == (mine.train, @events[by].train)
     )
-    seen = if @actual(by) == @actual(e) and not joins {
+    seen = if @actual(by) == entered and entered == @actual(e) and not joins {
       taken
     } else {
       @events[@came_on(by, track)].actual else @actual(by)

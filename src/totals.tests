@@ -83,7 +83,7 @@ test "a train that's blamed was seen on the track before the one that it held" (
 
     track = hold.track else return
     var seen = first_seen(day, hold.by, track)
-    if day.reported(hold.by) == day.reported(point) and holder.first == hold.by {
+    if seen == first_seen(day, point, track) and holder.first == hold.by {
       // Its vehicle may have come onto the platform as another train.
       for each in day.timetable.turnarounds.filter(it => it.to_train == holder.train) {
         arrival = day.points.last_where(it => it.train == each.from_train) else panic("it runs")
