@@ -1,22 +1,25 @@
 # Notes
 
 ## Open questions
-- **Can a vehicle hold a train that's reported leaving before the vehicle's guessed arrival?** Not
-  here, just as if that arrival had been reported. So if a vehicle makes up more time than the gap
-  on its unreported run, the wait is unexplained. The alternative is to take it to have arrived in
-  time, which would blame more swapped vehicles.
+- **Which origin is "the oldest" when a missed turn is tied?** Here it's the one that comes first in
+  the train's own lateness, as for incidents. The alternative is the one whose loss was reported
+  first. They differ when a train picks up an old delay after a newer one.
 
 ## Rules that must always hold
-1. Every second of newly lost time is assigned exactly once, to an incident or to unexplained.
+1. Every second of newly lost time is assigned exactly once, to an incident or to unexplained. A
+   ruling never changes how much was lost, and the origins add up to all that's unexplained.
 2. Delay that a train carries from one station to the next isn't counted again.
 3. A train is blamed for holding another only if it actually used the shared track first.
-4. An incident is charged only with time lost while it was in force, or with delay that can be
-   followed back to that, train by train.
+4. An incident is charged only with time lost while it was in force, with seconds that a ruling gave
+   it, or with delay that can be followed back to those, train by train.
 5. A report that was acknowledged is kept until someone withdraws it, and the answers don't depend
    on the order in which reports came.
 6. Only planners change the timetable, only trackside systems the reports, and only controllers the
-   incidents.
+   incidents and the rulings.
 7. No wait leads back to itself.
+8. A ruling that was acknowledged is kept until a controller replaces or withdraws it, and never
+   names a missing incident.
+9. A stale ruling changes no finding.
 
 ## Other rules
 - Each service day is traced alone, so trains of different days don't hold each other.
@@ -34,6 +37,8 @@
 - Time lost across missing reports shows at the next report. An incident anywhere on that stretch
   can explain it, but only holds at that report's own event are seen, and the wait for a vehicle. A
   cancellation isn't a loss.
+- A vehicle doesn't hold a train that's reported leaving before the vehicle's guessed arrival. So if
+  it makes up more time than the gap on its unreported run, the wait is unexplained.
 - Of two trains that came onto a track in the same second, neither holds the other. Nor is a train
   held on a track if its own entry wasn't reported, or by an arrival that it didn't wait for. Its
   own incoming vehicle only holds it for the turnaround's gap, and never as the train ahead.
@@ -53,6 +58,12 @@
 - On a tie, a turnaround comes before a connection, then a platform, then a line. Of incidents, the
   one that started first comes first.
 - If a train passes on several losses from one incident, the tree hangs them from the oldest.
+- A ruling has to have `incident`, even if it's null. A `lost_seconds` of 0 or less gets 409, and so
+  does a day's 10,001st ruling, counting stale ones. If both 422 and 409 apply, it gets 422. A day
+  with no timetable gets 404.
+- A ruling whose event has left the timetable is listed after its train's others.
+- Ruled seconds that follow one another in a loss are one share.
+- A wait that was dropped from a ring stays dropped, even if a ruling takes another wait in it.
 - Findings are worked out afresh for each request, so pages of losses can shift as reports come in.
 - A day can have 5,000 trains, 100,000 calls, 20,000 tracks, 20,000 connections and turnarounds, and
   1,000 incidents. A train can have 200 calls, a batch 1,000 reports, a name 64 bytes, a title 500,
