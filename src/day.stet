@@ -2,6 +2,7 @@
 // that was newly lost there.
 import ./incident { Identified }
 import ./reports { Run }
+import ./rulings { Rulings }
 import ./timetable { Name, PlannedTiming, Timetable, Train, has_unique_names }
 
 // One arrival or departure. A train's points are together and in order, from `first` on.
@@ -54,6 +55,7 @@ pub type Day {
   pub readonly timetable: Timetable,
   pub readonly points: List<Point>,
   pub readonly incidents: List<Identified>,
+  pub readonly rulings: Rulings,
 }
   claim are_together(@points)
   claim never_go_back(@points)
@@ -87,13 +89,16 @@ pub fn Day.new(
   take timetable: Timetable,
   runs: Map<Text, Run>,
   take incidents: List<Identified>,
+  take rulings: Rulings,
 ) -> Day {
-  claim result.timetable == timetable and result.incidents == incidents
+  claim result.timetable == timetable
+    and result.incidents == incidents
+    and result.rulings == rulings
   claim result.points == lay_out(timetable.trains, runs)
 
   points = lay_out(timetable.trains, runs)
   check_never_go_back(points)
-  Day { timetable, points, incidents }
+  Day { timetable, points, incidents, rulings }
 }
 
 // Returns the train's last point before this one that has a report.

@@ -3,6 +3,7 @@ import time { Date, Timestamp }
 import ./day { Day }
 import ./incident { Identified, Incident }
 import ./reports { Report, Run }
+import ./rulings { Ruling, Rulings, Takes }
 import ./times
 import ./timetable { Call, Connection, Name, Timetable, Timing, Track, Train, Turnaround }
 import ./trace { Trace }
@@ -80,7 +81,12 @@ pub fn door_jam(on: Name, station: Name, started: Str, ended: Str) -> Incident {
 }
 
 // The incidents have to be in the order that they started. Their ids are "i0", "i1" and so on.
-pub fn day_of(timetable: Timetable, reports: [Report], incidents: [Incident] = []) -> Day {
+pub fn day_of(
+  timetable: Timetable,
+  reports: [Report],
+  incidents: [Incident] = [],
+  rulings: Rulings = Map(),
+) -> Day {
   timetable.validate(today)
   var runs = Map<Text, Run>()
   for report in reports {
@@ -88,7 +94,12 @@ pub fn day_of(timetable: Timetable, reports: [Report], incidents: [Incident] = [
   }
 
   for each in timetable.trains { expect runs.get(each.name)?.misfit(each) is none }
-  Day(timetable, runs, List.filled_by(incidents.size, i => Identified("i{i}", incidents[i])))
+  Day(
+    timetable,
+    runs,
+    List.filled_by(incidents.size, i => Identified("i{i}", incidents[i])),
+    rulings,
+  )
 }
 
 pub fn fault(track: Name, started: Str, ended: Str) -> Incident {
@@ -103,4 +114,32 @@ pub fn shown(day: Day, name: Str) -> List<Text> {
     held = share.held_by.map(by => " by {by.train} {by.kind.name} {by.reason.name}") else ""
     "{share.seconds} {share.incident else "unexplained"}{held}"
   })
+}
+
+// The timetable of README.md's example.
+pub fn example_railway() -> Timetable {
+  var timetable = railway([
+    train("1A", "Ash 08:00 >Ash-Birch, Birch 08:10"),
+    train("2A", "Ash 08:05 >Ash-Birch, Birch 08:15"),
+    train("3B", "Birch 08:22, Cedar 08:30"),
+  ])
+
+  timetable.turnarounds = [turnaround("2A", "3B")]
+  timetable
+}
+
+// 1A loses 600 seconds leaving Ash, 2A loses 420 there behind it, and 3B loses 330 at Birch.
+pub fn example_reports() -> List<Report> {
+  ran(["1A: Ash 08:10", "2A: Ash 08:12, Birch 08:22", "3B: Birch 08:27:30"])
+}
+
+// It explains nothing in that example by itself.
+pub fn crew() -> Incident {
+  Incident { title: "Crew", started: at("07:00"), ended: at("07:30"), station: "Cedar" }
+}
+
+pub fn leaving(station: Name) -> Timing { Timing { station, event: :departure } }
+
+pub fn ruling(lost_seconds: Int, incident: Text?, takes: Takes = :unexplained) -> Ruling {
+  Ruling { lost_seconds, incident, takes, note: "The guard said so", by: "cy" }
 }

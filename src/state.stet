@@ -203,7 +203,7 @@ pub fn State.day(self, day: Date) -> Day? {
   timetable = try @timetable(day)
   var runs = Map<Text, Run>()
   for row in @runs.all().under(day) { runs[row.key().1] = row.value() }
-  Day(timetable, runs, @incidents_of(day))
+  Day(timetable, runs, @incidents_of(day), Map())
 }
 
 // Returns whether the incident applies to any call in the day's timetable.
