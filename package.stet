@@ -7,4 +7,5 @@ limits src/main.stet
   // `including` lets an operator link a subfolder to another disk, which they name in MORE_DATA.
   may edit ($DATA or data) including $MORE_DATA
   only src/routes/reporting may use src/state.State.withdraw
+  only src/routes/ruling may use src/state.State.rule, src/state.State.withdraw_ruling
   nobody may use saved_state.Tx.skip_proof

@@ -5,6 +5,7 @@ import ./incident { Incident }
 import ./main
 import ./reports { Report }
 import ./roles { Role }
+import ./samples { crew, example_railway }
 import ./timetable { Timetable }
 
 pub const token_settings: [Str; 4] = [
@@ -33,3 +34,43 @@ pub fn send(reports: [Report]) -> Reply {
 pub fn post_incident(incident: Incident) -> Reply {
   client(:controller).post("{day_path}/incidents", json.encode(incident))
 }
+
+pub fn ask(path: Str) -> Reply { client(:manager).get("{day_path}/{path}") }
+
+// Runs README.md's timetable with these reports. The scene gets the id of the incident "Crew".
+pub fn with_example(reports: [Report], scene: fn(Text)) {
+  with_server(() => {
+    expect plan(example_railway()).status() == 200 and send(reports).status() == 200
+    scene(post_incident(crew()).text_at("id"))
+  })
+}
+
+// A ruling as a controller sends it.
+pub data Sent {
+  train: Text,
+  station: Text,
+  event: Text,
+  visit: Int? = none,
+  lost_seconds: Int,
+  incident: Text??,
+  note: Text?,
+  takes: Text? = none,
+}
+
+pub Sent is json.Json
+
+// `loss` is like "1A Ash departure".
+pub fn Sent.new(loss: Str, lost_seconds: Int, take incident: Text?) -> Sent {
+  [train, station, event] = loss.words().list() else panic("a loss is three words")
+  Sent { train, station, event, lost_seconds, incident: some(incident), note: "The guard said so" }
+}
+
+pub fn Sent.taking_all(self) -> Sent { Sent { ..self, takes: "all" } }
+
+pub fn Sent.put(self) -> Reply {
+  client(:controller).put("{day_path}/rulings", json.encode(self))
+}
+
+pub fn Sent.query(self) -> Text { "train={@train}&station={@station}&event={@event}" }
+
+pub fn Sent.withdraw(self) -> Reply { client(:controller).delete("{day_path}/rulings?{@query()}") }

@@ -14,12 +14,14 @@ import ./routes/controlling
 import ./routes/managing
 import ./routes/planning
 import ./routes/reporting
+import ./routes/ruling
 import ./state { database }
 
 fn add_routes(edit router: http.Router<Text>) {
   planning.add_routes(edit router)
   reporting.add_routes(edit router)
   controlling.add_routes(edit router)
+  ruling.add_routes(edit router)
   managing.add_routes(edit router)
   router.health("/healthz", () => true)
 }

@@ -45,6 +45,8 @@ const writes: List<(Text, Text, Role)> = [
   ("POST", "incidents", :controller),
   ("PUT", "incidents/any", :controller),
   ("DELETE", "incidents/any", :controller),
+  ("PUT", "rulings", :controller),
+  ("DELETE", "rulings", :controller),
 ]
 
 test "each write is for one role" {
@@ -79,6 +81,7 @@ test "a stranger can read nothing, and every role can read everything" {
       "timetable",
       "reports?train=1",
       "incidents",
+      "rulings",
       "summary",
       "losses",
       "incidents/{id}/tree",

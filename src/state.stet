@@ -8,9 +8,10 @@ import ./incident { Identified, Incident }
 import ./refusal { conflict, invalid }
 import ./reports { Report, Run }
 import ./roles { Role }
+import ./rulings { Ruling, Rulings, max_rulings }
 import ./times { second_of }
 import ./timetable {
-  Call, Connection, Name, Timetable, Timing, Track, Train, Turnaround, has_unique_names,
+  Call, Connection, Event, Name, Timetable, Timing, Track, Train, Turnaround, has_unique_names,
 }
 
 // A timetable without its trains, which have a row each.
@@ -18,6 +19,21 @@ pub data Plan { tracks: List<Track>, connections: List<Connection>, turnarounds:
 
 // Its number tells it from an earlier withdrawal of the same report.
 data Withdrawal { number: Int, day: Date, train: Text, timing: Timing }
+
+// A day, a train, and its timing's station, event and visit.
+type RulingKey = (Date, Text, Text, Text, Int)
+
+fn ruling_key(day: Date, train: Str, timing: Timing) -> RulingKey {
+  (day, train, timing.station, timing.event.name, timing.visit)
+}
+
+data RulingIndexes { incident: store.Index<(Date, Text)> }
+
+RulingIndexes is store.Indexes<RulingKey, Ruling> {
+  fn add_keys(edit self, key: RulingKey, ruling: Ruling) {
+    if ruling.incident is some(id) { @incident.add((key.0, id)) }
+  }
+}
 
 pub type State {
   pub plans: store.Table<Date, Plan, store.OnDisk> = store.Table(),
@@ -30,6 +46,9 @@ pub type State {
 
   // By day and id.
   pub incidents: store.Table<(Date, Text), Incident, store.OnDisk> = store.Table(),
+
+  // Only `rule` and `withdraw_ruling` change these. They stay whatever becomes of their events.
+  rulings: store.Table<RulingKey, Ruling, store.OnDisk, RulingIndexes> = store.Table(),
 
   // Only `withdraw` sets this. It's how the rules tell a report that's withdrawn from one that's
   // lost.
@@ -44,7 +63,7 @@ pub State is saved_state.Stored {
   // This runs after every change, whichever route made it. If a rule is broken, nothing is saved.
   fn rules(before: State, after: State, edit tx: Tx) {
     // A new table won't compile until it's listed here.
-    State { plans, trains, runs, incidents, last_withdrawal } = after
+    State { plans, trains, runs, incidents, rulings, last_withdrawal } = after
 
     is_planner = tx.role == Role.planner.number
     by_planner = plans.all_changes(before.plans, (_, _, _) => is_planner)
@@ -61,6 +80,24 @@ pub State is saved_state.Stored {
     by_controller = incidents.all_changes(before.incidents, (_, _, _) => is_controller)
     kept_by_controller = tx.keeps_rule("only a controller changes the incidents", by_controller)
     proved require kept_by_controller
+
+    is_signed = rulings.all_changes(
+      before.rulings,
+      (_, _, now) => is_controller and (now is none or now?.by == tx.user_id),
+    )
+    kept_is_signed = tx.keeps_rule("only a controller changes a ruling, in their name", is_signed)
+    proved require kept_is_signed
+
+    have_incidents = rulings.all_changes(
+      before.rulings,
+      (key, _, now) => incidents.has((key.0, now?.incident else return true)),
+    )
+      and incidents.all_changes(
+        before.incidents,
+        ((day, id), _, now) => now is not none or not after.is_ruled_to(day, id),
+      )
+    kept_have_incidents = tx.keeps_rule("no ruling names a missing incident", have_incidents)
+    proved require kept_have_incidents
 
     withdrawn = if last_withdrawal == before.last_withdrawal { none } else { last_withdrawal }
     none_lost = runs.all_changes(before.runs, ((day, name), was, now) => {
@@ -203,7 +240,58 @@ pub fn State.day(self, day: Date) -> Day? {
   timetable = try @timetable(day)
   var runs = Map<Text, Run>()
   for row in @runs.all().under(day) { runs[row.key().1] = row.value() }
-  Day(timetable, runs, @incidents_of(day), Map())
+  Day(timetable, runs, @incidents_of(day), @rulings_of(day))
+}
+
+// Returns a day with just this train and this incident, if they exist. That's enough to check a
+// ruling, and is quick to read.
+pub fn State.part_of_day(self, day: Date, name: Name, incident: Text?) -> Day {
+  var trains = List<Train>(), incidents = List<Identified>()
+  if @train(day, name) is some(train) { trains.push(train) }
+  if incident is some(id) and @incidents.get((day, id)) is some(posted) {
+    incidents.push(Identified(id, posted))
+  }
+
+  Day(Timetable { trains }, Map.of_pairs([(name, @run(day, name))]), incidents, Map())
+}
+
+fn State.rulings_of(self, day: Date) -> Rulings {
+  var found = Rulings()
+  for row in @rulings.all().under(day) {
+    (_, train, station, event_name, visit) = row.key()
+    event = Event.from_name(event_name) else panic("a ruling's key has an event's name")
+    found[(train, Timing { station, event, visit })] = row.value()
+  }
+
+  found
+}
+
+// Replaces any ruling on that event.
+pub fn State.rule(edit self, day: Date, train: Str, timing: Timing, ruling: Ruling) {
+  claim if succeeds { @rulings.row(ruling_key(day, train, timing)) == ruling }
+  claim @rulings.differs_only_at(old @rulings, ruling_key(day, train, timing))
+
+  key = ruling_key(day, train, timing)
+  if not @rulings.has(key) and @rulings.count_under(day) >= max_rulings {
+    fail conflict("a day can have {max_rulings} rulings at most")
+  }
+
+  @rulings.put(key, ruling)
+}
+
+// Returns false if there's no such ruling.
+pub fn State.withdraw_ruling(edit self, day: Date, train: Str, timing: Timing) -> Bool {
+  claim @rulings.differs_only_at(old @rulings, ruling_key(day, train, timing))
+
+  key = ruling_key(day, train, timing)
+  if not @rulings.has(key) { return false }
+  @rulings.remove(key)
+  true
+}
+
+// Whether any ruling names the incident, even a stale one.
+pub fn State.is_ruled_to(self, day: Date, incident: Str) -> Bool {
+  @rulings.count_by(it => it.incident, (day, incident)) > 0
 }
 
 // Returns whether the incident applies to any call in the day's timetable.

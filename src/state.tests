@@ -1,5 +1,5 @@
 // Each test breaks a rule in `State.rules` on purpose, which no route does.
-import ./samples { door_jam, reports_of, today, train }
+import ./samples { door_jam, leaving, reports_of, ruling, today, train }
 
 // Returns whether the rules let this role make the change.
 fn allows(role: Role, before: State, change: fn(edit State)) -> Bool {
@@ -78,4 +78,35 @@ test "a report is kept until it's withdrawn" {
   _ = reported.record(today, reports)
   expect not allows(:trackside, reported, state => state.runs.put(key, shorter))
   expect allows(:trackside, reported, state => { _ = state.withdraw(today, "1", arrival) })
+}
+
+fn with_jam() -> State {
+  var state = planned()
+  state.incidents.put((today, "jam"), door_jam("1", "Ash", "08:00", "08:05"))
+  state
+}
+
+fn State.rule_to(edit self, incident: Text?, by: Str = "someone") {
+  @rule(today, "1", leaving("Ash"), Ruling { ..ruling(60, incident, :all), by })
+}
+
+test "only a controller changes a ruling, in their name" {
+  role = each(Role.all)
+  expect allows(role, with_jam(), state => state.rule_to("jam")) == (role == :controller)
+  expect not allows(role, with_jam(), state => state.rule_to("jam", by: "another"))
+
+  var ruled = with_jam()
+  ruled.rule_to("jam", by: "another")
+  expect allows(role, ruled, state => { _ = state.withdraw_ruling(today, "1", leaving("Ash")) })
+    == (role == :controller)
+}
+
+test "no ruling names a missing incident" {
+  expect not allows(:controller, with_jam(), state => state.rule_to("fire"))
+
+  var ruled = with_jam()
+  ruled.rule_to("jam")
+  expect not allows(:controller, ruled, state => state.incidents.remove((today, "jam")))
+  ruled.rule_to(none)
+  expect allows(:controller, ruled, state => state.incidents.remove((today, "jam")))
 }

@@ -77,6 +77,7 @@ fn withdraw(controller: Controller, request: Request, day: Date, id: Str) -> Res
   database.write(request, controller.caller, (state, tx) => {
     change_as(:controller, tx)
     if not state.incidents.has((day, id)) { fail error.not_found() }
+    if state.is_ruled_to(day, id) { fail conflict("a ruling names this incident") }
     state.incidents.remove((day, id))
     http.empty(204)
   })

@@ -1,10 +1,8 @@
-import server/scenarios { Reply }
-import /src/clients { client, day_path, plan, post_incident, send, with_server }
+import server/scenarios
+import /src/clients { ask, client, day_path, plan, post_incident, send, with_server }
 import /src/samples { door_jam, railway, reports_of, train }
 
 with scenarios
-
-fn ask(path: Str) -> Reply { client(:manager).get("{day_path}/{path}") }
 
 // Train 1 stands for ten minutes at Birch. Train 2 waits outside for the platform.
 fn with_bad_morning(scene: fn()) {

@@ -39,13 +39,16 @@ fn list(_: SignedIn<Text>, request: Request, day: Date, wanted: OfTrain) -> Repo
   })
 }
 
-data OfTiming is http.Query { train: Name, station: Name, event: Event, visit: Visit = 1 }
+pub data OfTiming is http.Query { train: Name, station: Name, event: Event, visit: Visit = 1 }
+
+pub fn OfTiming.timing(self) -> Timing {
+  Timing { station: @station, event: @event, visit: @visit }
+}
 
 fn withdraw(trackside: Trackside, request: Request, day: Date, wanted: OfTiming) -> Response {
-  timing = Timing { station: wanted.station, event: wanted.event, visit: wanted.visit }
   database.write(request, trackside.caller, (state, tx) => {
     change_as(:trackside, tx)
-    if not state.withdraw(day, wanted.train, timing) { fail error.not_found() }
+    if not state.withdraw(day, wanted.train, wanted.timing()) { fail error.not_found() }
     http.empty(204)
   })
 }
