@@ -1,4 +1,5 @@
-import server/scenarios { kill, start }
+import tasks
+import server/scenarios { kill, power_loss, start }
 import /src/clients { Sent, ask, client, day_path, plan, post_incident, send, with_example }
 import /src/incident { Incident }
 import /src/roles { Role }
@@ -113,4 +114,101 @@ test "rulings are listed by train and along its run, even once their events have
 
 fn outline() -> List<Text> {
   saved().map(it => "{it.train} {it.station} {it.visit}{if it.stale { " stale" } else { "" }}")
+}
+
+test "a ruling races the withdrawal of its incident, and only one wins" {
+  with_example(example_reports(), id => {
+    statuses = simulate(only: [], () => tasks.map_index(2, i => {
+      if i == 0 { Sent("1A Ash departure", 600, id).put().status() } else { withdraw_incident(id) }
+    }))
+
+    expect statuses == [200, 409] or statuses == [422, 204]
+    expect saved().size == ask("incidents").int_at("incidents.size")
+  })
+}
+
+test "whatever fails, an acknowledged ruling is kept" {
+  with_example(example_reports(), id => {
+    sent = [Sent("1A Ash departure", 600, id), Sent("3B Birch departure", 330, id)]
+    replies = simulate(() => tasks.map_index(2, i => sent[i].put()))
+    for i, reply in replies {
+      if reply.end is :status(200) { expect saved().any(each => each.train == sent[i].train) }
+    }
+  })
+}
+
+test "a retry gets its first reply, and doesn't undo a later ruling" {
+  with_example(example_reports(), id => {
+    sent = Sent("1A Ash departure", 600, id)
+    controller = client(:controller).with_header("idempotency-key", "crew")
+    first = controller.put("{day_path}/rulings", json.encode(sent))
+    _ = Sent("1A Ash departure", 600, none).taking_all().put()
+    expect withdraw_incident(id) == 204
+    expect controller.put("{day_path}/rulings", json.encode(sent)).body == first.body
+    expect saved().map(each => each.takes) == [:all]
+  })
+}
+
+// 1A is planned to leave Ash at 08:00 or 08:01, and reported, or not, at 08:09 or 08:10. The
+// incident starts at 08:08, 08:09 or 08:10. These are minutes past eight.
+type Planned = Int where 0 <= it <= 1
+type Left = Int where 9 <= it <= 10
+type Started = Int where 8 <= it <= 10
+type Lost = Int where 8 <= it <= 10
+type Action = rule(Lost) | withdraw | report(Left?) | replan(Planned) | amend(Started) | power_loss
+type Actions = List<Action> where it.size <= 12
+
+fn clock(minute: Int) -> Text { "08:{minute.zero_pad(2)}" }
+
+test "a ruling blocks no new fact, and is stale just when it would be refused" (actions: Actions) {
+  with_example(ran(["1A: Ash 08:10"]), id => {
+    loss = Sent("1A Ash departure", 600, id)
+    expect loss.put().status() == 200
+    var planned = 0, left: Int? = 10, started = -60, kept: Int? = 10
+    for action in actions {
+      match action {
+        :rule(lost) => {
+          status = Sent { ..loss, lost_seconds: 60 * lost }.put().status()
+          expect status == expected_status(lost, planned, left, started)
+          if status == 200 { kept = lost }
+        }
+        :withdraw => {
+          expect loss.withdraw().status() == if kept is none { 404 } else { 204 }
+          kept = none
+        }
+        :report(next) => {
+          if left is not none { withdraw_report(loss) }
+          if next is some(minute) {
+            expect send(ran(["1A: Ash {clock(minute)}"])).status() == 200
+          }
+
+          left = next.map(minute => Int(minute))
+        }
+        :replan(minute) => {
+          expect plan(railway([train("1A", "Ash {clock(minute)}, Cedar 08:20")])).status() == 200
+          planned = minute
+        }
+        :amend(minute) => {
+          amended = json.encode(Incident { ..crew(), started: at(clock(minute)), ended: none })
+          expect client(:controller).put("{day_path}/incidents/{id}", amended).status() == 200
+          started = minute
+        }
+        :power_loss => {
+          power_loss()
+          start([])
+        }
+      }
+
+      expect saved().map(each => (each.lost_seconds, each.stale))
+        == [kept]
+          .filter_map(it => it)
+          .map(lost => (60 * lost, expected_status(lost, planned, left, started) != 200))
+      if kept is not none { expect withdraw_incident(id) == 409 }
+    }
+  })
+}
+
+fn expected_status(lost: Int, planned: Int, left: Int?, started: Int) -> Int {
+  minute = left else return 409
+  if started >= minute { 422 } else if lost != minute - planned { 409 } else { 200 }
 }
