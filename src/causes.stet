@@ -7,8 +7,9 @@ import ./holds { Hold, Traffic, is_fair }
 import ./incident { Incident }
 import ./times { second_of }
 
-// An incident is given by its position in the day's.
-pub type Cause = incident(Size) | held(Hold) | unknown
+// An incident is given by its position in the day's. The evidence never gives `ruled`, which is
+// for the seconds that a ruling then takes, for an incident or for none.
+pub type Cause = incident(Size) | held(Hold) | unknown | ruled(Size?)
 
 // The seconds `from..until`.
 pub data Span { from: Int, until: Int, cause: Cause }
@@ -174,7 +175,7 @@ pub spec fn rank(day: Day, cause: Cause) -> Int {
   match cause {
     :incident(index) => if day.incidents.get(index)?.incident.value.train is none { 3 } else { 1 }
     :held(hold) => if hold.reason is :late_train { 2 } else { 4 }
-    :unknown => 5
+    :unknown | :ruled(_) => 5
   }
 }
 
@@ -215,7 +216,7 @@ pub fn Evidence.explain(self, day: Day, point: Size) -> List<Span> {
     result,
     day.points[point].at.planned + last_late_by(day.points, day.points[point].first, point),
   )
-  claim every piece in result { piece.is_fair(day, point) }
+  claim every piece in result { piece.is_fair(day, point) and piece.cause is not :ruled(_) }
 
   // No incident gets more seconds than it was in force for, and only a cause that's as strong can
   // take those from it.

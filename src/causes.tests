@@ -37,6 +37,7 @@ fn last_loss(timetable: Timetable, reports: [Report], incidents: [Incident]) -> 
       :incident(index) => day.incidents[index].id
       :held(hold) => "{hold.kind.name} {day.points[hold.by].train}"
       :unknown => "unknown"
+      :ruled(_) => panic("the evidence has no rulings")
     }
 
     "{piece.seconds() / 60} {cause}"

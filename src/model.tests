@@ -2,6 +2,7 @@
 // calls none of the code that it checks.
 import graph
 import time { Timestamp }
+import ./rulings { Ruling }
 import ./worlds { World }
 
 // The event of another train that kept this one waiting. `kind` and `reason` are the API's words.
@@ -9,7 +10,13 @@ pub data Held { by: Int, kind: Text, track: Text?, reason: Text }
 
 // A lost second. Those that are shown together have one `share`, which is their event and a
 // position there. `parent` is the share that they were passed on from.
-pub data Second { share: (Int, Int), incident: Int?, held: Held?, parent: (Int, Int)? }
+pub data Second {
+  share: (Int, Int),
+  incident: Int?,
+  held: Held?,
+  parent: (Int, Int)?,
+  ruled: Bool = false,
+}
 
 pub data Event {
   train: Text,
@@ -126,8 +133,41 @@ pub fn Model.history(self, e: Int) -> List<Second> { @so_far(e).flat_map(it => @
 fn Model.assign(edit self, e: Int) {
   for (winner, from, until) in @winners(e) {
     added = @trace(e, winner, from, until)
-    @lost[e].append(added)
+    for second in added { @lost[e].push(@after_ruling(e, second)) }
   }
+}
+
+// Returns the ruling on this event, unless it's stale.
+pub fn Model.ruling(self, e: Int) -> Ruling? {
+  event = @events[e]
+  ruling = try @world.rulings
+    .filter_map(((train, timing), it) => {
+      is_here = (train, timing.station, timing.event == :arrival, Int(timing.visit))
+        == (event.train, event.station, event.is_arrival, event.visit)
+      if is_here { it } else { none }
+    })
+    .first()
+
+  now = try event.actual
+  if now - @due(e) != ruling.lost_seconds { return none }
+  if position(ruling) is some(it) and seconds(@world.incidents[it].started) >= now { return none }
+  ruling
+}
+
+// An incident's id is "i" and its position.
+fn position(ruling: Ruling) -> Int? { (try ruling.incident)[1..].to_int() }
+
+// Takes the next second that's lost at this event, and returns it as any ruling leaves it.
+fn Model.after_ruling(self, e: Int, second: Second) -> Second {
+  ruling = @ruling(e) else return second
+  if ruling.takes is :unexplained and (second.incident is not none or second.parent is not none) {
+    return second
+  }
+
+  last = @lost[e].last()
+  if last is some(it) and it.ruled { return it }
+  share = (e, last.map(it => it.share.1 + 1) else 0)
+  Second { share, incident: position(ruling), held: none, parent: none, ruled: true }
 }
 
 // Returns each run of lost seconds, with the cover that gets it.

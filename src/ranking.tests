@@ -1,6 +1,6 @@
 import ./model { Model, Second }
 import ./samples { connection, day_of, railway, ran, train }
-import ./worlds { random_world }
+import ./worlds { before_and_after_rulings }
 
 fn lines(ranking: Ranking, by: Order) -> List<Text> {
   ranking.ranked(by).map(each => {
@@ -99,9 +99,11 @@ fn expected_at(place: Place, days: [Model]) -> Ranked {
 }
 
 test "a ranking of several days is the slow model's" (seed: u32) {
+  is_ruled = each(false, true)
   var ranking = Ranking(), days = List<Model>(), places = Set<Place>()
   for offset in 0..4 {
-    slow = Model(random_world(u64(seed) * 4 + u64(offset)))
+    slow =
+      Model(before_and_after_rulings(u64(seed) * 4 + u64(offset))[if is_ruled { 1 } else { 0 }])
     ranking.add(slow.world.day())
     places.extend(slow.lost.flat_map(it => it).filter_map(it => passed_at(slow, it)))
     days.push(slow)

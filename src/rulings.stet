@@ -1,4 +1,6 @@
-// What controllers say a loss was really lost to, and whether that still fits the facts.
+// What controllers say a loss was really lost to, whether that still fits the facts, and which
+// seconds it takes.
+import ./causes { Cause, Span, run_on_from }
 import ./day { Day, Point }
 import ./times { second_of }
 import ./timetable { Name, Timing }
@@ -64,4 +66,28 @@ pub spec fn gives(day: Day, point: Int, incident: Size?) -> Bool {
   ruling = standing(day, point) else return false
   index = incident else return ruling.incident is none
   index < day.incidents.size and ruling.incident == day.incidents[index].id
+}
+
+// Whether a ruling that isn't stale takes this point's whole loss.
+pub spec fn is_overruled(day: Day, point: Int) -> Bool { standing(day, point)?.takes == :all }
+
+fn begins_unexplained(cause: Cause) -> Bool {
+  cause is :unknown or (cause is :held(hold) and hold.reason is :no_room)
+}
+
+// Returns a loss's pieces once the ruling has taken its seconds. Those that touch become one piece.
+pub fn Verdict.apply(self, pieces: [Span]) -> List<Span> {
+  cause = Cause.ruled(@incident)
+  var ruled = List<Span>()
+  for piece in pieces {
+    if @takes is :unexplained and not begins_unexplained(piece.cause) {
+      ruled.push(piece)
+    } else if ruled.last()?.cause == cause {
+      ruled[ruled.size - 1].until = piece.until
+    } else {
+      ruled.push(Span { ..piece, cause })
+    }
+  }
+
+  ruled
 }

@@ -3,10 +3,11 @@ import ./day { Day }
 import ./trace { Share, Trace }
 
 // The delay that began with one incident, or all that's unexplained. A knock-on second was passed
-// on by an earlier delay, and the others are direct.
+// on by an earlier delay, and the others are direct. Those that a ruling took are direct.
 pub data Total {
   seconds: Int = 0,
   knock_on_seconds: Int = 0,
+  ruled_seconds: Int = 0,
   trains: Int = 0,
   last_train: Size? = none,
 }
@@ -69,6 +70,7 @@ fn Totals.add(edit self, train: Size, shares: [Share]) {
 fn Total.add(edit self, train: Size, share: Share) {
   @seconds += share.seconds
   if share.parent is not none { @knock_on_seconds += share.seconds }
+  if share.ruled { @ruled_seconds += share.seconds }
 
   // A train's points are together, so this counts it once.
   if @last_train != train { @trains += 1 }

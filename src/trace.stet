@@ -8,6 +8,7 @@ import ./causes { Evidence, Cause, Span, in_force, rank, run_on_from, seconds_ra
 import ./day { Day, last_late_by, late_by }
 import ./holds { Hold, is_fair }
 import ./order { Order }
+import ./rulings { gives, is_overruled, verdict_at }
 
 pub data ShareId { point: Size, index: Size }
 
@@ -17,6 +18,7 @@ pub data Share {
   incident: Size? = none,  // Where it all began. It's unexplained if this is none.
   hold: Hold? = none,
   parent: ShareId? = none,  // The earlier delay that the hold passed on.
+  ruled: Bool = false,      // Whether a ruling took just these seconds.
 }
 
 // Each point's shares, from the oldest. A point that lost nothing has none.
@@ -25,6 +27,7 @@ pub data Trace { shares: List<List<Share>>, order: Order }
 spec fn is_sound(day: Day, point: Int, share: Share) -> Bool {
   share.seconds > 0
     and day.points.get(point)?.actual is not none
+    and (not share.ruled or (share.hold is none and gives(day, point, share.incident)))
     and if share.hold is some(hold) {
       is_fair(day, point, hold)
         and (hold.reason is not :late_train or share.seconds <= late_by(day.points[hold.by]))
@@ -46,6 +49,7 @@ pub spec fn Trace.is_sound(self, day: Day) -> Bool {
 
 // What these seconds were lost to at their own point, wherever that began.
 pub spec fn Share.cause(self) -> Cause {
+  if @ruled { return :ruled(@incident) }
   if @hold is some(hold) { return :held(hold) }
   if @incident is some(incident) { :incident(incident) } else { :unknown }
 }
@@ -58,13 +62,15 @@ pub spec fn lost_to_rank(day: Day, shares: [Share], weakest: Int) -> Int {
   shares.sum(share => if rank(day, share.cause()) <= weakest { share.seconds } else { 0 })
 }
 
-// A train loses no more seconds to an incident than it was in force for. It loses at least as many,
-// or all that it lost, to that incident or to causes as strong, so those aren't just unexplained.
+// Apart from what a ruling gave it, a train loses no more seconds to an incident than it was in
+// force for. Unless a ruling takes the whole loss, it loses at least as many, or all that it lost,
+// to that incident or to causes as strong, so those aren't just unexplained.
 pub spec fn respects_incidents(day: Day, point: Int, shares: [Share]) -> Bool {
   every incident: Size {
     lost_to(shares, incident) <= in_force(day, point, incident)
-      and lost_to_rank(day, shares, rank(day, :incident(incident)))
-        >= min(in_force(day, point, incident), day.growth(point))
+      and (is_overruled(day, point)
+        or lost_to_rank(day, shares, rank(day, :incident(incident)))
+          >= min(in_force(day, point, incident), day.growth(point)))
   }
 }
 
@@ -132,7 +138,7 @@ pub spec fn Trace.is_before(self, day: Day, one: ShareId, other: ShareId) -> Boo
 }
 
 // Whatever an incident is charged with leads back, train by train, to time that a train lost to
-// that incident itself while it was in force.
+// that incident itself while it was in force, or that a ruling gave it.
 pub proof fn every_charge_leads_back(day: Day, trace: Trace, id: ShareId, incident: Size) {
   require trace.explains(day), trace.find(id)?.incident == incident
   decreases (
@@ -146,11 +152,16 @@ pub proof fn every_charge_leads_back(day: Day, trace: Trace, id: ShareId, incide
   claim trace.find(origin) is some(share)
     and share.incident == incident
     and share.hold is none
-    and 0 < share.seconds <= in_force(day, origin.point, incident)
+    and share.seconds > 0
+    and if share.ruled {
+      gives(day, origin.point, incident)
+    } else {
+      share.seconds <= in_force(day, origin.point, incident)
+    }
 
   if trace.find(id)?.parent is some(parent) {
     every_charge_leads_back(day, trace, parent, incident)
-  } else {
+  } else if not trace.shares[id.point][id.index].ruled {
     prove trace.shares[id.point][id.index].seconds <= lost_to(trace.shares[id.point], incident)
   }
 }
@@ -187,7 +198,9 @@ pub fn Trace.new(day: Day) -> Trace {
       }
     }
 
-    pieces = evidence.explain(day, point)
+    // The order was settled without the rulings, so that one changes no other loss's holds.
+    var pieces = evidence.explain(day, point)
+    if verdict_at(day, point) is some(verdict) { pieces = verdict.apply(pieces) }
     trace.order.check_allows(day, point, pieces)
 
     spec before = trace
@@ -251,6 +264,7 @@ fn Trace.add_shares(self, day: Day, point: Size, piece: Span, edit shares: List<
   match piece.cause {
     :incident(incident) => shares.push(Share { seconds, incident })
     :unknown => shares.push(Share { seconds })
+    :ruled(incident) => shares.push(Share { seconds, incident, ruled: true })
     :held(hold) => match hold.reason {
       :no_room => shares.push(Share { seconds, hold })
       :late_train => {

@@ -5,7 +5,7 @@ import ./reports { Report }
 import ./samples { connection, day_of, door_jam, railway, ran, shown, train, turnaround }
 import ./timetable { Connection, Timetable, Train, Turnaround }
 import ./views
-import ./worlds { random_world }
+import ./worlds { before_and_after_rulings, random_world }
 
 // Describes each share as its train, minutes, incident, and the train whose delay it came from.
 fn traced(timetable: Timetable, reports: [Report], incidents: [Incident]) -> List<Text> {
@@ -218,8 +218,9 @@ fn hours(minutes: Int) -> Text { "{(minutes / 60).zero_pad(2)}:{(minutes % 60).z
 
 test "every second is assigned as the slow model assigns it" (seed: u32) {
   for offset in 0..10 {
-    world = random_world(u64(seed) * 10 + u64(offset))
-    expect seconds_of(Trace(world.day())) == Model(world).lost
+    for world in before_and_after_rulings(u64(seed) * 10 + u64(offset)) {
+      expect seconds_of(Trace(world.day())) == Model(world).lost
+    }
   }
 }
 
@@ -234,6 +235,7 @@ fn seconds_of(trace: Trace) -> List<List<Second>> {
           Held { by: hold.by, kind: hold.kind.name, track: hold.track, reason: hold.reason.name }
         }),
         parent: share.parent.map(id => (Int(id.point), Int(id.index))),
+        ruled: share.ruled,
       })
     }
   }

@@ -5,6 +5,7 @@ import time { Date, Timestamp }
 import ./causes { in_force }
 import ./day { Day, Point, last_late_by }
 import ./holds { Kind, Reason, may_blame }
+import ./rulings { gives }
 import ./times { timestamp }
 import ./timetable { Event, Timing }
 import ./totals { Total, Totals, all_lost, charged }
@@ -54,12 +55,12 @@ pub fn hold_view(day: Day, share: Share) -> HoldView? {
   }
 }
 
-pub data ShareView { seconds: Int, incident: Text?, held_by: HoldView? }
+pub data ShareView { seconds: Int, incident: Text?, held_by: HoldView?, ruled: Bool }
 pub ShareView is Json { writes_null = true }
 
 fn share_view(day: Day, share: Share) -> ShareView {
   incident = share.incident.map(index => day.incidents[index].id)
-  ShareView { seconds: share.seconds, incident, held_by: hold_view(day, share) }
+  ShareView { seconds: share.seconds, incident, held_by: hold_view(day, share), ruled: share.ruled }
 }
 
 pub data LossView is Json {
@@ -82,6 +83,7 @@ pub fn loss_view(day: Day, trace: Trace, point: Size) -> LossView {
     shown.seconds == trace.shares[point][index].seconds
       and shown.incident == trace.shares[point][index].incident.map(each => day.incidents[each].id)
       and shown.held_by?.reason == trace.shares[point][index].hold?.reason
+      and shown.ruled == trace.shares[point][index].ruled
   }
 
   claim every shown in result.shares {
@@ -105,14 +107,22 @@ pub data TotalView is Json {
   minutes: Minutes,
   seconds: Int,
   direct_seconds: Int,
+  ruled_seconds: Int,
   knock_on_seconds: Int,
   trains: Int,
 }
 
 fn total_view(total: Total) -> TotalView {
-  Total { seconds, knock_on_seconds, trains, .. } = total
+  Total { seconds, knock_on_seconds, ruled_seconds, trains, .. } = total
   direct_seconds = seconds - knock_on_seconds
-  TotalView { minutes: minutes(seconds), seconds, direct_seconds, knock_on_seconds, trains }
+  TotalView {
+    minutes: minutes(seconds),
+    seconds,
+    direct_seconds,
+    ruled_seconds,
+    knock_on_seconds,
+    trains,
+  }
 }
 
 pub data IncidentCost is Json { id: Text, title: Text, total: format.Flat<TotalView> }
@@ -189,18 +199,23 @@ pub data NodeView {
   depth: Int,
   point: format.Flat<PointView>,
   held_by: HoldView?,
+  ruled: Bool,
   seconds: Int,
   branch_seconds: Int,
 }
 
 pub NodeView is Json { writes_null = true }
 
-// A node with no parent lost its seconds while the incident was in force. Any other names a train
-// that may be blamed, and hangs from that train's node, or from its own train's if it missed its
-// turn.
+// A node with no parent was ruled to the incident, or lost its seconds while that was in force. Any
+// other names a train that may be blamed, and hangs from that train's node, or from its own train's
+// if it missed its turn.
 spec fn NodeView.is_fair(self, day: Day, point: Int, incident: Size, before: [NodeView]) -> Bool {
   here = day.points.get(point) else return false
   if not @point.value.shows(here) { return false }
+  if @ruled {
+    return @parent is none and @held_by is none and gives(day, point, incident)
+  }
+
   parent = @parent else return @held_by is none and @seconds <= in_force(day, point, incident)
   held_by = @held_by else return false
   late_train = if held_by.reason is :missed_turn { here.train } else { held_by.train }
@@ -240,7 +255,7 @@ pub fn tree_view(day: Day, incident: Size) -> TreeView {
       trace.shares[node.share.point][..node.share.index],
       share,
     )
-    prove if share.parent is none {
+    prove if share.parent is none and not share.ruled {
       share.seconds <= lost_to(trace.shares[node.share.point], incident)
     }
 
@@ -250,6 +265,7 @@ pub fn tree_view(day: Day, incident: Size) -> TreeView {
       depth: node.depth,
       point: point_view(day, node.share.point),
       held_by: hold_view(day, share),
+      ruled: share.ruled,
       seconds: share.seconds,
       branch_seconds: node.branch_seconds,
     })

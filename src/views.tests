@@ -1,14 +1,15 @@
 import ./model { Model, Second }
 import ./samples
-import ./worlds { random_world }
+import ./worlds { before_and_after_rulings }
 
 expect [0, 2, 3, 59, 90].map(seconds => "{minutes(seconds)}") == ["0.0", "0.0", "0.1", "1.0", "1.5"]
 
 // The rest compares all that a manager is shown of a day with the slow model's seconds.
 fn for_many_days(seed: u32, check: fn(Day, Model)) {
   for offset in 0..5 {
-    world = random_world(u64(seed) * 5 + u64(offset))
-    check(world.day(), Model(world))
+    for world in before_and_after_rulings(u64(seed) * 5 + u64(offset)) {
+      check(world.day(), Model(world))
+    }
   }
 }
 
@@ -41,6 +42,7 @@ test "the losses are the slow model's" (seed: u32) {
           seconds: run.size,
           incident: run[0].incident.map(index => "i{index}"),
           held_by: expected_hold(slow, run[0]),
+          ruled: run[0].ruled,
         }),
       })
   })
@@ -60,6 +62,7 @@ fn expected_total(slow: Model, incident: Int?) -> TotalView {
     minutes: expected_minutes(all.size),
     seconds: all.size,
     direct_seconds: all.count(it => it.parent is none),
+    ruled_seconds: all.count(it => it.ruled),
     knock_on_seconds: all.count(it => it.parent is not none),
     trains: Set.of(all.map(it => slow.events[it.share.0].train)).size,
   }
@@ -95,7 +98,17 @@ fn add_branches(
   for run in seconds.filter(it => it.parent == above).chunks_by(it => it.share) {
     id = nodes.size
     (point, held_by) = (expected_point(slow.events[run[0].share.0]), expected_hold(slow, run[0]))
-    nodes.push(NodeView { id, parent, depth, point, held_by, seconds: run.size, branch_seconds: 0 })
+    nodes.push(NodeView {
+      id,
+      parent,
+      depth,
+      point,
+      held_by,
+      ruled: run[0].ruled,
+      seconds: run.size,
+      branch_seconds: 0,
+    })
+
     add_branches(edit nodes, slow, seconds, run[0].share, depth + 1)
     nodes[id].branch_seconds = nodes[id..].sum(node => node.seconds)
   }

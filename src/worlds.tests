@@ -2,14 +2,20 @@
 import random { Rng }
 import ./incident { Incident }
 import ./reports { Report }
-import ./samples { at, day_of, reports_of }
+import ./rulings { Rulings, Takes }
+import ./samples { at, day_of, reports_of, ruling }
 import ./times { second_of, timestamp }
 import ./timetable { Call, Connection, Event, Name, Timetable, Track, Train, Turnaround }
 import ./day { Day }
 
-pub data World { timetable: Timetable, reports: List<Report>, incidents: List<Incident> }
+pub data World {
+  timetable: Timetable,
+  reports: List<Report>,
+  incidents: List<Incident>,
+  rulings: Rulings = Map(),
+}
 
-pub fn World.day(self) -> Day { day_of(@timetable, @reports, @incidents) }
+pub fn World.day(self) -> Day { day_of(@timetable, @reports, @incidents, @rulings) }
 
 const stations: List<Name> = ["A", "B", "C"]
 const tracks: List<Name> = ["A1", "B1", "C1", "AB", "AC", "BC"]
@@ -41,6 +47,24 @@ pub fn random_world(seed: u64) -> World {
   grain = [1, 1, 1, 10, 30][Int(seed % 5)]
   for edit report in world.reports { report.at = timestamp(second_of(report.at).round_up(grain)) }
   world
+}
+
+// Returns a random world, and the same one with rulings on some of its events. Some are stale.
+pub fn before_and_after_rulings(seed: u64) -> List<World> {
+  world = random_world(seed)
+  day = world.day()
+  var ruled = copy world, rng = random.new(seed + 1)
+  for point, here in day.points {
+    lost = day.newly_lost(point)
+    if rng.below(if lost > 0 { 3 } else { 10 }) > 0 { continue }
+    number = rng.below(world.incidents.size + 1)
+    incident: Text? = if number < world.incidents.size { "i{number}" } else { none }
+    takes: Takes = if incident is none or rng.below(3) == 0 { :all } else { :unexplained }
+    seen = if lost == 0 or rng.below(8) == 0 { lost + 1 } else { lost }
+    ruled.rulings[(here.train, here.at.timing)] = ruling(seen, incident, takes)
+  }
+
+  [world, ruled]
 }
 
 fn random_train(edit rng: Rng, name: Name) -> Train {

@@ -50,7 +50,8 @@ test "an incident that's posted later explains what was unexplained" {
     expect ask("losses?unexplained=true").int_at("losses.size") == 2
     expect ask("losses?train=2").json_at("losses.0.shares")
       == `[{"seconds":480,"incident":null,`
-        + `"held_by":{"train":"1","kind":"train_ahead","track":"b1","reason":"late_train"}}]`
+        + `"held_by":{"train":"1","kind":"train_ahead","track":"b1","reason":"late_train"},`
+        + `"ruled":false}]`
 
     id = post_jam()
     expect ask("losses?unexplained=true").int_at("losses.size") == 1
@@ -71,10 +72,11 @@ test "the summary totals each incident, from the costliest, and what's left unex
       == `{"id":"`
         + id
         + `","title":"Jammed door","minutes":18.0,`
-        + `"seconds":1080,"direct_seconds":600,"knock_on_seconds":480,"trains":2}`
+        + `"seconds":1080,"direct_seconds":600,"ruled_seconds":0,"knock_on_seconds":480,"trains":2}`
     expect reply.int_at("incidents.1.seconds") == 0
     expect reply.json_at("unexplained")
-      == `{"minutes":0.5,"seconds":30,"direct_seconds":30,"knock_on_seconds":0,"trains":1}`
+      == `{"minutes":0.5,"seconds":30,"direct_seconds":30,"ruled_seconds":0,`
+        + `"knock_on_seconds":0,"trains":1}`
 
     _ = client(:controller).delete("{day_path}/incidents/{id}")
     expect ask("summary").int_at("unexplained.seconds") == 1110
@@ -92,7 +94,7 @@ test "an incident's tree shows who was held by whom" {
       == `{"id":1,"parent":0,"depth":1,"train":"2","station":"Birch",`
         + `"event":"arrival","visit":1,"planned":"2027-03-01T08:10:00Z","actual":"2027-03-01T08:18:00Z",`
         + `"held_by":{"train":"1","kind":"train_ahead","track":"b1","reason":"late_train"},`
-        + `"seconds":480,"branch_seconds":480}`
+        + `"ruled":false,"seconds":480,"branch_seconds":480}`
     expect ask("incidents/unheard-of/tree").status() == 404
   })
 }
