@@ -3,7 +3,7 @@ import json
 import server/access_test { Customer }
 import server/request_search
 import server/scenarios { anonymous, checkpoint, kill, run_command, start }
-import ./clients { client, day_path, plan, post_incident, send, token_settings, with_server }
+import ./clients { Sent, client, day_path, plan, post_incident, send, token_settings, with_server }
 import ./roles { Role }
 import ./samples { connection, door_jam, railway, ran, train, turnaround }
 import ./timetable { Timetable }
@@ -105,7 +105,11 @@ fn set_up_bad_morning() -> Text {
 
 test "no sequence of requests breaks a rule or gets a 500" (seed: request_search.Seed) {
   request_search.run(with_server, seed, _ => {
-    _ = client(:manager).get("{day_path}/incidents/{set_up_bad_morning()}/tree")
+    id = set_up_bad_morning()
+    _ = client(:manager).get("{day_path}/incidents/{id}/tree")
+    ruling = Sent("2 Birch departure", 600, id).taking_all()
+    expect ruling.put().status() == 200 and ruling.withdraw().status() == 204
+    _ = ruling.put()
     Customer { people: Role.all.map(client) }
   })
 }

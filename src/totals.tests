@@ -3,7 +3,7 @@
 import graph
 import random
 import ./times { second_of }
-import ./worlds { World, random_queue, random_relay, random_world }
+import ./worlds { World, before_and_after_rulings, random_queue, random_relay, random_world }
 import ./ranking { Ranking }
 import ./trace { Share }
 import ./views
@@ -17,6 +17,16 @@ fn for_many_worlds(seed: u32, check: fn(World, Day, Trace)) {
   }
 }
 
+// The same worlds, each as it is and then with rulings.
+fn with_and_without_rulings(seed: u32, check: fn(World, Day, Trace)) {
+  for offset in 0..20 {
+    for world in before_and_after_rulings(u64(seed) * 20 + u64(offset)) {
+      day = world.day()
+      check(world, day, Trace(day))
+    }
+  }
+}
+
 fn for_each_share(seed: u32, check: fn(Day, Trace, Size, Share)) {
   for_many_worlds(seed, (_, day, trace) => {
     for point, shares in trace.shares {
@@ -26,7 +36,7 @@ fn for_each_share(seed: u32, check: fn(Day, Trace, Size, Share)) {
 }
 
 test "what's assigned is the trains' last lateness and all that they made up" (seed: u32) {
-  for_many_worlds(seed, (world, day, _) => {
+  with_and_without_rulings(seed, (world, day, _) => {
     var expected = 0
     for train in world.timetable.trains {
       var late = 0
@@ -50,7 +60,7 @@ test "what's assigned is the trains' last lateness and all that they made up" (s
 }
 
 test "an incident's tree adds up to its total" (seed: u32) {
-  for_many_worlds(seed, (_, day, _) => {
+  with_and_without_rulings(seed, (_, day, _) => {
     for incident in 0..day.incidents.size {
       shown = views.tree_view(day, incident)
       total = shown.cost.value.total.value
@@ -64,7 +74,7 @@ test "an incident's tree adds up to its total" (seed: u32) {
 }
 
 test "each knock-on second is ranked at one place" (seed: u32) {
-  for_many_worlds(seed, (_, day, trace) => {
+  with_and_without_rulings(seed, (_, day, trace) => {
     var ranking = Ranking()
     ranking.add(day)
     totals = Totals(day, trace)
@@ -201,5 +211,52 @@ test "the order of the reports makes no difference" (seed: u32) {
     var shuffled = copy world, rng = random.new(seed)
     rng.shuffle(edit shuffled.reports)
     expect Trace(shuffled.day()) == trace
+  })
+}
+
+// What each second of a loss was lost to at that point. It's "" if it began unexplained there.
+fn causes_at(day: Day, trace: Trace, point: Size) -> List<Text> {
+  trace.shares[point].flat_map(share => {
+    var cause = share.incident.map(index => day.incidents[index].id) else ""
+    if share.hold is some(hold) and hold.reason is not :no_room { cause = "{hold}" }
+    List.filled(share.seconds, cause)
+  })
+}
+
+test "a ruling changes only its own loss's causes, and only those that it takes" (seed: u32) {
+  for offset in 0..20 {
+    [plain, ruled] = before_and_after_rulings(u64(seed) * 20 + u64(offset)).map(it => it.day())
+      else panic("there are two")
+    (before, after) = (Trace(plain), Trace(ruled))
+    for point, here in plain.points {
+      var expected = causes_at(plain, before, point)
+      if after.shares[point].any(share => share.ruled) {
+        ruling = ruled.rulings.get((here.train, here.at.timing)) else panic("it was ruled on")
+        expected = expected.map(it => if ruling.takes is :all or it == "" {
+          ruling.incident else ""
+        } else {
+          it
+        })
+      }
+
+      expect causes_at(ruled, after, point) == expected
+    }
+  }
+}
+
+test "stale rulings change nothing" (seed: u32) {
+  for_many_worlds(seed, (world, day, trace) => {
+    var stale = copy world
+    for point, here in day.points {
+      lost = day.newly_lost(point)
+      too_late = world.incidents.find_where(it => second_of(it.started) >= (here.actual else 0))
+      stale.rulings[(here.train, here.at.timing)] = if too_late is some(index) {
+        samples.ruling(lost, "i{index}", :all)
+      } else {
+        samples.ruling(lost + 1, none, :all)
+      }
+    }
+
+    expect Trace(stale.day()) == trace
   })
 }

@@ -3,7 +3,7 @@ import server/scenarios { kill, power_loss, start }
 import /src/clients { Sent, ask, client, day_path, plan, post_incident, send, with_example }
 import /src/incident { Incident }
 import /src/roles { Role }
-import /src/samples { at, crew, example_railway, example_reports, railway, ran, train }
+import /src/samples { at, crew, door_jam, example_railway, example_reports, railway, ran, train }
 
 with scenarios
 
@@ -211,4 +211,107 @@ test "a ruling blocks no new fact, and is stale just when it would be refused" (
 fn expected_status(lost: Int, planned: Int, left: Int?, started: Int) -> Int {
   minute = left else return 409
   if started >= minute { 422 } else if lost != minute - planned { 409 } else { 200 }
+}
+
+fn cost(id: Str, field: Str = "seconds") -> Int { ask("incidents/{id}/tree").int_at(field) }
+
+fn findings() -> List<Text> {
+  [ask("summary").body, ask("losses").body, client(:manager).get("/places?from=2027-03-01").body]
+}
+
+test "a ruling gives an incident the loss and all that came of it, until it's withdrawn" {
+  with_example(example_reports(), id => {
+    before = findings()
+    sent = Sent("1A Ash departure", 600, id)
+    _ = sent.put()
+    after = findings()
+    expect ["seconds", "direct_seconds", "ruled_seconds"].map(it => cost(id, it))
+      == [1320, 600, 600]
+    tree = ask("incidents/{id}/tree")
+    expect List.filled_by(tree.int_at("nodes.size"), n => {
+      "{tree.text_at("nodes.{n}.train")} {tree.json_at("nodes.{n}.ruled")}"
+    }) == ["1A true", "2A false", "3B false"]
+
+    kill()
+    start([])
+    expect findings() == after
+    _ = sent.withdraw()
+    expect findings() == before
+  })
+}
+
+test "a ruling takes what the incidents leave unexplained, and a second one replaces it" {
+  with_example(example_reports(), id => {
+    door = post_incident(door_jam("1A", "Ash", "08:02", "08:10")).text_at("id")
+    expect cost(door) == 1200
+    _ = Sent("1A Ash departure", 600, door).put()
+    expect cost(door) == 1320 and cost(door, "ruled_seconds") == 120
+    _ = Sent("1A Ash departure", 600, id).put()
+    expect cost(door) == 1200 and cost(id) == 120 and saved().size == 1
+  })
+}
+
+test "only a ruling that takes all overrules an incident, for another or for none" {
+  with_example(example_reports(), id => {
+    broken = Incident { title: "Lift", started: at("05:00"), station: "Ash" }
+    lift = post_incident(broken).text_at("id")
+    before = findings()
+    expect cost(lift) == 1320
+    expect Sent("1A Ash departure", 600, id).put().status() == 200
+    expect not saved()[0].stale and findings() == before
+
+    _ = Sent("1A Ash departure", 600, id).taking_all().put()
+    expect cost(id) == 1320 and cost(lift) == 0
+
+    _ = Sent("1A Ash departure", 600, none).taking_all().put()
+    expect cost(id) == 0 and cost(lift) == 0
+    expect ask("summary").int_at("unexplained.ruled_seconds") == 600
+    expect ask("losses?unexplained=true").text_at("losses.0.train") == "1A"
+  })
+}
+
+test "a ruling that takes all overrules a hold, which is then ranked nowhere" {
+  with_example(example_reports(), id => {
+    door = post_incident(door_jam("1A", "Ash", "08:00", "08:10")).text_at("id")
+    _ = Sent("2A Ash departure", 420, id).taking_all().put()
+    expect cost(door) == 600 and cost(id) == 720
+    expect ask("losses?train=2A").json_at("losses.0.shares")
+      == "[\{\"seconds\":420,\"incident\":\"{id}\",\"held_by\":null,\"ruled\":true}]"
+    places = client(:manager).get("/places?from=2027-03-01")
+    expect places.int_at("places.size") == 1 and places.text_at("places.0.name") == "Birch"
+    expect places.int_at("places.0.knock_on_seconds") == 300
+  })
+}
+
+test "a stale ruling does nothing until it fits again" {
+  with_example(example_reports(), id => {
+    sent = Sent("1A Ash departure", 600, id)
+    _ = sent.put()
+    withdraw_report(sent)
+    expect saved()[0].stale
+
+    _ = send(ran(["1A: Ash 08:09"]))
+    expect saved()[0].stale and cost(id) == 0
+    expect ask("summary").int_at("unexplained.seconds") == 1290
+    expect withdraw_incident(id) == 409
+
+    withdraw_report(sent)
+    _ = send(ran(["1A: Ash 08:10"]))
+    expect not saved()[0].stale and cost(id) == 1320
+
+    later = Incident { ..crew(), started: at("08:10"), ended: at("08:30") }
+    _ = client(:controller).put("{day_path}/incidents/{id}", json.encode(later))
+    expect saved()[0].stale and cost(id) == 0
+  })
+}
+
+test "a missed turn follows the ruling on what made the train late" {
+  with_example(ran(["2A: Ash 08:05", "1A: Ash 08:07"]), id => {
+    _ = Sent("1A Ash departure", 420, id).put()
+    expect cost(id) == 420 and cost(id, "ruled_seconds") == 300
+    losses = ask("losses")
+    expect losses.int_at("losses.0.shares.1.seconds") == 120
+    expect losses.json_at("losses.0.shares.1.held_by")
+      == `{"train":"2A","kind":"train_ahead","track":"Ash-Birch","reason":"missed_turn"}`
+  })
 }
