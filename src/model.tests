@@ -9,13 +9,15 @@ import ./worlds { World }
 pub data Held { by: Int, kind: Text, track: Text?, reason: Text }
 
 // A lost second. Those that are shown together have one `share`, which is their event and a
-// position there. `parent` is the share that they were passed on from.
+// position there. `parent` is the share that they were passed on from, and `origin` is the event
+// where it began.
 pub data Second {
   share: (Int, Int),
   incident: Int?,
   held: Held?,
   parent: (Int, Int)?,
   ruled: Bool = false,
+  origin: Int? = none,
 }
 
 pub data Event {
@@ -167,7 +169,7 @@ fn Model.after_ruling(self, e: Int, second: Second) -> Second {
   last = @lost[e].last()
   if last is some(it) and it.ruled { return it }
   share = (e, last.map(it => it.share.1 + 1) else 0)
-  Second { share, incident: position(ruling), held: none, parent: none, ruled: true }
+  Second { share, incident: position(ruling), held: none, parent: none, ruled: true, origin: e }
 }
 
 // Returns each run of lost seconds, with the cover that gets it.
@@ -195,7 +197,7 @@ fn Model.winners(self, e: Int) -> List<(Cover?, Int, Int)> {
 fn Model.trace(self, e: Int, winner: Cover?, from: Int, until: Int) -> List<Second> {
   count = until - from
   next = @lost[e].last().map(it => it.share.1 + 1) else 0
-  unexplained = Second { share: (e, next), incident: none, held: none, parent: none }
+  unexplained = Second { share: (e, next), incident: none, held: none, parent: none, origin: e }
   cover = winner else return List.filled(count, unexplained)
   match cover.blame {
     :incident(incident) => List.filled(count, Second { ..unexplained, incident })
@@ -205,8 +207,11 @@ fn Model.trace(self, e: Int, winner: Cover?, from: Int, until: Int) -> List<Seco
       most = own.map(it => own.count(other => other.incident == it.incident)).max() else 0
       main = own.first_where(it => own.count(other => other.incident == it.incident) == most)
         else panic("it was late")
+      origins = own.filter(it => it.incident == main.incident).map(it => it.origin)
+      counts = origins.map(origin => origins.count(it => it == origin))
       List.filled(count, Second {
         ..unexplained,
+        origin: origins[counts.find(counts.max() else 0) else panic("it has the most")],
         incident: main.incident,
         held,
         parent: main.share,
@@ -220,7 +225,10 @@ fn Model.trace(self, e: Int, winner: Cover?, from: Int, until: Int) -> List<Seco
         incident = oldest.incident
         if seen.has(incident) { continue }
         second = Second { share: (e, next + seen.size), incident, held, parent: oldest.share }
-        added.grow_by(passed.count(it => it.incident == incident), second)
+        for it in passed.filter(it => it.incident == incident) {
+          added.push(Second { ..second, origin: it.origin })
+        }
+
         seen.push(incident)
       }
 

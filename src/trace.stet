@@ -18,8 +18,11 @@ pub data Share {
   incident: Size? = none,  // Where it all began. It's unexplained if this is none.
   hold: Hold? = none,
   parent: ShareId? = none,  // The earlier delay that the hold passed on.
+  parent_offset: Int = 0,   // How many of the parent's first seconds it didn't pass on.
   ruled: Bool = false,      // Whether a ruling took just these seconds.
 }
+
+pub fn Share.begins_unexplained(self) -> Bool { @incident is none and @parent is none }
 
 // Each point's shares, from the oldest. A point that lost nothing has none.
 pub data Trace { shares: List<List<Share>>, order: Order }
@@ -281,11 +284,11 @@ fn Trace.add_shares(self, day: Day, point: Size, piece: Span, edit shares: List<
   }
 }
 
-// Some or all of a share's seconds.
-pub data Part { id: ShareId, incident: Size?, seconds: Int }
+// Some or all of a share's seconds, after the first `offset` of them.
+pub data Part { id: ShareId, offset: Int, incident: Size?, seconds: Int }
 
 fn Part.passed_on(self, seconds: Int, hold: Hold) -> Share {
-  Share { seconds, incident: @incident, hold, parent: @id }
+  Share { seconds, incident: @incident, hold, parent: @id, parent_offset: @offset }
 }
 
 fn largest(parts: [Part]) -> Part {
@@ -358,6 +361,7 @@ fn Trace.newest(self, day: Day, point: Size, latest: [Share], skip: Int, count: 
       if seconds > 0 {
         parts.push(Part {
           id: ShareId { point: earlier, index },
+          offset: share.seconds - skipped - seconds,
           incident: share.incident,
           seconds,
         })
@@ -369,8 +373,8 @@ fn Trace.newest(self, day: Day, point: Size, latest: [Share], skip: Int, count: 
 }
 
 // Merges parts, given from the newest, into one for each incident, from the oldest. Each keeps the
-// id of its oldest part. Without this, every small loss along a queue of trains would be repeated
-// in all that follow it.
+// id and offset of its oldest part. Without this, every small loss along a queue of trains would be
+// repeated in all that follow it.
 fn by_incident(parts: [Part]) -> List<Part> {
   proved require every part in parts { part.seconds > 0 }
   claim result.sum(part => part.seconds) == parts.sum(part => part.seconds)

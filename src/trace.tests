@@ -219,7 +219,8 @@ fn hours(minutes: Int) -> Text { "{(minutes / 60).zero_pad(2)}:{(minutes % 60).z
 test "every second is assigned as the slow model assigns it" (seed: u32) {
   for offset in 0..10 {
     for world in before_and_after_rulings(u64(seed) * 10 + u64(offset)) {
-      expect seconds_of(Trace(world.day())) == Model(world).lost
+      expect seconds_of(Trace(world.day()))
+        == Model(world).lost.map(seconds => seconds.map(it => Second { ..it, origin: none }))
     }
   }
 }

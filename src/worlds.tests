@@ -298,3 +298,30 @@ fn World.add_link(edit self, from: Int, handover: Handover, min_gap_seconds: Int
     @timetable.connections.push(Connection { station, from_train, to_train, min_gap_seconds })
   }
 }
+
+// Trains share one line of stations, and lose and make up time at random, so that they keep passing
+// each other. No incident explains any of it.
+pub fn random_scramble(seed: u64) -> World {
+  var rng = random.new(seed)
+  var world = World { timetable: Timetable { trains: [] }, reports: [], incidents: [] }
+  last = 7
+  for stop in 0..last {
+    world.timetable.tracks.push(Track { name: "line{stop}", min_gap_seconds: 1 + rng.below(4) })
+  }
+
+  for number in 0..8 {
+    calls = List.filled_by(last + 1, stop => {
+      planned = timestamp(second_of(at("08:00")) + 3 * number + 8 * stop)
+      var call = Call { station: "stop{stop}" }
+      if stop > 0 { call.arrives = planned }
+      if stop < last { call = Call { ..call, departs: planned, line: "line{stop}" } }
+      call
+    })
+
+    train = Train { name: "t{number}", calls }
+    world.timetable.trains.push(train)
+    world.reports.append(random_run(edit rng, train))
+  }
+
+  world
+}

@@ -37,7 +37,7 @@ data WantedLosses is http.Query {
 
 fn WantedLosses.matches(self, train: Str, shares: [Share]) -> Bool {
   if @train is some(name) and name != train { return false }
-  not @unexplained or shares.any(share => share.incident is none and share.parent is none)
+  not @unexplained or shares.any(share => share.begins_unexplained())
 }
 
 data Losses { losses: List<LossView>, next: Int? }

@@ -1,0 +1,70 @@
+import ./model { Model }
+import ./samples { day_of, railway, ran, train }
+import ./worlds { World, before_and_after_rulings, random_queue }
+
+fn expected(slow: Model) -> List<Origin> {
+  unexplained = slow.lost.flat_map(it => it).filter(it => it.incident is none)
+  slow.in_time_order()
+    .filter(e => slow.lost[e].any(it => it.incident is none and it.parent is none))
+    .map(e => {
+      own = unexplained.filter(it => it.origin == e)
+      Origin {
+        point: e,
+        seconds: own.size,
+        direct_seconds: own.count(it => it.parent is none),
+        trains: Set.of(own.map(it => slow.events[it.share.0].train)).size,
+      }
+    })
+    .sorted_by(it => -it.seconds)
+}
+
+fn check(world: World) {
+  day = world.day()
+  all = expected(Model(world))
+  seconds = all.sum(it => it.seconds)
+  for limit in [2, 1000] {
+    expect costliest(day, Trace(day), limit)
+      == Costliest { seconds, count: all.size, origins: all.first_items(limit) }
+  }
+}
+
+test "the origins are the slow model's" (seed: u32) {
+  for offset in 0..10 {
+    for world in before_and_after_rulings(u64(seed) * 10 + u64(offset)) { check(world) }
+  }
+}
+
+test "they're the slow model's where trains keep missing their turns" (seed: u32) {
+  check(worlds.random_scramble(u64(seed)))
+}
+
+test "one origin has all that it cost a queue, with up to forty behind" (seed: u32) {
+  for vehicles in [1, 2, 3, 5, 8, 41] {
+    day = World { ..random_queue(u64(seed), vehicles), incidents: [] }.day()
+    found = costliest(day, Trace(day), 20)
+    expect found.count == 1 and found.seconds == day.losses().sum(point => day.newly_lost(point))
+  }
+}
+
+// Train a loses time at Ash and at Birch, and misses its turn at Cedar, which costs it two minutes.
+fn after_missed_turn(run: Str, overtaken: Str) -> List<Text> {
+  timetable = railway([
+    train("a", "Ash 08:00, Birch 08:10 08:10, Cedar 08:20 08:20 >up, Dale 08:30"),
+    train("b", "Cedar {overtaken} >up, Dale 08:40"),
+  ])
+
+  day = day_of(timetable, ran(["a: {run}", "b: Cedar {overtaken}"]))
+  costliest(day, Trace(day), 20).origins
+    .map(it => "{day.points[it.point].at.timing.station} {it.seconds / 60}")
+}
+
+test "a missed turn goes to the origin with the most of the lateness, or the oldest on a tie" {
+  expect after_missed_turn("Ash 08:03, Birch 08:13 08:17, Cedar 08:27 08:29", "08:27")
+    == ["Birch 6", "Ash 3"]
+  expect after_missed_turn("Ash 08:03, Birch 08:13 08:16, Cedar 08:26 08:28", "08:26")
+    == ["Ash 5", "Birch 3"]
+
+  // It has made up three of Ash's five minutes.
+  expect after_missed_turn("Ash 08:05, Birch 08:15 08:18, Cedar 08:25 08:27", "08:25")
+    == ["Ash 5", "Birch 5"]
+}
