@@ -7,6 +7,7 @@ import ./reports { Report }
 import ./roles { Role }
 import ./samples { crew, example_railway }
 import ./timetable { Timetable }
+import ./views { PointView, Unexplained }
 
 pub const token_settings: [Str; 4] = [
   "MANAGER_TOKENS=mo:token-of-the-manager",
@@ -74,3 +75,11 @@ pub fn Sent.put(self) -> Reply {
 pub fn Sent.query(self) -> Text { "train={@train}&station={@station}&event={@event}" }
 
 pub fn Sent.withdraw(self) -> Reply { client(:controller).delete("{day_path}/rulings?{@query()}") }
+
+// Describes each origin of unexplained delay, with its direct and knock-on seconds.
+pub fn origins() -> List<Text> {
+  json.decode<Unexplained>(ask("unexplained").body).origins.map(it => {
+    PointView { train, station, event, .. } = it.point.value
+    "{train} {station} {event}: {it.direct_seconds} + {it.knock_on_seconds} = {it.seconds} by {it.trains}"
+  })
+}

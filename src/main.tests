@@ -84,6 +84,7 @@ test "a stranger can read nothing, and every role can read everything" {
       "rulings",
       "summary",
       "losses",
+      "unexplained",
       "incidents/{id}/tree",
     ]
     for path in paths.map(each => "{day_path}/{each}") + ["/places?from=2027-03-01"] {

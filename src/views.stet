@@ -5,6 +5,7 @@ import time { Date, Timestamp }
 import ./causes { in_force }
 import ./day { Day, Point, last_late_by }
 import ./holds { Kind, Reason, may_blame }
+import ./origins { Origin, costliest }
 import ./rulings { gives }
 import ./times { timestamp }
 import ./timetable { Event, Timing }
@@ -192,7 +193,42 @@ pub fn summary(date: Date, day: Day) -> Summary {
   }
 }
 
-// `id` is its position in the tree's list. One with no parent was lost to the incident itself.
+pub data OriginView is Json {
+  point: format.Flat<PointView>,
+  lost_seconds: Int,
+  seconds: Int,
+  direct_seconds: Int,
+  knock_on_seconds: Int,
+  trains: Int,
+}
+
+fn origin_view(day: Day, origin: Origin) -> OriginView {
+  Origin { point, seconds, direct_seconds, trains } = origin
+  OriginView {
+    point: point_view(day, point),
+    lost_seconds: day.newly_lost(point),
+    seconds,
+    direct_seconds,
+    knock_on_seconds: seconds - direct_seconds,
+    trains,
+  }
+}
+
+pub data Unexplained is Json { seconds: Int, count: Int, origins: List<OriginView> }
+
+pub fn unexplained(day: Day, limit: Size) -> Unexplained {
+  trace = Trace(day)
+  found = costliest(day, trace, limit)
+  if found.seconds != Totals(day, trace).unexplained.seconds {
+    panic("the origins add up to the summary's unexplained seconds")
+  }
+
+  origins = found.origins.map(origin => origin_view(day, origin))
+  Unexplained { seconds: found.seconds, count: found.count, origins }
+}
+
+// `id` is its position in the tree's list. One with no parent was lost to the incident itself, or
+// ruled to it.
 pub data NodeView {
   id: Int,
   parent: Int?,

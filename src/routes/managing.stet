@@ -10,13 +10,14 @@ import /src/refusal { invalid }
 import /src/state { database }
 import /src/timetable { Name }
 import /src/trace { Share, Trace }
-import /src/views { LossView, Summary }
+import /src/views { LossView, Summary, Unexplained }
 
 pub fn add_routes(edit router: http.Router<Text>) {
   // The largest day takes about a second, and a ranking may cover a month of them.
   router.with(http.Options { cpu: 60s, time_limit: 2m, memory: 1 << 30 }, group => {
     group.read("GET /days/:day/summary", summary)
     group.read("GET /days/:day/losses", losses)
+    group.read("GET /days/:day/unexplained", unexplained)
     group.read("GET /days/:day/incidents/:id/tree", tree)
     group.read("GET /places", places)
   })
@@ -56,6 +57,17 @@ fn losses(_: SignedIn<Text>, request: Request, day: Date, wanted: WantedLosses) 
       next: if rest.size > wanted.limit { wanted.from + wanted.limit } else { none },
     }
   })
+}
+
+data WantedOrigins is http.Query { limit: PageSize = 20 }
+
+fn unexplained(
+  _: SignedIn<Text>,
+  request: Request,
+  day: Date,
+  wanted: WantedOrigins,
+) -> Unexplained {
+  database.read(request, state => views.unexplained(error.found(state.day(day)), wanted.limit))
 }
 
 fn tree(_: SignedIn<Text>, request: Request, day: Date, id: Str) -> Response {

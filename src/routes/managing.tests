@@ -1,6 +1,8 @@
 import server/scenarios
-import /src/clients { ask, client, day_path, plan, post_incident, send, with_server }
-import /src/samples { door_jam, railway, reports_of, train }
+import /src/clients {
+  Sent, ask, client, day_path, origins, plan, post_incident, send, with_example, with_server,
+}
+import /src/samples { door_jam, example_reports, railway, ran, reports_of, train }
 
 with scenarios
 
@@ -13,11 +15,11 @@ fn with_bad_morning(scene: fn()) {
     ])
 
     expect plan(timetable).status() == 200
-    for ran in [
+    for run in [
       train("2", "Ash 08:05, Birch 08:18 08:19, Cedar 08:24:30"),
       train("1", "Ash 08:00, Birch 08:05 08:16, Cedar 08:21"),
     ] {
-      expect send(reports_of(ran)).status() == 200
+      expect send(reports_of(run)).status() == 200
     }
 
     scene()
@@ -109,5 +111,40 @@ test "places are ranked over the days that are asked for" {
     expect manager.get("/places?from=2027-03-02").body == `{"days":0,"places":[]}`
     expect manager.get("/places?from=2027-03-01&through=2027-04-01").status() == 422
     expect manager.get("/places?from=2027-03-01&through=2027-02-28").status() == 422
+  })
+}
+
+test "the origins of unexplained delay are listed from the costliest" {
+  with_example(example_reports(), _ => {
+    all = ask("unexplained")
+    expect all.int_at("seconds") == 1350 and all.int_at("count") == 2
+    expect origins()
+      == ["1A Ash departure: 600 + 720 = 1320 by 3", "3B Birch departure: 30 + 0 = 30 by 1"]
+    expect all.json_at("origins.1")
+      == `{"train":"3B","station":"Birch","event":"departure","visit":1,`
+        + `"planned":"2027-03-01T08:22:00Z","actual":"2027-03-01T08:27:30Z","lost_seconds":330,`
+        + `"seconds":30,"direct_seconds":30,"knock_on_seconds":0,"trains":1}`
+
+    expect ask("unexplained?limit=1").body
+      == `{"seconds":1350,"count":2,"origins":[` + all.json_at("origins.0") + "]}"
+    expect [0, 1000, 1001].map(limit => ask("unexplained?limit={limit}").status())
+      == [400, 200, 400]
+    expect client(:manager).get("/days/2027-03-02/unexplained").status() == 404
+  })
+}
+
+test "a day with no losses has no origins" {
+  with_example([], _ => {
+    expect ask("unexplained").body == `{"seconds":0,"count":0,"origins":[]}`
+  })
+}
+
+test "the seconds of one share keep their own origins" {
+  with_example(ran(["1A: Ash 08:00", "2A: Ash 08:08, Birch 08:25", "3B: Birch 08:30"]), id => {
+    expect ask("losses?train=3B").int_at("losses.0.shares.size") == 1
+    expect origins()
+      == ["2A Birch arrival: 420 + 420 = 840 by 2", "2A Ash departure: 180 + 60 = 240 by 2"]
+    _ = Sent("2A Ash departure", 180, id).put()
+    expect ask("incidents/{id}/tree").int_at("seconds") == 240
   })
 }

@@ -1,6 +1,8 @@
 import tasks
 import server/scenarios { kill, power_loss, start }
-import /src/clients { Sent, ask, client, day_path, plan, post_incident, send, with_example }
+import /src/clients {
+  Sent, ask, client, day_path, origins, plan, post_incident, send, with_example,
+}
 import /src/incident { Incident }
 import /src/roles { Role }
 import /src/samples { at, crew, door_jam, example_railway, example_reports, railway, ran, train }
@@ -216,7 +218,8 @@ fn expected_status(lost: Int, planned: Int, left: Int?, started: Int) -> Int {
 fn cost(id: Str, field: Str = "seconds") -> Int { ask("incidents/{id}/tree").int_at(field) }
 
 fn findings() -> List<Text> {
-  [ask("summary").body, ask("losses").body, client(:manager).get("/places?from=2027-03-01").body]
+  places = client(:manager).get("/places?from=2027-03-01")
+  [ask("summary"), ask("losses"), ask("unexplained"), places].map(reply => reply.body)
 }
 
 test "a ruling gives an incident the loss and all that came of it, until it's withdrawn" {
@@ -231,6 +234,8 @@ test "a ruling gives an incident the loss and all that came of it, until it's wi
     expect List.filled_by(tree.int_at("nodes.size"), n => {
       "{tree.text_at("nodes.{n}.train")} {tree.json_at("nodes.{n}.ruled")}"
     }) == ["1A true", "2A false", "3B false"]
+
+    expect origins() == ["3B Birch departure: 30 + 0 = 30 by 1"]
 
     kill()
     start([])
@@ -253,6 +258,7 @@ test "a ruling takes what the incidents leave unexplained, and a second one repl
 
 test "only a ruling that takes all overrules an incident, for another or for none" {
   with_example(example_reports(), id => {
+    at_first = ask("unexplained").body
     broken = Incident { title: "Lift", started: at("05:00"), station: "Ash" }
     lift = post_incident(broken).text_at("id")
     before = findings()
@@ -267,6 +273,7 @@ test "only a ruling that takes all overrules an incident, for another or for non
     expect cost(id) == 0 and cost(lift) == 0
     expect ask("summary").int_at("unexplained.ruled_seconds") == 600
     expect ask("losses?unexplained=true").text_at("losses.0.train") == "1A"
+    expect ask("unexplained").body == at_first
   })
 }
 
@@ -307,6 +314,7 @@ test "a stale ruling does nothing until it fits again" {
 
 test "a missed turn follows the ruling on what made the train late" {
   with_example(ran(["2A: Ash 08:05", "1A: Ash 08:07"]), id => {
+    expect origins() == ["1A Ash departure: 300 + 120 = 420 by 1"]
     _ = Sent("1A Ash departure", 420, id).put()
     expect cost(id) == 420 and cost(id, "ruled_seconds") == 300
     losses = ask("losses")
