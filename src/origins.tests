@@ -53,7 +53,10 @@ fn after_missed_turn(run: Str, overtaken: Str) -> List<Text> {
     train("b", "Cedar {overtaken} >up, Dale 08:40"),
   ])
 
-  day = day_of(timetable, ran(["a: {run}", "b: Cedar {overtaken}"]))
+  minutes_by_station(day_of(timetable, ran(["a: {run}", "b: Cedar {overtaken}"])))
+}
+
+fn minutes_by_station(day: Day) -> List<Text> {
   costliest(day, Trace(day), 20).origins
     .map(it => "{day.points[it.point].at.timing.station} {it.seconds / 60}")
 }
@@ -67,4 +70,20 @@ test "a missed turn goes to the origin with the most of the lateness, or the old
   // It has made up three of Ash's five minutes.
   expect after_missed_turn("Ash 08:05, Birch 08:15 08:18, Cedar 08:25 08:27", "08:25")
     == ["Ash 5", "Birch 5"]
+}
+
+test "a second missed turn goes to another origin if the first has lost its lead" {
+  timetable = railway([
+    train(
+      "a",
+      "Ash 08:00, Birch 08:10 08:10, Cedar 08:20 08:20 >up, Dale 08:30 08:30 >on, Elm 08:40",
+    ),
+    train("b", "Cedar 08:22 >up, Dale 08:40"),
+    train("c", "Dale 08:32 >on, Elm 08:50"),
+  ])
+
+  // It makes up Ash's two minutes, which leaves Birch's one, and then the turn that Ash cost it.
+  run = "a: Ash 08:02, Birch 08:12 08:13, Cedar 08:23 08:24, Dale 08:32 08:34"
+  expect minutes_by_station(day_of(timetable, ran([run, "b: Cedar 08:22", "c: Dale 08:32"])))
+    == ["Ash 3", "Birch 3"]
 }
