@@ -99,20 +99,13 @@ pub fn Ropes.slice(edit self, rope: Rope, from: Int, until: Int) -> Rope {
 
 // Passes `visit` the origin and the length of each run, in order, from the rope's second `from` on.
 pub fn Ropes.visit_from(self, rope: Rope, from: Int, visit: fn(Size, Int)) {
-  var pending: List<Rope> = [rope], to_skip = from
-  while pending.pop() is some(next) {
-    node = @nodes[next]
-    if node.seconds <= to_skip {
-      to_skip -= node.seconds
-      continue
-    }
-
-    match node.shape {
-      :pair(left, right) => pending.extend([right, left])
-      :run(origin) => {
-        visit(origin, node.seconds - to_skip)
-        to_skip = 0
-      }
+  node = @nodes[rope]
+  if from >= node.seconds { return }
+  match node.shape {
+    :run(origin) => visit(origin, node.seconds - from)
+    :pair(left, right) => {
+      @visit_from(left, from, visit)
+      @visit_from(right, max(from - @seconds(left), 0), visit)
     }
   }
 }

@@ -4,49 +4,31 @@
 5,000 trains run nose to tail down one line of 20 stations, 10 seconds apart. Each loses a few
 seconds of its own, so the queue never clears. With DAYS=31, it ranks a month of such days.
 """
-import datetime, http.client, json, os, random, subprocess, time
+import os, random, sys
+from concurrent.futures import ThreadPoolExecutor
+
+sys.dont_write_bytecode = True
+from served import call, clock, name, post_reports, slowest, start
 
 TRAINS, STATIONS, GAP = 5000, 20, 10
 DAYS = int(os.environ.get("DAYS", 1))
-ROLES = ["manager", "planner", "trackside", "controller"]
-slowest = {}
-
-
-def call(role, method, path, body=None, expected=200):
-    connection = http.client.HTTPConnection("127.0.0.1", int(os.environ["PORT"]), timeout=120)
-    headers = {"authorization": f"Bearer token-of-the-{role}", "content-type": "application/json"}
-    payload, began = body and json.dumps(body), time.monotonic()
-    connection.request(method, path, payload, headers)
-    reply = connection.getresponse()
-    text = reply.read()
-    connection.close()
-    route = f"{method} {path.split('?')[0].split('/')[-1]}"
-    slowest[route] = max(slowest.get(route, 0), time.monotonic() - began)
-    assert reply.status == expected, (method, path, reply.status, text[:300])
-    return json.loads(text)
-
-
-def start():
-    tokens = {f"{role.upper()}_TOKENS": f"{role}:token-of-the-{role}" for role in ROLES}
-    server = subprocess.Popen(
-        [os.environ["PROGRAM"]], env={**os.environ, **tokens}, stderr=open("server.log", "a"))
-    for _ in range(600):
-        try:
-            call("manager", "GET", "/places?from=2000-01-01")
-            return server
-        except ConnectionError:
-            time.sleep(0.1)
-    server.kill()
-    raise SystemExit("the server didn't start")
-
-
-def name(kind, number):
-    return f"{kind} {number:04} ".ljust(64, "-")
 
 
 def planned(train, step):
     """Step 0 is the first departure, step 1 the next arrival, and so on."""
     return train * GAP + step // 2 * 125 + step % 2 * 120
+
+
+def event(train, step):
+    return {"train": name("train", train), "station": name("station", (step + 1) // 2),
+            "event": ["departure", "arrival"][step % 2]}
+
+
+def losses(runs):
+    for train, times in enumerate(runs):
+        late = [0] + [at - planned(train, step) for step, at in enumerate(times)]
+        yield from ((train, step, late[step + 1] - late[step])
+                    for step in range(len(times)) if late[step + 1] > late[step])
 
 
 def run_trains():
@@ -67,15 +49,12 @@ def run_trains():
 
 
 def post_day(day, runs):
-    def clock(second):
-        return (datetime.datetime.fromisoformat(day) + datetime.timedelta(seconds=second)).isoformat() + "Z"
-
     def stop(train, station):
         each = {"station": name("station", station), "platform": name("platform", station)}
         if station > 0:
-            each["arrives"] = clock(planned(train, 2 * station - 1))
+            each["arrives"] = clock(day, planned(train, 2 * station - 1))
         if station < STATIONS - 1:
-            each |= {"departs": clock(planned(train, 2 * station)), "line": name("line", station)}
+            each |= {"departs": clock(day, planned(train, 2 * station)), "line": name("line", station)}
         return each
 
     timetable = {
@@ -91,22 +70,34 @@ def post_day(day, runs):
     assert call("planner", "PUT", f"{path}/timetable", timetable)["calls"] == 100_000
 
     # Each batch is for 1,000 different trains, which is the most work.
-    reports = [{"train": name("train", t), "station": name("station", (step + 1) // 2),
-                "event": ["departure", "arrival"][step % 2], "at": clock(runs[t][step])}
-               for step in range(len(runs[0])) for t in range(TRAINS)]
-    for first in range(0, len(reports), 1000):
-        call("trackside", "POST", f"{path}/reports", {"reports": reports[first:first + 1000]})
+    post_reports(day, [event(t, step) | {"at": clock(day, runs[t][step])}
+                       for step in range(len(runs[0])) for t in range(TRAINS)])
+    assert call("manager", "GET", f"{path}/unexplained?limit=1000")["seconds"] == lost
 
+    ids = []
     for n in range(1000):
-        incident = {"title": "Slow boarding", "started": clock(n * 50), "ended": clock(n * 50 + 600),
+        incident = {"title": "Slow boarding", "started": clock(day, n * 50), "ended": clock(day, n * 50 + 600),
                     "station": name("station", n % STATIONS)}
-        call("controller", "POST", f"{path}/incidents", incident, 201)
+        ids.append(call("controller", "POST", f"{path}/incidents", incident, 201)["id"])
     call("controller", "POST", f"{path}/incidents", incident, 409)
+
+    def rule(loss, expected=200):
+        train, step, seconds = loss
+        latest_incident = ids[(runs[train][step] - 1) // 50 % 1000]
+        ruling = {"lost_seconds": seconds, "incident": latest_incident, "note": "x" * 500, "takes": "all"}
+        call("controller", "PUT", f"{path}/rulings", event(train, step) | ruling, expected)
+
+    with ThreadPoolExecutor(16) as pool:
+        list(pool.map(rule, ruled))
+    rule(ruled[0])
+    rule(one_too_many, 409)
+    call("controller", "DELETE", f"{path}/incidents/{ids[500]}", expected=409)
     return timetable
 
 
 runs = run_trains()
 lost = sum(times[-1] - planned(train, len(times) - 1) for train, times in enumerate(runs))
+one_too_many, *ruled = random.Random(2).sample(list(losses(runs)), 10_001)
 days = [f"2027-01-{n + 1:02}" for n in range(DAYS)]
 path = f"/days/{days[-1]}"
 server = start()
@@ -133,6 +124,15 @@ try:
     assert sum(node["branch_seconds"] for node in nodes if node["parent"] is None) == worst["seconds"] > 0
     assert len(call("manager", "GET", f"{path}/losses?limit=1000")["losses"]) == 1000
     assert len(call("manager", "GET", f"{path}/incidents")["incidents"]) == 1000
+
+    listed = call("manager", "GET", f"{path}/rulings")["rulings"]
+    assert [(each["train"], each["lost_seconds"], each["stale"]) for each in listed] == [
+        (name("train", train), seconds, False) for train, _, seconds in sorted(ruled)]
+    assert sum(each["ruled_seconds"] for each in summary["incidents"]) == sum(loss[2] for loss in ruled)
+    unexplained = call("manager", "GET", f"{path}/unexplained?limit=1000")
+    assert unexplained["seconds"] == summary["unexplained"]["seconds"]
+    assert len(unexplained["origins"]) == 1000
+
     ranking = call("manager", "GET", f"/places?from={days[0]}&through={days[-1]}")
     assert ranking["days"] == DAYS and ranking["places"][0]["multiplier"] > 1
     print(f"{lost} s lost; the worst tree has {len(nodes)} nodes")
