@@ -51,6 +51,8 @@ pub fn Ropes.join(edit self, left: Rope, right: Rope) -> Rope {
   if right == empty { return left }
   if @height(left) > @height(right) + 1 {
     (outer, inner) = @halves(left)
+
+    // allow(may-not-terminate): each call goes down a level of a balanced tree.
     return @balanced(outer, @join(inner, right))
   }
 
@@ -90,6 +92,8 @@ pub fn Ropes.slice(edit self, rope: Rope, from: Int, until: Int) -> Rope {
     :run(origin) => @run(origin, until - from)
     :pair(left, right) => {
       middle = @seconds(left)
+
+      // allow(may-not-terminate): each call goes down a level of a balanced tree.
       if until <= middle { return @slice(left, from, until) }
       if from >= middle { return @slice(right, from - middle, until - middle) }
       @join(@slice(left, from, middle), @slice(right, 0, until - middle))
@@ -104,6 +108,7 @@ pub fn Ropes.visit_from(self, rope: Rope, from: Int, visit: fn(Size, Int)) {
   match node.shape {
     :run(origin) => visit(origin, node.seconds - from)
     :pair(left, right) => {
+      // allow(may-not-terminate): each call goes down a level of a balanced tree.
       @visit_from(left, from, visit)
       @visit_from(right, max(from - @seconds(left), 0), visit)
     }

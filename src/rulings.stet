@@ -1,7 +1,7 @@
 // What controllers say a loss was really lost to, whether that still fits the facts, and which
 // seconds it takes.
-import ./causes { Cause, Span, run_on_from }
-import ./day { Day, Point }
+import ./causes { Cause, Span, run_on_from, seconds_ranked, seconds_to }
+import ./day { Day }
 import ./times { second_of }
 import ./timetable { Name, Timing }
 
@@ -71,16 +71,62 @@ pub spec fn gives(day: Day, point: Int, incident: Size?) -> Bool {
 // Whether a ruling that isn't stale takes this point's whole loss.
 pub spec fn is_overruled(day: Day, point: Int) -> Bool { standing(day, point)?.takes == :all }
 
-fn begins_unexplained(cause: Cause) -> Bool {
-  cause is :unknown or (cause is :held(hold) and hold.reason is :no_room)
+// Whether a ruling that isn't stale takes the seconds that this point lost to the cause.
+spec fn is_taken(day: Day, point: Int, cause: Cause) -> Bool {
+  standing(day, point) is not none and match cause {
+    :unknown => true
+    :held(hold) => hold.reason is :no_room or is_overruled(day, point)
+    :incident(_) => is_overruled(day, point)
+    :ruled(_) => false
+  }
 }
 
-// Returns a loss's pieces once the ruling has taken its seconds. Those that touch become one piece.
-pub fn Verdict.apply(self, pieces: [Span]) -> List<Span> {
-  cause = Cause.ruled(@incident)
+// Seconds are only ruled as a ruling that isn't stale says, and it leaves none that it takes.
+pub spec fn follows_ruling(day: Day, point: Int, cause: Cause) -> Bool {
+  if cause is :ruled(incident) {
+    gives(day, point, incident)
+  } else {
+    not is_taken(day, point, cause)
+  }
+}
+
+fn Takes.covers(self, cause: Cause) -> Bool {
+  self is :all or cause is :unknown or (cause is :held(hold) and hold.reason is :no_room)
+}
+
+// Returns a loss's pieces once any ruling has taken its seconds. Those that touch become one piece.
+pub fn after_ruling(day: Day, point: Size, take pieces: List<Span>) -> List<Span> {
+  spec start = (old pieces).first()?.from else 0
+  proved require run_on_from(pieces, pieces.first()?.from else 0),
+    every piece in pieces { piece.cause is not :ruled(_) }
+  claim if standing(day, point) is none { result == pieces }
+  claim run_on_from(result, start)
+  claim result.sum(piece => piece.until - piece.from)
+    == pieces.sum(piece => piece.until - piece.from)
+
+  // It takes all that it should, for its own incident, and leaves the rest as they were.
+  claim every piece in result {
+    follows_ruling(day, point, piece.cause) and (piece.cause is :ruled(_) or pieces.has(piece))
+  }
+
+  claim every piece in pieces { is_taken(day, point, piece.cause) or result.has(piece) }
+  claim every incident: Size {
+    seconds_to(result, :incident(incident)) <= seconds_to(pieces, :incident(incident))
+  }
+
+  claim is_overruled(day, point) or every weakest in 1..=3 {
+    seconds_ranked(day, result, weakest) == seconds_ranked(day, pieces, weakest)
+  }
+
+  verdict = verdict_at(day, point) else return pieces
+  cause = Cause.ruled(verdict.incident)
   var ruled = List<Span>()
-  for piece in pieces {
-    if @takes is :unexplained and not begins_unexplained(piece.cause) {
+  for done, piece in pieces {
+    invariant is_overruled(day, point) or every weakest in 1..=3 {
+      seconds_ranked(day, ruled, weakest) == seconds_ranked(day, pieces[..done], weakest)
+    }
+
+    if not verdict.takes.covers(piece.cause) {
       ruled.push(piece)
     } else if ruled.last()?.cause == cause {
       ruled[ruled.size - 1].until = piece.until

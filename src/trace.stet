@@ -8,7 +8,7 @@ import ./causes { Evidence, Cause, Span, in_force, rank, run_on_from, seconds_ra
 import ./day { Day, last_late_by, late_by }
 import ./holds { Hold, is_fair }
 import ./order { Order }
-import ./rulings { gives, is_overruled, verdict_at }
+import ./rulings { after_ruling, gives, is_overruled, follows_ruling }
 
 pub data ShareId { point: Size, index: Size }
 
@@ -30,7 +30,8 @@ pub data Trace { shares: List<List<Share>>, order: Order }
 spec fn is_sound(day: Day, point: Int, share: Share) -> Bool {
   share.seconds > 0
     and day.points.get(point)?.actual is not none
-    and (not share.ruled or (share.hold is none and gives(day, point, share.incident)))
+    and follows_ruling(day, point, share.cause())
+    and not (share.ruled and share.hold is not none)
     and if share.hold is some(hold) {
       is_fair(day, point, hold)
         and (hold.reason is not :late_train or share.seconds <= late_by(day.points[hold.by]))
@@ -202,8 +203,7 @@ pub fn Trace.new(day: Day) -> Trace {
     }
 
     // The order was settled without the rulings, so that one changes no other loss's holds.
-    var pieces = evidence.explain(day, point)
-    if verdict_at(day, point) is some(verdict) { pieces = verdict.apply(pieces) }
+    pieces = after_ruling(day, point, evidence.explain(day, point))
     trace.order.check_allows(day, point, pieces)
 
     spec before = trace
@@ -220,7 +220,9 @@ fn Trace.shares_for(self, day: Day, point: Size, pieces: [Span]) -> List<Share> 
   proved require @is_ready_for(day, point), @is_sound(day)
   proved require run_on_from(pieces, day.points[point].at.planned + carried(day, point))
   proved require every piece in pieces {
-    piece.is_fair(day, point) and @order.allows(day, point, piece)
+    piece.is_fair(day, point)
+      and @order.allows(day, point, piece)
+      and follows_ruling(day, point, piece.cause)
   }
 
   claim result.sum(share => share.seconds) == pieces.sum(piece => piece.until - piece.from)
@@ -251,7 +253,7 @@ fn Trace.shares_for(self, day: Day, point: Size, pieces: [Span]) -> List<Share> 
 // Adds the shares for one piece to those that the point has so far.
 fn Trace.add_shares(self, day: Day, point: Size, piece: Span, edit shares: List<Share>) {
   proved require @is_ready_for(day, point), @is_sound(day), piece.is_fair(day, point)
-  proved require @order.allows(day, point, piece)
+  proved require @order.allows(day, point, piece), follows_ruling(day, point, piece.cause)
   proved require piece.from < piece.until, every share in shares { share.seconds > 0 }
   proved require piece.from
     == day.points[point].at.planned + carried(day, point) + shares.sum(share => share.seconds)
