@@ -37,8 +37,6 @@ proof fn adds_to_one_cause(day: Day, before: [Share], after: [Share], cause: Cau
     lost_to_rank(day, after, weakest)
       == lost_to_rank(day, before, weakest) + if rank(day, cause) <= weakest { added } else { 0 }
   }
-
-  prove after == before + after[before.size..]
 }
 
 // Whether this is part of what the train has lost so far, where `latest` is its shares at `point`.
