@@ -70,4 +70,6 @@
   and a gap 24 hours.
 - A day whose tracing needs over 1 GiB gets 507, as does any ranking that has it. A request may
   compute for 60 s. A month of the largest days takes half of that, and several at once may get 503.
+- Ranking the origins may pass those 60 s if thousands of trains each miss many turns while they're
+  late by 100,000 different origins.
 - No name or token may be in two roles' lists.

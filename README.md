@@ -2,8 +2,9 @@
 
 An HTTP service that finds each place where a train lost time, and traces it through shared track,
 connections and turnarounds to the incident that began it. Planners supply each day's timetable,
-trackside systems report arrivals and departures, and controllers post incidents. Managers get each
-incident's total and tree of consequences, and rankings of the places where delay multiplies.
+trackside systems report arrivals and departures, and controllers post incidents and rule on losses.
+Managers get each incident's total and tree of consequences, and rankings of the places where delay
+multiplies.
 
 ## Running it
 
@@ -48,11 +49,16 @@ id=$(as controller $day/incidents --json '{"title": "Jammed door", "train": "1A"
 as manager $day/summary              # The door cost 22 minutes, and half a minute is unexplained.
 as manager $day/incidents/$id/tree   # 1A lost 10, which cost 2A 7, which cost 3B 5.
 as manager '127.0.0.1:8080/places?from=2027-01-08'
+
+as controller $day/unexplained       # That half minute began as 3B left Birch.
+as controller -X PUT $day/rulings --json '{"train": "3B", "station": "Birch", "event": "departure",
+  "lost_seconds": 330, "incident": "'$id'", "note": "Waited for the passengers of 1A"}'
 ```
 
 ## Routes
 
-Any role may read. A write has one role. Times are RFC 3339, and `DAY` stands for `/days/2027-01-08`.
+Any role may read. A write has one role. Times are RFC 3339, and `DAY` stands for
+`/days/2027-01-08`.
 
 | Route | Role | What it does |
 |-|-|-|
@@ -60,10 +66,14 @@ Any role may read. A write has one role. Times are RFC 3339, and `DAY` stands fo
 | `POST DAY/reports` | trackside | Saves all of a batch, or none of it. Reports may come in any order, and twice |
 | `DELETE DAY/reports?train=&station=&event=` | trackside | Withdraws a report, so that it can be corrected |
 | `POST DAY/incidents` | controller | Posts an incident. Send an `idempotency-key` header to make a retry safe |
-| `PUT`, `DELETE DAY/incidents/:id` | controller | Replaces one, as to end it, or withdraws it |
+| `PUT`, `DELETE DAY/incidents/:id` | controller | Replaces one, as to end it, or withdraws it, unless a ruling names it |
+| `PUT DAY/rulings` | controller | Rules on a loss, replacing any ruling on that event |
+| `DELETE DAY/rulings?train=&station=&event=` | controller | Withdraws a ruling |
 | `GET DAY/timetable`, `DAY/reports?train=`, `DAY/incidents` | | Returns what was saved |
+| `GET DAY/rulings` | | The rulings, by train and along its run. Each also has `by` and `stale` |
 | `GET DAY/summary` | | Each incident's total, from the costliest, and what's unexplained |
 | `GET DAY/losses` | | Each loss and its shares, in time order. Takes `train`, `unexplained=true` for where unexplained delay began, `limit`, and `from`, which is the last page's `next` |
+| `GET DAY/unexplained` | | The losses where unexplained delay began, from the costliest. Takes `limit`, which is 20 by default and 1,000 at most |
 | `GET DAY/incidents/:id/tree` | | The incident's consequences. `nodes` is depth first, each with its `parent`, since a queue can be too deep for nested JSON |
 | `GET /places?from=&through=` | | Ranks places over 1 to 31 days, `by=knock_on` or `by=multiplier`. Takes `limit` |
 | `GET /healthz` | | Needs no token |
@@ -74,7 +84,7 @@ Any role may read. A write has one role. Times are RFC 3339, and `DAY` stands fo
 - A **connection** is a `station`, `from_train`, `to_train` and `min_gap_seconds`. A **turnaround**
   is the same without the station.
 - If a train arrives at, or departs from, one station twice, say which time with `visit` in a
-  report, and `from_visit` or `to_visit` in a connection.
+  report or a ruling, and `from_visit` or `to_visit` in a connection.
 - An **incident** names a `train`, a `station`, a `track`, or several that all have to match. It's
   in force until it has an `ended`.
 - A refusal has an `error` and a `message`: 400 if it's malformed, 422 if it can't be so, and 409 if
@@ -125,32 +135,77 @@ In a ranking, a place is a track, or a station for its connections and turnaroun
 that caused it were as they passed, less what they lost in that place's queue, and `multiplier` is
 their sum over `brought_seconds`.
 
+## Rulings
+
+A ruling gives one loss's seconds to an incident, whatever that names and whenever it ended. It has
+the event's `train`, `station`, `event` and `visit`, the `lost_seconds` that the controller saw, an
+`incident` of that day or null for unexplained, and a `note` of 1 to 500 bytes. A day can have
+10,000.
+
+- `takes` is `unexplained` by default: only the seconds that begin unexplained there, with no cause
+  or with `no_room`. `all` takes the whole loss, overruling incidents and holds. A null incident
+  needs `all`.
+- It's refused with 422 if the event or the incident is unknown, or the incident didn't start before
+  the event's report. It's refused with 409 unless the event lost exactly `lost_seconds`, above 0.
+- It applies after the five steps, and changes no other loss's holds. Its seconds are direct: they
+  blame no train, are roots in the tree, and aren't knock-on at any place. Delay that's passed on
+  from them follows them. Their shares and nodes are `ruled`, and a total's `ruled_seconds` is that
+  part of its `direct_seconds`.
+- It never blocks a report, a withdrawal of one, a timetable or an amended incident. While those
+  would get it refused, it's `stale`: it's kept and listed, and does nothing.
+
+## Where to start
+
+An *origin* is a loss where unexplained delay began, or that was ruled to null. `DAY/unexplained`
+has the whole day's unexplained `seconds` and `count` of origins, and lists the costliest `origins`,
+with ties in the order of `DAY/losses`. Each has its event and `lost_seconds`, the `seconds` that it
+went on to cost, split into `direct_seconds` and `knock_on_seconds`, and the `trains` that lost
+them.
+
+Each second that's passed on keeps its origin, and its order among the others, even where one share
+has several origins. An unexplained missed turn counts for the origin with the most seconds in the
+train's own lateness, or the oldest on a tie.
+
+**Ruling on an origin may move more or less than its figure.** A missed turn goes whole to the main
+cause of a train's lateness, where all that's unexplained counts as one cause, so a ruling can
+change which cause that is. And `all` also takes the seconds that were explained or passed on there.
+
 ## What's proved, and what's tested
 
 Proved of the saved data, for every route, taking the store's own code on trust:
 - Only planners change the timetable, only trackside systems the reports, and only controllers the
-  incidents. Which role a token has is only tested.
+  incidents and the rulings. Which role a token has is only tested.
 - No change alters a saved report, or removes one without withdrawing it. Recording a batch saves
   each report with its time, or fails. The route's reply, and outlasting a crash, are only tested.
+- A ruling is saved in its controller's name, and its incident exists. Saving or withdrawing one
+  leaves the others alone, and the compiler lets only the ruling routes do either. An incident isn't
+  withdrawn while an index shows a ruling that names it. That index is only tested.
 
 Proved of the findings, for every day whose tracing finishes:
 - **Losses.** A day has each train's planned events, together and beside their own reports. A loss
   is just the growth in a train's lateness since its last report. Its losses, less the time that it
   made up, equal its lateness, so carried delay isn't counted again. Listing one train's events from
   its calls is only tested.
-- **Sums.** Each loss's shares add up to it exactly. The summary shows each incident with the
-  seconds of its own shares, from the costliest, and those and the unexplained add up to all the
-  losses.
-- **Incidents.** A train loses no more seconds directly to an incident than that was in force while
-  it stood overdue, or since its last report if it was moving, and none unless the incident's train
-  and place match and, at a station or a platform, it hadn't ended when the train was due. For such
-  an incident, at least that many seconds, or else the whole loss, go to causes at its step in the
-  list above, or an earlier one. Which of those gets each is only tested, and so is the rule that
-  overlapping incidents explain each second just once.
+- **Sums.** Whatever the rulings, each loss's shares add up to it exactly. The summary shows each
+  incident with the seconds of its own shares, from the costliest, and those and the unexplained add
+  up to all the losses.
+- **Incidents.** Apart from ruled seconds, a train loses no more directly to an incident than that
+  was in force while it stood overdue, or since its last report if it was moving, and none unless
+  the incident's train and place match and, at a station or a platform, it hadn't ended when the
+  train was due. For such an incident, unless a ruling takes `all`, at least that many seconds, or
+  else the whole loss, go to causes at its step in the list above, or an earlier one. Which of those
+  gets each is only tested, and so is the rule that overlapping incidents explain each second just
+  once.
+- **Rulings.** A share is only `ruled` if its event has a ruling that isn't stale, and it then has
+  that ruling's incident and blames no train. Such a ruling leaves none of the seconds that it
+  takes. Applying it leaves the loss's other causes as they were, and applying a stale one changes
+  nothing. That other losses keep their holds is only tested, and so are `ruled_seconds`, the
+  refusals and the list of rulings.
 - **Knock-on delay.** Each share that's passed on has the incident of something that the late train
-  had already lost, so every charge leads back to time lost while its incident was in force. A late
-  train has always lost the seconds that it passes on, and no share that it causes is longer than it
-  was late. How a hold is divided among that train's incidents is only tested.
+  had already lost, so every charge leads back to time lost while its incident was in force, or that
+  a ruling gave it. A late train has always lost the seconds that it passes on, and no share that it
+  causes is longer than it was late. How a hold is divided among that train's incidents is only
+  tested.
 - **Blame.** A loss or a tree only names another train if its reported event was no later. For a
   connection, the timetable links those two events. For a turnaround, it links the two trains, and
   the events are the last report of one and the first of the other. On shared track, it passed the
@@ -169,19 +224,24 @@ Checked at run time:
   the findings rely on that, and each tracing checks it again.
 - On every tracing: no wait leads back to itself. The proofs of knock-on delay and trees rely on
   that. Where a ring is broken, and that other waits still count, are only tested.
+- On every request for the origins: all of them together add up to the summary's unexplained
+  seconds. Which origin each second has is only tested.
 - A timetable or an incident is validated by the route that saves it. A tracing that met a link to
   nothing, an unlisted track or an incident that names nothing would get 500. It isn't proved that a
   tracing always finishes.
 
 Only tested:
-- Every field of the losses, the summary, the trees and the rankings is compared with a slow model
-  that looks at each second, on random railways. The model follows this page, so it shares any
-  mistake here. It has no limit of 100 trains, which is tested by examples.
+- Every field of the losses, the summary, the trees and the rankings, and the origins' figures and
+  order, are compared with a slow model that looks at each second, on random railways with and
+  without rulings. The model follows this page, so it shares any mistake here. It has no limit of
+  100 trains, which is tested by examples.
 - That one incident is charged with all that it costs up to forty trains that queue for a platform,
   whatever order they're let go in, or that wait in turn for connections, vehicles and single lines.
   Gaps may be 0, and reports at turnarounds missing. Those tests don't follow this page's rules.
 - That the order of the reports makes no difference, and that the server keeps what a plain list
-  would through random reports, withdrawals, new timetables and power failures.
+  would through random reports, rulings, withdrawals, new timetables and power failures.
 - Reading a day from the store, filters and pages, the JSON, sign-in, and what happens in races,
   crashes and disk faults.
-- The largest day that's allowed, through the built server. It's traced in about a second.
+- The largest day that's allowed, with 10,000 rulings, through the built server. It's traced, and
+  its origins are ranked, in about a second. A day with 171,000 origins behind one vehicle, which
+  misses 4,500 turns, takes about 13 seconds.
