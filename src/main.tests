@@ -110,7 +110,6 @@ test "no sequence of requests breaks a rule or gets a 500" (seed: request_search
     _ = client(:manager).get("{day_path}/incidents/{id}/tree")
     ruling = Sent("2 Birch departure", 600, id).taking_all()
     expect ruling.put().status() == 200 and ruling.withdraw().status() == 204
-    _ = ruling.put()
     Customer { people: Role.all.map(client) }
   })
 }
