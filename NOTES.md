@@ -69,7 +69,7 @@
   1,000 incidents. A train can have 200 calls, a batch 1,000 reports, a name 64 bytes, a title 500,
   and a gap 24 hours.
 - A day whose tracing needs over 1 GiB gets 507, as does any ranking that has it. A request may
-  compute for 60 s. A month of the largest days takes half of that, and several at once may get 503.
+  compute for 60 s. A month of the largest days takes 30 to 40 s, and several at once may get 503.
 - Ranking the origins may pass those 60 s if thousands of trains each miss many turns while they're
   late by 100,000 different origins.
 - No name or token may be in two roles' lists.
