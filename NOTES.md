@@ -1,9 +1,10 @@
 # Notes
 
 ## Open questions
-- **Which origin is "the oldest" when a missed turn is tied?** Here it's the one that comes first in
-  the train's own lateness, as for incidents. The alternative is the one whose loss was reported
-  first. They differ when a train picks up an old delay after a newer one.
+- **Does a train that stood for an incident get the allowance for moving off?** Not here: a wait is
+  a hold by another train. So if a door is freed at 08:10 and its train leaves at 08:10:15, those 15
+  seconds are unexplained, even if the incident had outranked a hold. Giving them to the door would
+  break rule 4, as they were lost after it ended and no train passed them on.
 
 ## Rules that must always hold
 1. Every second of newly lost time is assigned exactly once, to an incident or to unexplained. A
@@ -20,6 +21,9 @@
 8. A ruling that was acknowledged is kept until a controller replaces or withdraws it, and never
    names a missing incident.
 9. A stale ruling changes no finding.
+10. The allowance for moving off never changes how much time was lost, and never takes a second that
+    had a cause.
+11. An allowance of 0 changes no finding.
 
 ## Other rules
 - Each service day is traced alone, so trains of different days don't hold each other.
@@ -57,6 +61,9 @@
   there.
 - On a tie, a turnaround comes before a connection, then a platform, then a line. Of incidents, the
   one that started first comes first.
+- If a missed turn is tied between origins, "the oldest" is the one that comes first in the train's
+  own lateness, even if another's loss was reported first.
+- A wait whose end is guessed from missing reports has its allowance for moving off too.
 - If a train passes on several losses from one incident, the tree hangs them from the oldest.
 - A ruling has to have `incident`, even if it's null. A `lost_seconds` of 0 or less gets 409, and so
   does a day's 10,001st ruling, counting stale ones. If both 422 and 409 apply, it gets 422. A day
