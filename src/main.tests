@@ -3,7 +3,9 @@ import json
 import server/access_test { Customer }
 import server/request_search
 import server/scenarios { anonymous, checkpoint, kill, run_command, start }
-import ./clients { Sent, client, day_path, plan, post_incident, send, token_settings, with_server }
+import ./clients {
+  Sent, ask, client, day_path, plan, post_incident, send, token_settings, with_server,
+}
 import ./roles { Role }
 import ./samples { connection, door_jam, railway, ran, train, turnaround }
 import ./timetable { Timetable }
@@ -34,6 +36,31 @@ test "a timetable replaces the day's last one, and outlasts a crash" {
     kill()
     start([])
     expect client(:manager).get("{day_path}/timetable").body == json.encode(timetable)
+  })
+}
+
+// Sends a timetable whose `move_off_seconds` is this JSON, or is left out.
+fn plan_with_allowance(allowance: Str?) -> Int {
+  trains = json.encode([train("1", "Ash 08:00, Birch 08:05")])
+  field = allowance.map(it => `,"move_off_seconds":` + it) else ""
+  client(:planner).put("{day_path}/timetable", `{"trains":` + trains + field + "}").status()
+}
+
+test "the allowance for moving off is a whole number from 0 to 120, and 0 if it's left out" {
+  with_server(() => {
+    expect plan_with_allowance("20") == 200
+    saved = ask("timetable").body
+    for bad in ["-1", "121", "1.5", `"20"`, "null", "true"] {
+      expect plan_with_allowance(bad) == 400 and ask("timetable").body == saved
+    }
+
+    expect plan_with_allowance("120") == 200
+    kill()
+    start([])
+    expect ask("timetable").int_at("move_off_seconds") == 120
+
+    expect plan_with_allowance(each(none, some("0"))) == 200
+    expect ask("timetable").int_at("move_off_seconds") == 0
   })
 }
 

@@ -11,11 +11,17 @@ import ./roles { Role }
 import ./rulings { Ruling, Rulings, max_rulings }
 import ./times { second_of }
 import ./timetable {
-  Call, Connection, Event, Name, Timetable, Timing, Track, Train, Turnaround, has_unique_names,
+  Allowance, Call, Connection, Event, Name, Timetable, Timing, Track, Train, Turnaround,
+  has_unique_names,
 }
 
 // A timetable without its trains, which have a row each.
-pub data Plan { tracks: List<Track>, connections: List<Connection>, turnarounds: List<Turnaround> }
+pub data Plan {
+  tracks: List<Track>,
+  connections: List<Connection>,
+  turnarounds: List<Turnaround>,
+  move_off_seconds: Allowance = 0,
+}
 
 // Its number tells it from an earlier withdrawal of the same report.
 data Withdrawal { number: Int, day: Date, train: Text, timing: Timing }
@@ -129,8 +135,8 @@ pub State is saved_state.Stored {
 // Fails if the day's reports don't fit the new timetable. Only the change's rollback undoes it
 // then.
 pub fn State.replace_timetable(edit self, day: Date, timetable: Timetable) {
-  Timetable { trains, tracks, connections, turnarounds } = timetable
-  @plans.put(day, Plan { tracks, connections, turnarounds })
+  Timetable { trains, tracks, connections, turnarounds, move_off_seconds } = timetable
+  @plans.put(day, Plan { tracks, connections, turnarounds, move_off_seconds })
   for key in @trains.all().under(day).keys() { @trains.remove(key) }
   for train in trains { @trains.insert((day, train.name), train.calls) }
 
@@ -143,7 +149,7 @@ pub fn State.replace_timetable(edit self, day: Date, timetable: Timetable) {
 pub fn State.timetable(self, day: Date) -> Timetable? {
   claim if result is some(found) { has_unique_names(found.trains) }
 
-  Plan { tracks, connections, turnarounds } = try @plans.get(day)
+  Plan { tracks, connections, turnarounds, move_off_seconds } = try @plans.get(day)
   var trains = List<Train>()
   for row in @trains.all().under(day) {
     invariant has_unique_names(trains)
@@ -152,7 +158,7 @@ pub fn State.timetable(self, day: Date) -> Timetable? {
     trains.push(Train { name: row.key().1, calls: row.value() })
   }
 
-  Timetable { trains, tracks, connections, turnarounds }
+  Timetable { trains, tracks, connections, turnarounds, move_off_seconds }
 }
 
 pub fn State.train(self, day: Date, name: Name) -> Train? {

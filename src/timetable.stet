@@ -13,7 +13,8 @@ pub const max_tracks = 20_000
 pub const max_links = 20_000  // Connections and turnarounds together.
 
 pub type Name = Text where 1 <= it.size <= 64
-pub type Gap = Int where 0 <= it <= 86_400  // In seconds.
+pub type Gap = Int where 0 <= it <= 86_400     // In seconds.
+pub type Allowance = Int where 0 <= it <= 120  // In seconds.
 pub type Visit = Int where 1 <= it <= max_calls_per_train
 
 // A stop at a station. A train that passes without stopping arrives and departs at the same time.
@@ -53,6 +54,7 @@ pub data Timetable is Json {
   tracks: List<Track> = [],
   connections: List<Connection> = [],
   turnarounds: List<Turnaround> = [],
+  move_off_seconds: Allowance = 0,  // How long a train may take to move once a wait is over.
 }
 
 pub type Event = arrival | departure
