@@ -7,9 +7,13 @@ import ./holds { Hold, Traffic, is_fair }
 import ./incident { Incident }
 import ./times { second_of }
 
-// An incident is given by its position in the day's. The evidence never gives `ruled`, which is
-// for the seconds that a ruling then takes, for an incident or for none.
-pub type Cause = incident(Size) | held(Hold) | unknown | ruled(Size?)
+// An incident is given by its position in the day's. The evidence only gives the first three.
+pub type Cause =
+  | incident(Size)
+  | held(Hold)
+  | unknown
+  | moving_off(Hold)  // The allowance for the hold that has just ended.
+  | ruled(Size?)      // What a ruling takes, for an incident or for none.
 
 // The seconds `from..until`.
 pub data Span { from: Int, until: Int, cause: Cause }
@@ -175,7 +179,7 @@ pub spec fn rank(day: Day, cause: Cause) -> Int {
   match cause {
     :incident(index) => if day.incidents.get(index)?.incident.value.train is none { 3 } else { 1 }
     :held(hold) => if hold.reason is :late_train { 2 } else { 4 }
-    :unknown | :ruled(_) => 5
+    :unknown | :moving_off(_) | :ruled(_) => 5
   }
 }
 
@@ -216,7 +220,9 @@ pub fn Evidence.explain(self, day: Day, point: Size) -> List<Span> {
     result,
     day.points[point].at.planned + last_late_by(day.points, day.points[point].first, point),
   )
-  claim every piece in result { piece.is_fair(day, point) and piece.cause is not :ruled(_) }
+  claim every piece in result {
+    piece.is_fair(day, point) and piece.cause is not :moving_off(_) | :ruled(_)
+  }
 
   // No incident gets more seconds than it was in force for, and only a cause that's as strong can
   // take those from it.

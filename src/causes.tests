@@ -37,7 +37,7 @@ fn last_loss(timetable: Timetable, reports: [Report], incidents: [Incident]) -> 
       :incident(index) => day.incidents[index].id
       :held(hold) => "{hold.kind.name} {day.points[hold.by].train}"
       :unknown => "unknown"
-      :ruled(_) => panic("the evidence has no rulings")
+      :moving_off(_) | :ruled(_) => panic("the evidence has no allowance and no rulings")
     }
 
     "{piece.seconds() / 60} {cause}"

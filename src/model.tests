@@ -17,6 +17,7 @@ pub data Second {
   held: Held?,
   parent: (Int, Int)?,
   ruled: Bool = false,
+  moving_off: Bool = false,
   origin: Int? = none,
 }
 
@@ -133,9 +134,21 @@ pub fn Model.due(self, e: Int) -> Int {
 pub fn Model.history(self, e: Int) -> List<Second> { @so_far(e).flat_map(it => @lost[it]) }
 
 fn Model.assign(edit self, e: Int) {
+  var just_before: Second? = none
   for (winner, from, until) in @winners(e) {
-    added = @trace(e, winner, from, until)
+    // Seconds with no cause count as the last second of a wait does, while its allowance lasts.
+    var start = from
+    if winner is none and just_before is some(last) and last.held is not none {
+      moving_off = Second { ..last, share: (e, last.share.1 + 1), moving_off: true }
+      while start < until and start - from < @world.timetable.move_off_seconds {
+        @lost[e].push(@after_ruling(e, moving_off))
+        start += 1
+      }
+    }
+
+    added = @trace(e, winner, start, until)
     for second in added { @lost[e].push(@after_ruling(e, second)) }
+    just_before = added.last()
   }
 }
 

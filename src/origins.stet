@@ -52,7 +52,10 @@ fn Origins.rope_for(edit self, day: Day, point: Size, share: Share) -> Rope {
   late_train = day.points[parent.point].first
   from = @starts[parent.point][parent.index] + share.parent_offset
   if share.hold?.reason == :missed_turn {
+    // Moving off gets the same origin as its missed turn, which has only added to that one's lead.
     @ropes.run(@charge_missed_turn(late_train, from, share.seconds), share.seconds)
+  } else if share.moving_off {
+    @ropes.run(@ropes.last_origin(@rope_of(day.points[point].first)), share.seconds)
   } else {
     @ropes.slice(@rope_of(late_train), from, from + share.seconds)
   }

@@ -35,7 +35,9 @@ test "the origins are the slow model's" (seed: u32) {
 }
 
 test "they're the slow model's where trains keep missing their turns" (seed: u32) {
-  check(worlds.random_scramble(u64(seed)))
+  var world = worlds.random_scramble(u64(seed))
+  world.timetable.move_off_seconds = each(0, 2)
+  check(world)
 }
 
 test "one origin has all that it cost a queue, with up to forty behind" (seed: u32) {

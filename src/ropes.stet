@@ -101,6 +101,19 @@ pub fn Ropes.slice(edit self, rope: Rope, from: Int, until: Int) -> Rope {
   }
 }
 
+// Returns the origin of the rope's last second.
+pub fn Ropes.last_origin(self, rope: Rope) -> Size {
+  require rope != empty
+
+  var last = rope
+  loop {
+    match @nodes[last].shape {
+      :run(origin) => return origin
+      :pair(_, right) => last = right
+    }
+  }
+}
+
 // Passes `visit` the origin and the length of each run, in order, from the rope's second `from` on.
 pub fn Ropes.visit_from(self, rope: Rope, from: Int, visit: fn(Size, Int)) {
   node = @nodes[rope]

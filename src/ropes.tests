@@ -33,6 +33,7 @@ test "ropes that are cut and joined at random match plain lists, and stay balanc
     from = rng.below(list.size + 1)
     expect ropes.seconds(made[index]) == list.size and ropes.spelled_out(made[index], 0) == list
     expect ropes.spelled_out(made[index], from) == list[from..]
+    if list.last() is some(last) { expect ropes.last_origin(made[index]) == last }
   }
 
   for node in ropes.nodes {

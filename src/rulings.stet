@@ -75,7 +75,7 @@ pub spec fn is_overruled(day: Day, point: Int) -> Bool { standing(day, point)?.t
 spec fn is_taken(day: Day, point: Int, cause: Cause) -> Bool {
   standing(day, point) is not none and match cause {
     :unknown => true
-    :held(hold) => hold.reason is :no_room or is_overruled(day, point)
+    :held(hold) | :moving_off(hold) => hold.reason is :no_room or is_overruled(day, point)
     :incident(_) => is_overruled(day, point)
     :ruled(_) => false
   }
@@ -91,7 +91,9 @@ pub spec fn follows_ruling(day: Day, point: Int, cause: Cause) -> Bool {
 }
 
 fn Takes.covers(self, cause: Cause) -> Bool {
-  self is :all or cause is :unknown or (cause is :held(hold) and hold.reason is :no_room)
+  self is :all
+    or cause is :unknown
+    or (cause is :held(hold) | :moving_off(hold) and hold.reason is :no_room)
 }
 
 // Returns a loss's pieces once any ruling has taken its seconds. Those that touch become one piece.

@@ -89,7 +89,11 @@ test "a train that's blamed was seen on the track before the one that it held" (
     hold = share.hold else return
     (held, holder) = (day.points[point], day.points[hold.by])
     expect holder.train != held.train and day.reported(hold.by) <= day.reported(point)
-    if hold.reason is :late_train { expect share.seconds <= holder.lateness() }
+    if share.moving_off {
+      expect share.seconds <= day.timetable.move_off_seconds
+    } else if hold.reason is :late_train {
+      expect share.seconds <= holder.lateness()
+    }
 
     track = hold.track else return
     var seen = first_seen(day, hold.by, track)

@@ -4,6 +4,7 @@
 // or slack in a gap, uses up the oldest delay first.
 part proofs/trace
 
+import ./allowance { after_allowance }
 import ./causes { Evidence, Cause, Span, in_force, rank, run_on_from, seconds_ranked, seconds_to }
 import ./day { Day, last_late_by, late_by }
 import ./holds { Hold, is_fair }
@@ -17,9 +18,10 @@ pub data Share {
   seconds: Int,
   incident: Size? = none,  // Where it all began. It's unexplained if this is none.
   hold: Hold? = none,
-  parent: ShareId? = none,  // The earlier delay that the hold passed on.
-  parent_offset: Int = 0,   // How many of the parent's first seconds it didn't pass on.
-  ruled: Bool = false,      // Whether a ruling took just these seconds.
+  parent: ShareId? = none,   // The earlier delay that the hold passed on.
+  parent_offset: Int = 0,    // How many of the parent's first seconds it didn't pass on.
+  ruled: Bool = false,       // Whether a ruling took just these seconds.
+  moving_off: Bool = false,  // Whether these are the allowance for the share just before.
 }
 
 pub fn Share.begins_unexplained(self) -> Bool { @incident is none and @parent is none }
@@ -54,7 +56,10 @@ pub spec fn Trace.is_sound(self, day: Day) -> Bool {
 // What these seconds were lost to at their own point, wherever that began.
 pub spec fn Share.cause(self) -> Cause {
   if @ruled { return :ruled(@incident) }
-  if @hold is some(hold) { return :held(hold) }
+  if @hold is some(hold) {
+    return if @moving_off { :moving_off(hold) } else { :held(hold) }
+  }
+
   if @incident is some(incident) { :incident(incident) } else { :unknown }
 }
 
@@ -202,8 +207,10 @@ pub fn Trace.new(day: Day) -> Trace {
       }
     }
 
-    // The order was settled without the rulings, so that one changes no other loss's holds.
-    pieces = after_ruling(day, point, evidence.explain(day, point))
+    // The order was settled without the allowance or the rulings, so they change no other loss's
+    // holds.
+    allowed = after_allowance(evidence.explain(day, point), day.timetable.move_off_seconds)
+    pieces = after_ruling(day, point, allowed)
     trace.order.check_allows(day, point, pieces)
 
     spec before = trace
@@ -270,6 +277,7 @@ fn Trace.add_shares(self, day: Day, point: Size, piece: Span, edit shares: List<
     :incident(incident) => shares.push(Share { seconds, incident })
     :unknown => shares.push(Share { seconds })
     :ruled(incident) => shares.push(Share { seconds, incident, ruled: true })
+    :moving_off(_) => shares.push(Share { ..shares[shares.size - 1], seconds, moving_off: true })
     :held(hold) => match hold.reason {
       :no_room => shares.push(Share { seconds, hold })
       :late_train => {

@@ -237,6 +237,7 @@ fn seconds_of(trace: Trace) -> List<List<Second>> {
         }),
         parent: share.parent.map(id => (Int(id.point), Int(id.index))),
         ruled: share.ruled,
+        moving_off: share.moving_off,
       })
     }
   }
@@ -249,6 +250,19 @@ test "the random railways have every kind of hold, for every reason that it can 
   for seed in 0..200 {
     for share in Trace(random_world(u64(seed)).day()).shares.flat_map(shares => shares) {
       if share.hold is some(hold) { seen.add("{hold.kind.name} {hold.reason.name}") }
+    }
+  }
+
+  expect seen.size == 7
+}
+
+test "the random railways have trains moving off after each of those" {
+  var seen = Set<Text>()
+  for seed in 0..5000 {
+    for share in Trace(random_world(u64(seed)).day()).shares.flat_map(shares => shares) {
+      if share.moving_off and share.hold is some(hold) {
+        seen.add("{hold.kind.name} {hold.reason.name}")
+      }
     }
   }
 

@@ -56,12 +56,20 @@ pub fn hold_view(day: Day, share: Share) -> HoldView? {
   }
 }
 
-pub data ShareView { seconds: Int, incident: Text?, held_by: HoldView?, ruled: Bool }
+pub data ShareView {
+  seconds: Int,
+  incident: Text?,
+  held_by: HoldView?,
+  ruled: Bool,
+  moving_off: Bool,
+}
+
 pub ShareView is Json { writes_null = true }
 
 fn share_view(day: Day, share: Share) -> ShareView {
   incident = share.incident.map(index => day.incidents[index].id)
-  ShareView { seconds: share.seconds, incident, held_by: hold_view(day, share), ruled: share.ruled }
+  Share { seconds, ruled, moving_off, .. } = share
+  ShareView { seconds, incident, held_by: hold_view(day, share), ruled, moving_off }
 }
 
 pub data LossView is Json {
@@ -85,6 +93,7 @@ pub fn loss_view(day: Day, trace: Trace, point: Size) -> LossView {
       and shown.incident == trace.shares[point][index].incident.map(each => day.incidents[each].id)
       and shown.held_by?.reason == trace.shares[point][index].hold?.reason
       and shown.ruled == trace.shares[point][index].ruled
+      and shown.moving_off == trace.shares[point][index].moving_off
   }
 
   claim every shown in result.shares {
@@ -236,6 +245,7 @@ pub data NodeView {
   point: format.Flat<PointView>,
   held_by: HoldView?,
   ruled: Bool,
+  moving_off: Bool,
   seconds: Int,
   branch_seconds: Int,
 }
@@ -302,6 +312,7 @@ pub fn tree_view(day: Day, incident: Size) -> TreeView {
       point: point_view(day, node.share.point),
       held_by: hold_view(day, share),
       ruled: share.ruled,
+      moving_off: share.moving_off,
       seconds: share.seconds,
       branch_seconds: node.branch_seconds,
     })

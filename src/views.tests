@@ -43,6 +43,7 @@ test "the losses are the slow model's" (seed: u32) {
           incident: run[0].incident.map(index => "i{index}"),
           held_by: expected_hold(slow, run[0]),
           ruled: run[0].ruled,
+          moving_off: run[0].moving_off,
         }),
       })
   })
@@ -105,6 +106,7 @@ fn add_branches(
       point,
       held_by,
       ruled: run[0].ruled,
+      moving_off: run[0].moving_off,
       seconds: run.size,
       branch_seconds: 0,
     })

@@ -5,7 +5,7 @@ import ./reports { Report }
 import ./rulings { Rulings, Takes }
 import ./samples { at, day_of, reports_of, ruling }
 import ./times { second_of, timestamp }
-import ./timetable { Call, Connection, Event, Name, Timetable, Track, Train, Turnaround }
+import ./timetable { Allowance, Call, Connection, Event, Name, Timetable, Track, Train, Turnaround }
 import ./day { Day }
 
 pub data World {
@@ -41,9 +41,12 @@ fn exact_world(seed: u64) -> World {
   world
 }
 
+const allowances: List<Allowance> = [0, 0, 0, 1, 2, 4, 120]
+
 // Some have coarse clocks, so that many trains move in one second, and some wait in a ring.
 pub fn random_world(seed: u64) -> World {
   var world = exact_world(seed)
+  world.timetable.move_off_seconds = allowances[Int(seed % 7)]
   grain = [1, 1, 1, 10, 30][Int(seed % 5)]
   for edit report in world.reports { report.at = timestamp(second_of(report.at).round_up(grain)) }
   world

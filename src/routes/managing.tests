@@ -53,7 +53,7 @@ test "an incident that's posted later explains what was unexplained" {
     expect ask("losses?train=2").json_at("losses.0.shares")
       == `[{"seconds":480,"incident":null,`
         + `"held_by":{"train":"1","kind":"train_ahead","track":"b1","reason":"late_train"},`
-        + `"ruled":false}]`
+        + `"ruled":false,"moving_off":false}]`
 
     id = post_jam()
     expect ask("losses?unexplained=true").int_at("losses.size") == 1
@@ -96,7 +96,7 @@ test "an incident's tree shows who was held by whom" {
       == `{"id":1,"parent":0,"depth":1,"train":"2","station":"Birch",`
         + `"event":"arrival","visit":1,"planned":"2027-03-01T08:10:00Z","actual":"2027-03-01T08:18:00Z",`
         + `"held_by":{"train":"1","kind":"train_ahead","track":"b1","reason":"late_train"},`
-        + `"ruled":false,"seconds":480,"branch_seconds":480}`
+        + `"ruled":false,"moving_off":false,"seconds":480,"branch_seconds":480}`
     expect ask("incidents/unheard-of/tree").status() == 404
   })
 }

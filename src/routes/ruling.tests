@@ -283,7 +283,8 @@ test "a ruling that takes all overrules a hold, which is then ranked nowhere" {
     _ = Sent("2A Ash departure", 420, id).taking_all().put()
     expect cost(door) == 600 and cost(id) == 720
     expect ask("losses?train=2A").json_at("losses.0.shares")
-      == "[\{\"seconds\":420,\"incident\":\"{id}\",\"held_by\":null,\"ruled\":true}]"
+      == "[\{\"seconds\":420,\"incident\":\"{id}\",\"held_by\":null,"
+        + `"ruled":true,"moving_off":false}]`
     places = client(:manager).get("/places?from=2027-03-01")
     expect places.int_at("places.size") == 1 and places.text_at("places.0.name") == "Birch"
     expect places.int_at("places.0.knock_on_seconds") == 300
