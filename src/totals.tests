@@ -2,6 +2,7 @@
 // findings, and not at how the findings were reached.
 import graph
 import random
+import ./holds { Hold }
 import ./times { second_of }
 import ./worlds { World, before_and_after_rulings, random_queue, random_relay, random_world }
 import ./ranking { Ranking }
@@ -246,6 +247,29 @@ test "a ruling changes only its own loss's causes, and only those that it takes"
       expect causes_at(ruled, after, point) == expected
     }
   }
+}
+
+// The hold behind each second of a loss, or else the incident that it was lost to there.
+fn evidence_at(trace: Trace, point: Size) -> List<(Hold?, Size?)> {
+  trace.shares[point].flat_map(share => {
+    List.filled(share.seconds, (share.hold, if share.hold is none { share.incident } else { none }))
+  })
+}
+
+test "an allowance changes no loss's size, and no second that had a cause" (seed: u32) {
+  for_many_worlds(seed, (world, day, trace) => {
+    var strict = copy world
+    strict.timetable.move_off_seconds = 0
+    without = Trace(strict.day())
+    for point in 0..day.points.size {
+      (before, after) = (evidence_at(without, point), evidence_at(trace, point))
+      expect before.size == after.size and not without.shares[point].any(it => it.moving_off)
+      changed = List.filled_by(before.size, it => it).filter(it => before[it] != after[it])
+      expect changed.all(it => before[it] == (none, none))
+      expect changed.size
+        == trace.shares[point].sum(it => if it.moving_off { it.seconds } else { 0 })
+    }
+  })
 }
 
 test "stale rulings change nothing" (seed: u32) {
