@@ -25,10 +25,10 @@ pub fn Span.held_by(self) -> Size? {
 }
 
 pub spec fn Span.is_fair(self, day: Day, point: Int) -> Bool {
-  if @cause is :held(hold) {
-    is_fair(day, point, hold) and hold.from <= @from and @until <= hold.until
-  } else {
-    true
+  match @cause {
+    :held(hold) => is_fair(day, point, hold) and hold.from <= @from and @until <= hold.until
+    :moving_off(_) => @until - @from <= day.timetable.move_off_seconds
+    else => true
   }
 }
 

@@ -1,5 +1,6 @@
 // What controllers say a loss was really lost to, whether that still fits the facts, and which
 // seconds it takes.
+import ./allowance { follow_their_holds }
 import ./causes { Cause, Span, run_on_from, seconds_ranked, seconds_to }
 import ./day { Day }
 import ./times { second_of }
@@ -112,6 +113,7 @@ pub fn after_ruling(day: Day, point: Size, take pieces: List<Span>) -> List<Span
   }
 
   claim every piece in pieces { is_taken(day, point, piece.cause) or result.has(piece) }
+  claim if follow_their_holds(pieces) { follow_their_holds(result) }
   claim every incident: Size {
     seconds_to(result, :incident(incident)) <= seconds_to(pieces, :incident(incident))
   }
@@ -124,6 +126,10 @@ pub fn after_ruling(day: Day, point: Size, take pieces: List<Span>) -> List<Span
   cause = Cause.ruled(verdict.incident)
   var ruled = List<Span>()
   for done, piece in pieces {
+    invariant if follow_their_holds(pieces) { follow_their_holds(ruled) }
+    invariant done == 0
+      or is_taken(day, point, pieces[done - 1].cause)
+      or ruled.last() == pieces[done - 1]
     invariant is_overruled(day, point) or every weakest in 1..=3 {
       seconds_ranked(day, ruled, weakest) == seconds_ranked(day, pieces[..done], weakest)
     }

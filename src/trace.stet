@@ -4,7 +4,7 @@
 // or slack in a gap, uses up the oldest delay first.
 part proofs/trace
 
-import ./allowance { after_allowance }
+import ./allowance { after_allowance, follow_their_holds }
 import ./causes { Evidence, Cause, Span, in_force, rank, run_on_from, seconds_ranked, seconds_to }
 import ./day { Day, last_late_by, late_by }
 import ./holds { Hold, is_fair }
@@ -36,10 +36,25 @@ spec fn is_sound(day: Day, point: Int, share: Share) -> Bool {
     and not (share.ruled and share.hold is not none)
     and if share.hold is some(hold) {
       is_fair(day, point, hold)
-        and (hold.reason is not :late_train or share.seconds <= late_by(day.points[hold.by]))
+        and if share.moving_off {
+          share.seconds <= day.timetable.move_off_seconds
+        } else {
+          hold.reason is not :late_train or share.seconds <= late_by(day.points[hold.by])
+        }
     } else {
-      true
+      not share.moving_off
     }
+}
+
+// Whether each share that's for moving off comes straight after a wait's, and is just like it.
+pub spec fn follow_their_waits(shares: [Share]) -> Bool {
+  every index, share in shares {
+    if share.moving_off {
+      shares.get(index - 1) is some(wait)
+        and not wait.moving_off
+        and (share.incident, share.hold, share.parent) == (wait.incident, wait.hold, wait.parent)
+    }
+  }
 }
 
 // Every second of newly lost time is in exactly one share.
@@ -124,7 +139,9 @@ pub spec fn Trace.have_sources(self, day: Day, point: Int, shares: [Share]) -> B
 // All that's proved of a day's trace.
 pub spec fn Trace.explains(self, day: Day) -> Bool {
   @order.is_for(day) and @accounts_for(day) and @is_sound(day) and every point, shares in @shares {
-    respects_incidents(day, point, shares) and @have_sources(day, point, shares)
+    respects_incidents(day, point, shares)
+      and @have_sources(day, point, shares)
+      and follow_their_waits(shares)
   }
 }
 
@@ -191,7 +208,7 @@ pub fn Trace.new(day: Day) -> Trace {
         == if losses[..done].has(each) { day.growth(each) } else { 0 }
     }
 
-    invariant trace.is_sound(day)
+    invariant trace.is_sound(day), every shares in trace.shares { follow_their_waits(shares) }
     invariant every each, shares in trace.shares { trace.have_sources(day, each, shares) }
     invariant every each, shares in trace.shares {
       if losses[..done].has(each) {
@@ -226,6 +243,7 @@ pub fn Trace.share(self, id: ShareId) -> read Share { @shares[id.point][id.index
 fn Trace.shares_for(self, day: Day, point: Size, pieces: [Span]) -> List<Share> {
   proved require @is_ready_for(day, point), @is_sound(day)
   proved require run_on_from(pieces, day.points[point].at.planned + carried(day, point))
+  proved require follow_their_holds(pieces)
   proved require every piece in pieces {
     piece.is_fair(day, point)
       and @order.allows(day, point, piece)
@@ -234,7 +252,7 @@ fn Trace.shares_for(self, day: Day, point: Size, pieces: [Span]) -> List<Share> 
 
   claim result.sum(share => share.seconds) == pieces.sum(piece => piece.until - piece.from)
   claim every share in result { is_sound(day, point, share) }
-  claim @have_sources(day, point, result)
+  claim @have_sources(day, point, result) and follow_their_waits(result)
   claim every incident: Size {
     lost_to(result, incident) == seconds_to(pieces, :incident(incident))
   }
@@ -245,6 +263,7 @@ fn Trace.shares_for(self, day: Day, point: Size, pieces: [Span]) -> List<Share> 
 
   var shares = List<Share>()
   for done, piece in pieces {
+    invariant shares.last().map(share => share.cause()) == pieces[..done].last()?.cause
     invariant every weakest in 1..=5 {
       lost_to_rank(day, shares, weakest) == seconds_ranked(day, pieces[..done], weakest)
     }
@@ -264,7 +283,15 @@ fn Trace.add_shares(self, day: Day, point: Size, piece: Span, edit shares: List<
   proved require piece.from < piece.until, every share in shares { share.seconds > 0 }
   proved require piece.from
     == day.points[point].at.planned + carried(day, point) + shares.sum(share => share.seconds)
+  proved require if piece.cause is :moving_off(hold) {
+    shares.last() is some(wait)
+      and wait.cause() == :held(hold)
+      and is_sound(day, point, wait)
+      and @has_source(day, point, shares[..shares.size - 1], wait)
+  }
+
   spec before = (old shares).size
+  claim if follow_their_waits(old shares) { follow_their_waits(shares) }
   claim (old shares).is_prefix_of(shares)
   claim every share in shares[before..] { @has_source(day, point, old shares, share) }
   claim shares[before..].sum(share => share.seconds) == piece.until - piece.from
