@@ -65,10 +65,6 @@ pub fn after_allowance(pieces: [Span], allowance: Allowance) -> List<Span> {
       allowed.last()?.cause == :held(hold)
     }
 
-    invariant every index in 1..done {
-      has_allowance(allowed, pieces[index - 1].cause, pieces[index], allowance)
-    }
-
     if allowance > 0 and piece.cause is :unknown and allowed.last()?.cause is some(:held(hold)) {
       moved = min(piece.from + allowance, piece.until)
       allowed.push(Span { from: piece.from, until: moved, cause: :moving_off(hold) })

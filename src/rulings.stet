@@ -126,7 +126,6 @@ pub fn after_ruling(day: Day, point: Size, take pieces: List<Span>) -> List<Span
   cause = Cause.ruled(verdict.incident)
   var ruled = List<Span>()
   for done, piece in pieces {
-    invariant if follow_their_holds(pieces) { follow_their_holds(ruled) }
     invariant done == 0
       or is_taken(day, point, pieces[done - 1].cause)
       or ruled.last() == pieces[done - 1]

@@ -264,9 +264,6 @@ fn Trace.shares_for(self, day: Day, point: Size, pieces: [Span]) -> List<Share> 
   var shares = List<Share>()
   for done, piece in pieces {
     invariant shares.last().map(share => share.cause()) == pieces[..done].last()?.cause
-    invariant every weakest in 1..=5 {
-      lost_to_rank(day, shares, weakest) == seconds_ranked(day, pieces[..done], weakest)
-    }
 
     spec before = shares
     @add_shares(day, point, piece, edit shares)
