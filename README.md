@@ -62,7 +62,7 @@ Any role may read. A write has one role. Times are RFC 3339, and `DAY` stands fo
 
 | Route | Role | What it does |
 |-|-|-|
-| `PUT DAY/timetable` | planner | Replaces the day's `trains`, `tracks`, `connections` and `turnarounds` |
+| `PUT DAY/timetable` | planner | Replaces the day's `trains`, `tracks`, `connections`, `turnarounds` and `move_off_seconds` |
 | `POST DAY/reports` | trackside | Saves all of a batch, or none of it. Reports may come in any order, and twice |
 | `DELETE DAY/reports?train=&station=&event=` | trackside | Withdraws a report, so that it can be corrected |
 | `POST DAY/incidents` | controller | Posts an incident. Send an `idempotency-key` header to make a retry safe |
@@ -110,6 +110,14 @@ second for which it was overdue goes to the first of these that covers it:
    unexplained.
 5. **Unexplained.**
 
+**Moving off.** A timetable's `move_off_seconds` is a whole number from 0 to 120, and 0 if it's left
+out. After those five steps, each wait under 2 or 4 takes up to that many of the seconds with no
+cause that come straight after it in the same loss. An incident's seconds under 1 or 3 aren't a
+wait. The seconds that are taken are a share of their own, which is `moving_off`, with the
+`incident` and `held_by` of the share just before, and the same parent in a tree. They count as that
+share's last second does in the totals, the rankings and the origins, but not toward the limit in 2.
+They're passed on as any others are, and what's passed on isn't `moving_off`. No hold is changed.
+
 **Incidents that were over.** One that names a station or a platform, and no line, explains nothing
 at an arrival or departure if it had ended by the time the train was due there, even if it names the
 train too. "Due" is the planned time plus the train's lateness at its last report. Across missing
@@ -143,14 +151,14 @@ the event's `train`, `station`, `event` and `visit`, the `lost_seconds` that the
 10,000.
 
 - `takes` is `unexplained` by default: only the seconds that begin unexplained there, with no cause
-  or with `no_room`. `all` takes the whole loss, overruling incidents and holds. A null incident
-  needs `all`.
+  or with `no_room` and its moving off. `all` takes the whole loss, overruling incidents and holds.
+  A null incident needs `all`.
 - It's refused with 422 if the event or the incident is unknown, or the incident didn't start before
   the event's report. It's refused with 409 unless the event lost exactly `lost_seconds`, above 0.
-- It applies after the five steps, and changes no other loss's holds. Its seconds are direct: they
-  blame no train, are roots in the tree, and aren't knock-on at any place. Delay that's passed on
-  from them follows them. Their shares and nodes are `ruled`, and a total's `ruled_seconds` is that
-  part of its `direct_seconds`.
+- It applies after the five steps and moving off, and changes no other loss's holds. Its seconds are
+  direct: they blame no train, are roots in the tree, and aren't knock-on at any place. Delay that's
+  passed on from them follows them. Their shares and nodes are `ruled`, and never `moving_off`, and
+  a total's `ruled_seconds` is that part of its `direct_seconds`.
 - It never blocks a report, a withdrawal of one, a timetable or an amended incident. While those
   would get it refused, it's `stale`: it's kept and listed, and does nothing.
 
@@ -186,9 +194,9 @@ Proved of the findings, for every day whose tracing finishes:
   is just the growth in a train's lateness since its last report. Its losses, less the time that it
   made up, equal its lateness, so carried delay isn't counted again. Listing one train's events from
   its calls is only tested.
-- **Sums.** Whatever the rulings, each loss's shares add up to it exactly. The summary shows each
-  incident with the seconds of its own shares, from the costliest, and those and the unexplained add
-  up to all the losses.
+- **Sums.** Whatever the allowance and the rulings, each loss's shares add up to it exactly. The
+  summary shows each incident with the seconds of its own shares, from the costliest, and those and
+  the unexplained add up to all the losses.
 - **Incidents.** Apart from ruled seconds, a train loses no more directly to an incident than that
   was in force while it stood overdue, or since its last report if it was moving, and none unless
   the incident's train and place match and, at a station or a platform, it hadn't ended when the
@@ -196,6 +204,11 @@ Proved of the findings, for every day whose tracing finishes:
   else the whole loss, go to causes at its step in the list above, or an earlier one. Which of those
   gets each is only tested, and so is the rule that overlapping incidents explain each second just
   once.
+- **Moving off.** Applying the allowance to a loss leaves each second that had a cause as it was,
+  and gives each wait all that it may take. An allowance of 0 changes nothing. A share that's
+  `moving_off` is no longer than the timetable allows, and comes straight after a wait, whose
+  incident, hold and parent it has. That the tracing applies the whole allowance to every loss, and
+  how those seconds count in the rankings and the origins, are only tested.
 - **Rulings.** A share is only `ruled` if its event has a ruling that isn't stale, and it then has
   that ruling's incident and blames no train. Such a ruling leaves none of the seconds that it
   takes. Applying it leaves the loss's other causes as they were, and applying a stale one changes
@@ -203,9 +216,9 @@ Proved of the findings, for every day whose tracing finishes:
   refusals and the list of rulings.
 - **Knock-on delay.** Each share that's passed on has the incident of something that the late train
   had already lost, so every charge leads back to time lost while its incident was in force, or that
-  a ruling gave it. A late train has always lost the seconds that it passes on, and no share that it
-  causes is longer than it was late. How a hold is divided among that train's incidents is only
-  tested.
+  a ruling gave it. Apart from moving off, a late train has always lost the seconds that it passes
+  on, and no share that it causes is longer than it was late. How a hold is divided among that
+  train's incidents is only tested.
 - **Blame.** A loss or a tree only names another train if its reported event was no later. For a
   connection, the timetable links those two events. For a turnaround, it links the two trains, and
   the events are the last report of one and the first of the other. On shared track, it passed the
@@ -214,8 +227,8 @@ Proved of the findings, for every day whose tracing finishes:
   lasts and which reason it's given are only tested, and so is the rule that a vehicle keeps its
   platform while it turns round.
 - **Trees.** A tree has each of its incident's shares once. A node hangs from a node of the train
-  that it blames, or of its own train if it missed its turn. `branch_seconds` and the order of the
-  nodes are only tested.
+  that it blames, or of its own train if it missed its turn. `branch_seconds`, a node's
+  `moving_off` and the order of the nodes are only tested.
 - **Rankings.** `brought_seconds` is never 0, and places are in order of the measure that was asked
   for. The figures themselves, and how ties are broken, are only tested.
 
@@ -233,8 +246,8 @@ Checked at run time:
 Only tested:
 - Every field of the losses, the summary, the trees and the rankings, and the origins' figures and
   order, are compared with a slow model that looks at each second, on random railways with and
-  without rulings. The model follows this page, so it shares any mistake here. It has no limit of
-  100 trains, which is tested by examples.
+  without rulings and an allowance. The model follows this page, so it shares any mistake here. It
+  has no limit of 100 trains, which is tested by examples.
 - That one incident is charged with all that it costs up to forty trains that queue for a platform,
   whatever order they're let go in, or that wait in turn for connections, vehicles and single lines.
   Gaps may be 0, and reports at turnarounds missing. Those tests don't follow this page's rules.
@@ -244,4 +257,5 @@ Only tested:
   crashes and disk faults.
 - The largest day that's allowed, with 10,000 rulings, through the built server. It's traced, and
   its origins are ranked, in about a second. A day with 171,000 origins behind one vehicle, which
-  misses 4,500 turns, takes about 13 seconds.
+  misses 4,500 turns, takes 13 to 35 seconds, by the machine. One where 190,000 losses end in moving
+  off takes about a second.
