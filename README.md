@@ -187,50 +187,61 @@ Proved of the saved data, for every route, taking the store's own code on trust:
   each report with its time, or fails. The route's reply, and outlasting a crash, are only tested.
 - A ruling is saved in its controller's name, and its incident exists. Saving or withdrawing one
   leaves the others alone, and the compiler lets only the ruling routes do either. An incident isn't
-  withdrawn while an index shows a ruling that names it. That index is only tested.
+  withdrawn while an index shows a ruling that names it. That index is only tested, and so is the
+  key that keeps one event's ruling apart from another's.
 
 Proved of the findings, for every day whose tracing finishes:
-- **Losses.** A day has each train's planned events, together and beside their own reports. A loss
-  is just the growth in a train's lateness since its last report. Its losses, less the time that it
-  made up, equal its lateness, so carried delay isn't counted again. Listing one train's events from
-  its calls is only tested.
+- **Losses.** A day has each train's planned events, beside their own reports. A loss is just the
+  growth in a train's lateness since its last report. A train's losses, less the time that it made
+  up, equal its lateness, so the delay that it carries is never a new loss. Listing one train's
+  events from its calls is only tested.
 - **Sums.** Whatever the allowance and the rulings, each loss's shares add up to it exactly. The
   summary shows each incident with the seconds of its own shares, from the costliest, and those and
-  the unexplained add up to all the losses.
-- **Incidents.** Apart from ruled seconds, a train loses no more directly to an incident than that
-  was in force while it stood overdue, or since its last report if it was moving, and none unless
-  the incident's train and place match and, at a station or a platform, it hadn't ended when the
-  train was due. For such an incident, unless a ruling takes `all`, at least that many seconds, or
-  else the whole loss, go to causes at its step in the list above, or an earlier one. Which of those
-  gets each is only tested, and so is the rule that overlapping incidents explain each second just
-  once.
-- **Moving off.** Applying the allowance to a loss leaves each second that had a cause as it was,
-  and gives each wait all that it may take. An allowance of 0 changes nothing. A share that's
-  `moving_off` is no longer than the timetable allows, and comes straight after a wait, whose
-  incident, hold and parent it has. That the tracing applies the whole allowance to every loss, and
-  how those seconds count in the rankings and the origins, are only tested.
+  the unexplained add up to all the losses. Its minutes, its counts of trains, and the split into
+  direct, ruled and knock-on seconds are only tested.
+- **Incidents.** Apart from ruled seconds, a loss goes directly to an incident only if that matches
+  one of the train's events since its last report, and wasn't over as "Incidents that were over"
+  says. Such an incident gets no more seconds than it was in force while the train stood overdue.
+  If the train was moving, or reports are missing, that's counted from its last report. Unless a
+  ruling takes `all`, that many seconds, or else the whole loss, go to causes at the incident's step
+  in "How time is assigned" or an earlier one. Which of those causes gets each second is only
+  tested, and so is the rule that overlapping incidents explain each second just once.
+- **Moving off.** Applying the allowance to a loss takes only seconds that had no cause, and gives
+  each wait all that it may take. An allowance of 0 changes nothing. A share that's `moving_off` is
+  no longer than the timetable allows, and comes straight after a wait, whose incident, hold and
+  parent it has. That the tracing applies the whole allowance to every loss, and how those seconds
+  count in the rankings and the origins, are only tested.
 - **Rulings.** A share is only `ruled` if its event has a ruling that isn't stale, and it then has
-  that ruling's incident and blames no train. Such a ruling leaves none of the seconds that it
-  takes. Applying it leaves the loss's other causes as they were, and applying a stale one changes
-  nothing. That other losses keep their holds is only tested, and so are `ruled_seconds`, the
-  refusals and the list of rulings.
+  that ruling's incident and blames no train. Such a ruling gets all the seconds that its `takes`
+  names. Applying it leaves the loss's other causes as they were, and applying a stale one changes
+  nothing. That other losses keep their holds is only tested, and so are the refusals and the list
+  of rulings.
 - **Knock-on delay.** Each share that's passed on has the incident of something that the late train
-  had already lost, so every charge leads back to time lost while its incident was in force, or that
-  a ruling gave it. Apart from moving off, a late train has always lost the seconds that it passes
-  on, and no share that it causes is longer than it was late. How a hold is divided among that
-  train's incidents is only tested.
-- **Blame.** A loss or a tree only names another train if its reported event was no later. For a
-  connection, the timetable links those two events. For a turnaround, it links the two trains, and
-  the events are the last report of one and the first of the other. On shared track, it passed the
-  same end, it or its vehicle was reported on that track in an earlier second than the other came
-  onto it, and it isn't the other's own incoming vehicle. That every hold is found, how long it
-  lasts and which reason it's given are only tested, and so is the rule that a vehicle keeps its
-  platform while it turns round.
+  had already lost. So every charge leads back to time that was lost while its incident was in
+  force, or that a ruling gave it. How a hold is divided among that train's incidents is only
+  tested.
+- **How much a late train passes on.** Apart from moving off, no single `late_train` share is longer
+  than that train was late. Nothing is proved of several shares together. Where the timetable is too
+  tight, they can add up to more, which overcharges the incident (bug 1 in REVIEWS.md). A missed
+  turn has no such limit.
+- **Blame.** A loss or a tree only names another train if that train's event was reported no later.
+  That every hold is found, how long it lasts and which reason it's given are only tested.
+  - For a connection, the timetable links those two events.
+  - For a turnaround, it links the two trains, and the events are the last report of one and the
+    first of the other.
+  - On shared track, both passed the same end. The blamed train, or its vehicle, was on the track in
+    an earlier second than the held one came onto it, and isn't the held one's own incoming vehicle.
+    Reports don't name tracks, so a train is taken to have used those in its timetable. That a
+    vehicle keeps its platform while it turns round is only tested.
 - **Trees.** A tree has each of its incident's shares once. A node hangs from a node of the train
   that it blames, or of its own train if it missed its turn. `branch_seconds`, a node's
   `moving_off` and the order of the nodes are only tested.
 - **Rankings.** `brought_seconds` is never 0, and places are in order of the measure that was asked
   for. The figures themselves, and how ties are broken, are only tested.
+
+Under "Moving off" and "Rulings", a wait keeps its cause if it's still the same wait for the same
+train. It may not keep its incident. An allowance or a ruling changes what a train's lateness is
+made of, so it can move the whole of a later missed turn to another incident, even in the same loss.
 
 Checked at run time:
 - On every change: all reports fit the timetable, so a train's don't go back in time. The proofs of
