@@ -6,6 +6,7 @@ import ./reports { Report, Run }
 import ./rulings { Ruling, Rulings, Takes }
 import ./times
 import ./timetable { Call, Connection, Name, Timetable, Timing, Track, Train, Turnaround }
+import ./totals { Totals }
 import ./trace { Trace }
 import ./views
 
@@ -102,6 +103,11 @@ pub fn day_of(
   )
 }
 
+// An incident that names just the train.
+pub fn failure(on: Name, started: Str, ended: Str) -> Incident {
+  Incident { title: "Failure", started: at(started), ended: at(ended), train: on }
+}
+
 pub fn fault(track: Name, started: Str, ended: Str) -> Incident {
   Incident { title: "Signal fault", started: at(started), ended: at(ended), track }
 }
@@ -114,6 +120,12 @@ pub fn shown(day: Day, name: Str) -> List<Text> {
     held = share.held_by.map(by => " by {by.train} {by.kind.name} {by.reason.name}") else ""
     "{share.seconds} {share.incident else "unexplained"}{held}"
   })
+}
+
+// Each incident's seconds, in the day's order, and then those that are unexplained.
+pub fn costs(day: Day) -> List<Int> {
+  totals = Totals(day, Trace(day))
+  totals.by_incident.map(total => total.seconds) + [totals.unexplained.seconds]
 }
 
 // The timetable of README.md's example.
@@ -133,9 +145,9 @@ pub fn example_reports() -> List<Report> {
   ran(["1A: Ash 08:10", "2A: Ash 08:12, Birch 08:22", "3B: Birch 08:27:30"])
 }
 
-// It explains nothing in that example by itself.
-pub fn crew() -> Incident {
-  Incident { title: "Crew", started: at("07:00"), ended: at("07:30"), station: "Cedar" }
+// It's over too early to explain anything by itself.
+pub fn crew(station: Name = "Cedar") -> Incident {
+  Incident { title: "Crew", started: at("07:00"), ended: at("07:30"), station }
 }
 
 pub fn leaving(station: Name) -> Timing { Timing { station, event: :departure } }

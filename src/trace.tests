@@ -2,7 +2,11 @@ import ./incident { Incident }
 import ./model { Held, Model, Second }
 import ./ranking { Ranking }
 import ./reports { Report }
-import ./samples { connection, day_of, door_jam, railway, ran, shown, train, turnaround }
+import ./rulings { Rulings }
+import ./samples {
+  connection, costs, crew, day_of, door_jam, failure, leaving, railway, ran, ruling, shown, train,
+  turnaround,
+}
 import ./timetable { Connection, Timetable, Train, Turnaround }
 import ./views
 import ./worlds { before_and_after_rulings, random_world }
@@ -114,6 +118,46 @@ test "a train that's let go last of the forty still charges its wait to the jamm
     .filter(line => line.starts_with("1:"))
   expect lines[0] == "1: 49 i0 from 0"
   expect lines[1..] == List<Text>.filled(39, "1: 2 i0 from 1")
+}
+
+// 1A leaves 15 minutes late, and the others follow it two minutes apart. From 3A on, they were
+// planned late enough to take on only its newest seven.
+fn queue(size: Int, incidents: [Incident], rulings: Rulings = Map()) -> Day {
+  var trains = List<Train>(), reports = List<Report>()
+  for n in 0..size {
+    planned = 480 + 2 * n + if n < 2 { 0 } else { 8 }
+    trains.push(train("{n + 1}A", "Ash {hours(planned)} >up, Birch {hours(planned + 10)}"))
+    reports.append(ran(["{n + 1}A: Ash {hours(495 + 2 * n)}"]))
+  }
+
+  day_of(railway(trains), reports, incidents, rulings)
+}
+
+fn door_logged_late() -> Incident { failure("1A", "08:01", "08:08") }
+
+test "a queue passes on its newest delay, though that cause also came before another" {
+  day = queue(3, [door_logged_late()])
+  expect costs(day) == [840, 1380] and views.unexplained(day, 20).count == 1
+  expect shown(day, "2A")
+    == ["480 unexplained by 1A train_ahead late_train", "420 i0 by 1A train_ahead late_train"]
+  expect shown(day, "3A") == ["420 unexplained by 2A train_ahead late_train"]
+  expect costs(queue(40, [door_logged_late()]))[0] == 840
+  expect costs(queue(3, [failure("1A", "08:00", "08:08")]))[0] == 960
+}
+
+test "a ruling on what's unexplained at the head of a queue leaves the door's total alone" {
+  rulings: Rulings = Map.of_pairs([(("1A", leaving("Ash")), ruling(900, "i0"))])
+  incidents = [crew("Ash"), door_logged_late()]
+  expect costs(queue(3, incidents, rulings)) == [1380, 840, 0]
+  expect costs(queue(3, incidents)) == [0, 840, 1380]
+}
+
+test "moving off goes to the cause of a wait's last second" {
+  timetable = Timetable { ..queue(2, []).timetable, move_off_seconds: 20 }
+  day = day_of(timetable, ran(["1A: Ash 08:15", "2A: Ash 08:17:15"]), [door_logged_late()])
+  expect shown(day, "2A").last() == "15 unexplained by 1A train_ahead late_train"
+  expect Trace(day).shares[2].last()?.moving_off == true
+  expect costs(day) == [840, 975]
 }
 
 fn first_total(day: Day) -> Int {
