@@ -37,7 +37,7 @@ data Cover { from: Int, until: Int, blame: Blame }
 
 fn Cover.is_late_train(self) -> Bool { @blame is :held(held) and held.reason == "late_train" }
 
-// `lost` has the seconds that were lost at each arrival and departure, in the timetable's order.
+// `lost` has the seconds that were lost at each arrival and departure, from the oldest.
 // `dropped` has each wait that closed a ring, as the event that waited and the one that it awaited.
 pub data Model {
   world: World,
@@ -133,13 +133,20 @@ pub fn Model.due(self, e: Int) -> Int {
 
 pub fn Model.history(self, e: Int) -> List<Second> { @so_far(e).flat_map(it => @lost[it]) }
 
+// Returns the seconds of each share of a loss, as the shares are listed.
+pub fn Model.shares(self, e: Int) -> List<List<Second>> {
+  List.filled_by(@next_share(e), index => @lost[e].filter(it => it.share.1 == index))
+}
+
+fn Model.next_share(self, e: Int) -> Int { @lost[e].map(it => it.share.1 + 1).max() else 0 }
+
 fn Model.assign(edit self, e: Int) {
   var just_before: Second? = none
   for (winner, from, until) in @winners(e) {
     // Seconds with no cause count as the last second of a wait does, while its allowance lasts.
     var start = from
     if winner is none and just_before is some(last) and last.held is not none {
-      moving_off = Second { ..last, share: (e, last.share.1 + 1), moving_off: true }
+      moving_off = Second { ..last, share: (e, @next_share(e)), moving_off: true }
       while start < until and start - from < @world.timetable.move_off_seconds {
         @lost[e].push(@after_ruling(e, moving_off))
         start += 1
@@ -179,9 +186,8 @@ fn Model.after_ruling(self, e: Int, second: Second) -> Second {
     return second
   }
 
-  last = @lost[e].last()
-  if last is some(it) and it.ruled { return it }
-  share = (e, last.map(it => it.share.1 + 1) else 0)
+  if @lost[e].last() is some(last) and last.ruled { return last }
+  share = (e, @next_share(e))
   Second { share, incident: position(ruling), held: none, parent: none, ruled: true, origin: e }
 }
 
@@ -209,7 +215,7 @@ fn Model.winners(self, e: Int) -> List<(Cover?, Int, Int)> {
 
 fn Model.trace(self, e: Int, winner: Cover?, from: Int, until: Int) -> List<Second> {
   count = until - from
-  next = @lost[e].last().map(it => it.share.1 + 1) else 0
+  next = @next_share(e)
   unexplained = Second { share: (e, next), incident: none, held: none, parent: none, origin: e }
   cover = winner else return List.filled(count, unexplained)
   match cover.blame {
@@ -231,21 +237,16 @@ fn Model.trace(self, e: Int, winner: Cover?, from: Int, until: Int) -> List<Seco
       })
     }
     :held(held) => {
-      // Each incident gets one share, which hangs from the oldest of its seconds.
+      // The seconds keep their order. Each incident gets one share, which hangs from the oldest of
+      // its seconds.
       passed = @history(held.by).last_items(cover.until - from)[..count]
-      var seen = List<Int?>(), added = List<Second>()
-      for oldest in passed {
-        incident = oldest.incident
-        if seen.has(incident) { continue }
-        second = Second { share: (e, next + seen.size), incident, held, parent: oldest.share }
-        for it in passed.filter(it => it.incident == incident) {
-          added.push(Second { ..second, origin: it.origin })
-        }
-
-        seen.push(incident)
-      }
-
-      added
+      var seen = List<Int?>()
+      passed.map(it => {
+        seen.push_unique(it.incident)
+        share = (e, next + (seen.find(it.incident) else panic("it's been seen")))
+        parent = passed.first_where(oldest => oldest.incident == it.incident)?.share
+        Second { share, incident: it.incident, held, parent, origin: it.origin }
+      })
     }
   }
 }

@@ -40,6 +40,10 @@ test "they're the slow model's where trains keep missing their turns" (seed: u32
   check(world)
 }
 
+test "they're the slow model's in a convoy, whose causes are interleaved" (seed: u32) {
+  check(worlds.random_convoy(u64(seed)))
+}
+
 test "one origin has all that it cost a queue, with up to forty behind" (seed: u32) {
   for vehicles in [1, 2, 3, 5, 8, 41] {
     day = World { ..random_queue(u64(seed), vehicles), incidents: [] }.day()

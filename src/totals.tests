@@ -4,7 +4,9 @@ import graph
 import random
 import ./holds { Hold }
 import ./times { second_of }
-import ./worlds { World, before_and_after_rulings, random_queue, random_relay, random_world }
+import ./worlds {
+  World, before_and_after_rulings, random_convoy, random_queue, random_relay, random_world,
+}
 import ./ranking { Ranking }
 import ./trace { Share }
 import ./views
@@ -246,6 +248,23 @@ test "a ruling changes only its own loss's causes, and only those that it takes"
 
       expect causes_at(ruled, after, point) == expected
     }
+  }
+}
+
+test "with no missed turn, a ruling on an origin changes no other incident's total" (seed: u32) {
+  var world = each(random_convoy(u64(seed)), random_world(u64(seed)))
+  world.incidents.insert(0, samples.crew())
+  day = world.day()
+  trace = Trace(day)
+  if trace.shares.any(shares => shares.any(it => it.hold?.reason == :missed_turn)) { return }
+  before = samples.costs(day)
+  for point in day.losses()
+      .filter(it => trace.shares[it].any(share => share.begins_unexplained())) {
+    var ruled = copy world
+    here = day.points[point]
+    ruled.rulings[(here.train, here.at.timing)] = samples.ruling(day.newly_lost(point), "i0")
+    after = samples.costs(ruled.day())
+    expect after[0] > 0 and after[1..day.incidents.size] == before[1..day.incidents.size]
   }
 }
 

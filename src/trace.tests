@@ -9,7 +9,7 @@ import ./samples {
 }
 import ./timetable { Connection, Timetable, Train, Turnaround }
 import ./views
-import ./worlds { before_and_after_rulings, random_world }
+import ./worlds { World, before_and_after_rulings, random_convoy, random_world }
 
 // Describes each share as its train, minutes, incident, and the train whose delay it came from.
 fn traced(timetable: Timetable, reports: [Report], incidents: [Incident]) -> List<Text> {
@@ -262,11 +262,17 @@ fn hours(minutes: Int) -> Text { "{(minutes / 60).zero_pad(2)}:{(minutes % 60).z
 
 test "every second is assigned as the slow model assigns it" (seed: u32) {
   for offset in 0..10 {
-    for world in before_and_after_rulings(u64(seed) * 10 + u64(offset)) {
-      expect seconds_of(Trace(world.day()))
-        == Model(world).lost.map(seconds => seconds.map(it => Second { ..it, origin: none }))
-    }
+    for world in before_and_after_rulings(u64(seed) * 10 + u64(offset)) { check(world) }
   }
+}
+
+test "so is every second of a convoy, whose causes are interleaved" (seed: u32) {
+  check(random_convoy(u64(seed)))
+}
+
+fn check(world: World) {
+  expect seconds_of(Trace(world.day()))
+    == Model(world).lost.map(seconds => seconds.map(it => Second { ..it, origin: none }))
 }
 
 fn seconds_of(trace: Trace) -> List<List<Second>> {

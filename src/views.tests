@@ -38,7 +38,7 @@ test "the losses are the slow model's" (seed: u32) {
         point: expected_point(slow.events[e]),
         carried_seconds: slow.due(e) - slow.events[e].planned,
         lost_seconds: slow.lost[e].size,
-        shares: slow.lost[e].chunks_by(it => it.share).map(run => ShareView {
+        shares: slow.shares(e).map(run => ShareView {
           seconds: run.size,
           incident: run[0].incident.map(index => "i{index}"),
           held_by: expected_hold(slow, run[0]),
@@ -50,7 +50,8 @@ test "the losses are the slow model's" (seed: u32) {
 }
 
 fn seconds_of(slow: Model, incident: Int?) -> List<Second> {
-  slow.in_time_order().flat_map(e => slow.lost[e]).filter(it => it.incident == incident)
+  in_shares = slow.in_time_order().flat_map(e => slow.shares(e)).flat_map(it => it)
+  in_shares.filter(it => it.incident == incident)
 }
 
 fn expected_minutes(seconds: Int) -> Minutes {

@@ -166,13 +166,7 @@ pub fn random_queue(seed: u64, vehicles: Int) -> World {
   (first, place, lasts) = (waiting[0], rng.below(3), 1 + rng.below(8 * vehicles))
   started = if place == 2 { first.due + first.dwell } else { first.due - run_seconds }
   train: Name = if place == 2 and first.turns { "out0" } else { "in0" }
-  incident = Incident {
-    title: "Jam",
-    started: timestamp(started),
-    ended: timestamp(started + lasts),
-    train,
-  }
-
+  incident = stoppage(train, started, lasts)
   if place == 0 { waiting[0].set_out_late = lasts }
   if place <= 1 { waiting[0].ready += lasts }
 
@@ -234,13 +228,7 @@ type Handover = connection | turnaround | single_line
 pub fn random_relay(seed: u64, trains: Int) -> World {
   var rng = random.new(seed), planned = second_of(at("08:00"))
   var actual = planned + 1 + rng.below(20)
-  incident = Incident {
-    title: "Jam",
-    started: timestamp(planned),
-    ended: timestamp(actual),
-    train: "t0",
-  }
-
+  incident = stoppage("t0", planned, actual - planned)
   var world = World { timetable: Timetable { trains: [] }, reports: [], incidents: [incident] }
   var line: Name? = none
   for number in 0..trains {
@@ -327,4 +315,61 @@ pub fn random_scramble(seed: u64) -> World {
   }
 
   world
+}
+
+const convoy_steps = 8
+
+// Returns a train that has these times for its departures and arrivals, along one line of stations.
+fn along_line(name: Name, times: [Int]) -> Train {
+  last = times.size / 2
+  calls = List.filled_by(last + 1, stop => {
+    var call = Call { station: "stop{stop}" }
+    if stop > 0 { call.arrives = timestamp(times[2 * stop - 1]) }
+    if stop < last {
+      call = Call { ..call, departs: timestamp(times[2 * stop]), line: "line{stop}" }
+    }
+
+    call
+  })
+
+  Train { name, calls }
+}
+
+// Trains follow each other along one line of stations, and none misses its turn. They lose and make
+// up time at random, and incidents explain some of it. The timetable is too tight in places.
+pub fn random_convoy(seed: u64) -> World {
+  var rng = random.new(seed)
+  var world = World { timetable: Timetable { trains: [] }, reports: [], incidents: [] }
+  world.timetable.move_off_seconds = rng.below(3)
+  (start, gap) = (second_of(at("08:00")), 1 + rng.below(4))
+  for stop in 0..convoy_steps / 2 {
+    world.timetable.tracks.push(Track { name: "line{stop}", min_gap_seconds: gap })
+  }
+
+  var planned = List.filled_by(convoy_steps, step => start + 8 * step)
+  var actual = List.filled(convoy_steps, 0)
+  for number in 0..6 {
+    var late = 0
+    for step in 0..convoy_steps {
+      planned[step] += 1 + rng.below(6)
+      if step > 0 { planned[step] = max(planned[step], planned[step - 1] + 3) }
+      free = max(planned[step] + max(late - rng.below(3), 0), actual[step] + gap)
+      actual[step] = free + if rng.below(4) == 0 { rng.below(12) } else { 0 }
+      late = actual[step] - planned[step]
+      if actual[step] > free and rng.below(2) == 0 {
+        started = free + rng.below(actual[step] - free)
+        world.incidents.push(stoppage("t{number}", started, 1 + rng.below(4)))
+      }
+    }
+
+    world.timetable.trains.push(along_line("t{number}", planned))
+    world.reports.append(reports_of(along_line("t{number}", actual)))
+  }
+
+  world.incidents.sort_by_int(each => second_of(each.started))
+  world
+}
+
+fn stoppage(train: Name, started: Int, lasts: Int) -> Incident {
+  Incident { title: "Jam", started: timestamp(started), ended: timestamp(started + lasts), train }
 }
