@@ -24,6 +24,8 @@
 10. The allowance for moving off never changes how much time was lost, and never takes a second that
     had a cause.
 11. An allowance of 0 changes no finding.
+12. On a day with no missed turn, adding a ruling with the default `takes` changes no other
+    incident's total.
 
 ## Other rules
 - Each service day is traced alone, so trains of different days don't hold each other.
@@ -77,6 +79,7 @@
   and a gap 24 hours.
 - A day whose tracing needs over 1 GiB gets 507, as does any ranking that has it. A request may
   compute for 60 s. A month of the largest days takes 30 to 40 s, and several at once may get 503.
+- A day needs that 1 GiB if thousands of trains each take on tens of thousands of changes of cause.
 - Ranking the origins may pass those 60 s if thousands of trains each miss many turns while they're
   late by 100,000 different origins.
 - No name or token may be in two roles' lists.

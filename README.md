@@ -110,13 +110,19 @@ second for which it was overdue goes to the first of these that covers it:
    unexplained.
 5. **Unexplained.**
 
+**The order of seconds.** Seconds that are passed on keep their order, however many trains they go
+through. Making up time, passing on the newest delay and moving off all go by that order. But a
+wait's shares are listed by incident: it has one for each, and one for all that's unexplained, in
+the order of their first seconds.
+
 **Moving off.** A timetable's `move_off_seconds` is a whole number from 0 to 120, and 0 if it's left
 out. After those five steps, each wait under 2 or 4 takes up to that many of the seconds with no
 cause that come straight after it in the same loss. An incident's seconds under 1 or 3 aren't a
-wait. The seconds that are taken are a share of their own, which is `moving_off`, with the
-`incident` and `held_by` of the share just before, and the same parent in a tree. They count as that
-share's last second does in the totals, the rankings and the origins, but not toward the limit in 2.
-They're passed on as any others are, and what's passed on isn't `moving_off`. No hold is changed.
+wait. The seconds that are taken are a share of their own, which is `moving_off`. It has the
+`incident`, the `held_by` and the parent in a tree of the wait's last second, which may not be in
+the share that's listed just before. They count as that second does in the totals, the rankings and
+the origins, but not toward the limit in 2. They're passed on as any others are, and what's passed
+on isn't `moving_off`. No hold is changed.
 
 **Incidents that were over.** One that names a station or a platform, and no line, explains nothing
 at an arrival or departure if it had ended by the time the train was due there, even if it names the
@@ -208,9 +214,10 @@ Proved of the findings, for every day whose tracing finishes:
   tested, and so is the rule that overlapping incidents explain each second just once.
 - **Moving off.** Applying the allowance to a loss takes only seconds that had no cause, and gives
   each wait all that it may take. An allowance of 0 changes nothing. A share that's `moving_off` is
-  no longer than the timetable allows, and comes straight after a wait, whose incident, hold and
-  parent it has. That the tracing applies the whole allowance to every loss, and how those seconds
-  count in the rankings and the origins, are only tested.
+  no longer than the timetable allows, comes straight after a wait, and has the incident, hold and
+  parent of one of that wait's shares. That this is the share of its last second, that the tracing
+  applies the whole allowance to every loss, and how those seconds count in the rankings and the
+  origins, are only tested.
 - **Rulings.** A share is only `ruled` if its event has a ruling that isn't stale, and it then has
   that ruling's incident and blames no train. Such a ruling gets all the seconds that its `takes`
   names. Applying it leaves the loss's other causes as they were, and applying a stale one changes
@@ -218,8 +225,8 @@ Proved of the findings, for every day whose tracing finishes:
   of rulings.
 - **Knock-on delay.** Each share that's passed on has the incident of something that the late train
   had already lost. So every charge leads back to time that was lost while its incident was in
-  force, or that a ruling gave it. How a hold is divided among that train's incidents is only
-  tested.
+  force, or that a ruling gave it. How a hold is divided among that train's incidents, and the order
+  of the seconds, are only tested.
 - **How much a late train passes on.** Apart from moving off, no single `late_train` share is longer
   than that train was late. Nothing is proved of several shares together. Where the timetable is too
   tight, they can add up to more, which overcharges the incident (bug 1 in REVIEWS.md). A missed
@@ -262,6 +269,7 @@ Only tested:
 - That one incident is charged with all that it costs up to forty trains that queue for a platform,
   whatever order they're let go in, or that wait in turn for connections, vehicles and single lines.
   Gaps may be 0, and reports at turnarounds missing. Those tests don't follow this page's rules.
+- That with no missed turn, a ruling on an origin changes no other incident's total.
 - That the order of the reports makes no difference, and that the server keeps what a plain list
   would through random reports, rulings, withdrawals, new timetables and power failures.
 - Reading a day from the store, filters and pages, the JSON, sign-in, and what happens in races,
@@ -269,4 +277,4 @@ Only tested:
 - The largest day that's allowed, with 10,000 rulings, through the built server. It's traced, and
   its origins are ranked, in about a second. A day with 171,000 origins behind one vehicle, which
   misses 4,500 turns, takes 13 to 35 seconds, by the machine. One where 190,000 losses end in moving
-  off takes about a second.
+  off takes about a second, and so does a queue of 5,000 trains down which two causes take turns.

@@ -117,8 +117,8 @@ fn brought_to(place: Place, day: Day, trace: Trace, id: ShareId, late: Size) -> 
     trace.shares[id.point][..id.index],
     trace.shares[id.point][id.index],
   )
-  prove any part in parts { trace.is_before(day, part.id, id) }
-  parts.sum(part => if place_of(day, trace, part.id) == place { 0 } else { part.seconds })
+  prove any part in parts { trace.is_before(day, part.0, id) }
+  parts.sum(part => if place_of(day, trace, part.0) == place { 0 } else { part.1 })
 }
 
 pub type Multiplier = Decimal(2)

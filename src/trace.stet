@@ -21,13 +21,20 @@ pub data Share {
   parent: ShareId? = none,   // The earlier delay that the hold passed on.
   parent_offset: Int = 0,    // How many of the parent's first seconds it didn't pass on.
   ruled: Bool = false,       // Whether a ruling took just these seconds.
-  moving_off: Bool = false,  // Whether these are the allowance for the share just before.
+  moving_off: Bool = false,  // Whether these are the allowance for the wait just before.
 }
 
 pub fn Share.begins_unexplained(self) -> Bool { @incident is none and @parent is none }
 
-// Each point's shares, from the oldest. A point that lost nothing has none.
-pub data Trace { shares: List<List<Share>>, order: Order }
+// Some seconds in a row of a loss, which are all in the share at this position. A day can have
+// tens of millions of these, so they're kept small.
+pub data Stretch { share: u32, seconds: u32 }
+
+// A wait has one share for each incident, so a point's `shares` only go by their first seconds. Its
+// `stretches` have all of the seconds in order. A point that lost nothing has neither.
+pub data Trace { shares: List<List<Share>>, stretches: List<List<Stretch>>, order: Order }
+
+spec fn length(stretches: [Stretch]) -> Int { stretches.sum(each => Int(each.seconds)) }
 
 spec fn is_sound(day: Day, point: Int, share: Share) -> Bool {
   share.seconds > 0
@@ -46,15 +53,22 @@ spec fn is_sound(day: Day, point: Int, share: Share) -> Bool {
     }
 }
 
-// Whether each share that's for moving off comes straight after a wait's, and is just like it.
+// Whether each share that's for moving off comes straight after a wait, and is just like one of
+// that wait's shares.
 pub spec fn follow_their_waits(shares: [Share]) -> Bool {
   every index, share in shares {
     if share.moving_off {
       shares.get(index - 1) is some(wait)
         and not wait.moving_off
-        and (share.incident, share.hold, share.parent) == (wait.incident, wait.hold, wait.parent)
+        and wait.hold == share.hold
+        and any earlier in 0..index { moves_off_from(share, shares[earlier]) }
     }
   }
+}
+
+spec fn moves_off_from(share: Share, wait: Share) -> Bool {
+  not wait.moving_off
+    and (share.incident, share.hold, share.parent) == (wait.incident, wait.hold, wait.parent)
 }
 
 // Every second of newly lost time is in exactly one share.
@@ -197,12 +211,20 @@ pub fn Trace.new(day: Day) -> Trace {
 
   var evidence = Evidence(day)
   order = Order(day, edit evidence)
-  var trace = Trace { shares: List.filled(day.points.size, List<Share>()), order }
+  var trace = Trace {
+    shares: List.filled(day.points.size, List<Share>()),
+    stretches: List.filled(day.points.size, List<Stretch>()),
+    order,
+  }
 
   // A train is only held by what's earlier in this order, so that has always been traced already.
   losses = trace.order.losses(day)
   for done, point in losses {
-    invariant trace.shares.size == day.points.size
+    invariant trace.shares.size == day.points.size and trace.stretches.size == day.points.size
+    invariant every each in 0..day.points.size {
+      length(trace.stretches[each]) == trace.shares[each].sum(share => share.seconds)
+    }
+
     invariant every each in 0..day.points.size {
       trace.shares[each].sum(share => share.seconds)
         == if losses[..done].has(each) { day.growth(each) } else { 0 }
@@ -231,7 +253,9 @@ pub fn Trace.new(day: Day) -> Trace {
     trace.order.check_allows(day, point, pieces)
 
     spec before = trace
-    trace.shares[point] = trace.shares_for(day, point, pieces)
+    (shares, stretches) = trace.shares_for(day, point, pieces)
+    trace.shares[point] = shares
+    trace.stretches[point] = stretches
     proof sources_are_kept(day, before, trace, point)
   }
 
@@ -240,7 +264,7 @@ pub fn Trace.new(day: Day) -> Trace {
 
 pub fn Trace.share(self, id: ShareId) -> read Share { @shares[id.point][id.index] }
 
-fn Trace.shares_for(self, day: Day, point: Size, pieces: [Span]) -> List<Share> {
+fn Trace.shares_for(self, day: Day, point: Size, pieces: [Span]) -> (List<Share>, List<Stretch>) {
   proved require @is_ready_for(day, point), @is_sound(day)
   proved require run_on_from(pieces, day.points[point].at.planned + carried(day, point))
   proved require follow_their_holds(pieces)
@@ -250,76 +274,93 @@ fn Trace.shares_for(self, day: Day, point: Size, pieces: [Span]) -> List<Share> 
       and follows_ruling(day, point, piece.cause)
   }
 
-  claim result.sum(share => share.seconds) == pieces.sum(piece => piece.until - piece.from)
-  claim every share in result { is_sound(day, point, share) }
-  claim @have_sources(day, point, result) and follow_their_waits(result)
+  claim result.0.sum(share => share.seconds) == pieces.sum(piece => piece.until - piece.from)
+  claim length(result.1) == pieces.sum(piece => piece.until - piece.from)
+  claim every share in result.0 { is_sound(day, point, share) }
+  claim @have_sources(day, point, result.0) and follow_their_waits(result.0)
   claim every incident: Size {
-    lost_to(result, incident) == seconds_to(pieces, :incident(incident))
+    lost_to(result.0, incident) == seconds_to(pieces, :incident(incident))
   }
 
   claim every weakest in 1..=5 {
-    lost_to_rank(day, result, weakest) == seconds_ranked(day, pieces, weakest)
+    lost_to_rank(day, result.0, weakest) == seconds_ranked(day, pieces, weakest)
   }
 
-  var shares = List<Share>()
+  var shares = List<Share>(), stretches = List<Stretch>()
   for done, piece in pieces {
-    invariant shares.last().map(share => share.cause()) == pieces[..done].last()?.cause
+    invariant done == 0 or ends_with(shares, stretches, pieces[done - 1].cause)
 
     spec before = shares
-    @add_shares(day, point, piece, edit shares)
+    @add_shares(day, point, piece, edit shares, edit stretches)
     proof adds_to_one_cause(day, before, shares, piece.cause)
   }
 
-  shares
+  (shares, stretches)
 }
 
-// Adds the shares for one piece to those that the point has so far.
-fn Trace.add_shares(self, day: Day, point: Size, piece: Span, edit shares: List<Share>) {
+// Adds the shares and the stretches for one piece to those that the point has so far.
+fn Trace.add_shares(
+  self,
+  day: Day,
+  point: Size,
+  piece: Span,
+  edit shares: List<Share>,
+  edit stretches: List<Stretch>,
+) {
   proved require @is_ready_for(day, point), @is_sound(day), piece.is_fair(day, point)
   proved require @order.allows(day, point, piece), follows_ruling(day, point, piece.cause)
-  proved require piece.from < piece.until, every share in shares { share.seconds > 0 }
+  proved require piece.from < piece.until, every share in shares { is_sound(day, point, share) }
+  proved require length(stretches) == shares.sum(share => share.seconds)
   proved require piece.from
-    == day.points[point].at.planned + carried(day, point) + shares.sum(share => share.seconds)
+    == day.points[point].at.planned + carried(day, point) + length(stretches)
   proved require if piece.cause is :moving_off(hold) {
-    shares.last() is some(wait)
-      and wait.cause() == :held(hold)
-      and is_sound(day, point, wait)
-      and @has_source(day, point, shares[..shares.size - 1], wait)
+    ends_with(shares, stretches, :held(hold)) and @have_sources(day, point, shares)
   }
 
   spec before = (old shares).size
   claim if follow_their_waits(old shares) { follow_their_waits(shares) }
-  claim (old shares).is_prefix_of(shares)
+  claim (old shares).is_prefix_of(shares) and ends_with(shares, stretches, piece.cause)
   claim every share in shares[before..] { @has_source(day, point, old shares, share) }
   claim shares[before..].sum(share => share.seconds) == piece.until - piece.from
+  claim length(stretches) == length(old stretches) + piece.until - piece.from
   claim every share in shares[before..] {
     share.cause() == piece.cause and is_sound(day, point, share)
   }
 
   seconds = piece.seconds()
-  match piece.cause {
-    :incident(incident) => shares.push(Share { seconds, incident })
-    :unknown => shares.push(Share { seconds })
-    :ruled(incident) => shares.push(Share { seconds, incident, ruled: true })
-    :moving_off(_) => shares.push(Share { ..shares[shares.size - 1], seconds, moving_off: true })
+  share = match piece.cause {
+    :incident(incident) => Share { seconds, incident }
+    :unknown => Share { seconds }
+    :ruled(incident) => Share { seconds, incident, ruled: true }
+    :moving_off(_) => {
+      last_second = shares[stretches[stretches.size - 1].share]
+      Share { ..last_second, seconds, moving_off: true }
+    }
     :held(hold) => match hold.reason {
-      :no_room => shares.push(Share { seconds, hold })
+      :no_room => Share { seconds, hold }
       :late_train => {
         // The hold's last second stands for the newest second of the other train's lateness.
-        passed_on = @newest(day, hold.by, @shares[hold.by], hold.until - piece.until, seconds)
-        for part in by_incident(passed_on) { shares.push(part.passed_on(part.seconds, hold)) }
+        (by, skip) = (hold.by, hold.until - piece.until)
+        passed_on = @newest(day, by, @shares[by], @stretches[by], skip, seconds)
+        (parts, in_order) = by_incident(passed_on, shares.size)
+        for part in parts { shares.push(part.passed_on(part.seconds, hold)) }
+        stretches.append(in_order)
+        return
       }
       :missed_turn => {
         // A little lateness can cost a long wait, so all of it goes to the main cause.
-        own = @newest(day, point, shares, 0, piece.from - day.points[point].at.planned)
-        shares.push(largest(by_incident(own)).passed_on(seconds, hold))
+        own = @newest(day, point, shares, stretches, 0, piece.from - day.points[point].at.planned)
+        largest(by_incident(own, 0).0).passed_on(seconds, hold)
       }
     }
   }
+
+  stretches.push(Stretch { share: u32(shares.size), seconds: u32(seconds) })
+  shares.push(share)
 }
 
 // Some or all of a share's seconds, after the first `offset` of them.
-pub data Part { id: ShareId, offset: Int, incident: Size?, seconds: Int }
+data Part { id: ShareId, offset: Int, incident: Size?, seconds: Int }
 
 fn Part.passed_on(self, seconds: Int, hold: Hold) -> Share {
   Share { seconds, incident: @incident, hold, parent: @id, parent_offset: @offset }
@@ -333,72 +374,94 @@ fn largest(parts: [Part]) -> Part {
   parts.max_by(part => part.seconds) else panic("its callers prove that there's a part")
 }
 
-// Returns the parts that make up a train's lateness at this point.
-pub fn Trace.lateness_at(self, day: Day, point: Size) -> List<Part> {
+// Returns how many seconds each share has in a train's lateness at this point. It's much faster
+// than `newest`, but goes by how the shares are listed. So it's only exact for each wait as a
+// whole.
+pub fn Trace.lateness_at(self, day: Day, point: Size) -> List<(ShareId, Int)> {
   proved require @accounts_for(day), @is_sound(day), point < day.points.size
-  claim result.sum(part => part.seconds) == late_by(day.points[point])
+  claim result.sum(part => part.1) == late_by(day.points[point])
   claim every part in result {
-    part.seconds > 0 and @is_part(day, point, @shares[point], part)
+    part.1 > 0 and day.points[point].first <= part.0.point <= point and @find(part.0) is not none
   }
 
   claim if day.growth(point) > 0 { reaches_back(day, point, result) }
 
-  @newest(day, point, @shares[point], 0, day.points[point].lateness())
+  late = day.points[point].lateness()
+  var parts = List<(ShareId, Int)>(), wanted = late
+  for earlier in reverse day.points[point].first..point + 1 {
+    invariant parts.sum(part => part.1) + wanted == late and wanted >= 0
+    invariant wanted <= last_late_by(day.points, day.points[point].first, earlier)
+
+    if wanted == 0 { break }
+    shares = @shares[earlier]
+    for index, share in reverse shares {
+      invariant parts.sum(part => part.1) + wanted == late and wanted >= 0
+      invariant wanted
+        <= last_late_by(day.points, day.points[point].first, earlier)
+          + shares[..index].sum(each => each.seconds)
+      invariant if day.growth(point) > 0 {
+        (wanted > 0
+            and wanted
+              == carried(day, point)
+                + if earlier == point { shares[..index].sum(each => each.seconds) } else { 0 })
+          or reaches_back(day, point, parts)
+      }
+
+      seconds = min(share.seconds, wanted)
+      wanted -= seconds
+      if seconds > 0 { parts.push((ShareId { point: earlier, index }, seconds)) }
+    }
+  }
+
+  parts
 }
 
-// Goes back through what a train has lost, from `latest`, its shares at this point. It passes over
-// `skip` seconds, and returns the next `count`, from the newest.
-fn Trace.newest(self, day: Day, point: Size, latest: [Share], skip: Int, count: Int) -> List<Part> {
-  // The train has always lost enough, so this never runs out of shares.
-  proved require @is_traced_up_to(day, point),
-    @is_sound(day),
-    every share in latest { share.seconds > 0 }
-  proved require skip >= 0, count >= 0
-  proved require skip + count <= carried(day, point) + latest.sum(share => share.seconds)
+// Goes back through the seconds that a train has lost, from `latest` and `in_order`, its shares and
+// stretches at this point. It passes over `skip`, and returns the next `count`, from the newest.
+fn Trace.newest(
+  self,
+  day: Day,
+  point: Size,
+  latest: [Share],
+  in_order: [Stretch],
+  skip: Int,
+  count: Int,
+) -> List<Part> {
+  // The train has always lost enough, so this never runs out of seconds.
+  proved require @is_traced_up_to(day, point), skip >= 0, count >= 0
+  proved require skip + count <= carried(day, point) + length(in_order)
   claim result.sum(part => part.seconds) == count
   claim every part in result { part.seconds > 0 and @is_part(day, point, latest, part) }
-  spec reaches_first = skip == 0
-    and latest.size > 0
-    and count == carried(day, point) + latest.sum(share => share.seconds)
-  claim if reaches_first { reaches_back(day, point, result) }
 
   var parts = List<Part>(), to_skip = skip, wanted = count
   for earlier in reverse day.points[point].first..point + 1 {
     invariant parts.sum(part => part.seconds) + wanted == count and wanted >= 0 and to_skip >= 0
     invariant to_skip + wanted
       <= if earlier > point {
-        carried(day, point) + latest.sum(share => share.seconds)
+        carried(day, point) + length(in_order)
       } else {
         last_late_by(day.points, day.points[point].first, earlier)
       }
 
     if wanted == 0 { break }
     shares = if earlier == point { latest } else { @shares[earlier][..] }
-    for index, share in reverse shares {
+    stretches = if earlier == point { in_order } else { @stretches[earlier][..] }
+    var unseen = shares.map(share => share.seconds)
+    for at, stretch in reverse stretches {
       invariant parts.sum(part => part.seconds) + wanted == count and wanted >= 0 and to_skip >= 0
       invariant to_skip + wanted
-        <= last_late_by(day.points, day.points[point].first, earlier)
-          + shares[..index].sum(each => each.seconds)
-      invariant if reaches_first {
-        to_skip == 0
-          and ((wanted > 0
-              and wanted
-                == carried(day, point)
-                  + if earlier == point { shares[..index].sum(each => each.seconds) } else { 0 })
-            or reaches_back(day, point, parts))
-      }
+        <= last_late_by(day.points, day.points[point].first, earlier) + length(stretches[..at])
 
-      skipped = min(share.seconds, to_skip)
-      seconds = min(share.seconds - skipped, wanted)
+      if wanted == 0 { return parts }
+      index = Int(stretch.share)
+      skipped = min(Int(stretch.seconds), to_skip)
+      seconds = min(stretch.seconds - skipped, wanted)
       to_skip -= skipped
       wanted -= seconds
+      unseen[index] -= skipped + seconds
       if seconds > 0 {
-        parts.push(Part {
-          id: ShareId { point: earlier, index },
-          offset: share.seconds - skipped - seconds,
-          incident: share.incident,
-          seconds,
-        })
+        id = ShareId { point: earlier, index }
+        parts.push(Part { id, offset: unseen[index], incident: shares[index].incident, seconds })
       }
     }
   }
@@ -408,23 +471,34 @@ fn Trace.newest(self, day: Day, point: Size, latest: [Share], skip: Int, count: 
 
 // Merges parts, given from the newest, into one for each incident, from the oldest. Each keeps the
 // id and offset of its oldest part. Without this, every small loss along a queue of trains would be
-// repeated in all that follow it.
-fn by_incident(parts: [Part]) -> List<Part> {
+// a share in all that follow it. The stretches keep the order, for shares that begin at `first`.
+fn by_incident(parts: [Part], first: Size) -> (List<Part>, List<Stretch>) {
   proved require every part in parts { part.seconds > 0 }
-  claim result.sum(part => part.seconds) == parts.sum(part => part.seconds)
-  claim every part in result { part.seconds > 0 }
-  claim every part in result {
+  claim result.0.sum(part => part.seconds) == parts.sum(part => part.seconds)
+  claim every part in result.0 { part.seconds > 0 }
+  claim every part in result.0 {
     any each in parts { each.id == part.id and each.incident == part.incident }
   }
 
-  var merged = List<Part>()
+  claim length(result.1) == parts.sum(part => part.seconds)
+  claim every stretch in result.1 { first <= stretch.share < first + result.0.size }
+
+  var merged = List<Part>(), positions = Map<Size?, Size>(), stretches = List<Stretch>()
   for part in reverse parts {
-    if merged.find_where(each => each.incident == part.incident) is some(index) {
-      merged[index].seconds += part.seconds
-    } else {
+    position = positions.get_or_insert(part.incident, merged.size)
+    if position == merged.size {
       merged.push(part)
+    } else {
+      merged[position].seconds += part.seconds
+    }
+
+    (share, seconds) = (u32(first + position), u32(part.seconds))
+    if stretches.last()?.share == share {
+      stretches[stretches.size - 1].seconds += seconds
+    } else {
+      stretches.push(Stretch { share, seconds })
     }
   }
 
-  merged
+  (merged, stretches)
 }

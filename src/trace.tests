@@ -277,10 +277,11 @@ fn check(world: World) {
 
 fn seconds_of(trace: Trace) -> List<List<Second>> {
   var lost = List.filled(trace.shares.size, List<Second>())
-  for point, shares in trace.shares {
-    for index, share in shares {
-      lost[point].grow_by(share.seconds, Second {
-        share: (point, index),
+  for point, stretches in trace.stretches {
+    for stretch in stretches {
+      share = trace.shares[point][stretch.share]
+      lost[point].grow_by(stretch.seconds, Second {
+        share: (point, Int(stretch.share)),
         incident: share.incident.map(each => Int(each)),
         held: share.hold.map(hold => {
           Held { by: hold.by, kind: hold.kind.name, track: hold.track, reason: hold.reason.name }

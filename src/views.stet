@@ -96,14 +96,20 @@ pub fn loss_view(day: Day, trace: Trace, point: Size) -> LossView {
       and shown.moving_off == trace.shares[point][index].moving_off
   }
 
-  // Moving off is shown as the wait just before it is, and is no longer than the allowance.
+  // Moving off is shown as a share of the wait just before it is, and is no longer than the
+  // allowance.
   claim every index, shown in result.shares {
     if shown.moving_off {
       shown.seconds <= day.timetable.move_off_seconds
         and result.shares.get(index - 1) is some(wait)
         and wait.held_by is not none
         and not wait.moving_off
-        and (shown.incident, shown.held_by) == (wait.incident, wait.held_by)
+        and shown.held_by == wait.held_by
+        and any earlier in 0..index {
+          not result.shares[earlier].moving_off
+            and (shown.incident, shown.held_by)
+              == (result.shares[earlier].incident, result.shares[earlier].held_by)
+        }
     }
   }
 

@@ -2,7 +2,9 @@
 part of trace
 
 spec fn Trace.has_traced(self, day: Day, point: Int) -> Bool {
-  0 <= point < @shares.size and @shares[point].sum(share => share.seconds) == day.growth(point)
+  0 <= point < @shares.size
+    and point < @stretches.size
+    and length(@stretches[point]) == day.growth(point)
 }
 
 // All of the train's points before this one have their shares.
@@ -21,6 +23,14 @@ spec fn Trace.is_ready_for(self, day: Day, point: Size) -> Bool {
         @has_traced(day, each)
       }
     }
+}
+
+// Whether both the last share and the last second have this cause.
+spec fn ends_with(shares: [Share], stretches: [Stretch], cause: Cause) -> Bool {
+  last = stretches.last() else return false
+  last.share < shares.size
+    and shares[last.share].cause() == cause
+    and shares[shares.size - 1].cause() == cause
 }
 
 proof fn adds_to_one_cause(day: Day, before: [Share], after: [Share], cause: Cause) {
@@ -62,8 +72,8 @@ proof fn sources_are_kept(day: Day, before: Trace, after: Trace, point: Size) {
 
 // Whether the parts reach back to what the train brought to the point, or if it brought nothing, to
 // the first share that it lost there.
-spec fn reaches_back(day: Day, point: Int, parts: [Part]) -> Bool {
+spec fn reaches_back(day: Day, point: Int, parts: [(ShareId, Int)]) -> Bool {
   any part in parts {
-    part.id.point < point or (carried(day, point) == 0 and part.id.index == 0)
+    part.0.point < point or (carried(day, point) == 0 and part.0.index == 0)
   }
 }
