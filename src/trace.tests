@@ -160,6 +160,66 @@ test "moving off goes to the cause of a wait's last second" {
   expect costs(day) == [840, 975]
 }
 
+// The timetable puts 2A a minute nearer to 1A at each station, so it can't be kept. 1A's door,
+// which is the second incident, makes it a minute late. Both are later by `extra` from Cedar on.
+fn closing_up(others: [Incident] = [], extra: Str = "", rulings: Rulings = Map()) -> Day {
+  timetable = railway([
+    train("1A", "Ash 08:00 >ab, Birch 08:10 08:10 >bc, Cedar 08:20 08:20 >cd, Dale 08:30"),
+    train("2A", "Ash 08:02 >ab, Birch 08:11 08:11 >bc, Cedar 08:20 08:20 >cd, Dale 08:29"),
+  ])
+
+  reports = ran([
+    "1A: Ash 08:01, Birch 08:11 08:11, Cedar 08:21{extra} 08:21{extra}, Dale 08:31{extra}",
+    "2A: Ash 08:03, Birch 08:13 08:13, Cedar 08:23{extra} 08:23{extra}, Dale 08:33{extra}",
+  ])
+
+  day_of(timetable, reports, [crew("Ash"), failure("1A", "08:00", "08:01")] + others, rulings)
+}
+
+const for_door: Str = "60 i1 by 1A train_ahead late_train"
+const for_timetable: Str = "60 unexplained by 1A train_ahead no_room"
+
+test "a late train doesn't pass on again what the held one still carries" {
+  day = closing_up()
+  expect costs(day) == [0, 120, 180]
+  expect shown(day, "2A") == [for_door, for_timetable, for_timetable, for_timetable]
+  origins = views.unexplained(day, 20).origins
+  expect origins.map(it => "{it.point.value.station} {it.point.value.event.name} {it.seconds}")
+    == ["Birch arrival 60", "Cedar arrival 60", "Dale arrival 60"]
+}
+
+test "what the held train carries is counted before rulings" {
+  rulings: Rulings = Map.of_pairs([(("2A", leaving("Ash")), ruling(60, "i0", :all))])
+  expect costs(closing_up(rulings: rulings)) == [60, 60, 180]
+}
+
+test "the seconds that a late train no longer covers go to the next cause" {
+  day = closing_up([samples.fault("bc", "08:15", "08:20")])
+  expect shown(day, "2A") == [for_door, for_timetable, "60 i2", for_timetable]
+  expect costs(day) == [0, 120, 60, 120]
+}
+
+test "a late train still passes on what it has lost since" {
+  day = closing_up([failure("1A", "08:15", "08:16")], ":30")
+  expect shown(day, "2A")
+    == [for_door, for_timetable, for_timetable, "30 i2 by 1A train_ahead late_train", for_timetable]
+  expect costs(day) == [0, 120, 60, 180]
+}
+
+test "of one train's several holds in a loss, only the last to end passes on its lateness" {
+  var timetable = railway([
+    train("1A", "Ash 08:00 >one, Birch 08:10"),
+    train("2B", "Birch 08:11 >one, Ash 08:21"),
+  ])
+
+  timetable.connections = [connection("1A", "2B", "Birch")]
+  reports = ran(["1A: Ash 08:01, Birch 08:11", "2B: Birch 08:14"])
+  day = day_of(timetable, reports, [failure("1A", "08:00", "08:01")])
+  expect shown(day, "2B")
+    == ["120 unexplained by 1A connection no_room", "60 i0 by 1A connection late_train"]
+  expect costs(day) == [120, 120]
+}
+
 fn first_total(day: Day) -> Int {
   views.summary(samples.today, day).incidents[0].total.value.seconds
 }
