@@ -38,33 +38,39 @@ data Cover { from: Int, until: Int, blame: Blame }
 fn Cover.is_late_train(self) -> Bool { @blame is :held(held) and held.reason == "late_train" }
 
 // `lost` has the seconds that were lost at each arrival and departure, from the oldest.
+// `behind` has the late train that each was lost behind, before rulings and without moving off.
 // `dropped` has each wait that closed a ring, as the event that waited and the one that it awaited.
 pub data Model {
   world: World,
   events: List<Event>,
   lost: List<List<Second>>,
+  behind: List<List<Text?>>,
   dropped: List<(Int, Int)> = [],
 }
 
 pub fn Model.new(world: World) -> Model {
   events = events_of(world)
-  var model = Model { world, events, lost: List.filled(events.size, List<Second>()) }
-  awaited = model.break_rings()
-  var left = model.all()
-  while not left.is_empty() {
-    next = left.find_where(e => not awaited[e].any(it => left.has(it))) else panic("there's a ring")
-    model.assign(left.remove(next))
+  (lost, behind) = (events.map(_ => List<Second>()), events.map(_ => List<Text?>()))
+  var model = Model { world, events, lost, behind }
+  in_time_order = model.in_time_order()
+  for together in in_time_order.chunks_by(e => events[e].actual else 0) {
+    awaited = model.break_rings(together)
+    var left = copy together
+    while not left.is_empty() {
+      next = left.find_where(e => not awaited[e].any(it => left.has(it))) else panic("there's a ring")
+      model.assign(left.remove(next))
+    }
   }
 
   model
 }
 
-// Returns what each event waits for once no ring is left.
-fn Model.break_rings(edit self) -> List<List<Int>> {
+// Returns what each event of one second waits for once no ring is left.
+fn Model.break_rings(edit self, together: [Int]) -> List<List<Int>> {
   loop {
-    awaited = @all().map(e => @so_far(e).filter(it => it < e) + @holders(e))
+    awaited = @all().map(e => if together.has(e) { @so_far(e).filter(it => it < e) + @holders(e) } else { List<Int>() })
     var closing = List<(Int, Int)>()
-    for e in @all() {
+    for e in together {
       for by in awaited[e].filter(by => (@events[by].planned, by) > (@events[e].planned, e)) {
         if graph.reachable([by], it => awaited[it]).has(e) { closing.push((e, by)) }
       }
@@ -143,6 +149,14 @@ fn Model.next_share(self, e: Int) -> Int { @lost[e].map(it => it.share.1 + 1).ma
 fn Model.assign(edit self, e: Int) {
   var just_before: Second? = none
   for (winner, from, until) in @winners(e) {
+    late_train: Text? = if winner?.blame is some(:held(held)) and held.reason == "late_train" {
+      @events[held.by].train
+    } else {
+      none
+    }
+
+    @behind[e].grow_by(until - from, late_train)
+
     // Seconds with no cause count as the last second of a wait does, while its allowance lasts.
     var start = from
     if winner is none and just_before is some(last) and last.held is not none {
@@ -341,14 +355,30 @@ fn Model.holds(self, e: Int) -> List<Cover> {
   }
 
   for track in [here.platform, here.line] { covers.append(@queue(e, track else continue)) }
-  covers
+  List.filled_by(covers.size, index => @with_reasons(e, covers, index)).flat_map(it => it)
 }
 
+// A wait for a vehicle, a connection or a train that was due first has no reason yet.
 fn Model.in_turn(self, e: Int, by: Int, freed: Int, kind: Str, track: Text?) -> List<Cover> {
-  until = min(freed, @actual(e))
+  [hold(@due(e), min(freed, @actual(e)), Held { by, kind, track, reason: "" })]
+}
+
+fn Model.in_turn_behind(self, cover: Cover) -> Text? {
+  if cover.blame is :held(held) and held.reason == "" { @events[held.by].train } else { none }
+}
+
+fn Model.with_reasons(self, e: Int, covers: [Cover], index: Int) -> List<Cover> {
+  cover = covers[index]
+  other = @in_turn_behind(cover) else return [cover]
+  :held(held) = cover.blame else panic("it's a wait")
+  end = covers.filter(it => @in_turn_behind(it) == other).map(it => it.until).max()
+  ended_last = covers.find_where(it => @in_turn_behind(it) == other and it.until == end) == index
+  so_far = @so_far(e).filter(it => it < e).flat_map(it => @behind[it])
+  carried = so_far.last_items(@due(e) - @events[e].planned).count(it => it == other)
+  split = cover.until - if ended_last { max(@late(held.by) - carried, 0) } else { 0 }
   [
-    hold(until - @late(by), until, Held { by, kind, track, reason: "late_train" }),
-    hold(@due(e), until - @late(by), Held { by, kind, track, reason: "no_room" }),
+    hold(split, cover.until, Held { ..held, reason: "late_train" }),
+    hold(cover.from, split, Held { ..held, reason: "no_room" }),
   ]
 }
 

@@ -213,6 +213,42 @@ test "a relay's incident costs the same if reports at its turnarounds are lost" 
   }
 }
 
+test "however tight the timetable, an incident gets just what wouldn't be lost without it" (
+  seed: u32,
+) {
+  lost_anyway = samples.costs(worlds.random_pair(u64(seed), 0).day()).sum()
+  for delay in [1, 2, 5, 20] {
+    expect samples.costs(worlds.random_pair(u64(seed), delay).day())[1] == lost_anyway
+  }
+}
+
+test "a wait never leaves a train carrying more from the one ahead than that one is late" (
+  seed: u32,
+) {
+  day = random_convoy(u64(seed)).day()
+  trace = Trace(day)
+  var ahead = List<Size?>()  // For each second so far, the late train that it was lost behind.
+  for point, here in day.points {
+    for stretch in trace.stretches[point] {
+      share = trace.shares[point][stretch.share]
+      by = if share.hold?.reason == :late_train and not share.moving_off {
+        share.hold?.by
+      } else {
+        none
+      }
+
+      ahead.grow_by(stretch.seconds, by.map(it => day.points[it].first))
+    }
+
+    for hold in trace.shares[point]
+        .filter_map(it => it.hold)
+        .filter(it => it.reason is :late_train) {
+      by = day.points[hold.by]
+      expect ahead.last_items(here.lateness()).count(it => it == by.first) <= by.lateness()
+    }
+  }
+}
+
 test "the order of the reports makes no difference" (seed: u32) {
   for_many_worlds(seed, (world, _, trace) => {
     var shuffled = copy world, rng = random.new(seed)

@@ -370,6 +370,42 @@ pub fn random_convoy(seed: u64) -> World {
   world
 }
 
+// Two trains take one line of stations, and the second has connections from the first. The timetable
+// is too tight in places. An incident stops the first for `delay` seconds before it sets out, and
+// after that the second only loses time by waiting for it.
+pub fn random_pair(seed: u64, delay: Int) -> World {
+  var rng = random.new(seed)
+  var world = World { timetable: Timetable { trains: [] }, reports: [], incidents: [] }
+  start = second_of(at("08:00"))
+  if delay > 0 { world.incidents.push(stoppage("first", start, delay)) }
+
+  ahead = List.filled_by(convoy_steps, step => start + 8 * step)
+  planned = ahead.map(second => second + 1 + rng.below(8))
+  var actual = List<Int>(), late = 0, gap = 0
+  for step in 0..convoy_steps {
+    if step % 2 == 0 {
+      gap = 1 + rng.below(12)
+      world.timetable.tracks.push(Track { name: "line{step / 2}", min_gap_seconds: gap })
+    }
+
+    var free = ahead[step] + delay + gap
+    if step > 0 and step % 2 == 0 and rng.below(2) == 0 {
+      (station, min_gap_seconds) = ("stop{step / 2}", rng.below(24))
+      world.timetable.connections
+        .push(Connection { station, from_train: "first", to_train: "second", min_gap_seconds })
+      free = max(free, ahead[step - 1] + delay + min_gap_seconds)
+    }
+
+    late = max(late, free - planned[step])
+    actual.push(planned[step] + late)
+  }
+
+  world.timetable.trains = [along_line("first", ahead), along_line("second", planned)]
+  ran = [along_line("first", ahead.map(second => second + delay)), along_line("second", actual)]
+  world.reports = ran.flat_map(reports_of)
+  world
+}
+
 fn stoppage(train: Name, started: Int, lasts: Int) -> Incident {
   Incident { title: "Jam", started: timestamp(started), ended: timestamp(started + lasts), train }
 }
