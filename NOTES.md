@@ -26,6 +26,8 @@
 11. An allowance of 0 changes no finding.
 12. On a day with no missed turn, adding a ruling with the default `takes` changes no other
     incident's total.
+13. Delay that a train still carries from waiting behind another isn't passed to it again by that
+    train.
 
 ## Other rules
 - Each service day is traced alone, so trains of different days don't hold each other.
@@ -62,7 +64,8 @@
 - The lateness that a train brings to a place counts in full, even what it lost after the wait
   there.
 - On a tie, a turnaround comes before a connection, then a platform, then a line. Of incidents, the
-  one that started first comes first.
+  one that started first comes first. The same order picks which of one train's waits ended last. No
+  wait ends later than the held train's report.
 - If a missed turn is tied between origins, "the oldest" is the one that comes first in the train's
   own lateness, even if another's loss was reported first.
 - A wait whose end is guessed from missing reports has its allowance for moving off too.

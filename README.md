@@ -100,15 +100,23 @@ second for which it was overdue goes to the first of these that covers it:
    second in which several were in force counts for just one of them. They're the last seconds of
    the loss, or the first if that leaves fewer without a cause. The same goes for 3.
 2. **A late train** that was ahead on a track, or was its connection or its vehicle (`late_train`).
-   That holds it until the gap has passed, and covers no more seconds than that train was late. If
-   there are several, it's the one that let it go last. The seconds go to whatever caused the newest
-   of that train's lateness.
+   That holds it until the gap has passed, and covers the last of those seconds, as far as "How much
+   a late train covers" allows. If there are several, it's the one that let it go last. The seconds
+   go to whatever caused the newest of that train's lateness.
 3. **An incident at the station or on the track.**
 4. **Any other hold.** If the train was late and another took its turn on a track (`missed_turn`),
    the wait goes to the main cause of its own lateness. Time that the other then lost on that track
    counts under 2. If the timetable was too tight, or the other ran early (`no_room`), it's
    unexplained.
 5. **Unexplained.**
+
+**How much a late train covers.** A vehicle, a connection or a train that was due first covers no
+more seconds than it was late, less the `late_train` seconds behind it that the held train still
+carries. Those are counted before rulings, and without moving off. If one train holds another in
+several such ways in one loss, only the wait that ended last counts under 2. The other seconds go to
+the next cause that covers them, or are `no_room`. Time that a train lost on a track after going out
+of turn isn't limited by this. Delay that comes back through a third train can still be counted
+again.
 
 **The order of seconds.** Seconds that are passed on keep their order, however many trains they go
 through. Making up time, passing on the newest delay and moving off all go by that order. But a
@@ -228,9 +236,8 @@ Proved of the findings, for every day whose tracing finishes:
   force, or that a ruling gave it. How a hold is divided among that train's incidents, and the order
   of the seconds, are only tested.
 - **How much a late train passes on.** Apart from moving off, no single `late_train` share is longer
-  than that train was late. Nothing is proved of several shares together. Where the timetable is too
-  tight, they can add up to more, which overcharges the incident (bug 1 in REVIEWS.md). A missed
-  turn has no such limit.
+  than that train was late. The limits on several shares together, in "How much a late train
+  covers", are only tested. A missed turn has no such limit.
 - **Blame.** A loss or a tree only names another train if that train's event was reported no later.
   That every hold is found, how long it lasts and which reason it's given are only tested.
   - For a connection, the timetable links those two events.
@@ -269,6 +276,8 @@ Only tested:
 - That one incident is charged with all that it costs up to forty trains that queue for a platform,
   whatever order they're let go in, or that wait in turn for connections, vehicles and single lines.
   Gaps may be 0, and reports at turnarounds missing. Those tests don't follow this page's rules.
+- That however tight the timetable, an incident that delays a pair of trains gets just the seconds
+  that wouldn't be lost without it.
 - That with no missed turn, a ruling on an origin changes no other incident's total.
 - That the order of the reports makes no difference, and that the server keeps what a plain list
   would through random reports, rulings, withdrawals, new timetables and power failures.

@@ -6,6 +6,7 @@ import ./day { Day, Point, last_late_by, last_reported }
 import ./holds { Hold, Traffic, is_fair }
 import ./incident { Incident }
 import ./times { second_of }
+import ./waited { Waited }
 
 // An incident is given by its position in the day's. The evidence only gives the first three.
 pub type Cause =
@@ -212,8 +213,9 @@ pub fn Evidence.tied(self, day: Day) -> Set<Size> { @traffic.tied(day) }
 
 pub fn Evidence.drop_wait(edit self, point: Size, by: Size) { @traffic.drop_wait(point, by) }
 
-// Divides the time that was lost at this point among its causes.
-pub fn Evidence.explain(self, day: Day, point: Size) -> List<Span> {
+// Divides the time that was lost at this point among its causes. `waited` has the train's earlier
+// losses.
+pub fn Evidence.explain(self, day: Day, point: Size, waited: Waited) -> List<Span> {
   proved require @is_for(day)
   claim result.sum(piece => piece.until - piece.from) == day.growth(point)
   claim run_on_from(
@@ -236,7 +238,7 @@ pub fn Evidence.explain(self, day: Day, point: Size) -> List<Span> {
   }
 
   // Where several trains held this one, the one that let it go last is what it waited for.
-  var holds = @traffic.holds(day, point)
+  var holds = @traffic.holds(day, point, waited)
   holds.sort_by_int(hold => -hold.until)
 
   latest = incident_spans(day, point, @incidents_met(day, point))

@@ -2,6 +2,7 @@
 import ./day { Day, last_late_by, last_reported, late_by }
 import ./links { Link, connects, turns_round }
 import ./timetable { Gap, Name, Timetable }
+import ./waited { Waited }
 
 // How many of the trains that passed while a train was overdue are looked at, from the last back.
 // Without a limit, a day whose trains ran in reverse order would take cubic time. This one has
@@ -116,8 +117,20 @@ spec fn came_onto(day: Day, point: Int, track: Text) -> Int {
   }
 }
 
-// A wait for a vehicle or a connection, which keeps `point` overdue before `until`.
-data Wait { point: Size, kind: Kind, by: Size, until: Int }
+// A wait for another train, which keeps `point` overdue before `until`. It's in turn unless that
+// train took a track though it was due there later.
+data Wait {
+  point: Size,
+  kind: Kind,
+  by: Size,
+  track: Name? = none,
+  until: Int,
+  in_turn: Bool = true,
+}
+
+spec fn Wait.is_fair(self, day: Day, point: Int) -> Bool {
+  may_blame(day, point, @by, @kind, @track)
+}
 
 // A day's shared tracks and links, arranged for looking up.
 pub type Traffic {
@@ -128,7 +141,7 @@ pub type Traffic {
   // thing: being the next to pass that end.
   passages: Map<(Name, Name), List<Size>> = Map(),
 
-  waits: Map<Size, List<Wait>> = Map(),    // By the point where they show.
+  waits: Map<Size, List<Wait>> = Map(),    // At links, by the point where they show.
   turnarounds: Set<(Name, Name)> = Set(),  // Each is from one train to the next.
 
   // By a train's first departure, the arrival since which its vehicle had stood at that platform.
@@ -151,9 +164,10 @@ pub spec fn Traffic.is_for(self, day: Day) -> Bool {
       and turns_at(day, arrival, departure, day.points[departure].at.platform)
   }
 
-  has_passages and has_turnarounds and has_stays and every point, waits in @waits, wait in waits {
-    may_blame(day, point, wait.by, wait.kind, none)
-  }
+  has_passages
+    and has_turnarounds
+    and has_stays
+    and every point, waits in @waits, wait in waits { wait.is_fair(day, point) }
 }
 
 pub fn Traffic.new(day: Day) -> Traffic {
@@ -193,7 +207,7 @@ pub fn Traffic.new(day: Day) -> Traffic {
 fn wait_for(day: Day, link: Link) -> Wait? {
   proved require link.is_in(day.timetable, day.points),
     day.points[link.arrival].train != day.points[link.departure].train
-  claim if result is some(wait) { may_blame(day, wait.point, wait.by, wait.kind, none) }
+  claim if result is some(wait) { wait.is_fair(day, wait.point) }
 
   (arrival, departure) = (day.points[link.arrival], day.points[link.departure])
   (kind, by, point) = match link.kind {
@@ -262,74 +276,105 @@ pub fn Traffic.tied(self, day: Day) -> Set<Size> {
 pub fn Traffic.drop_wait(edit self, point: Size, by: Size) { @dropped.add((point, by)) }
 
 // Returns all that held the train while it was overdue at this point. They may overlap.
-pub fn Traffic.holds(self, day: Day, point: Size) -> List<Hold> {
+pub fn Traffic.holds(self, day: Day, point: Size, waited: Waited) -> List<Hold> {
   proved require @is_for(day)
   claim every hold in result { is_fair(day, point, hold) }
 
-  var holds = List<Hold>()
-  if @waits.get(point) is some(waits) {
-    for wait in waits {
-      if @dropped.has((point, wait.by)) { continue }
-      holds.append(in_turn(day, point, wait.kind, wait.by, none, wait.until))
-    }
+  var waits = List<Wait>()
+  if @waits.get(point) is some(at_links) {
+    waits = at_links.filter(wait => not @dropped.has((point, wait.by)))
   }
 
   at = day.points[point].at
-  for track in [at.platform, at.line] {
-    holds.append(@queue_holds(day, point, track else continue))
+  for track in [at.platform, at.line] { waits.append(@queue(day, point, track else continue)) }
+
+  // A late train passes on its lateness once, and not what this one still carries from it.
+  last = ended_last(day, waits)
+  var holds = List<Hold>()
+  for index, wait in waits {
+    by = day.points[wait.by]
+    holds.append(
+      if not wait.in_turn {
+        @out_of_turn(day, point, wait)
+      } else if last.get(by.first) == index {
+        in_turn(day, point, wait, max(by.lateness() - waited.still_carried(day, point, wait.by), 0))
+      } else {
+        in_turn(day, point, wait, 0)
+      }
+    )
   }
 
   holds.filter(hold => max(hold.from, day.due(point)) < hold.until)
 }
 
+// By the other train's first point, returns the position of its wait in turn that ended last.
+fn ended_last(day: Day, waits: [Wait]) -> Map<Size, Size> {
+  var last = Map<Size, Size>()
+  for index, wait in waits {
+    if not wait.in_turn { continue }
+    edit latest = last.get_or_insert(day.points[wait.by].first, index)
+    if wait.until > waits[latest].until { latest = index }
+  }
+
+  last
+}
+
 // A train that was due first holds this one from the start. Its lateness accounts for the last
-// seconds of that, and any before those would have been lost even had it run on time.
-fn in_turn(day: Day, point: Size, kind: Kind, by: Size, track: Name?, until: Int) -> List<Hold> {
-  if_on_time = until - day.points[by].lateness()
+// `passed_on` seconds of that, and any before those are the timetable's.
+fn in_turn(day: Day, point: Size, wait: Wait, passed_on: Int) -> List<Hold> {
+  Wait { kind, by, track, until, .. } = wait
   [
-    Hold { kind, reason: :late_train, by, track, from: if_on_time, until },
-    Hold { kind, reason: :no_room, by, track, from: day.due(point), until: if_on_time },
+    Hold { kind, reason: :late_train, by, track, from: until - passed_on, until },
+    Hold { kind, reason: :no_room, by, track, from: day.due(point), until: until - passed_on },
+  ]
+}
+
+// One that was due later was only in the way once it had taken the track. Time that it then lost on
+// the track is still its own doing.
+fn Traffic.out_of_turn(self, day: Day, point: Size, wait: Wait) -> List<Hold> {
+  proved require wait.is_fair(day, point)
+  claim every hold in result { is_fair(day, point, hold) }
+
+  Wait { kind, by, until, .. } = wait
+  track = wait.track else panic("a train only goes out of turn on a track")
+  came_on = day.points[@vehicle_entry(day, by, track)]
+  taken = came_on.actual else day.reported(by)
+  lost = max(day.points[by].lateness() - came_on.lateness(), 0)
+  overstay = if taken < day.reported(by) { lost } else { 0 }
+  if_prompt = max(until - overstay, taken)
+  due_on_track = day.points[entry(day, point, track)].at.planned
+  reason: Reason = if due_on_track < taken { :missed_turn } else { :no_room }
+  [
+    Hold { kind, reason: :late_train, by, track, from: if_prompt, until },
+    Hold { kind, reason, by, track, from: taken, until: if_prompt },
   ]
 }
 
 // Goes back through the trains that passed this end of the track just before this one.
-fn Traffic.queue_holds(self, day: Day, point: Size, track: Name) -> List<Hold> {
+fn Traffic.queue(self, day: Day, point: Size, track: Name) -> List<Wait> {
   proved require @is_for(day), is_on(day, point, track)
-  claim every hold in result { is_fair(day, point, hold) }
+  claim every wait in result { wait.is_fair(day, point) }
 
   gap = @gaps.get(track) else panic("a saved timetable lists its tracks")
   now = day.reported(point)
   turn = day.points[@vehicle_entry(day, point, track)].at.planned
-  due_on_track = day.points[entry(day, point, track)].at.planned
 
   // A train passes a platform twice, as it arrives and as it departs.
   (before, with_it) = @passed(day, point, track)
   passed = before.last_items(2 * max_queue) + with_it.last_items(2 * max_queue)
-  var holds = List<Hold>(), trains = List<Size>()
+  var waits = List<Wait>(), trains = List<Size>()
   for by in reverse passed {
     until = min(day.reported(by) + gap, now)
     if until <= day.due(point) { break }
     if not @was_first(day, by, point, track) or @dropped.has((point, by)) { continue }
     trains.push_unique(day.points[by].first)
     if trains.size > max_queue { break }
-    came_on = day.points[@vehicle_entry(day, by, track)]
-    if came_on.at.planned <= turn {
-      holds.append(in_turn(day, point, :train_ahead, by, track, until))
-      break  // That covers whatever passed before it.
-    }
-
-    // One that was due later was only in the way once it had taken the track. Time that it then
-    // lost on the track is still its own doing.
-    taken = came_on.actual else day.reported(by)
-    lost = max(day.points[by].lateness() - came_on.lateness(), 0)
-    overstay = if taken < day.reported(by) { lost } else { 0 }
-    if_prompt = max(until - overstay, taken)
-    reason: Reason = if due_on_track < taken { :missed_turn } else { :no_room }
-    holds.push(Hold { kind: :train_ahead, reason: :late_train, by, track, from: if_prompt, until })
-    holds.push(Hold { kind: :train_ahead, reason, by, track, from: taken, until: if_prompt })
+    was_due_first = day.points[@vehicle_entry(day, by, track)].at.planned <= turn
+    waits.push(Wait { point, kind: :train_ahead, by, track, until, in_turn: was_due_first })
+    if was_due_first { break }  // That covers whatever passed before it.
   }
 
-  holds
+  waits
 }
 
 // Returns the point where a train came onto the track, given one where it enters or leaves it.

@@ -5,11 +5,11 @@ import ./times
 
 fn clock(second: Int) -> Text { "{times.timestamp(second)}"[11..16] }
 
-// Describes each hold, for the seconds in which its train was overdue.
+// Describes each hold, for the seconds in which its train was overdue. Each loss is taken alone.
 fn all_holds(timetable: Timetable, reports: [Report]) -> List<Text> {
   day = day_of(timetable, reports)
   traffic = Traffic(day)
-  day.losses().flat_map(point => traffic.holds(day, point).map(hold => {
+  day.losses().flat_map(point => traffic.holds(day, point, Waited()).map(hold => {
     seconds = "{clock(max(hold.from, day.due(point)))}-{clock(hold.until)}"
     "{day.points[hold.by].train} held {day.points[point].train} {seconds} {hold.kind.name} {hold.reason.name}"
   }))
@@ -181,7 +181,7 @@ fn seconds_held(timetable: Timetable, reports: [Report]) -> Set<(Int, Reason, Bo
   traffic = Traffic(day)
   var held = Set<(Int, Reason, Bool)>()
   for point in day.losses() {
-    for hold in traffic.holds(day, point).filter(it => it.kind is :train_ahead) {
+    for hold in traffic.holds(day, point, Waited()).filter(it => it.kind is :train_ahead) {
       for second in max(hold.from, day.due(point))..hold.until {
         held.add((second, hold.reason, day.points[point].train == "other"))
       }

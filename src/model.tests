@@ -57,7 +57,8 @@ pub fn Model.new(world: World) -> Model {
     awaited = model.break_rings(together)
     var left = copy together
     while not left.is_empty() {
-      next = left.find_where(e => not awaited[e].any(it => left.has(it))) else panic("there's a ring")
+      next =
+        left.find_where(e => not awaited[e].any(it => left.has(it))) else panic("there's a ring")
       model.assign(left.remove(next))
     }
   }
@@ -68,7 +69,12 @@ pub fn Model.new(world: World) -> Model {
 // Returns what each event of one second waits for once no ring is left.
 fn Model.break_rings(edit self, together: [Int]) -> List<List<Int>> {
   loop {
-    awaited = @all().map(e => if together.has(e) { @so_far(e).filter(it => it < e) + @holders(e) } else { List<Int>() })
+    awaited = @all().map(e => if together.has(e) {
+      @so_far(e).filter(it => it < e) + @holders(e)
+    } else {
+      List<Int>()
+    })
+
     var closing = List<(Int, Int)>()
     for e in together {
       for by in awaited[e].filter(by => (@events[by].planned, by) > (@events[e].planned, e)) {

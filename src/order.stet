@@ -3,6 +3,7 @@
 import graph { Graph }
 import ./causes { Evidence, Span }
 import ./day { Day }
+import ./waited { Waited }
 
 // Points of one second go by their turns.
 pub type Order { turns: List<u32> }
@@ -29,29 +30,65 @@ pub spec fn Order.is_for(self, day: Day) -> Bool {
   }
 }
 
-// Breaks each ring, by dropping from the evidence its waits for events that were planned later.
-// Their seconds go to other causes, which may form another ring, so it then looks again.
+// Drops the waits that close rings from the evidence. A loss's holds depend on its train's earlier
+// losses, so this goes a second at a time, through the trains that could be in a ring.
 pub fn Order.new(day: Day, edit evidence: Evidence) -> Order {
   proved require evidence.is_for(day)
   claim evidence.is_for(day) and result.is_for(day)
 
-  var awaited = Map<Size, List<Size>>()
-  var unsettled = evidence.tied(day).keys().filter(point => day.newly_lost(point) > 0)
+  tied = evidence.tied(day).keys().filter(point => day.newly_lost(point) > 0)
+  trains = Set.of(tied.map(point => day.points[point].first))
+  losses = day.losses().filter(point => trains.has(day.points[point].first))
+  var awaited = Map<Size, List<Size>>(), waited = Waited()
+  for together in losses.chunks_by(point => day.reported(point)) {
+    for index, pieces in break_rings(day, together, waited, edit evidence) {
+      awaited[together[index]] = pieces.filter_map(piece => piece.held_by())
+      waited.add(day, together[index], pieces)
+    }
+  }
+
+  // Each point's turn is after those that it waits for.
+  checked(day, waits(day, awaited).strongly_connected_components().labels)
+}
+
+// Breaks each ring among one second's losses, by dropping its waits for events that were planned
+// later. Their seconds go to other causes, which may form another ring, so it then looks again.
+// Returns the pieces of each loss once none is left.
+fn break_rings(
+  day: Day,
+  losses: [Size],
+  waited: Waited,
+  edit evidence: Evidence,
+) -> List<List<Span>> {
+  proved require evidence.is_for(day)
+  claim evidence.is_for(day)
+
+  // A train can only lose time at its first report in a second, so its others there wait for that.
+  now = day.reported(losses[0])
+  by_train = Map.of_pairs(List.filled_by(losses.size, it => (day.points[losses[it]].first, it)))
+  var explained = losses.map(point => evidence.explain(day, point, waited))
   loop {
-    for point in unsettled {
-      awaited[point] = evidence.explain(day, point).filter_map(piece => piece.held_by())
+    // Each is an event of this second, and the position of its train's loss.
+    awaited = explained.map(pieces => pieces.filter_map(piece => {
+      by = try piece.held_by()
+      if day.reported(by) == now { (by, try by_train.get(day.points[by].first)) } else { none }
+    }))
+
+    edges = Graph.of_lists(awaited.map(holders => holders.map(holder => Int(holder.1))))
+    rings = edges.strongly_connected_components().labels
+    var is_settled = true
+    for index, point in losses {
+      closing = awaited[index].filter(((by, loss)) => {
+        rings[loss] == rings[index] and is_planned_later(day, by, point)
+      })
+
+      if closing.is_empty() { continue }
+      for (by, _) in closing { evidence.drop_wait(point, by) }
+      explained[index] = evidence.explain(day, point, waited)
+      is_settled = false
     }
 
-    // The points of a ring share a turn. Any other point's is after those that it waits for.
-    turns = waits(day, awaited).strongly_connected_components().labels
-    unsettled.clear()
-    for point, holders in awaited {
-      closing = holders.filter(by => turns[by] == turns[point] and is_planned_later(day, by, point))
-      for by in closing { evidence.drop_wait(point, by) }
-      if not closing.is_empty() { unsettled.push(point) }
-    }
-
-    if unsettled.is_empty() { return checked(day, turns) }
+    if is_settled { return explained }
   }
 }
 

@@ -10,6 +10,7 @@ import ./day { Day, last_late_by, late_by }
 import ./holds { Hold, is_fair }
 import ./order { Order }
 import ./rulings { after_ruling, gives, is_overruled, follows_ruling }
+import ./waited { Waited }
 
 pub data ShareId { point: Size, index: Size }
 
@@ -209,7 +210,7 @@ pub proof fn every_charge_leads_back(day: Day, trace: Trace, id: ShareId, incide
 pub fn Trace.new(day: Day) -> Trace {
   claim result.explains(day)
 
-  var evidence = Evidence(day)
+  var evidence = Evidence(day), waited = Waited()
   order = Order(day, edit evidence)
   var trace = Trace {
     shares: List.filled(day.points.size, List<Share>()),
@@ -246,9 +247,11 @@ pub fn Trace.new(day: Day) -> Trace {
       }
     }
 
-    // The order was settled without the allowance or the rulings, so they change no other loss's
-    // holds.
-    allowed = after_allowance(evidence.explain(day, point), day.timetable.move_off_seconds)
+    // Neither the order nor `waited` sees the allowance or the rulings, so they change no other
+    // loss's holds.
+    explained = evidence.explain(day, point, waited)
+    waited.add(day, point, explained)
+    allowed = after_allowance(explained, day.timetable.move_off_seconds)
     pieces = after_ruling(day, point, allowed)
     trace.order.check_allows(day, point, pieces)
 

@@ -370,9 +370,9 @@ pub fn random_convoy(seed: u64) -> World {
   world
 }
 
-// Two trains take one line of stations, and the second has connections from the first. The timetable
-// is too tight in places. An incident stops the first for `delay` seconds before it sets out, and
-// after that the second only loses time by waiting for it.
+// Two trains take one line of stations, and the second has connections from the first. The
+// timetable is too tight in places. An incident stops the first for `delay` seconds before it sets
+// out, and after that the second only loses time by waiting for it.
 pub fn random_pair(seed: u64, delay: Int) -> World {
   var rng = random.new(seed)
   var world = World { timetable: Timetable { trains: [] }, reports: [], incidents: [] }
@@ -391,8 +391,13 @@ pub fn random_pair(seed: u64, delay: Int) -> World {
     var free = ahead[step] + delay + gap
     if step > 0 and step % 2 == 0 and rng.below(2) == 0 {
       (station, min_gap_seconds) = ("stop{step / 2}", rng.below(24))
-      world.timetable.connections
-        .push(Connection { station, from_train: "first", to_train: "second", min_gap_seconds })
+      world.timetable.connections.push(Connection {
+        station,
+        from_train: "first",
+        to_train: "second",
+        min_gap_seconds,
+      })
+
       free = max(free, ahead[step - 1] + delay + min_gap_seconds)
     }
 
