@@ -1,5 +1,5 @@
 import ./reports { Report }
-import ./samples { connection, day_of, railway, ran, train, turnaround }
+import ./samples { connection, costs, day_of, failure, railway, ran, shown, train, turnaround }
 import ./timetable { Timetable, Turnaround }
 import ./times
 
@@ -213,4 +213,34 @@ test "a train isn't held by the one that its vehicle is joined to" {
   reports =
     ran(["in: Ash 08:00, Birch 08:10", "other: Dale 08:00, Birch 08:25", "out: Birch 08:25"])
   expect all_holds(timetable, reports).all(hold => hold.starts_with("other held out"))
+}
+
+// 1A was due at the platform first, but 2A's vehicle gets there before it, and leaves as 3B.
+fn turning_out_of_turn(min_gap_seconds: Gap = 300) -> Timetable {
+  var timetable = railway([
+    train("1A", "Ash 07:50, Birch 08:00 08:01 @p, Cedar 08:10"),
+    train("2A", "Dale 08:00, Birch 08:10 @p"),
+    train("3B", "Birch 08:30 @p, Dale 08:40"),
+  ])
+
+  timetable.tracks[0].min_gap_seconds = 60
+  timetable.turnarounds = [Turnaround { ..turnaround("2A", "3B"), min_gap_seconds }]
+  timetable
+}
+
+test "a fault that keeps a late vehicle at its platform is charged with the wait for that" {
+  reports = ran(["1A: Ash 08:15, Birch 08:41", "2A: Dale 08:10, Birch 08:20", "3B: Birch 08:40"])
+  faults = [failure("1A", "07:50", "08:15"), failure("3B", "08:30", "08:40")]
+  day = day_of(turning_out_of_turn(), reports, faults)
+  expect shown(day, "1A")
+    == ["1500 i0", "360 i0 by 3B train_ahead missed_turn", "600 i1 by 3B train_ahead late_train"]
+  expect costs(day) == [1860, 1200, 600]
+}
+
+test "time that a vehicle's late arrival forced on its next run wasn't lost at the platform" {
+  reports = ran(["1A: Ash 08:18, Birch 08:41", "2A: Dale 08:18, Birch 08:28", "3B: Birch 08:40"])
+  faults = [failure("1A", "07:50", "08:18"), failure("3B", "08:33", "08:40")]
+  day = day_of(turning_out_of_turn(), reports, faults)
+  expect shown(day, "1A").last() == "420 i1 by 3B train_ahead late_train"
+  expect costs(day) == [2040, 840, 1260]
 }
