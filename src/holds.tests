@@ -244,3 +244,24 @@ test "time that a vehicle's late arrival forced on its next run wasn't lost at t
   expect shown(day, "1A").last() == "420 i1 by 3B train_ahead late_train"
   expect costs(day) == [2040, 840, 1260]
 }
+
+fn past_eight(minutes: Int) -> Text { clock(times.second_of(samples.at("08:00")) + 60 * minutes) }
+
+test "a fault at a platform gets what it cost both trains, however late its vehicle came in" (
+  late: Minute,
+  gap: Minute,
+  lasts: Minute,
+) {
+  arrives = 10 + 2 * late
+  ready = max(30, arrives + 2 * gap)
+  leaves = ready + 1 + lasts
+  reports = ran([
+    "1A: Ash 08:00, Birch {past_eight(leaves + 1)}",
+    "2A: Dale {past_eight(arrives - 10)}, Birch {past_eight(arrives)}",
+    "3B: Birch {past_eight(leaves)}",
+  ])
+
+  door = failure("3B", past_eight(ready), past_eight(leaves))
+  day = day_of(turning_out_of_turn(120 * gap), reports, [door])
+  expect costs(day)[0] == 2 * 60 * (leaves - ready)
+}

@@ -445,7 +445,15 @@ fn Model.queue(self, e: Int, track: Text) -> List<Cover> {
     }
 
     until = min(@actual(by) + gap, @actual(e))
-    late_onto_track = max(taken - theirs.planned, 0)
+    var late_onto_track = max(taken - theirs.planned, 0)
+    if theirs.train != @events[by].train {
+      // Only the lateness that its arrival forced on its next run was brought to the platform.
+      overruns = @world.timetable.turnarounds
+        .filter(it => (it.from_train, it.to_train) == (theirs.train, @events[by].train))
+        .map(it => taken + it.min_gap_seconds - @events[by].planned)
+      late_onto_track = min(max(overruns.max() else 0, 0), late_onto_track)
+    }
+
     lost_on_track = if taken == @actual(by) { 0 } else { max(@late(by) - late_onto_track, 0) }
     split = max(until - lost_on_track, taken)
     reason = if mine.planned < taken { "missed_turn" } else { "no_room" }
