@@ -53,6 +53,8 @@
 - A vehicle stands at its platform while it turns round if both runs name that platform. If another
   train leaves it in a second between those two events, the vehicle is taken to have been in a
   siding, and can be held by that train.
+- Where vehicles are joined at a platform, the time that was lost there goes by the first to arrive.
+  If its turnaround is listed twice, the longer gap counts.
 - A train that sets out from a platform in the second that another comes onto it was there first if
   its vehicle was, unless the other's vehicle is joined to it.
 - Of the trains that passed an overdue train at one end of a track, the last 100 are looked at,

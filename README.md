@@ -118,6 +118,10 @@ the next cause that covers them, or are `no_room`. Time that a train lost on a t
 of turn isn't limited by this. Delay that comes back through a third train can still be counted
 again.
 
+**Turning round at a platform.** The time that a vehicle lost there is its next run's lateness on
+leaving, less any that its late arrival forced. That's how far its arrival plus the turnaround's gap
+passed the planned departure, and at most how late it arrived.
+
 **The order of seconds.** Seconds that are passed on keep their order, however many trains they go
 through. Making up time, passing on the newest delay and moving off all go by that order. But a
 wait's shares are listed by incident: it has one for each, and one for all that's unexplained, in
@@ -278,6 +282,8 @@ Only tested:
   Gaps may be 0, and reports at turnarounds missing. Those tests don't follow this page's rules.
 - That however tight the timetable, an incident that delays a pair of trains gets just the seconds
   that wouldn't be lost without it.
+- That a fault which keeps a vehicle at a platform gets the wait that it causes, however late the
+  vehicle came in.
 - That with no missed turn, a ruling on an origin changes no other incident's total.
 - That the order of the reports makes no difference, and that the server keeps what a plain list
   would through random reports, rulings, withdrawals, new timetables and power failures.

@@ -1,5 +1,5 @@
 // Finds the other trains that kept a train waiting, and for which seconds.
-import ./day { Day, last_late_by, last_reported, late_by }
+import ./day { Day, Point, last_late_by, last_reported, late_by }
 import ./links { Link, connects, turns_round }
 import ./timetable { Gap, Name, Timetable }
 import ./waited { Waited }
@@ -141,8 +141,8 @@ pub type Traffic {
   // thing: being the next to pass that end.
   passages: Map<(Name, Name), List<Size>> = Map(),
 
-  waits: Map<Size, List<Wait>> = Map(),    // At links, by the point where they show.
-  turnarounds: Set<(Name, Name)> = Set(),  // Each is from one train to the next.
+  waits: Map<Size, List<Wait>> = Map(),         // At links, by the point where they show.
+  turnarounds: Map<(Name, Name), Gap> = Map(),  // From one train to the next, with the longest gap.
 
   // By a train's first departure, the arrival since which its vehicle had stood at that platform.
   stays: Map<Size, Size> = Map(),
@@ -176,7 +176,8 @@ pub fn Traffic.new(day: Day) -> Traffic {
   var traffic = Traffic {}
   for track in day.timetable.tracks { traffic.gaps[track.name] = track.min_gap_seconds }
   for each in day.timetable.turnarounds {
-    traffic.turnarounds.add((each.from_train, each.to_train))
+    edit gap = traffic.turnarounds.get_or_insert((each.from_train, each.to_train), 0)
+    gap = max(gap, each.min_gap_seconds)
   }
 
   for index, point in day.points {
@@ -339,7 +340,7 @@ fn Traffic.out_of_turn(self, day: Day, point: Size, wait: Wait) -> List<Hold> {
   track = wait.track else panic("a train only goes out of turn on a track")
   came_on = day.points[@vehicle_entry(day, by, track)]
   taken = came_on.actual else day.reported(by)
-  lost = max(day.points[by].lateness() - came_on.lateness(), 0)
+  lost = max(day.points[by].lateness() - @brought(came_on, day.points[by]), 0)
   overstay = if taken < day.reported(by) { lost } else { 0 }
   if_prompt = max(until - overstay, taken)
   due_on_track = day.points[entry(day, point, track)].at.planned
@@ -348,6 +349,14 @@ fn Traffic.out_of_turn(self, day: Day, point: Size, wait: Wait) -> List<Hold> {
     Hold { kind, reason: :late_train, by, track, from: if_prompt, until },
     Hold { kind, reason, by, track, from: taken, until: if_prompt },
   ]
+}
+
+// Returns the lateness that a train brought onto a track. If its vehicle came on at the end of
+// another run, that's only what the late arrival forced on it.
+fn Traffic.brought(self, came_on: Point, leaving: Point) -> Int {
+  gap = @turnarounds.get((came_on.train, leaving.train)) else return came_on.lateness()
+  arrived = came_on.actual else panic("a vehicle is only known to stay if it was seen to arrive")
+  min(max(arrived + gap - leaving.at.planned, 0), came_on.lateness())
 }
 
 // Goes back through the trains that passed this end of the track just before this one.

@@ -197,11 +197,15 @@ test "a vehicle that turns round holds and is held just as a train that calls th
   overstay: Minute,
 ) {
   (due, arrives) = (planned * 2, planned * 2 + late)
-  turning = terminus("Dale 07:50, Birch 08:{due.zero_pad(2)} @b1")
+  var turning = terminus("Dale 07:50, Birch 08:{due.zero_pad(2)} @b1")
+
+  // A late vehicle only carries all of its lateness on if it needs the whole stop to turn round.
+  (comes_in, gap) = each(("08:10", 300), ("08:16", 600))
+  turning.turnarounds[0].min_gap_seconds = gap
   calling = railway([train("in", "Ash 08:00, Birch 08:10 08:20 @b1, Ash 08:30"), turning.trains[2]])
 
   other = "other: Dale 07:50, Birch 08:{arrives.zero_pad(2)}"
-  inward = "in: Ash 08:00, Birch {each("08:10", "08:16")}"
+  inward = "in: Ash 08:00, Birch {comes_in}"
   onward = "08:{20 + overstay}, Ash 08:{30 + overstay}"
   expect seconds_held(turning, ran([other, inward, "out: Birch {onward}"]))
     == seconds_held(calling, ran([other, "{inward} {onward}"]))
