@@ -156,3 +156,28 @@ test "a train is due as late as it last was, at each event whose report is missi
   expect last_loss(long_run(), ends, [alarm("08:30", "08:35")]) == ["10 unknown"]
   expect last_loss(long_run(), ends, [alarm("08:30", "08:36")]) == ["4 unknown", "6 i0"]
 }
+
+test "an incident at an unreported stop explains nothing if it started after the train had gone" {
+  timetable = railway([train("1A", "Ash 08:00 >up, Birch 08:10 08:11 @p, Cedar 09:00")])
+  reports = ran(["1A: Ash 08:00, Birch 08:10 08:11, Cedar 09:05"])
+  for (incident, expected) in [
+    (alarm("08:50", "09:00"), "5 unknown"),
+    (Incident { ..alarm("08:50", "09:00"), train: "1A" }, "5 unknown"),
+    (fault("p", "08:50", "09:00"), "5 unknown"),
+    (alarm("08:16", "08:30"), "5 unknown"),
+    (alarm("08:15:59", "08:30"), "5 i0"),
+    (samples.failure("1A", "08:50", "09:00"), "5 i0"),
+    (Incident { ..alarm("08:50", "09:00"), track: "up" }, "5 i0"),
+  ] {
+    expect last_loss(timetable, [reports[0], reports[3]], [incident]).join(", ") == expected
+  }
+}
+
+test "an incident between two unreported visits was too late for one, and over for the other" {
+  circle = "Ash 08:00, Birch 08:10 08:11, Cedar 08:20 08:21, Birch 08:40 08:41, Dale"
+  reports = ran(["1A: {circle} 08:55"])
+  ends = [reports[0], reports[7]]
+  timetable = railway([train("1A", "{circle} 08:50")])
+  expect last_loss(timetable, ends, [alarm("08:20", "08:40")]) == ["5 unknown"]
+  expect last_loss(timetable, ends, [alarm("08:20", "08:40:01")]) == ["5 i0"]
+}
