@@ -2,7 +2,7 @@
 // for which the train was overdue, and each second goes to the strongest that covers it.
 part proofs/causes
 
-import ./day { Day, Point, last_late_by, last_reported }
+import ./day { Day, Point, last_late_by, last_reported, late_by }
 import ./holds { Hold, Traffic, is_fair }
 import ./incident { Incident }
 import ./times { second_of }
@@ -119,17 +119,23 @@ spec fn applies(day: Day, incident: Int, point: Point) -> Bool {
     and (posted.track is none or posted.track == point.at.platform or posted.track == point.at.line)
 }
 
-// Whether an incident that applies here is at a station or a platform, and was over by the time
-// that a train so late was due.
+// Whether an incident that applies here is at a station or a platform.
+spec fn is_at_stop(posted: Incident, point: Point) -> Bool {
+  if posted.track is none { posted.station is not none } else { posted.track != point.at.line }
+}
+
+// Whether it was also over by the time that a train so late was due.
 spec fn was_over(day: Day, incident: Int, point: Point, late: Int) -> Bool {
   posted = day.incidents.get(incident)?.incident.value else return false
-  is_at_stop = if posted.track is none {
-    posted.station is not none
-  } else {
-    posted.track != point.at.line
-  }
+  is_at_stop(posted, point)
+    and posted.ended is some(ended)
+    and second_of(ended) <= point.at.planned + late
+}
 
-  is_at_stop and posted.ended is some(ended) and second_of(ended) <= point.at.planned + late
+// Whether it only started once a train so late had gone.
+spec fn came_after(day: Day, incident: Int, point: Point, late: Int) -> Bool {
+  posted = day.incidents.get(incident)?.incident.value else return false
+  is_at_stop(posted, point) and second_of(posted.started) >= point.at.planned + late
 }
 
 spec fn counts_at(day: Day, incident: Int, point: Point, late: Int) -> Bool {
@@ -141,6 +147,7 @@ spec fn meets(day: Day, point: Int, incident: Int) -> Bool {
   here = day.points.get(point) else return false
   any passed in last_reported(day.points, here.first, point) + 1..=point {
     counts_at(day, incident, day.points[passed], last_late_by(day.points, here.first, point))
+      and not came_after(day, incident, day.points[passed], late_by(here))
   }
 }
 

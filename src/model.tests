@@ -292,6 +292,14 @@ fn Model.incidents(self, e: Int, held: [Cover]) -> (List<Cover>, List<Cover>) {
           return false
         }
 
+        gone = it.planned + @late(e)
+        if names_stop
+            and not names_line
+            and it.actual is none
+            and seconds(incident.started) >= gone {
+          return false
+        }
+
         (incident.train else it.train) == it.train
           and (incident.station else it.station) == it.station
           and (incident.track is none or [it.platform, it.line].has(incident.track))
