@@ -42,9 +42,9 @@
   to end it.
 - A day needs its timetable before its reports or incidents, and an incident has to match a call
   when it's posted, or moved to another train or place.
-- Time lost across missing reports shows at the next report. An incident anywhere on that stretch
-  can explain it, but only holds at that report's own event are seen, and the wait for a vehicle. A
-  cancellation isn't a loss.
+- Time lost across missing reports shows at the next report. An incident that the train met anywhere
+  on that stretch can explain it, but only holds at that report's own event are seen, and the wait
+  for a vehicle. A cancellation isn't a loss.
 - A vehicle doesn't hold a train that's reported leaving before the vehicle's guessed arrival. So if
   it makes up more time than the gap on its unreported run, the wait is unexplained.
 - Of two trains that came onto a track in the same second, neither holds the other. Nor is a train

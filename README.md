@@ -138,8 +138,13 @@ on isn't `moving_off`. No hold is changed.
 
 **Incidents that were over.** One that names a station or a platform, and no line, explains nothing
 at an arrival or departure if it had ended by the time the train was due there, even if it names the
-train too. "Due" is the planned time plus the train's lateness at its last report. Across missing
-reports, it counts if any event that it matches passes this test.
+train too. "Due" is the planned time plus the train's lateness at its last report.
+
+**Incidents that came after.** Nor does such an incident explain anything at an unreported event,
+unless it started before the train had gone. "Gone" is the event's planned time plus the train's
+lateness at the report that shows the loss. That's a guess, as the train may have lost the time
+further on. Across missing reports, the incident counts if one event that it matches passes both
+tests, and it then covers as many seconds as it was in force since the last report.
 
 **In the same second.** An event can hold another train's event of the same second. On a track, the
 train ahead must still have come onto it in an earlier second. If the waits of one second form a
@@ -218,8 +223,8 @@ Proved of the findings, for every day whose tracing finishes:
   the unexplained add up to all the losses. Its minutes, its counts of trains, and the split into
   direct, ruled and knock-on seconds are only tested.
 - **Incidents.** Apart from ruled seconds, a loss goes directly to an incident only if that matches
-  one of the train's events since its last report, and wasn't over as "Incidents that were over"
-  says. Such an incident gets no more seconds than it was in force while the train stood overdue.
+  one of the train's events since its last report, where it neither was over nor came after, as
+  above. Such an incident gets no more seconds than it was in force while the train stood overdue.
   If the train was moving, or reports are missing, that's counted from its last report. Unless a
   ruling takes `all`, that many seconds, or else the whole loss, go to causes at the incident's step
   in "How time is assigned" or an earlier one. Which of those causes gets each second is only

@@ -138,16 +138,18 @@ spec fn came_after(day: Day, incident: Int, point: Point, late: Int) -> Bool {
   is_at_stop(posted, point) and second_of(posted.started) >= point.at.planned + late
 }
 
-spec fn counts_at(day: Day, incident: Int, point: Point, late: Int) -> Bool {
-  applies(day, incident, point) and not was_over(day, incident, point, late)
+spec fn counts_at(day: Day, incident: Int, point: Point, before: Int, after: Int) -> Bool {
+  applies(day, incident, point)
+    and not was_over(day, incident, point, before)
+    and not came_after(day, incident, point, after)
 }
 
 // Whether the train met the incident on its way from its last report to this one.
 spec fn meets(day: Day, point: Int, incident: Int) -> Bool {
   here = day.points.get(point) else return false
+  before = last_late_by(day.points, here.first, point)
   any passed in last_reported(day.points, here.first, point) + 1..=point {
-    counts_at(day, incident, day.points[passed], last_late_by(day.points, here.first, point))
-      and not came_after(day, incident, day.points[passed], late_by(here))
+    counts_at(day, incident, day.points[passed], before, late_by(here))
   }
 }
 
@@ -337,11 +339,13 @@ fn Evidence.incidents_met(self, day: Day, point: Size) -> List<Size> {
   claim is_in_order(day, result)
 
   var met = List<Size>()
-  (from, late) = (first_unreported(day, point), day.carried(point))
+  from = first_unreported(day, point)
+  late = Lateness { before: day.carried(point), after: day.points[point].lateness() }
   for passed in from..point + 1 {
     invariant every incident: Size {
-      met.has(incident)
-        == any each in from..passed { counts_at(day, incident, day.points[each], late) }
+      met.has(incident) == any each in from..passed {
+        counts_at(day, incident, day.points[each], late.before, late.after)
+      }
     }
 
     @add_incidents_at(day, day.points[passed], late, edit met)
@@ -353,12 +357,15 @@ fn Evidence.incidents_met(self, day: Day, point: Size) -> List<Size> {
   met
 }
 
-// Adds each incident that counts at this arrival or departure, perhaps more than once. `late` is
-// the train's lateness at its last report.
-fn Evidence.add_incidents_at(self, day: Day, passed: Point, late: Int, edit met: List<Size>) {
+// How late a train was at its last report, and at the one that shows the loss.
+data Lateness { before: Int, after: Int }
+
+// Adds each incident that counts at this arrival or departure, perhaps more than once.
+fn Evidence.add_incidents_at(self, day: Day, passed: Point, late: Lateness, edit met: List<Size>) {
   proved require @is_for(day)
   claim every incident: Size {
-    met.has(incident) == ((old met).has(incident) or counts_at(day, incident, passed, late))
+    met.has(incident)
+      == ((old met).has(incident) or counts_at(day, incident, passed, late.before, late.after))
   }
 
   @add_filed(day, passed.train, passed, late, edit met)
@@ -367,18 +374,26 @@ fn Evidence.add_incidents_at(self, day: Day, passed: Point, late: Int, edit met:
   if passed.at.line is some(line) { @add_filed(day, line, passed, late, edit met) }
 }
 
-fn Evidence.add_filed(self, day: Day, name: Str, passed: Point, late: Int, edit met: List<Size>) {
+fn Evidence.add_filed(
+  self,
+  day: Day,
+  name: Str,
+  passed: Point,
+  late: Lateness,
+  edit met: List<Size>,
+) {
   filed = @incidents.get(name) else return
+  (due, gone) = (passed.at.planned + late.before, passed.at.planned + late.after)
   for done, index in filed {
     invariant every incident: Size {
       met.has(incident)
         == ((old met).has(incident)
-          or (filed[..done].has(incident) and counts_at(day, incident, passed, late)))
+          or (filed[..done].has(incident)
+            and counts_at(day, incident, passed, late.before, late.after)))
     }
 
     posted = day.incidents[index].incident.value
-    if posted.applies_to(passed.train, passed.at)
-        and not posted.was_over_at(passed.at, passed.at.planned + late) {
+    if posted.applies_to(passed.train, passed.at) and not posted.misses(passed.at, due, gone) {
       met.push(index)
     }
   }

@@ -32,11 +32,11 @@ pub fn Incident.applies_to(self, train: Str, at: PlannedTiming) -> Bool {
   @track is none or @track == at.platform or @track == at.line
 }
 
-// Whether it's at a station or a platform, and had ended by the time that a train was due there.
-// It has to apply to `at`.
-pub fn Incident.was_over_at(self, at: PlannedTiming, due: Int) -> Bool {
+// Whether it's at a station or a platform, and had ended by the time that a train was due there, or
+// only started once that had gone. It has to apply to `at`.
+pub fn Incident.misses(self, at: PlannedTiming, due: Int, gone: Int) -> Bool {
   is_at_stop = if @track is none { @station is not none } else { @track != at.line }
-  is_at_stop and @ended is some(end) and second_of(end) <= due
+  is_at_stop and (second_of(@started) >= gone or (@ended is some(end) and second_of(end) <= due))
 }
 
 pub fn Incident.applies_anywhere_to(self, train: Train) -> Bool {
