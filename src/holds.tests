@@ -1,3 +1,4 @@
+import ./incident { Incident }
 import ./reports { Report }
 import ./samples { connection, costs, day_of, failure, railway, ran, shown, train, turnaround }
 import ./timetable { Timetable, Turnaround }
@@ -268,4 +269,31 @@ test "a fault at a platform gets what it cost both trains, however late its vehi
   door = failure("3B", past_eight(ready), past_eight(leaves))
   day = day_of(turning_out_of_turn(120 * gap), reports, [door])
   expect costs(day)[0] == 2 * 60 * (leaves - ready)
+}
+
+// 2A is planned to set out from a platform with no gap just as 1A is planned onto it. 1A gets there
+// first, and 2A leaves as it does.
+fn handed_over(arrives: Str, incidents: [Incident]) -> Day {
+  var timetable = railway([
+    train("1A", "Ash 07:56, Birch 08:06 08:16 @p, Cedar 08:30"),
+    train("2A", "Birch 08:06 @p, Cedar 08:20"),
+  ])
+
+  timetable.tracks[0].min_gap_seconds = 0
+  day_of(timetable, ran(["1A: Ash 07:56, Birch {arrives} 08:16", "2A: Birch 08:16"]), incidents)
+}
+
+test "a late train has missed its turn, though it was planned out as the other was planned in" {
+  day = handed_over("08:06", [failure("2A", "08:00", "08:07")])
+  expect shown(day, "2A") == ["60 i0", "540 i0 by 1A train_ahead missed_turn"]
+  expect costs(day) == [600, 0]
+}
+
+test "that wait is unexplained if the train wasn't late when it began, or the other ran early" {
+  no_room = "unexplained by 1A train_ahead no_room"
+  expect shown(handed_over("08:06", []), "2A") == ["600 {no_room}"]
+  expect shown(handed_over("08:06", [failure("2A", "08:07", "08:10")]), "2A")
+    == ["60 {no_room}", "180 i0", "360 {no_room}"]
+  expect shown(handed_over("08:05", [failure("2A", "08:00", "08:07")]), "2A")
+    == ["60 i0", "540 {no_room}"]
 }
