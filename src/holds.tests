@@ -297,3 +297,32 @@ test "that wait is unexplained if the train wasn't late when it began, or the ot
   expect shown(handed_over("08:05", [failure("2A", "08:00", "08:07")]), "2A")
     == ["60 i0", "540 {no_room}"]
 }
+
+type Margin = Int where 0 <= it <= 2
+
+test "a fault that costs a train its platform gets the wait, in any timetable that can be kept" (
+  gap: Margin,
+  slack: Margin,
+  late: Margin,
+  overlap: Margin,
+) {
+  due = 6 + gap + slack
+  (arrives, leaves) = (due + late, due + late + 10)
+  var timetable = railway([train("2A", "Birch 08:06 @p, Cedar 08:20")])
+  timetable.tracks[0].min_gap_seconds = 60 * gap
+  var reports = ran(["2A: Birch {past_eight(leaves + gap)}"])
+  if each(false, true) {
+    stop = "Birch {past_eight(due)} {past_eight(due + 10)} @p"
+    timetable.trains.push(train("1A", "Ash 07:56, {stop}, Cedar 08:30"))
+    reports.append(ran(["1A: Ash 07:56, Birch {past_eight(arrives)} {past_eight(leaves)}"]))
+  } else {
+    timetable.trains.push(train("1A", "Ash 07:56, Birch {past_eight(due)} @p"))
+    timetable.trains.push(train("3B", "Birch {past_eight(due + 10)} @p, Ash 08:30"))
+    timetable.turnarounds = [Turnaround { ..turnaround("1A", "3B"), min_gap_seconds: 600 }]
+    reports.append(ran(["1A: Ash 07:56, Birch {past_eight(arrives)}"]))
+    reports.append(ran(["3B: Birch {past_eight(leaves)}"]))
+  }
+
+  door = failure("2A", "08:00", past_eight(max(arrives + overlap, 7)))
+  expect costs(day_of(timetable, reports, [door]))[0] == 60 * (leaves + gap - 6)
+}

@@ -216,13 +216,19 @@ fn Model.winners(self, e: Int) -> List<(Cover?, Int, Int)> {
   if @events[e].actual is none or @actual(e) <= @due(e) { return [] }
   held = @holds(e).sorted_by(it => -it.until)
   (own, local) = @incidents(e, held)
-  ranked =
+  var ranked =
     own + held.filter(it => it.is_late_train()) + local + held.filter(it => not it.is_late_train())
   var second = @due(e), runs = List<(Cover?, Int, Int)>()
   while second < @actual(e) {
     // Takes all the seconds in a row that have the same cover.
     start = second
     winner = ranked.find_where(it => it.from <= start < it.until)
+    if winner is some(index)
+        and edit ranked[index].blame is :held(wait)
+        and wait.reason == "if_late" {
+      wait.reason = if start > @events[e].planned { "missed_turn" } else { "no_room" }
+    }
+
     while second < @actual(e) and ranked.find_where(it => it.from <= second < it.until) == winner {
       second += 1
     }
@@ -448,7 +454,12 @@ fn Model.queue(self, e: Int, track: Text) -> List<Cover> {
     }
 
     if seen >= entered or @actual(by) > @actual(e) or @dropped.has((e, by)) { continue }
-    if theirs.planned <= vehicle.planned {
+    hands_over = gap == 0
+      and @so_far(e).size == 1
+      and mine.platform == track
+      and theirs.is_arrival
+      and theirs.planned == mine.planned
+    if theirs.planned <= vehicle.planned and not hands_over {
       return covers + @in_turn(e, by, @actual(by) + gap, kind, track)
     }
 
@@ -464,7 +475,8 @@ fn Model.queue(self, e: Int, track: Text) -> List<Cover> {
 
     lost_on_track = if taken == @actual(by) { 0 } else { max(@late(by) - late_onto_track, 0) }
     split = max(until - lost_on_track, taken)
-    reason = if mine.planned < taken { "missed_turn" } else { "no_room" }
+    var reason = if mine.planned < taken { "missed_turn" } else { "no_room" }
+    if hands_over and mine.planned == taken { reason = "if_late" }
     covers.push(hold(split, until, Held { by, kind, track, reason: "late_train" }))
     covers.push(hold(taken, split, Held { by, kind, track, reason }))
   }
