@@ -122,6 +122,11 @@ again.
 leaving, less any that its late arrival forced. That's how far its arrival plus the turnaround's gap
 passed the planned departure, and at most how late it arrived.
 
+**A platform with no gap.** A train that's planned to set out from a platform whose gap is 0, in the
+second that another is planned onto it, is due first. If it's already late when it begins to wait
+for that train, it has missed its turn. Otherwise that wait is `no_room`, as it is if the other ran
+early.
+
 **The order of seconds.** Seconds that are passed on keep their order, however many trains they go
 through. Making up time, passing on the newest delay and moving off all go by that order. But a
 wait's shares are listed by incident: it has one for each, and one for all that's unexplained, in
@@ -288,7 +293,7 @@ Only tested:
 - That however tight the timetable, an incident that delays a pair of trains gets just the seconds
   that wouldn't be lost without it.
 - That a fault which keeps a vehicle at a platform gets the wait that it causes, however late the
-  vehicle came in.
+  vehicle came in. So does one that costs a train its turn there, whatever the platform's gap.
 - That with no missed turn, a ruling on an origin changes no other incident's total.
 - That the order of the reports makes no difference, and that the server keeps what a plain list
   would through random reports, rulings, withdrawals, new timetables and power failures.

@@ -260,7 +260,12 @@ pub fn Evidence.explain(self, day: Day, point: Size, waited: Waited) -> List<Spa
   candidates.append(
     incidents.filter(span => span.cause is :incident(index) and not names_train(day, index))
   )
-  candidates.append(holds.filter(hold => hold.reason is not :late_train).map(span_of))
+  var others = holds.filter(hold => hold.reason is not :late_train)
+  if candidates.any(span => span.from <= day.due(point) < span.until) {
+    others = others.map(hold => @traffic.once_late(day, point, hold))
+  }
+
+  candidates.append(others.map(span_of))
   pieces = divide(day.due(point), day.reported(point), candidates)
 
   prove every span in candidates { span.is_fair(day, point) }

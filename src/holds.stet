@@ -379,11 +379,38 @@ fn Traffic.queue(self, day: Day, point: Size, track: Name) -> List<Wait> {
     trains.push_unique(day.points[by].first)
     if trains.size > max_queue { break }
     was_due_first = day.points[@vehicle_entry(day, by, track)].at.planned <= turn
+      and not @hands_over(day, point, by, track)
     waits.push(Wait { point, kind: :train_ahead, by, track, until, in_turn: was_due_first })
     if was_due_first { break }  // That covers whatever passed before it.
   }
 
   waits
+}
+
+// Whether this train was planned to set out from a platform with no gap in the second that the
+// vehicle of `by` was planned onto it. It was then due first.
+fn Traffic.hands_over(self, day: Day, point: Size, by: Size, track: Name) -> Bool {
+  here = day.points[point]
+  if point != here.first or here.at.platform != track or @gaps.get(track) != 0 { return false }
+  came_on = day.points[@vehicle_entry(day, by, track)].at
+  came_on.timing.event is :arrival and came_on.planned == here.at.planned
+}
+
+// If the other train came onto such a platform just on time, this one wasn't late yet, so its hold
+// is `no_room`. But it has missed its turn if a stronger cause takes its first second. This returns
+// any hold as it is in that case.
+pub fn Traffic.once_late(self, day: Day, point: Size, take hold: Hold) -> Hold {
+  proved require is_fair(day, point, hold)
+  claim is_fair(day, point, result)
+
+  if hold.reason is :no_room
+      and hold.from == day.points[point].at.planned
+      and hold.track is some(track)
+      and @hands_over(day, point, hold.by, track) {
+    return Hold { ..hold, reason: :missed_turn, from: hold.from + 1 }
+  }
+
+  hold
 }
 
 // Returns the point where a train came onto the track, given one where it enters or leaves it.
