@@ -117,19 +117,23 @@ spec fn came_onto(day: Day, point: Int, track: Text) -> Int {
   }
 }
 
-// A wait for another train, which keeps `point` overdue before `until`. It's in turn unless that
-// train took a track though it was due there later.
+// A wait for another train, which keeps `point` overdue before `until`.
 data Wait {
   point: Size,
   kind: Kind,
   by: Size,
   track: Name? = none,
   until: Int,
-  in_turn: Bool = true,
+  taken: Int? = none,  // When that train took the track, if it went out of turn.
 }
 
 spec fn Wait.is_fair(self, day: Day, point: Int) -> Bool {
   may_blame(day, point, @by, @kind, @track)
+    and if @taken is some(taken) {
+      @track is some(name)
+        and day.points.get(came_onto(day, point, name))?.actual is some(entered)
+        and taken < entered
+    }
 }
 
 // A day's shared tracks and links, arranged for looking up.
@@ -287,7 +291,11 @@ pub fn Traffic.holds(self, day: Day, point: Size, waited: Waited) -> List<Hold> 
   }
 
   at = day.points[point].at
-  for track in [at.platform, at.line] { waits.append(@queue(day, point, track else continue)) }
+  for track in [at.platform, at.line] {
+    invariant every wait in waits { wait.is_fair(day, point) }
+
+    waits.append(@queue(day, point, track else continue))
+  }
 
   // A late train passes on its lateness once, and not what this one still carries from it.
   last = ended_last(day, waits)
@@ -295,8 +303,8 @@ pub fn Traffic.holds(self, day: Day, point: Size, waited: Waited) -> List<Hold> 
   for index, wait in waits {
     by = day.points[wait.by]
     holds.append(
-      if not wait.in_turn {
-        @out_of_turn(day, point, wait)
+      if wait.taken is some(taken) {
+        @out_of_turn(day, point, wait, taken)
       } else if last.get(by.first) == index {
         in_turn(day, point, wait, max(by.lateness() - waited.still_carried(day, point, wait.by), 0))
       } else {
@@ -312,7 +320,7 @@ pub fn Traffic.holds(self, day: Day, point: Size, waited: Waited) -> List<Hold> 
 fn ended_last(day: Day, waits: [Wait]) -> Map<Size, Size> {
   var last = Map<Size, Size>()
   for index, wait in waits {
-    if not wait.in_turn { continue }
+    if wait.taken is not none { continue }
     edit latest = last.get_or_insert(day.points[wait.by].first, index)
     if wait.until > waits[latest].until { latest = index }
   }
@@ -332,14 +340,13 @@ fn in_turn(day: Day, point: Size, wait: Wait, passed_on: Int) -> List<Hold> {
 
 // One that was due later was only in the way once it had taken the track. Time that it then lost on
 // the track is still its own doing.
-fn Traffic.out_of_turn(self, day: Day, point: Size, wait: Wait) -> List<Hold> {
-  proved require wait.is_fair(day, point)
+fn Traffic.out_of_turn(self, day: Day, point: Size, wait: Wait, taken: Int) -> List<Hold> {
+  proved require wait.is_fair(day, point), wait.taken == taken
   claim every hold in result { is_fair(day, point, hold) }
 
   Wait { kind, by, until, .. } = wait
   track = wait.track else panic("a train only goes out of turn on a track")
   came_on = day.points[@vehicle_entry(day, by, track)]
-  taken = came_on.actual else day.reported(by)
   lost = max(day.points[by].lateness() - @brought(came_on, day.points[by]), 0)
   overstay = if taken < day.reported(by) { lost } else { 0 }
   if_prompt = max(until - overstay, taken)
@@ -378,10 +385,14 @@ fn Traffic.queue(self, day: Day, point: Size, track: Name) -> List<Wait> {
     if not @was_first(day, by, point, track) or @dropped.has((point, by)) { continue }
     trains.push_unique(day.points[by].first)
     if trains.size > max_queue { break }
-    was_due_first = day.points[@vehicle_entry(day, by, track)].at.planned <= turn
-      and not @hands_over(day, point, by, track)
-    waits.push(Wait { point, kind: :train_ahead, by, track, until, in_turn: was_due_first })
-    if was_due_first { break }  // That covers whatever passed before it.
+    came_on = day.points[@vehicle_entry(day, by, track)]
+    wait = Wait { point, kind: :train_ahead, by, track, until }
+    if came_on.at.planned <= turn and not @hands_over(day, point, by, track) {
+      waits.push(wait)
+      break  // That covers whatever passed before it.
+    }
+
+    waits.push(Wait { ..wait, taken: came_on.actual else day.reported(by) })
   }
 
   waits
