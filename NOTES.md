@@ -1,10 +1,12 @@
 # Notes
 
 ## Open questions
-- **Does a train that stood for an incident get the allowance for moving off?** Not here: a wait is
-  a hold by another train. So if a door is freed at 08:10 and its train leaves at 08:10:15, those 15
-  seconds are unexplained, even if the incident had outranked a hold. Giving them to the door would
-  break rule 4, as they were lost after it ended and no train passed them on.
+- **Is rule 13 about how many seconds are passed on, or also about which?** Here it's how many, and
+  they're still the newest of the late train's. Say 1A loses 30 seconds to a door and then 30 to
+  brakes, and 2A takes on 30 at one station and 30 more at the next. Both go to the brakes, though
+  the second 30 would have been the door's had 2A taken all 60 at once.
+- **At a platform with no gap, has a late train missed its turn if the other came in early?** Not
+  here. It would have had to wait even on time, so that's `no_room`, as it is at any other gap.
 
 ## Rules that must always hold
 1. Every second of newly lost time is assigned exactly once, to an incident or to unexplained. A
@@ -35,7 +37,9 @@
   hundredth, so only seconds add up exactly.
 - A day's planned and reported times lie between 24 hours before its midnight in UTC and 72 after.
 - A train's reported times can't go backward along its calls, and a second time for the same event
-  is refused until the first is withdrawn.
+  is refused until the first is withdrawn. A report that fits is believed, even if it was meant for
+  another day or visit.
+- A query's unknown parameter is ignored, though a body's unknown field gets 400.
 - A new timetable is refused if the day's reports don't fit it. Otherwise the day is traced against
   the new times, even for a train that has run, whose delay may then go from the findings. An
   incident whose train or place it drops is kept, and explains nothing. It can still be amended, as
@@ -45,8 +49,10 @@
 - Time lost across missing reports shows at the next report. An incident that the train met anywhere
   on that stretch can explain it, but only holds at that report's own event are seen, and the wait
   for a vehicle. A cancellation isn't a loss.
-- A vehicle doesn't hold a train that's reported leaving before the vehicle's guessed arrival. So if
-  it makes up more time than the gap on its unreported run, the wait is unexplained.
+- A vehicle doesn't hold a train whose first departure is reported before the vehicle's guessed
+  arrival. So if it makes up more time than the gap on its unreported run, the wait is unexplained.
+  A report further on doesn't rule the vehicle out.
+- A connection that's waited for and then given up holds nobody, so that wait is unexplained.
 - Of two trains that came onto a track in the same second, neither holds the other. Nor is a train
   held on a track if its own entry wasn't reported, or by an arrival that it didn't wait for. Its
   own incoming vehicle only holds it for the turnaround's gap, and never as the train ahead.
@@ -70,7 +76,11 @@
   wait ends later than the held train's report.
 - If a missed turn is tied between origins, "the oldest" is the one that comes first in the train's
   own lateness, even if another's loss was reported first.
-- A wait whose end is guessed from missing reports has its allowance for moving off too.
+- A wait whose end is guessed from missing reports has its allowance for moving off too. A train
+  that stood for an incident has none.
+- A fault during a long stop gets nothing if its train leaves no later than it arrived.
+- If two trains leave a track in the same second, the one whose name sorts last is blamed first.
+- A train that was late by one second has missed its turn, however early the other ran.
 - If a train passes on several losses from one incident, the tree hangs them from the oldest.
 - A ruling has to have `incident`, even if it's null. A `lost_seconds` of 0 or less gets 409, and so
   does a day's 10,001st ruling, counting stale ones. If both 422 and 409 apply, it gets 422. A day
@@ -82,9 +92,10 @@
 - A day can have 5,000 trains, 100,000 calls, 20,000 tracks, 20,000 connections and turnarounds, and
   1,000 incidents. A train can have 200 calls, a batch 1,000 reports, a name 64 bytes, a title 500,
   and a gap 24 hours.
-- A day whose tracing needs over 1 GiB gets 507, as does any ranking that has it. A request may
-  compute for 60 s. A month of the largest days takes 30 to 40 s, and several at once may get 503.
-- A day needs that 1 GiB if thousands of trains each take on tens of thousands of changes of cause.
+- A day whose tracing needs over 1 GiB gets 507, as does any ranking that has it. That's so if
+  thousands of trains each take on delay whose cause changes tens of thousands of times.
+- A request may compute for 60 s. A month of the largest days takes 30 to 40 s, and several at once
+  may get 503.
 - Ranking the origins may pass those 60 s if thousands of trains each miss many turns while they're
   late by 100,000 different origins.
 - No name or token may be in two roles' lists.

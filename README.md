@@ -154,7 +154,8 @@ tests, and it then covers as many seconds as it was in force since the last repo
 **In the same second.** An event can hold another train's event of the same second. On a track, the
 train ahead must still have come onto it in an earlier second. If the waits of one second form a
 ring, a wait in that ring is dropped if it's for an event that was planned later, or for the same
-time by a train that's listed later. Its seconds go to the next cause that covers them.
+time by a train whose name sorts later. So a tie goes by the trains' names, and not by the order in
+which the planner listed them. The wait's seconds go to the next cause that covers them.
 
 **Missing reports at a turnaround.** Connections and tracks need their reports, but a wait for a
 vehicle is worked out without them. That's a guess, and a swapped vehicle can fool it. It makes no

@@ -1,5 +1,8 @@
 # Reviews
 
+The owner has answered both of these reviews. The first one's bug 1 and gap 3, and the second one's
+three bugs, are mended. The rest is settled as it's built.
+
 ## 2027-01-09, at 2e65029
 
 All of this was tried on the built server:
