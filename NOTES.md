@@ -80,7 +80,8 @@
   that stood for an incident has none.
 - A fault during a long stop gets nothing if its train leaves no later than it arrived.
 - If two trains leave a track in the same second, the one whose name sorts last is blamed first.
-- A train that was late by one second has missed its turn, however early the other ran.
+- A train has missed its turn if it was due on the track even a second before the other took it,
+  however early that one ran.
 - If a train passes on several losses from one incident, the tree hangs them from the oldest.
 - A ruling has to have `incident`, even if it's null. A `lost_seconds` of 0 or less gets 409, and so
   does a day's 10,001st ruling, counting stale ones. If both 422 and 409 apply, it gets 422. A day
