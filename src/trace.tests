@@ -183,9 +183,7 @@ test "a late train doesn't pass on again what the held one still carries" {
   day = closing_up()
   expect costs(day) == [0, 120, 180]
   expect shown(day, "2A") == [for_door, for_timetable, for_timetable, for_timetable]
-  origins = views.unexplained(day, 20).origins
-  expect origins.map(it => "{it.point.value.station} {it.point.value.event.name} {it.seconds}")
-    == ["Birch arrival 60", "Cedar arrival 60", "Dale arrival 60"]
+  expect origins_of(day) == ["Birch arrival 60", "Cedar arrival 60", "Dale arrival 60"]
 }
 
 test "what the held train carries is counted before rulings" {
@@ -218,6 +216,123 @@ test "of one train's several holds in a loss, only the last to end passes on its
   expect shown(day, "2B")
     == ["120 unexplained by 1A connection no_room", "60 i0 by 1A connection late_train"]
   expect costs(day) == [120, 120]
+}
+
+// 2A is faster than 1A, and catches up with it. The timetable can be kept. Each list has a train's
+// times at Ash, Birch, Cedar and Dale.
+data Chase {
+  planned: List<Text> = ["08:05", "08:14", "08:23", "08:32"],
+  slow: List<Text> = ["08:04", "08:14", "08:24", "08:34"],
+  fast: List<Text> = ["08:06", "08:16", "08:26", "08:36"],
+  incidents: List<Incident> = [failure("1A", "08:00", "08:03"), failure("1A", "08:03", "08:04")],
+  rulings: Rulings = Map(),
+}
+
+fn to_dale(name: timetable.Name, times: [Text]) -> Train {
+  [ash, birch, cedar, dale] = times else panic("there are four stations")
+  train(name, "Ash {ash} >ab, Birch {birch} {birch} >bc, Cedar {cedar} {cedar} >cd, Dale {dale}")
+}
+
+// Crew is the first incident, and by default a door and brakes are the others.
+fn Chase.world(self) -> World {
+  World {
+    timetable: railway([
+      to_dale("1A", ["08:00", "08:10", "08:20", "08:30"]),
+      to_dale("2A", @planned),
+    ]),
+    reports: [to_dale("1A", @slow), to_dale("2A", @fast)].flat_map(samples.reports_of),
+    incidents: [crew("Ash")] + @incidents,
+    rulings: @rulings,
+  }
+}
+
+fn Chase.day(self) -> Day { @world().day() }
+
+fn behind_1a(shares: [Str]) -> List<Text> { shares.map(it => "{it} by 1A train_ahead late_train") }
+
+fn origins_of(day: Day) -> List<Text> {
+  views.unexplained(day, 20).origins
+    .map(it => "{it.point.value.station} {it.point.value.event.name} {it.seconds}")
+}
+
+test "a train that catches up takes each minute of a slow one's delay just once" {
+  day = Chase {}.day()
+  expect shown(day, "2A") == behind_1a(["60 i2", "60 i1", "60 i1", "60 i1"])
+  expect costs(day) == [0, 360, 120, 0]
+
+  without_brakes = Chase {
+    slow: ["08:03", "08:13", "08:23", "08:33"],
+    fast: ["08:05", "08:15", "08:25", "08:35"],
+    incidents: [failure("1A", "08:00", "08:03")],
+  }
+
+  expect costs(without_brakes.day()) == [0, 360, 0]
+}
+
+test "it takes an unexplained minute just once, whether or not that's ruled on" {
+  var chase = Chase { incidents: [failure("1A", "08:00", "08:03")] }
+  expect costs(chase.day()) == [0, 360, 120] and origins_of(chase.day()) == ["Ash departure 120"]
+
+  chase.rulings[("1A", leaving("Ash"))] = ruling(240, "i0")
+  expect costs(chase.day()) == [120, 360, 0]
+}
+
+test "the seconds on both sides of those that it carries keep their order and their origins" {
+  var chase = Chase {
+    slow: ["08:03", "08:14", "08:24:30", "08:34:30"],
+    fast: ["08:05", "08:16", "08:26:30", "08:36:30"],
+    incidents: [],
+  }
+
+  expect origins_of(chase.day()) == ["Ash departure 360", "Birch arrival 120", "Cedar arrival 60"]
+
+  chase.rulings[("1A", leaving("Ash"))] = ruling(180, "i0")
+  expect costs(chase.day()) == [360, 180]
+  expect shown(chase.day(), "2A")
+    == behind_1a(["60 i0", "60 unexplained", "60 i0", "30 unexplained", "60 i0"])
+}
+
+test "a minute that it has made up can be passed to it again" {
+  day = Chase {
+    planned: ["08:05", "08:17", "08:25", "08:34"],
+    fast: ["08:06", "08:17", "08:26", "08:36"],
+  }.day()
+
+  expect shown(day, "2A") == behind_1a(["60 i2", "60 i2", "60 i1"])
+  expect costs(day) == [0, 240, 180, 0]
+}
+
+test "it still carries a minute that a ruling took, but not one that its own incident took" {
+  var ruled = Chase {}, alarmed = Chase {}
+  ruled.rulings[("2A", leaving("Ash"))] = ruling(60, "i0", :all)
+  expect shown(ruled.day(), "2A") == ["60 i0"] + behind_1a(["60 i1", "60 i1", "60 i1"])
+  expect costs(ruled.day()) == [60, 360, 60, 0]
+
+  alarmed.incidents.push(failure("2A", "08:05", "08:06"))
+  expect shown(alarmed.day(), "2A") == ["60 i3"] + behind_1a(["60 i2", "60 i1", "60 i1"])
+  expect costs(alarmed.day()) == [0, 300, 120, 60, 0]
+}
+
+test "moving off stands for none of the slow train's seconds" {
+  var world = Chase { fast: ["08:06:10", "08:16:10", "08:26:10", "08:36:10"] }.world()
+  world.timetable.move_off_seconds = 20
+  day = world.day()
+  expect shown(day, "2A")
+    == behind_1a(["60 i2", "10 i2", "50 i1", "10 i1", "50 i1", "10 i1", "50 i1", "10 i1"])
+  expect Trace(day).shares.flat_map(it => it).all(it => it.moving_off == (it.seconds == 10))
+  expect costs(day) == [0, 360, 130, 0]
+}
+
+test "a connection leaves out what was passed on along the line" {
+  var world = Chase {}.world()
+  world.timetable.connections = [
+    Connection { ..connection("1A", "2A", "Birch"), min_gap_seconds: 240 },
+  ]
+  world.reports.retain(it => it.train == "1A")
+  world.reports.append(ran(["2A: Ash 08:06, Birch 08:16 08:18"]))
+  expect shown(world.day(), "2A")
+    == behind_1a(["60 i2", "60 i1"]) + ["120 i1 by 1A connection late_train"]
+  expect costs(world.day()) == [0, 360, 120, 0]
 }
 
 fn first_total(day: Day) -> Int {
