@@ -33,24 +33,25 @@ pub data Event {
 }
 
 type Blame = incident(Int) | held(Held)
-data Cover { from: Int, until: Int, blame: Blame }
+data Cover { from: Int, until: Int, blame: Blame, was_due_first: Bool = false }
 
 fn Cover.is_late_train(self) -> Bool { @blame is :held(held) and held.reason == "late_train" }
 
 // `lost` has the seconds that were lost at each arrival and departure, from the oldest.
-// `behind` has the late train that each was lost behind, before rulings and without moving off.
+// `behind` has the late train that each was lost behind, before rulings and without moving off, and
+// the position in that train's history of the second that it stands for.
 // `dropped` has each wait that closed a ring, as the event that waited and the one that it awaited.
 pub data Model {
   world: World,
   events: List<Event>,
   lost: List<List<Second>>,
-  behind: List<List<Text?>>,
+  behind: List<List<(Text, Int)?>>,
   dropped: List<(Int, Int)> = [],
 }
 
 pub fn Model.new(world: World) -> Model {
   events = events_of(world)
-  (lost, behind) = (events.map(_ => List<Second>()), events.map(_ => List<Text?>()))
+  (lost, behind) = (events.map(_ => List<Second>()), events.map(_ => List<(Text, Int)?>()))
   var model = Model { world, events, lost, behind }
   in_time_order = model.in_time_order()
   for together in in_time_order.chunks_by(e => events[e].actual else 0) {
@@ -155,13 +156,11 @@ fn Model.next_share(self, e: Int) -> Int { @lost[e].map(it => it.share.1 + 1).ma
 fn Model.assign(edit self, e: Int) {
   var just_before: Second? = none
   for (winner, from, until) in @winners(e) {
-    late_train: Text? = if winner?.blame is some(:held(held)) and held.reason == "late_train" {
-      @events[held.by].train
+    if winner is some(cover) and cover.blame is :held(held) and held.reason == "late_train" {
+      for it in @stand_for(e, cover, from, until) { @behind[e].push((@events[held.by].train, it)) }
     } else {
-      none
+      @behind[e].grow_by(until - from, none)
     }
-
-    @behind[e].grow_by(until - from, late_train)
 
     // Seconds with no cause count as the last second of a wait does, while its allowance lasts.
     var start = from
@@ -177,6 +176,24 @@ fn Model.assign(edit self, e: Int) {
     for second in added { @lost[e].push(@after_ruling(e, second)) }
     just_before = added.last()
   }
+}
+
+// Returns what's behind each second of the lateness that a train brings to this event.
+fn Model.carried(self, e: Int) -> List<(Text, Int)?> {
+  so_far = @so_far(e).filter(it => it < e).flat_map(it => @behind[it])
+  copy so_far.last_items(@due(e) - @events[e].planned)
+}
+
+// Returns the positions in a late train's history that the seconds `from..until` of a wait stand
+// for.
+fn Model.stand_for(self, e: Int, cover: Cover, from: Int, until: Int) -> List<Int> {
+  :held(held) = cover.blame else panic("it's a wait")
+  left_out = if cover.was_due_first { @carried(e) } else { List<(Text, Int)?>() }
+  can_pass = List
+    .filled_by(@history(held.by).size, it => it)
+    .last_items(@late(held.by))
+    .filter(it => not left_out.has((@events[held.by].train, it)))
+  List.filled_by(until - from, it => can_pass[can_pass.size - (cover.until - (from + it))])
 }
 
 // Returns the ruling on this event, unless it's stale.
@@ -265,7 +282,8 @@ fn Model.trace(self, e: Int, winner: Cover?, from: Int, until: Int) -> List<Seco
     :held(held) => {
       // The seconds keep their order. Each incident gets one share, which hangs from the oldest of
       // its seconds.
-      passed = @history(held.by).last_items(cover.until - from)[..count]
+      history = @history(held.by)
+      passed = @stand_for(e, cover, from, until).map(it => history[it])
       var seen = List<Int?>()
       passed.map(it => {
         seen.push_unique(it.incident)
@@ -393,11 +411,13 @@ fn Model.with_reasons(self, e: Int, covers: [Cover], index: Int) -> List<Cover> 
   :held(held) = cover.blame else panic("it's a wait")
   end = covers.filter(it => @in_turn_behind(it) == other).map(it => it.until).max()
   ended_last = covers.find_where(it => @in_turn_behind(it) == other and it.until == end) == index
-  so_far = @so_far(e).filter(it => it < e).flat_map(it => @behind[it])
-  carried = so_far.last_items(@due(e) - @events[e].planned).count(it => it == other)
+  carried = @carried(e).count(it => it?.0 == other)
   split = cover.until - if ended_last { max(@late(held.by) - carried, 0) } else { 0 }
   [
-    hold(split, cover.until, Held { ..held, reason: "late_train" }),
+    Cover {
+      ..hold(split, cover.until, Held { ..held, reason: "late_train" }),
+      was_due_first: true,
+    },
     hold(cover.from, split, Held { ..held, reason: "no_room" }),
   ]
 }

@@ -222,6 +222,36 @@ test "however tight the timetable, an incident gets just what wouldn't be lost w
   }
 }
 
+test "each second of a late train's delay is charged with just what it added" (seed: u32) {
+  lost =
+    List.filled_by(21, delay => samples.costs(worlds.random_pair(u64(seed), delay).day()).sum())
+  for delay in [2, 5, 20] {
+    var world = worlds.random_pair(u64(seed), delay)
+    world.mark_each_second("first")
+    expect samples.costs(world.day())
+      == List.filled_by(delay, second => lost[second + 1] - lost[second]) + [lost[0]]
+  }
+}
+
+test "no train in a convoy ever carries the same second of the one ahead twice" (seed: u32) {
+  for ahead in 0..5 {
+    var world = random_convoy(u64(seed)), marks = List<Size?>()
+    world.mark_each_second("t{ahead}")
+    day = world.day()
+    trace = Trace(day)
+    for point, here in day.points {
+      if here.train != "t{ahead + 1}" { continue }
+      for stretch in trace.stretches[point] {
+        share = trace.shares[point][stretch.share]
+        marks.grow_by(stretch.seconds, if share.moving_off { none } else { share.incident })
+      }
+
+      carried = marks.last_items(here.lateness()).filter_map(it => it)
+      expect Set.of(carried).size == carried.size
+    }
+  }
+}
+
 test "a wait never leaves a train carrying more from the one ahead than that one is late" (
   seed: u32,
 ) {

@@ -335,6 +335,38 @@ test "a connection leaves out what was passed on along the line" {
   expect costs(world.day()) == [0, 360, 120, 0]
 }
 
+test "the seconds that a stronger cause takes from the middle of a wait are left for the next" {
+  var chase = Chase {}
+  chase.incidents = [
+    failure("1A", "08:00", "08:03:20"),
+    failure("1A", "08:03:20", "08:03:40"),
+    failure("2A", "08:05:20", "08:05:40"),
+  ]
+
+  expect shown(chase.day(), "2A")
+    == behind_1a(["20 i1"])
+      + ["20 i3"]
+      + behind_1a(["20 unexplained", "40 i1", "20 i2", "60 i1", "60 i1"])
+}
+
+test "time that was lost out of turn is left out of a later wait too" {
+  timetable = railway([
+    train("1A", "Ash 08:01 >ab, Birch 08:11 08:11 >bc, Cedar 08:21"),
+    train("2A", "Ash 08:00 >ab, Birch 08:10 08:12 >bc, Cedar 08:20"),
+  ])
+
+  reports = ran([
+    "1A: Ash 08:03, Birch 08:14 08:14, Cedar 08:24",
+    "2A: Ash 08:05, Birch 08:16 08:16, Cedar 08:26",
+  ])
+
+  day = day_of(timetable, reports, [
+    failure("1A", "08:01", "08:03"),
+    failure("1A", "08:05", "08:06"),
+  ])
+  expect shown(day, "2A")[2..] == behind_1a(["60 i1", "120 i0"])
+}
+
 fn first_total(day: Day) -> Int {
   views.summary(samples.today, day).incidents[0].total.value.seconds
 }
@@ -443,6 +475,14 @@ test "every second is assigned as the slow model assigns it" (seed: u32) {
 
 test "so is every second of a convoy, whose causes are interleaved" (seed: u32) {
   check(random_convoy(u64(seed)))
+}
+
+test "so is every second where trains keep passing each other" (seed: u32) {
+  for ahead in 0..8 {
+    var world = worlds.random_scramble(u64(seed) * 8 + u64(ahead))
+    world.mark_each_second("t{ahead}")
+    check(world)
+  }
 }
 
 fn check(world: World) {

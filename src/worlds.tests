@@ -411,6 +411,15 @@ pub fn random_pair(seed: u64, delay: Int) -> World {
   world
 }
 
+// Replaces the incidents with one for each second that this train lost. Wherever one of its seconds
+// is passed on, the incident then shows which it was.
+pub fn World.mark_each_second(edit self, train: Name) {
+  day = @day()
+  @incidents = day.losses().filter(point => day.points[point].train == train).flat_map(point => {
+    List.filled_by(day.newly_lost(point), second => stoppage(train, day.due(point) + second, 1))
+  })
+}
+
 fn stoppage(train: Name, started: Int, lasts: Int) -> Incident {
   Incident { title: "Jam", started: timestamp(started), ended: timestamp(started + lasts), train }
 }
