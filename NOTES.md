@@ -1,12 +1,7 @@
 # Notes
 
 ## Open questions
-- **Is rule 13 about how many seconds are passed on, or also about which?** Here it's how many, and
-  they're still the newest of the late train's. Say 1A loses 30 seconds to a door and then 30 to
-  brakes, and 2A takes on 30 at one station and 30 more at the next. Both go to the brakes, though
-  the second 30 would have been the door's had 2A taken all 60 at once.
-- **At a platform with no gap, has a late train missed its turn if the other came in early?** Not
-  here. It would have had to wait even on time, so that's `no_room`, as it is at any other gap.
+None.
 
 ## Rules that must always hold
 1. Every second of newly lost time is assigned exactly once, to an incident or to unexplained. A
@@ -29,7 +24,8 @@
 12. On a day with no missed turn, adding a ruling with the default `takes` changes no other
     incident's total.
 13. Delay that a train still carries from waiting behind another isn't passed to it again by that
-    train.
+    train. That's both how many seconds and which: a vehicle, a connection or a train that was due
+    first never passes a second of its delay to a train that still carries that second from it.
 
 ## Other rules
 - Each service day is traced alone, so trains of different days don't hold each other.
@@ -68,7 +64,7 @@
   Holds by earlier ones aren't seen.
 - A late train that was due first outranks an incident at the place, even if it was far away for
   most of the wait.
-- A train that makes up time sheds its oldest delay, so it passes on its newest.
+- A train that makes up time sheds its oldest delay, so its lateness is its newest.
 - The lateness that a train brings to a place counts in full, even what it lost after the wait
   there.
 - On a tie, a turnaround comes before a connection, then a platform, then a line. Of incidents, the
@@ -82,6 +78,8 @@
 - If two trains leave a track in the same second, the one whose name sorts last is blamed first.
 - A train has missed its turn if it was due on the track even a second before the other took it,
   however early that one ran.
+- At a platform with no gap, a late train's wait is `no_room` if the other came in early, as it is
+  at any other gap.
 - If a train passes on several losses from one incident, the tree hangs them from the oldest.
 - A ruling has to have `incident`, even if it's null. A `lost_seconds` of 0 or less gets 409, and so
   does a day's 10,001st ruling, counting stale ones. If both 422 and 409 apply, it gets 422. A day

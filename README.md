@@ -102,7 +102,7 @@ second for which it was overdue goes to the first of these that covers it:
 2. **A late train** that was ahead on a track, or was its connection or its vehicle (`late_train`).
    That holds it until the gap has passed, and covers the last of those seconds, as far as "How much
    a late train covers" allows. If there are several, it's the one that let it go last. The seconds
-   go to whatever caused the newest of that train's lateness.
+   go to whatever caused those of that train's lateness that they stand for.
 3. **An incident at the station or on the track.**
 4. **Any other hold.** If the train was late and another took its turn on a track (`missed_turn`),
    the wait goes to the main cause of its own lateness. Time that the other then lost on that track
@@ -118,6 +118,14 @@ the next cause that covers them, or are `no_room`. Time that a train lost on a t
 of turn isn't limited by this. Delay that comes back through a third train can still be counted
 again.
 
+**Which seconds it passes on.** Each `late_train` second stands for one second of the late train's
+lateness. A vehicle, a connection or a train that was due first passes on its newest, leaving out
+those that the held train still carries from it. A second that the held train has made up can be
+passed to it again. A wait's last second stands for the newest that can be passed on. Where a
+stronger cause takes part of the wait, those seconds aren't passed on, so a later wait may take
+them. Time that was lost on a track after going out of turn has nothing left out, and the held train
+then carries those seconds too.
+
 **Turning round at a platform.** The time that a vehicle lost there is its next run's lateness on
 leaving, less any that its late arrival forced. That's how far its arrival plus the turnaround's gap
 passed the planned departure, and at most how late it arrived.
@@ -127,10 +135,10 @@ second that another is planned onto it, is due first. If it's already late when 
 for that train, it has missed its turn. Otherwise that wait is `no_room`, as it is if the other ran
 early.
 
-**The order of seconds.** Seconds that are passed on keep their order, however many trains they go
-through. Making up time, passing on the newest delay and moving off all go by that order. But a
-wait's shares are listed by incident: it has one for each, and one for all that's unexplained, in
-the order of their first seconds.
+**The order of seconds.** The seconds of one wait keep the late train's order. They become the held
+train's newest, even if they stand for older ones than an earlier wait took. Making up time, passing
+on the newest delay and moving off all go by that order. But a wait's shares are listed by incident:
+it has one for each, and one for all that's unexplained, in the order of their first seconds.
 
 **Moving off.** A timetable's `move_off_seconds` is a whole number from 0 to 120, and 0 if it's left
 out. After those five steps, each wait under 2 or 4 takes up to that many of the seconds with no

@@ -18,7 +18,16 @@ pub type Reason =
 
 // The arrival or departure `by` kept a train waiting for the seconds `from..until`. If a vehicle's
 // arrival wasn't reported, `by` is its last report.
-pub data Hold { kind: Kind, reason: Reason, by: Size, track: Name?, from: Int, until: Int }
+pub data Hold {
+  kind: Kind,
+  reason: Reason,
+  by: Size,
+  track: Name?,
+  from: Int,
+  until: Int,
+  // Whether that's its vehicle, its connection or a train that was due first.
+  in_turn: Bool = false,
+}
 
 // Whether the timetable and the reports bear out blaming the event `by` for a wait at `point`. It
 // was another train's, and no later. That train was this one's vehicle or its connection, or else
@@ -332,10 +341,17 @@ fn ended_last(day: Day, waits: [Wait]) -> Map<Size, Size> {
 // `passed_on` seconds of that, and any before those are the timetable's.
 fn in_turn(day: Day, point: Size, wait: Wait, passed_on: Int) -> List<Hold> {
   Wait { kind, by, track, until, .. } = wait
-  [
-    Hold { kind, reason: :late_train, by, track, from: until - passed_on, until },
-    Hold { kind, reason: :no_room, by, track, from: day.due(point), until: until - passed_on },
-  ]
+  late = Hold {
+    kind,
+    reason: :late_train,
+    by,
+    track,
+    from: until - passed_on,
+    until,
+    in_turn: true,
+  }
+
+  [late, Hold { ..late, reason: :no_room, from: day.due(point), until: late.from }]
 }
 
 // One that was due later was only in the way once it had taken the track. Time that it then lost on

@@ -39,7 +39,7 @@ pub fn Order.new(day: Day, edit evidence: Evidence) -> Order {
   tied = evidence.tied(day).keys().filter(point => day.newly_lost(point) > 0)
   trains = Set.of(tied.map(point => day.points[point].first))
   losses = day.losses().filter(point => trains.has(day.points[point].first))
-  var awaited = Map<Size, List<Size>>(), waited = Waited()
+  var awaited = Map<Size, List<Size>>(), waited = Waited(day)
   for together in losses.chunks_by(point => day.reported(point)) {
     for index, pieces in break_rings(day, together, waited, edit evidence) {
       awaited[together[index]] = pieces.filter_map(piece => piece.held_by())

@@ -2,7 +2,7 @@
 // can't say that by itself, since it puts all the unexplained seconds of a hold in one share.
 import ./day { Day }
 import ./ropes { Rope, Ropes, empty }
-import ./trace { Share, Trace }
+import ./trace { Resumed, Share, ShareId, Trace }
 
 // `seconds` and `trains` count all that began at the point, wherever it was lost.
 pub data Origin { point: Size, seconds: Int, direct_seconds: Int, trains: Int }
@@ -30,11 +30,12 @@ fn Origins.new(day: Day, trace: Trace) -> Origins {
 
   for point in trace.order.losses(day) {
     train = day.points[point].first
-    for share in trace.shares[point] {
+    for index, share in trace.shares[point] {
       before = origins.by_train.get_or_insert(train, empty)
       origins.starts[point].push(origins.ropes.seconds(before))
       if share.incident is not none { continue }
-      added = origins.rope_for(day, point, share)
+      resumed = trace.resumed[point].filter(each => each.share == index)
+      added = origins.rope_for(day, point, share, resumed)
       origins.by_train[train] = origins.ropes.join(before, added)
     }
   }
@@ -46,18 +47,28 @@ fn Origins.rope_of(self, train: Size) -> Rope {
   @by_train.get(train) else panic("this is only asked of a train whose loss has been reached")
 }
 
+// Returns how many of its train's unexplained seconds came before this one of a share's.
+fn Origins.position(self, id: ShareId, offset: Int) -> Int { @starts[id.point][id.index] + offset }
+
 // Returns the origins of an unexplained share's seconds.
-fn Origins.rope_for(edit self, day: Day, point: Size, share: Share) -> Rope {
+fn Origins.rope_for(edit self, day: Day, point: Size, share: Share, resumed: [Resumed]) -> Rope {
   parent = share.parent else return @ropes.run(point, share.seconds)
   late_train = day.points[parent.point].first
-  from = @starts[parent.point][parent.index] + share.parent_offset
+  from = @position(parent, share.parent_offset)
   if share.hold?.reason == :missed_turn {
     // Moving off gets the same origin as its missed turn, which has only added to that one's lead.
     @ropes.run(@charge_missed_turn(late_train, from, share.seconds), share.seconds)
   } else if share.moving_off {
     @ropes.run(@ropes.last_origin(@rope_of(day.points[point].first)), share.seconds)
   } else {
-    @ropes.slice(@rope_of(late_train), from, from + share.seconds)
+    late = @rope_of(late_train)
+    var rope = @ropes.slice(late, from, from + share.seconds - resumed.sum(each => each.seconds))
+    for each in resumed {
+      start = @position(each.parent, each.parent_offset)
+      rope = @ropes.join(rope, @ropes.slice(late, start, start + each.seconds))
+    }
+
+    rope
   }
 }
 

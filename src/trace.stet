@@ -4,6 +4,7 @@
 // or slack in a gap, uses up the oldest delay first.
 part proofs/trace
 
+import ./ages { Ages, go_back_within, seconds_in }
 import ./allowance { after_allowance, follow_their_holds }
 import ./causes { Evidence, Cause, Span, in_force, rank, run_on_from, seconds_ranked, seconds_to }
 import ./day { Day, last_late_by, late_by }
@@ -31,9 +32,18 @@ pub fn Share.begins_unexplained(self) -> Bool { @incident is none and @parent is
 // tens of millions of these, so they're kept small.
 pub data Stretch { share: u32, seconds: u32 }
 
+// A wait may leave out some of the late train's seconds. These come after such a break, and are the
+// last of the unexplained share at this position, apart from any after a later break.
+pub data Resumed { share: Size, parent: ShareId, parent_offset: Int, seconds: Int }
+
 // A wait has one share for each incident, so a point's `shares` only go by their first seconds. Its
 // `stretches` have all of the seconds in order. A point that lost nothing has neither.
-pub data Trace { shares: List<List<Share>>, stretches: List<List<Stretch>>, order: Order }
+pub data Trace {
+  shares: List<List<Share>>,
+  stretches: List<List<Stretch>>,
+  resumed: List<List<Resumed>>,
+  order: Order,
+}
 
 spec fn length(stretches: [Stretch]) -> Int { stretches.sum(each => Int(each.seconds)) }
 
@@ -210,11 +220,12 @@ pub proof fn every_charge_leads_back(day: Day, trace: Trace, id: ShareId, incide
 pub fn Trace.new(day: Day) -> Trace {
   claim result.explains(day)
 
-  var evidence = Evidence(day), waited = Waited()
+  var evidence = Evidence(day), waited = Waited(day)
   order = Order(day, edit evidence)
   var trace = Trace {
     shares: List.filled(day.points.size, List<Share>()),
     stretches: List.filled(day.points.size, List<Stretch>()),
+    resumed: List.filled(day.points.size, List<Resumed>()),
     order,
   }
 
@@ -256,9 +267,10 @@ pub fn Trace.new(day: Day) -> Trace {
     trace.order.check_allows(day, point, pieces)
 
     spec before = trace
-    (shares, stretches) = trace.shares_for(day, point, pieces)
+    (shares, stretches, resumed) = trace.shares_for(day, point, pieces, waited)
     trace.shares[point] = shares
     trace.stretches[point] = stretches
+    trace.resumed[point] = resumed
     proof sources_are_kept(day, before, trace, point)
   }
 
@@ -267,7 +279,13 @@ pub fn Trace.new(day: Day) -> Trace {
 
 pub fn Trace.share(self, id: ShareId) -> read Share { @shares[id.point][id.index] }
 
-fn Trace.shares_for(self, day: Day, point: Size, pieces: [Span]) -> (List<Share>, List<Stretch>) {
+fn Trace.shares_for(
+  self,
+  day: Day,
+  point: Size,
+  pieces: [Span],
+  waited: Waited,
+) -> (List<Share>, List<Stretch>, List<Resumed>) {
   proved require @is_ready_for(day, point), @is_sound(day)
   proved require run_on_from(pieces, day.points[point].at.planned + carried(day, point))
   proved require follow_their_holds(pieces)
@@ -289,16 +307,16 @@ fn Trace.shares_for(self, day: Day, point: Size, pieces: [Span]) -> (List<Share>
     lost_to_rank(day, result.0, weakest) == seconds_ranked(day, pieces, weakest)
   }
 
-  var shares = List<Share>(), stretches = List<Stretch>()
+  var shares = List<Share>(), stretches = List<Stretch>(), resumed = List<Resumed>()
   for done, piece in pieces {
     invariant done == 0 or ends_with(shares, stretches, pieces[done - 1].cause)
 
     spec before = shares
-    @add_shares(day, point, piece, edit shares, edit stretches)
+    @add_shares(day, point, piece, waited, edit shares, edit stretches, edit resumed)
     proof adds_to_one_cause(day, before, shares, piece.cause)
   }
 
-  (shares, stretches)
+  (shares, stretches, resumed)
 }
 
 // Adds the shares and the stretches for one piece to those that the point has so far.
@@ -307,8 +325,10 @@ fn Trace.add_shares(
   day: Day,
   point: Size,
   piece: Span,
+  waited: Waited,
   edit shares: List<Share>,
   edit stretches: List<Stretch>,
+  edit resumed: List<Resumed>,
 ) {
   proved require @is_ready_for(day, point), @is_sound(day), piece.is_fair(day, point)
   proved require @order.allows(day, point, piece), follows_ruling(day, point, piece.cause)
@@ -342,17 +362,21 @@ fn Trace.add_shares(
     :held(hold) => match hold.reason {
       :no_room => Share { seconds, hold }
       :late_train => {
-        // The hold's last second stands for the newest second of the other train's lateness.
-        (by, skip) = (hold.by, hold.until - piece.until)
-        passed_on = @newest(day, by, @shares[by], @stretches[by], skip, seconds)
+        (by, runs) = (hold.by, waited.passed_on(day, point, piece, hold))
+        passed_on = @parts_aged(day, by, @shares[by], @stretches[by], runs)
         (parts, in_order) = by_incident(passed_on, shares.size)
+        if runs.size > 1 and parts.find_where(part => part.incident is none) is some(index) {
+          resumed.append(after_breaks(passed_on, shares.size + index))
+        }
+
         for part in parts { shares.push(part.passed_on(part.seconds, hold)) }
         stretches.append(in_order)
         return
       }
       :missed_turn => {
         // A little lateness can cost a long wait, so all of it goes to the main cause.
-        own = @newest(day, point, shares, stretches, 0, piece.from - day.points[point].at.planned)
+        lateness = Ages { from: 0, until: piece.from - day.points[point].at.planned }
+        own = @parts_aged(day, point, shares, stretches, [lateness])
         largest(by_incident(own, 0).0).passed_on(seconds, hold)
       }
     }
@@ -362,8 +386,9 @@ fn Trace.add_shares(
   shares.push(share)
 }
 
-// Some or all of a share's seconds, after the first `offset` of them.
-data Part { id: ShareId, offset: Int, incident: Size?, seconds: Int }
+// Some or all of a share's seconds, after the first `offset` of them. `run` is a position among the
+// runs of ages that were asked for.
+data Part { id: ShareId, offset: Int, incident: Size?, seconds: Int, run: Size }
 
 fn Part.passed_on(self, seconds: Int, hold: Hold) -> Share {
   Share { seconds, incident: @incident, hold, parent: @id, parent_offset: @offset }
@@ -378,7 +403,7 @@ fn largest(parts: [Part]) -> Part {
 }
 
 // Returns how many seconds each share has in a train's lateness at this point. It's much faster
-// than `newest`, but goes by how the shares are listed. So it's only exact for each wait as a
+// than `parts_aged`, but goes by how the shares are listed. So it's only exact for each wait as a
 // whole.
 pub fn Trace.lateness_at(self, day: Day, point: Size) -> List<(ShareId, Int)> {
   proved require @accounts_for(day), @is_sound(day), point < day.points.size
@@ -420,56 +445,61 @@ pub fn Trace.lateness_at(self, day: Day, point: Size) -> List<(ShareId, Int)> {
 }
 
 // Goes back through the seconds that a train has lost, from `latest` and `in_order`, its shares and
-// stretches at this point. It passes over `skip`, and returns the next `count`, from the newest.
-fn Trace.newest(
+// stretches at this point. It returns those that are in the runs, from the newest.
+fn Trace.parts_aged(
   self,
   day: Day,
   point: Size,
   latest: [Share],
   in_order: [Stretch],
-  skip: Int,
-  count: Int,
+  runs: [Ages],
 ) -> List<Part> {
   // The train has always lost enough, so this never runs out of seconds.
-  proved require @is_traced_up_to(day, point), skip >= 0, count >= 0
-  proved require skip + count <= carried(day, point) + length(in_order)
-  claim result.sum(part => part.seconds) == count
+  proved require @is_traced_up_to(day, point)
+  proved require go_back_within(runs, carried(day, point) + length(in_order))
+  claim result.sum(part => part.seconds) == seconds_in(runs)
   claim every part in result { part.seconds > 0 and @is_part(day, point, latest, part) }
 
-  var parts = List<Part>(), to_skip = skip, wanted = count
+  var parts = List<Part>(), run = 0, age = 0
   for earlier in reverse day.points[point].first..point + 1 {
-    invariant parts.sum(part => part.seconds) + wanted == count and wanted >= 0 and to_skip >= 0
-    invariant to_skip + wanted
-      <= if earlier > point {
-        carried(day, point) + length(in_order)
-      } else {
-        last_late_by(day.points, day.points[point].first, earlier)
-      }
+    if run == runs.size { break }
+    if earlier < point and age + day.newly_lost(earlier) <= runs[run].from {
+      age += day.newly_lost(earlier)
+      continue
+    }
 
-    if wanted == 0 { break }
     shares = if earlier == point { latest } else { @shares[earlier][..] }
     stretches = if earlier == point { in_order } else { @stretches[earlier][..] }
     var unseen = shares.map(share => share.seconds)
-    for at, stretch in reverse stretches {
-      invariant parts.sum(part => part.seconds) + wanted == count and wanted >= 0 and to_skip >= 0
-      invariant to_skip + wanted
-        <= last_late_by(day.points, day.points[point].first, earlier) + length(stretches[..at])
-
-      if wanted == 0 { return parts }
-      index = Int(stretch.share)
-      skipped = min(Int(stretch.seconds), to_skip)
-      seconds = min(stretch.seconds - skipped, wanted)
-      to_skip -= skipped
-      wanted -= seconds
-      unseen[index] -= skipped + seconds
-      if seconds > 0 {
-        id = ShareId { point: earlier, index }
-        parts.push(Part { id, offset: unseen[index], incident: shares[index].incident, seconds })
+    for stretch in reverse stretches {
+      if run == runs.size { return parts }
+      (id, end) = (ShareId { point: earlier, index: stretch.share }, age + stretch.seconds)
+      unseen[id.index] -= stretch.seconds
+      while run < runs.size and runs[run].from < end {
+        (from, until) = (max(runs[run].from, age), min(runs[run].until, end))
+        (offset, incident) = (unseen[id.index] + end - until, shares[id.index].incident)
+        parts.push(Part { id, offset, incident, seconds: until - from, run })
+        if until < runs[run].until { break }
+        run += 1
       }
+
+      age = end
     }
   }
 
   parts
+}
+
+// Returns where the unexplained seconds of a wait's parts, given from the newest, go on after each
+// break. `share` is their share's position.
+fn after_breaks(parts: [Part], share: Size) -> List<Resumed> {
+  unexplained = parts.filter(part => part.incident is none).reversed()
+  runs = unexplained.chunks_by(part => part.run).map(run => {
+    seconds = run.sum(part => part.seconds)
+    Resumed { share, parent: run[0].id, parent_offset: run[0].offset, seconds }
+  })
+
+  copy runs[1..]
 }
 
 // Merges parts, given from the newest, into one for each incident, from the oldest. Each keeps the
