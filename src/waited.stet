@@ -31,8 +31,16 @@ pub fn Waited.add(edit self, day: Day, point: Size, pieces: [Span]) {
     edit waits = @behind.get_or_insert((day.points[point].first, day.points[hold.by].first), [])
     var at = @lost[point] - (day.reported(point) - piece.from)
     for run in reverse runs {
-      waits.push(Passed { at, from: @lost[hold.by] - run.until, until: @lost[hold.by] - run.from })
-      at += run.until - run.from
+      (from, until) = (@lost[hold.by] - run.until, @lost[hold.by] - run.from)
+      if edit waits.last() is some(last)
+          and last.until == from
+          and last.at - last.from == at - from {
+        last.until = until  // This keeps the list short for a train that's held all along its run.
+      } else {
+        waits.push(Passed { at, from, until })
+      }
+
+      at += until - from
     }
   }
 }
@@ -68,8 +76,9 @@ fn Waited.carried(self, day: Day, point: Size, by: Size) -> List<Ages> {
   for wait in reverse waits {
     if wait.at >= before { continue }
     from = wait.from + max(made_up - wait.at, 0)
-    if from >= wait.until { break }
-    runs.push(Ages { from: @lost[by] - wait.until, until: @lost[by] - from })
+    until = min(wait.until, wait.from + before - wait.at)
+    if from >= until { break }
+    runs.push(Ages { from: @lost[by] - until, until: @lost[by] - from })
   }
 
   runs
