@@ -25,7 +25,11 @@ pub fn newest_except(late: Int, take carried: List<Ages>, skip: Int, count: Int)
 
   free = all_except(late, carried)
   var picked = List<Ages>(), to_skip = skip, wanted = count
-  for run in free {
+  for done, run in free {
+    invariant seconds_in(picked) + wanted == count and wanted >= 0 and to_skip >= 0
+    invariant go_back_within(picked, late) and leave_out(picked, old carried)
+    invariant every each in picked, later in done..free.size { each.until <= free[later].from }
+
     from = min(run.from + to_skip, run.until)
     until = min(from + wanted, run.until)
     to_skip -= from - run.from
@@ -47,7 +51,11 @@ fn all_except(late: Int, take carried: List<Ages>) -> List<Ages> {
 
   carried.sort_by_int(each => each.from)
   var free = List<Ages>(), from = 0
-  for each in carried {
+  for done, each in carried {
+    invariant from >= 0 and go_back_within(free, late) and leave_out(free, carried)
+    invariant every run in free { run.until <= from }
+    invariant every seen in carried[..done] { seen.until <= from }
+
     until = min(each.from, late)
     if from < until { free.push(Ages { from, until }) }
     from = max(from, each.until)

@@ -462,6 +462,15 @@ fn Trace.parts_aged(
 
   var parts = List<Part>(), run = 0, age = 0
   for earlier in reverse day.points[point].first..point + 1 {
+    invariant has_reached(runs, run, age, parts.sum(part => part.seconds))
+    invariant every part in parts { part.seconds > 0 and @is_part(day, point, latest, part) }
+    invariant if earlier > point {
+      age == 0
+    } else {
+      carried(day, point) + length(in_order) - age
+        <= last_late_by(day.points, day.points[point].first, earlier)
+    }
+
     if run == runs.size { break }
     if earlier < point and age + day.newly_lost(earlier) <= runs[run].from {
       age += day.newly_lost(earlier)
@@ -471,14 +480,25 @@ fn Trace.parts_aged(
     shares = if earlier == point { latest } else { @shares[earlier][..] }
     stretches = if earlier == point { in_order } else { @stretches[earlier][..] }
     var unseen = shares.map(share => share.seconds)
-    for stretch in reverse stretches {
+    for at, stretch in reverse stretches {
+      invariant has_reached(runs, run, age, parts.sum(part => part.seconds))
+      invariant every part in parts { part.seconds > 0 and @is_part(day, point, latest, part) }
+      invariant carried(day, point) + length(in_order) - age
+        <= last_late_by(day.points, day.points[point].first, earlier) + length(stretches[..at])
+
       if run == runs.size { return parts }
       (id, end) = (ShareId { point: earlier, index: stretch.share }, age + stretch.seconds)
       unseen[id.index] -= stretch.seconds
       while run < runs.size and runs[run].from < end {
+        invariant has_reached(runs, run, age, parts.sum(part => part.seconds))
+        invariant every part in parts { part.seconds > 0 and @is_part(day, point, latest, part) }
+
         (from, until) = (max(runs[run].from, age), min(runs[run].until, end))
         (offset, incident) = (unseen[id.index] + end - until, shares[id.index].incident)
-        parts.push(Part { id, offset, incident, seconds: until - from, run })
+        if from < until {
+          parts.push(Part { id, offset, incident, seconds: until - from, run })
+        }
+
         if until < runs[run].until { break }
         run += 1
       }

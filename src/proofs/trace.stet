@@ -58,6 +58,15 @@ spec fn Trace.is_part(self, day: Day, point: Size, latest: [Share], part: Part) 
     and share.incident == part.incident
 }
 
+// Whether `seconds` is all that the runs have before `age`, where `run` is the first that's
+// unfinished.
+spec fn has_reached(runs: [Ages], run: Int, age: Int, seconds: Int) -> Bool {
+  if run == runs.size { return seconds == seconds_in(runs) }
+  0 <= run < runs.size
+    and age < runs[run].until
+    and seconds == seconds_in(runs[..run]) + max(age - runs[run].from, 0)
+}
+
 // A point that had no shares was nobody's parent, so giving it some changes no other's source.
 proof fn sources_are_kept(day: Day, before: Trace, after: Trace, point: Size) {
   require point < before.shares.size,
