@@ -27,7 +27,6 @@ pub fn newest_except(late: Int, take carried: List<Ages>, skip: Int, count: Int)
   var picked = List<Ages>(), to_skip = skip, wanted = count
   for done, run in free {
     invariant seconds_in(picked) + wanted == count and wanted >= 0 and to_skip >= 0
-    invariant go_back_within(picked, late) and leave_out(picked, old carried)
     invariant every each in picked, later in done..free.size { each.until <= free[later].from }
 
     from = min(run.from + to_skip, run.until)

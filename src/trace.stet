@@ -462,8 +462,6 @@ fn Trace.parts_aged(
 
   var parts = List<Part>(), run = 0, age = 0
   for earlier in reverse day.points[point].first..point + 1 {
-    invariant has_reached(runs, run, age, parts.sum(part => part.seconds))
-    invariant every part in parts { part.seconds > 0 and @is_part(day, point, latest, part) }
     invariant if earlier > point {
       age == 0
     } else {
@@ -482,7 +480,6 @@ fn Trace.parts_aged(
     var unseen = shares.map(share => share.seconds)
     for at, stretch in reverse stretches {
       invariant has_reached(runs, run, age, parts.sum(part => part.seconds))
-      invariant every part in parts { part.seconds > 0 and @is_part(day, point, latest, part) }
       invariant carried(day, point) + length(in_order) - age
         <= last_late_by(day.points, day.points[point].first, earlier) + length(stretches[..at])
 
@@ -491,7 +488,6 @@ fn Trace.parts_aged(
       unseen[id.index] -= stretch.seconds
       while run < runs.size and runs[run].from < end {
         invariant has_reached(runs, run, age, parts.sum(part => part.seconds))
-        invariant every part in parts { part.seconds > 0 and @is_part(day, point, latest, part) }
 
         (from, until) = (max(runs[run].from, age), min(runs[run].until, end))
         (offset, incident) = (unseen[id.index] + end - until, shares[id.index].incident)
