@@ -1,7 +1,11 @@
 # Notes
 
 ## Open questions
-None.
+- **May one loss take the same second twice, if one of its two waits is out of turn?** It does here.
+  Say 1A goes out of turn on a line and loses its only minute there, but is due first at the
+  platform that follows. 2A waits for both before it arrives, and each wait passes on that minute.
+  What 2A "carries" is what it had lost before that arrival. Leaving the minute out would shorten
+  the second wait, and every wait has to keep its length.
 
 ## Rules that must always hold
 1. Every second of newly lost time is assigned exactly once, to an incident or to unexplained. A

@@ -44,6 +44,16 @@ test "they're the slow model's in a convoy, whose causes are interleaved" (seed:
   check(worlds.random_convoy(u64(seed)))
 }
 
+test "they're the slow model's in a chase, whose waits leave out many seconds" (seed: u32) {
+  var world = worlds.random_chase(u64(seed))
+  check(world)
+
+  // Unexplained seconds are then on both sides of an incident's.
+  world.mark_each_second("t0")
+  world.incidents = world.incidents.chunks(3).map(three => three[0])
+  check(world)
+}
+
 test "one origin has all that it cost a queue, with up to forty behind" (seed: u32) {
   for vehicles in [1, 2, 3, 5, 8, 41] {
     day = World { ..random_queue(u64(seed), vehicles), incidents: [] }.day()

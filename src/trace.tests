@@ -367,6 +367,31 @@ test "time that was lost out of turn is left out of a later wait too" {
   expect shown(day, "2A")[2..] == behind_1a(["60 i1", "120 i0"])
 }
 
+test "time that was lost out of turn is passed on with nothing left out" {
+  var timetable = railway([
+    train("1A", "Ash 07:50, Birch 08:01 08:02 @p, Cedar 08:12"),
+    train("2A", "Dale 07:50, Birch 08:00 08:01 @p, Elm 08:11"),
+  ])
+
+  timetable.tracks[0].min_gap_seconds = 180
+  reports = ran(["1A: Ash 07:52, Birch 08:03 08:05", "2A: Dale 07:55, Birch 08:06 08:08"])
+  incidents = [failure("1A", "07:50", "07:52"), failure("1A", "08:04", "08:05")]
+  expect shown(day_of(timetable, reports, incidents), "2A")
+    == ["300 unexplained"] + behind_1a(["60 i1", "60 i1"])
+}
+
+// 1A is planned onto the line after 2A, but into the platform with it, so this can't be kept.
+test "a train only carries what it lost before, so two waits in one loss may take the same minute" {
+  timetable = railway([
+    train("1A", "Ash 08:01 >ab, Birch 08:12 08:14 @p, Cedar 08:24"),
+    train("2A", "Ash 08:00 >ab, Birch 08:12 @p"),
+  ])
+
+  reports = ran(["1A: Ash 08:01, Birch 08:13 08:15", "2A: Ash 08:02, Birch 08:17"])
+  expect shown(day_of(timetable, reports, [failure("1A", "08:05", "08:06")]), "2A")[2..]
+    == behind_1a(["60 i0"]) + ["60 unexplained by 1A train_ahead no_room"] + behind_1a(["60 i0"])
+}
+
 fn first_total(day: Day) -> Int {
   views.summary(samples.today, day).incidents[0].total.value.seconds
 }
@@ -483,6 +508,12 @@ test "so is every second where trains keep passing each other" (seed: u32) {
     world.mark_each_second("t{ahead}")
     check(world)
   }
+}
+
+test "so is every second of a chase, whose waits leave out many" (seed: u32) {
+  var world = worlds.random_chase(u64(seed))
+  world.mark_each_second("t0")
+  check(world)
 }
 
 fn check(world: World) {

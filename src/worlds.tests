@@ -370,6 +370,30 @@ pub fn random_convoy(seed: u64) -> World {
   world
 }
 
+// The first of three trains loses a little at most events of a long run. The others follow it nose
+// to tail, with slack that comes and goes. So they take its delay in many small waits, and keep
+// making some of it up. The timetable can be kept.
+pub fn random_chase(seed: u64) -> World {
+  var rng = random.new(seed)
+  var world = World { timetable: Timetable { trains: [] }, reports: [], incidents: [] }
+  (steps, start, gap) = (24, second_of(at("08:00")), 1 + rng.below(4))
+  for stop in 0..steps / 2 {
+    world.timetable.tracks.push(Track { name: "line{stop}", min_gap_seconds: gap })
+  }
+
+  var late: List<Int> = [10]
+  while late.size < steps { late.push(max(late[late.size - 1] + rng.below(6) - 1, 0)) }
+  for number in 0..3 {
+    actual = List.filled_by(steps, step => start + 100 * step + gap * number)
+    planned = List.filled_by(steps, step => actual[step] - late[step])
+    world.timetable.trains.push(along_line("t{number}", planned))
+    world.reports.append(reports_of(along_line("t{number}", actual)))
+    late = late.map(seconds => max(seconds - rng.below(12), 0))
+  }
+
+  world
+}
+
 // Two trains take one line of stations, and the second has connections from the first. The
 // timetable is too tight in places. An incident stops the first for `delay` seconds before it sets
 // out, and after that the second only loses time by waiting for it.
