@@ -96,9 +96,10 @@
   1,000 incidents. A train can have 200 calls, a batch 1,000 reports, a name 64 bytes, a title 500,
   and a gap 24 hours.
 - A day whose tracing needs over 1 GiB gets 507, as does any ranking that has it. That's so if
-  thousands of trains each take on delay whose cause changes tens of thousands of times.
-- A request may compute for 60 s. A month of the largest days takes 30 to 45 s, and several at once
-  may get 503.
+  thousands of trains each take on delay whose cause changes tens of thousands of times, or that
+  has a thousand incidents in it and comes in many waits.
+- A request may compute for 60 s. A month of the largest days takes 30 s to nearly all of that, by
+  the machine, and several at once may get 503.
 - Ranking the origins may pass those 60 s if thousands of trains each miss many turns while they're
   late by 100,000 different origins.
 - No name or token may be in two roles' lists.

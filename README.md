@@ -261,6 +261,10 @@ Proved of the findings, for every day whose tracing finishes:
 - **How much a late train passes on.** Apart from moving off, no single `late_train` share is longer
   than that train was late. The limits on several shares together, in "How much a late train
   covers", are only tested. A missed turn has no such limit.
+- **Which seconds it passes on.** The seconds that are picked for a wait are as many as it lasted,
+  all different, and all part of the late train's lateness. None is among those that were to be left
+  out. Working out which the held train still carries is only tested, and so is that the newest of
+  the rest are picked, and that the shares get those seconds' causes.
 - **Blame.** A loss or a tree only names another train if that train's event was reported no later.
   That every hold is found, how long it lasts and which reason it's given are only tested.
   - For a connection, the timetable links those two events.
@@ -285,6 +289,7 @@ Checked at run time:
   the findings rely on that, and each tracing checks it again.
 - On every tracing: no wait leads back to itself. The proofs of knock-on delay and trees rely on
   that. Where a ring is broken, and that other waits still count, are only tested.
+- On every wait: the late train has enough seconds left to pass on.
 - On every request for the origins: all of them together add up to the summary's unexplained
   seconds. Which origin each second has is only tested.
 - A timetable or an incident is validated by the route that saves it. A tracing that met a link to
@@ -300,7 +305,8 @@ Only tested:
   whatever order they're let go in, or that wait in turn for connections, vehicles and single lines.
   Gaps may be 0, and reports at turnarounds missing. Those tests don't follow this page's rules.
 - That however tight the timetable, an incident that delays a pair of trains gets just the seconds
-  that wouldn't be lost without it.
+  that wouldn't be lost without it. If each second of the first train's delay has an incident of its
+  own, each gets just what it added. In a convoy, no train carries one such second twice.
 - That a fault which keeps a vehicle at a platform gets the wait that it causes, however late the
   vehicle came in. So does one that costs a train its turn there, whatever the platform's gap.
 - That with no missed turn, a ruling on an origin changes no other incident's total.
@@ -311,4 +317,5 @@ Only tested:
 - The largest day that's allowed, with 10,000 rulings, through the built server. It's traced, and
   its origins are ranked, in about a second. A day with 171,000 origins behind one vehicle, which
   misses 4,500 turns, takes 13 to 35 seconds, by the machine. One where 190,000 losses end in moving
-  off takes about a second, and so does a queue of 5,000 trains down which two causes take turns.
+  off takes about a second, and so does a queue of 5,000 trains down which two causes take turns, or
+  in which each catches up with the one ahead at every event.

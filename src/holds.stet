@@ -25,7 +25,7 @@ pub data Hold {
   track: Name?,
   from: Int,
   until: Int,
-  // Whether that's its vehicle, its connection or a train that was due first.
+  // Whether the other is this train's vehicle or its connection, or was due first.
   in_turn: Bool = false,
 }
 

@@ -32,8 +32,9 @@ pub fn Share.begins_unexplained(self) -> Bool { @incident is none and @parent is
 // tens of millions of these, so they're kept small.
 pub data Stretch { share: u32, seconds: u32 }
 
-// A wait may leave out some of the late train's seconds. These come after such a break, and are the
-// last of the unexplained share at this position, apart from any after a later break.
+// A wait has a break wherever it leaves out some of the late train's seconds. Its unexplained
+// share, which is at this position, then goes on from another `parent` for this many of its
+// seconds.
 pub data Resumed { share: Size, parent: ShareId, parent_offset: Int, seconds: Int }
 
 // A wait has one share for each incident, so a point's `shares` only go by their first seconds. Its

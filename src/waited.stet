@@ -64,8 +64,8 @@ pub fn Waited.still_carried(self, day: Day, point: Size, by: Size) -> Int {
   @carried(day, point, by).sum(run => run.until - run.from)
 }
 
-// Returns the seconds that those stand for, by their ages at `by`. The held train's losses before
-// this point have to have been added.
+// Returns the late train's seconds that a train still carries as it comes to this point, by their
+// ages at `by`. Its losses before this point have to have been added.
 fn Waited.carried(self, day: Day, point: Size, by: Size) -> List<Ages> {
   claim every run in result { run.from < run.until }
 
