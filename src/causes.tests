@@ -1,5 +1,7 @@
 import ./reports { Report }
-import ./samples { at, connection, day_of, door_jam, fault, railway, ran, train, turnaround }
+import ./samples {
+  at, connection, costs, day_of, door_jam, failure, fault, railway, ran, train, turnaround,
+}
 import ./timetable { Timetable }
 
 type Small = Int where 0 <= it <= 12
@@ -61,6 +63,14 @@ test "a standing train is charged to an incident only while it's overdue and tha
   ] {
     expect last_loss(lone_train(), reports, [incident]).join(", ") == expected
   }
+}
+
+test "a fault during a long stop only gets what makes its train later than it arrived" {
+  (leaves, for_door) = each(("08:35", 0), ("08:36", 60))
+  timetable = railway([train("1A", "Ash 08:00, Birch 08:10 08:25, Cedar 08:35")])
+  faults = [failure("1A", "08:00", "08:10"), failure("1A", "08:25", leaves)]
+  expect costs(day_of(timetable, ran(["1A: Ash 08:10, Birch 08:20 {leaves}"]), faults))
+    == [600, for_door, 0]
 }
 
 test "a moving train is charged to incidents for as long as they lasted during its run" {

@@ -38,12 +38,19 @@ pub fn post_incident(incident: Incident) -> Reply {
 
 pub fn ask(path: Str) -> Reply { client(:manager).get("{day_path}/{path}") }
 
+// The seconds that an incident cost, or another of its total's fields.
+pub fn cost(id: Str, field: Str = "seconds") -> Int { ask("incidents/{id}/tree").int_at(field) }
+
+pub fn with_day(timetable: Timetable, reports: [Report], scene: fn()) {
+  with_server(() => {
+    expect plan(timetable).status() == 200 and send(reports).status() == 200
+    scene()
+  })
+}
+
 // Runs README.md's timetable with these reports. The scene gets the id of the incident "Crew".
 pub fn with_example(reports: [Report], scene: fn(Text)) {
-  with_server(() => {
-    expect plan(example_railway()).status() == 200 and send(reports).status() == 200
-    scene(post_incident(crew()).text_at("id"))
-  })
+  with_day(example_railway(), reports, () => scene(post_incident(crew()).text_at("id")))
 }
 
 // A ruling as a controller sends it.

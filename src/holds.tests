@@ -1,3 +1,5 @@
+import server/scenarios
+import ./clients { ask, cost, post_incident, with_day }
 import ./incident { Incident }
 import ./reports { Report }
 import ./samples { connection, costs, day_of, failure, railway, ran, shown, train, turnaround }
@@ -56,6 +58,28 @@ test "a single line has to be clear before a train enters from the other end" {
     railway([train("1", "Ash 08:00 >one, Birch 08:10"), train("2", "Birch 08:15 >one, Ash 08:25")])
   expect all_holds(timetable, ran(["1: Ash 08:00, Birch 08:20", "2: Birch 08:22, Ash 08:32"]))
     == ["1 held 2 08:15-08:22 train_ahead late_train"]
+}
+
+// This needs the server, since it's the store that puts the trains in order of their names.
+test "of two trains that leave a track in one second, the name that sorts last is blamed"
+    with scenarios {
+  (name, blamed, expected) = each(("1A", "2A", [900, 1350]), ("9A", "9A", [1530, 720]))
+  var timetable = railway([
+    train(name, "Ash 08:00 >one, Birch 08:10"),
+    train("2A", "Ash 08:03 >one, Birch 08:13"),
+    train("5B", "Birch 08:15 >one, Ash 08:25"),
+  ])
+
+  timetable.tracks[0].min_gap_seconds = 30
+  reports =
+    ran(["{name}: Ash 08:00, Birch 08:25", "2A: Ash 08:03, Birch 08:25", "5B: Birch 08:25:30"])
+  with_day(timetable, reports, () => {
+    ids = [name, "2A"].map(on => post_incident(failure(on, "08:05", "08:20")).text_at("id"))
+    expect ids.map(id => cost(id)) == expected
+    waited = ask("losses?train=5B")
+    expect waited.int_at("losses.0.shares.0.seconds") == 630
+    expect waited.text_at("losses.0.shares.0.held_by.train") == blamed
+  })
 }
 
 test "a train waits outside for its platform, even if the other's arrival went unreported" {
@@ -248,6 +272,18 @@ test "time that a vehicle's late arrival forced on its next run wasn't lost at t
   day = day_of(turning_out_of_turn(), reports, faults)
   expect shown(day, "1A").last() == "420 i1 by 3B train_ahead late_train"
   expect costs(day) == [2040, 840, 1260]
+}
+
+test "if a turnaround is listed twice, its longer gap says what was lost at the platform" {
+  gaps = each([300, 480], [480, 300])
+  var timetable = turning_out_of_turn(gaps[0])
+  timetable.turnarounds.extend(turning_out_of_turn(gaps[1]).turnarounds)
+  reports = ran(["1A: Ash 08:18, Birch 08:41", "2A: Dale 08:18, Birch 08:28", "3B: Birch 08:40"])
+  faults = [failure("1A", "07:50", "08:18"), failure("3B", "08:30", "08:40")]
+  day = day_of(timetable, reports, faults)
+  expect shown(day, "1A")
+    == ["1680 i0", "540 i0 by 3B train_ahead missed_turn", "240 i1 by 3B train_ahead late_train"]
+  expect costs(day) == [2220, 840, 1080]
 }
 
 fn past_eight(minutes: Int) -> Text { clock(times.second_of(samples.at("08:00")) + 60 * minutes) }

@@ -4,10 +4,11 @@ import server/access_test { Customer }
 import server/request_search
 import server/scenarios { anonymous, checkpoint, kill, run_command, start }
 import ./clients {
-  Sent, ask, client, day_path, plan, post_incident, send, token_settings, with_server,
+  Sent, ask, client, cost, with_day, day_path, plan, post_incident, send, token_settings,
+  with_server,
 }
 import ./roles { Role }
-import ./samples { connection, door_jam, railway, ran, train, turnaround }
+import ./samples { connection, door_jam, failure, railway, ran, train, turnaround }
 import ./timetable { Timetable }
 
 with scenarios
@@ -36,6 +37,17 @@ test "a timetable replaces the day's last one, and outlasts a crash" {
     kill()
     start([])
     expect client(:manager).get("{day_path}/timetable").body == json.encode(timetable)
+  })
+}
+
+test "a train that has run can be retimed, and is then traced against its new times" {
+  first = railway([train("1A", "Ash 08:00, Birch 08:20")])
+  with_day(first, ran(["1A: Ash 08:10"]), () => {
+    door = post_incident(failure("1A", "08:00", "08:10")).text_at("id")
+    expect cost(door) == 600
+    expect plan(railway([train("1A", "Ash 08:10, Birch 08:20")])).status() == 200
+    expect cost(door) == 0 and ask("summary").int_at("lost_seconds") == 0
+    expect plan(first).status() == 200 and cost(door) == 600
   })
 }
 
@@ -119,6 +131,10 @@ test "a stranger can read nothing, and every role can read everything" {
       for role in Role.all { expect client(role).get(path).status() == 200 }
     }
   })
+}
+
+test "the health check needs no token" {
+  with_server(() => { expect anonymous().get("/healthz").status() == 200 })
 }
 
 // Returns the incident's id.

@@ -1,6 +1,8 @@
+import server/scenarios
+import ./clients { ask, cost, post_incident, with_day }
 import ./incident { Incident }
 import ./reports { Report }
-import ./samples { connection, day_of, door_jam, railway, ran, shown, train }
+import ./samples { connection, day_of, door_jam, failure, railway, ran, shown, train }
 import ./timetable { Connection, Timetable }
 import ./views
 
@@ -58,4 +60,22 @@ test "there's no ring if a train's own incident has all of its wait" {
   jam = door_jam("3B", "Birch", "08:12", "08:20")
   expect shown(day_of(ring(), ring_reports(), [door(), jam]), "1A")
     == ["300 i0", "300 i1 by 3B train_ahead late_train"]
+}
+
+// This needs the server, since it's the store that puts the trains in order of their names.
+test "a tie in a ring goes by the trains' names, and not by how they're listed" with scenarios {
+  (name, for_door, unexplained) = each(("1A", 600, 600), ("9A", 300, 900))
+  var timetable = railway([
+    train(name, "Ash 08:00, Birch 08:10 @p"),
+    train("3B", "Dale 07:55, Birch 08:05 08:10 @p, Cedar 08:20"),
+  ])
+
+  timetable.tracks[0].min_gap_seconds = 0
+  timetable.connections = [tight_connection(name, "3B")]
+  if each(false, true) { timetable.trains.reverse() }
+  leaves_birch = ran(["3B: Dale 07:55, Birch 08:05 08:20"])[1..]
+  with_day(timetable, ran(["{name}: Ash 08:05, Birch 08:20"]) + leaves_birch, () => {
+    expect cost(post_incident(failure(name, "08:00", "08:05")).text_at("id")) == for_door
+    expect ask("summary").int_at("unexplained.seconds") == unexplained
+  })
 }

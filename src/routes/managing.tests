@@ -1,8 +1,9 @@
 import server/scenarios
 import /src/clients {
-  Sent, ask, client, day_path, origins, plan, post_incident, send, with_example, with_server,
+  Sent, ask, client, cost, with_day, day_path, origins, plan, post_incident, send, with_example,
+  with_server,
 }
-import /src/samples { door_jam, example_reports, railway, ran, reports_of, train }
+import /src/samples { door_jam, example_railway, example_reports, railway, ran, reports_of, train }
 
 with scenarios
 
@@ -111,6 +112,32 @@ test "places are ranked over the days that are asked for" {
     expect manager.get("/places?from=2027-03-02").body == `{"days":0,"places":[]}`
     expect manager.get("/places?from=2027-03-01&through=2027-04-01").status() == 422
     expect manager.get("/places?from=2027-03-01&through=2027-02-28").status() == 422
+  })
+}
+
+// Describes each place that's ranked, given the rest of the query.
+fn ranked(query: Str) -> List<Text> {
+  reply = client(:manager).get("/places?from=2027-03-01{query}")
+  List.filled_by(reply.int_at("places.size"), n => {
+    ["name", "knock_on_seconds", "multiplier"].map(it => reply.json_at("places.{n}.{it}")).join(" ")
+  })
+}
+
+test "a ranking's limit keeps the worst places, by the measure that's asked for" {
+  with_day(example_railway(), example_reports(), () => {
+    _ = post_incident(door_jam("1A", "Ash", "08:00", "08:10"))
+    (line, station) = (`"Ash-Birch" 420 1.70`, `"Birch" 300 1.71`)
+    expect ranked("") == [line, station]
+    expect ranked("&limit=1") == [line]
+    expect ranked("&limit=1&by=multiplier") == [station]
+  })
+}
+
+test "a query's unknown parameter is ignored" {
+  with_day(example_railway(), example_reports(), () => {
+    _ = post_incident(door_jam("1A", "Ash", "08:00", "08:10"))
+    all = ask("losses")
+    expect all.int_at("losses.size") == 3 and ask("losses?Train=2A").body == all.body
   })
 }
 

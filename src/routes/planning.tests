@@ -1,7 +1,8 @@
 // What a timetable's allowance for moving off does to the findings.
 import server/scenarios
-import /src/clients { Sent, ask, client, day_path, origins, plan, post_incident, send, with_server }
-import /src/reports { Report }
+import /src/clients {
+  Sent, ask, client, cost, with_day, day_path, origins, plan, post_incident, send, with_server,
+}
 import /src/samples { crew, door_jam, example_railway, example_reports, ran, train }
 import /src/timetable { Allowance }
 import /src/views { ShareView }
@@ -19,18 +20,9 @@ fn with_2a_planned_at(clock: Str) -> Timetable {
   timetable
 }
 
-fn with_day(timetable: Timetable, reports: [Report], scene: fn()) {
-  with_server(() => {
-    expect plan(timetable).status() == 200 and send(reports).status() == 200
-    scene()
-  })
-}
-
 fn post_door(ended: Str = "08:10") -> Text {
   post_incident(door_jam("1A", "Ash", "08:00", ended)).text_at("id")
 }
-
-fn cost(id: Str, field: Str = "seconds") -> Int { ask("incidents/{id}/tree").int_at(field) }
 
 // Describes each share of one of a train's losses.
 fn shares(name: Str, loss: Int = 0) -> List<Text> {

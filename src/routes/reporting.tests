@@ -1,7 +1,7 @@
 import tasks
 import server/scenarios { Reply, power_loss, start }
-import /src/clients { client, day_path, plan, send, with_server }
-import /src/samples { at, railway, reports_of, train }
+import /src/clients { ask, client, day_path, plan, send, with_day, with_server }
+import /src/samples { at, example_railway, example_reports, railway, reports_of, train }
 import ../times
 
 with scenarios
@@ -60,6 +60,19 @@ test "a batch with a report that can't be true saves nothing" {
     }
 
     expect saved() == [all[1]]
+  })
+}
+
+test "a report with an unknown field is refused, and so is a batch of over 1,000" {
+  with_day(example_railway(), example_reports(), () => {
+    arrival = Report { train: "3B", station: "Cedar", event: :arrival, at: at("08:35:30") }
+    misspelled = json.encode(Reports { reports: [arrival] }).replace(`"visit"`, `"Visit"`)
+    expect client(:trackside).post("{day_path}/reports", misspelled).status() == 400
+    expect send(List.filled(1001, arrival)).status() == 400
+    expect ask("summary").int_at("reported_events") == 4
+
+    expect send(List.filled(1000, arrival)).status() == 200
+    expect ask("summary").int_at("reported_events") == 5
   })
 }
 

@@ -1,7 +1,7 @@
 import tasks
 import server/scenarios { kill, power_loss, start }
 import /src/clients {
-  Sent, ask, client, day_path, origins, plan, post_incident, send, with_example,
+  Sent, ask, client, cost, day_path, origins, plan, post_incident, send, with_example,
 }
 import /src/incident { Incident }
 import /src/roles { Role }
@@ -214,8 +214,6 @@ fn expected_status(lost: Int, planned: Int, left: Int?, started: Int) -> Int {
   minute = left else return 409
   if started >= minute { 422 } else if lost != minute - planned { 409 } else { 200 }
 }
-
-fn cost(id: Str, field: Str = "seconds") -> Int { ask("incidents/{id}/tree").int_at(field) }
 
 fn findings() -> List<Text> {
   places = client(:manager).get("/places?from=2027-03-01")
