@@ -9,7 +9,7 @@ import ./waited { Waited }
 // room for the forty trains of SPEC.md, even if each turns round and so counts as two.
 pub const max_queue = 100
 
-pub type Kind = turnaround | connection | train_ahead
+pub type HoldKind = turnaround | connection | train_ahead
 
 pub type Reason =
   | late_train   // The other train's lateness made this one wait.
@@ -19,7 +19,7 @@ pub type Reason =
 // The arrival or departure `by` kept a train waiting for the seconds `from..until`. If a vehicle's
 // arrival wasn't reported, `by` is its last report.
 pub data Hold {
-  kind: Kind,
+  kind: HoldKind,
   reason: Reason,
   by: Size,
   track: Name?,
@@ -33,7 +33,7 @@ pub data Hold {
 // was another train's, and no later. That train was this one's vehicle or its connection, or else
 // it was another vehicle that passed the same end of a track, and was on that track before this
 // train came onto it.
-pub spec fn may_blame(day: Day, point: Int, by: Int, kind: Kind, track: Text?) -> Bool {
+pub spec fn may_blame(day: Day, point: Int, by: Int, kind: HoldKind, track: Text?) -> Bool {
   is_no_later(day, by, point) and day.points[by].train != day.points[point].train and match kind {
     :turnaround => track is none and shows_turnaround(day, by, point)
     :connection => track is none and connects(day.timetable, day.points[by], day.points[point])
@@ -129,7 +129,7 @@ spec fn came_onto(day: Day, point: Int, track: Text) -> Int {
 // A wait for another train, which keeps `point` overdue before `until`.
 data Wait {
   point: Size,
-  kind: Kind,
+  kind: HoldKind,
   by: Size,
   track: Name? = none,
   until: Int,
@@ -225,10 +225,10 @@ fn wait_for(day: Day, link: Link) -> Wait? {
 
   (arrival, departure) = (day.points[link.arrival], day.points[link.departure])
   (kind, by, point) = match link.kind {
-    :connection => (Kind.connection, link.arrival, link.departure)
+    :connection => (HoldKind.connection, link.arrival, link.departure)
     :turnaround => {
       last = if arrival.actual is none { try day.last_report(link.arrival) } else { link.arrival }
-      (Kind.turnaround, last, try day.first_report(link.departure))
+      (HoldKind.turnaround, last, try day.first_report(link.departure))
     }
   }
 

@@ -132,7 +132,7 @@ pub data Ranked is Json {
   trains_held: Int,
 }
 
-pub type Order = knock_on | multiplier
+pub type Measure = knock_on | multiplier
 
 fn multiplier_of(brought_seconds: Int, knock_on_seconds: Int) -> Multiplier {
   proved require brought_seconds > 0
@@ -140,7 +140,7 @@ fn multiplier_of(brought_seconds: Int, knock_on_seconds: Int) -> Multiplier {
   Multiplier.units(100 + knock_on_seconds * 100 / brought_seconds)
 }
 
-spec fn is_no_better(one: Ranked, other: Ranked, by: Order) -> Bool {
+spec fn is_no_better(one: Ranked, other: Ranked, by: Measure) -> Bool {
   match by {
     :knock_on => one.knock_on_seconds >= other.knock_on_seconds
     :multiplier => one.multiplier.units >= other.multiplier.units
@@ -148,7 +148,7 @@ spec fn is_no_better(one: Ranked, other: Ranked, by: Order) -> Bool {
 }
 
 // Returns the places from the worst. Ties go by the other measure, and then by name.
-pub fn Ranking.ranked(self, by: Order) -> List<Ranked> {
+pub fn Ranking.ranked(self, by: Measure) -> List<Ranked> {
   claim result.size == @tallies.size
   claim every each in result { each.brought_seconds > 0 }
   claim every later in 0..result.size, earlier in 0..later {

@@ -2,7 +2,7 @@ import ./model { Model, Second }
 import ./samples { connection, day_of, railway, ran, train }
 import ./worlds { before_and_after_rulings }
 
-fn lines(ranking: Ranking, by: Order) -> List<Text> {
+fn lines(ranking: Ranking, by: Measure) -> List<Text> {
   ranking.ranked(by).map(each => {
     minutes = "{each.brought_seconds / 60} brought, {each.knock_on_seconds / 60} more"
     "{each.place.value.name}: {minutes}, {each.trains_held} held, x{each.multiplier}"
@@ -59,7 +59,7 @@ test "places that tie go by name, and a track comes before a station of the same
     ranking.tallies[Place { kind, name }] = Tally { brought_seconds: 3, knock_on_seconds: 2 }
   }
 
-  places = ranking.ranked(each(Order.all))
+  places = ranking.ranked(each(Measure.all))
   expect places.map(it => "{it.place.value.kind.name} {it.place.value.name} x{it.multiplier}")
     == ["station a x1.66", "track b x1.66", "station b x1.66", "track c x1.66"]
 }

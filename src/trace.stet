@@ -171,8 +171,8 @@ pub spec fn Trace.explains(self, day: Day) -> Bool {
   }
 }
 
-// Follows a share's parents for as long as it has them.
-spec fn Trace.origin(self, day: Day, id: ShareId) -> ShareId {
+// Follows a share's parents for as long as it has them, up to the root of its tree.
+spec fn Trace.root(self, day: Day, id: ShareId) -> ShareId {
   decreases (
     (day.points.get(id.point)?.actual else 0) + (1 << 63),
     @order.turn(id.point),
@@ -181,7 +181,7 @@ spec fn Trace.origin(self, day: Day, id: ShareId) -> ShareId {
   )
 
   parent = @find(id)?.parent else return id
-  if @is_before(day, parent, id) { @origin(day, parent) } else { id }
+  if @is_before(day, parent, id) { @root(day, parent) } else { id }
 }
 
 pub spec fn Trace.is_before(self, day: Day, one: ShareId, other: ShareId) -> Bool {
@@ -200,15 +200,15 @@ pub proof fn every_charge_leads_back(day: Day, trace: Trace, id: ShareId, incide
     id.index,
   )
 
-  spec origin = trace.origin(day, id)
-  claim trace.find(origin) is some(share)
+  spec root = trace.root(day, id)
+  claim trace.find(root) is some(share)
     and share.incident == incident
     and share.hold is none
     and share.seconds > 0
     and if share.ruled {
-      gives(day, origin.point, incident)
+      gives(day, root.point, incident)
     } else {
-      share.seconds <= in_force(day, origin.point, incident)
+      share.seconds <= in_force(day, root.point, incident)
     }
 
   if trace.find(id)?.parent is some(parent) {

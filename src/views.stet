@@ -4,7 +4,7 @@ import json { Json }
 import time { Date, Timestamp }
 import ./causes { in_force }
 import ./day { Day, Point, last_late_by }
-import ./holds { Kind, Reason, may_blame }
+import ./holds { HoldKind, Reason, may_blame }
 import ./origins { Origin, costliest }
 import ./rulings { gives }
 import ./times { timestamp }
@@ -37,7 +37,7 @@ pub fn point_view(day: Day, point: Size) -> format.Flat<PointView> {
   format.Flat(PointView { train: day.points[point].train, station, event, visit, planned, actual })
 }
 
-pub data HoldView is Json { train: Text, kind: Kind, track: Text?, reason: Reason }
+pub data HoldView is Json { train: Text, kind: HoldKind, track: Text?, reason: Reason }
 
 // Whether the train that's named may be blamed, in that way, for a wait at this point.
 spec fn HoldView.is_fair(self, day: Day, point: Int) -> Bool {

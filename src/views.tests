@@ -26,7 +26,7 @@ fn expected_point(event: model.Event) -> format.Flat<PointView> {
 
 fn expected_hold(slow: Model, second: Second) -> HoldView? {
   held = try second.held
-  (kind, reason) = (try Kind.from_name(held.kind), try Reason.from_name(held.reason))
+  (kind, reason) = (try HoldKind.from_name(held.kind), try Reason.from_name(held.reason))
   HoldView { train: slow.events[held.by].train, kind, track: held.track, reason }
 }
 

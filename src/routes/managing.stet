@@ -5,7 +5,7 @@ import json { Json }
 import time { Date }
 import server/http { Request, Response, SignedIn }
 import server/verbs { Verbs }
-import /src/ranking { Order, Ranked, Ranking }
+import /src/ranking { Measure, Ranked, Ranking }
 import /src/refusal { invalid }
 import /src/state { database }
 import /src/timetable { Name }
@@ -83,7 +83,7 @@ const max_days_ranked = 31
 data WantedPlaces is http.Query {
   from: Date,
   through: Date? = none,
-  by: Order = :knock_on,
+  by: Measure = :knock_on,
   limit: PageSize = 20,
 }
 

@@ -7,7 +7,8 @@ import server/verbs { Verbs }
 import /src/reports { Report, Run }
 import /src/roles { Trackside, change_as }
 import /src/state { database }
-import /src/timetable { Event, Name, Timing, Visit }
+import /src/timetable { Name }
+import ./queries { OfTiming }
 
 pub fn add_routes(edit router: http.Router<Text>) {
   router.with(http.Options { max_body: 1 << 20, cpu: 2s }, group => {
@@ -37,12 +38,6 @@ fn list(_: SignedIn<Text>, request: Request, day: Date, wanted: OfTrain) -> Repo
     train = error.found(state.train(day, wanted.train))
     Reports { reports: state.run(day, train.name).reports(train) }
   })
-}
-
-pub data OfTiming is http.Query { train: Name, station: Name, event: Event, visit: Visit = 1 }
-
-pub fn OfTiming.timing(self) -> Timing {
-  Timing { station: @station, event: @event, visit: @visit }
 }
 
 fn withdraw(trackside: Trackside, request: Request, day: Date, wanted: OfTiming) -> Response {

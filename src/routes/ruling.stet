@@ -10,7 +10,7 @@ import /src/roles { Controller, change_as }
 import /src/rulings { Note, Ruling, Takes, verdict_at }
 import /src/state { database }
 import /src/timetable { Event, Name, Timing, Visit }
-import ./reporting { OfTiming }
+import ./queries { OfTiming }
 
 pub fn add_routes(edit router: http.Router<Text>) {
   router.write("PUT /days/:day/rulings", rule)
