@@ -1,8 +1,9 @@
 // Follows each unexplained second back to the loss where it began, which is its origin. A trace
 // can't say that by itself, since it puts all the unexplained seconds of a hold in one share.
 import ./day { Day }
+import ./loss { Share, Source }
 import ./ropes { Rope, Ropes, empty }
-import ./trace { Resumed, Share, ShareId, Trace }
+import ./trace { Trace }
 
 // `seconds` and `trains` count all that began at the point, wherever it was lost.
 pub data Origin { point: Size, seconds: Int, direct_seconds: Int, trains: Int }
@@ -14,7 +15,6 @@ data Lead { origin: Size, by: Int, from: Int, until: Int }
 type Origins {
   ropes: Ropes,
   by_train: Map<Size, Rope>,  // All of its unexplained seconds, from the oldest.
-  starts: List<List<Int>>,    // By point and share, how many of those came before that share.
   leads: Map<Size, Lead>,     // By train, as its last missed turn left it.
   counts: List<Int>,          // By origin. They're 0 except during `count_lead`.
 }
@@ -23,20 +23,18 @@ fn Origins.new(day: Day, trace: Trace) -> Origins {
   var origins = Origins {
     ropes: Ropes(),
     by_train: Map(),
-    starts: List.filled(day.points.size, List<Int>()),
     leads: Map(),
     counts: List.filled(day.points.size, 0),
   }
 
   for point in trace.order.losses(day) {
     train = day.points[point].first
-    for index, share in trace.shares[point] {
-      before = origins.by_train.get_or_insert(train, empty)
-      origins.starts[point].push(origins.ropes.seconds(before))
+    loss = trace.losses[point]
+    for index, share in loss.shares {
       if share.incident is not none { continue }
-      resumed = trace.resumed[point].filter(each => each.share == index)
-      added = origins.rope_for(day, point, share, resumed)
-      origins.by_train[train] = origins.ropes.join(before, added)
+      added = origins.rope_for(day, point, share, loss.sources.filter(each => each.share == index))
+      edit rope = origins.by_train.get_or_insert(train, empty)
+      rope = origins.ropes.join(rope, added)
     }
   }
 
@@ -47,35 +45,30 @@ fn Origins.rope_of(self, train: Size) -> Rope {
   @by_train.get(train) else panic("this is only asked of a train whose loss has been reached")
 }
 
-// Returns how many of its train's unexplained seconds came before this one of a share's.
-fn Origins.position(self, id: ShareId, offset: Int) -> Int { @starts[id.point][id.index] + offset }
-
 // Returns the origins of an unexplained share's seconds.
-fn Origins.rope_for(edit self, day: Day, point: Size, share: Share, resumed: [Resumed]) -> Rope {
+fn Origins.rope_for(edit self, day: Day, point: Size, share: Share, sources: [Source]) -> Rope {
   parent = share.parent else return @ropes.run(point, share.seconds)
-  late_train = day.points[parent.point].first
-  from = @position(parent, share.parent_offset)
+  train = day.points[point].first
   if share.hold?.reason == :missed_turn {
     // Moving off gets the same origin as its missed turn, which has only added to that one's lead.
-    @ropes.run(@charge_missed_turn(late_train, from, share.seconds), share.seconds)
+    if not share.moving_off { @update_lead(train, sources[0]) }
+    @ropes.run(@add_to_lead(train, share.seconds), share.seconds)
   } else if share.moving_off {
-    @ropes.run(@ropes.last_origin(@rope_of(day.points[point].first)), share.seconds)
+    @ropes.run(@ropes.last_origin(@rope_of(train)), share.seconds)
   } else {
-    late = @rope_of(late_train)
-    var rope = @ropes.slice(late, from, from + share.seconds - resumed.sum(each => each.seconds))
-    for each in resumed {
-      start = @position(each.parent, each.parent_offset)
-      rope = @ropes.join(rope, @ropes.slice(late, start, start + each.seconds))
+    late = @rope_of(day.points[parent.point].first)
+    var rope = empty
+    for each in sources {
+      rope = @ropes.join(rope, @ropes.slice(late, each.from, each.until))
     }
 
     rope
   }
 }
 
-// Returns the origin that gets a missed turn. The train's lateness has its unexplained seconds from
-// `from` on.
-fn Origins.charge_missed_turn(edit self, train: Size, from: Int, seconds: Int) -> Size {
-  until = @ropes.seconds(@rope_of(train))
+// Finds which origin leads among the unexplained seconds of a train's own lateness.
+fn Origins.update_lead(edit self, train: Size, lateness: Source) {
+  Source { from, until, .. } = lateness
 
   // A train may miss many turns with many origins behind it, so they're only counted again if the
   // lead could have been lost. Each second that it has shed or added since takes 1 off at most.
@@ -88,8 +81,18 @@ fn Origins.charge_missed_turn(edit self, train: Size, from: Int, seconds: Int) -
     }
   })
 
-  lead = if kept is some(still) and still.by > 0 { still } else { @count_lead(train, from) }
-  @leads[train] = Lead { ..lead, by: lead.by + seconds, until: until + seconds }
+  @leads[train] = if kept is some(still) and still.by > 0 {
+    still
+  } else {
+    @count_lead(train, from)
+  }
+}
+
+// Gives the train's next seconds to the origin that leads, and returns that.
+fn Origins.add_to_lead(edit self, train: Size, seconds: Int) -> Size {
+  edit lead = @leads.get(train) else panic("a missed turn has found its train's lead")
+  lead.by += seconds
+  lead.until += seconds
   lead.origin
 }
 
@@ -132,7 +135,7 @@ pub fn costliest(day: Day, trace: Trace, limit: Size) -> Costliest {
     origins: List.filled_by(listed.size, index => {
       point = listed[index]
       direct_seconds =
-        trace.shares[point].sum(it => if it.begins_unexplained() { it.seconds } else { 0 })
+        trace.losses[point].shares.sum(it => if it.begins_unexplained() { it.seconds } else { 0 })
       Origin { point, seconds: seconds[point], direct_seconds, trains: trains[index] }
     }),
   }

@@ -4,7 +4,8 @@ part proofs/ranking
 import format
 import json { Json }
 import ./day { Day }
-import ./trace { ShareId, Trace, late_point }
+import ./loss { ShareId }
+import ./trace { Trace, late_point }
 
 pub type PlaceKind = track | station
 
@@ -56,7 +57,7 @@ pub fn Ranking.add(edit self, day: Day) {
       }
     }
 
-    for index in 0..trace.shares[point].size {
+    for index in 0..trace.losses[point].shares.size {
       invariant counted.is_within(@tallies)
       invariant every id: ShareId {
         if losses[..done].has(id.point) or (id.point == point and id.index < index) {
@@ -111,11 +112,11 @@ fn brought_to(place: Place, day: Day, trace: Trace, id: ShareId, late: Size) -> 
   }
 
   parts = trace.lateness_at(day, late)
-  prove trace.has_source(
+  prove trace.has_parent(
     day,
     id.point,
-    trace.shares[id.point][..id.index],
-    trace.shares[id.point][id.index],
+    trace.losses[id.point].shares[..id.index],
+    trace.losses[id.point].shares[id.index],
   )
   prove any part in parts { trace.is_before(day, part.0, id) }
   parts.sum(part => if place_of(day, trace, part.0) == place { 0 } else { part.1 })

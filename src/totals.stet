@@ -1,6 +1,7 @@
 // Adds up what each incident cost.
 import ./day { Day }
-import ./trace { Share, Trace }
+import ./loss { Share }
+import ./trace { Trace }
 
 // The delay that began with one incident, or all that's unexplained. A knock-on second was passed
 // on by an earlier delay, and the others are direct. Those that a ruling took are direct.
@@ -32,7 +33,7 @@ pub fn Totals.new(day: Day, trace: Trace) -> Totals {
   claim result.by_incident.size == day.incidents.size
   claim result.assigned() == result.lost_seconds and result.lost_seconds == all_lost(day)
   claim every index, total in result.by_incident {
-    total.seconds == trace.shares.sum(shares => charged(shares, index))
+    total.seconds == trace.losses.sum(loss => charged(loss.shares, index))
   }
 
   var totals = Totals {
@@ -41,11 +42,11 @@ pub fn Totals.new(day: Day, trace: Trace) -> Totals {
     unexplained: Total {},
   }
 
-  for point, shares in trace.shares {
+  for point, loss in trace.losses {
     invariant totals.lost_seconds == range_list(0, point).sum(each => day.growth(each))
 
     totals.lost_seconds += day.newly_lost(point)
-    totals.add(day.points[point].first, shares)
+    totals.add(day.points[point].first, loss.shares)
   }
 
   totals

@@ -3,12 +3,12 @@
 import graph
 import random
 import ./holds { Hold }
+import ./loss { Share }
 import ./times { second_of }
 import ./worlds {
   World, before_and_after_rulings, random_convoy, random_queue, random_relay, random_world,
 }
 import ./ranking { Ranking }
-import ./trace { Share }
 import ./views
 import ./samples
 
@@ -32,8 +32,8 @@ fn with_and_without_rulings(seed: u32, check: fn(World, Day, Trace)) {
 
 fn for_each_share(seed: u32, check: fn(Day, Trace, Size, Share)) {
   for_many_worlds(seed, (_, day, trace) => {
-    for point, shares in trace.shares {
-      for share in shares { check(day, trace, point, share) }
+    for point, loss in trace.losses {
+      for share in loss.shares { check(day, trace, point, share) }
     }
   })
 }
@@ -124,9 +124,9 @@ fn first_seen(day: Day, point: Size, track: Text) -> Int {
 test "no wait leads back to itself, for whatever reason a train was held" (seed: u32) {
   for_many_worlds(seed, (_, day, trace) => {
     for point in day.losses() {
-      holders = trace.shares[point].filter_map(share => share.hold?.by)
+      holders = trace.losses[point].shares.filter_map(share => share.hold?.by)
       awaited = graph.reachable(holders, by => {
-        var earlier = trace.shares[by].filter_map(share => share.hold?.by)
+        var earlier = trace.losses[by].shares.filter_map(share => share.hold?.by)
         if by > day.points[by].first { earlier.push(by - 1) }
         earlier
       })
@@ -169,7 +169,8 @@ test "a train loses nothing to a station's incident that was over before it coul
 test "a train loses no more to incidents than the time for which any was in force" (seed: u32) {
   for_many_worlds(seed, (world, day, trace) => {
     for point in day.losses() {
-      direct = trace.shares[point].filter(it => it.incident is not none and it.parent is none)
+      direct =
+        trace.losses[point].shares.filter(it => it.incident is not none and it.parent is none)
       var in_force = Set<Int>()
       for index in direct.filter_map(share => share.incident) {
         incident = world.incidents[index]
@@ -241,8 +242,8 @@ test "no train in a convoy ever carries the same second of the one ahead twice" 
     trace = Trace(day)
     for point, here in day.points {
       if here.train != "t{ahead + 1}" { continue }
-      for stretch in trace.stretches[point] {
-        share = trace.shares[point][stretch.share]
+      for stretch in trace.losses[point].stretches {
+        share = trace.losses[point].shares[stretch.share]
         marks.grow_by(stretch.seconds, if share.moving_off { none } else { share.incident })
       }
 
@@ -259,8 +260,8 @@ test "a wait never leaves a train carrying more from the one ahead than that one
   trace = Trace(day)
   var ahead = List<Size?>()  // For each second so far, the late train that it was lost behind.
   for point, here in day.points {
-    for stretch in trace.stretches[point] {
-      share = trace.shares[point][stretch.share]
+    for stretch in trace.losses[point].stretches {
+      share = trace.losses[point].shares[stretch.share]
       by = if share.hold?.reason == :late_train and not share.moving_off {
         share.hold?.by
       } else {
@@ -270,7 +271,7 @@ test "a wait never leaves a train carrying more from the one ahead than that one
       ahead.grow_by(stretch.seconds, by.map(it => day.points[it].first))
     }
 
-    for hold in trace.shares[point]
+    for hold in trace.losses[point].shares
         .filter_map(it => it.hold)
         .filter(it => it.reason is :late_train) {
       by = day.points[hold.by]
@@ -289,7 +290,7 @@ test "the order of the reports makes no difference" (seed: u32) {
 
 // What each second of a loss was lost to at that point. It's "" if it began unexplained there.
 fn causes_at(day: Day, trace: Trace, point: Size) -> List<Text> {
-  trace.shares[point].flat_map(share => {
+  trace.losses[point].shares.flat_map(share => {
     var cause = share.incident.map(index => day.incidents[index].id) else ""
     if share.hold is some(hold) and hold.reason is not :no_room { cause = "{hold}" }
     List.filled(share.seconds, cause)
@@ -303,7 +304,7 @@ test "a ruling changes only its own loss's causes, and only those that it takes"
     (before, after) = (Trace(plain), Trace(ruled))
     for point, here in plain.points {
       var expected = causes_at(plain, before, point)
-      if after.shares[point].any(share => share.ruled) {
+      if after.losses[point].shares.any(share => share.ruled) {
         ruling = ruled.rulings.get((here.train, here.at.timing)) else panic("it was ruled on")
         expected = expected.map(it => if ruling.takes is :all or it == "" {
           ruling.incident else ""
@@ -322,10 +323,10 @@ test "with no missed turn, a ruling on an origin changes no other incident's tot
   world.incidents.insert(0, samples.crew())
   day = world.day()
   trace = Trace(day)
-  if trace.shares.any(shares => shares.any(it => it.hold?.reason == :missed_turn)) { return }
+  if trace.losses.any(loss => loss.shares.any(it => it.hold?.reason == :missed_turn)) { return }
   before = samples.costs(day)
   for point in day.losses()
-      .filter(it => trace.shares[it].any(share => share.begins_unexplained())) {
+      .filter(it => trace.losses[it].shares.any(share => share.begins_unexplained())) {
     var ruled = copy world
     here = day.points[point]
     ruled.rulings[(here.train, here.at.timing)] = samples.ruling(day.newly_lost(point), "i0")
@@ -336,7 +337,7 @@ test "with no missed turn, a ruling on an origin changes no other incident's tot
 
 // The hold behind each second of a loss, or else the incident that it was lost to there.
 fn evidence_at(trace: Trace, point: Size) -> List<(Hold?, Size?)> {
-  trace.shares[point].flat_map(share => {
+  trace.losses[point].shares.flat_map(share => {
     List.filled(share.seconds, (share.hold, if share.hold is none { share.incident } else { none }))
   })
 }
@@ -348,11 +349,11 @@ test "an allowance changes no loss's size, and no second that had a cause" (seed
     without = Trace(strict.day())
     for point in 0..day.points.size {
       (before, after) = (evidence_at(without, point), evidence_at(trace, point))
-      expect before.size == after.size and not without.shares[point].any(it => it.moving_off)
+      expect before.size == after.size and not without.losses[point].shares.any(it => it.moving_off)
       changed = List.filled_by(before.size, it => it).filter(it => before[it] != after[it])
       expect changed.all(it => before[it] == (none, none))
       expect changed.size
-        == trace.shares[point].sum(it => if it.moving_off { it.seconds } else { 0 })
+        == trace.losses[point].shares.sum(it => if it.moving_off { it.seconds } else { 0 })
     }
   })
 }

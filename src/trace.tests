@@ -15,7 +15,7 @@ import ./worlds { World, before_and_after_rulings, random_convoy, random_world }
 fn traced(timetable: Timetable, reports: [Report], incidents: [Incident]) -> List<Text> {
   day = day_of(timetable, reports, incidents)
   trace = Trace(day)
-  day.losses().flat_map(point => trace.shares[point].map(share => {
+  day.losses().flat_map(point => trace.losses[point].shares.map(share => {
     incident = share.incident.map(index => day.incidents[index].id) else "unexplained"
     source = share.parent.map(parent => " from {day.points[parent.point].train}") else ""
     "{day.points[point].train}: {share.seconds / 60} {incident}{source}"
@@ -156,7 +156,7 @@ test "moving off goes to the cause of a wait's last second" {
   timetable = Timetable { ..queue(2, []).timetable, move_off_seconds: 20 }
   day = day_of(timetable, ran(["1A: Ash 08:15", "2A: Ash 08:17:15"]), [door_logged_late()])
   expect shown(day, "2A").last() == "15 unexplained by 1A train_ahead late_train"
-  expect Trace(day).shares[2].last()?.moving_off == true
+  expect Trace(day).losses[2].shares.last()?.moving_off == true
   expect costs(day) == [840, 975]
 }
 
@@ -319,7 +319,9 @@ test "moving off stands for none of the slow train's seconds" {
   day = world.day()
   expect shown(day, "2A")
     == behind_1a(["60 i2", "10 i2", "50 i1", "10 i1", "50 i1", "10 i1", "50 i1", "10 i1"])
-  expect Trace(day).shares.flat_map(it => it).all(it => it.moving_off == (it.seconds == 10))
+  expect Trace(day).losses
+    .flat_map(loss => loss.shares)
+    .all(it => it.moving_off == (it.seconds == 10))
   expect costs(day) == [0, 360, 130, 0]
 }
 
@@ -522,10 +524,10 @@ fn check(world: World) {
 }
 
 fn seconds_of(trace: Trace) -> List<List<Second>> {
-  var lost = List.filled(trace.shares.size, List<Second>())
-  for point, stretches in trace.stretches {
-    for stretch in stretches {
-      share = trace.shares[point][stretch.share]
+  var lost = List.filled(trace.losses.size, List<Second>())
+  for point, loss in trace.losses {
+    for stretch in loss.stretches {
+      share = loss.shares[stretch.share]
       lost[point].grow_by(stretch.seconds, Second {
         share: (point, Int(stretch.share)),
         incident: share.incident.map(each => Int(each)),
@@ -545,7 +547,7 @@ fn seconds_of(trace: Trace) -> List<List<Second>> {
 test "the random railways have every kind of hold, for every reason that it can have" {
   var seen = Set<Text>()
   for seed in 0..200 {
-    for share in Trace(random_world(u64(seed)).day()).shares.flat_map(shares => shares) {
+    for share in Trace(random_world(u64(seed)).day()).losses.flat_map(loss => loss.shares) {
       if share.hold is some(hold) { seen.add("{hold.kind.name} {hold.reason.name}") }
     }
   }
@@ -556,7 +558,7 @@ test "the random railways have every kind of hold, for every reason that it can 
 test "the random railways have trains moving off after each of those" {
   var seen = Set<Text>()
   for seed in 0..5000 {
-    for share in Trace(random_world(u64(seed)).day()).shares.flat_map(shares => shares) {
+    for share in Trace(random_world(u64(seed)).day()).losses.flat_map(loss => loss.shares) {
       if share.moving_off and share.hold is some(hold) {
         seen.add("{hold.kind.name} {hold.reason.name}")
       }

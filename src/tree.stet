@@ -2,7 +2,8 @@
 part proofs/tree
 
 import ./day { Day }
-import ./trace { ShareId, Trace }
+import ./loss { ShareId }
+import ./trace { Trace, elapsed }
 
 // `parent` is a position in the list of nodes. `branch_seconds` includes all that's below this one.
 pub data Node { share: ShareId, parent: Size?, depth: Int, branch_seconds: Int }
@@ -85,7 +86,7 @@ fn children_by_parent(day: Day, trace: Trace, incident: Size) -> Children {
     }
 
     prove not losses[..done].has(point)
-    for index, share in trace.shares[point] {
+    for index, share in trace.losses[point].shares {
       invariant lists_only_children(children, trace, incident)
       invariant every id: ShareId {
         is_listed(children, trace, id)

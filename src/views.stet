@@ -5,12 +5,13 @@ import time { Date, Timestamp }
 import ./causes { in_force }
 import ./day { Day, Point, last_late_by }
 import ./holds { HoldKind, Reason, may_blame }
+import ./loss { Share }
 import ./origins { Origin, costliest }
 import ./rulings { gives }
 import ./times { timestamp }
 import ./timetable { Event, Timing }
 import ./totals { Total, Totals, all_lost, charged }
-import ./trace { Share, Trace, lost_to }
+import ./trace { Trace, lost_to }
 import ./tree
 
 // Where and when a train was.
@@ -87,13 +88,14 @@ pub fn loss_view(day: Day, trace: Trace, point: Size) -> LossView {
   claim result.shares.sum(shown => shown.seconds) == day.growth(point)
 
   // The shares are the trace's, and a train is only named if it may be blamed.
-  claim result.shares.size == trace.shares[point].size
+  claim result.shares.size == trace.losses[point].shares.size
   claim every index, shown in result.shares {
-    shown.seconds == trace.shares[point][index].seconds
-      and shown.incident == trace.shares[point][index].incident.map(each => day.incidents[each].id)
-      and shown.held_by?.reason == trace.shares[point][index].hold?.reason
-      and shown.ruled == trace.shares[point][index].ruled
-      and shown.moving_off == trace.shares[point][index].moving_off
+    shown.seconds == trace.losses[point].shares[index].seconds
+      and shown.incident
+        == trace.losses[point].shares[index].incident.map(each => day.incidents[each].id)
+      and shown.held_by?.reason == trace.losses[point].shares[index].hold?.reason
+      and shown.ruled == trace.losses[point].shares[index].ruled
+      and shown.moving_off == trace.losses[point].shares[index].moving_off
   }
 
   // Moving off is shown as a share of the wait just before it is, and is no longer than the
@@ -121,7 +123,7 @@ pub fn loss_view(day: Day, trace: Trace, point: Size) -> LossView {
     point: point_view(day, point),
     carried_seconds: day.carried(point),
     lost_seconds: day.newly_lost(point),
-    shares: trace.shares[point].map(share => share_view(day, share)),
+    shares: trace.losses[point].shares.map(share => share_view(day, share)),
   }
 }
 
@@ -156,7 +158,7 @@ pub data IncidentCost is Json { id: Text, title: Text, total: format.Flat<TotalV
 
 spec fn IncidentCost.is_for(self, day: Day, trace: Trace, incident: Size) -> Bool {
   @id == day.incidents.get(incident)?.id
-    and @total.value.seconds == trace.shares.sum(shares => charged(shares, incident))
+    and @total.value.seconds == trace.losses.sum(loss => charged(loss.shares, incident))
 }
 
 fn incident_cost(day: Day, totals: Totals, index: Size) -> IncidentCost {
@@ -312,14 +314,14 @@ pub fn tree_view(day: Day, incident: Size) -> TreeView {
 
     share = trace.share(node.share)
     prove node.fits(trace, incident, found[..id])
-    prove trace.has_source(
+    prove trace.has_parent(
       day,
       node.share.point,
-      trace.shares[node.share.point][..node.share.index],
+      trace.losses[node.share.point].shares[..node.share.index],
       share,
     )
     prove if share.parent is none and not share.ruled {
-      share.seconds <= lost_to(trace.shares[node.share.point], incident)
+      share.seconds <= lost_to(trace.losses[node.share.point].shares, incident)
     }
 
     nodes.push(NodeView {

@@ -2,9 +2,7 @@
 part of trace
 
 spec fn Trace.has_traced(self, day: Day, point: Int) -> Bool {
-  0 <= point < @shares.size
-    and point < @stretches.size
-    and length(@stretches[point]) == day.growth(point)
+  0 <= point < @losses.size and length(@losses[point].stretches) == day.growth(point)
 }
 
 // All of the train's points before this one have their shares.
@@ -23,14 +21,6 @@ spec fn Trace.is_ready_for(self, day: Day, point: Size) -> Bool {
         @has_traced(day, each)
       }
     }
-}
-
-// Whether both the last share and the last second have this cause.
-spec fn ends_with(shares: [Share], stretches: [Stretch], cause: Cause) -> Bool {
-  last = stretches.last() else return false
-  last.share < shares.size
-    and shares[last.share].cause() == cause
-    and shares[shares.size - 1].cause() == cause
 }
 
 proof fn adds_to_one_cause(day: Day, before: [Share], after: [Share], cause: Cause) {
@@ -67,16 +57,16 @@ spec fn has_reached(runs: [Ages], run: Int, age: Int, seconds: Int) -> Bool {
     and seconds == seconds_in(runs[..run]) + max(age - runs[run].from, 0)
 }
 
-// A point that had no shares was nobody's parent, so giving it some changes no other's source.
-proof fn sources_are_kept(day: Day, before: Trace, after: Trace, point: Size) {
-  require point < before.shares.size,
-    before.shares[point].is_empty(),
-    after.shares.size == before.shares.size,
+// A point that had no shares was nobody's parent, so giving it some changes no other's parent.
+proof fn parents_are_kept(day: Day, before: Trace, after: Trace, point: Size) {
+  require point < before.losses.size,
+    before.losses[point].shares.is_empty(),
+    after.losses.size == before.losses.size,
     after.order == before.order
-  require every each, shares in before.shares { each == point or after.shares[each] == shares }
-  require every each, shares in before.shares { before.have_sources(day, each, shares) }
-  require before.have_sources(day, point, after.shares[point])
-  claim every each, shares in after.shares { after.have_sources(day, each, shares) }
+  require every each, loss in before.losses { each == point or after.losses[each] == loss }
+  require every each, loss in before.losses { before.have_parents(day, each, loss.shares) }
+  require before.have_parents(day, point, after.losses[point].shares)
+  claim every each, loss in after.losses { after.have_parents(day, each, loss.shares) }
 }
 
 // Whether the parts reach back to what the train brought to the point, or if it brought nothing, to

@@ -33,12 +33,7 @@ proof fn is_reached(day: Day, trace: Trace, incident: Size, nodes: [Node], id: S
     if is_child(trace, incident, nodes, each) { has_node(nodes, each) }
   }
 
-  decreases (
-    (day.points.get(id.point)?.actual else 0) + (1 << 63),
-    trace.order.turn(id.point),
-    id.point,
-    id.index,
-  )
+  decreases (elapsed(day, id.point), trace.order.turn(id.point), id.point, id.index)
   claim has_node(nodes, id)
 
   if trace.find(id)?.parent is some(parent) { is_reached(day, trace, incident, nodes, parent) }

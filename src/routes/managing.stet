@@ -5,11 +5,12 @@ import json { Json }
 import time { Date }
 import server/http { Request, Response, SignedIn }
 import server/verbs { Verbs }
+import /src/loss { Share }
 import /src/ranking { Measure, Ranked, Ranking }
 import /src/refusal { invalid }
 import /src/state { database }
 import /src/timetable { Name }
-import /src/trace { Share, Trace }
+import /src/trace { Trace }
 import /src/views { LossView, Summary, Unexplained }
 
 pub fn add_routes(edit router: http.Router<Text>) {
@@ -49,8 +50,8 @@ fn losses(_: SignedIn<Text>, request: Request, day: Date, wanted: WantedLosses) 
     ran = error.found(state.day(day))
     if wanted.train is some(name) { _ = error.found(state.train(day, name)) }
     trace = Trace(ran)
-    matching =
-      ran.losses().filter(point => wanted.matches(ran.points[point].train, trace.shares[point]))
+    matching = ran.losses()
+      .filter(point => wanted.matches(ran.points[point].train, trace.losses[point].shares))
     rest = matching[min(wanted.from, matching.size)..]
     Losses {
       losses: rest.first_items(wanted.limit).map(point => views.loss_view(ran, trace, point)),
