@@ -315,7 +315,12 @@ pub fn Traffic.holds(self, day: Day, point: Size, waited: Waited) -> List<Hold> 
       if wait.taken is some(taken) {
         @out_of_turn(day, point, wait, taken)
       } else if last.get(by.first) == index {
-        in_turn(day, point, wait, max(by.lateness() - waited.still_carried(day, point, wait.by), 0))
+        in_turn(
+          day,
+          point,
+          wait,
+          max(by.lateness() - waited.seconds_already_taken(day, point, wait.by), 0),
+        )
       } else {
         in_turn(day, point, wait, 0)
       }
@@ -338,18 +343,10 @@ fn ended_last(day: Day, waits: [Wait]) -> Map<Size, Size> {
 }
 
 // A train that was due first holds this one from the start. Its lateness accounts for the last
-// `passed_on` seconds of that, and any before those are the timetable's.
-fn in_turn(day: Day, point: Size, wait: Wait, passed_on: Int) -> List<Hold> {
+// `covered` seconds of that, and any before those are the timetable's.
+fn in_turn(day: Day, point: Size, wait: Wait, covered: Int) -> List<Hold> {
   Wait { kind, by, track, until, .. } = wait
-  late = Hold {
-    kind,
-    reason: :late_train,
-    by,
-    track,
-    from: until - passed_on,
-    until,
-    in_turn: true,
-  }
+  late = Hold { kind, reason: :late_train, by, track, from: until - covered, until, in_turn: true }
 
   [late, Hold { ..late, reason: :no_room, from: day.due(point), until: late.from }]
 }

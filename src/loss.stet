@@ -1,6 +1,7 @@
 // The seconds that a train lost at one point, and what each was lost to.
 import ./causes { Cause }
 import ./holds { Hold }
+import ./ranges { Range, take_newest }
 
 pub data ShareId { point: Size, index: Size }
 
@@ -48,7 +49,7 @@ spec fn moves_off_from(share: Share, wait: Share) -> Bool {
 // tens of millions of these, so they're kept small.
 pub data Stretch { share: u32, seconds: u32 }
 
-pub spec fn length(stretches: [Stretch]) -> Int { stretches.sum(each => Int(each.seconds)) }
+spec fn length(stretches: [Stretch]) -> Int { stretches.sum(each => Int(each.seconds)) }
 
 // The unexplained share at this position was passed on from the late train's unexplained seconds
 // `from..until`, counted from its oldest. A wait that leaves some out has a source on each side.
@@ -57,12 +58,13 @@ pub data Source { share: Size, from: Int, until: Int }
 // A wait has one share for each incident, so `shares` only go by their first seconds. `stretches`
 // has all of the seconds in order, and `sources` is for finding their origins.
 pub type Loss {
+  pub readonly seconds: Int = 0,
   pub readonly shares: List<Share> = [],
   pub readonly stretches: List<Stretch> = [],
   pub readonly sources: List<Source> = [],
   pub readonly unexplained_so_far: Int = 0,  // In this loss and its train's earlier ones.
 }
-  claim length(@stretches) == @shares.sum(share => share.seconds)
+  claim @shares.sum(share => share.seconds) == @seconds and length(@stretches) == @seconds
 
 // Returns an empty loss, for a train whose earlier ones have this many unexplained seconds.
 pub fn Loss.new(unexplained_so_far: Int) -> Loss { Loss { unexplained_so_far } }
@@ -77,6 +79,7 @@ pub spec fn Loss.ends_with(self, cause: Cause) -> Bool {
 
 // Adds a share whose seconds are all in a row.
 pub fn Loss.add(edit self, take share: Share) {
+  @seconds += share.seconds
   if share.incident is none { @unexplained_so_far += share.seconds }
   @stretches.push(Stretch { share: u32(@shares.size), seconds: u32(share.seconds) })
   @shares.push(share)
@@ -91,6 +94,29 @@ pub fn Loss.add_moving_off(edit self, seconds: Int) {
 // Some seconds in a row of a late train's share. `unexplained_before` is how many unexplained
 // seconds that train had lost before them.
 pub data Part { id: ShareId, incident: Size?, seconds: Int, unexplained_before: Int }
+
+// Takes the `wanted` seconds that are in this loss, and adds them to `parts` from the newest. The
+// loss is at `point`, and has its train's seconds up to `until`. None that's wanted is newer.
+pub fn Loss.find_parts(
+  self,
+  point: Size,
+  until: Int,
+  edit wanted: List<Range>,
+  edit parts: List<Part>,
+) {
+  var from = until, unexplained = @unexplained_so_far
+  for stretch in reverse @stretches {
+    newest = wanted.last() else return
+    if newest.until <= until - @seconds { return }
+    (id, incident) = (ShareId { point, index: stretch.share }, @shares[stretch.share].incident)
+    from -= stretch.seconds
+    if incident is none { unexplained -= stretch.seconds }
+    while take_newest(edit wanted, from) is some(range) {
+      unexplained_before = unexplained + if incident is none { range.from - from } else { 0 }
+      parts.push(Part { id, incident, seconds: range.seconds(), unexplained_before })
+    }
+  }
+}
 
 fn Part.child(self, seconds: Int, hold: Hold) -> Share {
   Share { seconds, incident: @incident, hold, parent: @id }
@@ -128,6 +154,7 @@ pub fn Loss.add_wait(edit self, hold: Hold, parts: [Part]) {
     }
   }
 
+  @seconds += shares.sum(share => share.seconds)
   @shares.append(shares)
   @stretches.append(stretches)
 }

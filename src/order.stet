@@ -43,7 +43,7 @@ pub fn Order.new(day: Day, edit evidence: Evidence) -> Order {
   for together in losses.chunks_by(point => day.reported(point)) {
     for index, pieces in break_rings(day, together, waited, edit evidence) {
       awaited[together[index]] = pieces.filter_map(piece => piece.held_by())
-      waited.add(day, together[index], pieces)
+      waited.add(day, together[index], waited.pick(day, together[index], pieces))
     }
   }
 

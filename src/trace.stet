@@ -4,15 +4,15 @@
 // or slack in a gap, uses up the oldest delay first.
 part proofs/trace
 
-import ./ages { Ages, go_back_within, seconds_in }
 import ./allowance { after_allowance, follow_their_holds }
 import ./causes { Evidence, Cause, Span, in_force, rank, run_on_from, seconds_ranked, seconds_to }
 import ./day { Day, last_late_by, late_by }
 import ./holds { Hold, is_fair }
-import ./loss { Loss, Part, Share, ShareId, follow_their_waits, length }
+import ./loss { Loss, Part, Share, ShareId, follow_their_waits }
 import ./order { Order }
+import ./ranges { Range, are_within, seconds_in }
 import ./rulings { after_ruling, gives, is_overruled, follows_ruling }
-import ./waited { Waited }
+import ./waited { Pick, Waited }
 
 // `losses` has one for each point. It's empty if nothing was lost there.
 pub data Trace { losses: List<Loss>, order: Order }
@@ -191,13 +191,14 @@ pub fn Trace.new(day: Day) -> Trace {
     // Neither the order nor `waited` sees the allowance or the rulings, so they change no other
     // loss's holds.
     explained = evidence.explain(day, point, waited)
-    waited.add(day, point, explained)
+    picks = waited.pick(day, point, explained)
     allowed = after_allowance(explained, day.timetable.move_off_seconds)
     pieces = after_ruling(day, point, allowed)
     trace.order.check_allows(day, point, pieces)
 
     spec before = trace
-    trace.losses[point] = trace.loss_at(day, point, pieces, waited)
+    trace.losses[point] = trace.loss_at(day, point, pieces, picks, waited)
+    waited.add(day, point, picks)
     proof parents_are_kept(day, before, trace, point)
   }
 
@@ -207,10 +208,17 @@ pub fn Trace.new(day: Day) -> Trace {
 pub fn Trace.share(self, id: ShareId) -> read Share { @losses[id.point].shares[id.index] }
 
 // Works out where each of a loss's pieces began.
-fn Trace.loss_at(self, day: Day, point: Size, pieces: [Span], waited: Waited) -> Loss {
+fn Trace.loss_at(
+  self,
+  day: Day,
+  point: Size,
+  pieces: [Span],
+  picks: [Pick],
+  waited: Waited,
+) -> Loss {
   proved require @is_ready_for(day, point), @is_sound(day)
   proved require run_on_from(pieces, day.points[point].at.planned + carried(day, point))
-  proved require follow_their_holds(pieces)
+  proved require follow_their_holds(pieces), every pick in picks { pick.is_sound(day, waited) }
   proved require every piece in pieces {
     piece.is_fair(day, point)
       and @order.allows(day, point, piece)
@@ -234,7 +242,7 @@ fn Trace.loss_at(self, day: Day, point: Size, pieces: [Span], waited: Waited) ->
     invariant done == 0 or loss.ends_with(pieces[done - 1].cause)
 
     spec before = loss.shares
-    @add_piece(day, point, piece, waited, edit loss)
+    @add_piece(day, point, piece, picks, waited, edit loss)
     proof adds_to_one_cause(day, before, loss.shares, piece.cause)
   }
 
@@ -242,13 +250,21 @@ fn Trace.loss_at(self, day: Day, point: Size, pieces: [Span], waited: Waited) ->
 }
 
 // Adds the next piece to what the point has lost so far.
-fn Trace.add_piece(self, day: Day, point: Size, piece: Span, waited: Waited, edit loss: Loss) {
+fn Trace.add_piece(
+  self,
+  day: Day,
+  point: Size,
+  piece: Span,
+  picks: [Pick],
+  waited: Waited,
+  edit loss: Loss,
+) {
   proved require @is_ready_for(day, point), @is_sound(day), piece.is_fair(day, point)
   proved require @order.allows(day, point, piece), follows_ruling(day, point, piece.cause)
   proved require piece.from < piece.until,
     every share in loss.shares { is_sound(day, point, share) }
-  proved require piece.from
-    == day.points[point].at.planned + carried(day, point) + length(loss.stretches)
+  proved require piece.from == day.points[point].at.planned + carried(day, point) + loss.seconds
+  proved require every pick in picks { pick.is_sound(day, waited) }
   proved require if piece.cause is :moving_off(hold) {
     loss.ends_with(:held(hold)) and @have_parents(day, point, loss.shares)
   }
@@ -271,20 +287,56 @@ fn Trace.add_piece(self, day: Day, point: Size, piece: Span, waited: Waited, edi
     :held(hold) => match hold.reason {
       :no_room => loss.add(Share { seconds, hold })
       :late_train => {
-        runs = waited.passed_on(day, point, piece, hold)
-        loss.add_wait(hold, @parts_aged(day, hold.by, @losses[hold.by], runs))
+        Pick { by, ranges, .. } = pick_for(picks, piece)
+        lateness = waited.lateness(day, by, day.reported(by))
+        loss.add_wait(hold, @parts_of(day, by, @losses[by], lateness, ranges))
       }
       :missed_turn => {
-        lateness = Ages { from: 0, until: piece.from - day.points[point].at.planned }
-        own = @parts_aged(day, point, loss, [lateness])
+        lateness = waited.lateness(day, point, piece.from)
+        own = @parts_of(day, point, loss, lateness, [lateness])
         loss.add_missed_turn(hold, seconds, own)
       }
     }
   }
 }
 
+fn pick_for(picks: [Pick], piece: Span) -> read Pick {
+  picks.first_where(
+    each => (each.from, each.until) == (piece.from, piece.until) and piece.held_by() == each.by
+  ) else panic("the allowance and the rulings leave a wait as it was, or take all of it")
+}
+
+// Returns the parts that make up the `wanted` seconds of a train's lateness, from the newest.
+// `latest` is what it has lost at this point.
+fn Trace.parts_of(
+  self,
+  day: Day,
+  point: Size,
+  latest: Loss,
+  lateness: Range,
+  take wanted: List<Range>,
+) -> List<Part> {
+  // The train has always lost enough, so this never runs out of seconds.
+  proved require @is_traced_up_to(day, point), are_within(wanted, lateness)
+  proved require lateness.until - lateness.from <= carried(day, point) + latest.seconds
+  claim result.sum(part => part.seconds) == seconds_in(old wanted)
+  claim every part in result {
+    part.seconds > 0 and @is_part(day, point, latest.shares, part)
+  }
+
+  var parts = List<Part>(), until = lateness.until
+  for earlier in reverse day.points[point].first..point + 1 {
+    if wanted.is_empty() { break }
+    loss = if earlier == point { latest } else { @losses[earlier] }
+    loss.find_parts(earlier, until, edit wanted, edit parts)
+    until -= loss.seconds
+  }
+
+  parts
+}
+
 // Returns how many seconds each share has in a train's lateness at this point. It's much faster
-// than `parts_aged`, but goes by how the shares are listed. So it's only exact for each wait as a
+// than `parts_of`, but goes by how the shares are listed. So it's only exact for each wait as a
 // whole.
 pub fn Trace.lateness_at(self, day: Day, point: Size) -> List<(ShareId, Int)> {
   proved require @accounts_for(day), @is_sound(day), point < day.points.size
@@ -319,63 +371,6 @@ pub fn Trace.lateness_at(self, day: Day, point: Size) -> List<(ShareId, Int)> {
       seconds = min(share.seconds, wanted)
       wanted -= seconds
       if seconds > 0 { parts.push((ShareId { point: earlier, index }, seconds)) }
-    }
-  }
-
-  parts
-}
-
-// Goes back through the seconds that a train has lost, from `latest`, its loss at this point. It
-// returns those that are in the runs, from the newest.
-fn Trace.parts_aged(self, day: Day, point: Size, latest: Loss, runs: [Ages]) -> List<Part> {
-  // The train has always lost enough, so this never runs out of seconds.
-  proved require @is_traced_up_to(day, point)
-  proved require go_back_within(runs, carried(day, point) + length(latest.stretches))
-  claim result.sum(part => part.seconds) == seconds_in(runs)
-  claim every part in result {
-    part.seconds > 0 and @is_part(day, point, latest.shares, part)
-  }
-
-  var parts = List<Part>(), run = 0, age = 0
-  for earlier in reverse day.points[point].first..point + 1 {
-    invariant if earlier > point {
-      age == 0
-    } else {
-      carried(day, point) + length(latest.stretches) - age
-        <= last_late_by(day.points, day.points[point].first, earlier)
-    }
-
-    if run == runs.size { break }
-    if earlier < point and age + day.newly_lost(earlier) <= runs[run].from {
-      age += day.newly_lost(earlier)
-      continue
-    }
-
-    loss = if earlier == point { latest } else { @losses[earlier] }
-    var unexplained = loss.unexplained_so_far
-    for at, stretch in reverse loss.stretches {
-      invariant has_reached(runs, run, age, parts.sum(part => part.seconds))
-      invariant carried(day, point) + length(latest.stretches) - age
-        <= last_late_by(day.points, day.points[point].first, earlier) + length(loss.stretches[..at])
-
-      if run == runs.size { return parts }
-      (id, end) = (ShareId { point: earlier, index: stretch.share }, age + stretch.seconds)
-      incident = loss.shares[id.index].incident
-      if incident is none { unexplained -= stretch.seconds }
-      while run < runs.size and runs[run].from < end {
-        invariant has_reached(runs, run, age, parts.sum(part => part.seconds))
-
-        (from, until) = (max(runs[run].from, age), min(runs[run].until, end))
-        unexplained_before = unexplained + if incident is none { end - until } else { 0 }
-        if from < until {
-          parts.push(Part { id, incident, seconds: until - from, unexplained_before })
-        }
-
-        if until < runs[run].until { break }
-        run += 1
-      }
-
-      age = end
     }
   }
 

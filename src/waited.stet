@@ -1,16 +1,20 @@
-// Which seconds of which late trains each train has taken on, so that none is passed to it again.
-import ./ages { Ages, go_back_within, newest_except, seconds_in }
+// Picks which of a late train's seconds each wait passes on, and remembers them, so that none is
+// passed again to a train that still carries it.
 import ./causes { Span }
 import ./day { Day, late_by }
-import ./holds { Hold }
+import ./ranges { Range, are_within, newest_except, seconds_in }
 
-// The late train's seconds `from..until` became the held train's, from its second `at` on.
-data Passed { at: Int, from: Int, until: Int }
+// A wait from `from` until `until`, behind the late event `by`, stands for these of that train's
+// seconds.
+pub data Pick { from: Int, until: Int, by: Size, ranges: List<Range> }
 
-// Here a train is given by its first point, and its lost seconds are numbered from the oldest.
+// These of the late train's seconds became the held train's, from its own second `at` on.
+data Taken { at: Int, range: Range }
+
+// Here a train is given by its first point.
 pub type Waited {
-  lost: List<Int>,  // By point, how many its train has once it's past there.
-  behind: Map<(Size, Size), List<Passed>>,  // By held and late train, in the held one's order.
+  lost: List<Int>,  // By point, how many seconds its train has lost once it's past there.
+  behind: Map<(Size, Size), List<Taken>>,  // By held and late train, in the held one's order.
 }
 
 pub fn Waited.new(day: Day) -> Waited {
@@ -22,64 +26,83 @@ pub fn Waited.new(day: Day) -> Waited {
   Waited { lost, behind: Map() }
 }
 
-// Adds a train's next loss, as the evidence explains it: before rulings, and without moving off.
-pub fn Waited.add(edit self, day: Day, point: Size, pieces: [Span]) {
+// Returns the seconds that a train is late by at the time `now`. That's this point's report, or a
+// time when it was overdue there.
+pub fn Waited.lateness(self, day: Day, point: Size, now: Int) -> Range {
+  still_to_lose = day.reported(point) - now
+  until = @lost[point] - still_to_lose
+  Range { from: until - (now - day.points[point].at.planned), until }
+}
+
+pub spec fn Pick.is_sound(self, day: Day, waited: Waited) -> Bool {
+  here = day.points.get(@by) else return false
+  until = waited.lost.get(@by) else return false
+  are_within(@ranges, Range { from: until - late_by(here), until })
+    and seconds_in(@ranges) == @until - @from
+}
+
+// Returns a pick for each `late_train` piece of a train's next loss, as the evidence explains it:
+// before rulings, and without moving off. A hold's last second stands for the newest that can be
+// passed on.
+pub fn Waited.pick(self, day: Day, point: Size, pieces: [Span]) -> List<Pick> {
+  claim every each in result { each.is_sound(day, self) }
+
+  var picks = List<Pick>()
   for piece in pieces {
     :held(hold) = piece.cause else continue
     if hold.reason is not :late_train { continue }
-    runs = @passed_on(day, point, piece, hold)
-    edit waits = @behind.get_or_insert((day.points[point].first, day.points[hold.by].first), [])
-    var at = @lost[point] - (day.reported(point) - piece.from)
-    for run in reverse runs {
-      (from, until) = (@lost[hold.by] - run.until, @lost[hold.by] - run.from)
-      if edit waits.last() is some(last)
-          and last.until == from
-          and last.at - last.from == at - from {
-        last.until = until  // This keeps the list short for a train that's held all along its run.
+    left_out = if hold.in_turn { @already_taken(day, point, hold.by) } else { List<Range>() }
+    lateness = @lateness(day, hold.by, day.reported(hold.by))
+    ranges =
+      newest_except(lateness, left_out, skip: hold.until - piece.until, count: piece.seconds())
+    picks.push(Pick { from: piece.from, until: piece.until, by: hold.by, ranges })
+  }
+
+  picks
+}
+
+// Records all of a loss's picks together, since a train only carries what it lost before that loss.
+pub fn Waited.add(edit self, day: Day, point: Size, picks: [Pick]) {
+  for pick in picks {
+    var at = @lateness(day, point, pick.from).until
+    edit taken = @behind.get_or_insert((day.points[point].first, day.points[pick.by].first), [])
+    for range in pick.ranges {
+      // Joining them keeps the list short for a train that's held all along its run.
+      if edit taken.last() is some(last) and last.goes_on_with(at, range) {
+        last.range.until = range.until
       } else {
-        waits.push(Passed { at, from, until })
+        taken.push(Taken { at, range })
       }
 
-      at += until - from
+      at += range.seconds()
     }
   }
 }
 
-// Returns the seconds of the late train's lateness that a piece of its hold stands for. The hold's
-// last second stands for the newest that can be passed on.
-pub fn Waited.passed_on(self, day: Day, point: Size, piece: Span, hold: Hold) -> List<Ages> {
-  require piece.from <= piece.until <= hold.until
-  claim go_back_within(result, late_by(day.points[hold.by]))
-  claim seconds_in(result) == piece.until - piece.from
-
-  left_out = if hold.in_turn { @carried(day, point, hold.by) } else { List<Ages>() }
-  newest_except(day.points[hold.by].lateness(), left_out, hold.until - piece.until, piece.seconds())
+fn Taken.goes_on_with(self, at: Int, range: Range) -> Bool {
+  at == @at + @range.seconds() and range.from == @range.until
 }
 
-// Returns how much of the lateness that a train brings to this point it lost behind the train of
+// Returns how much of the lateness that a train brings to its next loss it took from the train of
 // `by`.
-pub fn Waited.still_carried(self, day: Day, point: Size, by: Size) -> Int {
+pub fn Waited.seconds_already_taken(self, day: Day, point: Size, by: Size) -> Int {
   claim result >= 0
 
-  @carried(day, point, by).sum(run => run.until - run.from)
+  @already_taken(day, point, by).sum(range => range.until - range.from)
 }
 
-// Returns the late train's seconds that a train still carries as it comes to this point, by their
-// ages at `by`. Its losses before this point have to have been added.
-fn Waited.carried(self, day: Day, point: Size, by: Size) -> List<Ages> {
-  claim every run in result { run.from < run.until }
+// Returns the seconds of the train of `by` that another still carries as it comes to its next loss.
+fn Waited.already_taken(self, day: Day, point: Size, by: Size) -> List<Range> {
+  claim every range in result { range.from < range.until }
 
-  waits = @behind.get((day.points[point].first, day.points[by].first)) else return []
-  before = @lost[point] - day.newly_lost(point)
-  made_up = before - day.carried(point)
-  var runs = List<Ages>()
-  for wait in reverse waits {
-    if wait.at >= before { continue }
-    from = wait.from + max(made_up - wait.at, 0)
-    until = min(wait.until, wait.from + before - wait.at)
-    if from >= until { break }
-    runs.push(Ages { from: @lost[by] - until, until: @lost[by] - from })
+  taken = @behind.get((day.points[point].first, day.points[by].first)) else return []
+  carried = @lateness(day, point, day.due(point))
+  var ranges = List<Range>()
+  for each in reverse taken {
+    made_up = max(carried.from - each.at, 0)
+    if made_up >= each.range.seconds() { break }
+    ranges.push(Range { ..each.range, from: each.range.from + made_up })
   }
 
-  runs
+  ranges
 }

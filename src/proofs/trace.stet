@@ -2,7 +2,7 @@
 part of trace
 
 spec fn Trace.has_traced(self, day: Day, point: Int) -> Bool {
-  0 <= point < @losses.size and length(@losses[point].stretches) == day.growth(point)
+  0 <= point < @losses.size and @losses[point].seconds == day.growth(point)
 }
 
 // All of the train's points before this one have their shares.
@@ -46,15 +46,6 @@ spec fn Trace.is_part(self, day: Day, point: Size, latest: [Share], part: Part) 
     and day.points[point].first <= part.id.point <= point
     and whole is some(share)
     and share.incident == part.incident
-}
-
-// Whether `seconds` is all that the runs have before `age`, where `run` is the first that's
-// unfinished.
-spec fn has_reached(runs: [Ages], run: Int, age: Int, seconds: Int) -> Bool {
-  if run == runs.size { return seconds == seconds_in(runs) }
-  0 <= run < runs.size
-    and age < runs[run].until
-    and seconds == seconds_in(runs[..run]) + max(age - runs[run].from, 0)
 }
 
 // A point that had no shares was nobody's parent, so giving it some changes no other's parent.
