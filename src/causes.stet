@@ -3,7 +3,7 @@
 part proofs/causes
 
 import ./day { Day, Point, last_late_by, last_reported, late_by }
-import ./holds { Hold, Traffic, is_fair }
+import ./holds { Dropped, Hold, Traffic, is_fair }
 import ./incident { Incident }
 import ./times { second_of }
 import ./waited { Waited }
@@ -97,7 +97,7 @@ fn first_piece(from: Int, until: Int, candidates: [Span]) -> Span {
 
 // All that's needed to explain a day's losses, arranged for looking up.
 pub type Evidence {
-  traffic: Traffic,
+  pub readonly traffic: Traffic,
   incidents: Map<Text, List<Size>>,  // Each is under one of the names that it has to match.
 }
 
@@ -218,13 +218,15 @@ pub fn Evidence.new(day: Day) -> Evidence {
   Evidence { traffic: Traffic(day), incidents }
 }
 
-pub fn Evidence.tied(self, day: Day) -> Set<Size> { @traffic.tied(day) }
-
-pub fn Evidence.drop_wait(edit self, point: Size, by: Size) { @traffic.drop_wait(point, by) }
-
 // Divides the time that was lost at this point among its causes. `waited` has the train's earlier
 // losses.
-pub fn Evidence.explain(self, day: Day, point: Size, waited: Waited) -> List<Span> {
+pub fn Evidence.explain(
+  self,
+  day: Day,
+  point: Size,
+  waited: Waited,
+  dropped: Dropped,
+) -> List<Span> {
   proved require @is_for(day)
   claim result.sum(piece => piece.until - piece.from) == day.growth(point)
   claim run_on_from(
@@ -247,7 +249,7 @@ pub fn Evidence.explain(self, day: Day, point: Size, waited: Waited) -> List<Spa
   }
 
   // Where several trains held this one, the one that let it go last is what it waited for.
-  var holds = @traffic.holds(day, point, waited)
+  var holds = @traffic.holds(day, point, waited, dropped)
   holds.sort_by_int(hold => -hold.until)
 
   latest = incident_spans(day, point, @incidents_met(day, point))

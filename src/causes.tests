@@ -34,7 +34,7 @@ test "each second goes to the first candidate that covers it" (
 fn last_loss(timetable: Timetable, reports: [Report], incidents: [Incident]) -> List<Text> {
   day = day_of(timetable, reports, incidents)
   point = day.losses().last() else return []
-  Evidence(day).explain(day, point, Waited(day)).map(piece => {
+  Evidence(day).explain(day, point, Waited(day), Dropped()).map(piece => {
     cause: Text = match piece.cause {
       :incident(index) => day.incidents[index].id
       :held(hold) => "{hold.kind.name} {day.points[hold.by].train}"

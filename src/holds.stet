@@ -159,8 +159,6 @@ pub type Traffic {
 
   // By a train's first departure, the arrival since which its vehicle had stood at that platform.
   stays: Map<Size, Size> = Map(),
-
-  dropped: Set<(Size, Size)> = Set(),  // Each is a point, and one that it can't have waited for.
 }
 
 pub spec fn Traffic.is_for(self, day: Day) -> Bool {
@@ -286,24 +284,25 @@ pub fn Traffic.tied(self, day: Day) -> Set<Size> {
   tied
 }
 
-// From now on, the event `by` doesn't hold this point.
-pub fn Traffic.drop_wait(edit self, point: Size, by: Size) { @dropped.add((point, by)) }
+// Waits that don't count, as they closed a ring. Each is a point, and one that it can't have waited
+// for.
+pub type Dropped = Set<(Size, Size)>
 
 // Returns all that held the train while it was overdue at this point. They may overlap.
-pub fn Traffic.holds(self, day: Day, point: Size, waited: Waited) -> List<Hold> {
+pub fn Traffic.holds(self, day: Day, point: Size, waited: Waited, dropped: Dropped) -> List<Hold> {
   proved require @is_for(day)
   claim every hold in result { is_fair(day, point, hold) }
 
   var waits = List<Wait>()
   if @waits.get(point) is some(at_links) {
-    waits = at_links.filter(wait => not @dropped.has((point, wait.by)))
+    waits = at_links.filter(wait => not dropped.has((point, wait.by)))
   }
 
   at = day.points[point].at
   for track in [at.platform, at.line] {
     invariant every wait in waits { wait.is_fair(day, point) }
 
-    waits.append(@queue(day, point, track else continue))
+    waits.append(@queue(day, point, track else continue, dropped))
   }
 
   // A late train passes on its lateness once, and not what this one still carries from it.
@@ -380,7 +379,7 @@ fn Traffic.brought(self, came_on: Point, leaving: Point) -> Int {
 }
 
 // Goes back through the trains that passed this end of the track just before this one.
-fn Traffic.queue(self, day: Day, point: Size, track: Name) -> List<Wait> {
+fn Traffic.queue(self, day: Day, point: Size, track: Name, dropped: Dropped) -> List<Wait> {
   proved require @is_for(day), is_on(day, point, track)
   claim every wait in result { wait.is_fair(day, point) }
 
@@ -395,7 +394,7 @@ fn Traffic.queue(self, day: Day, point: Size, track: Name) -> List<Wait> {
   for by in reverse passed {
     until = min(day.reported(by) + gap, now)
     if until <= day.due(point) { break }
-    if not @was_first(day, by, point, track) or @dropped.has((point, by)) { continue }
+    if not @was_first(day, by, point, track) or dropped.has((point, by)) { continue }
     trains.push_unique(day.points[by].first)
     if trains.size > max_queue { break }
     came_on = day.points[@vehicle_entry(day, by, track)]

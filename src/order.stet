@@ -3,10 +3,11 @@
 import graph { Graph }
 import ./causes { Evidence, Span }
 import ./day { Day }
+import ./holds { Dropped }
 import ./waited { Waited }
 
-// Points of one second go by their turns.
-pub type Order { turns: List<u32> }
+// Points of one second go by their turns. There's only such an order without the `dropped` waits.
+pub type Order { turns: List<u32>, pub readonly dropped: Dropped }
 
 pub spec fn Order.turn(self, point: Int) -> Int { @turns.get(point) else 0 }
 
@@ -30,25 +31,25 @@ pub spec fn Order.is_for(self, day: Day) -> Bool {
   }
 }
 
-// Drops the waits that close rings from the evidence. A loss's holds depend on its train's earlier
-// losses, so this goes a second at a time, through the trains that could be in a ring.
-pub fn Order.new(day: Day, edit evidence: Evidence) -> Order {
+// A loss's holds depend on its train's earlier losses, so this goes a second at a time, through the
+// trains that could be in a ring.
+pub fn Order.new(day: Day, evidence: Evidence) -> Order {
   proved require evidence.is_for(day)
-  claim evidence.is_for(day) and result.is_for(day)
+  claim result.is_for(day)
 
-  tied = evidence.tied(day).keys().filter(point => day.newly_lost(point) > 0)
+  tied = evidence.traffic.tied(day).keys().filter(point => day.newly_lost(point) > 0)
   trains = Set.of(tied.map(point => day.points[point].first))
   losses = day.losses().filter(point => trains.has(day.points[point].first))
-  var awaited = Map<Size, List<Size>>(), waited = Waited(day)
+  var awaited = Map<Size, List<Size>>(), waited = Waited(day), dropped = Dropped()
   for together in losses.chunks_by(point => day.reported(point)) {
-    for index, pieces in break_rings(day, together, waited, edit evidence) {
+    for index, pieces in break_rings(day, together, evidence, waited, edit dropped) {
       awaited[together[index]] = pieces.filter_map(piece => piece.held_by())
       waited.add(day, together[index], waited.pick(day, together[index], pieces))
     }
   }
 
   // Each point's turn is after those that it waits for.
-  checked(day, waits(day, awaited).strongly_connected_components().labels)
+  checked(day, waits(day, awaited).strongly_connected_components().labels, dropped)
 }
 
 // Breaks each ring among one second's losses, by dropping its waits for events that were planned
@@ -57,16 +58,16 @@ pub fn Order.new(day: Day, edit evidence: Evidence) -> Order {
 fn break_rings(
   day: Day,
   losses: [Size],
+  evidence: Evidence,
   waited: Waited,
-  edit evidence: Evidence,
+  edit dropped: Dropped,
 ) -> List<List<Span>> {
   proved require evidence.is_for(day)
-  claim evidence.is_for(day)
 
   // A train can only lose time at its first report in a second, so its others there wait for that.
   now = day.reported(losses[0])
   by_train = Map.of_pairs(List.filled_by(losses.size, it => (day.points[losses[it]].first, it)))
-  var explained = losses.map(point => evidence.explain(day, point, waited))
+  var explained = losses.map(point => evidence.explain(day, point, waited, dropped))
   loop {
     // Each is an event of this second, and the position of its train's loss.
     awaited = explained.map(pieces => pieces.filter_map(piece => {
@@ -83,8 +84,8 @@ fn break_rings(
       })
 
       if closing.is_empty() { continue }
-      for (by, _) in closing { evidence.drop_wait(point, by) }
-      explained[index] = evidence.explain(day, point, waited)
+      for (by, _) in closing { dropped.add((point, by)) }
+      explained[index] = evidence.explain(day, point, waited, dropped)
       is_settled = false
     }
 
@@ -108,7 +109,7 @@ fn is_planned_later(day: Day, one: Size, other: Size) -> Bool {
 }
 
 // The graph's order isn't proved, so this and `check_allows` test what the proofs need of it.
-fn checked(day: Day, take turns: List<u32>) -> Order {
+fn checked(day: Day, take turns: List<u32>, take dropped: Dropped) -> Order {
   proved require turns.size == day.points.size
   claim result.is_for(day)
 
@@ -118,7 +119,7 @@ fn checked(day: Day, take turns: List<u32>) -> Order {
     }
   }
 
-  Order { turns }
+  Order { turns, dropped }
 }
 
 pub fn Order.check_allows(self, day: Day, point: Size, pieces: [Span]) {

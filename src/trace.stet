@@ -159,9 +159,9 @@ pub proof fn every_charge_leads_back(day: Day, trace: Trace, id: ShareId, incide
 pub fn Trace.new(day: Day) -> Trace {
   claim result.explains(day)
 
-  var evidence = Evidence(day), waited = Waited(day)
-  order = Order(day, edit evidence)
-  var trace = Trace { losses: List.filled(day.points.size, Loss(0)), order }
+  evidence = Evidence(day)
+  var trace = Trace { losses: List.filled(day.points.size, Loss(0)), order: Order(day, evidence) }
+  var waited = Waited(day)
 
   // A train is only held by what's earlier in this order, so that has always been traced already.
   points = trace.order.losses(day)
@@ -190,7 +190,7 @@ pub fn Trace.new(day: Day) -> Trace {
 
     // Neither the order nor `waited` sees the allowance or the rulings, so they change no other
     // loss's holds.
-    explained = evidence.explain(day, point, waited)
+    explained = evidence.explain(day, point, waited, trace.order.dropped)
     picks = waited.pick(day, point, explained)
     allowed = after_allowance(explained, day.timetable.move_off_seconds)
     pieces = after_ruling(day, point, allowed)
