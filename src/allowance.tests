@@ -2,7 +2,7 @@ import ./causes { Cause }
 import ./holds { Hold }
 
 fn held_by(by: Size) -> Cause {
-  :held(Hold { kind: :connection, reason: :late_train, by, track: none, from: 0, until: 1000 })
+  :held(Hold { relation: :connection, reason: :late_train, by, from: 0, until: 1000 })
 }
 
 // Lays these seconds end to end, and describes them once they've had the allowance.

@@ -37,7 +37,7 @@ fn last_loss(timetable: Timetable, reports: [Report], incidents: [Incident]) -> 
   Evidence(day).explain(day, point, Waited(day), Dropped()).map(piece => {
     cause: Text = match piece.cause {
       :incident(index) => day.incidents[index].id
-      :held(hold) => "{hold.kind.name} {day.points[hold.by].train}"
+      :held(hold) => "{hold.relation.kind().name} {day.points[hold.by].train}"
       :unknown => "unknown"
       :moving_off(_) | :ruled(_) => panic("the evidence has no allowance and no rulings")
     }

@@ -16,18 +16,31 @@ pub type Reason =
   | missed_turn  // This train was due first, but was late, so the other went ahead.
   | no_room      // No delay is behind it: the timetable is too tight, or the other ran early.
 
+// What another train was to the one that it held.
+pub type Relation =
+  | vehicle
+  | connection
+  | due_first(track: Name)    // It was ahead on the track, and was due to be.
+  | out_of_turn(track: Name)  // It was due later, but took the track first.
+
+pub fn Relation.kind(self) -> HoldKind {
+  match self {
+    :vehicle => :turnaround
+    :connection => :connection
+    :due_first(_) | :out_of_turn(_) => :train_ahead
+  }
+}
+
+pub fn Relation.track(self) -> read Name? {
+  match self {
+    :vehicle | :connection => none
+    :due_first(track) | :out_of_turn(track) => track
+  }
+}
+
 // The arrival or departure `by` kept a train waiting for the seconds `from..until`. If a vehicle's
 // arrival wasn't reported, `by` is its last report.
-pub data Hold {
-  kind: HoldKind,
-  reason: Reason,
-  by: Size,
-  track: Name?,
-  from: Int,
-  until: Int,
-  // Whether the other is this train's vehicle or its connection, or was due first.
-  in_turn: Bool = false,
-}
+pub data Hold { relation: Relation, reason: Reason, by: Size, from: Int, until: Int }
 
 // Whether the timetable and the reports bear out blaming the event `by` for a wait at `point`. It
 // was another train's, and no later. That train was this one's vehicle or its connection, or else
@@ -61,15 +74,16 @@ spec fn becomes(timetable: Timetable, from: Text, to: Text) -> Bool {
 }
 
 pub spec fn is_fair(day: Day, point: Int, hold: Hold) -> Bool {
-  may_blame(day, point, hold.by, hold.kind, hold.track) and match hold.reason {
-    // It covers no more seconds than the other train was late.
-    :late_train => hold.until - hold.from <= late_by(day.points[hold.by])
+  may_blame(day, point, hold.by, hold.relation.kind(), hold.relation.track())
+    and match hold.reason {
+      // It covers no more seconds than the other train was late.
+      :late_train => hold.until - hold.from <= late_by(day.points[hold.by])
 
-    // This train was already late when it began.
-    :missed_turn => hold.from > day.points[point].at.planned
-      or last_late_by(day.points, day.points[point].first, point) > 0
-    :no_room => true
-  }
+      // This train was already late when it began.
+      :missed_turn => hold.from > day.points[point].at.planned
+        or last_late_by(day.points, day.points[point].first, point) > 0
+      :no_room => true
+    }
 }
 
 spec fn used_first(day: Day, by: Int, point: Int, track: Text) -> Bool {
@@ -126,22 +140,15 @@ spec fn came_onto(day: Day, point: Int, track: Text) -> Int {
   }
 }
 
-// A wait for another train, which keeps `point` overdue before `until`.
-data Wait {
-  point: Size,
-  kind: HoldKind,
-  by: Size,
-  track: Name? = none,
-  until: Int,
-  taken: Int? = none,  // When that train took the track, if it went out of turn.
-}
+// A wait for the event `by`, which keeps `point` overdue for the seconds `from..until`. A train
+// that went out of turn was only in the way once it had taken the track. Any other was from the
+// start.
+data Wait { point: Size, relation: Relation, by: Size, from: Int, until: Int }
 
 spec fn Wait.is_fair(self, day: Day, point: Int) -> Bool {
-  may_blame(day, point, @by, @kind, @track)
-    and if @taken is some(taken) {
-      @track is some(name)
-        and day.points.get(came_onto(day, point, name))?.actual is some(entered)
-        and taken < entered
+  may_blame(day, point, @by, @relation.kind(), @relation.track())
+    and if @relation is :out_of_turn(track) {
+      day.points.get(came_onto(day, point, track))?.actual is some(entered) and @from < entered
     }
 }
 
@@ -222,11 +229,11 @@ fn wait_for(day: Day, link: Link) -> Wait? {
   claim if result is some(wait) { wait.is_fair(day, wait.point) }
 
   (arrival, departure) = (day.points[link.arrival], day.points[link.departure])
-  (kind, by, point) = match link.kind {
-    :connection => (HoldKind.connection, link.arrival, link.departure)
+  (relation, by, point) = match link.kind {
+    :connection => (Relation.connection, link.arrival, link.departure)
     :turnaround => {
       last = if arrival.actual is none { try day.last_report(link.arrival) } else { link.arrival }
-      (HoldKind.turnaround, last, try day.first_report(link.departure))
+      (Relation.vehicle, last, try day.first_report(link.departure))
     }
   }
 
@@ -236,7 +243,8 @@ fn wait_for(day: Day, link: Link) -> Wait? {
   if departure.actual is some(left) and arrived > left { return none }  // It left without waiting.
 
   seconds = arrived + link.min_gap - departure.at.planned
-  Wait { point, kind, by, until: min(day.points[point].at.planned + seconds, now) }
+  until = min(day.points[point].at.planned + seconds, now)
+  Wait { point, relation, by, from: day.due(point), until }
 }
 
 // Whether a vehicle stood at one platform from the end of one run until the start of the next. If a
@@ -311,17 +319,12 @@ pub fn Traffic.holds(self, day: Day, point: Size, waited: Waited, dropped: Dropp
   for index, wait in waits {
     by = day.points[wait.by]
     holds.append(
-      if wait.taken is some(taken) {
-        @out_of_turn(day, point, wait, taken)
+      if wait.relation is :out_of_turn(track) {
+        @out_of_turn(day, point, wait, track)
       } else if last.get(by.first) == index {
-        in_turn(
-          day,
-          point,
-          wait,
-          max(by.lateness() - waited.seconds_already_taken(day, point, wait.by), 0),
-        )
+        in_turn(wait, max(by.lateness() - waited.seconds_already_taken(day, point, wait.by), 0))
       } else {
-        in_turn(day, point, wait, 0)
+        in_turn(wait, 0)
       }
     )
   }
@@ -333,7 +336,7 @@ pub fn Traffic.holds(self, day: Day, point: Size, waited: Waited, dropped: Dropp
 fn ended_last(day: Day, waits: [Wait]) -> Map<Size, Size> {
   var last = Map<Size, Size>()
   for index, wait in waits {
-    if wait.taken is not none { continue }
+    if wait.relation is :out_of_turn(_) { continue }
     edit latest = last.get_or_insert(day.points[wait.by].first, index)
     if wait.until > waits[latest].until { latest = index }
   }
@@ -343,21 +346,19 @@ fn ended_last(day: Day, waits: [Wait]) -> Map<Size, Size> {
 
 // A train that was due first holds this one from the start. Its lateness accounts for the last
 // `covered` seconds of that, and any before those are the timetable's.
-fn in_turn(day: Day, point: Size, wait: Wait, covered: Int) -> List<Hold> {
-  Wait { kind, by, track, until, .. } = wait
-  late = Hold { kind, reason: :late_train, by, track, from: until - covered, until, in_turn: true }
-
-  [late, Hold { ..late, reason: :no_room, from: day.due(point), until: late.from }]
+fn in_turn(wait: Wait, covered: Int) -> List<Hold> {
+  Wait { relation, by, from, until, .. } = wait
+  late = Hold { relation, reason: :late_train, by, from: until - covered, until }
+  [late, Hold { ..late, reason: :no_room, from, until: late.from }]
 }
 
 // One that was due later was only in the way once it had taken the track. Time that it then lost on
 // the track is still its own doing.
-fn Traffic.out_of_turn(self, day: Day, point: Size, wait: Wait, taken: Int) -> List<Hold> {
-  proved require wait.is_fair(day, point), wait.taken == taken
+fn Traffic.out_of_turn(self, day: Day, point: Size, wait: Wait, track: Name) -> List<Hold> {
+  proved require wait.is_fair(day, point), wait.relation == :out_of_turn(track)
   claim every hold in result { is_fair(day, point, hold) }
 
-  Wait { kind, by, until, .. } = wait
-  track = wait.track else panic("a train only goes out of turn on a track")
+  Wait { relation, by, from: taken, until, .. } = wait
   came_on = day.points[@vehicle_entry(day, by, track)]
   lost = max(day.points[by].lateness() - @brought(came_on, day.points[by]), 0)
   overstay = if taken < day.reported(by) { lost } else { 0 }
@@ -365,8 +366,8 @@ fn Traffic.out_of_turn(self, day: Day, point: Size, wait: Wait, taken: Int) -> L
   due_on_track = day.points[entry(day, point, track)].at.planned
   reason: Reason = if due_on_track < taken { :missed_turn } else { :no_room }
   [
-    Hold { kind, reason: :late_train, by, track, from: if_prompt, until },
-    Hold { kind, reason, by, track, from: taken, until: if_prompt },
+    Hold { relation, reason: :late_train, by, from: if_prompt, until },
+    Hold { relation, reason, by, from: taken, until: if_prompt },
   ]
 }
 
@@ -384,7 +385,7 @@ fn Traffic.queue(self, day: Day, point: Size, track: Name, dropped: Dropped) -> 
   claim every wait in result { wait.is_fair(day, point) }
 
   gap = @gaps.get(track) else panic("a saved timetable lists its tracks")
-  now = day.reported(point)
+  (due, now) = (day.due(point), day.reported(point))
   turn = day.points[@vehicle_entry(day, point, track)].at.planned
 
   // A train passes a platform twice, as it arrives and as it departs.
@@ -393,18 +394,18 @@ fn Traffic.queue(self, day: Day, point: Size, track: Name, dropped: Dropped) -> 
   var waits = List<Wait>(), trains = List<Size>()
   for by in reverse passed {
     until = min(day.reported(by) + gap, now)
-    if until <= day.due(point) { break }
+    if until <= due { break }
     if not @was_first(day, by, point, track) or dropped.has((point, by)) { continue }
     trains.push_unique(day.points[by].first)
     if trains.size > max_queue { break }
     came_on = day.points[@vehicle_entry(day, by, track)]
-    wait = Wait { point, kind: :train_ahead, by, track, until }
     if came_on.at.planned <= turn and not @hands_over(day, point, by, track) {
-      waits.push(wait)
+      waits.push(Wait { point, relation: :due_first(track), by, from: due, until })
       break  // That covers whatever passed before it.
     }
 
-    waits.push(Wait { ..wait, taken: came_on.actual else day.reported(by) })
+    taken = came_on.actual else day.reported(by)
+    waits.push(Wait { point, relation: :out_of_turn(track), by, from: taken, until })
   }
 
   waits
@@ -428,7 +429,7 @@ pub fn Traffic.once_late(self, day: Day, point: Size, take hold: Hold) -> Hold {
 
   if hold.reason is :no_room
       and hold.from == day.points[point].at.planned
-      and hold.track is some(track)
+      and hold.relation is :out_of_turn(track)
       and @hands_over(day, point, hold.by, track) {
     return Hold { ..hold, reason: :missed_turn, from: hold.from + 1 }
   }

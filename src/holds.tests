@@ -14,7 +14,7 @@ fn all_holds(timetable: Timetable, reports: [Report]) -> List<Text> {
   traffic = Traffic(day)
   day.losses().flat_map(point => traffic.holds(day, point, Waited(day), Dropped()).map(hold => {
     seconds = "{clock(max(hold.from, day.due(point)))}-{clock(hold.until)}"
-    "{day.points[hold.by].train} held {day.points[point].train} {seconds} {hold.kind.name} {hold.reason.name}"
+    "{day.points[hold.by].train} held {day.points[point].train} {seconds} {hold.relation.kind().name} {hold.reason.name}"
   }))
 }
 
@@ -207,7 +207,7 @@ fn seconds_held(timetable: Timetable, reports: [Report]) -> Set<(Int, Reason, Bo
   var held = Set<(Int, Reason, Bool)>()
   for point in day.losses() {
     for hold in traffic.holds(day, point, Waited(day), Dropped())
-        .filter(it => it.kind is :train_ahead) {
+        .filter(it => it.relation.kind() is :train_ahead) {
       for second in max(hold.from, day.due(point))..hold.until {
         held.add((second, hold.reason, day.points[point].train == "other"))
       }

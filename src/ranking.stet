@@ -27,10 +27,10 @@ fn place_of(day: Day, trace: Trace, id: ShareId) -> Place? {
 
   share = trace.share(id)
   _ = try share.parent
-  if share.hold?.track is some(name) { return Place { kind: :track, name } }
+  if share.hold?.relation.track() is some(name) { return Place { kind: :track, name } }
 
   // A wait for a vehicle may only show further on, but was at the train's first station.
-  point = if share.hold?.kind == :turnaround { day.points[id.point].first } else { id.point }
+  point = if share.hold?.relation == :vehicle { day.points[id.point].first } else { id.point }
   Place { kind: :station, name: day.points[point].at.timing.station }
 }
 

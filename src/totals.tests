@@ -98,7 +98,7 @@ test "a train that's blamed was seen on the track before the one that it held" (
       expect share.seconds <= holder.lateness()
     }
 
-    track = hold.track else return
+    track = hold.relation.track() else return
     var seen = first_seen(day, hold.by, track)
     if seen == first_seen(day, point, track) and holder.first == hold.by {
       // Its vehicle may have come onto the platform as another train.

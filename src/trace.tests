@@ -532,7 +532,12 @@ fn seconds_of(trace: Trace) -> List<List<Second>> {
         share: (point, Int(stretch.share)),
         incident: share.incident.map(each => Int(each)),
         held: share.hold.map(hold => {
-          Held { by: hold.by, kind: hold.kind.name, track: hold.track, reason: hold.reason.name }
+          Held {
+            by: hold.by,
+            kind: hold.relation.kind().name,
+            track: hold.relation.track(),
+            reason: hold.reason.name,
+          }
         }),
         parent: share.parent.map(id => (Int(id.point), Int(id.index))),
         ruled: share.ruled,
@@ -548,7 +553,7 @@ test "the random railways have every kind of hold, for every reason that it can 
   var seen = Set<Text>()
   for seed in 0..200 {
     for share in Trace(random_world(u64(seed)).day()).losses.flat_map(loss => loss.shares) {
-      if share.hold is some(hold) { seen.add("{hold.kind.name} {hold.reason.name}") }
+      if share.hold is some(hold) { seen.add("{hold.relation.kind().name} {hold.reason.name}") }
     }
   }
 
@@ -560,7 +565,7 @@ test "the random railways have trains moving off after each of those" {
   for seed in 0..5000 {
     for share in Trace(random_world(u64(seed)).day()).losses.flat_map(loss => loss.shares) {
       if share.moving_off and share.hold is some(hold) {
-        seen.add("{hold.kind.name} {hold.reason.name}")
+        seen.add("{hold.relation.kind().name} {hold.reason.name}")
       }
     }
   }

@@ -51,8 +51,8 @@ pub fn hold_view(day: Day, share: Share) -> HoldView? {
   hold = try share.hold
   HoldView {
     train: day.points[hold.by].train,
-    kind: hold.kind,
-    track: hold.track,
+    kind: hold.relation.kind(),
+    track: hold.relation.track(),
     reason: hold.reason,
   }
 }

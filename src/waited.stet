@@ -51,7 +51,12 @@ pub fn Waited.pick(self, day: Day, point: Size, pieces: [Span]) -> List<Pick> {
   for piece in pieces {
     :held(hold) = piece.cause else continue
     if hold.reason is not :late_train { continue }
-    left_out = if hold.in_turn { @already_taken(day, point, hold.by) } else { List<Range>() }
+    left_out = if hold.relation is :out_of_turn(_) {
+      List<Range>()
+    } else {
+      @already_taken(day, point, hold.by)
+    }
+
     lateness = @lateness(day, hold.by, day.reported(hold.by))
     ranges =
       newest_except(lateness, left_out, skip: hold.until - piece.until, count: piece.seconds())

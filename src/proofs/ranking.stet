@@ -4,9 +4,9 @@ part of ranking
 spec fn passed_on_at(day: Day, trace: Trace, id: ShareId) -> Place? {
   share = trace.find(id) else return none
   if share.parent is none { return none }
-  if share.hold?.track is some(name) { return Place { kind: :track, name } }
+  if share.hold?.relation.track() is some(name) { return Place { kind: :track, name } }
   here = day.points.get(id.point) else return none
-  point = day.points.get(if share.hold?.kind == :turnaround { here.first } else { id.point })
+  point = day.points.get(if share.hold?.relation == :vehicle { here.first } else { id.point })
     else return none
   Place { kind: :station, name: point.at.timing.station }
 }
