@@ -248,77 +248,56 @@ pub fn Evidence.explain(
       >= min(in_force(day, point, incident), day.growth(point))
   }
 
+  (due, now) = (day.due(point), day.reported(point))
+  latest = incident_spans(day, point, @incidents_met(day, point))
+  is_stopped = was_standing(day, point) and latest.any(span => span.from <= due < span.until)
+
   // Where several trains held this one, the one that let it go last is what it waited for.
-  var holds = @traffic.holds(day, point, waited, dropped)
+  var holds = @traffic.holds(day, point, waited, dropped, is_stopped)
   holds.sort_by_int(hold => -hold.until)
 
-  latest = incident_spans(day, point, @incidents_met(day, point))
   shift = shift_off_holds(day, point, latest, holds)
   incidents =
     latest.map(span => Span { ..span, from: span.from - shift, until: span.until - shift })
-  var candidates =
-    incidents.filter(span => span.cause is :incident(index) and names_train(day, index))
-  candidates.append(holds.filter(hold => hold.reason is :late_train).map(span_of))
-  candidates.append(
-    incidents.filter(span => span.cause is :incident(index) and not names_train(day, index))
-  )
-  var others = holds.filter(hold => hold.reason is not :late_train)
-  if candidates.any(span => span.from <= day.due(point) < span.until) {
-    others = others.map(hold => @traffic.once_late(day, point, hold))
-  }
-
-  candidates.append(others.map(span_of))
-  pieces = divide(day.due(point), day.reported(point), candidates)
+  candidates = strongest_first(day, incidents, holds)
+  pieces = divide(due, now, candidates)
 
   prove every span in candidates { span.is_fair(day, point) }
-  prove every span in incidents { candidates.has(span) }
-  prove every span in candidates {
-    if span.cause is :incident(_) { incidents.has(span) }
-  }
-
-  prove are_strongest_first(day, candidates)
-
   prove every incident: Size {
     seconds_to(pieces, :incident(incident)) <= in_force(day, point, incident)
   } by {
-    at_most_its_span(
-      pieces,
-      day.due(point),
-      incidents,
-      :incident(incident),
-      in_force(day, point, incident),
-    )
+    at_most_its_span(pieces, due, incidents, :incident(incident), in_force(day, point, incident))
   }
 
   prove every incident: Size {
     seconds_ranked(day, pieces, rank(day, :incident(incident)))
       >= min(in_force(day, point, incident), day.growth(point))
   } by {
-    spec from = covered_from(day, point, incident) - shift
-
-    // These steps keep the search short.
-    prove is_covered(day, point, latest, incident, 0)
-    prove is_covered(day, point, incidents, incident, shift) by {
-      stays_covered(day, point, latest, incidents, incident, shift)
-    }
-
-    prove is_covered(day, point, candidates, incident, shift)
-    prove if shift > 0 and in_force(day, point, incident) > 0 { from >= day.due(point) } by {
-      prove covers(day, latest, rank(day, :incident(incident)), from + shift)
-    }
-
-    at_least_what_is_covered(
-      day,
-      pieces,
-      day.due(point),
-      candidates,
-      rank(day, :incident(incident)),
-      from,
-      from + in_force(day, point, incident),
-    )
+    stays_covered(day, point, latest, incidents, incident, shift)
+    at_least_what_was_in_force(day, point, pieces, candidates, incidents, incident, shift)
   }
 
   pieces
+}
+
+// Returns the spans and the holds in the order of the first four steps of "How time is assigned".
+fn strongest_first(day: Day, incidents: [Span], holds: [Hold]) -> List<Span> {
+  proved require every span in incidents {
+    span.cause is :incident(index) and index < day.incidents.size
+  }
+
+  claim are_strongest_first(day, result) and every span in incidents { result.has(span) }
+  claim every span in result {
+    incidents.has(span) or any hold in holds { span == span_of(hold) }
+  }
+
+  var spans = incidents.filter(span => span.cause is :incident(index) and names_train(day, index))
+  spans.append(holds.filter(hold => hold.reason is :late_train).map(span_of))
+  spans.append(
+    incidents.filter(span => span.cause is :incident(index) and not names_train(day, index))
+  )
+  spans.append(holds.filter(hold => hold.reason is not :late_train).map(span_of))
+  spans
 }
 
 fn span_of(hold: Hold) -> Span {

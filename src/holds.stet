@@ -146,7 +146,8 @@ spec fn came_onto(day: Day, point: Int, track: Text) -> Int {
 data Wait { point: Size, relation: Relation, by: Size, from: Int, until: Int }
 
 spec fn Wait.is_fair(self, day: Day, point: Int) -> Bool {
-  may_blame(day, point, @by, @relation.kind(), @relation.track())
+  @point == point
+    and may_blame(day, point, @by, @relation.kind(), @relation.track())
     and if @relation is :out_of_turn(track) {
       day.points.get(came_onto(day, point, track))?.actual is some(entered) and @from < entered
     }
@@ -296,10 +297,10 @@ pub fn Traffic.tied(self, day: Day) -> Set<Size> {
 // for.
 pub type Dropped = Set<(Size, Size)>
 
-// Returns all that held the train while it was overdue at this point. They may overlap.
-pub fn Traffic.holds(self, day: Day, point: Size, waited: Waited, dropped: Dropped) -> List<Hold> {
+// Returns the other trains that this one waited for at this point.
+fn Traffic.waits_at(self, day: Day, point: Size, dropped: Dropped) -> List<Wait> {
   proved require @is_for(day)
-  claim every hold in result { is_fair(day, point, hold) }
+  claim every wait in result { wait.is_fair(day, point) }
 
   var waits = List<Wait>()
   if @waits.get(point) is some(at_links) {
@@ -313,23 +314,48 @@ pub fn Traffic.holds(self, day: Day, point: Size, waited: Waited, dropped: Dropp
     waits.append(@queue(day, point, track else continue, dropped))
   }
 
-  // A late train passes on its lateness once, and not what this one still carries from it.
+  waits
+}
+
+// Returns all that held the train while it was overdue at this point. They may overlap. The other
+// train's lateness accounts for the last seconds of each wait, and any before those are another
+// hold. `is_stopped` says whether an incident kept this train standing in its first overdue second.
+pub fn Traffic.holds(
+  self,
+  day: Day,
+  point: Size,
+  waited: Waited,
+  dropped: Dropped,
+  is_stopped: Bool,
+) -> List<Hold> {
+  proved require @is_for(day)
+  claim every hold in result { is_fair(day, point, hold) }
+
+  waits = @waits_at(day, point, dropped)
   last = ended_last(day, waits)
+  late_holds = List.filled_by(waits.size, index => {
+    wait = waits[index]
+    is_last = last.get(day.points[wait.by].first) == index
+    wait.hold(:late_train, wait.until - @late_seconds(day, wait, is_last, waited), wait.until)
+  })
+
+  due = day.due(point)
+  is_late_anyway = is_stopped or late_holds.any(hold => hold.from <= due < hold.until)
   var holds = List<Hold>()
-  for index, wait in waits {
-    by = day.points[wait.by]
-    holds.append(
-      if wait.relation is :out_of_turn(track) {
-        @out_of_turn(day, point, wait, track)
-      } else if last.get(by.first) == index {
-        in_turn(wait, max(by.lateness() - waited.seconds_already_taken(day, point, wait.by), 0))
-      } else {
-        in_turn(wait, 0)
-      }
-    )
+  for index, late in take late_holds {
+    rest = @rest_of_wait(day, waits[index], late.from, is_late_anyway)
+    if late.reaches(due) { holds.push(late) }
+    if rest.reaches(due) { holds.push(rest) }
   }
 
-  holds.filter(hold => max(hold.from, day.due(point)) < hold.until)
+  holds
+}
+
+// Whether it has any seconds from `due` on.
+fn Hold.reaches(self, due: Int) -> Bool { max(@from, due) < @until }
+
+fn Wait.hold(self, reason: Reason, from: Int, until: Int) -> Hold {
+  Hold { relation: @relation, reason, by: @by, from, until }
 }
 
 // By the other train's first point, returns the position of its wait in turn that ended last.
@@ -344,31 +370,44 @@ fn ended_last(day: Day, waits: [Wait]) -> Map<Size, Size> {
   last
 }
 
-// A train that was due first holds this one from the start. Its lateness accounts for the last
-// `covered` seconds of that, and any before those are the timetable's.
-fn in_turn(wait: Wait, covered: Int) -> List<Hold> {
-  Wait { relation, by, from, until, .. } = wait
-  late = Hold { relation, reason: :late_train, by, from: until - covered, until }
-  [late, Hold { ..late, reason: :no_room, from, until: late.from }]
+// Returns how many of a wait's last seconds the other train's lateness accounts for. `is_last` says
+// whether this wait ended last of those in turn behind that train.
+fn Traffic.late_seconds(self, day: Day, wait: Wait, is_last: Bool, waited: Waited) -> Int {
+  claim result <= late_by(day.points[wait.by])
+
+  other = day.points[wait.by]
+  if wait.relation is :out_of_turn(track) {
+    // Only the time that it lost once it had the track is its own doing.
+    if wait.from >= day.reported(wait.by) { return 0 }
+    came_on = day.points[@vehicle_entry(day, wait.by, track)]
+    min(max(other.lateness() - @brought(came_on, other), 0), wait.until - wait.from)
+  } else if is_last {
+    // It passes on its lateness once, and not what this train still carries from it.
+    max(other.lateness() - waited.seconds_already_taken(day, wait.point, wait.by), 0)
+  } else {
+    0
+  }
 }
 
-// One that was due later was only in the way once it had taken the track. Time that it then lost on
-// the track is still its own doing.
-fn Traffic.out_of_turn(self, day: Day, point: Size, wait: Wait, track: Name) -> List<Hold> {
-  proved require wait.is_fair(day, point), wait.relation == :out_of_turn(track)
-  claim every hold in result { is_fair(day, point, hold) }
+// Returns the hold for a wait's seconds before `until`. It's a missed turn if the other train went
+// out of turn and this one was already late. `is_late_anyway` says whether a stronger cause has
+// this one's first overdue second.
+fn Traffic.rest_of_wait(self, day: Day, wait: Wait, until: Int, is_late_anyway: Bool) -> Hold {
+  proved require wait.is_fair(day, wait.point)
+  claim is_fair(day, wait.point, result)
 
-  Wait { relation, by, from: taken, until, .. } = wait
-  came_on = day.points[@vehicle_entry(day, by, track)]
-  lost = max(day.points[by].lateness() - @brought(came_on, day.points[by]), 0)
-  overstay = if taken < day.reported(by) { lost } else { 0 }
-  if_prompt = max(until - overstay, taken)
+  Wait { point, by, from, .. } = wait
+  :out_of_turn(track) = wait.relation else return wait.hold(:no_room, from, until)
   due_on_track = day.points[entry(day, point, track)].at.planned
-  reason: Reason = if due_on_track < taken { :missed_turn } else { :no_room }
-  [
-    Hold { relation, reason: :late_train, by, from: if_prompt, until },
-    Hold { relation, reason, by, from: taken, until: if_prompt },
-  ]
+  if due_on_track < from {
+    wait.hold(:missed_turn, from, until)
+  } else if due_on_track == from and is_late_anyway and @hands_over(day, point, by, track) {
+    // The other came onto the platform just on time. The stronger cause has that second, which
+    // makes this train late, so it waits for the other from the next.
+    wait.hold(:missed_turn, from + 1, until)
+  } else {
+    wait.hold(:no_room, from, until)
+  }
 }
 
 // Returns the lateness that a train brought onto a track. If its vehicle came on at the end of
@@ -418,23 +457,6 @@ fn Traffic.hands_over(self, day: Day, point: Size, by: Size, track: Name) -> Boo
   if point != here.first or here.at.platform != track or @gaps.get(track) != 0 { return false }
   came_on = day.points[@vehicle_entry(day, by, track)].at
   came_on.timing.event is :arrival and came_on.planned == here.at.planned
-}
-
-// If the other train came onto such a platform just on time, this one wasn't late yet, so its hold
-// is `no_room`. But it has missed its turn if a stronger cause takes its first second. This returns
-// any hold as it is in that case.
-pub fn Traffic.once_late(self, day: Day, point: Size, take hold: Hold) -> Hold {
-  proved require is_fair(day, point, hold)
-  claim is_fair(day, point, result)
-
-  if hold.reason is :no_room
-      and hold.from == day.points[point].at.planned
-      and hold.relation is :out_of_turn(track)
-      and @hands_over(day, point, hold.by, track) {
-    return Hold { ..hold, reason: :missed_turn, from: hold.from + 1 }
-  }
-
-  hold
 }
 
 // Returns the point where a train came onto the track, given one where it enters or leaves it.

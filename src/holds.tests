@@ -12,10 +12,13 @@ fn clock(second: Int) -> Text { "{times.timestamp(second)}"[11..16] }
 fn all_holds(timetable: Timetable, reports: [Report]) -> List<Text> {
   day = day_of(timetable, reports)
   traffic = Traffic(day)
-  day.losses().flat_map(point => traffic.holds(day, point, Waited(day), Dropped()).map(hold => {
-    seconds = "{clock(max(hold.from, day.due(point)))}-{clock(hold.until)}"
-    "{day.points[hold.by].train} held {day.points[point].train} {seconds} {hold.relation.kind().name} {hold.reason.name}"
-  }))
+  day.losses()
+    .flat_map(
+      point => traffic.holds(day, point, Waited(day), Dropped(), is_stopped: false).map(hold => {
+        seconds = "{clock(max(hold.from, day.due(point)))}-{clock(hold.until)}"
+        "{day.points[hold.by].train} held {day.points[point].train} {seconds} {hold.relation.kind().name} {hold.reason.name}"
+      })
+    )
 }
 
 fn two_on_a_line() -> Timetable {
@@ -206,7 +209,7 @@ fn seconds_held(timetable: Timetable, reports: [Report]) -> Set<(Int, Reason, Bo
   traffic = Traffic(day)
   var held = Set<(Int, Reason, Bool)>()
   for point in day.losses() {
-    for hold in traffic.holds(day, point, Waited(day), Dropped())
+    for hold in traffic.holds(day, point, Waited(day), Dropped(), is_stopped: false)
         .filter(it => it.relation.kind() is :train_ahead) {
       for second in max(hold.from, day.due(point))..hold.until {
         held.add((second, hold.reason, day.points[point].train == "other"))

@@ -137,6 +137,50 @@ proof fn at_least_what_is_covered(
   }
 }
 
+// `spans` cover the incident's seconds, and have been moved `shift` earlier within the loss.
+proof fn at_least_what_was_in_force(
+  day: Day,
+  point: Size,
+  pieces: [Span],
+  candidates: [Span],
+  spans: [Span],
+  incident: Size,
+  shift: Int,
+) {
+  require point < day.points.size and day.points[point].actual is not none
+
+  spec here = day.points[point]
+  spec due = here.at.planned + last_late_by(day.points, here.first, point)
+  spec weakest = rank(day, :incident(incident))
+
+  require run_on_from(pieces, due), every piece in pieces { goes_to_first(piece, candidates) }
+  require pieces.sum(piece => piece.until - piece.from) == day.growth(point)
+  require are_strongest_first(day, candidates), every span in spans { candidates.has(span) }
+  require is_covered(day, point, spans, incident, shift), shift >= 0
+  require shift == 0 or every span in spans { span.from >= due }
+
+  claim seconds_ranked(day, pieces, weakest)
+    >= min(in_force(day, point, incident), day.growth(point))
+
+  spec from = covered_from(day, point, incident) - shift
+
+  // These steps keep the search short.
+  prove is_covered(day, point, candidates, incident, shift)
+  prove if shift > 0 and in_force(day, point, incident) > 0 { from >= due } by {
+    prove covers(day, spans, weakest, from)
+  }
+
+  at_least_what_is_covered(
+    day,
+    pieces,
+    due,
+    candidates,
+    weakest,
+    from,
+    from + in_force(day, point, incident),
+  )
+}
+
 // Each of a span's seconds goes to its own cause, or to an earlier span's.
 proof fn goes_to_it_or_earlier(pieces: [Span], start: Int, spans: [Span], index: Int) {
   require run_on_from(pieces, start), every piece in pieces { goes_to_first(piece, spans) }
