@@ -3,9 +3,10 @@
 part proofs/causes
 
 import ./day { Day, Point, last_late_by, last_reported, late_by }
-import ./holds { Dropped, Hold, Traffic, is_fair }
+import ./holds { Hold, holds_at, is_fair }
 import ./incident { Incident }
 import ./times { second_of }
+import ./traffic { Dropped, Traffic }
 import ./waited { Waited }
 
 // An incident is given by its position in the day's. The evidence only gives the first three.
@@ -253,7 +254,7 @@ pub fn Evidence.explain(
   is_stopped = was_standing(day, point) and latest.any(span => span.from <= due < span.until)
 
   // Where several trains held this one, the one that let it go last is what it waited for.
-  var holds = @traffic.holds(day, point, waited, dropped, is_stopped)
+  var holds = holds_at(day, point, @traffic, waited, dropped, is_stopped)
   holds.sort_by_int(hold => -hold.until)
 
   shift = shift_off_holds(day, point, latest, holds)

@@ -3,7 +3,7 @@ import ./clients { ask, cost, post_incident, with_day }
 import ./incident { Incident }
 import ./reports { Report }
 import ./samples { connection, costs, day_of, failure, railway, ran, shown, train, turnaround }
-import ./timetable { Timetable, Turnaround }
+import ./timetable { Gap, Timetable, Turnaround }
 import ./times
 
 fn clock(second: Int) -> Text { "{times.timestamp(second)}"[11..16] }
@@ -14,10 +14,11 @@ fn all_holds(timetable: Timetable, reports: [Report]) -> List<Text> {
   traffic = Traffic(day)
   day.losses()
     .flat_map(
-      point => traffic.holds(day, point, Waited(day), Dropped(), is_stopped: false).map(hold => {
-        seconds = "{clock(max(hold.from, day.due(point)))}-{clock(hold.until)}"
-        "{day.points[hold.by].train} held {day.points[point].train} {seconds} {hold.relation.kind().name} {hold.reason.name}"
-      })
+      point => holds_at(day, point, traffic, Waited(day), Dropped(), is_stopped: false)
+        .map(hold => {
+          seconds = "{clock(max(hold.from, day.due(point)))}-{clock(hold.until)}"
+          "{day.points[hold.by].train} held {day.points[point].train} {seconds} {hold.relation.kind().name} {hold.reason.name}"
+        })
     )
 }
 
@@ -209,7 +210,7 @@ fn seconds_held(timetable: Timetable, reports: [Report]) -> Set<(Int, Reason, Bo
   traffic = Traffic(day)
   var held = Set<(Int, Reason, Bool)>()
   for point in day.losses() {
-    for hold in traffic.holds(day, point, Waited(day), Dropped(), is_stopped: false)
+    for hold in holds_at(day, point, traffic, Waited(day), Dropped(), is_stopped: false)
         .filter(it => it.relation.kind() is :train_ahead) {
       for second in max(hold.from, day.due(point))..hold.until {
         held.add((second, hold.reason, day.points[point].train == "other"))

@@ -3,7 +3,7 @@
 import graph { Graph }
 import ./causes { Evidence, Span }
 import ./day { Day }
-import ./holds { Dropped }
+import ./traffic { Dropped }
 import ./waited { Waited }
 
 // Points of one second go by their turns. There's only such an order without the `dropped` waits.
