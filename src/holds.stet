@@ -193,6 +193,7 @@ fn ended_last(day: Day, waits: [Wait]) -> Map<Size, Size> {
 // Returns how many of a wait's last seconds the other train's lateness accounts for. `is_last` says
 // whether this wait ended last of those in turn behind that train.
 fn late_seconds(day: Day, traffic: Traffic, wait: Wait, is_last: Bool, waited: Waited) -> Int {
+  proved require wait.by < day.points.size
   claim result <= late_by(day.points[wait.by])
 
   if wait.relation is :out_of_turn(track) {

@@ -1,7 +1,7 @@
 // The seconds that a train lost at one point, and what each was lost to.
 import ./causes { Cause }
 import ./holds { Hold }
-import ./ranges { Range, take_newest }
+import ./ranges { Range, are_within, seconds_in, take_newest }
 
 pub data ShareId { point: Size, index: Size }
 
@@ -95,6 +95,14 @@ pub fn Loss.add_moving_off(edit self, seconds: Int) {
 // seconds that train had lost before them.
 pub data Part { id: ShareId, incident: Size?, seconds: Int, unexplained_before: Int }
 
+// Whether the part is some of one of its shares, where `point` is the loss's own.
+pub spec fn Loss.has_part(self, point: Size, part: Part) -> Bool {
+  part.seconds > 0
+    and part.id.point == point
+    and @shares.get(part.id.index) is some(share)
+    and share.incident == part.incident
+}
+
 // Takes the `wanted` seconds that are in this loss, and adds them to `parts` from the newest. The
 // loss is at `point`, and has its train's seconds up to `until`. None that's wanted is newer.
 pub fn Loss.find_parts(
@@ -104,14 +112,25 @@ pub fn Loss.find_parts(
   edit wanted: List<Range>,
   edit parts: List<Part>,
 ) {
+  spec oldest = (old wanted).first()?.from else 0
+  proved require are_within(wanted, oldest, until)
+  claim are_within(wanted, oldest, until - @seconds)
+  claim parts.sum(part => part.seconds) + seconds_in(wanted)
+    == (old parts).sum(part => part.seconds) + seconds_in(old wanted)
+  claim every part in parts { (old parts).has(part) or @has_part(point, part) }
+
   var from = until, unexplained = @unexplained_so_far
-  for stretch in reverse @stretches {
+  for at, stretch in reverse @stretches {
+    invariant from == until - length(@stretches[at..]) and are_within(wanted, oldest, from)
+
     newest = wanted.last() else return
     if newest.until <= until - @seconds { return }
     (id, incident) = (ShareId { point, index: stretch.share }, @shares[stretch.share].incident)
     from -= stretch.seconds
     if incident is none { unexplained -= stretch.seconds }
     while take_newest(edit wanted, from) is some(range) {
+      invariant are_within(wanted, oldest, from + stretch.seconds)
+
       unexplained_before = unexplained + if incident is none { range.from - from } else { 0 }
       parts.push(Part { id, incident, seconds: range.seconds(), unexplained_before })
     }
@@ -139,6 +158,11 @@ pub fn Loss.add_wait(edit self, hold: Hold, parts: [Part]) {
 
   var shares = List<Share>(), stretches = List<Stretch>(), positions = Map<Size?, Size>()
   for part in reverse parts {
+    invariant length(stretches) == shares.sum(share => share.seconds)
+    invariant every each in stretches { before <= each.share < before + shares.size }
+    invariant every share in shares { share.cause() == :held(hold) }
+    invariant shares.is_empty() == stretches.is_empty()
+
     position = positions.get_or_insert(part.incident, shares.size)
     if position == shares.size {
       shares.push(part.child(part.seconds, hold))
@@ -192,6 +216,8 @@ fn largest(parts: [Part]) -> Part {
 }
 
 fn add_stretch(edit stretches: List<Stretch>, next: Stretch) {
+  claim length(stretches) == length(old stretches) + next.seconds
+
   if edit stretches.last() is some(last) and last.share == next.share {
     last.seconds += next.seconds
   } else {

@@ -63,6 +63,9 @@ fn break_rings(
   edit dropped: Dropped,
 ) -> List<List<Span>> {
   proved require evidence.is_for(day)
+  claim result.size == losses.size and every index, pieces in result, piece in pieces {
+    piece.from < piece.until and piece.is_fair(day, losses[index])
+  }
 
   // A train can only lose time at its first report in a second, so its others there wait for that.
   now = day.reported(losses[0])

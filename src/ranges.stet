@@ -8,9 +8,9 @@ pub fn Range.seconds(self) -> Int { @until - @from }
 
 pub spec fn seconds_in(ranges: [Range]) -> Int { ranges.sum(range => range.until - range.from) }
 
-// Whether the ranges are part of the whole, and go from the oldest, with no second twice.
-pub spec fn are_within(ranges: [Range], whole: Range) -> Bool {
-  (every range in ranges { whole.from <= range.from < range.until <= whole.until })
+// Whether the ranges are part of `from..until`, and go from the oldest, with no second twice.
+pub spec fn are_within(ranges: [Range], from: Int, until: Int) -> Bool {
+  (every range in ranges { from <= range.from < range.until <= until })
     and every later in 0..ranges.size, earlier in 0..later {
       ranges[earlier].until <= ranges[later].from
     }
@@ -29,7 +29,7 @@ pub fn newest_except(
   count: Int,
 ) -> List<Range> {
   proved require skip >= 0, count >= 0, every each in left_out { each.from < each.until }
-  claim are_within(result, lateness) and seconds_in(result) == count
+  claim are_within(result, lateness.from, lateness.until) and seconds_in(result) == count
   claim are_apart(result, left_out)
 
   free = all_except(lateness, left_out)
@@ -57,12 +57,14 @@ pub fn newest_except(
 // Those that are `left_out` may overlap, and may be newer or older than any of the lateness.
 fn all_except(lateness: Range, take left_out: List<Range>) -> List<Range> {
   proved require every each in left_out { each.from < each.until }
-  claim are_within(result, lateness) and are_apart(result, old left_out)
+  claim are_within(result, lateness.from, lateness.until) and are_apart(result, old left_out)
 
   left_out.sort_by_int(each => each.from)
   var free = List<Range>(), from = lateness.from
   for done, each in left_out {
-    invariant from >= lateness.from and are_within(free, lateness) and are_apart(free, left_out)
+    invariant from >= lateness.from
+      and are_within(free, lateness.from, lateness.until)
+      and are_apart(free, left_out)
     invariant every range in free { range.until <= from }
     invariant every seen in left_out[..done] { seen.until <= from }
 

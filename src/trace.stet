@@ -12,7 +12,7 @@ import ./loss { Loss, Part, Share, ShareId, follow_their_waits }
 import ./order { Order }
 import ./ranges { Range, are_within, seconds_in }
 import ./rulings { after_ruling, gives, is_overruled, follows_ruling }
-import ./waited { Pick, Waited }
+import ./waited { Pick, Waited, has_pick, pick_for }
 
 // `losses` has one for each point. It's empty if nothing was lost there.
 pub data Trace { losses: List<Loss>, order: Order }
@@ -218,11 +218,12 @@ fn Trace.loss_at(
 ) -> Loss {
   proved require @is_ready_for(day, point), @is_sound(day)
   proved require run_on_from(pieces, day.points[point].at.planned + carried(day, point))
-  proved require follow_their_holds(pieces), every pick in picks { pick.is_sound(day, waited) }
+  proved require follow_their_holds(pieces), every pick in picks { pick.is_sound(day) }
   proved require every piece in pieces {
     piece.is_fair(day, point)
       and @order.allows(day, point, piece)
       and follows_ruling(day, point, piece.cause)
+      and has_pick(picks, piece)
   }
 
   claim result.shares.sum(share => share.seconds) == pieces.sum(piece => piece.until - piece.from)
@@ -264,7 +265,7 @@ fn Trace.add_piece(
   proved require piece.from < piece.until,
     every share in loss.shares { is_sound(day, point, share) }
   proved require piece.from == day.points[point].at.planned + carried(day, point) + loss.seconds
-  proved require every pick in picks { pick.is_sound(day, waited) }
+  proved require has_pick(picks, piece), every pick in picks { pick.is_sound(day) }
   proved require if piece.cause is :moving_off(hold) {
     loss.ends_with(:held(hold)) and @have_parents(day, point, loss.shares)
   }
@@ -287,8 +288,7 @@ fn Trace.add_piece(
     :held(hold) => match hold.reason {
       :no_room => loss.add(Share { seconds, hold })
       :late_train => {
-        Pick { by, ranges, .. } = pick_for(picks, piece)
-        lateness = waited.lateness(day, by, day.reported(by))
+        Pick { by, lateness, ranges, .. } = pick_for(picks, piece)
         loss.add_wait(hold, @parts_of(day, by, @losses[by], lateness, ranges))
       }
       :missed_turn => {
@@ -298,12 +298,6 @@ fn Trace.add_piece(
       }
     }
   }
-}
-
-fn pick_for(picks: [Pick], piece: Span) -> read Pick {
-  picks.first_where(
-    each => (each.from, each.until) == (piece.from, piece.until) and piece.held_by() == each.by
-  ) else panic("the allowance and the rulings leave a wait as it was, or take all of it")
 }
 
 // Returns the parts that make up the `wanted` seconds of a train's lateness, from the newest.
@@ -317,7 +311,7 @@ fn Trace.parts_of(
   take wanted: List<Range>,
 ) -> List<Part> {
   // The train has always lost enough, so this never runs out of seconds.
-  proved require @is_traced_up_to(day, point), are_within(wanted, lateness)
+  proved require @is_traced_up_to(day, point), are_within(wanted, lateness.from, lateness.until)
   proved require lateness.until - lateness.from <= carried(day, point) + latest.seconds
   claim result.sum(part => part.seconds) == seconds_in(old wanted)
   claim every part in result {
@@ -326,6 +320,14 @@ fn Trace.parts_of(
 
   var parts = List<Part>(), until = lateness.until
   for earlier in reverse day.points[point].first..point + 1 {
+    invariant parts.sum(part => part.seconds) + seconds_in(wanted) == seconds_in(old wanted)
+    invariant are_within(wanted, lateness.from, until)
+    invariant if earlier > point {
+      until == lateness.until
+    } else {
+      until - lateness.from <= last_late_by(day.points, day.points[point].first, earlier)
+    }
+
     if wanted.is_empty() { break }
     loss = if earlier == point { latest } else { @losses[earlier] }
     loss.find_parts(earlier, until, edit wanted, edit parts)

@@ -64,7 +64,12 @@ pub fn Traffic.new(day: Day) -> Traffic {
 
   var traffic = Traffic {}
   for track in day.timetable.tracks { traffic.gaps[track.name] = track.min_gap_seconds }
-  for each in day.timetable.turnarounds {
+  for done, each in day.timetable.turnarounds {
+    // This keeps the search short.
+    invariant every seen in day.timetable.turnarounds[..done] {
+      traffic.turnarounds.has((seen.from_train, seen.to_train))
+    }
+
     edit gap = traffic.turnarounds.get_or_insert((each.from_train, each.to_train), 0)
     gap = max(gap, each.min_gap_seconds)
   }

@@ -4,9 +4,35 @@ import ./causes { Span }
 import ./day { Day, late_by }
 import ./ranges { Range, are_within, newest_except, seconds_in }
 
-// A wait from `from` until `until`, behind the late event `by`, stands for these of that train's
-// seconds.
-pub data Pick { from: Int, until: Int, by: Size, ranges: List<Range> }
+// The wait from the time `from` until `until` stands for these `ranges` of the lateness at `by`.
+pub data Pick { from: Int, until: Int, by: Size, lateness: Range, ranges: List<Range> }
+
+pub spec fn Pick.is_sound(self, day: Day) -> Bool {
+  @by < day.points.size
+    and @lateness.until - @lateness.from <= late_by(day.points[@by])
+    and are_within(@ranges, @lateness.from, @lateness.until)
+    and seconds_in(@ranges) == @until - @from
+}
+
+// Whether the piece has its pick, if it needs one.
+pub spec fn has_pick(picks: [Pick], piece: Span) -> Bool {
+  if piece.cause is :held(hold) and hold.reason is :late_train {
+    any each in picks {
+      each.from == piece.from and each.until == piece.until and each.by == hold.by
+    }
+  }
+}
+
+// The allowance and the rulings leave a wait as it was or take all of it, so its pick still fits.
+pub fn pick_for(picks: [Pick], piece: Span) -> read Pick {
+  proved require piece.cause is :held(hold)
+    and hold.reason is :late_train
+    and has_pick(picks, piece)
+
+  picks.first_where(
+    each => (each.from, each.until) == (piece.from, piece.until) and piece.held_by() == each.by
+  ) else panic("its callers prove that there's one")
+}
 
 // These of the late train's seconds became the held train's, from its own second `at` on.
 data Taken { at: Int, range: Range }
@@ -34,18 +60,13 @@ pub fn Waited.lateness(self, day: Day, point: Size, now: Int) -> Range {
   Range { from: until - (now - day.points[point].at.planned), until }
 }
 
-pub spec fn Pick.is_sound(self, day: Day, waited: Waited) -> Bool {
-  here = day.points.get(@by) else return false
-  until = waited.lost.get(@by) else return false
-  are_within(@ranges, Range { from: until - late_by(here), until })
-    and seconds_in(@ranges) == @until - @from
-}
-
 // Returns a pick for each `late_train` piece of a train's next loss, as the evidence explains it:
 // before rulings, and without moving off. A hold's last second stands for the newest that can be
 // passed on.
 pub fn Waited.pick(self, day: Day, point: Size, pieces: [Span]) -> List<Pick> {
-  claim every each in result { each.is_sound(day, self) }
+  proved require every piece in pieces { piece.from < piece.until and piece.is_fair(day, point) }
+  claim every each in result { each.is_sound(day) }
+  claim every piece in pieces { has_pick(result, piece) }
 
   var picks = List<Pick>()
   for piece in pieces {
@@ -60,7 +81,7 @@ pub fn Waited.pick(self, day: Day, point: Size, pieces: [Span]) -> List<Pick> {
     lateness = @lateness(day, hold.by, day.reported(hold.by))
     ranges =
       newest_except(lateness, left_out, skip: hold.until - piece.until, count: piece.seconds())
-    picks.push(Pick { from: piece.from, until: piece.until, by: hold.by, ranges })
+    picks.push(Pick { from: piece.from, until: piece.until, by: hold.by, lateness, ranges })
   }
 
   picks
