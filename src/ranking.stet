@@ -21,17 +21,22 @@ pub type Ranking { tallies: Map<Place, Tally> }
 
 pub fn Ranking.new() -> Ranking { Ranking { tallies: Map() } }
 
-// Returns where this share was passed on, or none if it's a direct loss.
-fn place_of(day: Day, trace: Trace, id: ShareId) -> Place? {
-  claim result == passed_on_at(day, trace, id)
+// Returns the kind and the name of the place where this share was passed on, or none if it's a
+// direct loss. It's asked of millions of shares, so it borrows the name.
+fn place_of(day: Day, trace: Trace, id: ShareId) -> (PlaceKind, Str)? {
+  claim if result is some((kind, name)) {
+    passed_on_at(day, trace, id) == Place { kind, name }
+  } else {
+    passed_on_at(day, trace, id) is none
+  }
 
   share = trace.share(id)
   _ = try share.parent
-  if share.hold?.relation.track() is some(name) { return Place { kind: :track, name } }
+  if share.hold?.relation.track() is some(name) { return (:track, name) }
 
   // A wait for a vehicle may only show further on, but was at the train's first station.
   point = if share.hold?.relation == :vehicle { day.points[id.point].first } else { id.point }
-  Place { kind: :station, name: day.points[point].at.timing.station }
+  (:station, day.points[point].at.timing.station)
 }
 
 // What a day has added so far. Here a train is given by its first point.
@@ -79,7 +84,8 @@ fn Ranking.add_share(edit self, day: Day, trace: Trace, id: ShareId, edit counte
   claim counted.is_within(@tallies) and is_tallied(@tallies, day, trace, id)
   claim every place, _ in old @tallies { @tallies.has(place) }
 
-  place = place_of(day, trace, id) else return
+  (kind, name) = place_of(day, trace, id) else return
+  place = Place { kind, name }
   share = trace.share(id)
   hold = share.hold else panic("delay is only passed on by a hold")
   edit tally = @tallies.get_or_insert(place, Tally {})
@@ -119,7 +125,8 @@ fn brought_to(place: Place, day: Day, trace: Trace, id: ShareId, late: Size) -> 
     trace.losses[id.point].shares[id.index],
   )
   prove any part in parts { trace.is_before(day, part.0, id) }
-  parts.sum(part => if place_of(day, trace, part.0) == place { 0 } else { part.1 })
+  here = (place.kind, place.name[..])
+  parts.sum(part => if place_of(day, trace, part.0) == here { 0 } else { part.1 })
 }
 
 pub type Multiplier = Decimal(2)
