@@ -156,30 +156,35 @@ pub fn Loss.add_wait(edit self, hold: Hold, parts: [Part]) {
 
   claim parts.is_empty() or @ends_with(:held(hold))
 
-  var shares = List<Share>(), stretches = List<Stretch>(), positions = Map<Size?, Size>()
-  for part in reverse parts {
-    invariant length(stretches) == shares.sum(share => share.seconds)
-    invariant every each in stretches { before <= each.share < before + shares.size }
-    invariant every share in shares { share.cause() == :held(hold) }
-    invariant shares.is_empty() == stretches.is_empty()
-
-    position = positions.get_or_insert(part.incident, shares.size)
-    if position == shares.size {
-      shares.push(part.child(part.seconds, hold))
-    } else {
-      shares[position].seconds += part.seconds
+  var stretches = List<Stretch>(), positions = Map<Size?, Size>()
+  for done, part in reverse parts {
+    invariant (old @shares).is_prefix_of(@shares) and @stretches == old @stretches
+    invariant @seconds == old @seconds + length(stretches)
+    invariant length(stretches) == parts[done..].sum(each => each.seconds)
+    invariant @shares[before..].sum(share => share.seconds) == length(stretches)
+    invariant every _, position in positions { before <= position < @shares.size }
+    invariant every each in stretches { before <= each.share < @shares.size }
+    invariant every share in @shares[before..] { share.cause() == :held(hold) }
+    invariant every share in @shares[before..] {
+      share.seconds > 0 and any each in parts { share == each.child(share.seconds, hold) }
     }
 
-    share = @shares.size + position
-    add_stretch(edit stretches, Stretch { share: u32(share), seconds: u32(part.seconds) })
+    position = positions.get_or_insert(part.incident, @shares.size)
+    if position == @shares.size {
+      @shares.push(part.child(part.seconds, hold))
+    } else {
+      @shares[position].seconds += part.seconds
+    }
+
+    @seconds += part.seconds
+    add_stretch(edit stretches, Stretch { share: u32(position), seconds: u32(part.seconds) })
     if part.incident is none {
       @unexplained_so_far += part.seconds
-      add_source(edit @sources, share, part)
+      add_source(edit @sources, position, part)
     }
   }
 
-  @seconds += shares.sum(share => share.seconds)
-  @shares.append(shares)
+  // Adding them all at once leaves a long list no spare room.
   @stretches.append(stretches)
 }
 
