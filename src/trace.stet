@@ -237,8 +237,7 @@ fn Trace.loss_at(
     lost_to_rank(day, result.shares, weakest) == seconds_ranked(day, pieces, weakest)
   }
 
-  earlier = @losses[day.points[point].first..point].last_where(each => not each.shares.is_empty())
-  var loss = Loss(earlier?.unexplained_so_far else 0)
+  var loss = Loss(@unexplained_before(day, point))
   for done, piece in pieces {
     invariant done == 0 or loss.ends_with(pieces[done - 1].cause)
 
@@ -248,6 +247,15 @@ fn Trace.loss_at(
   }
 
   loss
+}
+
+// Returns how many unexplained seconds the train lost before this point.
+fn Trace.unexplained_before(self, day: Day, point: Size) -> Int {
+  for loss in reverse @losses[day.points[point].first..point] {
+    if loss.seconds > 0 { return loss.unexplained_so_far }
+  }
+
+  0
 }
 
 // Adds the next piece to what the point has lost so far.
