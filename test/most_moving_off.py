@@ -7,65 +7,32 @@ others waits for the one ahead at every event, and then takes a second to move o
 import sys
 
 sys.dont_write_bytecode = True
-from served import call, clock, name, post_reports, slowest, start
-
-DAY, TRAINS, STATIONS, STEPS, GAP = "2027-01-01", 5000, 20, 38, 10
-path = f"/days/{DAY}"
-
-
-def planned(train, step):
-    """Step 0 is the first departure, step 1 the next arrival, and so on."""
-    return train * GAP + step // 2 * 125 + step % 2 * 120
+from railway import STEPS, TRAINS, down_one_line, name, nose_to_tail, reports
+from served import Day, Server
 
 
 def late(train, step):
     return 2 * (step + 1) + train
 
 
-def stop(train, station):
-    each = {"station": name("station", station)}
-    if station > 0:
-        each["arrives"] = clock(DAY, planned(train, 2 * station - 1))
-    if station < STATIONS - 1:
-        each |= {"departs": clock(DAY, planned(train, 2 * station)), "line": name("line", station)}
-    return each
-
-
-timetable = {
-    "trains": [{"name": name("train", t), "calls": [stop(t, s) for s in range(STATIONS)]}
-               for t in range(TRAINS)],
-    "tracks": [{"name": name("line", n), "min_gap_seconds": GAP} for n in range(STATIONS - 1)],
-}
-reports = [{"train": name("train", t), "station": name("station", (step + 1) // 2),
-            "event": ["departure", "arrival"][step % 2], "at": clock(DAY, planned(t, step) + late(t, step))}
-           for t in range(TRAINS) for step in range(STEPS)]
+day, timetable = Day(), down_one_line(nose_to_tail)
 lost = sum(late(train, STEPS - 1) for train in range(TRAINS))
 
-server = start()
-try:
-    assert call("planner", "PUT", f"{path}/timetable", timetable)["calls"] == 100_000
-    post_reports(DAY, reports)
-    found = call("manager", "GET", f"{path}/unexplained?limit=1000")
+with Server():
+    assert day.plan(timetable) == 100_000
+    day.report(reports(lambda train, step: nose_to_tail(train, step) + late(train, step)))
+    found = day.unexplained()
     assert (found["seconds"], found["count"]) == (lost, STEPS * TRAINS)
 
     # With an allowance, it all began with the first train.
-    call("planner", "PUT", f"{path}/timetable", timetable | {"move_off_seconds": 120})
-    found = call("manager", "GET", f"{path}/unexplained?limit=1000")
+    day.plan(timetable | {"move_off_seconds": 120})
+    found = day.unexplained()
     assert (found["seconds"], found["count"]) == (lost, STEPS)
     assert all(each["trains"] == TRAINS for each in found["origins"])
 
-    incident = {"title": "Weak motor", "started": clock(DAY, 0), "train": name("train", 0)}
-    motor = call("controller", "POST", f"{path}/incidents", incident, 201)["id"]
-    summary = call("manager", "GET", f"{path}/summary")
+    motor = day.post_incident(title="Weak motor", started=0, train=name("train", 0))
+    summary = day.ask("summary")
     assert summary["incidents"][0]["seconds"] == summary["lost_seconds"] == lost
-
-    nodes = call("manager", "GET", f"{path}/incidents/{motor}/tree")["nodes"]
-    assert sum(node["seconds"] for node in nodes if node["moving_off"]) == STEPS * (TRAINS - 1)
-    assert len(call("manager", "GET", f"{path}/losses?limit=1000")["losses"]) == 1000
-
-    places = call("manager", "GET", f"/places?from={DAY}")["places"]
-    assert sum(each["knock_on_seconds"] for each in places) == lost - 2 * STEPS
-finally:
-    print({route: round(seconds, 2) for route, seconds in slowest.items()})
-    server.kill()
-    server.wait()
+    assert sum(node["seconds"] for node in day.tree(motor) if node["moving_off"]) == STEPS * (TRAINS - 1)
+    assert len(day.losses()) == 1000
+    assert day.ranked_knock_on() == lost - 2 * STEPS

@@ -7,63 +7,50 @@ each train starts out with all the origins of those before it. Each also misses 
 import sys
 
 sys.dont_write_bytecode = True
-from served import call, clock, name, post_reports, slowest, start
+from railway import STATIONS, STEPS, calls, event, name, tracks
+from served import Day, Server
 
-DAY, TRAINS, STEPS = "2027-01-01", 4500, 38
+RUNS = 4500
 
 
-def station(train, stop):
+def stations(run):
     """Every other train runs back again."""
-    return name("station", 19 - stop if train % 2 else stop)
+    return range(STATIONS)[::-1 if run % 2 else 1]
 
 
+# Each is planned at midnight, and has a line of its own to its last station.
 trains, reports, taken, now = [], [], [], 0
-for train in range(TRAINS):
-    calls = [{"station": station(train, stop), "arrives": clock(DAY, 0), "departs": clock(DAY, 0)}
-             for stop in range(20)]
-    del calls[0]["arrives"], calls[-1]["departs"]
-    calls[-2]["line"] = name("line", train)
-    trains.append({"name": name("train", train), "calls": calls})
+for run in range(RUNS):
+    trains.append({"name": name("train", run), "calls": calls(stations(run), [0] * STEPS)})
+    trains[-1]["calls"][-2]["line"] = name("line", run)
     for step in range(STEPS):
         now += 1
         if step == STEPS - 2:
             taken.append(now)
             now += 1
-        reports.append({"train": name("train", train), "station": station(train, (step + 1) // 2),
-                        "event": ["departure", "arrival"][step % 2], "at": clock(DAY, now)})
+        reports.append(event(run, step, stations(run)) | {"at": now})
 
 # Each of the other trains runs on time, and takes that line from 50 of those, a second before them.
-for first in range(0, TRAINS, 50):
-    other, calls = name("other", first), []
-    for train in range(first, first + 50):
-        at = clock(DAY, taken[train])
-        calls += [{"station": station(train, 18), "arrives": at, "departs": at, "line": name("line", train)},
-                  {"station": station(train, 19), "arrives": at, "departs": at}]
-        reports.append({"train": other, "station": station(train, 18), "event": "departure",
-                        "visit": (train - first) // 2 + 1, "at": at})
-    del calls[0]["arrives"], calls[-1]["departs"]
-    trains.append({"name": other, "calls": calls})
+for first in range(0, RUNS, 50):
+    other, runs = name("other", first), range(first, first + 50)
+    times = [taken[run] for run in runs for _ in range(4)][1:-1]
+    trains.append({"name": other, "calls": calls([end for run in runs for end in stations(run)[-2:]], times)})
+    for n, run in enumerate(runs):
+        trains[-1]["calls"][2 * n]["line"] = name("line", run)
+        reports.append(event(run, STEPS - 2, stations(run)) | {"train": other, "visit": n // 2 + 1, "at": taken[run]})
 
-timetable = {
-    "trains": trains,
-    "tracks": [{"name": name("line", train), "min_gap_seconds": 1} for train in range(TRAINS)],
-    "turnarounds": [{"from_train": name("train", train), "to_train": name("train", train + 1),
-                     "min_gap_seconds": 0} for train in range(TRAINS - 1)],
-}
+turnarounds = [{"from_train": name("train", run), "to_train": name("train", run + 1), "min_gap_seconds": 0}
+               for run in range(RUNS - 1)]
+day = Day()
 
-server = start()
-try:
-    assert call("planner", "PUT", f"/days/{DAY}/timetable", timetable)["calls"] == 99_000
-    post_reports(DAY, reports)
-    found = call("manager", "GET", f"/days/{DAY}/unexplained?limit=1000")
+with Server():
+    assert day.plan({"trains": trains, "tracks": tracks("line", RUNS, 1), "turnarounds": turnarounds}) == 99_000
+    day.report(reports)
+    found = day.unexplained()
 
     # Train n loses n + 1 times what the first did. The very first origin is the oldest, so it gets
     # the first missed turn, and then leads at all the others.
-    in_all = TRAINS * (TRAINS + 1) // 2
-    assert (found["seconds"], found["count"]) == ((STEPS + 1) * in_all, STEPS * TRAINS)
+    in_all = RUNS * (RUNS + 1) // 2
+    assert (found["seconds"], found["count"]) == ((STEPS + 1) * in_all, STEPS * RUNS)
     assert [(each["seconds"], each["trains"]) for each in found["origins"]] == [
-        (TRAINS - n // STEPS + (in_all if n == 0 else 0), TRAINS - n // STEPS) for n in range(1000)]
-finally:
-    print({route: round(seconds, 2) for route, seconds in slowest.items()})
-    server.kill()
-    server.wait()
+        (RUNS - n // STEPS + (in_all if n == 0 else 0), RUNS - n // STEPS) for n in range(1000)]
