@@ -5,9 +5,9 @@ import ./incident { Incident }
 import ./main
 import ./reports { Report }
 import ./roles { Role }
-import ./samples { crew, example_railway }
+import ./samples { crew, describe_origins, describe_share, example_railway, railway, train }
 import ./timetable { Timetable }
-import ./views { PointView, Unexplained }
+import ./views { ShareView, Unexplained }
 
 pub const token_settings: [Str; 4] = [
   "MANAGER_TOKENS=mo:token-of-the-manager",
@@ -48,6 +48,9 @@ pub fn with_day(timetable: Timetable, reports: [Report], scene: fn()) {
   })
 }
 
+// Runs a day whose only train is "1", which has no reports yet.
+pub fn with_train(calls: Str, scene: fn()) { with_day(railway([train("1", calls)]), [], scene) }
+
 // Runs README.md's timetable with these reports. The scene gets the id of the incident "Crew".
 pub fn with_example(reports: [Report], scene: fn(Text)) {
   with_day(example_railway(), reports, () => scene(post_incident(crew()).text_at("id")))
@@ -83,10 +86,12 @@ pub fn Sent.query(self) -> Text { "train={@train}&station={@station}&event={@eve
 
 pub fn Sent.withdraw(self) -> Reply { client(:controller).delete("{day_path}/rulings?{@query()}") }
 
-// Describes each origin of unexplained delay, with its direct and knock-on seconds.
+// Describes each share of one of a train's losses.
+pub fn shares(name: Str, loss: Int = 0) -> List<Text> {
+  shown = ask("losses?train={name}").json_at("losses.{loss}.shares")
+  json.decode<List<ShareView>>(shown).map(describe_share)
+}
+
 pub fn origins() -> List<Text> {
-  json.decode<Unexplained>(ask("unexplained").body).origins.map(it => {
-    PointView { train, station, event, .. } = it.point.value
-    "{train} {station} {event}: {it.direct_seconds} + {it.knock_on_seconds} = {it.seconds} by {it.trains}"
-  })
+  describe_origins(json.decode<Unexplained>(ask("unexplained").body))
 }

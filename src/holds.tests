@@ -2,24 +2,24 @@ import server/scenarios
 import ./clients { ask, cost, post_incident, with_day }
 import ./incident { Incident }
 import ./reports { Report }
-import ./samples { connection, costs, day_of, failure, railway, ran, shown, train, turnaround }
+import ./samples {
+  connection, costs, day_of, failure, past_eight, railway, ran, shown, train, turnaround,
+}
 import ./timetable { Gap, Timetable, Turnaround }
 import ./times
-
-fn clock(second: Int) -> Text { "{times.timestamp(second)}"[11..16] }
 
 // Describes each hold, for the seconds in which its train was overdue. Each loss is taken alone.
 fn all_holds(timetable: Timetable, reports: [Report]) -> List<Text> {
   day = day_of(timetable, reports)
-  traffic = Traffic(day)
-  day.losses()
-    .flat_map(
-      point => holds_at(day, point, traffic, Waited(day), Dropped(), is_stopped: false)
-        .map(hold => {
-          seconds = "{clock(max(hold.from, day.due(point)))}-{clock(hold.until)}"
-          "{day.points[hold.by].train} held {day.points[point].train} {seconds} {hold.relation.kind().name} {hold.reason.name}"
-        })
-    )
+  (traffic, eight) = (Traffic(day), times.second_of(samples.at("08:00")))
+  day.losses().flat_map(point => {
+    holds_at(day, point, traffic, Waited(day), Dropped(), is_stopped: false).map(hold => {
+      ends = [max(hold.from, day.due(point)), hold.until]
+      seconds = ends.map(second => past_eight((second - eight).floor_div(60))).join("-")
+      why = "{hold.relation.kind().name} {hold.reason.name}"
+      "{day.points[hold.by].train} held {day.points[point].train} {seconds} {why}"
+    })
+  })
 }
 
 fn two_on_a_line() -> Timetable {
@@ -290,8 +290,6 @@ test "if a turnaround is listed twice, its longer gap says what was lost at the 
     == ["1680 i0", "540 i0 by 3B train_ahead missed_turn", "240 i1 by 3B train_ahead late_train"]
   expect costs(day) == [2220, 840, 1080]
 }
-
-fn past_eight(minutes: Int) -> Text { clock(times.second_of(samples.at("08:00")) + 60 * minutes) }
 
 test "a fault at a platform gets what it cost both trains, however late its vehicle came in" (
   late: Minute,

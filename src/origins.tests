@@ -1,5 +1,5 @@
 import ./model { Model }
-import ./samples { day_of, railway, ran, train }
+import ./samples { day_of, origins_of, railway, ran, train }
 import ./worlds { World, before_and_after_rulings, random_queue }
 
 fn expected(slow: Model) -> List<Origin> {
@@ -69,23 +69,18 @@ fn after_missed_turn(run: Str, overtaken: Str) -> List<Text> {
     train("b", "Cedar {overtaken} >up, Dale 08:40"),
   ])
 
-  minutes_by_station(day_of(timetable, ran(["a: {run}", "b: Cedar {overtaken}"])))
-}
-
-fn minutes_by_station(day: Day) -> List<Text> {
-  costliest(day, Trace(day), 20).origins
-    .map(it => "{day.points[it.point].at.timing.station} {it.seconds / 60}")
+  origins_of(day_of(timetable, ran(["a: {run}", "b: Cedar {overtaken}"])))
 }
 
 test "a missed turn goes to the origin with the most of the lateness, or the oldest on a tie" {
   expect after_missed_turn("Ash 08:03, Birch 08:13 08:17, Cedar 08:27 08:29", "08:27")
-    == ["Birch 6", "Ash 3"]
+    == ["a Birch departure: 240 + 120 = 360 by 1", "a Ash departure: 180 + 0 = 180 by 1"]
   expect after_missed_turn("Ash 08:03, Birch 08:13 08:16, Cedar 08:26 08:28", "08:26")
-    == ["Ash 5", "Birch 3"]
+    == ["a Ash departure: 180 + 120 = 300 by 1", "a Birch departure: 180 + 0 = 180 by 1"]
 
   // It has made up three of Ash's five minutes.
   expect after_missed_turn("Ash 08:05, Birch 08:15 08:18, Cedar 08:25 08:27", "08:25")
-    == ["Ash 5", "Birch 5"]
+    == ["a Ash departure: 300 + 0 = 300 by 1", "a Birch departure: 180 + 120 = 300 by 1"]
 }
 
 test "a second missed turn goes to another origin if the first has lost its lead" {
@@ -100,6 +95,6 @@ test "a second missed turn goes to another origin if the first has lost its lead
 
   // It makes up Ash's two minutes, which leaves Birch's one, and then the turn that Ash cost it.
   run = "a: Ash 08:02, Birch 08:12 08:13, Cedar 08:23 08:24, Dale 08:32 08:34"
-  expect minutes_by_station(day_of(timetable, ran([run, "b: Cedar 08:22", "c: Dale 08:32"])))
-    == ["Ash 3", "Birch 3"]
+  expect origins_of(day_of(timetable, ran([run, "b: Cedar 08:22", "c: Dale 08:32"])))
+    == ["a Ash departure: 120 + 60 = 180 by 1", "a Birch departure: 60 + 120 = 180 by 1"]
 }

@@ -8,7 +8,7 @@ import ./times
 import ./timetable { Call, Connection, Name, Timetable, Timing, Track, Train, Turnaround }
 import ./totals { Totals }
 import ./trace { Trace }
-import ./views
+import ./views { PointView, ShareView, Unexplained }
 
 pub const today = Date { year: 2027, month: 3, day: 1 }
 
@@ -16,6 +16,11 @@ pub fn at(clock: Str) -> Timestamp {
   Timestamp.parse("{today}T{clock}{if clock.size == 5 { ":00" } else { "" }}Z") catch _ {
     panic("a sample's time is like 08:05")
   }
+}
+
+// Returns the time that's this many minutes after 08:00, like "08:05".
+pub fn past_eight(minutes: Int) -> Text {
+  "{((480 + minutes) / 60).zero_pad(2)}:{((480 + minutes) % 60).zero_pad(2)}"
 }
 
 // `calls` is like "Ash 08:00, Birch 08:05 08:06, Cedar 08:10". In a call, "@p" names a platform and
@@ -112,15 +117,44 @@ pub fn fault(track: Name, started: Str, ended: Str) -> Incident {
   Incident { title: "Signal fault", started: at(started), ended: at(ended), track }
 }
 
-// Describes each of one train's shares as a manager is shown it.
+// Describes a share like "20 i0 by 2A turnaround late_train, moving off".
+pub fn describe_share(share: ShareView) -> Text {
+  var text = "{share.seconds} {share.incident else "unexplained"}"
+  if share.held_by is some(by) { text += " by {by.train} {by.kind.name} {by.reason.name}" }
+  if share.moving_off { text += ", moving off" }
+  if share.ruled { text += ", ruled" }
+  text
+}
+
+// Describes each of one loss's shares as a manager is shown it.
+pub fn shown_at(day: Day, trace: Trace, point: Size) -> List<Text> {
+  views.loss_view(day, trace, point).shares.map(describe_share)
+}
+
+// The same for all of one train's losses.
 pub fn shown(day: Day, name: Str) -> List<Text> {
   trace = Trace(day)
   losses = day.losses().filter(point => day.points[point].train == name)
-  losses.flat_map(point => views.loss_view(day, trace, point).shares).map(share => {
-    held = share.held_by.map(by => " by {by.train} {by.kind.name} {by.reason.name}") else ""
-    "{share.seconds} {share.incident else "unexplained"}{held}"
+  losses.flat_map(point => shown_at(day, trace, point))
+}
+
+// The same for the whole day, with each share after its train's name.
+pub fn all_shown(day: Day) -> List<Text> {
+  trace = Trace(day)
+  day.losses().flat_map(point => {
+    shown_at(day, trace, point).map(share => "{day.points[point].train}: {share}")
   })
 }
+
+// Describes each origin with its direct and knock-on seconds, and how many trains lost those.
+pub fn describe_origins(found: Unexplained) -> List<Text> {
+  found.origins.map(it => {
+    PointView { train, station, event, .. } = it.point.value
+    "{train} {station} {event}: {it.direct_seconds} + {it.knock_on_seconds} = {it.seconds} by {it.trains}"
+  })
+}
+
+pub fn origins_of(day: Day) -> List<Text> { describe_origins(views.unexplained(day, 20)) }
 
 // Each incident's seconds, in the day's order, and then those that are unexplained.
 pub fn costs(day: Day) -> List<Int> {

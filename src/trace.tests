@@ -4,23 +4,12 @@ import ./ranking { Ranking }
 import ./reports { Report }
 import ./rulings { Rulings }
 import ./samples {
-  connection, costs, crew, day_of, door_jam, failure, leaving, railway, ran, ruling, shown, train,
-  turnaround,
+  all_shown, origins_of, past_eight, connection, costs, crew, day_of, door_jam, failure, leaving,
+  railway, ran, ruling, shown, train, turnaround,
 }
 import ./timetable { Connection, Timetable, Train, Turnaround }
 import ./views
 import ./worlds { World, before_and_after_rulings, random_convoy, random_world }
-
-// Describes each share as its train, minutes, incident, and the train whose delay it came from.
-fn traced(timetable: Timetable, reports: [Report], incidents: [Incident]) -> List<Text> {
-  day = day_of(timetable, reports, incidents)
-  trace = Trace(day)
-  day.losses().flat_map(point => trace.losses[point].shares.map(share => {
-    incident = share.incident.map(index => day.incidents[index].id) else "unexplained"
-    source = share.parent.map(parent => " from {day.points[parent.point].train}") else ""
-    "{day.points[point].train}: {share.seconds / 60} {incident}{source}"
-  }))
-}
 
 test "a delay is followed through shared track, a connection and a turnaround" {
   var timetable = railway([
@@ -39,9 +28,14 @@ test "a delay is followed through shared track, a connection and a turnaround" {
     "d: Cedar 08:41, Birch 08:51",
   ])
 
-  expect traced(timetable, reports, [door_jam("a", "Ash", "08:00", "08:10")])
-    == ["a: 10 i0", "b: 7 i0 from a", "c: 5 i0 from b", "d: 4 i0 from c", "d: 1 unexplained"]
-  expect traced(timetable, reports, []).all(line => line.contains("unexplained"))
+  expect all_shown(day_of(timetable, reports, [door_jam("a", "Ash", "08:00", "08:10")])) == [
+    "a: 600 i0",
+    "b: 420 i0 by a train_ahead late_train",
+    "c: 300 i0 by b connection late_train",
+    "d: 240 i0 by c turnaround late_train",
+    "d: 60 unexplained",
+  ]
+  expect all_shown(day_of(timetable, reports)).all(line => line.contains("unexplained"))
 }
 
 // Train a has a jam of 3 minutes at Ash and one of 4 at Birch, and its vehicle then becomes b.
@@ -60,18 +54,20 @@ fn after_two_jams(a_arrives: Str, b_departs: Str, others: [Incident] = []) -> Li
     door_jam("a", "Ash", "08:00", "08:03"),
     door_jam("a", "Birch", "08:13", "08:17"),
   ]
-  traced(timetable, reports, jams + others).filter(line => line.starts_with("b"))
+  shown(day_of(timetable, reports, jams + others), "b")
 }
 
+const by_vehicle: Str = "by a turnaround late_train"
+
 test "a train passes on each incident's part of its lateness, and sheds the oldest first" {
-  expect after_two_jams("08:27", "08:32") == ["b: 3 i0 from a", "b: 4 i1 from a"]
-  expect after_two_jams("08:25", "08:30") == ["b: 1 i0 from a", "b: 4 i1 from a"]
-  expect after_two_jams("08:22", "08:27") == ["b: 2 i1 from a"]
+  expect after_two_jams("08:27", "08:32") == ["180 i0 {by_vehicle}", "240 i1 {by_vehicle}"]
+  expect after_two_jams("08:25", "08:30") == ["60 i0 {by_vehicle}", "240 i1 {by_vehicle}"]
+  expect after_two_jams("08:22", "08:27") == ["120 i1 {by_vehicle}"]
 }
 
 test "a hold that's interrupted doesn't pass on the same seconds twice" {
   expect after_two_jams("08:27", "08:32", [door_jam("b", "Cedar", "08:27", "08:29")])
-    == ["b: 2 i0 from a", "b: 2 i2", "b: 3 i1 from a"]
+    == ["120 i0 {by_vehicle}", "120 i2", "180 i1 {by_vehicle}"]
 }
 
 test "a missed turn goes to what made the train late, and not to the train that went ahead" {
@@ -79,8 +75,8 @@ test "a missed turn goes to what made the train late, and not to the train that 
     railway([train("a", "Ash 08:00 >up, Birch 08:10"), train("b", "Ash 08:05 >up, Birch 08:15")])
   reports = ran(["b: Ash 08:07, Birch 08:17", "a: Ash 08:09, Birch 08:19"])
   jams = [door_jam("a", "Ash", "08:00", "08:06"), door_jam("b", "Ash", "08:05", "08:07")]
-  expect traced(timetable, reports, jams)
-    == ["b: 2 i1", "a: 6 i0", "a: 1 unexplained", "a: 2 i0 from a"]
+  expect all_shown(day_of(timetable, reports, jams))
+    == ["b: 120 i1", "a: 360 i0", "a: 60 unexplained", "a: 120 i0 by b train_ahead missed_turn"]
 }
 
 test "a train that breaks down on its way, and so misses its turn, charges the wait to that" {
@@ -90,34 +86,34 @@ test "a train that breaks down on its way, and so misses its turn, charges the w
   ])
   reports = ran(["a: Ash 08:00, Birch 08:30", "b: Dale 08:00, Birch 08:18 08:28, Elm 08:40"])
   breakdown = Incident { ..door_jam("a", "Ash", "08:02", "08:12"), station: none }
-  expect traced(timetable, reports, [breakdown]) == ["a: 10 i0", "a: 10 i0 from a"]
+  expect all_shown(day_of(timetable, reports, [breakdown]))
+    == ["a: 600 i0", "a: 600 i0 by b train_ahead missed_turn"]
 }
 
 test "one jammed door delays forty trains" {
-  clock = 8 * 60
   var trains = List<Train>(), reports = List<Report>()
   for n in 0..=45 {
-    (planned, actual) = (clock + 3 * n, max(clock + 3 * n, clock + 41 + 2 * n))
-    trains.push(train("{n}", "Ash {hours(planned)} >up, Birch {hours(planned + 10)}"))
-    reports.append(ran(["{n}: Ash {hours(actual)}, Birch {hours(actual + 10)}"]))
+    (planned, actual) = (3 * n, max(3 * n, 41 + 2 * n))
+    trains.push(train("{n}", "Ash {past_eight(planned)} >up, Birch {past_eight(planned + 10)}"))
+    reports.append(ran(["{n}: Ash {past_eight(actual)}, Birch {past_eight(actual + 10)}"]))
   }
 
-  lines = traced(railway(trains), reports, [door_jam("0", "Ash", "08:00", "08:41")])
-  expect lines[1..] == List.filled_by(40, n => "{n + 1}: {40 - n} i0 from {n}")
+  lines = all_shown(day_of(railway(trains), reports, [door_jam("0", "Ash", "08:00", "08:41")]))
+  expect lines[1..]
+    == List.filled_by(40, n => "{n + 1}: {60 * (40 - n)} i0 by {n} train_ahead late_train")
 }
 
 test "a train that's let go last of the forty still charges its wait to the jammed door" {
   var trains = List<Train>(), reports = List<Report>()
   for turn, n in [0] + List.filled_by(39, n => n + 2) + [1] {
-    (planned, actual) = (480 + 3 * n, 530 + 2 * turn)
-    trains.push(train("{n}", "Ash {hours(planned)} >up, Birch {hours(planned + 10)}"))
-    reports.append(ran(["{n}: Ash {hours(actual)}, Birch {hours(actual + 10)}"]))
+    (planned, actual) = (3 * n, 50 + 2 * turn)
+    trains.push(train("{n}", "Ash {past_eight(planned)} >up, Birch {past_eight(planned + 10)}"))
+    reports.append(ran(["{n}: Ash {past_eight(actual)}, Birch {past_eight(actual + 10)}"]))
   }
 
-  lines = traced(railway(trains), reports, [door_jam("0", "Ash", "08:00", "08:50")])
-    .filter(line => line.starts_with("1:"))
-  expect lines[0] == "1: 49 i0 from 0"
-  expect lines[1..] == List<Text>.filled(39, "1: 2 i0 from 1")
+  lines = shown(day_of(railway(trains), reports, [door_jam("0", "Ash", "08:00", "08:50")]), "1")
+  expect lines[0] == "2940 i0 by 0 train_ahead late_train"
+  expect lines[1..] == List.filled_by(39, n => "120 i0 by {n + 2} train_ahead missed_turn")
 }
 
 // 1A leaves 15 minutes late, and the others follow it two minutes apart. From 3A on, they were
@@ -125,9 +121,11 @@ test "a train that's let go last of the forty still charges its wait to the jamm
 fn queue(size: Int, incidents: [Incident], rulings: Rulings = Map()) -> Day {
   var trains = List<Train>(), reports = List<Report>()
   for n in 0..size {
-    planned = 480 + 2 * n + if n < 2 { 0 } else { 8 }
-    trains.push(train("{n + 1}A", "Ash {hours(planned)} >up, Birch {hours(planned + 10)}"))
-    reports.append(ran(["{n + 1}A: Ash {hours(495 + 2 * n)}"]))
+    planned = 2 * n + if n < 2 { 0 } else { 8 }
+    trains.push(
+      train("{n + 1}A", "Ash {past_eight(planned)} >up, Birch {past_eight(planned + 10)}")
+    )
+    reports.append(ran(["{n + 1}A: Ash {past_eight(2 * n + 15)}"]))
   }
 
   day_of(railway(trains), reports, incidents, rulings)
@@ -155,8 +153,7 @@ test "a ruling on what's unexplained at the head of a queue leaves the door's to
 test "moving off goes to the cause of a wait's last second" {
   timetable = Timetable { ..queue(2, []).timetable, move_off_seconds: 20 }
   day = day_of(timetable, ran(["1A: Ash 08:15", "2A: Ash 08:17:15"]), [door_logged_late()])
-  expect shown(day, "2A").last() == "15 unexplained by 1A train_ahead late_train"
-  expect Trace(day).losses[2].shares.last()?.moving_off == true
+  expect shown(day, "2A").last() == "15 unexplained by 1A train_ahead late_train, moving off"
   expect costs(day) == [840, 975]
 }
 
@@ -183,7 +180,8 @@ test "a late train doesn't pass on again what the held one still carries" {
   day = closing_up()
   expect costs(day) == [0, 120, 180]
   expect shown(day, "2A") == [for_door, for_timetable, for_timetable, for_timetable]
-  expect origins_of(day) == ["Birch arrival 60", "Cedar arrival 60", "Dale arrival 60"]
+  expect origins_of(day)
+    == ["Birch", "Cedar", "Dale"].map(it => "2A {it} arrival: 60 + 0 = 60 by 1")
 }
 
 test "what the held train carries is counted before rulings" {
@@ -250,11 +248,6 @@ fn Chase.day(self) -> Day { @world().day() }
 
 fn behind_1a(shares: [Str]) -> List<Text> { shares.map(it => "{it} by 1A train_ahead late_train") }
 
-fn origins_of(day: Day) -> List<Text> {
-  views.unexplained(day, 20).origins
-    .map(it => "{it.point.value.station} {it.point.value.event.name} {it.seconds}")
-}
-
 test "a train that catches up takes each minute of a slow one's delay just once" {
   day = Chase {}.day()
   expect shown(day, "2A") == behind_1a(["60 i2", "60 i1", "60 i1", "60 i1"])
@@ -271,7 +264,8 @@ test "a train that catches up takes each minute of a slow one's delay just once"
 
 test "it takes an unexplained minute just once, whether or not that's ruled on" {
   var chase = Chase { incidents: [failure("1A", "08:00", "08:03")] }
-  expect costs(chase.day()) == [0, 360, 120] and origins_of(chase.day()) == ["Ash departure 120"]
+  expect costs(chase.day()) == [0, 360, 120]
+  expect origins_of(chase.day()) == ["1A Ash departure: 60 + 60 = 120 by 2"]
 
   chase.rulings[("1A", leaving("Ash"))] = ruling(240, "i0")
   expect costs(chase.day()) == [120, 360, 0]
@@ -284,7 +278,11 @@ test "the seconds on both sides of those that it carries keep their order and th
     incidents: [],
   }
 
-  expect origins_of(chase.day()) == ["Ash departure 360", "Birch arrival 120", "Cedar arrival 60"]
+  expect origins_of(chase.day()) == [
+    "1A Ash departure: 180 + 180 = 360 by 2",
+    "1A Birch arrival: 60 + 60 = 120 by 2",
+    "1A Cedar arrival: 30 + 30 = 60 by 2",
+  ]
 
   chase.rulings[("1A", leaving("Ash"))] = ruling(180, "i0")
   expect costs(chase.day()) == [360, 180]
@@ -305,7 +303,7 @@ test "a minute that it has made up can be passed to it again" {
 test "it still carries a minute that a ruling took, but not one that its own incident took" {
   var ruled = Chase {}, alarmed = Chase {}
   ruled.rulings[("2A", leaving("Ash"))] = ruling(60, "i0", :all)
-  expect shown(ruled.day(), "2A") == ["60 i0"] + behind_1a(["60 i1", "60 i1", "60 i1"])
+  expect shown(ruled.day(), "2A") == ["60 i0, ruled"] + behind_1a(["60 i1", "60 i1", "60 i1"])
   expect costs(ruled.day()) == [60, 360, 60, 0]
 
   alarmed.incidents.push(failure("2A", "08:05", "08:06"))
@@ -318,10 +316,12 @@ test "moving off stands for none of the slow train's seconds" {
   world.timetable.move_off_seconds = 20
   day = world.day()
   expect shown(day, "2A")
-    == behind_1a(["60 i2", "10 i2", "50 i1", "10 i1", "50 i1", "10 i1", "50 i1", "10 i1"])
-  expect Trace(day).losses
-    .flat_map(loss => loss.shares)
-    .all(it => it.moving_off == (it.seconds == 10))
+    == [(60, "i2"), (50, "i1"), (50, "i1"), (50, "i1")].flat_map(((waited, id)) => {
+      behind = "{id} by 1A train_ahead late_train"
+      List<Text>() + ["{waited} {behind}", "10 {behind}, moving off"]
+    })
+
+  expect shown(day, "1A") == ["180 i1", "60 i2"]
   expect costs(day) == [0, 360, 130, 0]
 }
 
@@ -492,8 +492,6 @@ test "nothing is guessed without a report, from a later report, or for a connect
   expect shown(day_of(linked("turnaround", 120), later, [door()]), "3B") == ["660 unexplained"]
 }
 
-fn hours(minutes: Int) -> Text { "{(minutes / 60).zero_pad(2)}:{(minutes % 60).zero_pad(2)}" }
-
 test "every second is assigned as the slow model assigns it" (seed: u32) {
   for offset in 0..10 {
     for world in before_and_after_rulings(u64(seed) * 10 + u64(offset)) { check(world) }
@@ -583,21 +581,25 @@ test "only the last 100 trains to pass an overdue train are looked at" {
   var trains: List<Train> = [train("stuck", "Ash 08:00 >up, Birch 08:10")]
   var reports = ran(["stuck: Ash 16:00, Birch 16:10"])
   for n in 1..=105 {
-    trains.push(train("{n}", "Ash {hours(480 + 3 * n)} >up, Birch {hours(490 + 3 * n)}"))
+    trains.push(train("{n}", "Ash {past_eight(3 * n)} >up, Birch {past_eight(3 * n + 10)}"))
     reports.append(samples.reports_of(trains[n]))
   }
 
-  expect traced(railway(trains), reports, []).count(line => line.ends_with("from stuck")) == 100
+  expect shown(day_of(railway(trains), reports), "stuck").count(it => it.ends_with("missed_turn"))
+    == 100
 }
 
 test "at a platform too it's the last 100 trains, though each both arrives and departs there" {
   var trains: List<Train> = [train("stuck", "Ash 07:50, Birch 08:00 @p")]
   var reports = ran(["stuck: Ash 07:50, Birch 16:00"])
   for n in 1..=105 {
-    stop = "Birch {hours(480 + 4 * n)} {hours(481 + 4 * n)} @p"
-    trains.push(train("{n}", "Ash {hours(470 + 4 * n)}, {stop}, Cedar {hours(490 + 4 * n)}"))
+    stop = "Birch {past_eight(4 * n)} {past_eight(4 * n + 1)} @p"
+    trains.push(
+      train("{n}", "Ash {past_eight(4 * n - 10)}, {stop}, Cedar {past_eight(4 * n + 10)}")
+    )
     reports.append(samples.reports_of(trains[n]))
   }
 
-  expect traced(railway(trains), reports, []).count(line => line.ends_with("from stuck")) == 100
+  expect shown(day_of(railway(trains), reports), "stuck").count(it => it.ends_with("missed_turn"))
+    == 100
 }

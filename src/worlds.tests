@@ -301,15 +301,8 @@ pub fn random_scramble(seed: u64) -> World {
   }
 
   for number in 0..8 {
-    calls = List.filled_by(last + 1, stop => {
-      planned = timestamp(second_of(at("08:00")) + 3 * number + 8 * stop)
-      var call = Call { station: "stop{stop}" }
-      if stop > 0 { call.arrives = planned }
-      if stop < last { call = Call { ..call, departs: planned, line: "line{stop}" } }
-      call
-    })
-
-    train = Train { name: "t{number}", calls }
+    start = second_of(at("08:00")) + 3 * number
+    train = along_line("t{number}", List.filled_by(2 * last, step => start + 8 * ((step + 1) / 2)))
     world.timetable.trains.push(train)
     world.reports.append(random_run(edit rng, train))
   }

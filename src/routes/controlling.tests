@@ -1,23 +1,18 @@
 import tasks
 import server/scenarios
-import /src/clients { client, day_path, plan, post_incident, with_server }
+import /src/clients { client, day_path, plan, post_incident, with_train }
 import /src/samples { at, door_jam, fault, railway, train }
 
 with scenarios
 
-fn with_train(scene: fn()) {
-  with_server(() => {
-    _ = plan(railway([train("1", "Ash 08:00 >up, Birch 08:05 08:06 @b1, Cedar 08:10")]))
-    scene()
-  })
-}
+const calls = "Ash 08:00 >up, Birch 08:05 08:06 @b1, Cedar 08:10"
 
 fn listed() -> List<Identified> {
   json.decode<Incidents>(client(:manager).get("{day_path}/incidents").body).incidents
 }
 
 test "an incident is opened, closed and withdrawn" {
-  with_train(() => {
+  with_train(calls, () => {
     closed = door_jam("1", "Birch", "08:06", "08:16")
     id = post_incident(Incident { ..closed, ended: none }).text_at("id")
     expect listed()[0].incident.value.ended is none
@@ -34,7 +29,7 @@ test "an incident is opened, closed and withdrawn" {
 }
 
 test "an incident that could explain nothing is refused" {
-  with_train(() => {
+  with_train(calls, () => {
     jam = door_jam("1", "Birch", "08:06", "08:16")
     for bad in [
       Incident { ..jam, train: none, station: none },
@@ -55,7 +50,7 @@ test "an incident that could explain nothing is refused" {
 }
 
 test "incidents are listed by when they started" {
-  with_train(() => {
+  with_train(calls, () => {
     for start in ["08:07", "08:05", "08:06"] {
       _ = post_incident(door_jam("1", "Birch", start, "08:16"))
     }
@@ -66,7 +61,7 @@ test "incidents are listed by when they started" {
 }
 
 test "whatever fails, a retry with the same key doesn't post an incident twice" {
-  with_train(() => {
+  with_train(calls, () => {
     controller = client(:controller).with_header("idempotency-key", "jam")
     body = json.encode(door_jam("1", "Birch", "08:06", "08:16"))
     _ = simulate(() => tasks.map_index(2, _ => controller.post("{day_path}/incidents", body)))
@@ -80,7 +75,7 @@ fn divert() {
 }
 
 test "a line's fault can be ended after the planner has sent the trains another way" {
-  with_train(() => {
+  with_train(calls, () => {
     ended = fault("up", "07:00", "07:30")
     id = post_incident(Incident { ..ended, ended: none }).text_at("id")
     divert()
@@ -90,7 +85,7 @@ test "a line's fault can be ended after the planner has sent the trains another 
 }
 
 test "a retry gets its first reply, though the timetable has changed since" {
-  with_train(() => {
+  with_train(calls, () => {
     controller = client(:controller).with_header("idempotency-key", "fault")
     body = json.encode(fault("up", "07:00", "07:30"))
     first = controller.post("{day_path}/incidents", body)
@@ -113,7 +108,7 @@ fn amend_once(step: Int, id: Str, line: Line) -> Int {
 }
 
 test "the timetable only decides which place an incident may be moved to" (actions: Actions) {
-  with_train(() => {
+  with_train(calls, () => {
     id = post_incident(fault("up", "07:00", "07:30")).text_at("id")
     var in_use = Line.up, named = Line.up, accepted = List<(Int, Line)>()
     for step, action in actions {

@@ -1,11 +1,11 @@
 // What a timetable's allowance for moving off does to the findings.
 import server/scenarios
 import /src/clients {
-  Sent, ask, client, cost, with_day, day_path, origins, plan, post_incident, send, with_server,
+  Sent, ask, shares, client, cost, with_day, day_path, origins, plan, post_incident, send,
+  with_server,
 }
 import /src/samples { crew, door_jam, example_railway, example_reports, ran, train }
 import /src/timetable { Allowance }
-import /src/views { ShareView }
 
 with scenarios
 
@@ -22,18 +22,6 @@ fn with_2a_planned_at(clock: Str) -> Timetable {
 
 fn post_door(ended: Str = "08:10") -> Text {
   post_incident(door_jam("1A", "Ash", "08:00", ended)).text_at("id")
-}
-
-// Describes each share of one of a train's losses.
-fn shares(name: Str, loss: Int = 0) -> List<Text> {
-  shown = ask("losses?train={name}").json_at("losses.{loss}.shares")
-  json.decode<List<ShareView>>(shown).map(share => {
-    var text = "{share.seconds} {share.incident else "unexplained"}"
-    if share.held_by is some(by) { text += " by {by.train} {by.kind.name} {by.reason.name}" }
-    if share.moving_off { text += ", moving off" }
-    if share.ruled { text += ", ruled" }
-    text
-  })
 }
 
 test "moving off counts as the wait before it, until the timetable is sent without an allowance" {

@@ -1,6 +1,6 @@
 import tasks
 import server/scenarios { Reply, power_loss, start }
-import /src/clients { ask, client, day_path, plan, send, with_day, with_server }
+import /src/clients { ask, client, day_path, plan, send, with_day, with_train }
 import /src/samples { at, example_railway, example_reports, railway, reports_of, train }
 import ../times
 
@@ -8,19 +8,12 @@ with scenarios
 
 const calls = "Ash 08:00, Birch 08:05 08:06, Cedar 08:10"
 
-fn with_train(scene: fn()) {
-  with_server(() => {
-    expect plan(railway([train("1", calls)])).status() == 200
-    scene()
-  })
-}
-
 fn saved() -> List<Report> {
   json.decode<Reports>(client(:manager).get("{day_path}/reports?train=1").body).reports
 }
 
 test "reports may come in any order, and more than once" {
-  with_train(() => {
+  with_train(calls, () => {
     all = reports_of(train("1", calls))
     expect send([all[3], all[1], all[3]]).body == `{"added":2,"repeated":1}`
     expect send(all).body == `{"added":2,"repeated":2}`
@@ -29,7 +22,7 @@ test "reports may come in any order, and more than once" {
 }
 
 test "a batch with a report that can't be true saves nothing" {
-  with_train(() => {
+  with_train(calls, () => {
     all = reports_of(train("1", calls))
     _ = send([all[1]])
     for (bad, status, message) in [
@@ -77,7 +70,7 @@ test "a report with an unknown field is refused, and so is a batch of over 1,000
 }
 
 test "a wrong report is withdrawn, and then the right one is taken" {
-  with_train(() => {
+  with_train(calls, () => {
     right = reports_of(train("1", calls))[0]
     _ = send([Report { ..right, at: at("09:00") }])
     path = "{day_path}/reports?train=1&station=Ash&event=departure"
@@ -88,7 +81,7 @@ test "a wrong report is withdrawn, and then the right one is taken" {
 }
 
 test "a new timetable keeps the reports, and is refused if they don't fit it" {
-  with_train(() => {
+  with_train(calls, () => {
     all = reports_of(train("1", calls))
     _ = send(all)
     expect plan(railway([train("2", calls)])).status() == 409
@@ -101,7 +94,7 @@ test "a new timetable keeps the reports, and is refused if they don't fit it" {
 }
 
 test "of two reports that contradict each other and race, one is kept" {
-  with_train(() => {
+  with_train(calls, () => {
     all = reports_of(train("1", calls))
     rivals = [Report { ..all[0], at: at("08:07") }, all[1]]
     statuses = simulate(only: [], () => tasks.map_index(2, i => send([rivals[i]]).status()))
@@ -111,7 +104,7 @@ test "of two reports that contradict each other and race, one is kept" {
 }
 
 test "a report races a timetable that drops its train, and only one wins" {
-  with_train(() => {
+  with_train(calls, () => {
     first = reports_of(train("1", calls))[0]
     statuses = simulate(only: [], () => tasks.map_index(2, i => {
       if i == 0 { send([first]).status() } else { plan(railway([train("2", calls)])).status() }
@@ -122,7 +115,7 @@ test "a report races a timetable that drops its train, and only one wins" {
 }
 
 test "whatever fails, an acknowledged report is kept, and sending it again is safe" {
-  with_train(() => {
+  with_train(calls, () => {
     all = reports_of(train("1", calls))
     replies = simulate(() => tasks.map_index(2, i => send(all[2 * i..2 * i + 2])))
     kept = saved()
@@ -152,7 +145,7 @@ fn withdraw_report(report: Report) -> Reply {
 }
 
 test "the saved reports are those that were acknowledged and not withdrawn" (actions: Actions) {
-  with_train(() => {
+  with_train(calls, () => {
     var kept: List<Report?> = [none, none, none, none]
     for action in actions {
       match action {
@@ -186,7 +179,7 @@ test "the saved reports are those that were acknowledged and not withdrawn" (act
 }
 
 test "withdrawals that race each other and a report take only what they name" {
-  with_train(() => {
+  with_train(calls, () => {
     all = reports_of(train("1", calls))
     _ = send(all[..3])
     statuses = simulate(only: [], () => tasks.map_index(3, i => {

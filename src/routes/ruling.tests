@@ -5,7 +5,9 @@ import /src/clients {
 }
 import /src/incident { Incident }
 import /src/roles { Role }
-import /src/samples { at, crew, door_jam, example_railway, example_reports, railway, ran, train }
+import /src/samples {
+  at, crew, door_jam, example_railway, example_reports, past_eight, railway, ran, train,
+}
 
 with scenarios
 
@@ -160,8 +162,6 @@ type Lost = Int where 8 <= it <= 10
 type Action = rule(Lost) | withdraw | report(Left?) | replan(Planned) | amend(Started) | power_loss
 type Actions = List<Action> where it.size <= 12
 
-fn clock(minute: Int) -> Text { "08:{minute.zero_pad(2)}" }
-
 test "a ruling blocks no new fact, and is stale just when it would be refused" (actions: Actions) {
   with_example(ran(["1A: Ash 08:10"]), id => {
     loss = Sent("1A Ash departure", 600, id)
@@ -181,17 +181,18 @@ test "a ruling blocks no new fact, and is stale just when it would be refused" (
         :report(next) => {
           if left is not none { withdraw_report(loss) }
           if next is some(minute) {
-            expect send(ran(["1A: Ash {clock(minute)}"])).status() == 200
+            expect send(ran(["1A: Ash {past_eight(minute)}"])).status() == 200
           }
 
           left = next.map(minute => Int(minute))
         }
         :replan(minute) => {
-          expect plan(railway([train("1A", "Ash {clock(minute)}, Cedar 08:20")])).status() == 200
+          expect plan(railway([train("1A", "Ash {past_eight(minute)}, Cedar 08:20")])).status()
+            == 200
           planned = minute
         }
         :amend(minute) => {
-          amended = json.encode(Incident { ..crew(), started: at(clock(minute)), ended: none })
+          amended = json.encode(Incident { ..crew(), started: at(past_eight(minute)), ended: none })
           expect client(:controller).put("{day_path}/incidents/{id}", amended).status() == 200
           started = minute
         }
