@@ -1,12 +1,14 @@
 // Small, crowded railways, made at random. Times are a few seconds apart, so ties are common.
 import random { Rng }
+import ./day { Day }
 import ./incident { Incident }
+import ./model { Model }
 import ./reports { Report }
 import ./rulings { Rulings, Takes }
 import ./samples { at, day_of, reports_of, ruling }
 import ./times { second_of, timestamp }
 import ./timetable { Allowance, Call, Connection, Event, Name, Timetable, Track, Train, Turnaround }
-import ./day { Day }
+import ./trace { Trace }
 
 pub data World {
   timetable: Timetable,
@@ -439,4 +441,34 @@ pub fn World.mark_each_second(edit self, train: Name) {
 
 fn stoppage(train: Name, started: Int, lasts: Int) -> Incident {
   Incident { title: "Jam", started: timestamp(started), ended: timestamp(started + lasts), train }
+}
+
+test "the random railways have every kind of hold, for every reason that it can have" {
+  var seen = Set<Text>()
+  for seed in 0..200 {
+    for share in Trace(random_world(u64(seed)).day()).losses.flat_map(loss => loss.shares) {
+      if share.hold is some(hold) { seen.add("{hold.relation.kind().name} {hold.reason.name}") }
+    }
+  }
+
+  expect seen.size == 7
+}
+
+test "the random railways have trains moving off after each of those" {
+  var seen = Set<Text>()
+  for seed in 0..5000 {
+    for share in Trace(random_world(u64(seed)).day()).losses.flat_map(loss => loss.shares) {
+      if share.moving_off and share.hold is some(hold) {
+        seen.add("{hold.relation.kind().name} {hold.reason.name}")
+      }
+    }
+  }
+
+  expect seen.size == 7
+}
+
+test "the random railways have rings of waits" {
+  var rings = 0
+  for seed in 0..1000 { rings += Model(random_world(u64(seed))).dropped.size }
+  expect rings >= 10
 }

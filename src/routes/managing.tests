@@ -1,6 +1,6 @@
 import server/scenarios
 import /src/clients {
-  Sent, ask, client, cost, with_day, day_path, origins, plan, post_incident, send, with_example,
+  Sent, ask, client, day_path, origins, plan, post_incident, send, with_day, with_example,
   with_server,
 }
 import /src/samples { door_jam, example_railway, example_reports, railway, ran, reports_of, train }

@@ -1,144 +1,69 @@
-// What a timetable's allowance for moving off does to the findings.
-import server/scenarios
-import /src/clients {
-  Sent, ask, shares, client, cost, with_day, day_path, origins, plan, post_incident, send,
-  with_server,
-}
-import /src/samples { crew, door_jam, example_railway, example_reports, ran, train }
-import /src/timetable { Allowance }
+import json
+import server/scenarios { kill, start }
+import /src/clients { ask, client, cost, day_path, plan, post_incident, with_day, with_server }
+import /src/samples { connection, failure, railway, ran, train, turnaround }
 
 with scenarios
 
-// README.md's timetable, with an allowance.
-fn railway(move_off_seconds: Allowance = 20) -> Timetable {
-  Timetable { ..example_railway(), move_off_seconds }
-}
+test "a timetable is saved, unless it makes no sense" {
+  with_server(() => {
+    saved = plan(Timetable { trains: [train("1", "Ash 08:00, Birch 08:05")] })
+    expect saved.status() == 200 and saved.body == `{"trains":1,"calls":2}`
 
-fn with_2a_planned_at(clock: Str) -> Timetable {
-  var timetable = railway()
-  timetable.trains[1] = train("2A", "Ash {clock} >Ash-Birch, Birch 08:15")
-  timetable
-}
-
-fn post_door(ended: Str = "08:10") -> Text {
-  post_incident(door_jam("1A", "Ash", "08:00", ended)).text_at("id")
-}
-
-test "moving off counts as the wait before it, until the timetable is sent without an allowance" {
-  with_day(railway(), example_reports(), () => {
-    door = post_door()
-    waited = "{door} by 2A turnaround late_train"
-    expect shares("3B") == ["300 {waited}", "20 {waited}, moving off", "10 unexplained"]
-    expect ["seconds", "direct_seconds", "knock_on_seconds"].map(it => cost(door, it))
-      == [1340, 600, 740]
-
-    tree = ask("incidents/{door}/tree")
-    expect List.filled_by(tree.int_at("nodes.size"), n => {
-      ["train", "parent", "moving_off"].map(it => tree.json_at("nodes.{n}.{it}")).join(" ")
-    }) == [`"1A" null false`, `"2A" 0 false`, `"3B" 1 false`, `"3B" 1 true`]
-
-    places = client(:manager).get("/places?from=2027-03-01")
-    expect places.text_at("places.1.name") == "Birch"
-    expect places.int_at("places.1.knock_on_seconds") == 320
-
-    _ = plan(railway(60))
-    expect cost(door) == 1350 and origins().is_empty()
-
-    without = json.encode(railway()).replace(`,"move_off_seconds":20`, "")
-    expect client(:planner).put("{day_path}/timetable", without).status() == 200
-    expect cost(door) == 1320
+    refused = plan(Timetable { trains: [train("2", "Ash 08:00, Birch 07:55")] })
+    expect refused.status() == 422
+    expect refused.body == `{"error":"invalid","message":"train 2 goes back in time at Birch"}`
   })
 }
 
-test "moving off after an unexplained wait goes to that wait's origin" {
-  with_day(railway(), example_reports(), () => {
-    expect origins()
-      == ["1A Ash departure: 600 + 740 = 1340 by 3", "3B Birch departure: 10 + 0 = 10 by 1"]
+test "a timetable replaces the day's last one, and outlasts a crash" {
+  with_server(() => {
+    expect client(:manager).get("{day_path}/timetable").status() == 404
+    _ = plan(railway([train("old", "Ash 07:00, Birch 07:05")]))
+
+    var timetable =
+      railway([train("1", "Ash 08:00 >l, Birch 08:05"), train("2", "Birch 08:15 @p, Ash 08:20")])
+    timetable.connections = [connection("1", "2", "Birch")]
+    timetable.turnarounds = [turnaround("1", "2")]
+    _ = plan(timetable)
+    kill()
+    start([])
+    expect client(:manager).get("{day_path}/timetable").body == json.encode(timetable)
   })
 }
 
-test "if the wait had several origins, it goes to that of its last second" {
-  with_day(
-    railway(),
-    ran(["1A: Ash 08:00", "2A: Ash 08:12, Birch 08:23", "3B: Birch 08:28:15"]),
-    () => {
-      expect origins()
-        == ["2A Ash departure: 420 + 300 = 720 by 2", "2A Birch arrival: 60 + 75 = 135 by 2"]
-    },
-  )
-}
-
-test "moving off is passed on as any other delay is" {
-  reports = ran(["1A: Ash 08:10", "2A: Ash 08:12:15, Birch 08:22:15", "3B: Birch 08:27:30"])
-  with_day(railway(), reports, () => {
-    door = post_door()
-    (behind, waited) = ("{door} by 1A train_ahead late_train", "{door} by 2A turnaround late_train")
-    expect shares("2A") == ["420 {behind}", "15 {behind}, moving off"]
-    expect shares("3B") == ["315 {waited}", "15 {waited}, moving off"]
-    expect cost(door) == 1365 and ask("summary").int_at("unexplained.seconds") == 0
+test "a train that has run can be retimed, and is then traced against its new times" {
+  first = railway([train("1A", "Ash 08:00, Birch 08:20")])
+  with_day(first, ran(["1A: Ash 08:10"]), () => {
+    door = post_incident(failure("1A", "08:00", "08:10")).text_at("id")
+    expect cost(door) == 600
+    expect plan(railway([train("1A", "Ash 08:10, Birch 08:20")])).status() == 200
+    expect cost(door) == 0 and ask("summary").int_at("lost_seconds") == 0
+    expect plan(first).status() == 200 and cost(door) == 600
   })
 }
 
-test "moving off may take a wait past what the other train was late" {
-  with_day(with_2a_planned_at("08:02"), ran(["1A: Ash 08:10", "2A: Ash 08:12:15"]), () => {
-    door = post_door()
-    behind = "{door} by 1A train_ahead late_train"
-    expect shares("2A") == ["600 {behind}", "15 {behind}, moving off"] and cost(door) == 1215
-  })
+// Sends a timetable whose `move_off_seconds` is this JSON, or is left out.
+fn plan_with_allowance(allowance: Str?) -> Int {
+  trains = json.encode([train("1", "Ash 08:00, Birch 08:05")])
+  field = allowance.map(it => `,"move_off_seconds":` + it) else ""
+  client(:planner).put("{day_path}/timetable", `{"trains":` + trains + field + "}").status()
 }
 
-test "a train that didn't wait has no allowance" {
-  with_day(railway(), ran(["1A: Ash 08:00", "2A: Ash 08:05:15"]), () => {
-    _ = post_door()
-    expect shares("2A") == ["15 unexplained"]
-  })
-}
+test "the allowance for moving off is a whole number from 0 to 120, and 0 if it's left out" {
+  with_server(() => {
+    expect plan_with_allowance("20") == 200
+    saved = ask("timetable").body
+    for bad in ["-1", "121", "1.5", `"20"`, "null", "true"] {
+      expect plan_with_allowance(bad) == 400 and ask("timetable").body == saved
+    }
 
-test "an allowance isn't carried to the next loss" {
-  with_day(railway(), ran(["1A: Ash 08:10", "2A: Ash 08:12, Birch 08:22:10"]), () => {
-    door = post_door()
-    expect shares("2A") == ["420 {door} by 1A train_ahead late_train"]
-    expect shares("2A", 1) == ["10 unexplained"]
-  })
-}
+    expect plan_with_allowance("120") == 200
+    kill()
+    start([])
+    expect ask("timetable").int_at("move_off_seconds") == 120
 
-test "an incident gets no allowance for the train that stood for it" {
-  with_day(railway(), ran(["1A: Ash 08:10:15"]), () => {
-    door = post_door()
-    expect shares("1A") == ["600 {door}", "15 unexplained"]
-  })
-}
-
-test "a missed turn has its allowance" {
-  with_day(railway(), ran(["2A: Ash 08:05", "1A: Ash 08:07:15"]), () => {
-    door = post_door("08:05")
-    missed = "{door} by 2A train_ahead missed_turn"
-    expect shares("1A") == ["300 {door}", "120 {missed}", "15 {missed}, moving off"]
-    expect cost(door) == 435
-  })
-}
-
-test "moving off after a wait for room begins there, so a ruling takes it" {
-  with_day(with_2a_planned_at("08:01"), ran(["1A: Ash 08:00", "2A: Ash 08:02:30"]), () => {
-    _ = post_door()
-    no_room = "unexplained by 1A train_ahead no_room"
-    expect shares("2A") == ["60 {no_room}", "20 {no_room}, moving off", "10 unexplained"]
-    expect origins() == ["2A Ash departure: 90 + 0 = 90 by 1"]
-
-    id = post_incident(crew()).text_at("id")
-    expect Sent("2A Ash departure", 90, id).put().status() == 200
-    expect shares("2A") == ["90 {id}, ruled"] and cost(id) == 90
-  })
-}
-
-test "moving off after a late train is only taken by a ruling that takes all" {
-  with_day(railway(), example_reports(), () => {
-    (door, id) = (post_door(), post_incident(crew()).text_at("id"))
-    sent = Sent("3B Birch departure", 330, id)
-    _ = sent.put()
-    expect cost(id) == 10 and cost(door) == 1340
-
-    _ = sent.taking_all().put()
-    expect shares("3B") == ["330 {id}, ruled"] and cost(door) == 1020
+    expect plan_with_allowance(each(none, some("0"))) == 200
+    expect ask("timetable").int_at("move_off_seconds") == 0
   })
 }

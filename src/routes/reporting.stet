@@ -4,7 +4,7 @@ import json { Json }
 import time { Date }
 import server/http { Request, Response, SignedIn }
 import server/verbs { Verbs }
-import /src/reports { Report, Run }
+import /src/reports { Report }
 import /src/roles { Trackside, change_as }
 import /src/state { database }
 import /src/timetable { Name }

@@ -1,16 +1,19 @@
-// The rules in NOTES.md, tried on random railways. These look only at what was sent in and at the
-// findings, and not at how the findings were reached.
+// The rules that NOTES.md says must always hold, tried on random railways. These look only at what
+// was sent in and at the findings, and not at how the findings were reached.
 import graph
 import random
+import ./day { Day }
 import ./holds { Hold }
 import ./loss { Share }
+import ./ranking { Ranking }
+import ./samples
 import ./times { second_of }
+import ./totals { Total, Totals }
+import ./trace { Trace }
+import ./views
 import ./worlds {
   World, before_and_after_rulings, random_convoy, random_queue, random_relay, random_world,
 }
-import ./ranking { Ranking }
-import ./views
-import ./samples
 
 fn for_many_worlds(seed: u32, check: fn(World, Day, Trace)) {
   for offset in 0..20 {
