@@ -6,7 +6,7 @@ import ./day { Day }
 import ./traffic { Dropped }
 import ./waited { Waited }
 
-// Points of one second go by their turns. There's only such an order without the `dropped` waits.
+// Points of one second go by their turns. The `dropped` waits would have made any order impossible.
 pub type Order { turns: List<u32>, pub readonly dropped: Dropped }
 
 pub spec fn Order.turn(self, point: Int) -> Int { @turns.get(point) else 0 }
