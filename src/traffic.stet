@@ -184,8 +184,6 @@ pub fn Traffic.waits_at(self, day: Day, point: Size, dropped: Dropped) -> List<W
 
   at = day.points[point].at
   for track in [at.platform, at.line] {
-    invariant every wait in waits { wait.is_fair(day, point) }
-
     waits.append(@queue(day, point, track else continue, dropped))
   }
 

@@ -166,9 +166,7 @@ proof fn at_least_what_was_in_force(
 
   // These steps keep the search short.
   prove is_covered(day, point, candidates, incident, shift)
-  prove if shift > 0 and in_force(day, point, incident) > 0 { from >= due } by {
-    prove covers(day, spans, weakest, from)
-  }
+  prove if shift > 0 and in_force(day, point, incident) > 0 { from >= due }
 
   at_least_what_is_covered(
     day,
