@@ -39,12 +39,14 @@ fn place_of(day: Day, trace: Trace, id: ShareId) -> (PlaceKind, Str)? {
   (:station, day.points[point].at.timing.station)
 }
 
-// What a day has added so far. Here a train is given by its first point.
-type Counted {
-  held: Set<(Place, Size)> = Set(),
-  late_points: Set<(Place, Size)> = Set(),
-  brought: Map<(Place, Size), Int> = Map(),  // By place and train.
+// What a day has added at one place so far. Here a train is given by its first point.
+type Seen {
+  held: Set<Size> = Set(),
+  late_points: Set<Size> = Set(),
+  brought: Map<Size, Int> = Map(),  // By train.
 }
+
+type Counted { by_place: Map<Place, Seen> = Map() }
 
 pub fn Ranking.add(edit self, day: Day) {
   trace = Trace(day)
@@ -90,12 +92,13 @@ fn Ranking.add_share(edit self, day: Day, trace: Trace, id: ShareId, edit counte
   hold = share.hold else panic("delay is only passed on by a hold")
   edit tally = @tallies.get_or_insert(place, Tally {})
   tally.knock_on_seconds += share.seconds
-  if counted.held.add((place, day.points[id.point].first)) { tally.trains_held += 1 }
+  edit seen = counted.by_place.get_or_insert(place, Seen {})
+  if seen.held.add(day.points[id.point].first) { tally.trains_held += 1 }
 
   // A train brings its lateness to a place once, however many it holds there.
   late = if hold.reason is :missed_turn { id.point } else { hold.by }
-  if not counted.late_points.add((place, late)) { return }
-  edit most = counted.brought.get_or_insert((place, day.points[late].first), 0)
+  if not seen.late_points.add(late) { return }
+  edit most = seen.brought.get_or_insert(day.points[late].first, 0)
   more = max(brought_to(place, day, trace, id, late) - most, 0)
   most += more
   tally.brought_seconds += more

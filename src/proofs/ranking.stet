@@ -17,6 +17,5 @@ spec fn is_tallied(tallies: Map<Place, Tally>, day: Day, trace: Trace, id: Share
 }
 
 spec fn Counted.is_within(self, tallies: Map<Place, Tally>) -> Bool {
-  (every key in @late_points { tallies.has(key.0) })
-    and every key, _ in @brought { tallies.has(key.0) }
+  every place, _ in @by_place { tallies.has(place) }
 }
