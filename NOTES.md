@@ -105,7 +105,7 @@ README.md explains the words that are used here, and gives the rules that aren't
 - A day whose tracing needs over 1 GiB gets 507, as does any ranking that has it. That's so if
   thousands of trains each take on delay whose cause changes tens of thousands of times, or that
   has a thousand incidents in it and comes in many waits.
-- A request may compute for 60 s. A month of the largest days takes 30 s to nearly all of that, by
+- A request may compute for 60 s. A month of the largest days takes 20 s to nearly all of that, by
   the machine, and several at once may get 503.
 - Ranking the origins may pass those 60 s if thousands of trains each miss many turns while they're
   late by 100,000 different origins.
